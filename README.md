@@ -1,0 +1,3 @@
+# watermark
+
+A Stet package that stamps previews with a mark whose strength adapts to the picture.
