@@ -1,0 +1,64 @@
+// The rules for one pixel. They're inlined into vector loops, so their arithmetic stays in 16 bits.
+
+// How far a mark should move a pixel's brightness, over and above the texture around it.
+pub type Visibility = u8 where it >= 1
+
+// An opacity runs from 0, which changes nothing, to 255, which is solid ink.
+pub data Strength { visibility: Visibility, max_opacity: u8 }
+
+// Rec. 601 luma.
+pub inline fn brightness(red: u8, green: u8, blue: u8) -> u8 {
+  u8((77 * u16(red) + 150 * u16(green) + 29 * u16(blue) + 128) / 256)
+}
+
+pub inline fn distance(a: u8, b: u8) -> u8 { max(a, b) - min(a, b) }
+
+// White on a dark backdrop, and black on a light one.
+pub inline fn ink(backdrop: u8, pivot: u8) -> u8 {
+  if backdrop < pivot { 255 } else { 0 }
+}
+
+// The least opacity that reaches the visibility, or the ceiling if that's lower. `room` is how far
+// the pixel's brightness is from the ink's.
+pub inline fn opacity(room: u8, texture: u8, strength: Strength) -> u8 {
+  spec goal = 255 * (strength.visibility + texture)
+
+  claim result <= strength.max_opacity
+  claim result == strength.max_opacity or result * room >= goal
+  claim (result - 1) * room < goal
+
+  // A contrast of 255, or a room of 1, already calls for solid ink.
+  contrast = min(u16(strength.visibility) + u16(texture), 255)
+  divisor = max(u16(room), 1)
+  u8(min((255 * contrast + divisor - 1) / divisor, u16(strength.max_opacity)))
+}
+
+// How much of the visibility can be reached under the ceiling.
+pub inline fn clarity(room: u8, texture: u8, strength: Strength) -> u8 {
+  claim result <= strength.visibility
+
+  reach = u8(u16(room) * u16(strength.max_opacity) / 255)
+  min(max(reach, texture) - texture, strength.visibility)
+}
+
+// The opacity on a mask's soft edge.
+pub inline fn fade(full: u8, coverage: u8) -> u8 {
+  claim result <= full
+  claim if coverage == 0 { result == 0 }
+
+  u8((u16(full) * u16(coverage) + 127) / 255)
+}
+
+// Moves a channel `alpha` 255ths of the way to `target`, to the nearest level.
+pub inline fn blend(channel: u8, target: u8, alpha: u8) -> u8 {
+  claim is_within_opacity(channel, result, alpha)
+
+  u8((u16(channel) * u16(255 - alpha) + u16(target) * u16(alpha) + 127) / 255)
+}
+
+// A channel has gone no more than `limit` 255ths of the way to black or white, to the nearest
+// level.
+pub spec fn is_within_opacity(before: u8, after: u8, limit: u8) -> Bool {
+  255 * (before - after) <= limit * before + 127
+    and 255 * (after - before) <= limit * (255 - before) + 127
+}

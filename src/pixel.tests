@@ -1,0 +1,47 @@
+const usual = Strength { visibility: 40, max_opacity: 128 }
+
+test brightness {
+  0, 0, 0       => 0
+  255, 255, 255 => 255
+  255, 0, 0     => 77
+  0, 255, 0     => 149
+  0, 0, 255     => 29
+}
+
+test opacity {
+  255, 0, usual   => 40
+  128, 0, usual   => 80
+  128, 10, usual  => 100
+  128, 100, usual => 128
+  0, 0, usual     => 128
+  255, 255, usual => 128
+}
+
+test clarity {
+  255, 0, usual   => 40
+  128, 34, usual  => 30
+  128, 100, usual => 0
+  0, 0, usual     => 0
+}
+
+test blend {
+  100, 255, 0   => 100
+  100, 255, 255 => 255
+  100, 0, 128   => 50
+}
+
+test "a blended pixel shows the clarity that it was scored with, to within rounding" (
+  color: [u8; 3],
+  backdrop: u8,
+  texture: u8,
+  strength: Strength,
+) {
+  target = ink(backdrop, 128)
+  before = brightness(color[0], color[1], color[2])
+  room = distance(before, target)
+  alpha = opacity(room, texture, strength)
+  stamped = color.map(channel => blend(channel, target, alpha))
+
+  moved = Int(distance(before, brightness(stamped[0], stamped[1], stamped[2])))
+  expect (max(moved - texture, 0) - clarity(room, texture, strength)).abs() <= 1
+}
