@@ -1,7 +1,9 @@
 // The plain version, which says what the package should do, a pixel at a time. It shares the fast
 // code's types, and has to share none of its rules or constants.
 
-import ./image { Plane }
+import ./image { Picture, Plane }
+import ./pixel { Strength }
+import ./survey { Survey }
 
 fn plane_of(width: Int, height: Int, value: fn(Int, Int) -> Int) -> Plane {
   var values = List<u8>()
@@ -25,4 +27,42 @@ pub fn blur(plane: Plane) -> Plane {
 
     rounded(total, 15 * 15)
   })
+}
+
+fn brightness_at(picture: Picture, x: Int, y: Int) -> Int {
+  [red, green, blue] = picture.at(x, y)
+  rounded(77 * Int(red) + 150 * Int(green) + 29 * Int(blue), 256)
+}
+
+fn ink_on(backdrop: u8, pivot: u8) -> Int {
+  if backdrop < pivot { 255 } else { 0 }
+}
+
+// The gray from 104 to 152 with the fewest samples near it. A tie goes to the one nearest to 128.
+fn pivot_for(backdrop: Plane) -> u8 {
+  var samples = List<Int>()
+  for y in 0..backdrop.height by 8 {
+    for x in 0..backdrop.width by 8 { samples.push(backdrop.at(x, y)) }
+  }
+
+  grays = List.filled_by(49, index => 104 + index).sorted_by(gray => {
+    (samples.count(sample => gray - 4 <= sample < gray + 4), (gray - 128).abs())
+  })
+
+  u8(grays[0])
+}
+
+pub fn survey_of(picture: Picture, strength: Strength) -> Survey {
+  (width, height) = (picture.width, picture.height)
+  backdrop = blur(plane_of(width, height, (x, y) => brightness_at(picture, x, y)))
+  pivot = pivot_for(backdrop)
+  texture = blur(
+    plane_of(width, height, (x, y) => (brightness_at(picture, x, y) - backdrop.at(x, y)).abs())
+  )
+  clarity = plane_of(width, height, (x, y) => {
+    room = (ink_on(backdrop.at(x, y), pivot) - brightness_at(picture, x, y)).abs()
+    (room * strength.max_opacity / 255 - texture.at(x, y)).clamp(0, strength.visibility)
+  })
+
+  Survey { strength, backdrop, pivot, texture, clarity }
 }

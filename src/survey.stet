@@ -1,0 +1,101 @@
+// What a mark would be up against at each pixel. None of it depends on where the mark goes, so it's
+// worked out once, and every placement is scored from it.
+
+import ./blur { blur }
+import ./image { Picture, Plane }
+import ./pixel { Strength }
+
+// How many pixels a thread takes at a time.
+const batch_size = 1 << 16
+
+pub data Survey {
+  strength: Strength,
+  backdrop: Plane,  // The mean brightness around each pixel.
+  pivot: u8,        // The backdrop at which the ink turns from white to black.
+  texture: Plane,   // How far the brightness around each pixel strays from the backdrop.
+  clarity: Plane,   // How much of the visibility can be reached at each pixel.
+}
+
+pub fn Survey.new(picture: Picture, strength: Strength) -> Survey {
+  // This plane holds the brightness, then its distance from the backdrop, and finally the clarity.
+  var work = Plane {
+    width: picture.width,
+    height: picture.height,
+    values: List.filled(picture.width * picture.height, u8(0)),
+  }
+
+  work.values.parallel_chunks(batch_size, (start, edit batch) => {
+    find_brightness(edit batch, picture.rgb[3 * start..])
+  })
+
+  backdrop = blur(work)
+  pivot = choose_pivot(backdrop)
+  work.values.parallel_chunks(batch_size, (start, edit batch) => {
+    find_deviation(edit batch, backdrop.values[start..])
+  })
+
+  texture = blur(work)
+  work.values.parallel_chunks(batch_size, (start, edit batch) => {
+    rgb = picture.rgb[3 * start..]
+    find_clarity(
+      edit batch,
+      rgb,
+      backdrop.values[start..],
+      texture.values[start..],
+      pivot,
+      strength,
+    )
+  })
+
+  Survey { strength, backdrop, pivot, texture, clarity: work }
+}
+
+// A mark breaks up into white and black blotches where the backdrop hovers around the pivot, as a
+// gray wall would around 128. So this picks the middle gray that the picture has least of.
+fn choose_pivot(backdrop: Plane) -> u8 {
+  var counts = [0; 256]
+  for y in 0..backdrop.height by 8 {
+    row = backdrop.row(y)
+    for x in 0..row.size by 8 { counts[Int(row[x])] += 1 }
+  }
+
+  var best = 128
+  for offset in 1..=24 {
+    for pivot in [128 - offset, 128 + offset] {
+      if counts[pivot - 4..pivot + 4].sum() < counts[best - 4..best + 4].sum() { best = pivot }
+    }
+  }
+
+  u8(best)
+}
+
+simd fn find_brightness(edit brightness: [u8], rgb: [u8]) {
+  require rgb.size >= 3 * brightness.size
+
+  for x in 0..brightness.size {
+    brightness[x] = pixel.brightness(rgb[3 * x], rgb[3 * x + 1], rgb[3 * x + 2])
+  }
+}
+
+simd fn find_deviation(edit values: [u8], backdrop: [u8]) {
+  require backdrop.size >= values.size
+
+  for x in 0..values.size { values[x] = pixel.distance(values[x], backdrop[x]) }
+}
+
+simd fn find_clarity(
+  edit clarity: [u8],
+  rgb: [u8],
+  backdrop: [u8],
+  texture: [u8],
+  pivot: u8,
+  strength: Strength,
+) {
+  require rgb.size >= 3 * clarity.size, backdrop.size >= clarity.size, texture.size >= clarity.size
+
+  for x in 0..clarity.size {
+    brightness = pixel.brightness(rgb[3 * x], rgb[3 * x + 1], rgb[3 * x + 2])
+    room = pixel.distance(brightness, pixel.ink(backdrop[x], pivot))
+    clarity[x] = pixel.clarity(room, texture[x], strength)
+  }
+}
