@@ -1,8 +1,9 @@
 // The plain version, which says what the package should do, a pixel at a time. It shares the fast
 // code's types, and has to share none of its rules or constants.
 
-import ./image { Picture, Plane }
+import ./image { Mask, Picture, Plane }
 import ./pixel { Strength }
+import ./rect { Rect }
 import ./survey { Survey }
 
 fn plane_of(width: Int, height: Int, value: fn(Int, Int) -> Int) -> Plane {
@@ -65,4 +66,23 @@ pub fn survey_of(picture: Picture, strength: Strength) -> Survey {
   })
 
   Survey { strength, backdrop, pivot, texture, clarity }
+}
+
+fn is_inside(area: Rect, x: Int, y: Int) -> Bool {
+  0 <= x - area.x < area.width and 0 <= y - area.y < area.height
+}
+
+pub fn legibility(surveyed: Survey, mask: Mask, area: Rect, hidden: [Rect]) -> Int {
+  var reached = 0, wanted = 0
+  for y in area.y..area.y + area.height {
+    for x in area.x..area.x + area.width {
+      coverage = Int(mask.at(x - area.x, y - area.y))
+      wanted += coverage * surveyed.strength.visibility
+      if not hidden.any(hole => is_inside(hole, x, y)) {
+        reached += rounded(coverage * coverage, 255) * surveyed.clarity.at(x, y)
+      }
+    }
+  }
+
+  if wanted == 0 { 0 } else { 100 * reached / wanted }
 }

@@ -1,7 +1,8 @@
 // Images that several modules' tests use.
 
 import random
-import ./image { Picture }
+import ./image { Mask, Picture }
+import ./rect { Rect }
 
 pub fn gray_picture(width: Size, height: Size, shade: fn(Int, Int) -> Int) -> Picture {
   rgb = List.filled_by(3 * width * height, at => u8(shade(at / 3 % width, at / 3 / width)))
@@ -26,4 +27,24 @@ pub fn patchwork(width: Size, height: Size, edit rng: random.Rng) -> Picture {
   })
 
   Picture { width, height, rgb }
+}
+
+pub fn even_mask(width: Size, height: Size, coverage: u8 = 255) -> Mask {
+  Mask { width, height, values: List.filled(width * height, coverage) }
+}
+
+// A mask with clear, solid and soft pixels.
+pub fn ragged_mask(width: Size, height: Size, edit rng: random.Rng) -> Mask {
+  values = List.filled_by(width * height, _ => u8([0, 255, 255, rng.below(256)][rng.below(4)]))
+  Mask { width, height, values }
+}
+
+// These may be empty, overlap each other, or stick out of a picture of this size.
+pub fn scattered_rects(count: Size, width: Size, height: Size, edit rng: random.Rng) -> List<Rect> {
+  List.filled_by(count, _ => Rect {
+    x: rng.below(width + 6) - 3,
+    y: rng.below(height + 6) - 3,
+    width: rng.below(width / 2 + 2),
+    height: rng.below(height / 2 + 2),
+  })
 }

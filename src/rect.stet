@@ -1,0 +1,52 @@
+// Rectangles of pixels, measured from a picture's top left corner.
+
+// As far in either direction as a Size goes.
+pub type Coordinate = Int where -(1 << 56) <= it <= 1 << 56
+
+pub data Rect { x: Coordinate, y: Coordinate, width: Size, height: Size }
+
+pub fn Rect.right(self) -> Int { @x + @width }
+pub fn Rect.bottom(self) -> Int { @y + @height }
+
+pub fn Rect.contains(self, x: Int, y: Int) -> Bool {
+  @x <= x < @x + @width and @y <= y < @y + @height
+}
+
+// The pixels that are in both, or none if they share none.
+pub fn Rect.overlap(self, other: Rect) -> Rect? {
+  claim every x: Int {
+    every y: Int {
+      (@contains(x, y) and other.contains(x, y)) == (result is some(both) and both.contains(x, y))
+    }
+  }
+
+  (left, right) = (max(@x, other.x), min(@right(), other.right()))
+  (top, bottom) = (max(@y, other.y), min(@bottom(), other.bottom()))
+  if left >= right or top >= bottom { return none }
+  Rect { x: left, y: top, width: right - left, height: bottom - top }
+}
+
+// What the holes leave of a picture, as rectangles that don't overlap.
+pub fn open_parts(width: Size, height: Size, holes: [Rect]) -> List<Rect> {
+  var parts: List<Rect> = [Rect { x: 0, y: 0, width, height }]
+  for hole in holes {
+    for index in reverse 0..parts.size {
+      cut = parts[index].overlap(hole) else continue
+      for side in around(parts.swap_remove(index), cut) {
+        if side.width > 0 and side.height > 0 { parts.push(side) }
+      }
+    }
+  }
+
+  parts
+}
+
+// The parts of `outer` that are above, below, left of and right of `inner`.
+fn around(outer: Rect, inner: Rect) -> [Rect; 4] {
+  [
+    Rect { ..outer, height: inner.y - outer.y },
+    Rect { ..outer, y: inner.bottom(), height: outer.bottom() - inner.bottom() },
+    Rect { ..inner, x: outer.x, width: inner.x - outer.x },
+    Rect { ..inner, x: inner.right(), width: outer.right() - inner.right() },
+  ]
+}
