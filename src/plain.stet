@@ -2,8 +2,10 @@
 // code's types, and has to share none of its rules or constants.
 
 import ./image { Mask, Picture, Plane }
+import ./options { Options }
 import ./pixel { Strength }
 import ./rect { Rect }
+import ./search { Imprint, Placement, Refusal }
 import ./survey { Survey }
 
 fn plane_of(width: Int, height: Int, value: fn(Int, Int) -> Int) -> Plane {
@@ -85,4 +87,101 @@ pub fn legibility(surveyed: Survey, mask: Mask, area: Rect, hidden: [Rect]) -> I
   }
 
   if wanted == 0 { 0 } else { 100 * reached / wanted }
+}
+
+// Where each of `count` copies starts along one side, when they've slid `eighths` of the way.
+fn starts(span: Int, length: Int, count: Int, eighths: Int) -> List<Int> {
+  packed = List.filled_by(count, index => index * (span / count))
+  slack = span - (packed[count - 1] + length)
+  packed.map(start => start + slack * eighths / 8)
+}
+
+fn credit_spots(width: Int, height: Int, credit: Mask, margin: Int) -> List<Rect> {
+  (middle_x, middle_y) = ((width - credit.width) / 2, (height - credit.height) / 2)
+  (left, top) = (min(margin, middle_x), min(margin, middle_y))
+  (right, bottom) = (width - left - credit.width, height - top - credit.height)
+  corners = [
+    (right, bottom),
+    (left, bottom),
+    (middle_x, bottom),
+    (right, top),
+    (left, top),
+    (middle_x, top),
+  ]
+  corners.map(((x, y)) => Rect { x, y, width: credit.width, height: credit.height })
+}
+
+fn touches(area: Rect, protected: [Rect]) -> Bool {
+  for y in area.y..area.y + area.height {
+    for x in area.x..area.x + area.width {
+      if protected.any(other => is_inside(other, x, y)) { return true }
+    }
+  }
+
+  false
+}
+
+fn is_legible(placement: Placement, needed: Int, level: Int) -> Bool {
+  placement.credit.legibility >= level
+    and placement.copies.count(each => each.legibility >= level) >= needed
+}
+
+pub fn best_placement(
+  surveyed: Survey,
+  mark: Mask,
+  credit: Mask,
+  protected: [Rect],
+  options: Options,
+) -> Placement fails Refusal {
+  (width, height) = (surveyed.clarity.width, surveyed.clarity.height)
+  if options.columns > width / mark.width or options.rows > height / mark.height {
+    fail :mark_too_large
+  }
+
+  if credit.width > width or credit.height > height { fail :credit_too_large }
+
+  lines = credit_spots(width, height, credit, options.credit_margin)
+    .filter(area => not touches(area, protected))
+    .map(area => Imprint { area, legibility: legibility(surveyed, credit, area, []) })
+  if lines.is_empty() { fail :credit_blocked }
+
+  // Each placement, with its grid's squared distance from the center.
+  var candidates = List<(Placement, Int)>()
+  for down in 0..=8 {
+    for across in 0..=8 {
+      for line in lines {
+        var copies = List<Imprint>()
+        for y in starts(height, mark.height, options.rows, down) {
+          for x in starts(width, mark.width, options.columns, across) {
+            area = Rect { x, y, width: mark.width, height: mark.height }
+            score = legibility(surveyed, mark, area, protected + [line.area])
+            copies.push(Imprint { area, legibility: score })
+          }
+        }
+
+        off_center = (across - 4).pow(2) + (down - 4).pow(2)
+        candidates.push((Placement { copies, credit: line }, off_center))
+      }
+    }
+  }
+
+  pick(candidates, options)
+}
+
+fn pick(candidates: [(Placement, Int)], options: Options) -> Placement fails Refusal {
+  needed = options.min_copies else (options.columns * options.rows)
+
+  var level = 100
+  while not candidates.any(((placement, _)) => is_legible(placement, needed, level)) { level -= 1 }
+  if level < options.min_legibility { fail :illegible(level) }
+
+  var ranked = List<(Placement, (Int, Int, Int))>()
+  for (placement, off_center) in candidates {
+    if not is_legible(placement, needed, options.min_legibility) { continue }
+    copies = placement.copies.filter(each => each.legibility >= options.min_legibility)
+    total = placement.credit.legibility + copies.sum(each => each.legibility)
+    ranked.push((Placement { ..placement, copies }, (-copies.size, -total, off_center)))
+  }
+
+  ranked.sorted_by(entry => entry.1)[0].0
 }

@@ -1,7 +1,8 @@
-// Images that several modules' tests use.
+// Inputs that several modules' tests use.
 
 import random
 import ./image { Mask, Picture }
+import ./options { Options }
 import ./rect { Rect }
 
 pub fn gray_picture(width: Size, height: Size, shade: fn(Int, Int) -> Int) -> Picture {
@@ -47,4 +48,27 @@ pub fn scattered_rects(count: Size, width: Size, height: Size, edit rng: random.
     width: rng.below(width / 2 + 2),
     height: rng.below(height / 2 + 2),
   })
+}
+
+pub data Job { picture: Picture, mark: Mask, credit: Mask, protected: List<Rect>, options: Options }
+
+// A small job. Many of them succeed, and the rest are refused for every reason that there is.
+pub fn any_job(edit rng: random.Rng) -> Job {
+  (width, height) = (1 + rng.below(100), 1 + rng.below(30))
+  (columns, rows) = (1 + rng.below(3), 1 + rng.below(2))
+  Job {
+    picture: patchwork(width, height, edit rng),
+    mark: ragged_mask(1 + rng.below(width / columns + 1), 1 + rng.below(4), edit rng),
+    credit: ragged_mask(1 + rng.below(width + 1), 1 + rng.below(3), edit rng),
+    protected: scattered_rects(rng.below(4), width, height, edit rng),
+    options: Options {
+      visibility: u8(1 + rng.below([60, 255][rng.below(2)])),
+      max_opacity: u8(rng.below(256)),
+      min_legibility: 1 + rng.below(60),
+      columns,
+      rows,
+      min_copies: if rng.below(3) == 0 { none } else { 1 + rng.below(columns * rows) },
+      credit_margin: rng.below(5),
+    },
+  }
 }
