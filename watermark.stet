@@ -3,9 +3,49 @@
 pub module
 
 import ./src/image
-
-pub type Side = image.Side
+import ./src/options as settings
+import ./src/paint { paint }
+import ./src/pixel
+import ./src/plain
+import ./src/rect
+import ./src/score
+import ./src/search
+import ./src/survey { Survey }
 
 pub type Picture = image.Picture
 pub type Mask = image.Mask
 pub type WrongSize = image.WrongSize
+pub type Rect = rect.Rect
+pub type Options = settings.Options
+pub type Imprint = search.Imprint
+pub type Refusal = search.Refusal
+
+// The ranges of those types' fields.
+pub type Side = image.Side
+pub type Coordinate = rect.Coordinate
+pub type Visibility = pixel.Visibility
+pub type Count = settings.Count
+pub type MinLegibility = settings.MinLegibility
+pub type Percent = score.Percent
+
+// The stamped picture, with the place and score of each copy of the mark, in reading order, and of
+// the credit line.
+pub data Preview { picture: Picture, copies: List<Imprint>, credit: Imprint }
+
+// Finds the most legible placement for the mark and the credit line, and blends them in. Protected
+// areas may overlap, or stick out of the picture. If the caller doesn't use `picture` again, the
+// preview takes over its memory.
+pub fn stamp(
+  take picture: Picture,
+  mark: Mask,
+  credit: Mask,
+  protected: [Rect] = [],
+  options: Options = Options {},
+) -> Preview fails Refusal {
+  tested claim same as plain.stamp
+
+  survey = Survey.new(picture, settings.strength_of(options))
+  placement = search.best_placement(survey, mark, credit, protected, options)
+  paint(edit picture, survey, mark, credit, protected, placement)
+  Preview { picture, copies: placement.copies, credit: placement.credit }
+}

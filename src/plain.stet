@@ -1,6 +1,7 @@
 // The plain version, which says what the package should do, a pixel at a time. It shares the fast
 // code's types, and has to share none of its rules or constants.
 
+import /watermark { Preview }
 import ./image { Mask, Picture, Plane }
 import ./options { Options }
 import ./pixel { Strength }
@@ -184,4 +185,52 @@ fn pick(candidates: [(Placement, Int)], options: Options) -> Placement fails Ref
   }
 
   ranked.sorted_by(entry => entry.1)[0].0
+}
+
+fn coverage_at(x: Int, y: Int, mark: Mask, credit: Mask, placement: Placement) -> Int {
+  line = placement.credit.area
+  if is_inside(line, x, y) { return credit.at(x - line.x, y - line.y) }
+
+  found = placement.copies.first_where(each => is_inside(each.area, x, y)) else return 0
+  mark.at(x - found.area.x, y - found.area.y)
+}
+
+pub fn stamp(
+  take picture: Picture,
+  mark: Mask,
+  credit: Mask,
+  protected: [Rect],
+  options: Options,
+) -> Preview fails Refusal {
+  strength = Strength { visibility: options.visibility, max_opacity: options.max_opacity }
+  surveyed = survey_of(picture, strength)
+  placement = best_placement(surveyed, mark, credit, protected, options)
+
+  var rgb = List<u8>()
+  for y in 0..picture.height {
+    for x in 0..picture.width {
+      coverage = coverage_at(x, y, mark, credit, placement)
+      if coverage == 0 or protected.any(area => is_inside(area, x, y)) {
+        rgb.extend(picture.at(x, y))
+        continue
+      }
+
+      ink = ink_on(surveyed.backdrop.at(x, y), surveyed.pivot)
+      room = (ink - brightness_at(picture, x, y)).abs()
+      contrast = Int(options.visibility) + surveyed.texture.at(x, y)
+      var opacity = 0
+      while opacity < options.max_opacity and opacity * room < 255 * contrast { opacity += 1 }
+
+      alpha = rounded(opacity * coverage, 255)
+      for channel in picture.at(x, y) {
+        rgb.push(u8(rounded(channel * (255 - alpha) + ink * alpha, 255)))
+      }
+    }
+  }
+
+  Preview {
+    picture: Picture { ..picture, rgb },
+    copies: placement.copies,
+    credit: placement.credit,
+  }
 }

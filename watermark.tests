@@ -1,0 +1,100 @@
+// Each call of `stamp` here is also compared with the plain version.
+
+import random
+import ./src/samples { even_mask, flat_picture, gray_picture }
+
+fn stamp_bar(picture: Picture, options: Options = Options {}) -> Preview {
+  stamp(picture, even_mask(picture.width, 4), even_mask(6, 2), options: options)
+}
+
+// The color in column `x` of the first copy's top row.
+fn color_in_mark(preview: Preview, x: Int) -> [u8; 3] {
+  preview.picture.at(x, preview.copies[0].area.y)
+}
+
+test "one mark is light on night and dark on snow, and as visible on both" {
+  preview = stamp_bar(gray_picture(80, 30, (x, _) => if x < 40 { 0 } else { 255 }))
+  expect color_in_mark(preview, 0) == [40, 40, 40]
+  expect color_in_mark(preview, 79) == [215, 215, 215]
+}
+
+test "the mark is stronger over texture, by the texture's depth" {
+  preview = stamp_bar(gray_picture(80, 40, (x, y) => if x < 40 { 0 } else { (x + y) % 2 * 30 }))
+  expect color_in_mark(preview, 0) == [40, 40, 40]
+  expect color_in_mark(preview, 60 + preview.copies[0].area.y % 2) == [55, 55, 55]
+}
+
+test "the ceiling wins over the visibility, and the score says so" {
+  preview = stamp_bar(flat_picture(20, 30, 0), Options { max_opacity: 30 })
+  expect color_in_mark(preview, 0) == [30, 30, 30]
+  expect preview.copies[0].legibility == 75 and preview.credit.legibility == 75
+}
+
+test "a preview is never returned with nothing to see" {
+  night = flat_picture(20, 30, 0)
+  (solid, blank) = (even_mask(4, 4), even_mask(4, 4, 0))
+  expect stamp(night, blank, solid) fails :illegible(0)
+  expect stamp(night, solid, blank) fails :illegible(0)
+  expect stamp(night, solid, solid, options: Options { max_opacity: 0 }) fails :illegible(0)
+}
+
+test "a mark as large as the picture goes around a protected area and the credit line" {
+  face = Rect { x: 1, y: 1, width: 2, height: 1 }
+  preview = stamp(
+    flat_picture(5, 3, 0),
+    even_mask(5, 3),
+    Mask.new(3, 1, [255, 0, 128]),
+    [face],
+    Options { credit_margin: 0 },
+  )
+  shades = [[40, 40, 40, 40, 40], [40, 0, 0, 40, 40], [40, 40, 40, 0, 20]]
+  expect preview.picture == gray_picture(5, 3, (x, y) => shades[y][x])
+  expect preview.copies[0].legibility == 66
+}
+
+test "protected areas may be as large and as far away as their type allows" {
+  (night, dot) = (flat_picture(20, 30, 0), even_mask(1, 1))
+  far = Rect { x: each(-(1 << 56), 1 << 56), y: 0, width: 1 << 56, height: 1 << 56 }
+  expect stamp(night, dot, dot, [far]) == stamp(night, dot, dot)
+  expect stamp(night, dot, dot, [Rect { ..far, x: 0 }]) fails :credit_blocked
+}
+
+test "a picture that's split among threads comes out as the plain version's does" {
+  set_time_limit(120s)
+  var rng = random.new(7)
+  picture = samples.patchwork(331, 203, edit rng)
+  (mark, credit) = (samples.ragged_mask(70, 9, edit rng), samples.ragged_mask(90, 5, edit rng))
+  protected = [Rect { x: 100, y: 50, width: 90, height: 80 }]
+  options = Options { columns: 3, rows: 3, min_copies: 4, min_legibility: 20 }
+  expect stamp(picture, mark, credit, protected, options)
+    == plain.stamp(picture, mark, credit, protected, options)
+}
+
+fn covers(mask: Mask, area: Rect, x: Int, y: Int) -> Bool {
+  area.contains(x, y) and mask.at(x - area.x, y - area.y) > 0
+}
+
+test "only covered, unprotected pixels change, and none by more than the ceiling" (seed: u32) {
+  var rng = random.new(seed)
+  job = samples.any_job(edit rng)
+  preview = stamp(job.picture, job.mark, job.credit, job.protected, job.options) catch _ { return }
+
+  for y in 0..job.picture.height {
+    for x in 0..job.picture.width {
+      is_covered = covers(job.credit, preview.credit.area, x, y)
+        or preview.copies.any(each => covers(job.mark, each.area, x, y))
+      is_protected = job.protected.any(area => area.contains(x, y))
+      limit = if is_covered and not is_protected { Int(job.options.max_opacity) } else { 0 }
+      for channel in 0..3 {
+        before = Int(job.picture.at(x, y)[channel])
+        change = preview.picture.at(x, y)[channel] - before
+        expect -(limit * before + 127) <= 255 * change <= limit * (255 - before) + 127
+      }
+    }
+  }
+}
+
+test "a refusal explains itself" {
+  expect "{Refusal.illegible(47)}"
+    == "no placement is legible enough: the best scores 47 out of 100"
+}
