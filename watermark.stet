@@ -42,6 +42,18 @@ pub fn stamp(
   protected: [Rect] = [],
   options: Options = Options {},
 ) -> Preview fails Refusal {
+  spec original = old picture
+
+  // The credit line is never cropped.
+  claim if succeeds {
+    search.is_whole(result.credit.area, credit, original.width, original.height, protected)
+  }
+
+  // There are enough copies, and they and the credit line all score high enough.
+  claim if succeeds {
+    search.is_legible_enough(result.copies, result.credit, options)
+  }
+
   tested claim same as plain.stamp
 
   survey = Survey.new(picture, settings.strength_of(options))

@@ -47,6 +47,9 @@ fn position(span: Side, length: Side, count: Side, index: Size, shift: Eighths) 
 // The right, left and middle of the bottom edge, and then of the top edge.
 pub fn credit_spots(width: Side, height: Side, credit: Mask, margin: Size) -> List<Rect> {
   require credit.width <= width, credit.height <= height
+  claim every spot in result {
+    spot.is_within(width, height) and spot.width == credit.width and spot.height == credit.height
+  }
 
   (spare_width, spare_height) = (width - credit.width, height - credit.height)
   (left, top) = (min(margin, spare_width / 2), min(margin, spare_height / 2))

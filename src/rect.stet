@@ -12,6 +12,17 @@ pub fn Rect.contains(self, x: Int, y: Int) -> Bool {
   @x <= x < @x + @width and @y <= y < @y + @height
 }
 
+pub spec fn Rect.is_within(self, width: Int, height: Int) -> Bool {
+  @x >= 0 and @y >= 0 and @x + @width <= width and @y + @height <= height
+}
+
+// No pixel is in both.
+pub spec fn Rect.is_clear_of(self, other: Rect) -> Bool {
+  every x: Int {
+    every y: Int { not (@contains(x, y) and other.contains(x, y)) }
+  }
+}
+
 // The pixels that are in both, or none if they share none.
 pub fn Rect.overlap(self, other: Rect) -> Rect? {
   claim every x: Int {

@@ -30,6 +30,21 @@ pub Refusal is Shown {
   }
 }
 
+// `area` holds all of the mask, inside the picture and clear of every protected area.
+pub spec fn is_whole(area: Rect, mask: Mask, width: Int, height: Int, protected: [Rect]) -> Bool {
+  area.width == mask.width
+    and area.height == mask.height
+    and area.is_within(width, height)
+    and every other in protected { other.is_clear_of(area) }
+}
+
+pub spec fn is_legible_enough(copies: [Imprint], credit: Imprint, options: Options) -> Bool {
+  credit.legibility >= options.min_legibility
+    and copies.size
+      >= (if options.min_copies is some(count) { count } else { options.columns * options.rows })
+    and every each in copies { each.legibility >= options.min_legibility }
+}
+
 pub fn best_placement(
   survey: Survey,
   mark: Mask,
@@ -37,6 +52,12 @@ pub fn best_placement(
   protected: [Rect],
   options: Options,
 ) -> Placement fails Refusal {
+  claim if succeeds {
+    is_whole(result.credit.area, credit, survey.clarity.width, survey.clarity.height, protected)
+  }
+
+  claim if succeeds { is_legible_enough(result.copies, result.credit, options) }
+
   (width, height) = (survey.clarity.width, survey.clarity.height)
   if not layout.grid_fits(width, height, mark, options) { fail :mark_too_large }
 
@@ -75,6 +96,12 @@ pub fn best_placement(
 // The spots where the credit line would be whole, with its score in each.
 fn credit_choices(survey: Survey, credit: Mask, protected: [Rect], margin: Size) -> List<Imprint>
     fails Refusal {
+  claim if succeeds {
+    every line in result {
+      is_whole(line.area, credit, survey.clarity.width, survey.clarity.height, protected)
+    }
+  }
+
   (width, height) = (survey.clarity.width, survey.clarity.height)
   if credit.width > width or credit.height > height { fail :credit_too_large }
 

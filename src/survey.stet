@@ -17,6 +17,9 @@ pub data Survey {
 }
 
 pub fn Survey.new(picture: Picture, strength: Strength) -> Survey {
+  claim result.strength == strength
+  claim result.clarity.width == picture.width and result.clarity.height == picture.height
+
   // This plane holds the brightness, then its distance from the backdrop, and finally the clarity.
   var work = Plane {
     width: picture.width,
