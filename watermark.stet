@@ -4,7 +4,7 @@ pub module
 
 import ./src/image
 import ./src/options as settings
-import ./src/paint { paint }
+import ./src/paint { may_change, paint }
 import ./src/pixel
 import ./src/plain
 import ./src/rect
@@ -43,6 +43,33 @@ pub fn stamp(
   options: Options = Options {},
 ) -> Preview fails Refusal {
   spec original = old picture
+
+  claim if succeeds {
+    result.picture.width == original.width and result.picture.height == original.height
+  }
+
+  // Pixels outside the masks, and inside protected areas, are exactly as they were.
+  claim if succeeds {
+    every at in 0..original.rgb.size {
+      result.picture.rgb[at] == original.rgb[at]
+        or may_change(
+          at % (3 * original.width) / 3,
+          at / (3 * original.width),
+          mark,
+          result.copies,
+          credit,
+          result.credit,
+          protected,
+        )
+    }
+  }
+
+  // No pixel is stamped more opaquely than the ceiling.
+  claim if succeeds {
+    every at in 0..original.rgb.size {
+      pixel.is_within_opacity(original.rgb[at], result.picture.rgb[at], options.max_opacity)
+    }
+  }
 
   // The credit line is never cropped.
   claim if succeeds {

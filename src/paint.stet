@@ -4,11 +4,31 @@
 import ./image { Mask, Picture }
 import ./pixel { Strength }
 import ./rect { Rect }
-import ./search { Placement }
+import ./search { Imprint, Placement }
 import ./survey { Survey }
 
 // A run of this many pixels is skipped if nothing covers it.
 const block_size = 64
+
+spec fn covers(mask: Mask, area: Rect, x: Int, y: Int) -> Bool {
+  0 <= x - area.x < mask.width
+    and 0 <= y - area.y < mask.height
+    and mask.at(x - area.x, y - area.y) > 0
+}
+
+// The credit line or a copy of the mark covers the pixel, and it isn't protected.
+pub spec fn may_change(
+  x: Int,
+  y: Int,
+  mark: Mask,
+  copies: [Imprint],
+  credit: Mask,
+  line: Imprint,
+  protected: [Rect],
+) -> Bool {
+  (covers(credit, line.area, x, y) or any each in copies { covers(mark, each.area, x, y) })
+    and every area in protected { not area.contains(x, y) }
+}
 
 pub fn paint(
   edit picture: Picture,
@@ -18,15 +38,28 @@ pub fn paint(
   protected: [Rect],
   placement: Placement,
 ) {
+  claim picture.width == old picture.width and picture.height == old picture.height
+  claim every at in 0..picture.rgb.size {
+    pixel.is_within_opacity((old picture).rgb[at], picture.rgb[at], survey.strength.max_opacity)
+  }
+
+  claim every at in 0..picture.rgb.size {
+    picture.rgb[at] == (old picture).rgb[at]
+      or may_change(
+        at % (3 * picture.width) / 3,
+        at / (3 * picture.width),
+        mark,
+        placement.copies,
+        credit,
+        placement.credit,
+        protected,
+      )
+  }
+
   width = picture.width
   picture.rgb.parallel_chunks(3 * width, (start, edit row) => {
     y = start / (3 * width)
-
-    var coverage = List.filled(width, u8(0))
-    for each in placement.copies { lay(edit coverage, y, mark, each.area) }
-    lay(edit coverage, y, credit, placement.credit.area)
-    for area in protected { erase(edit coverage, y, area) }
-
+    coverage = row_coverage(width, y, mark, credit, protected, placement)
     blend_row(
       edit row,
       coverage,
@@ -38,14 +71,42 @@ pub fn paint(
   })
 }
 
+fn row_coverage(
+  width: Size,
+  y: Size,
+  mark: Mask,
+  credit: Mask,
+  protected: [Rect],
+  placement: Placement,
+) -> List<u8> {
+  claim result.size == width
+  claim every x in 0..width {
+    result[x] == 0 or may_change(x, y, mark, placement.copies, credit, placement.credit, protected)
+  }
+
+  var coverage = List.filled(width, u8(0))
+  for each in placement.copies { lay(edit coverage, y, mark, each.area) }
+  lay(edit coverage, y, credit, placement.credit.area)
+  for area in protected { erase(edit coverage, y, area) }
+  coverage
+}
+
 // Puts a mask that's placed at `area` into row `y`, replacing whatever was there.
 fn lay(edit coverage: [u8], y: Size, mask: Mask, area: Rect) {
+  claim every x in 0..coverage.size {
+    coverage[x] == (old coverage)[x] or coverage[x] == 0 or covers(mask, area, x, y)
+  }
+
   if area.y <= y < area.bottom() {
     coverage[area.x..area.right()].copy_from(mask.row(y - area.y))
   }
 }
 
 fn erase(edit coverage: [u8], y: Size, area: Rect) {
+  claim every x in 0..coverage.size {
+    coverage[x] == if area.contains(x, y) { 0 } else { (old coverage)[x] }
+  }
+
   row = Rect { x: 0, y, width: coverage.size, height: 1 }
   if area.overlap(row) is some(span) { coverage[span.x..span.right()].fill(0) }
 }
@@ -61,6 +122,11 @@ simd fn blend_row(
   require rgb.size == 3 * coverage.size,
     backdrop.size == coverage.size,
     texture.size == coverage.size
+  claim every at in 0..rgb.size {
+    pixel.is_within_opacity((old rgb)[at], rgb[at], strength.max_opacity)
+  }
+
+  claim every at in 0..rgb.size { coverage[at / 3] > 0 or rgb[at] == (old rgb)[at] }
 
   for start in 0..coverage.size by block_size {
     end = min(start + block_size, coverage.size)
