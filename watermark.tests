@@ -1,5 +1,3 @@
-// Each call of `stamp` here is also compared with the plain version.
-
 import random
 import ./src/samples { even_mask, flat_picture, gray_picture }
 
@@ -57,6 +55,34 @@ test "protected areas may be as large and as far away as their type allows" {
   far = Rect { x: each(-(1 << 56), 1 << 56), y: 0, width: 1 << 56, height: 1 << 56 }
   expect stamp(night, dot, dot, [far]) == stamp(night, dot, dot)
   expect stamp(night, dot, dot, [Rect { ..far, x: 0 }]) fails :credit_blocked
+}
+
+type Outcome = stamped(Preview) | refused(Refusal)
+
+fn outcome_of(attempt: fn() -> Preview fails Refusal) -> Outcome {
+  preview = attempt() catch refusal { return :refused(refusal) }
+  :stamped(preview)
+}
+
+test "it stamps and refuses as the plain version does" (seed: u32) {
+  var rng = random.new(seed)
+  samples.Job { picture, mark, credit, protected, options } = samples.any_job(edit rng)
+  expected = outcome_of(() => plain.stamp(picture, mark, credit, protected, options))
+  expect outcome_of(() => stamp(picture, mark, credit, protected, options)) == expected
+}
+
+test "generated jobs are often stamped, and meet every kind of refusal" {
+  var rng = random.new(1), outcomes = List<Outcome>()
+  for _ in 0..100 {
+    samples.Job { picture, mark, credit, protected, options } = samples.any_job(edit rng)
+    outcomes.push(outcome_of(() => stamp(picture, mark, credit, protected, options)))
+  }
+
+  expect outcomes.count(outcome => outcome is :stamped(_)) >= 30
+  expect outcomes.any(outcome => outcome is :refused(:illegible(_)))
+  for refusal in [Refusal.mark_too_large, :credit_too_large, :credit_blocked] {
+    expect outcomes.has(:refused(refusal))
+  }
 }
 
 test "a picture that's split among threads comes out as the plain version's does" {

@@ -173,7 +173,10 @@ fn pick(candidates: [(Placement, Int)], options: Options) -> Placement fails Ref
   needed = options.min_copies else (options.columns * options.rows)
 
   var level = 100
-  while not candidates.any(((placement, _)) => is_legible(placement, needed, level)) { level -= 1 }
+  while level > 0 and not candidates.any(((placement, _)) => is_legible(placement, needed, level)) {
+    level -= 1
+  }
+
   if level < options.min_legibility { fail :illegible(level) }
 
   var ranked = List<(Placement, (Int, Int, Int))>()
