@@ -1,7 +1,7 @@
 // The plain version, which says what the package should do, a pixel at a time. It shares the fast
 // code's types, and has to share none of its rules or constants.
 
-import /watermark { Preview }
+import ../watermark { Preview }
 import ./image { Mask, Picture, Plane }
 import ./options { Options }
 import ./pixel { Strength }
