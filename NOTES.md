@@ -13,3 +13,14 @@
 4. The credit line is whole: no edge, protected area or copy of the mark cuts into it.
 5. Everything that's stamped is as legible as I asked. If no placement is, I'm told so, and only then.
 6. The fast code gives the same preview, scores and refusals as the plain version.
+
+## Other rules
+- A copy is always wholly inside the picture, and is never scaled or rotated. A protected area or the credit line may hide part of it.
+- The credit line hides the mark in its whole rectangle, even where its own mask is clear.
+- The credit line adapts as the mark does, with the same visibility and ceiling.
+- Among equal spots, the credit line prefers the bottom edge to the top, and then right, left and middle, in that order.
+- A protected area may be empty, overlap another, or stick out of the picture.
+- A blank mask scores 0, so a blank mark or credit line is refused as illegible.
+- Brightness is the Rec. 601 luma of the stored bytes, and blending is done on those bytes, with no gamma correction.
+- The ink turns from white to black at the gray from 104 to 152 that the picture has least of, so that a gray wall gets one ink.
+- If several refusals apply, the first of these is given: mark too large, credit too large, credit blocked, illegible.

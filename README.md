@@ -1,3 +1,84 @@
 # watermark
 
-A Stet package that stamps previews with a mark whose strength adapts to the picture.
+A Stet package that stamps previews with a mark whose strength adapts to the picture: light on night, dark on snow, and stronger over texture. It compares placements, blends the best one in, and scores each copy of the mark. If no placement is legible enough, it fails and says why.
+
+## Using it
+
+Add it with `stet add DIR stock/watermark`, where DIR is this folder.
+
+```stet
+import stock/watermark { Mask, Options, Picture, Rect }
+
+fn main() {
+  // A picture has three bytes (RGB) for each pixel. A mask has one: 0 outside, and 255 inside.
+  snow = Picture.new(600, 400, List.filled(600 * 400 * 3, u8(245)))
+  mark = Mask.new(120, 40, List.filled(120 * 40, u8(255)))
+  credit = Mask.new(150, 12, List.filled(150 * 12, u8(255)))
+  face = Rect { x: 200, y: 0, width: 200, height: 200 }
+
+  options = Options { columns: 3, rows: 2, min_copies: 4 }
+  preview = watermark.stamp(snow, mark, credit, [face], options)
+
+  // preview.picture.rgb has the stamped pixels.
+  for each in preview.copies {
+    Console.print("the copy at {each.area.x}, {each.area.y} scores {each.legibility}")
+  }
+}
+```
+
+This stamps five copies, and leaves out the one that the face would hide. The package reads no file formats and draws no text, so you bring the pixels and the masks.
+
+| Option | Default | Meaning |
+|-|-|-|
+| `visibility` | 40 | The levels of brightness, of 255, that the mark should stand out by |
+| `max_opacity` | 128 | The ceiling on opacity, where 255 is solid ink |
+| `min_legibility` | 60 | The score, from 1 to 100, that the credit line and each copy need |
+| `columns`, `rows` | 1, 1 | The grid of copies |
+| `min_copies` | all | How many copies have to be legible. The others are left out |
+| `credit_margin` | 8 | The pixels between the credit line and the edge, as far as there's room |
+
+| `stamp` fails with | When |
+|-|-|
+| `:illegible(best)` | No placement is legible enough. `best` is the highest `min_legibility` that would work, or 0 if none would |
+| `:mark_too_large` | The copies don't fit in the picture side by side |
+| `:credit_too_large` | The credit line is wider or taller than the picture |
+| `:credit_blocked` | All six spots for the credit line touch a protected area |
+
+For a demo that draws a winter night, stamps it and saves preview.ppm:
+
+    stet build examples/demo.stet -o tmp/demo && tmp/demo
+
+## How it decides
+
+- **Ink.** A pixel is blended toward white if the 15 by 15 pixels around it are dark, and toward black if they're light. So a letter that crosses a horizon changes ink there.
+- **Opacity.** It's the least that moves the pixel's brightness by `visibility` plus the depth of the texture around it, or the ceiling if that's lower.
+- **Legibility.** It's the percentage of `visibility` that's reached above the texture, averaged over the mask. What a protected area or the credit line hides counts as 0. Soft edges count for less, so smoothed lettering tops out near 97 when it's large, and near 75 when it's 12 pixels tall. The score measures contrast, and hasn't been calibrated against human readers.
+- **Placement.** The grid slides through 9 by 9 positions, and each is paired with six spots for the credit line, along the bottom and top edges. The pair with the most legible copies wins, then the highest total score, then the most central grid.
+
+## Speed
+
+The loops are vectorized, and spread over the cores. These times are for 15 copies, on an AMD EPYC:
+
+| Picture | Four cores | One core | The plain version, which isn't tuned at all |
+|-|-|-|-|
+| 600 by 400 | 0.5 ms | 0.8 ms | 0.13 s |
+| 1800 by 1200 | 2.6 ms | 5.3 ms | 1.2 s |
+| 6000 by 4000 | 21 ms | 70 ms | 13 s |
+
+    stet build examples/benchmark.stet -o tmp/benchmark && tmp/benchmark
+
+Beside the picture, it needs three bytes for each pixel, and a copy of each mask.
+
+## What's proved and what's tested
+
+Proved of every preview that `stamp` returns:
+- A pixel is exactly unchanged if it's in a protected area, or if neither the credit line nor a reported copy covers it.
+- No color channel has moved further toward black or white than the ceiling allows, to the nearest level.
+- The credit line's area holds its whole mask, is inside the picture, and touches no protected area. That all of the mask is then drawn there, with no copy over it, is only tested.
+- There are at least as many copies as you asked for, and their scores and the credit line's reach `min_legibility`. That the scores are right is only tested.
+
+It's also proved that, given a pixel's texture and its distance from the ink, the opacity is the least that reaches the visibility, or else the ceiling.
+
+Only tested: that `stamp` gives the same pixels, scores and refusals as the plain version in src/plain.stet. That covers the choice of ink and placement, and that it refuses only when it has to.
+
+Checked at run time: `Picture.new` and `Mask.new` fail with `WrongSize` if the bytes don't match the size, or there are none. An option that's out of range, such as more `min_copies` than the grid holds, is a panic. Indexes and sums are guarded, and it isn't proved that no guard can fail.
