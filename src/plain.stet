@@ -20,7 +20,7 @@ fn plane_of(width: Int, height: Int, value: fn(Int, Int) -> Int) -> Plane {
 
 fn rounded(dividend: Int, divisor: Int) -> Int { (2 * dividend + divisor) / (2 * divisor) }
 
-pub fn blur(plane: Plane) -> Plane {
+fn blur(plane: Plane) -> Plane {
   plane_of(plane.width, plane.height, (x, y) => {
     var total = 0
     for row in y - 7..=y + 7 {

@@ -1,9 +1,11 @@
 // What a mark would be up against at each pixel. None of it depends on where the mark goes, so it's
 // worked out once, and every placement is scored from it.
 
-import ./blur { blur }
+import parallel
 import ./image { Picture, Plane }
 import ./pixel { Strength }
+import ./rect { Rect }
+import ./scan { Scan }
 
 // How many pixels a thread takes at a time.
 const batch_size = 1 << 16
@@ -20,24 +22,23 @@ pub fn Survey.new(picture: Picture, strength: Strength) -> Survey {
   claim result.strength == strength
   claim result.clarity.width == picture.width and result.clarity.height == picture.height
 
-  // This plane holds the brightness, then its distance from the backdrop, and finally the clarity.
-  var work = Plane {
-    width: picture.width,
-    height: picture.height,
-    values: List.filled(picture.width * picture.height, u8(0)),
-  }
-
-  work.values.parallel_chunks(batch_size, (start, edit batch) => {
-    find_brightness(edit batch, picture.rgb[3 * start..])
+  (width, height) = (picture.width, picture.height)
+  var backdrop = Plane { width, height, values: List.filled(width * height, u8(0)) }
+  var texture = Plane { width, height, values: List.filled(width * height, u8(0)) }
+  edit backdrops = backdrop.values[..]
+  edit textures = texture.values[..]
+  band_height = max(height.ceil_div(8), 64)
+  parallel.each_index(height.ceil_div(band_height), index => {
+    scan_band(
+      picture,
+      index * band_height,
+      edit backdrops.chunk_up_to(index, band_height * width),
+      edit textures.chunk_up_to(index, band_height * width),
+    )
   })
 
-  backdrop = blur(work)
   pivot = choose_pivot(backdrop)
-  work.values.parallel_chunks(batch_size, (start, edit batch) => {
-    find_deviation(edit batch, backdrop.values[start..])
-  })
-
-  texture = blur(work)
+  var work = Plane { width, height, values: List.filled(width * height, u8(0)) }
   work.values.parallel_chunks(batch_size, (start, edit batch) => {
     rgb = picture.rgb[3 * start..]
     find_clarity(
@@ -72,18 +73,17 @@ fn choose_pivot(backdrop: Plane) -> u8 {
   u8(best)
 }
 
-simd fn find_brightness(edit brightness: [u8], rgb: [u8]) {
-  require rgb.size >= 3 * brightness.size
-
-  for x in 0..brightness.size {
-    brightness[x] = pixel.brightness(rgb[3 * x], rgb[3 * x + 1], rgb[3 * x + 2])
+simd fn scan_band(picture: Picture, top: Size, edit backdrop: [u8], edit texture: [u8]) {
+  width = picture.width
+  area = Rect { x: 0, y: top, width, height: backdrop.size / width }
+  var band = Scan.new(width, picture.height, area)
+  for index in 0..area.height {
+    band.advance(
+      (y, edit row) => scan.find_brightness(edit row, picture.rgb, y * width - scan.halo)
+    )
+    backdrop.chunk(index, width).copy_from(band.row().backdrop[..width])
+    texture.chunk(index, width).copy_from(band.row().texture[..width])
   }
-}
-
-simd fn find_deviation(edit values: [u8], backdrop: [u8]) {
-  require backdrop.size >= values.size
-
-  for x in 0..values.size { values[x] = pixel.distance(values[x], backdrop[x]) }
 }
 
 simd fn find_clarity(

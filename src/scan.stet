@@ -1,0 +1,248 @@
+// Works out the brightness, the backdrop and the texture of part of a picture, a row at a time. It
+// only keeps the rows that its two blurs still need, so they stay in the cache.
+
+import ./image { Side }
+import ./pixel
+import ./rect { Rect }
+import ./vector { Vector, Words, evens, interleave, lanes, load, odds, store, vector_of, words_of }
+
+const radius = 7
+const window = 2 * radius + 1
+
+// A pixel's texture depends on the pixels up to this far away.
+pub const halo = 2 * radius
+
+// The sums down 64 columns of a window.
+type Columns { even: Words = [0; 32], odd: Words = [0; 32] }
+
+// The latest rows of a plane. Row `y` replaces row `y - 16`.
+type Ring { stride: Size, bytes: List<u8> }
+
+const ring_rows = window + 1
+
+fn Ring.new(stride: Size) -> Ring {
+  Ring { stride, bytes: List.filled(ring_rows * stride + lanes, u8(0)) }
+}
+
+inline fn Ring.row(self, y: Size) -> edit [u8] { @bytes[y % ring_rows * @stride..][..@stride] }
+
+// The end of this runs into another row, but only in lanes that aren't used.
+inline fn Ring.row_from(self, y: Size, start: Size) -> [u8] {
+  @bytes[y % ring_rows * @stride + start..][..@stride]
+}
+
+// A blur's window starts at its own lane, so each stage's rows start 7 pixels to the right of the
+// last one's, and the texture's start where the area does.
+pub type Scan {
+  width: Side,
+  height: Side,
+  area: Rect,
+  brightness: Ring,
+  brightness_sums: List<Columns>,
+  backdrop: Ring,   // The mean brightness around each pixel.
+  deviation: Ring,  // How far each pixel's brightness is from its backdrop.
+  deviation_sums: List<Columns>,
+  texture: List<u8>,  // The mean deviation around each pixel.
+  next_brightness: Size,
+  next_backdrop: Size,
+  next_texture: Size,
+}
+
+// One row of the area. Each slice is filled out to whole vectors, with lanes that mean nothing.
+pub data Row { brightness: [u8], backdrop: [u8], texture: [u8] }
+  where backdrop.size == brightness.size and texture.size == brightness.size
+
+// The size of the rows of brightness that a scan of `area` asks for. They start `halo` pixels to
+// its left.
+pub fn stride_for(area: Rect) -> Size { (area.width + 2 * halo).round_up(lanes) }
+
+// `width` and `height` are the picture's, whose edges are repeated outward.
+pub fn Scan.new(width: Side, height: Side, area: Rect) -> Scan {
+  stride = stride_for(area)
+  Scan {
+    width,
+    height,
+    area,
+    brightness: Ring.new(stride),
+    brightness_sums: List.filled(stride / lanes, Columns {}),
+    backdrop: Ring.new(stride),
+    deviation: Ring.new(stride),
+    deviation_sums: List.filled(stride / lanes, Columns {}),
+    texture: List.filled(stride, u8(0)),
+    next_brightness: max(area.y - halo, 0),
+    next_backdrop: max(area.y - radius, 0),
+    next_texture: area.y,
+  }
+}
+
+// Moves on to the area's next row. `fill` is asked for each row of brightness once, `halo` rows
+// ahead, so the caller may change the pixels of the rows that the scan has reached.
+pub inline fn Scan.advance(edit self, fill: fn(Size, edit [u8])) {
+  (y, last) = (@next_texture, @height - 1)
+  while @next_backdrop <= min(y + radius, last) {
+    while @next_brightness <= min(@next_backdrop + radius, last) {
+      edit row = @brightness.row(@next_brightness)
+      fill(@next_brightness, edit row)
+      repeat_edges(edit row, @area.x - halo, @width)
+      @next_brightness += 1
+    }
+
+    @add_backdrop()
+  }
+
+  if y == @area.y { start_sums(edit @deviation_sums, @deviation, y, last) }
+
+  edit texture = @texture[..]
+  blur(edit @deviation_sums, @deviation, y, last, (at, means) => store(edit texture, at, means))
+  @next_texture += 1
+}
+
+pub inline fn Scan.row(self) -> Row {
+  (y, size) = (@next_texture - 1, @area.width.round_up(lanes))
+  Row {
+    brightness: @brightness.row_from(y, halo)[..size],
+    backdrop: @backdrop.row_from(y, radius)[..size],
+    texture: @texture[..size],
+  }
+}
+
+inline fn Scan.add_backdrop(edit self) {
+  (y, last) = (@next_backdrop, @height - 1)
+  if y == max(@area.y - radius, 0) { start_sums(edit @brightness_sums, @brightness, y, last) }
+
+  centers = @brightness.row_from(y, radius)
+  edit backdrop = @backdrop.row(y)
+  edit deviation = @deviation.row(y)
+  blur(edit @brightness_sums, @brightness, y, last, (at, means) => {
+    center = load(centers, at)
+    store(edit backdrop, at, means)
+    store(edit deviation, at, vector_of(k => pixel.distance(center[k], means[k])))
+  })
+
+  repeat_edges(edit deviation, @area.x - radius, @width)
+  @next_backdrop += 1
+}
+
+// Gives the lanes that are outside the picture the value at its edge. The row starts at `x`.
+inline fn repeat_edges(edit row: [u8], x: Int, width: Side) {
+  if x < 0 {
+    (first, vector) = (u8(-x), load(row, 0))
+    edge = row[first]
+    store(edit row, 0, vector_of(k => if u8(k) < first { edge } else { vector[k] }))
+  }
+
+  last = width - 1 - x
+  if last < row.size {
+    edge = row[last]
+    for at in last.round_down(lanes)..row.size by lanes {
+      (kept, vector) = (u8(max(last - at, 0)), load(row, at))
+      store(edit row, at, vector_of(k => if u8(k) < kept { vector[k] } else { edge }))
+    }
+  }
+}
+
+// No sum below holds more than 16 by 15 bytes, so none wraps. `+%` only spares the guards.
+
+inline fn add(a: Words, b: Words) -> Words { words_of(k => a[k] +% b[k]) }
+inline fn subtract(a: Words, b: Words) -> Words { words_of(k => a[k] -% b[k]) }
+
+// Sums the window of the row above `y`. Its top row may never have been filled, but whatever it
+// holds is taken away again as the window slides down to `y`.
+inline fn start_sums(edit sums: [Columns], ring: Ring, y: Size, last: Size) {
+  for row in y - radius - 1..y + radius {
+    values = ring.row(row.clamp(0, last))[..lanes * sums.size]
+    for index, edit sum in sums {
+      vector = load(values, lanes * index)
+      sum = Columns { even: add(sum.even, evens(vector)), odd: add(sum.odd, odds(vector)) }
+    }
+  }
+}
+
+// Slides the window down to row `y`, and emits the means of each 15 columns, from right to left.
+inline fn blur(edit sums: [Columns], ring: Ring, y: Size, last: Size, emit: fn(Size, Vector)) {
+  entering = ring.row(min(y + radius, last))[..lanes * sums.size]
+  leaving = ring.row(max(y - radius - 1, 0))[..lanes * sums.size]
+
+  // What the vector to the right held, for the windows that run into it.
+  var right_odd = [u16(0); 32], right_twos = right_odd, right_fours = right_odd
+  var right_eights = right_odd
+  for index in reverse 0..sums.size {
+    (below, above) = (load(entering, lanes * index), load(leaving, lanes * index))
+    even = subtract(add(sums[index].even, evens(below)), evens(above))
+    odd = subtract(add(sums[index].odd, odds(below)), odds(above))
+    sums[index] = Columns { even, odd }
+
+    // Two neighboring windows are the same 16 columns, less the last or the first.
+    twos = add(even, odd)
+    fours = add(twos, from_lane<1>(twos, right_twos))
+    eights = add(fours, from_lane<2>(fours, right_fours))
+    sixteens = add(add(eights, from_lane<4>(eights, right_eights)), [window * window / 2; 32])
+    even_totals = subtract(sixteens, from_lane<7>(odd, right_odd))
+    odd_totals = subtract(sixteens, even)
+    (right_odd, right_twos, right_fours, right_eights) = (odd, twos, fours, eights)
+
+    emit(lanes * index, interleave(means_of(even_totals), means_of(odd_totals)))
+  }
+}
+
+inline fn from_lane<n>(words: Words, following: Words) -> Words {
+  words_of(k => if k + n < 32 { words[k + n] } else { following[k + n - 32] })
+}
+
+inline fn means_of(totals: Words) -> Words { words_of(k => totals[k] / (window * window)) }
+
+// Fills `row` with the brightness of the pixels from number `first` on. A row may run past either
+// end of `rgb`, and its lanes there mean nothing.
+pub inline fn find_brightness(edit row: [u8], rgb: [u8], first: Int) {
+  if first >= 0 and 3 * (first + row.size) <= rgb.size {
+    fill_with_brightness(edit row, rgb[3 * first..])
+  } else {
+    fill_with_brightness(edit row, padded(rgb, 3 * first, 3 * row.size))
+  }
+}
+
+fn padded(bytes: [u8], start: Int, size: Size) -> List<u8> {
+  (from, to) = (max(start, 0), min(start + size, bytes.size))
+  var part = List.filled(size, u8(0))
+  part[from - start..to - start].copy_from(bytes[from..to])
+  part
+}
+
+inline fn fill_with_brightness(edit row: [u8], rgb: [u8]) {
+  require rgb.size >= 3 * row.size
+
+  for index in 0..row.size / lanes {
+    store(edit row, lanes * index, brightness_of(rgb, 3 * lanes * index))
+  }
+}
+
+// `pixel.brightness` of the 64 pixels that start at byte `at`.
+pub inline fn brightness_of(rgb: [u8], at: Size) -> Vector {
+  require at + 3 * lanes <= rgb.size
+
+  a = scaled_brightness<0>(load(rgb, at))
+  b = scaled_brightness<0>(load(rgb, at + 48))
+  c = scaled_brightness<0>(load(rgb, at + 96))
+  d = scaled_brightness<16>(load(rgb, at + 128))
+
+  var packed = [u32(0); 16]
+  for k in 0..16 {
+    packed[k] = (a[k] >> 8) | (b[k] & 0xff00) | ((c[k] & 0xff00) << 8) | ((d[k] & 0xff00) << 16)
+  }
+
+  bytes = vector_of(k => u8((packed[k / 4] >> (8 * (k % 4))) % 256))
+  vector_of(k => bytes[k % 16 * 4 + k / 16])
+}
+
+// Green is taken twice at half its weight, which makes this one dot product of signed bytes.
+inline fn scaled_brightness<skip>(bytes: Vector) -> [u32; 16] {
+  spread = vector_of(k => bytes[skip + k / 4 * 3 + (k % 4 + 1) / 2])
+  var sums = [u32(0); 16]
+  for k in 0..16 {
+    (red, green) = (i32(spread[4 * k]), i32(spread[4 * k + 1]))
+    (green_again, blue) = (i32(spread[4 * k + 2]), i32(spread[4 * k + 3]))
+    sums[k] = u32(128 + (red * 77 + green * 75 + green_again * 75 + blue * 29))
+  }
+
+  sums
+}
