@@ -49,7 +49,7 @@ pub fn stamp(
   }
 
   // Pixels outside the masks, and inside protected areas, are exactly as they were.
-  claim if succeeds {
+  tested claim if succeeds {
     every at in 0..original.rgb.size {
       result.picture.rgb[at] == original.rgb[at]
         or may_change(
@@ -65,7 +65,7 @@ pub fn stamp(
   }
 
   // No pixel is stamped more opaquely than the ceiling.
-  claim if succeeds {
+  tested claim if succeeds {
     every at in 0..original.rgb.size {
       pixel.is_within_opacity(original.rgb[at], result.picture.rgb[at], options.max_opacity)
     }
@@ -85,6 +85,6 @@ pub fn stamp(
 
   survey = Survey.new(picture, settings.strength_of(options))
   placement = search.best_placement(survey, mark, credit, protected, options)
-  paint(edit picture, survey, mark, credit, protected, placement)
+  paint(edit picture, mark, credit, protected, placement, survey.pivot, survey.strength)
   Preview { picture, copies: placement.copies, credit: placement.credit }
 }

@@ -1,14 +1,14 @@
 // Blends a placement into the picture. Each row's coverage is put together first and blended once,
 // so ink can't pile up beyond the ceiling.
 
-import ./image { Mask, Picture }
+import parallel
+import ./image { Mask, Picture, Side }
 import ./pixel { Strength }
 import ./rect { Rect }
+import ./regions
+import ./scan { Row, Scan, halo }
 import ./search { Imprint, Placement }
-import ./survey { Survey }
-
-// A run of this many pixels is skipped if nothing covers it.
-const block_size = 64
+import ./vector { Vector, interleave, lanes, load, store, vector_of, words_of }
 
 spec fn covers(mask: Mask, area: Rect, x: Int, y: Int) -> Bool {
   0 <= x - area.x < mask.width
@@ -30,20 +30,37 @@ pub spec fn may_change(
     and every area in protected { not area.contains(x, y) }
 }
 
+// What to paint, and how.
+type Stencil {
+  width: Side,
+  height: Side,
+  mark: read Mask,
+  credit: read Mask,
+  protected: [Rect],
+  placement: read Placement,
+  pivot: u8,
+  strength: Strength,
+}
+
+// The part of a region that's in one band. Its scan also needs rows from the bands above and below,
+// so their brightness is saved before anything is painted.
+type Piece { area: Rect, above: List<u8>, below: List<u8> }
+
 pub fn paint(
   edit picture: Picture,
-  survey: Survey,
   mark: Mask,
   credit: Mask,
   protected: [Rect],
   placement: Placement,
+  pivot: u8,
+  strength: Strength,
 ) {
   claim picture.width == old picture.width and picture.height == old picture.height
-  claim every at in 0..picture.rgb.size {
-    pixel.is_within_opacity((old picture).rgb[at], picture.rgb[at], survey.strength.max_opacity)
+  tested claim every at in 0..picture.rgb.size {
+    pixel.is_within_opacity((old picture).rgb[at], picture.rgb[at], strength.max_opacity)
   }
 
-  claim every at in 0..picture.rgb.size {
+  tested claim every at in 0..picture.rgb.size {
     picture.rgb[at] == (old picture).rgb[at]
       or may_change(
         at % (3 * picture.width) / 3,
@@ -56,96 +73,130 @@ pub fn paint(
       )
   }
 
-  width = picture.width
-  picture.rgb.parallel_chunks(3 * width, (start, edit row) => {
-    y = start / (3 * width)
-    coverage = row_coverage(width, y, mark, credit, protected, placement)
-    blend_row(
-      edit row,
-      coverage,
-      survey.backdrop.row(y),
-      survey.texture.row(y),
-      survey.pivot,
-      survey.strength,
-    )
+  (width, height) = (picture.width, picture.height)
+  stencil = Stencil { width, height, mark, credit, protected, placement, pivot, strength }
+  areas = regions.around(placement.copies.map(each => each.area) + [placement.credit.area])
+  cuts = regions.cuts(areas, height)
+  pieces = parallel.filled_by(cuts.size - 1, index => {
+    band = Rect { x: 0, y: cuts[index], width, height: cuts[index + 1] - cuts[index] }
+    areas.filter_map(area => piece_of(picture, try area.overlap(band), band))
+  })
+
+  // allow(slow-guard): there are only a few bands.
+  parallel.parts(edit picture.rgb, cuts.map(y => 3 * width * y), (index, edit rgb) => {
+    for piece in pieces[index] { paint_piece(edit rgb, cuts[index], piece, stencil) }
   })
 }
 
-fn row_coverage(
-  width: Size,
-  y: Size,
-  mark: Mask,
-  credit: Mask,
-  protected: [Rect],
-  placement: Placement,
-) -> List<u8> {
-  claim result.size == width
-  claim every x in 0..width {
-    result[x] == 0 or may_change(x, y, mark, placement.copies, credit, placement.credit, protected)
-  }
-
-  var coverage = List.filled(width, u8(0))
-  for each in placement.copies { lay(edit coverage, y, mark, each.area) }
-  lay(edit coverage, y, credit, placement.credit.area)
-  for area in protected { erase(edit coverage, y, area) }
-  coverage
-}
-
-// Puts a mask that's placed at `area` into row `y`, replacing whatever was there.
-fn lay(edit coverage: [u8], y: Size, mask: Mask, area: Rect) {
-  claim every x in 0..coverage.size {
-    coverage[x] == (old coverage)[x] or coverage[x] == 0 or covers(mask, area, x, y)
-  }
-
-  if area.y <= y < area.bottom() {
-    coverage[area.x..area.right()].copy_from(mask.row(y - area.y))
+fn piece_of(picture: Picture, area: Rect, band: Rect) -> Piece {
+  Piece {
+    area,
+    above: brightness_rows(picture, area, max(area.y - halo, 0), band.y),
+    below: brightness_rows(picture, area, band.bottom(), min(area.bottom() + halo, picture.height)),
   }
 }
 
-fn erase(edit coverage: [u8], y: Size, area: Rect) {
-  claim every x in 0..coverage.size {
-    coverage[x] == if area.contains(x, y) { 0 } else { (old coverage)[x] }
+// The rows from `top` up to `bottom`, as a scan of `area` asks for them.
+simd fn brightness_rows(picture: Picture, area: Rect, top: Int, bottom: Int) -> List<u8> {
+  stride = scan.stride_for(area)
+  var rows = List.filled(max(bottom - top, 0) * stride, u8(0))
+  for y in top..bottom {
+    first = y * picture.width + area.x - halo
+    scan.find_brightness(edit rows.chunk(y - top, stride), picture.rgb, first)
   }
 
-  row = Rect { x: 0, y, width: coverage.size, height: 1 }
-  if area.overlap(row) is some(span) { coverage[span.x..span.right()].fill(0) }
+  rows
 }
 
-simd fn blend_row(
-  edit rgb: [u8],
-  coverage: [u8],
-  backdrop: [u8],
-  texture: [u8],
-  pivot: u8,
-  strength: Strength,
-) {
-  require rgb.size == 3 * coverage.size,
-    backdrop.size == coverage.size,
-    texture.size == coverage.size
-  claim every at in 0..rgb.size {
-    pixel.is_within_opacity((old rgb)[at], rgb[at], strength.max_opacity)
-  }
+// `rgb` is the band, which starts at row `top`.
+simd fn paint_piece(edit rgb: [u8], top: Size, piece: Piece, stencil: Stencil) {
+  (area, width) = (piece.area, stencil.width)
+  bottom = top + rgb.size / (3 * width)
+  copies = stencil.placement.copies.filter(each => each.area.overlap(area) is not none)
+  holes = stencil.protected.filter_map(hole => hole.overlap(area))
+  line = stencil.placement.credit.area
+  has_line = line.overlap(area) is not none
 
-  claim every at in 0..rgb.size { coverage[at / 3] > 0 or rgb[at] == (old rgb)[at] }
+  var surroundings = Scan.new(width, stencil.height, area), first_copy: Size = 0
+  var coverage = List.filled(area.width.round_up(lanes), u8(0))
+  for y in area.y..area.bottom() {
+    // The copies are in reading order, so those on this row are together.
+    while first_copy < copies.size and copies[first_copy].area.bottom() <= y { first_copy += 1 }
 
-  for start in 0..coverage.size by block_size {
-    end = min(start + block_size, coverage.size)
-    if is_blank(coverage[start..end]) { continue }
-
-    for x in start..end {
-      (red, green, blue) = (rgb[3 * x], rgb[3 * x + 1], rgb[3 * x + 2])
-      ink = pixel.ink(backdrop[x], pivot)
-      room = pixel.distance(pixel.brightness(red, green, blue), ink)
-      alpha = pixel.fade(pixel.opacity(room, texture[x], strength), coverage[x])
-      rgb[3 * x] = pixel.blend(red, ink, alpha)
-      rgb[3 * x + 1] = pixel.blend(green, ink, alpha)
-      rgb[3 * x + 2] = pixel.blend(blue, ink, alpha)
+    coverage.fill(0)
+    for each in copies[first_copy..] {
+      if each.area.y > y { break }
+      lay(edit coverage, area.x, y, stencil.mark, each.area)
     }
+
+    if has_line and line.y <= y < line.bottom() {
+      lay(edit coverage, area.x, y, stencil.credit, line)
+    }
+
+    for hole in holes {
+      if hole.y <= y < hole.bottom() { coverage[hole.x - area.x..][..hole.width].fill(0) }
+    }
+
+    surroundings.advance((wanted, edit row) => {
+      if wanted < top {
+        row.copy_from(piece.above.chunk(wanted - max(area.y - halo, 0), row.size))
+      } else if wanted >= bottom {
+        row.copy_from(piece.below.chunk(wanted - bottom, row.size))
+      } else {
+        scan.find_brightness(edit row, rgb, (wanted - top) * width + area.x - halo)
+      }
+    })
+
+    edit pixels = rgb[3 * ((y - top) * width + area.x)..]
+    blend_row(edit pixels, coverage, surroundings.row(), stencil.pivot, stencil.strength)
   }
 }
 
-inline fn is_blank(coverage: [u8]) -> Bool {
-  var highest: u8 = 0
-  for value in coverage { highest = max(highest, value) }
-  highest == 0
+// Puts a mask that's placed at `area` into row `y`, replacing whatever was there. `coverage` starts
+// at `x`.
+inline fn lay(edit coverage: [u8], x: Int, y: Int, mask: Mask, area: Rect) {
+  coverage[area.x - x..][..mask.width].copy_from(mask.row(y - area.y))
+}
+
+// `coverage` is 0 where it runs past the end of the row.
+inline fn blend_row(edit rgb: [u8], coverage: [u8], row: Row, pivot: u8, strength: Strength) {
+  require row.brightness.size == coverage.size
+
+  for index in 0..coverage.size / lanes {
+    at = lanes * index
+    covered = load(coverage, at)
+    if vector.is_zero(covered) { continue }
+
+    (brightness, backdrop) = (load(row.brightness, at), load(row.backdrop, at))
+    texture = load(row.texture, at)
+    ink = vector_of(k => pixel.ink(backdrop[k], pivot))
+    room = vector_of(k => pixel.room(brightness[k], ink[k]))
+    alpha =
+      vector.widened(k => pixel.fade(pixel.opacity(room[k], texture[k], strength), covered[k]))
+    if 3 * (at + lanes) > rgb.size {
+      blend_last(edit rgb[3 * at..], ink, alpha)
+      return
+    }
+
+    blend_third<0>(edit rgb, 3 * at, ink, alpha)
+    blend_third<64>(edit rgb, 3 * at, ink, alpha)
+    blend_third<128>(edit rgb, 3 * at, ink, alpha)
+  }
+}
+
+// Blends 64 of the 192 channels that start at `at`.
+inline fn blend_third<offset>(edit rgb: [u8], at: Size, ink: Vector, alpha: Vector) {
+  require at + offset + lanes <= rgb.size
+
+  channels = load(rgb, at + offset)
+  inks = vector_of(k => ink[(offset + k) / 3])
+  kept = vector_of(k => 255 - alpha[(offset + k) / 3])
+  room = vector_of(k => pixel.room(channels[k], inks[k]))
+  left = vector.widened(k => pixel.fade(room[k], kept[k]))
+  store(edit rgb, at + offset, vector_of(k => pixel.room(left[k], inks[k])))
+}
+
+// For the end of a band, where there's less than a vector of pixels.
+inline fn blend_last(edit rgb: [u8], ink: Vector, alpha: Vector) {
+  for at, edit channel in rgb { channel = pixel.blend(channel, ink[at / 3], alpha[at / 3]) }
 }

@@ -18,6 +18,9 @@ pub inline fn ink(backdrop: u8, pivot: u8) -> u8 {
   if backdrop < pivot { 255 } else { 0 }
 }
 
+// How far a level is from the ink, which is 0 or 255. This is its own inverse.
+pub inline fn room(level: u8, ink: u8) -> u8 { level ^ ink }
+
 // The least opacity that reaches the visibility, or the ceiling if that's lower. `room` is how far
 // the pixel's brightness is from the ink's.
 pub inline fn opacity(room: u8, texture: u8, strength: Strength) -> u8 {

@@ -37,6 +37,12 @@ pub fn Rect.overlap(self, other: Rect) -> Rect? {
   Rect { x: left, y: top, width: right - left, height: bottom - top }
 }
 
+// The smallest rectangle that holds both.
+internal fn Rect.union(self, other: Rect) -> Rect {
+  (x, y) = (min(@x, other.x), min(@y, other.y))
+  Rect { x, y, width: max(@right(), other.right()) - x, height: max(@bottom(), other.bottom()) - y }
+}
+
 // What the holes leave of a picture, as rectangles that don't overlap.
 pub fn open_parts(width: Size, height: Size, holes: [Rect]) -> List<Rect> {
   var parts: List<Rect> = [Rect { x: 0, y: 0, width, height }]

@@ -56,6 +56,12 @@ pub data Row { brightness: [u8], backdrop: [u8], texture: [u8] }
 // its left.
 pub fn stride_for(area: Rect) -> Size { (area.width + 2 * halo).round_up(lanes) }
 
+// How many bands to share a scan of this many pixels among. Each band costs a halo above and below,
+// so there are few, and a multiple of four keeps common processors evenly loaded.
+pub fn band_count(pixels: Size) -> Size {
+  if pixels < 20_000 { 1 } else { 4 * (1 + (pixels / 2_000_000).isqrt()) }
+}
+
 // `width` and `height` are the picture's, whose edges are repeated outward.
 pub fn Scan.new(width: Side, height: Side, area: Rect) -> Scan {
   stride = stride_for(area)

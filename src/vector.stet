@@ -42,3 +42,17 @@ pub inline fn interleave(even: Words, odd: Words) -> Vector {
 
   vector
 }
+
+// Like `vector_of`, for lanes that are worked out in 16 bits.
+pub inline fn widened(lane: fn(Int) -> u8) -> Vector {
+  interleave(words_of(k => lane(2 * k)), words_of(k => lane(2 * k + 1)))
+}
+
+pub inline fn is_zero(vector: Vector) -> Bool {
+  var set_lanes: u64 = 0
+  for k in 0..64 {
+    set_lanes |= if vector[k] != 0 { u64(1) << k } else { 0 }
+  }
+
+  set_lanes == 0
+}

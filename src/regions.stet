@@ -1,0 +1,67 @@
+// Divides the painting into regions that don't affect each other, and into bands for the threads.
+
+import ./image { Side }
+import ./rect { Rect }
+import ./scan { halo }
+
+// A region costs about this many rows more than its height, since its scan has to warm up.
+const warm_up_rows = 16
+
+// Rectangles that hold all of `areas`, from the top down. No pixel in one is close enough to
+// another to affect its texture. Areas whose halos would overlap share a region.
+pub fn around(areas: [Rect]) -> List<Rect> {
+  var regions = List<Rect>()
+  for strip in groups(areas, area => (area.y, area.bottom())) {
+    for group in groups(strip, area => (area.x, area.right())) {
+      var region = group[0]
+      for area in group { region = region.union(area) }
+      regions.push(region)
+    }
+  }
+
+  regions
+}
+
+// Splits the areas wherever there's a wide gap between their spans.
+fn groups(areas: [Rect], span: fn(Rect) -> (Int, Int)) -> List<List<Rect>> {
+  var found = List<List<Rect>>(), reached = 0
+  for area in areas.sorted_by(area => span(area).0) {
+    (start, end) = span(area)
+    if found.is_empty() or start >= reached + 2 * halo { found.push([]) }
+    found[found.size - 1].push(area)
+    reached = max(reached, end)
+  }
+
+  found
+}
+
+// The rows at which to cut a picture into bands with about equal shares of the regions. The first
+// is 0, and the last is `height`.
+pub fn cuts(regions: [Rect], height: Side) -> List<Int> {
+  total = work_above(regions, height)
+  count = scan.band_count(total)
+  var rows: List<Int> = [0]
+  for band in 1..count {
+    var low = rows[band - 1], high: Int = height
+    while low < high {
+      middle = (low + high) / 2
+      if work_above(regions, middle) < total * band / count {
+        low = middle + 1
+      } else {
+        high = middle
+      }
+    }
+
+    rows.push(low)
+  }
+
+  rows + [height]
+}
+
+// In pixels scanned.
+fn work_above(regions: [Rect], y: Int) -> Int {
+  regions.sum(region => {
+    rows = (y - region.y).clamp(0, region.height)
+    if rows == 0 { 0 } else { (rows + warm_up_rows) * scan.stride_for(region) }
+  })
+}
