@@ -6,11 +6,11 @@ import ./src/image
 import ./src/options as settings
 import ./src/paint { may_change, paint }
 import ./src/pixel
+import ./src/place { place }
 import ./src/plain
 import ./src/rect
 import ./src/score
 import ./src/search
-import ./src/survey { Survey }
 
 pub type Picture = image.Picture
 pub type Mask = image.Mask
@@ -83,8 +83,7 @@ pub fn stamp(
 
   tested claim same as plain.stamp
 
-  survey = Survey.new(picture, settings.strength_of(options))
-  placement = search.best_placement(survey, mark, credit, protected, options)
-  paint(edit picture, mark, credit, protected, placement, survey.pivot, survey.strength)
+  (placement, pivot) = place(picture, mark, credit, protected, options)
+  paint(edit picture, mark, credit, protected, placement, pivot, settings.strength_of(options))
   Preview { picture, copies: placement.copies, credit: placement.credit }
 }

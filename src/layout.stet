@@ -8,6 +8,9 @@ import ./rect { Rect }
 pub data Shift { across: Eighths, down: Eighths }
 pub type Eighths = Int where 0 <= it <= 8
 
+// How many places the grid can slide to, in each direction.
+pub const steps = 9
+
 // The most central come first, since a central mark is the hardest to crop away.
 pub const shifts: List<Shift> = List
   .filled_by(81, index => Shift { across: index % 9, down: index / 9 })
@@ -18,30 +21,46 @@ pub fn grid_fits(width: Side, height: Side, mark: Mask, options: Options) -> Boo
   mark.width <= width / options.columns and mark.height <= height / options.rows
 }
 
-// Where each copy goes, in reading order.
-pub fn grid(width: Side, height: Side, mark: Mask, options: Options, shift: Shift) -> List<Rect> {
+// How `count` copies that are `length` long are spaced along one side of the picture. Together they
+// can slide by up to `slack`.
+pub data Axis { count: Side, length: Side, pitch: Side, slack: Size }
+
+pub data Grid { across: Axis, down: Axis }
+
+pub fn Grid.new(width: Side, height: Side, mark: Mask, options: Options) -> Grid {
   require grid_fits(width, height, mark, options)
 
-  var areas = List<Rect>()
-  for row in 0..options.rows {
-    y = position(height, mark.height, options.rows, row, shift.down)
-    for column in 0..options.columns {
-      x = position(width, mark.width, options.columns, column, shift.across)
-      areas.push(Rect { x, y, width: mark.width, height: mark.height })
-    }
+  Grid {
+    across: Axis.new(width, mark.width, options.columns),
+    down: Axis.new(height, mark.height, options.rows),
   }
-
-  areas
 }
 
-// Where copy `index` of `count` starts, along a side of the picture that's `span` long.
-fn position(span: Side, length: Side, count: Side, index: Size, shift: Eighths) -> Size {
-  require index < count, length <= span / count
-  claim result + length <= span
+pub fn Grid.area(self, column: Size, row: Size, shift: Shift) -> Rect {
+  Rect {
+    x: @across.start(column, shift.across),
+    y: @down.start(row, shift.down),
+    width: @across.length,
+    height: @down.length,
+  }
+}
+
+fn Axis.new(span: Side, length: Side, count: Side) -> Axis {
+  require length <= span / count
+  claim (count - 1) * result.pitch + result.slack + length == span
 
   pitch = span / count
-  slack = span - (count - 1) * pitch - length
-  index * pitch + slack * shift / 8
+  Axis { count, length, pitch, slack: span - (count - 1) * pitch - length }
+}
+
+pub inline fn Axis.start(self, index: Size, shift: Eighths) -> Size {
+  index * @pitch + @slack * shift / 8
+}
+
+// The first copy that can slide onto the pixels in `from..to`, and the one after the last.
+pub fn Axis.reaching(self, from: Size, to: Size) -> (Size, Size) {
+  first = max(from - @slack - @length + 1, 0).ceil_div(@pitch)
+  (first, min(to.ceil_div(@pitch), @count))
 }
 
 // The right, left and middle of the bottom edge, and then of the top edge.

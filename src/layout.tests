@@ -2,6 +2,14 @@ import ./samples { even_mask }
 
 type Small = Int where 1 <= it <= 6
 
+// Where each copy goes, in reading order.
+fn grid(width: Side, height: Side, mark: Mask, options: Options, shift: Shift) -> List<Rect> {
+  spaced = Grid.new(width, height, mark, options)
+  List.filled_by(options.columns * options.rows, index => {
+    spaced.area(index % options.columns, index / options.columns, shift)
+  })
+}
+
 fn corners(areas: [Rect]) -> List<(Int, Int)> { areas.map(area => (Int(area.x), Int(area.y))) }
 
 test "the first grid is centered" {

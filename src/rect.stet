@@ -42,28 +42,3 @@ internal fn Rect.union(self, other: Rect) -> Rect {
   (x, y) = (min(@x, other.x), min(@y, other.y))
   Rect { x, y, width: max(@right(), other.right()) - x, height: max(@bottom(), other.bottom()) - y }
 }
-
-// What the holes leave of a picture, as rectangles that don't overlap.
-pub fn open_parts(width: Size, height: Size, holes: [Rect]) -> List<Rect> {
-  var parts: List<Rect> = [Rect { x: 0, y: 0, width, height }]
-  for hole in holes {
-    for index in reverse 0..parts.size {
-      cut = parts[index].overlap(hole) else continue
-      for side in around(parts.swap_remove(index), cut) {
-        if side.width > 0 and side.height > 0 { parts.push(side) }
-      }
-    }
-  }
-
-  parts
-}
-
-// The parts of `outer` that are above, below, left of and right of `inner`.
-fn around(outer: Rect, inner: Rect) -> [Rect; 4] {
-  [
-    Rect { ..outer, height: inner.y - outer.y },
-    Rect { ..outer, y: inner.bottom(), height: outer.bottom() - inner.bottom() },
-    Rect { ..inner, x: outer.x, width: inner.x - outer.x },
-    Rect { ..inner, x: inner.right(), width: outer.right() - inner.right() },
-  ]
-}

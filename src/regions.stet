@@ -44,6 +44,8 @@ pub fn cuts(regions: [Rect], height: Side) -> List<Int> {
   for band in 1..count {
     var low = rows[band - 1], high: Int = height
     while low < high {
+      decreases high - low
+
       middle = (low + high) / 2
       if work_above(regions, middle) < total * band / count {
         low = middle + 1

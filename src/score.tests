@@ -1,17 +1,24 @@
 import random
 import ./image { Picture }
+import ./layout { Axis, Shift }
+import ./options { Options }
 import ./plain
+import ./rect { Rect }
 import ./samples { checker, even_mask, flat_picture, gray_picture }
+import ./survey { Survey }
 
 const usual = pixel.Strength { visibility: 40, max_opacity: 128 }
 
-// The score of a mask that's placed at (10, 10).
+// The score of a mask that's placed at (10, 10), which is one step into a slack of 80.
 fn score_of(picture: Picture, mask: Mask, hidden: [Rect] = []) -> Percent {
-  surveyed = Survey.new(picture, usual)
-  scorer = Scorer.new(surveyed, mask)
-  area = Rect { x: 10, y: 10, width: mask.width, height: mask.height }
-  parts = rect.open_parts(picture.width, picture.height, hidden)
-  scorer.legibility(parts.sum(part => scorer.points(area, part)))
+  grid = Grid {
+    across: Axis { count: 1, length: mask.width, pitch: picture.width, slack: 80 },
+    down: Axis { count: 1, length: mask.height, pitch: picture.height, slack: 80 },
+  }
+
+  scorer = Scorer.new(mask, usual.visibility)
+  lost = Survey.new(picture, usual).lost(scorer, grid, hidden)
+  scorer.legibility(scorer.best_points - lost.sum(tally => tally.lines[1].get(1) else 0))
 }
 
 test "a solid mask scores 100 on a smooth picture, and next to nothing on a very busy one" {
@@ -38,5 +45,32 @@ test "it matches the plain version" (seed: u32) {
   hidden = samples.scattered_rects(rng.below(4), 80, 20, edit rng)
   area = Rect { x: 10, y: 10, width: mask.width, height: mask.height }
   expect score_of(picture, mask, hidden)
-    == plain.legibility(Survey.new(picture, usual), mask, area, hidden)
+    == plain.legibility(plain.survey_of(picture, usual), mask, area, hidden)
+}
+
+test "a tally has each copy's points at every step" (seed: u32, visibility: Visibility) {
+  var rng = random.new(seed)
+  options = Options { columns: 1 + rng.below(2), rows: 1 + rng.below(2) }
+  mask = samples.ragged_mask(1 + rng.below(130), 1 + rng.below(3), edit rng)
+  grid = Grid.new(options.columns * mask.width + rng.below(200), 8, mask, options)
+
+  // The patch is one pixel, which has as many points as it can.
+  dot = Rect { x: rng.below(mask.width + 100), y: rng.below(8), width: 1, height: 1 }
+  var block = Patch.new(Rect { ..dot, x: rng.below(dot.x + 1), width: 256 }, 1)
+  block.fill(dot, visibility)
+
+  var tally = Tally.new(grid)
+  Scorer.new(mask, visibility).tally(grid, block, edit tally)
+  for line, points in tally.lines {
+    for at in 0..steps * options.columns {
+      area = grid.area(at / steps, line / steps, Shift { across: at % steps, down: line % steps })
+      coverage = if area.contains(dot.x, dot.y) {
+        mask.at(dot.x - area.x, dot.y - area.y)
+      } else {
+        0
+      }
+
+      expect (points.get(at) else 0) == (Int(coverage).pow(2) + 127) / 255 * visibility
+    }
+  }
 }

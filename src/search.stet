@@ -1,12 +1,11 @@
 // Compares every grid with every spot for the credit line, and picks the best pair.
 
 import parallel
-import ./image { Mask }
-import ./layout
+import ./image { Mask, Side }
+import ./layout { Grid, Shift, steps }
 import ./options { Options }
 import ./rect { Rect }
-import ./score { Percent, Scorer }
-import ./survey { Survey }
+import ./score { Percent, Scorer, Tally }
 
 // One copy of the mark, or the credit line.
 pub data Imprint { area: Rect, legibility: Percent }
@@ -45,83 +44,141 @@ pub spec fn is_legible_enough(copies: [Imprint], credit: Imprint, options: Optio
     and every each in copies { each.legibility >= options.min_legibility }
 }
 
-pub fn best_placement(
-  survey: Survey,
-  mark: Mask,
+// A spot where the credit line would be whole, with its score, and the points that it would hide.
+pub data Spot { line: Imprint, hidden: Tally }
+
+// All that's known of the placements. A copy has the mark's best points, less those in each tally
+// of `lost`, and less those that the credit line hides.
+pub data Scores { grid: Grid, mark: read Scorer, lost: [Tally], spots: [Spot] }
+
+// More legible copies win, and then higher scores.
+type Rank { copies: Int = 0, total: Int = 0 }
+
+Rank is Ordered
+
+type Choice { shift: Shift, spot: Size, rank: Rank }
+
+// The spots where the credit line would be whole.
+pub fn credit_spots(
+  width: Side,
+  height: Side,
   credit: Mask,
   protected: [Rect],
-  options: Options,
-) -> Placement fails Refusal {
+  margin: Size,
+) -> List<Rect> fails Refusal {
   claim if succeeds {
-    is_whole(result.credit.area, credit, survey.clarity.width, survey.clarity.height, protected)
+    every area in result { is_whole(area, credit, width, height, protected) }
   }
 
-  claim if succeeds { is_legible_enough(result.copies, result.credit, options) }
-
-  (width, height) = (survey.clarity.width, survey.clarity.height)
-  if not layout.grid_fits(width, height, mark, options) { fail :mark_too_large }
-
-  credits = credit_choices(survey, credit, protected, options.credit_margin)
-  needed = options.min_copies else (options.columns * options.rows)
-
-  // Nearly all of the work is here, so each grid is scored once, as if there were no credit line.
-  scorer = Scorer.new(survey, mark)
-  open_parts = rect.open_parts(width, height, protected)
-  grids = parallel.map(layout.shifts, shift => {
-    layout.grid(width, height, mark, options, shift)
-      .map(area => { (area, open_parts.sum(part => scorer.points(area, part))) })
-  })
-
-  var best: Placement? = none, best_reached: Percent = 0
-  for grid in grids {
-    for line in credits {
-      // The credit line is clear of the protected areas, so nothing is subtracted twice.
-      copies = grid.map(((area, points)) => {
-        Imprint { area, legibility: scorer.legibility(points - scorer.points(area, line.area)) }
-      })
-
-      best_reached = max(best_reached, min(line.legibility, reached_by(needed, copies)))
-      legible = copies.filter(each => each.legibility >= options.min_legibility)
-      if legible.size < needed or line.legibility < options.min_legibility { continue }
-
-      placement = Placement { copies: legible, credit: line }
-      if best is some(leader) and rank(leader) >= rank(placement) { continue }
-      best = placement
-    }
-  }
-
-  best else fail :illegible(best_reached)
-}
-
-// The spots where the credit line would be whole, with its score in each.
-fn credit_choices(survey: Survey, credit: Mask, protected: [Rect], margin: Size) -> List<Imprint>
-    fails Refusal {
-  claim if succeeds {
-    every line in result {
-      is_whole(line.area, credit, survey.clarity.width, survey.clarity.height, protected)
-    }
-  }
-
-  (width, height) = (survey.clarity.width, survey.clarity.height)
   if credit.width > width or credit.height > height { fail :credit_too_large }
 
   spots = layout.credit_spots(width, height, credit, margin)
     .filter(spot => protected.all(area => area.overlap(spot) is none))
   if spots.is_empty() { fail :credit_blocked }
-
-  scorer = Scorer.new(survey, credit)
-  spots.map(area => Imprint { area, legibility: scorer.legibility(scorer.points(area, area)) })
+  spots
 }
 
-// The highest score that `count` of the copies reach.
-fn reached_by(count: Int, copies: [Imprint]) -> Percent {
-  copies.map(each => each.legibility).sorted()[copies.size - count]
+pub fn best_placement(scores: Scores, options: Options) -> Placement fails Refusal {
+  needed = options.min_copies else (options.columns * options.rows)
+  choice = best_choice(scores, needed, options.min_legibility)
+    else fail :illegible(best_level(scores, needed, options.min_legibility))
+
+  spot = scores.spots[choice.spot]
+  var copies = List<Imprint>()
+  for row in 0..options.rows {
+    line = steps * row + choice.shift.down
+    (points, hidden) = (scores.points_on(line), spot.hidden.lines[line])
+    for column in 0..options.columns {
+      at = steps * column + choice.shift.across
+      legibility =
+        scores.mark.legibility(points[at] - if hidden.is_empty() { 0 } else { hidden[at] })
+      if legibility >= options.min_legibility {
+        copies.push(Imprint { area: scores.grid.area(column, row, choice.shift), legibility })
+      }
+    }
+  }
+
+  Placement { copies, credit: spot.line }
 }
 
-// More legible copies win, and then higher scores.
-fn rank(placement: Placement) -> (Int, Int) {
-  (
-    placement.copies.size,
-    placement.credit.legibility + placement.copies.sum(each => each.legibility),
-  )
+// The highest level that some placement reaches, given that none reaches `refused`.
+fn best_level(scores: Scores, needed: Int, refused: Percent) -> Percent {
+  var low: Percent = 0, high = refused
+  while low + 1 < high {
+    middle = (low + high) / 2
+    if best_choice(scores, needed, middle) is none { high = middle } else { low = middle }
+  }
+
+  low
+}
+
+// The best placement in which the credit line and `needed` copies reach `level`.
+fn best_choice(scores: Scores, needed: Int, level: Percent) -> Choice? {
+  if scores.spots.all(spot => spot.line.legibility < level) { return none }
+
+  ranks = parallel.filled_by(steps, down => scores.ranks_at(down, level))
+  var best: Choice? = none
+  for shift in layout.shifts {
+    for index, spot in scores.spots {
+      copies = ranks[shift.down][index][shift.across]
+      if copies.copies < needed or spot.line.legibility < level { continue }
+
+      rank = Rank { ..copies, total: copies.total + spot.line.legibility }
+      if best is some(leader) and leader.rank >= rank { continue }
+      best = Choice { shift, spot: index, rank }
+    }
+  }
+
+  best
+}
+
+// The rank of the copies for each spot and each step across, once the grid has slid `down`.
+fn Scores.ranks_at(self, down: Size, level: Percent) -> List<[Rank; steps]> {
+  var ranks = List.filled(@spots.size, [Rank {}; steps]), shared = [Rank {}; steps]
+  best = @mark.legibility(@mark.best_points)
+  for row in 0..@grid.down.count {
+    line = steps * row + down
+    points = @points_on(line)
+    levels =
+      points.map(each => if each == @mark.best_points { best } else { @mark.legibility(each) })
+    for column in levels.chunks(steps) {
+      for step, each in column { shared[step].add(1, each, level) }
+    }
+
+    for index, spot in @spots {
+      for at, hidden in spot.hidden.lines[line] {
+        if hidden == 0 { continue }
+        ranks[index][at % steps].add(-1, levels[at], level)
+        ranks[index][at % steps].add(1, @mark.legibility(points[at] - hidden), level)
+      }
+    }
+  }
+
+  for edit across in ranks {
+    for step, edit rank in across {
+      rank = Rank {
+        copies: rank.copies + shared[step].copies,
+        total: rank.total + shared[step].total,
+      }
+    }
+  }
+
+  ranks
+}
+
+// Counts a copy in, or back out if `times` is -1. One that's below `level` doesn't count.
+inline fn Rank.add(edit self, times: Int, legibility: Percent, level: Percent) {
+  counted = if legibility >= level { times } else { 0 }
+  @copies += counted
+  @total += counted * legibility
+}
+
+// The points of the copies on one line of a tally, as if there were no credit line.
+fn Scores.points_on(self, line: Size) -> List<Int> {
+  var points = List.filled(steps * @grid.across.count, @mark.best_points)
+  for tally in @lost {
+    for at, lost in tally.lines[line] { points[at] -= lost }
+  }
+
+  points
 }

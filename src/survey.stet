@@ -3,9 +3,13 @@
 
 import parallel
 import ./image { Picture, Plane }
+import ./layout { Grid }
+import ./patch { Patch }
 import ./pixel { Strength }
 import ./rect { Rect }
 import ./scan { Scan }
+import ./score { Scorer, Tally }
+import ./search { Imprint, Spot }
 
 // How many pixels a thread takes at a time.
 const batch_size = 1 << 16
@@ -100,5 +104,57 @@ simd fn find_clarity(
     brightness = pixel.brightness(rgb[3 * x], rgb[3 * x + 1], rgb[3 * x + 2])
     room = pixel.distance(brightness, pixel.ink(backdrop[x], pivot))
     clarity[x] = pixel.clarity(room, texture[x], strength)
+  }
+}
+
+// The points that the mark loses to texture and to protected areas, in a tally for each band.
+pub fn Survey.lost(self, mark: Scorer, grid: Grid, protected: [Rect]) -> List<Tally> {
+  (width, height, visibility) = (@clarity.width, @clarity.height, @strength.visibility)
+  band_height = height.ceil_div(scan.band_count(width * height))
+  parallel.filled_by(height.ceil_div(band_height), index => {
+    y = index * band_height
+    var tally = Tally.new(grid)
+    band = Rect { x: 0, y, width, height: min(band_height, height - y) }
+    @each_patch(
+      band,
+      clarity => visibility - clarity,
+      (edit shortfall) => {
+        for area in protected { shortfall.fill(area, visibility) }
+        mark.tally(grid, shortfall, edit tally)
+      },
+    )
+
+    tally
+  })
+}
+
+pub fn Survey.spot(self, area: Rect, credit: Scorer, mark: Scorer, grid: Grid) -> Spot {
+  var points = 0, hidden = Tally.new(grid)
+  @each_patch(
+    area,
+    clarity => clarity,
+    (edit clarity) => {
+      points += credit.points_in(clarity, area.x, area.y)
+      mark.tally(grid, clarity, edit hidden)
+    },
+  )
+
+  Spot { line: Imprint { area, legibility: credit.legibility(points) }, hidden }
+}
+
+fn Survey.each_patch(self, area: Rect, value_of: fn(u8) -> u8, visit: fn(edit Patch)) {
+  var block = Patch.new(area, min(area.height, patch.max_rows))
+  for top in area.y..area.bottom() by patch.max_rows {
+    block.move_to(top, min(area.bottom() - top, patch.max_rows))
+    for index in 0..block.rows {
+      edit row = block.row(index)
+      row[area.width..].fill(0)
+      for x, clarity in @clarity.row(top + index)[area.x..area.right()] {
+        row[x] = value_of(clarity)
+      }
+    }
+
+    for tile in 0..block.tiles { block.set_live(tile, true) }
+    visit(edit block)
   }
 }
