@@ -2,7 +2,7 @@
 // patch notes which of its tiles, which are a vector wide, have anything in them.
 
 import ./rect { Rect }
-import ./vector { lanes, store }
+import ./vector { lanes, load, store, vector_of }
 
 pub const max_rows = 32
 pub type Rows = Size where it <= max_rows
@@ -61,5 +61,41 @@ pub fn Patch.fill(edit self, area: Rect, value: u8) {
   for y in part.y..part.bottom() { @row(y - @y)[left..right].fill(value) }
   if value > 0 {
     @is_live[left / lanes + 1..right.ceil_div(lanes) + 1].fill(true)
+  }
+}
+
+// Whether the tiles that `area` touches might have anything in them.
+pub fn Patch.is_live_in(self, area: Rect) -> Bool {
+  part = area.overlap(@area()) else return false
+  @is_live[(part.x - @x) / lanes + 1..(part.right() - @x).ceil_div(lanes) + 1].has(true)
+}
+
+// Empties the tiles that aren't kept.
+pub fn Patch.retain(edit self, is_kept: fn(Size) -> Bool) {
+  for tile in 0..@tiles {
+    if @is_live[tile + 1] and not is_kept(tile) { @empty(tile) }
+  }
+}
+
+simd fn Patch.empty(edit self, tile: Size) {
+  @set_live(tile, false)
+  for index in 0..@rows { store(edit @row(index), lanes * tile, [0; 64]) }
+}
+
+// Replaces the first `width` values of each row with what they lack of `limit`, and the rest
+// with 0.
+pub simd fn Patch.subtract_from(edit self, limit: u8, width: Size) {
+  for tile in 0..@tiles {
+    @set_live(tile, true)
+    kept = u8(min(width - lanes * tile, lanes))
+    for index in 0..@rows {
+      edit row = @row(index)
+      values = load(row, lanes * tile)
+      store(edit row, lanes * tile, vector_of(k => if u8(k) < kept {
+        limit - values[k]
+      } else {
+        0
+      }))
+    }
   }
 }

@@ -36,12 +36,14 @@ pub inline fn opacity(room: u8, texture: u8, strength: Strength) -> u8 {
   u8(min((255 * contrast + divisor - 1) / divisor, u16(strength.max_opacity)))
 }
 
-// How much of the visibility can be reached under the ceiling.
-pub inline fn clarity(room: u8, texture: u8, strength: Strength) -> u8 {
-  claim result <= strength.visibility
+// How far a pixel's brightness can be moved under the ceiling.
+pub inline fn reach(room: u8, max_opacity: u8) -> u8 { u8(u16(room) * u16(max_opacity) / 255) }
 
-  reach = u8(u16(room) * u16(strength.max_opacity) / 255)
-  min(max(reach, texture) - texture, strength.visibility)
+// How much of the visibility is out of reach. The rest of it is the pixel's clarity.
+pub inline fn shortfall(reach: u8, texture: u8, visibility: Visibility) -> u8 {
+  claim result <= visibility
+
+  visibility.saturating_sub(reach.saturating_sub(texture))
 }
 
 // The opacity on a mask's soft edge.

@@ -1,5 +1,9 @@
 const usual = Strength { visibility: 40, max_opacity: 128 }
 
+fn clarity(room: u8, texture: u8, strength: Strength) -> u8 {
+  strength.visibility - shortfall(reach(room, strength.max_opacity), texture, strength.visibility)
+}
+
 test brightness {
   0, 0, 0       => 0
   255, 255, 255 => 255

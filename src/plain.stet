@@ -7,7 +7,15 @@ import ./options { Options }
 import ./pixel { Strength }
 import ./rect { Rect }
 import ./search { Imprint, Placement, Refusal }
-import ./survey { Survey }
+
+// What a mark would be up against at each pixel.
+pub data Survey {
+  strength: Strength,
+  backdrop: Plane,  // The mean brightness around each pixel.
+  pivot: u8,        // The backdrop at which the ink turns from white to black.
+  texture: Plane,   // How far the brightness around each pixel strays from the backdrop.
+  clarity: Plane,   // How much of the visibility can be reached at each pixel.
+}
 
 fn plane_of(width: Int, height: Int, value: fn(Int, Int) -> Int) -> Plane {
   var values = List<u8>()

@@ -4,9 +4,6 @@ import ./image { Side }
 import ./rect { Rect }
 import ./scan { halo }
 
-// A region costs about this many rows more than its height, since its scan has to warm up.
-const warm_up_rows = 16
-
 // Rectangles that hold all of `areas`, from the top down. No pixel in one is close enough to
 // another to affect its texture. Areas whose halos would overlap share a region.
 pub fn around(areas: [Rect]) -> List<Rect> {
@@ -60,10 +57,9 @@ pub fn cuts(regions: [Rect], height: Side) -> List<Int> {
   rows + [height]
 }
 
-// In pixels scanned.
 fn work_above(regions: [Rect], y: Int) -> Int {
   regions.sum(region => {
     rows = (y - region.y).clamp(0, region.height)
-    if rows == 0 { 0 } else { (rows + warm_up_rows) * scan.stride_for(region) }
+    if rows == 0 { 0 } else { scan.cost(Rect { ..region, height: rows }) }
   })
 }

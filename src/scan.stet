@@ -56,6 +56,9 @@ pub data Row { brightness: [u8], backdrop: [u8], texture: [u8] }
 // its left.
 pub fn stride_for(area: Rect) -> Size { (area.width + 2 * halo).round_up(lanes) }
 
+// About how many pixels' worth of work it is to scan `area`, which includes warming up.
+pub fn cost(area: Rect) -> Size { (area.height + 16) * stride_for(area) }
+
 // How many bands to share a scan of this many pixels among. Each band costs a halo above and below,
 // so there are few, and a multiple of four keeps common processors evenly loaded.
 pub fn band_count(pixels: Size) -> Size {

@@ -5,7 +5,7 @@ import ./options { Options }
 import ./plain
 import ./rect { Rect }
 import ./samples { checker, even_mask, flat_picture, gray_picture }
-import ./survey { Survey }
+import ./survey { Request, Survey }
 
 const usual = pixel.Strength { visibility: 40, max_opacity: 128 }
 
@@ -17,7 +17,16 @@ fn score_of(picture: Picture, mask: Mask, hidden: [Rect] = []) -> Percent {
   }
 
   scorer = Scorer.new(mask, usual.visibility)
-  lost = Survey.new(picture, usual).lost(scorer, grid, hidden)
+  lost = Survey.new(Request {
+    picture,
+    strength: usual,
+    protected: hidden,
+    mark: scorer,
+    grid,
+    credit: scorer,
+    spots: [],
+  }).lost
+
   scorer.legibility(scorer.best_points - lost.sum(tally => tally.lines[1].get(1) else 0))
 }
 

@@ -1,29 +1,54 @@
 import random
+import ./layout { Shift, steps }
+import ./options { Options }
 import ./plain
-import ./samples { checker, flat_picture, gray_picture, patchwork }
+import ./samples { gray_picture }
 
-const usual = Strength { visibility: 40, max_opacity: 128 }
-
-test "the whole visibility can be reached on night, gray and snow" {
-  survey = Survey.new(flat_picture(20, 20, each(0, 127, 128, 255)), usual)
-  expect survey.texture.values.all(value => value == 0)
-  expect survey.clarity.values.all(value => value == 40)
+// Busy middle grays, which have to wait for the pivot, among calm and dark patches that don't.
+fn mottled(width: Size, height: Size, edit rng: random.Rng) -> Picture {
+  shades = List.filled_by(16, _ => [10, 10, 110, 128, 145, 245][rng.below(6)])
+  grains = List.filled_by(16, _ => [0, 0, 90][rng.below(3)])
+  gray_picture(width, height, (x, y) => {
+    part = x * 4 / width + 4 * (y * 4 / height)
+    (shades[part] + rng.between(-grains[part], grains[part])).clamp(0, 255)
+  })
 }
 
-test "a busy picture drowns the mark" {
-  survey = Survey.new(gray_picture(40, 40, checker), usual)
-  expect survey.texture.at(20, 20) == 127
-  expect survey.clarity.at(20, 20) <= 1 and survey.clarity.at(21, 20) <= 1
+fn expect_plain_scores(picture: Picture, edit rng: random.Rng) {
+  (width, height) = (picture.width, picture.height)
+  strength = Strength { visibility: u8(1 + rng.below(255)), max_opacity: u8(rng.between(100, 255)) }
+  options = Options { columns: 2, rows: 2 }
+  (mask, line) = (samples.ragged_mask(20, 3, edit rng), samples.ragged_mask(70, 2, edit rng))
+  (mark, credit) = (Scorer.new(mask, strength.visibility), Scorer.new(line, strength.visibility))
+  grid = Grid.new(width, height, mask, options)
+  protected = samples.scattered_rects(2, width, height, edit rng)
+  spots = layout.credit_spots(width, height, line, 1)
+  survey = Survey.new(Request { picture, strength, protected, mark, grid, credit, spots })
+
+  surveyed = plain.survey_of(picture, strength)
+  expect survey.pivot == surveyed.pivot
+  for spot in survey.spots {
+    expect spot.line.legibility == plain.legibility(surveyed, line, spot.line.area, [])
+  }
+
+  for down in 0..2 * steps {
+    for across in 0..2 * steps {
+      shift = Shift { across: across % steps, down: down % steps }
+      area = grid.area(across / steps, down / steps, shift)
+      lost = survey.lost.sum(tally => tally.lines[down].get(across) else 0)
+      expect mark.legibility(mark.best_points - lost)
+        == plain.legibility(surveyed, mask, area, protected)
+    }
+  }
 }
 
-test "a gray wall gets one ink, though its shade wavers around the middle" {
-  survey = Survey.new(gray_picture(120, 8, (x, _) => 126 + x / 20 % 2 * 4), usual)
-  expect survey.backdrop.values.has(126) and survey.backdrop.values.has(130)
-  expect Set.of(survey.backdrop.values.map(value => pixel.ink(value, survey.pivot))).size == 1
-}
-
-test "it matches the plain version" (seed: u32, strength: Strength) {
+test "every copy and spot scores as in the plain version" (seed: u32) {
   var rng = random.new(seed)
-  picture = patchwork(1 + rng.below(70), 1 + rng.below(30), edit rng)
-  expect Survey.new(picture, strength) == plain.survey_of(picture, strength)
+  expect_plain_scores(mottled(rng.between(70, 330), rng.between(6, 12), edit rng), edit rng)
+}
+
+test "they also do in a picture that has several bands and blocks" {
+  set_time_limit(120s)
+  var rng = random.new(each(1, 2))
+  expect_plain_scores(mottled(330, 140, edit rng), edit rng)
 }

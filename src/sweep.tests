@@ -1,0 +1,69 @@
+import random
+import ./plain
+import ./samples { checker, flat_picture, gray_picture, patchwork }
+
+const usual = Strength { visibility: 40, max_opacity: 128 }
+
+fn sweep_of(picture: Picture, pivots: Pivots, strength: Strength) -> Sweep {
+  whole = Rect { x: 0, y: 0, width: picture.width, height: picture.height }
+  Sweep.new(picture, whole, 7, pivots, strength)
+}
+
+fn pivot_of(picture: Picture) -> u8 {
+  var sweep = sweep_of(picture, pivot.any_pivot, usual)
+  while sweep.advance(picture) {}
+  pivot.choose([sweep.samples])
+}
+
+fn clarity_of(picture: Picture, strength: Strength) -> List<u8> {
+  chosen = pivot_of(picture)
+  var sweep = sweep_of(picture, Pivots { low: chosen, high: chosen }, strength)
+  var clarity = List<u8>()
+  while sweep.advance(picture) {
+    for index in 0..sweep.shortfall.rows {
+      row = sweep.shortfall.row(index)[..picture.width]
+      clarity.append(row.map(shortfall => strength.visibility - shortfall))
+    }
+  }
+
+  clarity
+}
+
+test "the whole visibility can be reached on night, gray and snow" {
+  picture = flat_picture(20, 20, each(0, 127, 128, 255))
+  expect clarity_of(picture, usual).all(value => value == 40)
+
+  var sweep = sweep_of(picture, pivot.any_pivot, usual)
+  while sweep.advance(picture) {
+    expect sweep.scan.row().texture[..20].all(value => value == 0)
+    expect sweep.shortfall.is_empty() and not sweep.is_in_doubt(0)
+  }
+}
+
+test "a busy picture drowns the mark" {
+  picture = gray_picture(40, 40, checker)
+  clarity = clarity_of(picture, usual)
+  expect clarity[20 * 40 + 20] <= 1 and clarity[20 * 40 + 21] <= 1
+
+  // The third block ends at row 20.
+  var sweep = sweep_of(picture, pivot.any_pivot, usual)
+  for _ in 0..3 { expect sweep.advance(picture) }
+  expect sweep.scan.row().texture[20] == 127 and sweep.is_in_doubt(0)
+}
+
+test "a gray wall gets one ink, though its shade wavers around the middle" {
+  wall = gray_picture(120, 8, (x, _) => 126 + x / 20 % 2 * 4)
+  backdrop = plain.survey_of(wall, usual).backdrop.values
+  expect backdrop.has(126) and backdrop.has(130)
+
+  chosen = pivot_of(wall)
+  expect Set.of(backdrop.map(value => pixel.ink(value, chosen))).size == 1
+}
+
+test "it matches the plain version" (seed: u32, strength: Strength) {
+  var rng = random.new(seed)
+  picture = patchwork(1 + rng.below(70), 1 + rng.below(30), edit rng)
+  surveyed = plain.survey_of(picture, strength)
+  expect pivot_of(picture) == surveyed.pivot
+  expect clarity_of(picture, strength) == surveyed.clarity.values
+}
