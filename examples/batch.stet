@@ -1,5 +1,6 @@
 // Times `stamp` on a stock agency's batch. The digest of all the previews and refusals shows
-// whether two builds agree. The one argument is how many times to repeat the batch.
+// whether two builds agree. The first argument is how many times to repeat the batch. Any others
+// pick out part of it, as in `batch 20 thumbnail sky`.
 
 import watermark { Mask, Picture, Preview }
 import ./agency { Design, Format, Job, Photo, Scene }
@@ -43,8 +44,12 @@ fn digest_of(preview: Preview) -> u64 {
 }
 
 fn main() {
-  rounds = Env.args().first()?.to_int() else 5
-  jobs = agency.jobs()
+  args = Env.args()
+  rounds = args.first()?.to_int() else 5
+  jobs = agency.jobs().filter(job => {
+    names = [job.photo.format.name, job.photo.scene.name, job.design.name]
+    args[min(1, args.size)..].all(word => names.any(name => word == name))
+  })
 
   var supplies = Supplies {}
   for job in jobs {

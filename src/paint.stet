@@ -6,7 +6,7 @@ import ./image { Mask, Picture, Side }
 import ./pixel { Strength }
 import ./rect { Rect }
 import ./regions
-import ./scan { Row, Scan, halo }
+import ./scan { Pixels, Scan, Source, halo }
 import ./search { Imprint, Placement }
 import ./vector { Vector, interleave, lanes, load, store, vector_of, words_of }
 
@@ -119,6 +119,8 @@ simd fn paint_piece(edit rgb: [u8], top: Size, piece: Piece, stencil: Stencil) {
 
   var surroundings = Scan.new(width, stencil.height, area), first_copy: Size = 0
   var coverage = List.filled(area.width.round_up(lanes), u8(0))
+  var dabs = List<Dab>()
+  (pivot, strength) = (stencil.pivot, stencil.strength)
   for y in area.y..area.bottom() {
     // The copies are in reading order, so those on this row are together.
     while first_copy < copies.size and copies[first_copy].area.bottom() <= y { first_copy += 1 }
@@ -137,18 +139,15 @@ simd fn paint_piece(edit rgb: [u8], top: Size, piece: Piece, stencil: Stencil) {
       if hole.y <= y < hole.bottom() { coverage[hole.x - area.x..][..hole.width].fill(0) }
     }
 
-    surroundings.advance((wanted, edit row) => {
-      if wanted < top {
-        row.copy_from(piece.above.chunk(wanted - max(area.y - halo, 0), row.size))
-      } else if wanted >= bottom {
-        row.copy_from(piece.below.chunk(wanted - bottom, row.size))
-      } else {
-        scan.find_brightness(edit row, rgb, (wanted - top) * width + area.x - halo)
-      }
+    source = Source { rgb, top, bottom, above: piece.above, below: piece.below }
+    surroundings.advance(source, pixels => {
+      covered = load(coverage, pixels.at)
+      if not vector.is_zero(covered) { dabs.push(dab_of(pixels, covered, pivot, strength)) }
     })
 
-    edit pixels = rgb[3 * ((y - top) * width + area.x)..]
-    blend_row(edit pixels, coverage, surroundings.row(), stencil.pivot, stencil.strength)
+    edit row = rgb[3 * ((y - top) * width + area.x)..]
+    for dab in dabs { blend(edit row, dab) }
+    dabs.clear()
   }
 }
 
@@ -158,30 +157,29 @@ inline fn lay(edit coverage: [u8], x: Int, y: Int, mask: Mask, area: Rect) {
   coverage[area.x - x..][..mask.width].copy_from(mask.row(y - area.y))
 }
 
-// `coverage` is 0 where it runs past the end of the row.
-inline fn blend_row(edit rgb: [u8], coverage: [u8], row: Row, pivot: u8, strength: Strength) {
-  require row.brightness.size == coverage.size
+// The ink and the opacity for 64 pixels of a row. The opacity is 0 where they run past its end.
+type Dab { at: Size, ink: Vector, alpha: Vector }
 
-  for index in 0..coverage.size / lanes {
-    at = lanes * index
-    covered = load(coverage, at)
-    if vector.is_zero(covered) { continue }
+inline fn dab_of(pixels: Pixels, coverage: Vector, pivot: u8, strength: Strength) -> Dab {
+  ink = vector_of(k => pixel.ink(pixels.backdrop[k], pivot))
+  room = vector_of(k => pixel.room(pixels.brightness[k], ink[k]))
+  alpha = vector.widened(k => {
+    pixel.fade(pixel.opacity(room[k], pixels.texture[k], strength), coverage[k])
+  })
 
-    (brightness, backdrop) = (load(row.brightness, at), load(row.backdrop, at))
-    texture = load(row.texture, at)
-    ink = vector_of(k => pixel.ink(backdrop[k], pivot))
-    room = vector_of(k => pixel.room(brightness[k], ink[k]))
-    alpha =
-      vector.widened(k => pixel.fade(pixel.opacity(room[k], texture[k], strength), covered[k]))
-    if 3 * (at + lanes) > rgb.size {
-      blend_last(edit rgb[3 * at..], ink, alpha)
-      return
-    }
+  Dab { at: pixels.at, ink, alpha }
+}
 
-    blend_third<0>(edit rgb, 3 * at, ink, alpha)
-    blend_third<64>(edit rgb, 3 * at, ink, alpha)
-    blend_third<128>(edit rgb, 3 * at, ink, alpha)
+inline fn blend(edit rgb: [u8], dab: Dab) {
+  at = 3 * dab.at
+  if at + 3 * lanes > rgb.size {
+    blend_last(edit rgb[at..], dab.ink, dab.alpha)
+    return
   }
+
+  blend_third<0>(edit rgb, at, dab.ink, dab.alpha)
+  blend_third<64>(edit rgb, at, dab.ink, dab.alpha)
+  blend_third<128>(edit rgb, at, dab.ink, dab.alpha)
 }
 
 // Blends 64 of the 192 channels that start at `at`.

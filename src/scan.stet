@@ -15,21 +15,12 @@ pub const halo = 2 * radius
 // The sums down 64 columns of a window.
 type Columns { even: Words = [0; 32], odd: Words = [0; 32] }
 
-// The latest rows of a plane. Row `y` replaces row `y - 16`.
-type Ring { stride: Size, bytes: List<u8> }
-
+// The latest rows of a stage are kept in a ring, where row `y` replaces row `y - 16`.
 const ring_rows = window + 1
 
-fn Ring.new(stride: Size) -> Ring {
-  Ring { stride, bytes: List.filled(ring_rows * stride + lanes, u8(0)) }
-}
-
-inline fn Ring.row(self, y: Size) -> edit [u8] { @bytes[y % ring_rows * @stride..][..@stride] }
-
-// The end of this runs into another row, but only in lanes that aren't used.
-inline fn Ring.row_from(self, y: Size, start: Size) -> [u8] {
-  @bytes[y % ring_rows * @stride + start..][..@stride]
-}
+// The rows of a picture from `top` up to `bottom`. If a scan needs rows above or below them, their
+// brightness has to have been saved.
+pub data Source { rgb: [u8], top: Size, bottom: Size, above: [u8] = [], below: [u8] = [] }
 
 // A blur's window starts at its own lane, so each stage's rows start 7 pixels to the right of the
 // last one's, and the texture's start where the area does.
@@ -37,20 +28,20 @@ pub type Scan {
   width: Side,
   height: Side,
   area: Rect,
-  brightness: Ring,
+  vectors: Side,  // In each row.
+  brightness: List<u8>,
   brightness_sums: List<Columns>,
-  backdrop: Ring,   // The mean brightness around each pixel.
-  deviation: Ring,  // How far each pixel's brightness is from its backdrop.
+  backdrop: List<u8>,   // The mean brightness around each pixel.
+  deviation: List<u8>,  // How far each pixel's brightness is from its backdrop.
   deviation_sums: List<Columns>,
-  texture: List<u8>,  // The mean deviation around each pixel.
   next_brightness: Size,
   next_backdrop: Size,
-  next_texture: Size,
+  next_y: Size,
 }
 
-// One row of the area. Each slice is filled out to whole vectors, with lanes that mean nothing.
-pub data Row { brightness: [u8], backdrop: [u8], texture: [u8] }
-  where backdrop.size == brightness.size and texture.size == brightness.size
+// 64 pixels of a row, from `at` pixels into the area. Any lanes beyond the area mean nothing. The
+// texture is the mean deviation around each pixel.
+pub data Pixels { at: Size, brightness: Vector, backdrop: Vector, texture: Vector }
 
 // The size of the rows of brightness that a scan of `area` asks for. They start `halo` pixels to
 // its left.
@@ -67,62 +58,91 @@ pub fn band_count(pixels: Size) -> Size {
 
 // `width` and `height` are the picture's, whose edges are repeated outward.
 pub fn Scan.new(width: Side, height: Side, area: Rect) -> Scan {
-  stride = stride_for(area)
+  vectors = stride_for(area) / lanes
+
+  // A row is also read from a few lanes in, which runs past its end.
+  ring_size = lanes * (ring_rows * vectors + 1)
   Scan {
     width,
     height,
     area,
-    brightness: Ring.new(stride),
-    brightness_sums: List.filled(stride / lanes, Columns {}),
-    backdrop: Ring.new(stride),
-    deviation: Ring.new(stride),
-    deviation_sums: List.filled(stride / lanes, Columns {}),
-    texture: List.filled(stride, u8(0)),
+    vectors,
+    brightness: List.filled(ring_size, u8(0)),
+    brightness_sums: List.filled(max(vectors, 24), Columns {}),
+    backdrop: List.filled(ring_size, u8(0)),
+    deviation: List.filled(ring_size, u8(0)),
+    deviation_sums: List.filled(max(vectors, 24), Columns {}),
     next_brightness: max(area.y - halo, 0),
     next_backdrop: max(area.y - radius, 0),
-    next_texture: area.y,
+    next_y: area.y,
   }
 }
 
-// Moves on to the area's next row. `fill` is asked for each row of brightness once, `halo` rows
-// ahead, so the caller may change the pixels of the rows that the scan has reached.
-pub inline fn Scan.advance(edit self, fill: fn(Size, edit [u8])) {
-  (y, last) = (@next_texture, @height - 1)
+// Visits the area's next row, from right to left. The scan reads each row of the source once,
+// `halo` rows ahead, so the caller may change the rows that it has visited.
+pub inline fn Scan.advance(edit self, source: Source, visit: fn(Pixels)) {
+  (y, last, vectors) = (@next_y, @height - 1, @vectors)
   while @next_backdrop <= min(y + radius, last) {
-    while @next_brightness <= min(@next_backdrop + radius, last) {
-      edit row = @brightness.row(@next_brightness)
-      fill(@next_brightness, edit row)
-      repeat_edges(edit row, @area.x - halo, @width)
-      @next_brightness += 1
+    while @next_brightness <= min(@next_backdrop + radius, last) { @add_brightness(source) }
+    @add_backdrop(source)
+  }
+
+  (width, upcoming) = (@area.width, @upcoming(source) + lanes * (3 * vectors - 2))
+  edit sums = @deviation_sums[..vectors]
+  if y == @area.y { start_sums(edit sums, @deviation, y, last) }
+
+  brightness = @brightness[slot(y, vectors) + halo..][..lanes * vectors]
+  backdrop = @backdrop[slot(y, vectors) + radius..][..lanes * vectors]
+  blur(edit sums, @deviation, y, last, (at, texture) => {
+    source.rgb.prefetch(upcoming - 2 * at)
+    source.rgb.prefetch(upcoming - 2 * at + lanes)
+    if at < width {
+      visit(Pixels { at, brightness: load(brightness, at), backdrop: load(backdrop, at), texture })
     }
+  })
 
-    @add_backdrop()
-  }
-
-  if y == @area.y { start_sums(edit @deviation_sums, @deviation, y, last) }
-
-  edit texture = @texture[..]
-  blur(edit @deviation_sums, @deviation, y, last, (at, means) => store(edit texture, at, means))
-  @next_texture += 1
+  @next_y += 1
 }
 
-pub inline fn Scan.row(self) -> Row {
-  (y, size) = (@next_texture - 1, @area.width.round_up(lanes))
-  Row {
-    brightness: @brightness.row_from(y, halo)[..size],
-    backdrop: @backdrop.row_from(y, radius)[..size],
-    texture: @texture[..size],
-  }
+// The backdrop of the row that was visited last, filled out to whole vectors.
+pub inline fn Scan.backdrop_row(self) -> [u8] {
+  @backdrop[slot(@next_y - 1, @vectors) + radius..][..@area.width.round_up(lanes)]
 }
 
-inline fn Scan.add_backdrop(edit self) {
-  (y, last) = (@next_backdrop, @height - 1)
-  if y == max(@area.y - radius, 0) { start_sums(edit @brightness_sums, @brightness, y, last) }
+inline fn slot(y: Size, vectors: Side) -> Size { y % ring_rows * lanes * vectors }
 
-  centers = @brightness.row_from(y, radius)
-  edit backdrop = @backdrop.row(y)
-  edit deviation = @deviation.row(y)
-  blur(edit @brightness_sums, @brightness, y, last, (at, means) => {
+// Where a row starts that will soon be read. Fetching it during the blurs hides the wait for it.
+inline fn Scan.upcoming(self, source: Source) -> Int {
+  rows_ahead = if @vectors < 16 { 2 } else { 0 }
+  3 * ((@next_brightness + rows_ahead - source.top) * @width + @area.x - halo)
+}
+
+inline fn Scan.add_brightness(edit self, source: Source) {
+  (y, x) = (@next_brightness, @area.x - halo)
+  edit row = @brightness[slot(y, @vectors)..][..lanes * @vectors]
+  if y < source.top {
+    row.copy_from(source.above.chunk(y - max(@area.y - halo, 0), row.size))
+  } else if y >= source.bottom {
+    row.copy_from(source.below.chunk(y - source.bottom, row.size))
+  } else {
+    find_brightness(edit row, source.rgb, (y - source.top) * @width + x)
+  }
+
+  repeat_edges(edit row, x, @width)
+  @next_brightness += 1
+}
+
+inline fn Scan.add_backdrop(edit self, source: Source) {
+  (y, last, vectors) = (@next_backdrop, @height - 1, @vectors)
+  upcoming = @upcoming(source) + lanes * (vectors - 1)
+  edit sums = @brightness_sums[..vectors]
+  if y == max(@area.y - radius, 0) { start_sums(edit sums, @brightness, y, last) }
+
+  centers = @brightness[slot(y, vectors) + radius..][..lanes * vectors]
+  edit backdrop = @backdrop[slot(y, vectors)..][..lanes * vectors]
+  edit deviation = @deviation[slot(y, vectors)..][..lanes * vectors]
+  blur(edit sums, @brightness, y, last, (at, means) => {
+    source.rgb.prefetch(upcoming - at)
     center = load(centers, at)
     store(edit backdrop, at, means)
     store(edit deviation, at, vector_of(k => pixel.distance(center[k], means[k])))
@@ -157,9 +177,9 @@ inline fn subtract(a: Words, b: Words) -> Words { words_of(k => a[k] -% b[k]) }
 
 // Sums the window of the row above `y`. Its top row may never have been filled, but whatever it
 // holds is taken away again as the window slides down to `y`.
-inline fn start_sums(edit sums: [Columns], ring: Ring, y: Size, last: Size) {
+inline fn start_sums(edit sums: [Columns], ring: [u8], y: Size, last: Size) {
   for row in y - radius - 1..y + radius {
-    values = ring.row(row.clamp(0, last))[..lanes * sums.size]
+    values = ring[slot(row.clamp(0, last), sums.size)..][..lanes * sums.size]
     for index, edit sum in sums {
       vector = load(values, lanes * index)
       sum = Columns { even: add(sum.even, evens(vector)), odd: add(sum.odd, odds(vector)) }
@@ -168,9 +188,9 @@ inline fn start_sums(edit sums: [Columns], ring: Ring, y: Size, last: Size) {
 }
 
 // Slides the window down to row `y`, and emits the means of each 15 columns, from right to left.
-inline fn blur(edit sums: [Columns], ring: Ring, y: Size, last: Size, emit: fn(Size, Vector)) {
-  entering = ring.row(min(y + radius, last))[..lanes * sums.size]
-  leaving = ring.row(max(y - radius - 1, 0))[..lanes * sums.size]
+inline fn blur(edit sums: [Columns], ring: [u8], y: Size, last: Size, emit: fn(Size, Vector)) {
+  entering = ring[slot(min(y + radius, last), sums.size)..][..lanes * sums.size]
+  leaving = ring[slot(max(y - radius - 1, 0), sums.size)..][..lanes * sums.size]
 
   // What the vector to the right held, for the windows that run into it.
   var right_odd = [u16(0); 32], right_twos = right_odd, right_fours = right_odd

@@ -1,7 +1,7 @@
 import random
 import ./image { Picture, Plane }
 import ./plain
-import ./samples { flat_picture, gray_picture }
+import ./samples { checker, flat_picture, gray_picture }
 
 const usual = pixel.Strength { visibility: 40, max_opacity: 128 }
 
@@ -18,13 +18,16 @@ fn whole(picture: Picture) -> Rect {
 
 fn scanned(picture: Picture, area: Rect) -> Planes {
   var scan = Scan.new(picture.width, picture.height, area), planes = Planes {}
+  size = area.width.round_up(lanes)
   for _ in 0..area.height {
-    scan.advance((y, edit row) => {
-      find_brightness(edit row, picture.rgb, y * picture.width + area.x - halo)
+    var backdrop = List.filled(size, u8(0)), texture = List.filled(size, u8(0))
+    scan.advance(Source { rgb: picture.rgb, top: 0, bottom: picture.height }, pixels => {
+      store(edit backdrop, pixels.at, pixels.backdrop)
+      store(edit texture, pixels.at, pixels.texture)
     })
 
-    planes.backdrop.extend(scan.row().backdrop[..area.width])
-    planes.texture.extend(scan.row().texture[..area.width])
+    planes.backdrop.extend(backdrop[..area.width])
+    planes.texture.extend(texture[..area.width])
   }
 
   planes
@@ -42,10 +45,15 @@ fn expected(picture: Picture, area: Rect) -> Planes {
 }
 
 test "a flat picture stays flat" {
-  shade = u8(each(0, 1, 254, 255))
+  shade = u8(each(0, 1, 127, 128, 254, 255))
   flat = flat_picture(40, 20, shade)
   expect scanned(flat, whole(flat))
     == Planes { backdrop: List.filled(800, shade), texture: List.filled(800, u8(0)) }
+}
+
+test "black and white by turns is half the range deep" {
+  picture = gray_picture(40, 40, checker)
+  expect scanned(picture, whole(picture)).texture[20 * 40 + 20] == 127
 }
 
 test "a point spreads seven pixels each way" {

@@ -170,6 +170,7 @@ inline fn weigh_rows<n>(
   var sums = [[i32(0); 16]; n]
   for row in 0..rows {
     weights = weights_of(load(coverage, row * coverage_stride))
+    coverage.prefetch(row * coverage_stride + 2 * lanes)
     line = values[row * stride..][..stride + lanes]
     for index in 0..n {
       vector = load(line, offsets[index])

@@ -6,7 +6,7 @@ import ./patch { Patch, Rows }
 import ./pivot { Pivots, Samples }
 import ./pixel { Strength }
 import ./rect { Rect }
-import ./scan { Row, Scan, halo }
+import ./scan { Pixels, Scan, Source }
 import ./vector { Vector, is_zero, lanes, load, store, vector_of }
 
 pub type Sweep {
@@ -54,16 +54,19 @@ pub simd fn Sweep.advance(edit self, picture: Picture) -> Bool {
   @next_y = min(top + @block_height, @area.bottom())
   @shortfall.move_to(top, @next_y - top)
   @seen.fill(Seen {})
-  start = @area.x - halo
+  source = Source { rgb: picture.rgb, top: 0, bottom: picture.height }
+  (pivots, strength) = (@pivots, @strength)
+  edit seen_in = @seen[..]
   for y in top..@next_y {
-    @scan.advance((wanted, edit row) => {
-      scan.find_brightness(edit row, picture.rgb, wanted * picture.width + start)
+    edit row = @shortfall.row(y - top)
+    @scan.advance(source, pixels => {
+      shortfall = shortfall_of(pixels, pivots, strength)
+      store(edit row, pixels.at, shortfall)
+      seen_in[pixels.at / lanes].add(shortfall, pixels.backdrop, pivots)
     })
 
-    row = @scan.row()
-    find_shortfall(edit @shortfall.row(y - top), edit @seen, row, @pivots, @strength)
-    if y % pivot.spacing == 0 and @pivots.low < @pivots.high {
-      @samples.add_row(row.backdrop, @area.width)
+    if y % pivot.spacing == 0 and pivots.low < pivots.high {
+      @samples.add_row(@scan.backdrop_row(), @area.width)
     }
   }
 
@@ -85,36 +88,21 @@ pub inline fn Sweep.is_in_doubt(self, tile: Size) -> Bool { not is_zero(@seen[ti
 
 // Where the ink depends on the pivot, this takes the one that would show less. So a shortfall of 0
 // is right whatever the pivot is.
-inline fn find_shortfall(
-  edit shortfall: [u8],
-  edit seen: [Seen],
-  row: Row,
-  pivots: Pivots,
-  strength: Strength,
-) {
-  require shortfall.size == lanes * seen.size, row.brightness.size == shortfall.size
+inline fn shortfall_of(pixels: Pixels, pivots: Pivots, strength: Strength) -> Vector {
+  Pixels { brightness, backdrop, texture, .. } = pixels
+  room = vector_of(k => {
+    to_white = if backdrop[k] < pivots.high { ~brightness[k] } else { 255 }
+    if backdrop[k] < pivots.low { to_white } else { min(to_white, brightness[k]) }
+  })
 
-  for tile, edit so_far in seen {
-    at = lanes * tile
-    (brightness, backdrop) = (load(row.brightness, at), load(row.backdrop, at))
-    texture = load(row.texture, at)
-    room = vector_of(k => {
-      to_white = if backdrop[k] < pivots.high { ~brightness[k] } else { 255 }
-      if backdrop[k] < pivots.low { to_white } else { min(to_white, brightness[k]) }
-    })
+  reach = vector.widened(k => pixel.reach(room[k], strength.max_opacity))
+  vector_of(k => pixel.shortfall(reach[k], texture[k], strength.visibility))
+}
 
-    reach = vector.widened(k => pixel.reach(room[k], strength.max_opacity))
-    short = vector_of(k => pixel.shortfall(reach[k], texture[k], strength.visibility))
-    store(edit shortfall, at, short)
-    so_far = Seen {
-      shortfall: vector_of(k => so_far.shortfall[k] | short[k]),
-      doubt: vector_of(k => {
-        if (pivots.low <= backdrop[k]) & (backdrop[k] < pivots.high) {
-          so_far.doubt[k] | short[k]
-        } else {
-          so_far.doubt[k]
-        }
-      }),
-    }
-  }
+inline fn Seen.add(edit self, shortfall: Vector, backdrop: Vector, pivots: Pivots) {
+  @shortfall = vector_of(k => @shortfall[k] | shortfall[k])
+  @doubt = vector_of(k => {
+    is_undecided = (pivots.low <= backdrop[k]) & (backdrop[k] < pivots.high)
+    @doubt[k] | if is_undecided { shortfall[k] } else { 0 }
+  })
 }
