@@ -17,21 +17,27 @@ pub type Patch {
   is_live: List<Bool>,
 }
 
-// An empty patch on the top rows of `area`.
-pub fn Patch.new(area: Rect, rows: Rows) -> Patch {
+// Moves one patch down over `area`. It starts empty, and then keeps whatever `visit` leaves in it.
+pub inline fn each_block(area: Rect, visit: fn(edit Patch)) {
+  block_height = area.height.ceil_div(area.height.ceil_div(max_rows))
+  var block = Patch.new(Rect { ..area, height: block_height })
+  for y in area.y..area.bottom() by block_height {
+    (block.y, block.rows) = (y, min(block_height, area.bottom() - y))
+    visit(edit block)
+  }
+}
+
+pub fn Patch.new(area: Rect) -> Patch {
   tiles = area.width.ceil_div(lanes)
   Patch {
     x: area.x,
     y: area.y,
-    rows,
+    rows: area.height,
     tiles,
-    values: List.filled(lanes * (rows * (tiles + 1) + 1), u8(0)),
+    values: List.filled(lanes * (area.height * (tiles + 1) + 1), u8(0)),
     is_live: List.filled(tiles + 3, false),
   }
 }
-
-// The caller then has to fill each row, and say which tiles are live.
-pub fn Patch.move_to(edit self, y: Size, rows: Rows) { (@y, @rows) = (y, rows) }
 
 pub fn Patch.area(self) -> Rect { Rect { x: @x, y: @y, width: lanes * @tiles, height: @rows } }
 
@@ -41,7 +47,23 @@ pub inline fn Patch.row(self, index: Size) -> edit [u8] {
   @values[index * @stride() + lanes..][..lanes * @tiles]
 }
 
-pub inline fn Patch.set_live(edit self, tile: Size, is_live: Bool) { @is_live[tile + 1] = is_live }
+// This has to follow any change that's made through `row`.
+pub inline fn Patch.find_live_tiles(edit self) {
+  for tile in 0..@tiles {
+    var seen = [u8(0); 64]
+    for index in 0..@rows {
+      values = load(@values, index * @stride() + lanes * (tile + 1))
+      seen = vector_of(k => seen[k] | values[k])
+    }
+
+    @is_live[tile + 1] = not vector.is_zero(seen)
+  }
+}
+
+pub fn Patch.clear(edit self) {
+  @values.fill(0)
+  @is_live.fill(false)
+}
 
 pub fn Patch.is_empty(self) -> Bool { not @is_live.has(true) }
 
@@ -64,29 +86,11 @@ pub fn Patch.fill(edit self, area: Rect, value: u8) {
   }
 }
 
-// Whether the tiles that `area` touches might have anything in them.
-pub fn Patch.is_live_in(self, area: Rect) -> Bool {
-  part = area.overlap(@area()) else return false
-  @is_live[(part.x - @x) / lanes + 1..(part.right() - @x).ceil_div(lanes) + 1].has(true)
-}
-
-// Empties the tiles that aren't kept.
-pub fn Patch.retain(edit self, is_kept: fn(Size) -> Bool) {
-  for tile in 0..@tiles {
-    if @is_live[tile + 1] and not is_kept(tile) { @empty(tile) }
-  }
-}
-
-simd fn Patch.empty(edit self, tile: Size) {
-  @set_live(tile, false)
-  for index in 0..@rows { store(edit @row(index), lanes * tile, [0; 64]) }
-}
-
 // Replaces the first `width` values of each row with what they lack of `limit`, and the rest
 // with 0.
 pub simd fn Patch.subtract_from(edit self, limit: u8, width: Size) {
   for tile in 0..@tiles {
-    @set_live(tile, true)
+    @is_live[tile + 1] = true
     kept = u8(min(width - lanes * tile, lanes))
     for index in 0..@rows {
       edit row = @row(index)

@@ -2,18 +2,8 @@
 // blotches where the backdrop hovers around it, as a gray wall would around 128. So it's the middle
 // gray that the picture has least of.
 
-import ./vector { lanes, load, vector_of }
-
-// The pivot is somewhere from `low` to `high`.
-pub data Pivots { low: u8, high: u8 }
-
 const lowest = 104
 const highest = 152
-
-pub const any_pivot = Pivots { low: lowest, high: highest }
-
-// The backdrop is sampled at every eighth pixel of every eighth row.
-pub const spacing = 8
 
 // A sample counts against the pivots that it's this close to.
 const nearness = 4
@@ -21,25 +11,30 @@ const nearness = 4
 const darkest = lowest - nearness
 const grays = highest + nearness - darkest
 
-// How many samples have each gray that matters, and then all the rest. Neighbors are counted apart,
-// since they're often the same gray, and each would wait for the last.
-pub data Samples { counts: [[Int; 4]; grays + 1] = [[0; 4]; grays + 1] }
+// A sample of the backdrop is the mean of this many pixels.
+const window_area = 15 * 15
 
-// `backdrop` is a whole row, filled out to whole vectors.
-pub inline fn Samples.add_row(edit self, backdrop: [u8], width: Size) {
-  for index in 0..backdrop.size / lanes {
-    at = lanes * index
-    levels = load(backdrop, at)
-    if vector.is_zero(vector_of(k => u8(slot_of(levels[k]) < grays))) { continue }
+// How many samples have each gray that matters. Neighbors are counted apart, since they're often
+// the same gray, and each would wait for the last.
+pub data Samples { counts: [[Int; 2]; grays] = [[0; 2]; grays] }
 
-    for k in 0..lanes / spacing {
-      if at + spacing * k < width { @counts[slot_of(backdrop[at + spacing * k])][k % 4] += 1 }
-    }
+// Adds the first `count` samples, which are given as the total brightness of their windows.
+pub inline fn Samples.add(edit self, windows: [i32; 8], count: Size) {
+  var slots = [i32(0); 8], matters: u32 = 0
+  for k in 0..8 {
+    slots[k] = (windows[k] + window_area / 2) / window_area - darkest
+  }
+
+  for k in 0..8 {
+    matters |= if (slots[k] >= 0) & (slots[k] < grays) { u32(1) << k } else { 0 }
+  }
+
+  if matters == 0 { return }
+
+  for k in 0..8 {
+    if k < count and 0 <= slots[k] < grays { @counts[slots[k]][k % 2] += 1 }
   }
 }
-
-// A level below the darkest wraps around, to join those above the lightest.
-inline fn slot_of(level: u8) -> u8 { min(level -% darkest, u8(grays)) }
 
 // A tie goes to the gray that's nearest to 128, and then to the darker.
 pub fn choose(bands: [Samples]) -> u8 {

@@ -30,6 +30,17 @@ pub fn patchwork(width: Size, height: Size, edit rng: random.Rng) -> Picture {
   Picture { width, height, rgb }
 }
 
+// Sixteen parts that are dark, light or a middle gray. Most are smooth, and the rest have up to
+// `grain` levels of noise.
+pub fn mottled(width: Size, height: Size, grain: Size, edit rng: random.Rng) -> Picture {
+  shades = List.filled_by(16, _ => [10, 10, 110, 128, 145, 245][rng.below(6)])
+  grains = List.filled_by(16, _ => [0, 0, grain][rng.below(3)])
+  gray_picture(width, height, (x, y) => {
+    part = x * 4 / width + 4 * (y * 4 / height)
+    (shades[part] + rng.between(-grains[part], grains[part])).clamp(0, 255)
+  })
+}
+
 pub fn even_mask(width: Size, height: Size, coverage: u8 = 255) -> Mask {
   Mask { width, height, values: List.filled(width * height, coverage) }
 }

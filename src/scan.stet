@@ -230,7 +230,7 @@ pub inline fn find_brightness(edit row: [u8], rgb: [u8], first: Int) {
   }
 }
 
-fn padded(bytes: [u8], start: Int, size: Size) -> List<u8> {
+pub fn padded(bytes: [u8], start: Int, size: Size) -> List<u8> {
   (from, to) = (max(start, 0), min(start + size, bytes.size))
   var part = List.filled(size, u8(0))
   part[from - start..to - start].copy_from(bytes[from..to])

@@ -7,12 +7,9 @@ import ./image { Mask }
 import ./layout { Grid, steps }
 import ./patch { Patch, Rows }
 import ./pixel { Visibility }
-import ./vector { Vector, lanes, load, vector_of }
+import ./vector { Sums, Vector, add_products, lanes, load, vector_of }
 
 pub type Percent = Int where 0 <= it <= 100
-
-// A total that's still spread over a vector's lanes.
-type Sums = [i32; 16]
 
 // Scores one mask anywhere on one picture.
 pub type Scorer {
@@ -181,21 +178,6 @@ inline fn weigh_rows<n>(
   sums
 }
 
-// No sum below is of more than `batch_size` bytes, or of more than 64 by 32 products of bytes, so
-// none wraps. `+%` only spares the guards.
-
-inline fn add_products(sums: Sums, bytes: Vector, factor: fn(Int) -> i32) -> Sums {
-  var added = sums
-  for k in 0..16 {
-    added[k] = (
-      i32(bytes[4 * k]) * factor(4 * k) + i32(bytes[4 * k + 1]) * factor(4 * k + 1)
-        + i32(bytes[4 * k + 2]) * factor(4 * k + 2) + i32(bytes[4 * k + 3]) * factor(4 * k + 3)
-    ) +% added[k]
-  }
-
-  added
-}
-
 // Lane `k` is the total of `sums[k]`.
 inline fn totals_of(sums: [Sums; steps]) -> Sums {
   nothing = [i32(0); 16]
@@ -215,6 +197,5 @@ inline fn add_pairs(a: Sums, b: Sums) -> Sums {
     odd[k] = if k < 8 { a[2 * k + 1] } else { b[2 * k - 15] }
   }
 
-  for k in 0..16 { even[k] = even[k] +% odd[k] }
-  even
+  vector.add_sums(even, odd)
 }

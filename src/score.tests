@@ -65,7 +65,7 @@ test "a tally has each copy's points at every step" (seed: u32, visibility: Visi
 
   // The patch is one pixel, which has as many points as it can.
   dot = Rect { x: rng.below(mask.width + 100), y: rng.below(8), width: 1, height: 1 }
-  var block = Patch.new(Rect { ..dot, x: rng.below(dot.x + 1), width: 256 }, 1)
+  var block = Patch.new(Rect { ..dot, x: rng.below(dot.x + 1), width: 256 })
   block.fill(dot, visibility)
 
   var tally = Tally.new(grid)

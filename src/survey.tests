@@ -2,17 +2,7 @@ import random
 import ./layout { Shift, steps }
 import ./options { Options }
 import ./plain
-import ./samples { gray_picture }
-
-// Busy middle grays, which have to wait for the pivot, among calm and dark patches that don't.
-fn mottled(width: Size, height: Size, edit rng: random.Rng) -> Picture {
-  shades = List.filled_by(16, _ => [10, 10, 110, 128, 145, 245][rng.below(6)])
-  grains = List.filled_by(16, _ => [0, 0, 90][rng.below(3)])
-  gray_picture(width, height, (x, y) => {
-    part = x * 4 / width + 4 * (y * 4 / height)
-    (shades[part] + rng.between(-grains[part], grains[part])).clamp(0, 255)
-  })
-}
+import ./samples { mottled }
 
 fn expect_plain_scores(picture: Picture, edit rng: random.Rng) {
   (width, height) = (picture.width, picture.height)
@@ -44,11 +34,11 @@ fn expect_plain_scores(picture: Picture, edit rng: random.Rng) {
 
 test "every copy and spot scores as in the plain version" (seed: u32) {
   var rng = random.new(seed)
-  expect_plain_scores(mottled(rng.between(70, 330), rng.between(6, 12), edit rng), edit rng)
+  expect_plain_scores(mottled(rng.between(70, 330), rng.between(6, 12), 90, edit rng), edit rng)
 }
 
 test "they also do in a picture that has several bands and blocks" {
   set_time_limit(120s)
   var rng = random.new(each(1, 2))
-  expect_plain_scores(mottled(330, 140, edit rng), edit rng)
+  expect_plain_scores(mottled(330, 140, 90, edit rng), edit rng)
 }

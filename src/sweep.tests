@@ -1,30 +1,22 @@
 import random
+import ./glance { Glance }
 import ./plain
 import ./samples { checker, flat_picture, gray_picture, patchwork }
 
 const usual = Strength { visibility: 40, max_opacity: 128 }
 
-fn sweep_of(picture: Picture, pivots: Pivots, strength: Strength) -> Sweep {
-  whole = Rect { x: 0, y: 0, width: picture.width, height: picture.height }
-  Sweep.new(picture, whole, 7, pivots, strength)
-}
-
-fn pivot_of(picture: Picture) -> u8 {
-  var sweep = sweep_of(picture, pivot.any_pivot, usual)
-  while sweep.advance(picture) {}
-  pivot.choose([sweep.samples])
-}
+fn pivot_of(picture: Picture) -> u8 { Glance.new(picture).pivot }
 
 fn clarity_of(picture: Picture, strength: Strength) -> List<u8> {
-  chosen = pivot_of(picture)
-  var sweep = sweep_of(picture, Pivots { low: chosen, high: chosen }, strength)
   var clarity = List<u8>()
-  while sweep.advance(picture) {
-    for index in 0..sweep.shortfall.rows {
-      row = sweep.shortfall.row(index)[..picture.width]
-      clarity.append(row.map(shortfall => strength.visibility - shortfall))
+  whole = Rect { x: 0, y: 0, width: picture.width, height: picture.height }
+  sweep(picture, whole, pivot_of(picture), strength, (edit block) => {
+    for index in 0..block.rows {
+      clarity.append(
+        block.row(index)[..picture.width].map(shortfall => strength.visibility - shortfall)
+      )
     }
-  }
+  })
 
   clarity
 }
@@ -32,20 +24,12 @@ fn clarity_of(picture: Picture, strength: Strength) -> List<u8> {
 test "the whole visibility can be reached on night, gray and snow" {
   picture = flat_picture(20, 20, each(0, 127, 128, 255))
   expect clarity_of(picture, usual).all(value => value == 40)
-
-  var sweep = sweep_of(picture, pivot.any_pivot, usual)
-  while sweep.advance(picture) {
-    expect sweep.shortfall.is_empty() and not sweep.is_in_doubt(0)
-  }
 }
 
 test "a busy picture drowns the mark" {
   picture = gray_picture(40, 40, checker)
   clarity = clarity_of(picture, usual)
   expect clarity[20 * 40 + 20] <= 1 and clarity[20 * 40 + 21] <= 1
-
-  var sweep = sweep_of(picture, pivot.any_pivot, usual)
-  while sweep.advance(picture) { expect sweep.is_in_doubt(0) }
 }
 
 test "a gray wall gets one ink, though its shade wavers around the middle" {

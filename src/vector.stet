@@ -5,6 +5,10 @@ pub const lanes = 64
 pub type Vector = [u8; 64]
 pub type Words = [u16; 32]
 
+// A total that's still spread over the lanes. None holds more than 64 by 32 products of bytes, or
+// 2^17 bytes, so it can't wrap. `+%` only spares the guards.
+pub type Sums = [i32; 16]
+
 pub inline fn vector_of(lane: fn(Int) -> u8) -> Vector {
   var vector = [u8(0); 64]
   for k in 0..64 { vector[k] = lane(k) }
@@ -55,4 +59,23 @@ pub inline fn is_zero(vector: Vector) -> Bool {
   }
 
   set_lanes == 0
+}
+
+// Adds four products to each lane.
+pub inline fn add_products(sums: Sums, bytes: Vector, factor: fn(Int) -> i32) -> Sums {
+  var added = sums
+  for k in 0..16 {
+    added[k] = (
+      i32(bytes[4 * k]) * factor(4 * k) + i32(bytes[4 * k + 1]) * factor(4 * k + 1)
+        + i32(bytes[4 * k + 2]) * factor(4 * k + 2) + i32(bytes[4 * k + 3]) * factor(4 * k + 3)
+    ) +% added[k]
+  }
+
+  added
+}
+
+pub inline fn add_sums(a: Sums, b: Sums) -> Sums {
+  var sums = a
+  for k in 0..16 { sums[k] = a[k] +% b[k] }
+  sums
 }

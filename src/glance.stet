@@ -1,0 +1,195 @@
+// The one pass that reads all of a picture. It does so little that it runs at the speed of memory:
+// it samples the backdrop to find the pivot, and notes the extremes of brightness in each cell of 8
+// by 8 pixels. Those are enough to show that most of a picture is calm, and needs no closer look.
+
+import parallel
+import ./image { Picture }
+import ./pivot { Samples }
+import ./pixel { Strength }
+import ./scan
+import ./vector { Sums, Vector, add_products, lanes, load, store, vector_of }
+
+pub const cell = 8
+
+// A tile is one vector of pixels wide.
+pub const cells_in_tile = lanes / cell
+
+// Each map has a byte for each cell, in rows of `stride`. A border of zeros all round stands for
+// the cells that aren't there.
+pub type Glance {
+  pub readonly pivot: u8,
+  pub readonly tiles: Size,
+  pub readonly rows: Size,
+  stride: Size,
+  lightest: List<u8>,  // The furthest that a pixel is from black.
+  darkest: List<u8>,   // The furthest that one is from white.
+}
+
+// The cells of the border above the first row, and below the last.
+inline fn border(stride: Size) -> Size { stride + 2 * lanes }
+
+pub fn Glance.new(picture: Picture) -> Glance {
+  (tiles, rows) = (picture.width.ceil_div(lanes), picture.height.ceil_div(cell))
+  stride = cells_in_tile * (tiles + 1)
+  var lightest = List.filled(rows * stride + 2 * border(stride), u8(0)), darkest = copy lightest
+
+  band_rows = max(rows.ceil_div(16), max(64 / tiles, 6))
+  var samples = List.filled(rows.ceil_div(band_rows), Samples {})
+  edit light = lightest[border(stride)..][..rows * stride]
+  edit dark = darkest[border(stride)..][..rows * stride]
+  parallel.each_index(samples.size, index => {
+    samples[index] = glance_at_band(
+      picture,
+      index * band_rows,
+      edit light.chunk_up_to(index, band_rows * stride),
+      edit dark.chunk_up_to(index, band_rows * stride),
+    )
+  })
+
+  Glance { pivot: pivot.choose(samples), tiles, rows, stride, lightest, darkest }
+}
+
+// The brightness of some rows of a tile, added up in groups of four columns.
+type Totals {
+  whole: Sums = [0; 16],
+  trimmed: Sums = [0; 16],  // This leaves out the first column of each cell.
+}
+
+inline fn Totals.add(edit self, brightness: Vector) {
+  @whole = add_products(@whole, brightness, _ => 1)
+  @trimmed = add_products(@trimmed, brightness, k => if k % cell == 0 { 0 } else { 1 })
+}
+
+// A sample is at the top left corner of each cell. Its window is that cell and the three above and
+// to the left, less their top row and left column.
+simd fn glance_at_band(
+  picture: Picture,
+  first_row: Size,
+  edit lightest: [u8],
+  edit darkest: [u8],
+) -> Samples {
+  (width, last) = (picture.width, picture.height - 1)
+  tiles = width.ceil_div(lanes)
+  stride = cells_in_tile * (tiles + 1)
+
+  var above = List.filled(tiles, Totals {}), samples = Samples {}
+  for y in cell * first_row - 7..cell * first_row {
+    for tile, edit totals in above { totals.add(brightness_at(picture, tile, max(y, 0))) }
+  }
+
+  for row in 0..lightest.size / stride {
+    top = cell * (first_row + row)
+    var left: i32 = 0
+    for tile, edit totals in above {
+      upcoming = 3 * cell * (width * (first_row + row + 1) + lanes * tile)
+      var light = [u8(0); 64], least = [u8(255); 64], below = Totals {}, window = copy totals
+      for index in 0..cell {
+        for line in 0..3 { picture.rgb.prefetch(upcoming + lanes * (3 * index + line)) }
+        brightness = brightness_at(picture, tile, min(top + index, last))
+        light = vector_of(k => max(light[k], brightness[k]))
+        least = vector_of(k => min(least[k], brightness[k]))
+        if index == 0 { window.add(brightness) } else { below.add(brightness) }
+      }
+
+      at = row * stride + cells_in_tile * tile
+      store_highest(edit lightest[at..][..cells_in_tile], light)
+      store_highest(edit darkest[at..][..cells_in_tile], vector_of(k => 255 - least[k]))
+
+      totals = below
+      whole = vector.add_sums(window.whole, below.whole)
+      trimmed = vector.add_sums(window.trimmed, below.trimmed)
+
+      // The picture's first column is repeated to its left.
+      if tile == 0 { left = 7 * (whole[0] - trimmed[0]) }
+
+      var windows = [i32(0); cells_in_tile]
+      for k in 0..cells_in_tile {
+        windows[k] = whole[2 * k]
+          + whole[2 * k + 1]
+          + if k == 0 { left } else { trimmed[2 * k - 2] + trimmed[2 * k - 1] }
+      }
+
+      left = trimmed[14] + trimmed[15]
+      samples.add(windows, min((width - lanes * tile).ceil_div(cell), cells_in_tile))
+    }
+  }
+
+  samples
+}
+
+// One row of a tile, with the picture's last column repeated to its right.
+inline fn brightness_at(picture: Picture, tile: Size, y: Size) -> Vector {
+  at = 3 * (y * picture.width + lanes * tile)
+  inside = picture.width - lanes * tile
+  if inside >= lanes { return scan.brightness_of(picture.rgb, at) }
+
+  brightness = if at + 3 * lanes <= picture.rgb.size {
+    scan.brightness_of(picture.rgb, at)
+  } else {
+    scan.brightness_of(scan.padded(picture.rgb, at, 3 * lanes), 0)
+  }
+
+  [red, green, blue] = picture.at(picture.width - 1, y)
+  (kept, edge) = (u8(inside), pixel.brightness(red, green, blue))
+  vector_of(k => if u8(k) < kept { brightness[k] } else { edge })
+}
+
+// Stores the highest lane of each cell.
+inline fn store_highest(edit cells: [u8], values: Vector) {
+  require cells.size == cells_in_tile
+
+  halves = vector_of(k => max(values[k], values[k ^ 4]))
+  quarters = vector_of(k => max(halves[k], halves[k ^ 2]))
+  highest = vector_of(k => max(quarters[k], quarters[k ^ 1]))
+  for k in 0..cells_in_tile { cells[k] = highest[cell * k] }
+}
+
+// Which tiles might have a pixel where the visibility can't be reached, for each row of cells.
+pub simd fn Glance.busy_tiles(self, strength: Strength) -> List<Bool> {
+  (start, end) = (border(@stride), border(@stride) + @rows * @stride)
+
+  // A pixel's backdrop is between the extremes of the cells around it, which limits its deviation.
+  var deviation = List.filled(@lightest.size, u8(0)), room = List.filled(@lightest.size, u8(0))
+  for at in start..end by lanes {
+    (light, dark) = (load(@lightest, at), load(@darkest, at))
+    (light_near, dark_near) = (@highest_around(@lightest, at), @highest_around(@darkest, at))
+    store(edit deviation, at, vector_of(k => {
+      max(light[k].saturating_sub(255 - dark_near[k]), dark[k].saturating_sub(255 - light_near[k]))
+    }))
+
+    store(edit room, at, vector_of(k => {
+      to_white = if 255 - dark_near[k] < @pivot { 255 - light[k] } else { 255 }
+      if light_near[k] < @pivot { to_white } else { min(to_white, 255 - dark[k]) }
+    }))
+  }
+
+  // Its texture is no more than the highest deviation around it.
+  for at in start..end by lanes {
+    (least, texture) = (load(room, at), @highest_around(deviation, at))
+    reach = vector.widened(k => pixel.reach(least[k], strength.max_opacity))
+    store(edit room, at, vector_of(k => pixel.shortfall(reach[k], texture[k], strength.visibility)))
+  }
+
+  var busy = List.filled(@rows * @tiles, false)
+  for row in 0..@rows {
+    cells = room[start + row * @stride..][..cells_in_tile * @tiles]
+    for tile, edit is_busy in busy.chunk(row, @tiles) {
+      is_busy = cells.load_le64(cells_in_tile * tile) != 0
+    }
+  }
+
+  busy
+}
+
+// The highest of the 3 by 3 cells around each of 64.
+inline fn Glance.highest_around(self, map: [u8], at: Size) -> Vector {
+  var highest = [u8(0); 64]
+  for row in 0..3 {
+    for column in 0..3 {
+      values = load(map, at + (row - 1) * @stride + column - 1)
+      highest = vector_of(k => max(highest[k], values[k]))
+    }
+  }
+
+  highest
+}
