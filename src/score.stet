@@ -2,40 +2,42 @@
 // counted in points, which unlike percentages can be added and subtracted exactly. A pixel's points
 // are its clarity times the mask's weight there.
 
-import parallel
-import ./image { Mask }
+import ./image { Mask, Side }
 import ./layout { Grid, steps }
 import ./patch { Patch, Rows }
 import ./pixel { Visibility }
+import ./scan
 import ./vector { Sums, Vector, add_products, lanes, load, vector_of }
 
 pub type Percent = Int where 0 <= it <= 100
 
 // Scores one mask anywhere on one picture.
 pub type Scorer {
-  mask: read Mask,
+  height: Side,
   visibility: Visibility,
-  // The mask's last few columns, filled out to a vector with zeros.
-  right_edge: List<u8>,
+  strips: List<Strip>,
   // The points that would score 100, and those that the mask earns where all of it is clear.
   full_points: Int,
   pub readonly best_points: Int,
 }
 
-// A thread sums about this many of a mask's pixels at a time.
-const batch_size = 1 << 17
+// 64 of a mask's columns. There are `margin` rows of zeros above and below their weights.
+type Strip { weights: List<Vector> = [], total_coverage: Int = 0, total_weight: Int = 0 }
+
+const margin = patch.max_rows
 
 pub fn Scorer.new(mask: Mask, visibility: Visibility) -> Scorer {
-  sums = parallel.filled_by(mask.values.size.ceil_div(batch_size), index => {
-    coverage_and_weight(mask.values.chunk_up_to(index, batch_size))
-  })
-
+  // A thread takes neighboring strips, since they share cache lines. A small mask is one batch.
+  count = mask.width.ceil_div(lanes)
+  batch = if mask.values.size < 100_000 { count } else { count.ceil_div(4) }
+  var strips = List.filled(count, Strip {})
+  strips.parallel_chunks(batch, (first, edit part) => fill_strips(edit part, mask, lanes * first))
   Scorer {
-    mask,
+    height: mask.height,
     visibility,
-    right_edge: right_edge_of(mask),
-    full_points: sums.sum(sum => sum.0) * visibility,
-    best_points: sums.sum(sum => sum.1) * visibility,
+    full_points: strips.sum(strip => strip.total_coverage) * visibility,
+    best_points: strips.sum(strip => strip.total_weight) * visibility,
+    strips,
   }
 }
 
@@ -46,37 +48,47 @@ pub fn Scorer.legibility(self, points: Int) -> Percent {
 
 // A half-covered pixel matters half as much, and is also stamped half as strongly. Without the
 // second factor, a mask that's too faint to see would score as well as a solid one.
-inline fn weight_of(coverage: u8) -> u8 { pixel.fade(coverage, coverage) }
-
-inline fn weights_of(coverage: Vector) -> Vector { vector.widened(k => weight_of(coverage[k])) }
-
-simd fn coverage_and_weight(values: [u8]) -> (Int, Int) {
-  require values.size <= batch_size
-
-  var sums = [[i32(0); 16]; 2]
-  for index in 0..values.size / lanes {
-    vector = load(values, lanes * index)
-    sums[0] = add_products(sums[0], vector, _ => 1)
-    sums[1] = add_products(sums[1], weights_of(vector), _ => 1)
-  }
-
-  rest = values[values.size.round_down(lanes)..]
-  (
-    Int(sums[0].sum()) + rest.sum(value => Int(value)),
-    Int(sums[1].sum()) + rest.sum(value => Int(weight_of(value))),
-  )
+inline fn weights_of(coverage: Vector) -> Vector {
+  vector.widened(k => pixel.fade(coverage[k], coverage[k]))
 }
 
-fn right_edge_of(mask: Mask) -> List<u8> {
-  start = mask.width.round_down(lanes)
-  if start == mask.width { return [] }
-
-  var edge = List.filled(lanes * mask.height, u8(0))
-  for y in 0..mask.height {
-    edge[lanes * y..][..mask.width - start].copy_from(mask.row(y)[start..])
+// The first strip starts at column `left`.
+simd fn fill_strips(edit strips: [Strip], mask: Mask, left: Size) {
+  for edit strip in strips {
+    strip.weights.reserve_exact(mask.height + 2 * margin)
+    strip.weights.grow_by(margin, [0; 64])
   }
 
-  edge
+  for top in 0..mask.height by 16 {
+    for index, edit strip in strips {
+      strip.add_rows(mask, left + lanes * index, top, min(top + 16, mask.height))
+    }
+  }
+
+  for edit strip in strips { strip.weights.grow_by(margin, [0; 64]) }
+}
+
+inline fn Strip.add_rows(edit self, mask: Mask, x: Size, top: Size, bottom: Size) {
+  width = u8(min(mask.width - x, lanes))
+  var coverage_sums = [i32(0); 16], weight_sums = [i32(0); 16]
+  for y in top..bottom {
+    at = y * mask.width + x
+    mask.values.prefetch(at + 16 * mask.width)
+    loaded = if at + lanes <= mask.values.size {
+      load(mask.values, at)
+    } else {
+      load(scan.padded(mask.values, at, lanes), 0)
+    }
+
+    coverage = vector_of(k => if u8(k) < width { loaded[k] } else { 0 })
+    weights = weights_of(coverage)
+    @weights.push(weights)
+    coverage_sums = add_products(coverage_sums, coverage, _ => 1)
+    weight_sums = add_products(weight_sums, weights, _ => 1)
+  }
+
+  @total_coverage += coverage_sums.sum(sum => Int(sum))
+  @total_weight += weight_sums.sum(sum => Int(sum))
 }
 
 // Points for each place that a copy can be in. There's a line for each of the grid's rows at each
@@ -89,8 +101,9 @@ pub fn Tally.new(grid: Grid) -> Tally { Tally { lines: List.filled(steps * grid.
 // The points that a patch holds for the mask, if the mask is at (`x`, `y`).
 pub simd fn Scorer.points_in(self, patch: Patch, x: Int, y: Int) -> Int {
   var total = 0
-  for strip in 0..@mask.width.ceil_div(lanes) {
-    total += @weigh(strip, y, patch, [patch.offset_of(x + lanes * strip)])[0].sum(sum => Int(sum))
+  for index, strip in @strips {
+    sums = @weigh(strip, [y], patch, [patch.offset_of(x + lanes * index)])
+    total += sums[0][0].sum(sum => Int(sum))
   }
 
   total
@@ -100,79 +113,100 @@ pub simd fn Scorer.points_in(self, patch: Patch, x: Int, y: Int) -> Int {
 pub simd fn Scorer.tally(self, grid: Grid, patch: Patch, edit tally: Tally) {
   if patch.is_empty() { return }
 
-  var lines = List<(Size, Size)>()
+  var lines = List<(Size, Int)>()
   (first_row, end_row) = grid.down.reaching(patch.y, patch.y + patch.rows)
-  for line in steps * first_row..steps * end_row {
-    y = grid.down.start(line / steps, line % steps)
-    if y < patch.y + patch.rows and y + @mask.height > patch.y {
-      lines.push((line, y))
-      tally.lines[line].grow_to(steps * grid.across.count, 0)
+  for row in first_row..end_row {
+    for step in 0..steps {
+      y = grid.down.start(row, step)
+      if y < patch.y + patch.rows and y + @height > patch.y {
+        lines.push((steps * row + step, y))
+        tally.lines[steps * row + step].grow_to(steps * grid.across.count, 0)
+      }
     }
   }
 
+  if lines.is_empty() { return }
+
   (first_column, end_column) = grid.across.reaching(patch.x, patch.area().right())
   for column in first_column..end_column {
-    for strip in 0..@mask.width.ceil_div(lanes) {
+    var starts = [Size(0); steps]
+    for step in 0..steps { starts[step] = grid.across.start(column, step) }
+
+    for index, strip in @strips {
       var offsets = [Size(0); steps], is_live = false
       for step in 0..steps {
-        offsets[step] = patch.offset_of(grid.across.start(column, step) + lanes * strip)
+        offsets[step] = patch.offset_of(starts[step] + lanes * index)
         is_live |= patch.is_live_at(offsets[step])
       }
 
       if not is_live { continue }
-      for (line, y) in lines {
-        points = totals_of(@weigh(strip, y, patch, offsets))
-        edit totals = tally.lines[line][steps * column..][..steps]
-        for step in 0..steps { totals[step] += points[step] }
+
+      // Loading the patch takes longer than multiplying it, so each load serves two lines.
+      for pair in lines.chunks(2) {
+        if pair is [(upper, upper_y), (lower, lower_y)] {
+          sums = @weigh(strip, [upper_y, lower_y], patch, offsets)
+          tally.add(upper, column, sums[0])
+          tally.add(lower, column, sums[1])
+        } else {
+          tally.add(pair[0].0, column, @weigh(strip, [pair[0].1], patch, offsets)[0])
+        }
       }
     }
   }
 }
 
-// Weighs one strip of the mask, a vector wide, against the patch at several offsets. The top of the
-// mask is at `y`.
-inline fn Scorer.weigh<n>(
+inline fn Tally.add(edit self, line: Size, column: Size, sums: [Sums; steps]) {
+  points = totals_of(sums)
+  edit totals = @lines[line][steps * column..][..steps]
+  for step in 0..steps { totals[step] += points[step] }
+}
+
+// Weighs a strip against the patch at `n` offsets, with the top of the mask at each of `tops`. The
+// mask has to reach the patch from all of those.
+inline fn Scorer.weigh<m, n>(
   self,
-  strip: Size,
-  y: Int,
+  strip: Strip,
+  tops: [Int; m],
   patch: Patch,
   offsets: [Size; n],
-) -> [Sums; n] {
-  (top, bottom) = (max(y, patch.y), min(y + @mask.height, patch.y + patch.rows))
-  is_whole = lanes * (strip + 1) <= @mask.width
-  stride = if is_whole { @mask.width } else { lanes }
-  column = if is_whole { @mask.values[lanes * strip..] } else { @right_edge[..] }
-  coverage = column[(top - y) * stride..]
+) -> [[Sums; n]; m] {
+  top = max(min(tops[0], tops[m - 1]), patch.y)
+  rows = min(max(tops[0], tops[m - 1]) + @height, patch.y + patch.rows) - top
+  upper = strip.weights[margin + top - tops[0]..][..rows]
+  lower = strip.weights[margin + top - tops[m - 1]..][..rows]
   values = patch.values[(top - patch.y) * patch.stride()..]
 
   // No value is more than the visibility, and the dot product is twice as fast on signed bytes.
   if @visibility <= 127 {
-    weigh_rows(coverage, stride, values, patch.stride(), offsets, bottom - top, v => i8.wrap(v))
+    weigh_rows<m, n>(upper, lower, values, patch.stride(), offsets, v => i8.wrap(v))
   } else {
-    weigh_rows(coverage, stride, values, patch.stride(), offsets, bottom - top, v => v)
+    weigh_rows<m, n>(upper, lower, values, patch.stride(), offsets, v => v)
   }
 }
 
-inline fn weigh_rows<n>(
-  coverage: [u8],
-  coverage_stride: Size,
+inline fn weigh_rows<m, n>(
+  upper: [Vector],
+  lower: [Vector],
   values: [u8],
   stride: Size,
   offsets: [Size; n],
-  rows: Rows,
   widen: fn(u8) -> i32,
-) -> [Sums; n] {
-  require every index in 0..n { offsets[index] <= stride }
+) -> [[Sums; n]; m] {
+  require lower.size == upper.size, every index in 0..n { offsets[index] <= stride }
 
-  var sums = [[i32(0); 16]; n]
-  for row in 0..rows {
-    weights = weights_of(load(coverage, row * coverage_stride))
-    coverage.prefetch(row * coverage_stride + 2 * lanes)
-    line = values[row * stride..][..stride + lanes]
+  var sums = [[[i32(0); 16]; n]; m], at: Size = 0
+  for row in 0..upper.size {
+    line = values[at..at + stride + lanes]
+    (first, second) = (upper[row], lower[row])
     for index in 0..n {
       vector = load(line, offsets[index])
-      sums[index] = add_products(sums[index], weights, k => widen(vector[k]))
+      sums[0][index] = add_products(sums[0][index], first, k => widen(vector[k]))
+      if m > 1 {
+        sums[m - 1][index] = add_products(sums[m - 1][index], second, k => widen(vector[k]))
+      }
     }
+
+    at += stride
   }
 
   sums
