@@ -3,11 +3,11 @@
 // by 8 pixels. Those are enough to show that most of a picture is calm, and needs no closer look.
 
 import parallel
-import ./image { Picture }
+import ./image { Picture, Side }
 import ./pivot { Samples }
 import ./pixel { Strength }
 import ./scan
-import ./vector { Sums, Vector, add_products, lanes, load, store, vector_of }
+import ./vector { Sums, Vector, add_products, add_sums, lanes, load, store, sums_of, vector_of }
 
 pub const cell = 8
 
@@ -68,70 +68,91 @@ simd fn glance_at_band(
   edit lightest: [u8],
   edit darkest: [u8],
 ) -> Samples {
-  (width, last) = (picture.width, picture.height - 1)
-  tiles = width.ceil_div(lanes)
+  tiles = picture.width.ceil_div(lanes)
   stride = cells_in_tile * (tiles + 1)
 
-  var above = List.filled(tiles, Totals {}), samples = Samples {}
-  for y in cell * first_row - 7..cell * first_row {
-    for tile, edit totals in above { totals.add(brightness_at(picture, tile, max(y, 0))) }
-  }
-
-  for row in 0..lightest.size / stride {
+  // The row of cells above the band is only read for its part of the first samples.
+  var above = List.filled(tiles, Totals {}), samples = Samples {}, spare = List<u8>()
+  for row in -1..lightest.size / stride {
     top = cell * (first_row + row)
+    is_inside =
+      top >= 0 and 3 * ((top + cell - 1) * picture.width + lanes * tiles) <= picture.rgb.size
+    if not is_inside { spare = padded_rows(picture, top) }
+    rgb = if is_inside { picture.rgb[3 * top * picture.width..] } else { spare[..] }
+
     var left: i32 = 0
     for tile, edit totals in above {
-      upcoming = 3 * cell * (width * (first_row + row + 1) + lanes * tile)
-      var light = [u8(0); 64], least = [u8(255); 64], below = Totals {}, window = copy totals
-      for index in 0..cell {
-        for line in 0..3 { picture.rgb.prefetch(upcoming + lanes * (3 * index + line)) }
-        brightness = brightness_at(picture, tile, min(top + index, last))
-        light = vector_of(k => max(light[k], brightness[k]))
-        least = vector_of(k => min(least[k], brightness[k]))
-        if index == 0 { window.add(brightness) } else { below.add(brightness) }
-      }
+      seen = read_tile(rgb, picture.width, tile)
+      whole = add_sums(add_sums(totals.whole, seen.top.whole), seen.rest.whole)
+      trimmed = add_sums(add_sums(totals.trimmed, seen.top.trimmed), seen.rest.trimmed)
+      totals = seen.rest
+      if row < 0 { continue }
 
       at = row * stride + cells_in_tile * tile
-      store_highest(edit lightest[at..][..cells_in_tile], light)
-      store_highest(edit darkest[at..][..cells_in_tile], vector_of(k => 255 - least[k]))
-
-      totals = below
-      whole = vector.add_sums(window.whole, below.whole)
-      trimmed = vector.add_sums(window.trimmed, below.trimmed)
+      store_highest(edit lightest[at..][..cells_in_tile], seen.highest)
+      store_highest(edit darkest[at..][..cells_in_tile], vector_of(k => 255 - seen.lowest[k]))
 
       // The picture's first column is repeated to its left.
       if tile == 0 { left = 7 * (whole[0] - trimmed[0]) }
 
-      var windows = [i32(0); cells_in_tile]
-      for k in 0..cells_in_tile {
-        windows[k] = whole[2 * k]
-          + whole[2 * k + 1]
-          + if k == 0 { left } else { trimmed[2 * k - 2] + trimmed[2 * k - 1] }
-      }
-
+      before = sums_of(k => if k == 0 { left } else if k == 1 { 0 } else { trimmed[k - 2] })
       left = trimmed[14] + trimmed[15]
-      samples.add(windows, min((width - lanes * tile).ceil_div(cell), cells_in_tile))
+      count = min((picture.width - lanes * tile).ceil_div(cell), cells_in_tile)
+      samples.add(vector.add_pairs(add_sums(whole, before), [0; 16]), count)
     }
   }
 
   samples
 }
 
-// One row of a tile, with the picture's last column repeated to its right.
-inline fn brightness_at(picture: Picture, tile: Size, y: Size) -> Vector {
-  at = 3 * (y * picture.width + lanes * tile)
-  inside = picture.width - lanes * tile
-  if inside >= lanes { return scan.brightness_of(picture.rgb, at) }
-
-  brightness = if at + 3 * lanes <= picture.rgb.size {
-    scan.brightness_of(picture.rgb, at)
-  } else {
-    scan.brightness_of(scan.padded(picture.rgb, at, 3 * lanes), 0)
+// The 8 rows from `top` down, with the picture's first and last rows repeated outward, and room for
+// the last tile to run over.
+fn padded_rows(picture: Picture, top: Int) -> List<u8> {
+  var rgb = List<u8>()
+  rgb.reserve_exact(3 * (cell * picture.width + lanes))
+  for y in top..top + cell {
+    rgb.extend(picture.rgb.chunk(y.clamp(0, picture.height - 1), 3 * picture.width))
   }
 
-  [red, green, blue] = picture.at(picture.width - 1, y)
-  (kept, edge) = (u8(inside), pixel.brightness(red, green, blue))
-  vector_of(k => if u8(k) < kept { brightness[k] } else { edge })
+  rgb.grow_by(3 * lanes, 0)
+  rgb
+}
+
+// The brightness down each column of a tile of 8 rows.
+type Tile { highest: Vector, lowest: Vector, top: Totals, rest: Totals }
+
+// `rgb` starts with the tile's rows. The picture's last column is repeated to its right.
+inline fn read_tile(rgb: [u8], width: Side, tile: Size) -> Tile {
+  // The next 8 rows are fetched in the order that they lie in memory.
+  upcoming = 3 * cell * (width + lanes * tile)
+  (start, inside) = (3 * lanes * tile, width - lanes * tile)
+  if inside >= lanes {
+    return sum_up(rgb, upcoming, y => scan.brightness_of(rgb, start + 3 * width * y))
+  }
+
+  kept = u8(inside)
+  sum_up(rgb, upcoming, y => {
+    brightness = scan.brightness_of(rgb, start + 3 * width * y)
+    end = 3 * width * (y + 1)
+    edge = pixel.brightness(rgb[end - 3], rgb[end - 2], rgb[end - 1])
+    vector_of(k => if u8(k) < kept { brightness[k] } else { edge })
+  })
+}
+
+inline fn sum_up(rgb: [u8], upcoming: Size, brightness_at: fn(Size) -> Vector) -> Tile {
+  first = brightness_at(0)
+  var tile = Tile { highest: first, lowest: first, top: Totals {}, rest: Totals {} }
+  tile.top.add(first)
+  for line in 0..3 { rgb.prefetch(upcoming + lanes * line) }
+  for y in 1..cell {
+    for line in 0..3 { rgb.prefetch(upcoming + lanes * (3 * y + line)) }
+    brightness = brightness_at(y)
+    tile.highest = vector_of(k => max(tile.highest[k], brightness[k]))
+    tile.lowest = vector_of(k => min(tile.lowest[k], brightness[k]))
+    tile.rest.add(brightness)
+  }
+
+  tile
 }
 
 // Stores the highest lane of each cell.

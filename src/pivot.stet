@@ -2,6 +2,8 @@
 // blotches where the backdrop hovers around it, as a gray wall would around 128. So it's the middle
 // gray that the picture has least of.
 
+import ./vector { Sums }
+
 const lowest = 104
 const highest = 152
 
@@ -14,25 +16,27 @@ const grays = highest + nearness - darkest
 // A sample of the backdrop is the mean of this many pixels.
 const window_area = 15 * 15
 
+// The least total brightness whose mean rounds to `darkest`.
+const least_total = darkest * window_area - window_area / 2
+
 // How many samples have each gray that matters. Neighbors are counted apart, since they're often
 // the same gray, and each would wait for the last.
 pub data Samples { counts: [[Int; 2]; grays] = [[0; 2]; grays] }
 
 // Adds the first `count` samples, which are given as the total brightness of their windows.
-pub inline fn Samples.add(edit self, windows: [i32; 8], count: Size) {
-  var slots = [i32(0); 8], matters: u32 = 0
-  for k in 0..8 {
-    slots[k] = (windows[k] + window_area / 2) / window_area - darkest
-  }
-
-  for k in 0..8 {
-    matters |= if (slots[k] >= 0) & (slots[k] < grays) { u32(1) << k } else { 0 }
+pub inline fn Samples.add(edit self, windows: Sums, count: Size) {
+  var matters: u32 = 0
+  for k in 0..16 {
+    is_near = (windows[k] >= least_total) & (windows[k] < least_total + grays * window_area)
+    matters |= if is_near { u32(1) << k } else { 0 }
   }
 
   if matters == 0 { return }
 
   for k in 0..8 {
-    if k < count and 0 <= slots[k] < grays { @counts[slots[k]][k % 2] += 1 }
+    if k < count and matters & (1 << k) != 0 {
+      @counts[(windows[k] - least_total) / window_area][k % 2] += 1
+    }
   }
 }
 

@@ -249,28 +249,36 @@ inline fn fill_with_brightness(edit row: [u8], rgb: [u8]) {
 pub inline fn brightness_of(rgb: [u8], at: Size) -> Vector {
   require at + 3 * lanes <= rgb.size
 
-  a = scaled_brightness<0>(load(rgb, at))
-  b = scaled_brightness<0>(load(rgb, at + 48))
-  c = scaled_brightness<0>(load(rgb, at + 96))
-  d = scaled_brightness<16>(load(rgb, at + 128))
+  front = scaled_brightness<0>(load(rgb, at), load(rgb, at + 48))
+  back = scaled_brightness<16>(load(rgb, at + 96), load(rgb, at + 128))
 
   var packed = [u32(0); 16]
   for k in 0..16 {
-    packed[k] = (a[k] >> 8) | (b[k] & 0xff00) | ((c[k] & 0xff00) << 8) | ((d[k] & 0xff00) << 16)
+    packed[k] = ((front[k] >> 8) & 0x00ff_00ff) | (back[k] & 0xff00_ff00)
   }
 
+  // Each lane now has a pixel from the first, third, second and fourth sixteen.
   bytes = vector_of(k => u8((packed[k / 4] >> (8 * (k % 4))) % 256))
-  vector_of(k => bytes[k % 16 * 4 + k / 16])
+  vector_of(k => bytes[k % 16 * 4 + k / 32 + k / 16 % 2 * 2])
 }
 
-// Green is taken twice at half its weight, which makes this one dot product of signed bytes.
-inline fn scaled_brightness<skip>(bytes: Vector) -> [u32; 16] {
+// 256 times the brightness of 32 pixels, with the first 16 in the low halves of the lanes. The
+// second 16 start `skip` bytes in.
+inline fn scaled_brightness<skip>(first: Vector, second: Vector) -> [u32; 16] {
+  var sums = weigh_channels<skip>([0x0080_0080; 16], second)
+  for k in 0..16 { sums[k] = sums[k].rotate_left(16) }
+  weigh_channels<0>(sums, first)
+}
+
+// Green is taken twice at half its weight, which makes this one dot product of signed bytes. It
+// adds less than 65,536 - 128 to a low half that holds 128, so it doesn't carry.
+inline fn weigh_channels<skip>(start: [u32; 16], bytes: Vector) -> [u32; 16] {
   spread = vector_of(k => bytes[skip + k / 4 * 3 + (k % 4 + 1) / 2])
-  var sums = [u32(0); 16]
+  var sums = start
   for k in 0..16 {
     (red, green) = (i32(spread[4 * k]), i32(spread[4 * k + 1]))
     (green_again, blue) = (i32(spread[4 * k + 2]), i32(spread[4 * k + 3]))
-    sums[k] = u32(128 + (red * 77 + green * 75 + green_again * 75 + blue * 29))
+    sums[k] = u32(red * 77 + green * 75 + green_again * 75 + blue * 29) + sums[k]
   }
 
   sums

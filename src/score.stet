@@ -7,7 +7,7 @@ import ./layout { Grid, steps }
 import ./patch { Patch, Rows }
 import ./pixel { Visibility }
 import ./scan
-import ./vector { Sums, Vector, add_products, lanes, load, vector_of }
+import ./vector { Sums, Vector, add_pairs, add_products, lanes, load, vector_of }
 
 pub type Percent = Int where 0 <= it <= 100
 
@@ -219,17 +219,4 @@ inline fn totals_of(sums: [Sums; steps]) -> Sums {
   high = add_pairs(add_pairs(sums[4], sums[5]), add_pairs(sums[6], sums[7]))
   last = add_pairs(add_pairs(sums[8], nothing), nothing)
   add_pairs(add_pairs(low, high), add_pairs(last, nothing))
-}
-
-inline fn add_pairs(a: Sums, b: Sums) -> Sums {
-  var even = a, odd = a
-  for k in 0..16 {
-    even[k] = if k < 8 { a[2 * k] } else { b[2 * k - 16] }
-  }
-
-  for k in 0..16 {
-    odd[k] = if k < 8 { a[2 * k + 1] } else { b[2 * k - 15] }
-  }
-
-  vector.add_sums(even, odd)
 }

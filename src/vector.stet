@@ -21,6 +21,12 @@ pub inline fn words_of(lane: fn(Int) -> u16) -> Words {
   words
 }
 
+pub inline fn sums_of(lane: fn(Int) -> i32) -> Sums {
+  var sums = [i32(0); 16]
+  for k in 0..16 { sums[k] = lane(k) }
+  sums
+}
+
 pub inline fn load(bytes: [u8], at: Size) -> Vector {
   require at + lanes <= bytes.size
 
@@ -63,19 +69,20 @@ pub inline fn is_zero(vector: Vector) -> Bool {
 
 // Adds four products to each lane.
 pub inline fn add_products(sums: Sums, bytes: Vector, factor: fn(Int) -> i32) -> Sums {
-  var added = sums
-  for k in 0..16 {
-    added[k] = (
-      i32(bytes[4 * k]) * factor(4 * k) + i32(bytes[4 * k + 1]) * factor(4 * k + 1)
-        + i32(bytes[4 * k + 2]) * factor(4 * k + 2) + i32(bytes[4 * k + 3]) * factor(4 * k + 3)
-    ) +% added[k]
-  }
-
-  added
+  sums_of(k => {
+    first = i32(bytes[4 * k]) * factor(4 * k)
+    second = i32(bytes[4 * k + 1]) * factor(4 * k + 1)
+    third = i32(bytes[4 * k + 2]) * factor(4 * k + 2)
+    fourth = i32(bytes[4 * k + 3]) * factor(4 * k + 3)
+    (first + second + third + fourth) +% sums[k]
+  })
 }
 
-pub inline fn add_sums(a: Sums, b: Sums) -> Sums {
-  var sums = a
-  for k in 0..16 { sums[k] = a[k] +% b[k] }
-  sums
+pub inline fn add_sums(a: Sums, b: Sums) -> Sums { sums_of(k => a[k] +% b[k]) }
+
+// The sums of neighboring lanes: eight from `a`, and then eight from `b`.
+pub inline fn add_pairs(a: Sums, b: Sums) -> Sums {
+  even = sums_of(k => if k < 8 { a[2 * k] } else { b[2 * k - 16] })
+  odd = sums_of(k => if k < 8 { a[2 * k + 1] } else { b[2 * k - 15] })
+  add_sums(even, odd)
 }
