@@ -8,7 +8,9 @@ import ./rect { Rect }
 import ./regions
 import ./scan { Pixels, Scan, Source, halo }
 import ./search { Imprint, Placement }
-import ./vector { Vector, interleave, lanes, load, store, vector_of, words_of }
+import ./vector {
+  Vector, Words, evens, interleave, is_zero, lanes, load, odds, store, vector_of, words_of,
+}
 
 spec fn covers(mask: Mask, area: Rect, x: Int, y: Int) -> Bool {
   0 <= x - area.x < mask.width
@@ -119,7 +121,7 @@ simd fn paint_piece(edit rgb: [u8], top: Size, piece: Piece, stencil: Stencil) {
 
   var surroundings = Scan.new(width, stencil.height, area), first_copy: Size = 0
   var coverage = List.filled(area.width.round_up(lanes), u8(0))
-  var dabs = List<Dab>()
+  var dabs = List.filled(max(coverage.size / lanes, 24), Dab {})
   (pivot, strength) = (stencil.pivot, stencil.strength)
   for y in area.y..area.bottom() {
     // The copies are in reading order, so those on this row are together.
@@ -142,12 +144,17 @@ simd fn paint_piece(edit rgb: [u8], top: Size, piece: Piece, stencil: Stencil) {
     source = Source { rgb, top, bottom, above: piece.above, below: piece.below }
     surroundings.advance(source, pixels => {
       covered = load(coverage, pixels.at)
-      if not vector.is_zero(covered) { dabs.push(dab_of(pixels, covered, pivot, strength)) }
+      if not is_zero(covered) {
+        dabs[pixels.at / lanes] = dab_of(pixels, covered, pivot, strength)
+      }
     })
 
     edit row = rgb[3 * ((y - top) * width + area.x)..]
-    for dab in dabs { blend(edit row, dab) }
-    dabs.clear()
+    for index in 0..coverage.size / lanes {
+      if not is_zero(load(coverage, lanes * index)) {
+        blend(edit row, 3 * lanes * index, dabs[index])
+      }
+    }
   }
 }
 
@@ -157,44 +164,46 @@ inline fn lay(edit coverage: [u8], x: Int, y: Int, mask: Mask, area: Rect) {
   coverage[area.x - x..][..mask.width].copy_from(mask.row(y - area.y))
 }
 
-// The ink and the opacity for 64 pixels of a row. The opacity is 0 where they run past its end.
-type Dab { at: Size, ink: Vector, alpha: Vector }
+// How to blend 64 pixels of a row. All is kept of any that run past its end.
+type Dab {
+  ink: Vector = [0; 64],
+  kept: Vector = [0; 64],  // How many 255ths of each channel's distance from the ink are left.
+}
 
 inline fn dab_of(pixels: Pixels, coverage: Vector, pivot: u8, strength: Strength) -> Dab {
   ink = vector_of(k => pixel.ink(pixels.backdrop[k], pivot))
   room = vector_of(k => pixel.room(pixels.brightness[k], ink[k]))
-  alpha = vector.widened(k => {
-    pixel.fade(pixel.opacity(room[k], pixels.texture[k], strength), coverage[k])
-  })
-
-  Dab { at: pixels.at, ink, alpha }
+  even = alphas(evens(room), evens(pixels.texture), evens(coverage), strength)
+  odd = alphas(odds(room), odds(pixels.texture), odds(coverage), strength)
+  alpha = interleave(even, odd)
+  Dab { ink, kept: vector_of(k => 255 - alpha[k]) }
 }
 
-inline fn blend(edit rgb: [u8], dab: Dab) {
-  at = 3 * dab.at
-  if at + 3 * lanes > rgb.size {
-    blend_last(edit rgb[at..], dab.ink, dab.alpha)
+inline fn alphas(room: Words, texture: Words, coverage: Words, strength: Strength) -> Words {
+  words_of(k => pixel.fade(pixel.opacity(u8(room[k]), u8(texture[k]), strength), u8(coverage[k])))
+}
+
+inline fn blend(edit rgb: [u8], at: Size, dab: Dab) {
+  if at + 3 * lanes <= rgb.size {
+    blend_third<0>(edit rgb, at, dab)
+    blend_third<64>(edit rgb, at, dab)
+    blend_third<128>(edit rgb, at, dab)
     return
   }
 
-  blend_third<0>(edit rgb, at, dab.ink, dab.alpha)
-  blend_third<64>(edit rgb, at, dab.ink, dab.alpha)
-  blend_third<128>(edit rgb, at, dab.ink, dab.alpha)
+  // This is the end of the band.
+  for index, edit channel in rgb[at..] {
+    channel = pixel.blend(channel, dab.ink[index / 3], 255 - dab.kept[index / 3])
+  }
 }
 
-// Blends 64 of the 192 channels that start at `at`.
-inline fn blend_third<offset>(edit rgb: [u8], at: Size, ink: Vector, alpha: Vector) {
+// Does what `pixel.blend` does, to 64 of the 192 channels that start at `at`.
+inline fn blend_third<offset>(edit rgb: [u8], at: Size, dab: Dab) {
   require at + offset + lanes <= rgb.size
 
   channels = load(rgb, at + offset)
-  inks = vector_of(k => ink[(offset + k) / 3])
-  kept = vector_of(k => 255 - alpha[(offset + k) / 3])
-  room = vector_of(k => pixel.room(channels[k], inks[k]))
-  left = vector.widened(k => pixel.fade(room[k], kept[k]))
-  store(edit rgb, at + offset, vector_of(k => pixel.room(left[k], inks[k])))
-}
-
-// For the end of a band, where there's less than a vector of pixels.
-inline fn blend_last(edit rgb: [u8], ink: Vector, alpha: Vector) {
-  for at, edit channel in rgb { channel = pixel.blend(channel, ink[at / 3], alpha[at / 3]) }
+  ink = vector_of(k => dab.ink[(offset + k) / 3])
+  room = vector_of(k => pixel.room(channels[k], ink[k]))
+  left = vector.widened(k => pixel.fade(room[k], dab.kept[(offset + k) / 3]))
+  store(edit rgb, at + offset, vector_of(k => pixel.room(left[k], ink[k])))
 }

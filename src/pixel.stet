@@ -51,7 +51,8 @@ pub inline fn fade(full: u8, coverage: u8) -> u8 {
   claim result <= full
   claim if coverage == 0 { result == 0 }
 
-  u8((u16(full) * u16(coverage) + 127) / 255)
+  // This divides by 255, to the nearest, in one multiplication.
+  u8(u32(u16(full) * u16(coverage) + 128) * 257 / 65_536)
 }
 
 // Moves a channel `alpha` 255ths of the way to `target`, to the nearest level.

@@ -4,12 +4,15 @@ import ./image { Side }
 import ./rect { Rect }
 import ./scan { halo }
 
+// A narrower gap costs less to scan than to skip.
+const least_gap_across = 2 * halo + 100
+
 // Rectangles that hold all of `areas`, from the top down. No pixel in one is close enough to
 // another to affect its texture. Areas whose halos would overlap share a region.
 pub fn around(areas: [Rect]) -> List<Rect> {
   var regions = List<Rect>()
-  for strip in groups(areas, area => (area.y, area.bottom())) {
-    for group in groups(strip, area => (area.x, area.right())) {
+  for strip in groups(areas, 2 * halo, area => (area.y, area.bottom())) {
+    for group in groups(strip, least_gap_across, area => (area.x, area.right())) {
       var region = group[0]
       for area in group { region = region.union(area) }
       regions.push(region)
@@ -20,11 +23,11 @@ pub fn around(areas: [Rect]) -> List<Rect> {
 }
 
 // Splits the areas wherever there's a wide gap between their spans.
-fn groups(areas: [Rect], span: fn(Rect) -> (Int, Int)) -> List<List<Rect>> {
+fn groups(areas: [Rect], least_gap: Size, span: fn(Rect) -> (Int, Int)) -> List<List<Rect>> {
   var found = List<List<Rect>>(), reached = 0
   for area in areas.sorted_by(area => span(area).0) {
     (start, end) = span(area)
-    if found.is_empty() or start >= reached + 2 * halo { found.push([]) }
+    if found.is_empty() or start >= reached + least_gap { found.push([]) }
     found[found.size - 1].push(area)
     reached = max(reached, end)
   }

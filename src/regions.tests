@@ -11,14 +11,14 @@ fn grown(area: Rect) -> Rect {
 
 test "near areas share a region, and far ones don't" {
   first = Rect { x: 0, y: 0, width: 10, height: 10 }
-  (near, far) = (Rect { ..first, x: 37, y: 5 }, Rect { ..first, x: 75 })
-  expect around([far, first, near]) == [Rect { x: 0, y: 0, width: 47, height: 15 }, far]
+  (near, far) = (Rect { ..first, x: 137, y: 5 }, Rect { ..first, x: 275 })
+  expect around([far, first, near]) == [Rect { x: 0, y: 0, width: 147, height: 15 }, far]
 }
 
 test "each area is in a region, and no region is in another's halo" (seed: u32) {
   var rng = random.new(seed)
   areas = List.filled_by(1 + rng.below(12), _ => Rect {
-    x: rng.below(400),
+    x: rng.below(1200),
     y: rng.below(400),
     width: 1 + rng.below(60),
     height: 1 + rng.below(60),

@@ -4,7 +4,10 @@
 import ./image { Side }
 import ./pixel
 import ./rect { Rect }
-import ./vector { Vector, Words, evens, interleave, lanes, load, odds, store, vector_of, words_of }
+import ./vector {
+  Sums, Vector, Words, add_products, sums_of, evens, interleave, lanes, load, odds, store,
+  vector_of, words_of,
+}
 
 const radius = 7
 const window = 2 * radius + 1
@@ -265,21 +268,17 @@ pub inline fn brightness_of(rgb: [u8], at: Size) -> Vector {
 // 256 times the brightness of 32 pixels, with the first 16 in the low halves of the lanes. The
 // second 16 start `skip` bytes in.
 inline fn scaled_brightness<skip>(first: Vector, second: Vector) -> [u32; 16] {
-  var sums = weigh_channels<skip>([0x0080_0080; 16], second)
-  for k in 0..16 { sums[k] = sums[k].rotate_left(16) }
-  weigh_channels<0>(sums, first)
+  // Each half starts at 128, to round, and stays below 65,536. The conversions only change the
+  // sign.
+  low = add_brightness<skip>([0x0080_0080; 16], second)
+  both = add_brightness<0>(sums_of(k => i32.wrap(u32.wrap(low[k]).rotate_left(16))), first)
+  var halves = [u32(0); 16]
+  for k in 0..16 { halves[k] = u32.wrap(both[k]) }
+  halves
 }
 
-// Green is taken twice at half its weight, which makes this one dot product of signed bytes. It
-// adds less than 65,536 - 128 to a low half that holds 128, so it doesn't carry.
-inline fn weigh_channels<skip>(start: [u32; 16], bytes: Vector) -> [u32; 16] {
+// Green is taken twice at half its weight, which makes this one dot product of signed bytes.
+inline fn add_brightness<skip>(sums: Sums, bytes: Vector) -> Sums {
   spread = vector_of(k => bytes[skip + k / 4 * 3 + (k % 4 + 1) / 2])
-  var sums = start
-  for k in 0..16 {
-    (red, green) = (i32(spread[4 * k]), i32(spread[4 * k + 1]))
-    (green_again, blue) = (i32(spread[4 * k + 2]), i32(spread[4 * k + 3]))
-    sums[k] = u32(red * 77 + green * 75 + green_again * 75 + blue * 29) + sums[k]
-  }
-
-  sums
+  add_products(sums, spread, k => if k % 4 == 0 { 77 } else if k % 4 == 3 { 29 } else { 75 })
 }
