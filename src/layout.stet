@@ -11,6 +11,8 @@ pub type Eighths = Int where 0 <= it <= 8
 // How many places the grid can slide to, in each direction.
 pub const steps = 9
 
+pub fn Shift.index(self) -> Size { steps * @down + @across }
+
 // The most central come first, since a central mark is the hardest to crop away.
 pub const shifts: List<Shift> = List
   .filled_by(81, index => Shift { across: index % 9, down: index / 9 })
@@ -45,6 +47,24 @@ pub fn Grid.area(self, column: Size, row: Size, shift: Shift) -> Rect {
   }
 }
 
+// One of the grid's rows, once it has slid `step` eighths of the way down.
+pub data Line { row: Size, step: Eighths, y: Size }
+
+// The lines whose copies reach the pixels from `top` up to `bottom`.
+pub fn Grid.lines_reaching(self, top: Size, bottom: Size) -> List<Line> {
+  var lines = List<Line>()
+  (first, end) = @down.reaching(top, bottom)
+  lines.reserve(steps * (end - first))
+  for row in first..end {
+    for step in 0..steps {
+      y = @down.start(row, step)
+      if y < bottom and y + @down.length > top { lines.push(Line { row, step, y }) }
+    }
+  }
+
+  lines
+}
+
 fn Axis.new(span: Side, length: Side, count: Side) -> Axis {
   require length <= span / count
   claim (count - 1) * result.pitch + result.slack + length == span
@@ -60,7 +80,8 @@ pub inline fn Axis.start(self, index: Size, shift: Eighths) -> Size {
 // The first copy that can slide onto the pixels in `from..to`, and the one after the last.
 pub fn Axis.reaching(self, from: Size, to: Size) -> (Size, Size) {
   first = max(from - @slack - @length + 1, 0).ceil_div(@pitch)
-  (first, min(to.ceil_div(@pitch), @count))
+  end = min(to.ceil_div(@pitch), @count)
+  (min(first, end), end)
 }
 
 // The right, left and middle of the bottom edge, and then of the top edge.

@@ -2,8 +2,10 @@
 
 import random
 import ./image { Mask, Picture }
+import ./layout { Shift }
 import ./options { Options }
 import ./rect { Rect }
+import ./tally { Tally }
 
 pub fn gray_picture(width: Size, height: Size, shade: fn(Int, Int) -> Int) -> Picture {
   rgb = List.filled_by(3 * width * height, at => u8(shade(at / 3 % width, at / 3 / width)))
@@ -59,6 +61,12 @@ pub fn scattered_rects(count: Size, width: Size, height: Size, edit rng: random.
     width: rng.below(width / 2 + 2),
     height: rng.below(height / 2 + 2),
   })
+}
+
+// A copy that can't reach a tally's area has no points in it.
+pub fn points_of(tally: Tally, column: Size, row: Size, shift: Shift) -> Int {
+  is_near = tally.first_column <= column < tally.end_column and tally.has_row(row)
+  if is_near { tally.at(column, row)[shift.index()] } else { 0 }
 }
 
 pub data Job { picture: Picture, mark: Mask, credit: Mask, protected: List<Rect>, options: Options }

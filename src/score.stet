@@ -3,13 +3,16 @@
 // are its clarity times the mask's weight there.
 
 import ./image { Mask, Side }
-import ./layout { Grid, steps }
+import ./layout { Eighths, Grid, steps }
 import ./patch { Patch, Rows }
 import ./pixel { Visibility }
 import ./scan
+import ./tally { Points, Tally, slots }
 import ./vector { Sums, Vector, add_pairs, add_products, lanes, load, vector_of }
 
 pub type Percent = Int where 0 <= it <= 100
+
+pub type Levels = [u8; slots]
 
 // Scores one mask anywhere on one picture.
 pub type Scorer {
@@ -44,6 +47,26 @@ pub fn Scorer.new(mask: Mask, visibility: Visibility) -> Scorer {
 // Rounds down. A blank mask has nothing to read, so it scores 0.
 pub fn Scorer.legibility(self, points: Int) -> Percent {
   if @full_points == 0 { 0 } else { 100 * points / @full_points }
+}
+
+// The legibility at each shift. This is long division, which unlike `/` can be done on vectors.
+pub inline fn Scorer.levels(self, points: Points) -> Levels {
+  var levels = [u8(0); slots]
+  if @full_points == 0 { return levels }
+
+  full = Size(@full_points)
+  for at in 0..slots {
+    var rest = 100 * Size(points[at]), level = 0
+    for bit in reverse 0..7 {
+      fits = rest >= full << bit
+      rest = if fits { rest - (full << bit) } else { rest }
+      level = if fits { level + (1 << bit) } else { level }
+    }
+
+    levels[at] = u8(level)
+  }
+
+  levels
 }
 
 // A half-covered pixel matters half as much, and is also stamped half as strongly. Without the
@@ -91,13 +114,6 @@ inline fn Strip.add_rows(edit self, mask: Mask, x: Size, top: Size, bottom: Size
   @total_weight += weight_sums.sum(sum => Int(sum))
 }
 
-// Points for each place that a copy can be in. There's a line for each of the grid's rows at each
-// step down, which has a number for each of its columns at each step across. A line stays empty
-// while its numbers are all 0.
-pub data Tally { lines: List<List<Int>> }
-
-pub fn Tally.new(grid: Grid) -> Tally { Tally { lines: List.filled(steps * grid.down.count, []) } }
-
 // The points that a patch holds for the mask, if the mask is at (`x`, `y`).
 pub simd fn Scorer.points_in(self, patch: Patch, x: Int, y: Int) -> Int {
   var total = 0
@@ -113,22 +129,10 @@ pub simd fn Scorer.points_in(self, patch: Patch, x: Int, y: Int) -> Int {
 pub simd fn Scorer.tally(self, grid: Grid, patch: Patch, edit tally: Tally) {
   if patch.is_empty() { return }
 
-  var lines = List<(Size, Int)>()
-  (first_row, end_row) = grid.down.reaching(patch.y, patch.y + patch.rows)
-  for row in first_row..end_row {
-    for step in 0..steps {
-      y = grid.down.start(row, step)
-      if y < patch.y + patch.rows and y + @height > patch.y {
-        lines.push((steps * row + step, y))
-        tally.lines[steps * row + step].grow_to(steps * grid.across.count, 0)
-      }
-    }
-  }
-
+  lines = grid.lines_reaching(patch.y, patch.y + patch.rows)
   if lines.is_empty() { return }
 
-  (first_column, end_column) = grid.across.reaching(patch.x, patch.area().right())
-  for column in first_column..end_column {
+  for column in tally.first_column..tally.end_column {
     var starts = [Size(0); steps]
     for step in 0..steps { starts[step] = grid.across.start(column, step) }
 
@@ -143,22 +147,17 @@ pub simd fn Scorer.tally(self, grid: Grid, patch: Patch, edit tally: Tally) {
 
       // Loading the patch takes longer than multiplying it, so each load serves two lines.
       for pair in lines.chunks(2) {
-        if pair is [(upper, upper_y), (lower, lower_y)] {
-          sums = @weigh(strip, [upper_y, lower_y], patch, offsets)
-          tally.add(upper, column, sums[0])
-          tally.add(lower, column, sums[1])
+        if pair is [upper, lower] {
+          sums = @weigh(strip, [upper.y, lower.y], patch, offsets)
+          add_totals(edit tally.at(column, upper.row), upper.step, sums[0])
+          add_totals(edit tally.at(column, lower.row), lower.step, sums[1])
         } else {
-          tally.add(pair[0].0, column, @weigh(strip, [pair[0].1], patch, offsets)[0])
+          sums = @weigh(strip, [pair[0].y], patch, offsets)
+          add_totals(edit tally.at(column, pair[0].row), pair[0].step, sums[0])
         }
       }
     }
   }
-}
-
-inline fn Tally.add(edit self, line: Size, column: Size, sums: [Sums; steps]) {
-  points = totals_of(sums)
-  edit totals = @lines[line][steps * column..][..steps]
-  for step in 0..steps { totals[step] += points[step] }
 }
 
 // Weighs a strip against the patch at `n` offsets, with the top of the mask at each of `tops`. The
@@ -212,11 +211,11 @@ inline fn weigh_rows<m, n>(
   sums
 }
 
-// Lane `k` is the total of `sums[k]`.
-inline fn totals_of(sums: [Sums; steps]) -> Sums {
+inline fn add_totals(edit points: Points, down: Eighths, sums: [Sums; steps]) {
   nothing = [i32(0); 16]
   low = add_pairs(add_pairs(sums[0], sums[1]), add_pairs(sums[2], sums[3]))
   high = add_pairs(add_pairs(sums[4], sums[5]), add_pairs(sums[6], sums[7]))
   last = add_pairs(add_pairs(sums[8], nothing), nothing)
-  add_pairs(add_pairs(low, high), add_pairs(last, nothing))
+  totals = add_pairs(add_pairs(low, high), add_pairs(last, nothing))
+  for across in 0..steps { points[steps * down + across] += totals[across] }
 }

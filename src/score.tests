@@ -4,7 +4,7 @@ import ./layout { Axis, Shift }
 import ./options { Options }
 import ./plain
 import ./rect { Rect }
-import ./samples { checker, even_mask, flat_picture, gray_picture }
+import ./samples { checker, even_mask, flat_picture, gray_picture, points_of }
 import ./survey { Request, Survey }
 
 const usual = pixel.Strength { visibility: 40, max_opacity: 128 }
@@ -27,7 +27,9 @@ fn score_of(picture: Picture, mask: Mask, hidden: [Rect] = []) -> Percent {
     spots: [],
   }).lost
 
-  scorer.legibility(scorer.best_points - lost.sum(tally => tally.lines[1].get(1) else 0))
+  scorer.legibility(
+    scorer.best_points - lost.sum(tally => points_of(tally, 0, 0, Shift { across: 1, down: 1 }))
+  )
 }
 
 test "a solid mask scores 100 on a smooth picture, and next to nothing on a very busy one" {
@@ -68,18 +70,19 @@ test "a tally has each copy's points at every step" (seed: u32, visibility: Visi
   var block = Patch.new(Rect { ..dot, x: rng.below(dot.x + 1), width: 256 })
   block.fill(dot, visibility)
 
-  var tally = Tally.new(grid)
+  var tally = Tally.new(grid, block.area())
   Scorer.new(mask, visibility).tally(grid, block, edit tally)
-  for line, points in tally.lines {
-    for at in 0..steps * options.columns {
-      area = grid.area(at / steps, line / steps, Shift { across: at % steps, down: line % steps })
+  for shift in layout.shifts {
+    for index in 0..options.columns * options.rows {
+      (column, row) = (index % options.columns, index / options.columns)
+      area = grid.area(column, row, shift)
       coverage = if area.contains(dot.x, dot.y) {
         mask.at(dot.x - area.x, dot.y - area.y)
       } else {
         0
       }
 
-      expect (points.get(at) else 0) == (Int(coverage).pow(2) + 127) / 255 * visibility
+      expect points_of(tally, column, row, shift) == (Int(coverage).pow(2) + 127) / 255 * visibility
     }
   }
 }

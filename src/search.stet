@@ -5,7 +5,8 @@ import ./image { Mask, Side }
 import ./layout { Grid, Shift, steps }
 import ./options { Options }
 import ./rect { Rect }
-import ./score { Percent, Scorer, Tally }
+import ./score { Levels, Percent, Scorer }
+import ./tally { Points, Tally, slots }
 
 // One copy of the mark, or the credit line.
 pub data Imprint { area: Rect, legibility: Percent }
@@ -51,12 +52,15 @@ pub data Spot { line: Imprint, hidden: Tally }
 // of `lost`, and less those that the credit line hides.
 pub data Scores { grid: Grid, mark: read Scorer, lost: [Tally], spots: [Spot] }
 
-// More legible copies win, and then higher scores.
-type Rank { copies: Int = 0, total: Int = 0 }
+// The levels of one row of the grid, without the credit line, and then of the copies that it can
+// hide.
+type RowLevels { copies: List<Levels>, hidden: List<Hidden> }
+type Hidden { spot: Size, column: Size, levels: Levels }
 
-Rank is Ordered
+// At each shift, how many copies are legible, and the sum of their scores.
+type Counts { copies: [Int; slots] = [0; slots], total: [Int; slots] = [0; slots] }
 
-type Choice { shift: Shift, spot: Size, rank: Rank }
+type Choice { shift: Shift, spot: Size }
 
 // The spots where the credit line would be whole.
 pub fn credit_spots(
@@ -80,105 +84,113 @@ pub fn credit_spots(
 
 pub fn best_placement(scores: Scores, options: Options) -> Placement fails Refusal {
   needed = options.min_copies else (options.columns * options.rows)
-  choice = best_choice(scores, needed, options.min_legibility)
-    else fail :illegible(best_level(scores, needed, options.min_legibility))
 
-  spot = scores.spots[choice.spot]
+  // A few copies aren't worth sharing among threads.
+  rows = if options.columns * options.rows < 32 {
+    List.filled_by(options.rows, row => scores.levels_on(row))
+  } else {
+    parallel.filled_by(options.rows, row => scores.levels_on(row))
+  }
+
+  choice = best_choice(rows, scores.spots, needed, options.min_legibility)
+    else fail :illegible(best_level(rows, scores.spots, needed, options.min_legibility))
+
+  at = choice.shift.index()
   var copies = List<Imprint>()
-  for row in 0..options.rows {
-    line = steps * row + choice.shift.down
-    (points, hidden) = (scores.points_on(line), spot.hidden.lines[line])
-    for column in 0..options.columns {
-      at = steps * column + choice.shift.across
-      legibility =
-        scores.mark.legibility(points[at] - if hidden.is_empty() { 0 } else { hidden[at] })
+  for row, levels in rows {
+    var shown = levels.copies.map(each => each[at])
+    for hidden in levels.hidden {
+      if hidden.spot == choice.spot { shown[hidden.column] = hidden.levels[at] }
+    }
+
+    for column, legibility in shown {
       if legibility >= options.min_legibility {
         copies.push(Imprint { area: scores.grid.area(column, row, choice.shift), legibility })
       }
     }
   }
 
-  Placement { copies, credit: spot.line }
+  Placement { copies, credit: scores.spots[choice.spot].line }
+}
+
+simd fn Scores.levels_on(self, row: Size) -> RowLevels {
+  var points = List.filled(@grid.across.count, [@mark.best_points; slots])
+  for lost in @lost {
+    if not lost.has_row(row) { continue }
+    for column in lost.first_column..lost.end_column {
+      subtract(edit points[column], lost.at(column, row))
+    }
+  }
+
+  var hidden = List<Hidden>()
+  for index, spot in @spots {
+    if not spot.hidden.has_row(row) { continue }
+    for column in spot.hidden.first_column..spot.hidden.end_column {
+      var left = copy points[column]
+      subtract(edit left, spot.hidden.at(column, row))
+      hidden.push(Hidden { spot: index, column, levels: @mark.levels(left) })
+    }
+  }
+
+  RowLevels { copies: points.map(each => @mark.levels(each)), hidden }
+}
+
+inline fn subtract(edit points: Points, lost: Points) {
+  for at in 0..slots { points[at] -= lost[at] }
 }
 
 // The highest level that some placement reaches, given that none reaches `refused`.
-fn best_level(scores: Scores, needed: Int, refused: Percent) -> Percent {
+fn best_level(rows: [RowLevels], spots: [Spot], needed: Int, refused: Percent) -> Percent {
   var low: Percent = 0, high = refused
   while low + 1 < high {
     middle = (low + high) / 2
-    if best_choice(scores, needed, middle) is none { high = middle } else { low = middle }
+    if best_choice(rows, spots, needed, middle) is none { high = middle } else { low = middle }
   }
 
   low
 }
 
-// The best placement in which the credit line and `needed` copies reach `level`.
-fn best_choice(scores: Scores, needed: Int, level: Percent) -> Choice? {
-  if scores.spots.all(spot => spot.line.legibility < level) { return none }
+// The best placement in which the credit line and `needed` copies reach `level`. More legible
+// copies win, and then higher scores.
+simd fn best_choice(rows: [RowLevels], spots: [Spot], needed: Int, level: Percent) -> Choice? {
+  if spots.all(spot => spot.line.legibility < level) { return none }
 
-  ranks = parallel.filled_by(steps, down => scores.ranks_at(down, level))
-  var best: Choice? = none
-  for shift in layout.shifts {
-    for index, spot in scores.spots {
-      copies = ranks[shift.down][index][shift.across]
-      if copies.copies < needed or spot.line.legibility < level { continue }
+  var whole = Counts {}
+  for row in rows {
+    for levels in row.copies { whole.add(levels, u8(level)) }
+  }
 
-      rank = Rank { ..copies, total: copies.total + spot.line.legibility }
-      if best is some(leader) and leader.rank >= rank { continue }
-      best = Choice { shift, spot: index, rank }
+  var counts = List.filled(spots.size, whole)
+  for row in rows {
+    for hidden in row.hidden {
+      counts[hidden.spot].replace(row.copies[hidden.column], hidden.levels, u8(level))
+    }
+  }
+
+  var best: Choice? = none, best_rank = (needed, 0, 0)
+  for index, spot in spots {
+    if spot.line.legibility < level { continue }
+    for order, shift in layout.shifts {
+      at = shift.index()
+      if counts[index].copies[at] < best_rank.0 { continue }
+
+      // A tie goes to the more central grid, and then to the earlier spot.
+      rank = (counts[index].copies[at], counts[index].total[at] + spot.line.legibility, -order)
+      if rank > best_rank { (best, best_rank) = (Choice { shift, spot: index }, rank) }
     }
   }
 
   best
 }
 
-// The rank of the copies for each spot and each step across, once the grid has slid `down`.
-fn Scores.ranks_at(self, down: Size, level: Percent) -> List<[Rank; steps]> {
-  var ranks = List.filled(@spots.size, [Rank {}; steps]), shared = [Rank {}; steps]
-  best = @mark.legibility(@mark.best_points)
-  for row in 0..@grid.down.count {
-    line = steps * row + down
-    points = @points_on(line)
-    levels =
-      points.map(each => if each == @mark.best_points { best } else { @mark.legibility(each) })
-    for column in levels.chunks(steps) {
-      for step, each in column { shared[step].add(1, each, level) }
-    }
+inline fn Counts.add(edit self, levels: Levels, level: u8) { @replace([0; slots], levels, level) }
 
-    for index, spot in @spots {
-      for at, hidden in spot.hidden.lines[line] {
-        if hidden == 0 { continue }
-        ranks[index][at % steps].add(-1, levels[at], level)
-        ranks[index][at % steps].add(1, @mark.legibility(points[at] - hidden), level)
-      }
-    }
+// Changes one copy's levels. It only counts at the shifts where it reaches `level`.
+inline fn Counts.replace(edit self, before: Levels, after: Levels, level: u8) {
+  for at in 0..slots {
+    (was, now) = (i16(before[at]), i16(after[at]))
+    (was_legible, is_legible) = (i16(was >= level), i16(now >= level))
+    @copies[at] += is_legible - was_legible
+    @total[at] += is_legible * now - was_legible * was
   }
-
-  for edit across in ranks {
-    for step, edit rank in across {
-      rank = Rank {
-        copies: rank.copies + shared[step].copies,
-        total: rank.total + shared[step].total,
-      }
-    }
-  }
-
-  ranks
-}
-
-// Counts a copy in, or back out if `times` is -1. One that's below `level` doesn't count.
-inline fn Rank.add(edit self, times: Int, legibility: Percent, level: Percent) {
-  counted = if legibility >= level { times } else { 0 }
-  @copies += counted
-  @total += counted * legibility
-}
-
-// The points of the copies on one line of a tally, as if there were no credit line.
-fn Scores.points_on(self, line: Size) -> List<Int> {
-  var points = List.filled(steps * @grid.across.count, @mark.best_points)
-  for tally in @lost {
-    for at, lost in tally.lines[line] { points[at] -= lost }
-  }
-
-  points
 }

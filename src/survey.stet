@@ -10,9 +10,10 @@ import ./patch { Patch }
 import ./pixel { Strength }
 import ./plan { Flags }
 import ./rect { Rect }
-import ./score { Scorer, Tally }
+import ./score { Scorer }
 import ./search { Imprint, Spot }
 import ./sweep { sweep }
+import ./tally { Tally }
 
 pub data Request {
   picture: read Picture,
@@ -62,7 +63,7 @@ pub fn Survey.new(request: Request) -> Survey {
 // This leaves out the protected pixels, which lose all their points anyway.
 fn Request.lost_to_texture(self, area: Rect, pivot: u8) -> Tally {
   holes = @protected.filter_map(hole => hole.overlap(area))
-  var lost = Tally.new(@grid)
+  var lost = Tally.new(@grid, area)
   sweep(@picture, area, pivot, @strength, (edit shortfall) => {
     for hole in holes { shortfall.fill(hole, 0) }
     @mark.tally(@grid, shortfall, edit lost)
@@ -73,7 +74,7 @@ fn Request.lost_to_texture(self, area: Rect, pivot: u8) -> Tally {
 
 fn Request.lost_to_protection(self, area: Rect) -> Tally {
   holes = @protected.filter_map(hole => hole.overlap(area))
-  var lost = Tally.new(@grid)
+  var lost = Tally.new(@grid, area)
   patch.each_block(area, (edit block) => {
     block.clear()
     for hole in holes { block.fill(hole, @strength.visibility) }
@@ -84,7 +85,7 @@ fn Request.lost_to_protection(self, area: Rect) -> Tally {
 }
 
 fn Request.spot(self, area: Rect, is_busy: Bool, pivot: u8) -> Spot {
-  var points = 0, hidden = Tally.new(@grid)
+  var points = 0, hidden = Tally.new(@grid, area)
   @each_clarity(area, is_busy, pivot, clarity => {
     points += @credit.points_in(clarity, area.x, area.y)
     @mark.tally(@grid, clarity, edit hidden)

@@ -2,7 +2,7 @@ import random
 import ./layout { Shift, steps }
 import ./options { Options }
 import ./plain
-import ./samples { mottled }
+import ./samples { mottled, points_of }
 
 fn expect_plain_scores(picture: Picture, edit rng: random.Rng) {
   (width, height) = (picture.width, picture.height)
@@ -21,11 +21,10 @@ fn expect_plain_scores(picture: Picture, edit rng: random.Rng) {
     expect spot.line.legibility == plain.legibility(surveyed, line, spot.line.area, [])
   }
 
-  for down in 0..2 * steps {
-    for across in 0..2 * steps {
-      shift = Shift { across: across % steps, down: down % steps }
-      area = grid.area(across / steps, down / steps, shift)
-      lost = survey.lost.sum(tally => tally.lines[down].get(across) else 0)
+  for shift in layout.shifts {
+    for index in 0..4 {
+      area = grid.area(index % 2, index / 2, shift)
+      lost = survey.lost.sum(tally => points_of(tally, index % 2, index / 2, shift))
       expect mark.legibility(mark.best_points - lost)
         == plain.legibility(surveyed, mask, area, protected)
     }
