@@ -60,11 +60,6 @@ pub inline fn Patch.find_live_tiles(edit self) {
   }
 }
 
-pub fn Patch.clear(edit self) {
-  @values.fill(0)
-  @is_live.fill(false)
-}
-
 pub fn Patch.is_empty(self) -> Bool { not @is_live.has(true) }
 
 // Where in a row the vector that starts at the picture's `x` is. If it misses the patch, that's an

@@ -11,20 +11,6 @@ pub data Flags { width: Side, height: Side, values: List<Bool> }
 
 inline fn Flags.tiles(self) -> Side { @width.ceil_div(lanes) }
 
-// The tiles that any of `areas` touch.
-pub fn Flags.of(width: Side, height: Side, areas: [Rect]) -> Flags {
-  tiles = width.ceil_div(lanes)
-  var values = List.filled(tiles * height.ceil_div(cell), false)
-  for area in areas {
-    part = area.overlap(Rect { x: 0, y: 0, width, height }) else continue
-    for row in part.y / cell..part.bottom().ceil_div(cell) {
-      values.chunk(row, tiles)[part.x / lanes..part.right().ceil_div(lanes)].fill(true)
-    }
-  }
-
-  Flags { width, height, values }
-}
-
 // `area` has to be inside the picture.
 pub fn Flags.any_in(self, area: Rect) -> Bool {
   for row in area.y / cell..area.bottom().ceil_div(cell) {

@@ -1,15 +1,29 @@
 import random
 import ./samples { scattered_rects }
 
+// The tiles that any of `areas` touch.
+fn flags_of(width: Side, height: Side, areas: [Rect]) -> Flags {
+  tiles = width.ceil_div(lanes)
+  var values = List.filled(tiles * height.ceil_div(cell), false)
+  for area in areas {
+    part = area.overlap(Rect { x: 0, y: 0, width, height }) else continue
+    for row in part.y / cell..part.bottom().ceil_div(cell) {
+      values.chunk(row, tiles)[part.x / lanes..part.right().ceil_div(lanes)].fill(true)
+    }
+  }
+
+  Flags { width, height, values }
+}
+
 test "a run takes in a short gap, and ends with the picture" {
   dots = [0, 200, 450, 590].map(x => Rect { x, y: 33, width: 1, height: 1 })
   strip = Rect { x: 0, y: 32, width: 256, height: 8 }
-  expect Flags.of(600, 100, dots).cover() == [strip, Rect { ..strip, x: 448, width: 152 }]
+  expect flags_of(600, 100, dots).cover() == [strip, Rect { ..strip, x: 448, width: 152 }]
 }
 
 test "a picture that's flagged all over is shared evenly" {
   whole = Rect { x: 0, y: 0, width: 640, height: 320 }
-  expect Flags.of(640, 320, [whole]).cover()
+  expect flags_of(640, 320, [whole]).cover()
     == [0, 80, 160, 240].map(y => Rect { ..whole, y, height: 80 })
 }
 
@@ -18,7 +32,7 @@ test "each flagged pixel is covered once, and nothing outside the picture is" (s
   (width, height) = (1 + rng.below(900), 1 + rng.below(200))
   whole = Rect { x: 0, y: 0, width, height }
   areas = scattered_rects(rng.below(6), width, height, edit rng)
-  flags = Flags.of(width, height, areas)
+  flags = flags_of(width, height, areas)
   cover = flags.cover()
   for area in cover {
     expect area.overlap(whole) == area

@@ -42,3 +42,31 @@ internal fn Rect.union(self, other: Rect) -> Rect {
   (x, y) = (min(@x, other.x), min(@y, other.y))
   Rect { x, y, width: max(@right(), other.right()) - x, height: max(@bottom(), other.bottom()) - y }
 }
+
+// The pixels of `bounds` that are in any of `areas`, as rectangles that don't overlap.
+pub fn disjoint_parts(areas: [Rect], bounds: Rect) -> List<Rect> {
+  var parts = List<Rect>()
+  for area in areas {
+    added = area.overlap(bounds) else continue
+    for index in reverse 0..parts.size {
+      cut = parts[index].overlap(added) else continue
+      for side in around(parts.swap_remove(index), cut) {
+        if side.width > 0 and side.height > 0 { parts.push(side) }
+      }
+    }
+
+    parts.push(added)
+  }
+
+  parts
+}
+
+// The parts of `outer` that are above, below, left of and right of `inner`.
+fn around(outer: Rect, inner: Rect) -> [Rect; 4] {
+  [
+    Rect { ..outer, height: inner.y - outer.y },
+    Rect { ..outer, y: inner.bottom(), height: outer.bottom() - inner.bottom() },
+    Rect { ..inner, x: outer.x, width: inner.x - outer.x },
+    Rect { ..inner, x: inner.right(), width: outer.right() - inner.right() },
+  ]
+}

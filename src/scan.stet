@@ -5,8 +5,8 @@ import ./image { Side }
 import ./pixel
 import ./rect { Rect }
 import ./vector {
-  Sums, Vector, Words, add_products, sums_of, evens, interleave, lanes, load, odds, store,
-  vector_of, words_of,
+  Sums, Vector, Words, add_products, add_words, subtract_words, sums_of, evens, interleave, lanes,
+  load, odds, store, vector_of, words_of,
 }
 
 const radius = 7
@@ -173,11 +173,6 @@ inline fn repeat_edges(edit row: [u8], x: Int, width: Side) {
   }
 }
 
-// No sum below holds more than 16 by 15 bytes, so none wraps. `+%` only spares the guards.
-
-inline fn add(a: Words, b: Words) -> Words { words_of(k => a[k] +% b[k]) }
-inline fn subtract(a: Words, b: Words) -> Words { words_of(k => a[k] -% b[k]) }
-
 // Sums the window of the row above `y`. Its top row may never have been filled, but whatever it
 // holds is taken away again as the window slides down to `y`.
 inline fn start_sums(edit sums: [Columns], ring: [u8], y: Size, last: Size) {
@@ -185,7 +180,10 @@ inline fn start_sums(edit sums: [Columns], ring: [u8], y: Size, last: Size) {
     values = ring[slot(row.clamp(0, last), sums.size)..][..lanes * sums.size]
     for index, edit sum in sums {
       vector = load(values, lanes * index)
-      sum = Columns { even: add(sum.even, evens(vector)), odd: add(sum.odd, odds(vector)) }
+      sum = Columns {
+        even: add_words(sum.even, evens(vector)),
+        odd: add_words(sum.odd, odds(vector)),
+      }
     }
   }
 }
@@ -200,17 +198,18 @@ inline fn blur(edit sums: [Columns], ring: [u8], y: Size, last: Size, emit: fn(S
   var right_eights = right_odd
   for index in reverse 0..sums.size {
     (below, above) = (load(entering, lanes * index), load(leaving, lanes * index))
-    even = subtract(add(sums[index].even, evens(below)), evens(above))
-    odd = subtract(add(sums[index].odd, odds(below)), odds(above))
+    even = subtract_words(add_words(sums[index].even, evens(below)), evens(above))
+    odd = subtract_words(add_words(sums[index].odd, odds(below)), odds(above))
     sums[index] = Columns { even, odd }
 
     // Two neighboring windows are the same 16 columns, less the last or the first.
-    twos = add(even, odd)
-    fours = add(twos, from_lane<1>(twos, right_twos))
-    eights = add(fours, from_lane<2>(fours, right_fours))
-    sixteens = add(add(eights, from_lane<4>(eights, right_eights)), [window * window / 2; 32])
-    even_totals = subtract(sixteens, from_lane<7>(odd, right_odd))
-    odd_totals = subtract(sixteens, even)
+    twos = add_words(even, odd)
+    fours = add_words(twos, from_lane<1>(twos, right_twos))
+    eights = add_words(fours, from_lane<2>(fours, right_fours))
+    sixteens =
+      add_words(add_words(eights, from_lane<4>(eights, right_eights)), [window * window / 2; 32])
+    even_totals = subtract_words(sixteens, from_lane<7>(odd, right_odd))
+    odd_totals = subtract_words(sixteens, even)
     (right_odd, right_twos, right_fours, right_eights) = (odd, twos, fours, eights)
 
     emit(lanes * index, interleave(means_of(even_totals), means_of(odd_totals)))

@@ -6,9 +6,13 @@ import ./image { Mask, Side }
 import ./layout { Eighths, Grid, steps }
 import ./patch { Patch, Rows }
 import ./pixel { Visibility }
+import ./rect { Rect }
 import ./scan
 import ./tally { Points, Tally, slots }
-import ./vector { Sums, Vector, add_pairs, add_products, lanes, load, vector_of }
+import ./vector {
+  Sums, Vector, add_pairs, add_products, add_sums, add_words, evens, lanes, load, odds, sums_of,
+  vector_of,
+}
 
 pub type Percent = Int where 0 <= it <= 100
 
@@ -158,6 +162,96 @@ pub simd fn Scorer.tally(self, grid: Grid, patch: Patch, edit tally: Tally) {
       }
     }
   }
+}
+
+// The points that each copy would earn in `area`, if all of the visibility were reached there.
+pub simd fn Scorer.tally_clear(self, grid: Grid, area: Rect) -> Tally {
+  var tally = Tally.new(grid, area)
+  if tally.first_column == tally.end_column { return tally }
+
+  // Only these of the mask's columns can be in the area.
+  first_x = max(area.x - grid.across.start(tally.end_column - 1, 8), 0)
+  end_x = min(area.right() - grid.across.start(tally.first_column, 0), grid.across.length)
+  strips = @strips[first_x / lanes..end_x.ceil_div(lanes)]
+  left = first_x.round_down(lanes)
+
+  // Where the area starts and ends among those columns, for each copy at each step across.
+  var spans = List<(Size, Size)>()
+  for column in tally.first_column..tally.end_column {
+    for step in 0..steps {
+      x = grid.across.start(column, step) + left
+      spans.push(((area.x - x).clamp(0, end_x - left), (area.right() - x).clamp(0, end_x - left)))
+    }
+  }
+
+  var running = List.filled(strips.size, Running {})
+  for line in grid.lines_reaching(area.y, area.bottom()) {
+    (top, bottom) = (max(area.y - line.y, 0), min(area.bottom() - line.y, @height))
+    for y in top..bottom by rows_in_words {
+      rows = min(bottom - y, rows_in_words)
+      var before = 0
+      for index, strip in strips {
+        running[index] = Running {
+          before,
+          within: running_totals(strip.weights[margin + y..][..rows]),
+        }
+
+        before += running[index].within[lanes - 1]
+      }
+
+      for index, span in spans.chunks(steps) {
+        edit points = tally.at(tally.first_column + index, line.row)[steps * line.step..][..steps]
+        for across, (from, to) in span {
+          points[across] += @visibility
+            * (weight_before(running, to) - weight_before(running, from))
+        }
+      }
+    }
+  }
+
+  tally
+}
+
+// The weights of some rows, added up from the left: all those before a strip, and then those up to
+// each of its columns.
+type Running { before: Int = 0, within: [i32; 64] = [0; 64] }
+
+inline fn weight_before(running: [Running], x: Size) -> Int {
+  if x == 0 {
+    0
+  } else {
+    running[(x - 1) / lanes].before + running[(x - 1) / lanes].within[(x - 1) % lanes]
+  }
+}
+
+// A word holds the sum of this many bytes.
+const rows_in_words = 256
+
+inline fn running_totals(rows: [Vector]) -> [i32; 64] {
+  require rows.size <= rows_in_words
+
+  var even = [u16(0); 32], odd = [u16(0); 32]
+  for row in rows {
+    (even, odd) = (add_words(even, evens(row)), add_words(odd, odds(row)))
+  }
+
+  var totals = [i32(0); 64], carried: i32 = 0
+  for quarter in 0..4 {
+    columns =
+      sums_of(k => if k % 2 == 0 { even[8 * quarter + k / 2] } else { odd[8 * quarter + k / 2] })
+    sums = add_sums(
+      with_earlier<8>(with_earlier<4>(with_earlier<2>(with_earlier<1>(columns)))),
+      [carried; 16],
+    )
+    for k in 0..16 { totals[16 * quarter + k] = sums[k] }
+    carried = sums[15]
+  }
+
+  totals
+}
+
+inline fn with_earlier<n>(sums: Sums) -> Sums {
+  add_sums(sums, sums_of(k => if k < n { 0 } else { sums[k - n] }))
 }
 
 // Weighs a strip against the patch at `n` offsets, with the top of the mask at each of `tops`. The

@@ -86,3 +86,29 @@ test "a tally has each copy's points at every step" (seed: u32, visibility: Visi
     }
   }
 }
+
+test "a clear area has the points that a patch of it does" (seed: u32, visibility: Visibility) {
+  var rng = random.new(seed)
+  mask = samples.ragged_mask(1 + rng.below(200), 1 + rng.below(6), edit rng)
+  grid = Grid.new(2 * mask.width + rng.below(200), 20, mask, Options { columns: 2, rows: 2 })
+  area = Rect {
+    x: rng.below(2 * mask.width),
+    y: rng.below(12),
+    width: 1 + rng.below(150),
+    height: 1 + rng.below(8),
+  }
+
+  var block = Patch.new(area), expected = Tally.new(grid, area)
+  block.fill(area, visibility)
+  scorer = Scorer.new(mask, visibility)
+  scorer.tally(grid, block, edit expected)
+  expect scorer.tally_clear(grid, area) == expected
+}
+
+test "a solid mask's tallest columns don't overflow" {
+  mask = even_mask(70, 600)
+  (scorer, grid) = (Scorer.new(mask, 255), Grid.new(70, 600, mask, Options {}))
+  expect scorer.best_points == 70 * 600 * 255 * 255
+  clear = scorer.tally_clear(grid, Rect { x: 0, y: 0, width: 70, height: 600 })
+  expect points_of(clear, 0, 0, layout.shifts[0]) == scorer.best_points
+}

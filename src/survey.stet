@@ -6,7 +6,6 @@ import parallel
 import ./glance { Glance }
 import ./image { Picture }
 import ./layout { Grid }
-import ./patch { Patch }
 import ./pixel { Strength }
 import ./plan { Flags }
 import ./rect { Rect }
@@ -41,12 +40,15 @@ pub fn Survey.new(request: Request) -> Survey {
 
   // The small jobs come last, to even out the threads' shares.
   jobs = busy.cover().map(area => Job.busy(area))
-    + Flags.of(width, height, request.protected).cover().map(area => Job.protected(area))
+    + rect.disjoint_parts(request.protected, Rect { x: 0, y: 0, width, height })
+      .map(area => Job.protected(area))
     + request.spots.map(area => Job.spot(area))
   findings = parallel.map(jobs, job => match job {
     :busy(area) => Finding.lost(request.lost_to_texture(area, seen.pivot))
-    :protected(area) => Finding.lost(request.lost_to_protection(area))
-    :spot(area) => Finding.spot(request.spot(area, busy.any_in(area), seen.pivot))
+    :protected(area) => Finding.lost(request.mark.tally_clear(request.grid, area))
+    :spot(area) => Finding.spot(
+      if busy.any_in(area) { request.busy_spot(area, seen.pivot) } else { request.calm_spot(area) }
+    )
   })
 
   var survey = Survey { pivot: seen.pivot }
@@ -72,39 +74,20 @@ fn Request.lost_to_texture(self, area: Rect, pivot: u8) -> Tally {
   lost
 }
 
-fn Request.lost_to_protection(self, area: Rect) -> Tally {
-  holes = @protected.filter_map(hole => hole.overlap(area))
-  var lost = Tally.new(@grid, area)
-  patch.each_block(area, (edit block) => {
-    block.clear()
-    for hole in holes { block.fill(hole, @strength.visibility) }
-    @mark.tally(@grid, block, edit lost)
-  })
-
-  lost
+fn Request.calm_spot(self, area: Rect) -> Spot {
+  Spot {
+    line: Imprint { area, legibility: @credit.legibility(@credit.best_points) },
+    hidden: @mark.tally_clear(@grid, area),
+  }
 }
 
-fn Request.spot(self, area: Rect, is_busy: Bool, pivot: u8) -> Spot {
+fn Request.busy_spot(self, area: Rect, pivot: u8) -> Spot {
   var points = 0, hidden = Tally.new(@grid, area)
-  @each_clarity(area, is_busy, pivot, clarity => {
-    points += @credit.points_in(clarity, area.x, area.y)
-    @mark.tally(@grid, clarity, edit hidden)
+  sweep(@picture, area, pivot, @strength, (edit block) => {
+    block.subtract_from(@strength.visibility, area.width)
+    points += @credit.points_in(block, area.x, area.y)
+    @mark.tally(@grid, block, edit hidden)
   })
 
   Spot { line: Imprint { area, legibility: @credit.legibility(points) }, hidden }
-}
-
-// Visits the clarity of each block of `area`.
-fn Request.each_clarity(self, area: Rect, is_busy: Bool, pivot: u8, visit: fn(Patch)) {
-  if is_busy {
-    sweep(@picture, area, pivot, @strength, (edit block) => {
-      block.subtract_from(@strength.visibility, area.width)
-      visit(block)
-    })
-  } else {
-    patch.each_block(area, (edit block) => {
-      if block.y == area.y { block.fill(area, @strength.visibility) }
-      visit(block)
-    })
-  }
 }

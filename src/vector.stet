@@ -86,3 +86,7 @@ pub inline fn add_pairs(a: Sums, b: Sums) -> Sums {
   odd = sums_of(k => if k < 8 { a[2 * k + 1] } else { b[2 * k - 15] })
   add_sums(even, odd)
 }
+
+// No sum of words holds more than 256 bytes, so these don't wrap either.
+pub inline fn add_words(a: Words, b: Words) -> Words { words_of(k => a[k] +% b[k]) }
+pub inline fn subtract_words(a: Words, b: Words) -> Words { words_of(k => a[k] -% b[k]) }
