@@ -26,7 +26,7 @@ pub type Glance {
 }
 
 // The cells of the border above the first row, and below the last.
-inline fn border(stride: Size) -> Size { stride + 2 * lanes }
+inline fn border(stride: Size) -> Size { 2 * (stride + lanes) }
 
 pub fn Glance.new(picture: Picture) -> Glance {
   (tiles, rows) = (picture.width.ceil_div(lanes), picture.height.ceil_div(cell))
@@ -165,15 +165,32 @@ inline fn store_highest(edit cells: [u8], values: Vector) {
   for k in 0..cells_in_tile { cells[k] = highest[cell * k] }
 }
 
+// A thread takes about this many cells at a time.
+const cells_in_batch = 8000
+
 // Which tiles might have a pixel where the visibility can't be reached, for each row of cells.
-pub simd fn Glance.busy_tiles(self, strength: Strength) -> List<Bool> {
-  (start, end) = (border(@stride), border(@stride) + @rows * @stride)
+pub fn Glance.busy_tiles(self, strength: Strength) -> List<Bool> {
+  var busy = List.filled(@rows * @tiles, false)
+  batch_rows = max(cells_in_batch / @stride, 16)
+  busy.parallel_chunks(batch_rows * @tiles, (first, edit batch) => {
+    @find_busy(edit batch, first / @tiles, strength)
+  })
+
+  busy
+}
+
+simd fn Glance.find_busy(self, edit busy: [Bool], first_row: Size, strength: Strength) {
+  (stride, rows) = (@stride, busy.size / @tiles)
+  start = border(stride) + first_row * stride
 
   // A pixel's backdrop is between the extremes of the cells around it, which limits its deviation.
-  var deviation = List.filled(@lightest.size, u8(0)), room = List.filled(@lightest.size, u8(0))
-  for at in start..end by lanes {
-    (light, dark) = (load(@lightest, at), load(@darkest, at))
-    (light_near, dark_near) = (@highest_around(@lightest, at), @highest_around(@darkest, at))
+  // These two maps also have the ring of cells around the batch.
+  skipped = start - stride - 1
+  var deviation = List.filled((rows + 2) * stride + 2 * lanes, u8(0)), room = copy deviation
+  for at in 0..(rows + 2) * stride + 2 by lanes {
+    (light, dark) = (load(@lightest, skipped + at), load(@darkest, skipped + at))
+    light_near = highest_around(@lightest, skipped + at, stride)
+    dark_near = highest_around(@darkest, skipped + at, stride)
     store(edit deviation, at, vector_of(k => {
       max(light[k].saturating_sub(255 - dark_near[k]), dark[k].saturating_sub(255 - light_near[k]))
     }))
@@ -185,29 +202,32 @@ pub simd fn Glance.busy_tiles(self, strength: Strength) -> List<Bool> {
   }
 
   // Its texture is no more than the highest deviation around it.
-  for at in start..end by lanes {
-    (least, texture) = (load(room, at), @highest_around(deviation, at))
+  var shortfall = List.filled(rows * stride + lanes, u8(0))
+  for at in 0..rows * stride by lanes {
+    (least, texture) =
+      (load(room, stride + 1 + at), highest_around(deviation, stride + 1 + at, stride))
     reach = vector.widened(k => pixel.reach(least[k], strength.max_opacity))
-    store(edit room, at, vector_of(k => pixel.shortfall(reach[k], texture[k], strength.visibility)))
+    store(
+      edit shortfall,
+      at,
+      vector_of(k => pixel.shortfall(reach[k], texture[k], strength.visibility)),
+    )
   }
 
-  var busy = List.filled(@rows * @tiles, false)
-  for row in 0..@rows {
-    cells = room[start + row * @stride..][..cells_in_tile * @tiles]
+  for row in 0..rows {
+    cells = shortfall[row * stride..][..cells_in_tile * @tiles]
     for tile, edit is_busy in busy.chunk(row, @tiles) {
       is_busy = cells.load_le64(cells_in_tile * tile) != 0
     }
   }
-
-  busy
 }
 
 // The highest of the 3 by 3 cells around each of 64.
-inline fn Glance.highest_around(self, map: [u8], at: Size) -> Vector {
+inline fn highest_around(map: [u8], at: Size, stride: Size) -> Vector {
   var highest = [u8(0); 64]
   for row in 0..3 {
     for column in 0..3 {
-      values = load(map, at + (row - 1) * @stride + column - 1)
+      values = load(map, at + (row - 1) * stride + column - 1)
       highest = vector_of(k => max(highest[k], values[k]))
     }
   }

@@ -64,3 +64,12 @@ test "the samples are the plain version's backdrop at every eighth pixel" (seed:
 
   expect counts.map(pair => pair.sum()) == expected[100..156]
 }
+
+test "a batch of rows is as busy as it is in the whole picture" (seed: u32) {
+  var rng = random.new(seed)
+  seen = Glance.new(samples.mottled(1 + rng.below(200), 1 + rng.below(90), 40, edit rng))
+  first = rng.below(seen.rows)
+  var batch = List.filled(seen.tiles * (1 + rng.below(seen.rows - first)), false)
+  seen.find_busy(edit batch, first, usual)
+  expect batch == seen.busy_tiles(usual)[first * seen.tiles..][..batch.size]
+}

@@ -1,5 +1,7 @@
 // Decides where the mark and the credit line go.
 
+import parallel
+import ./glance { Glance }
 import ./image { Mask, Picture }
 import ./layout { Grid }
 import ./options { Options }
@@ -29,10 +31,14 @@ pub fn place(
 
   spots = search.credit_spots(width, height, credit, protected, wanted.credit_margin)
   grid = Grid.new(width, height, mark, wanted)
-  mark_scorer = Scorer.new(mark, wanted.visibility)
-  credit_scorer = Scorer.new(credit, wanted.visibility)
 
-  survey = Survey.new(Request {
+  // The masks are prepared during the glance, which mostly waits for memory.
+  (glance, (mark_scorer, credit_scorer)) = parallel.both_complete(
+    () => Glance.new(picture),
+    () => (Scorer.new(mark, wanted.visibility), Scorer.new(credit, wanted.visibility)),
+  )
+
+  survey = Survey.new(glance, Request {
     picture,
     strength: options.strength_of(wanted),
     protected,
@@ -43,5 +49,5 @@ pub fn place(
   })
 
   scores = Scores { grid, mark: mark_scorer, lost: survey.lost, spots: survey.spots }
-  (search.best_placement(scores, wanted), survey.pivot)
+  (search.best_placement(scores, wanted), glance.pivot)
 }

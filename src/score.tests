@@ -1,4 +1,5 @@
 import random
+import ./glance { Glance }
 import ./image { Picture }
 import ./layout { Axis, Shift }
 import ./options { Options }
@@ -17,7 +18,7 @@ fn score_of(picture: Picture, mask: Mask, hidden: [Rect] = []) -> Percent {
   }
 
   scorer = Scorer.new(mask, usual.visibility)
-  lost = Survey.new(Request {
+  lost = Survey.new(Glance.new(picture), Request {
     picture,
     strength: usual,
     protected: hidden,

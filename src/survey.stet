@@ -25,7 +25,6 @@ pub data Request {
 }
 
 pub data Survey {
-  pivot: u8,
   lost: List<Tally> = [],  // The points that the mark loses to texture and to protected areas.
   spots: List<Spot> = [],
 }
@@ -33,9 +32,8 @@ pub data Survey {
 type Job = busy(Rect) | protected(Rect) | spot(Rect)
 type Finding = lost(Tally) | spot(Spot)
 
-pub fn Survey.new(request: Request) -> Survey {
+pub fn Survey.new(seen: Glance, request: Request) -> Survey {
   (width, height) = (request.picture.width, request.picture.height)
-  seen = Glance.new(request.picture)
   busy = Flags { width, height, values: seen.busy_tiles(request.strength) }
 
   // The small jobs come last, to even out the threads' shares.
@@ -51,7 +49,7 @@ pub fn Survey.new(request: Request) -> Survey {
     )
   })
 
-  var survey = Survey { pivot: seen.pivot }
+  var survey = Survey {}
   for finding in take findings {
     match take finding {
       :lost(tally) => survey.lost.push(tally)

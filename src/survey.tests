@@ -13,10 +13,11 @@ fn expect_plain_scores(picture: Picture, edit rng: random.Rng) {
   grid = Grid.new(width, height, mask, options)
   protected = samples.scattered_rects(2, width, height, edit rng)
   spots = layout.credit_spots(width, height, line, 1)
-  survey = Survey.new(Request { picture, strength, protected, mark, grid, credit, spots })
+  seen = Glance.new(picture)
+  survey = Survey.new(seen, Request { picture, strength, protected, mark, grid, credit, spots })
 
   surveyed = plain.survey_of(picture, strength)
-  expect survey.pivot == surveyed.pivot
+  expect seen.pivot == surveyed.pivot
   for spot in survey.spots {
     expect spot.line.legibility == plain.legibility(surveyed, line, spot.line.area, [])
   }
