@@ -121,7 +121,7 @@ simd fn paint_piece(edit rgb: [u8], top: Size, piece: Piece, stencil: Stencil) {
 
   var surroundings = Scan.new(width, stencil.height, area), first_copy: Size = 0
   var coverage = List.filled(area.width.round_up(lanes), u8(0))
-  var dabs = List.filled(max(coverage.size / lanes, 24), Dab {})
+  var dabs = List.filled(coverage.size / lanes, Dab {})
   (pivot, strength) = (stencil.pivot, stencil.strength)
   for y in area.y..area.bottom() {
     // The copies are in reading order, so those on this row are together.

@@ -64,17 +64,17 @@ pub fn Scan.new(width: Side, height: Side, area: Rect) -> Scan {
   vectors = stride_for(area) / lanes
 
   // A row is also read from a few lanes in, which runs past its end.
-  ring_size = lanes * (ring_rows * vectors + 1)
+  ring_size = lanes * (min(ring_rows, height) * vectors + 1)
   Scan {
     width,
     height,
     area,
     vectors,
     brightness: List.filled(ring_size, u8(0)),
-    brightness_sums: List.filled(max(vectors, 24), Columns {}),
+    brightness_sums: List.filled(vectors, Columns {}),
     backdrop: List.filled(ring_size, u8(0)),
     deviation: List.filled(ring_size, u8(0)),
-    deviation_sums: List.filled(max(vectors, 24), Columns {}),
+    deviation_sums: List.filled(vectors, Columns {}),
     next_brightness: max(area.y - halo, 0),
     next_backdrop: max(area.y - radius, 0),
     next_y: area.y,

@@ -28,10 +28,11 @@ pub type Scorer {
   pub readonly best_points: Int,
 }
 
-// 64 of a mask's columns. There are `margin` rows of zeros above and below their weights.
+// 64 of a mask's columns. There's a margin of zeros above and below their weights.
 type Strip { weights: List<Vector> = [], total_coverage: Int = 0, total_weight: Int = 0 }
 
-const margin = patch.max_rows
+// Two lines that are weighed together are within this many rows of each other, inside one patch.
+inline fn margin_for(height: Side) -> Size { min(height, patch.max_rows) }
 
 pub fn Scorer.new(mask: Mask, visibility: Visibility) -> Scorer {
   // A thread takes neighboring strips, since they share cache lines. A small mask is one batch.
@@ -81,6 +82,7 @@ inline fn weights_of(coverage: Vector) -> Vector {
 
 // The first strip starts at column `left`.
 simd fn fill_strips(edit strips: [Strip], mask: Mask, left: Size) {
+  margin = margin_for(mask.height)
   for edit strip in strips {
     strip.weights.reserve_exact(mask.height + 2 * margin)
     strip.weights.grow_by(margin, [0; 64])
@@ -150,14 +152,18 @@ pub simd fn Scorer.tally(self, grid: Grid, patch: Patch, edit tally: Tally) {
       if not is_live { continue }
 
       // Loading the patch takes longer than multiplying it, so each load serves two lines.
-      for pair in lines.chunks(2) {
-        if pair is [upper, lower] {
+      var next: Size = 0
+      while next < lines.size {
+        upper = lines[next]
+        if lines.get(next + 1) is some(lower) and (lower.y - upper.y).abs() <= @height {
           sums = @weigh(strip, [upper.y, lower.y], patch, offsets)
           add_totals(edit tally.at(column, upper.row), upper.step, sums[0])
           add_totals(edit tally.at(column, lower.row), lower.step, sums[1])
+          next += 2
         } else {
-          sums = @weigh(strip, [pair[0].y], patch, offsets)
-          add_totals(edit tally.at(column, pair[0].row), pair[0].step, sums[0])
+          sums = @weigh(strip, [upper.y], patch, offsets)
+          add_totals(edit tally.at(column, upper.row), upper.step, sums[0])
+          next += 1
         }
       }
     }
@@ -193,7 +199,7 @@ pub simd fn Scorer.tally_clear(self, grid: Grid, area: Rect) -> Tally {
       for index, strip in strips {
         running[index] = Running {
           before,
-          within: running_totals(strip.weights[margin + y..][..rows]),
+          within: running_totals(strip.weights[margin_for(@height) + y..][..rows]),
         }
 
         before += running[index].within[lanes - 1]
@@ -265,6 +271,7 @@ inline fn Scorer.weigh<m, n>(
 ) -> [[Sums; n]; m] {
   top = max(min(tops[0], tops[m - 1]), patch.y)
   rows = min(max(tops[0], tops[m - 1]) + @height, patch.y + patch.rows) - top
+  margin = margin_for(@height)
   upper = strip.weights[margin + top - tops[0]..][..rows]
   lower = strip.weights[margin + top - tops[m - 1]..][..rows]
   values = patch.values[(top - patch.y) * patch.stride()..]
