@@ -4,9 +4,9 @@
 
 import parallel
 import ./image { Picture, Side }
+import ./luma
 import ./pivot { Samples }
 import ./pixel { Strength }
-import ./scan
 import ./vector { Sums, Vector, add_products, add_sums, lanes, load, store, sums_of, vector_of }
 
 pub const cell = 8
@@ -127,12 +127,12 @@ inline fn read_tile(rgb: [u8], width: Side, tile: Size) -> Tile {
   upcoming = 3 * cell * (width + lanes * tile)
   (start, inside) = (3 * lanes * tile, width - lanes * tile)
   if inside >= lanes {
-    return sum_up(rgb, upcoming, y => scan.brightness_of(rgb, start + 3 * width * y))
+    return sum_up(rgb, upcoming, y => luma.brightness_of(rgb, start + 3 * width * y))
   }
 
   kept = u8(inside)
   sum_up(rgb, upcoming, y => {
-    brightness = scan.brightness_of(rgb, start + 3 * width * y)
+    brightness = luma.brightness_of(rgb, start + 3 * width * y)
     end = 3 * width * (y + 1)
     edge = pixel.brightness(rgb[end - 3], rgb[end - 2], rgb[end - 1])
     vector_of(k => if u8(k) < kept { brightness[k] } else { edge })

@@ -3,6 +3,7 @@
 
 import parallel
 import ./image { Mask, Picture, Side }
+import ./luma
 import ./pixel { Strength }
 import ./rect { Rect }
 import ./regions
@@ -104,7 +105,7 @@ simd fn brightness_rows(picture: Picture, area: Rect, top: Int, bottom: Int) -> 
   var rows = List.filled(max(bottom - top, 0) * stride, u8(0))
   for y in top..bottom {
     first = y * picture.width + area.x - halo
-    scan.find_brightness(edit rows.chunk(y - top, stride), picture.rgb, first)
+    luma.find_brightness(edit rows.chunk(y - top, stride), picture.rgb, first)
   }
 
   rows

@@ -4,18 +4,16 @@
 
 import ./image { Mask, Side }
 import ./layout { Eighths, Grid, steps }
-import ./patch { Patch, Rows }
+import ./patch { Patch }
 import ./pixel { Visibility }
 import ./rect { Rect }
-import ./scan
 import ./tally { Points, Tally, slots }
-import ./vector {
-  Sums, Vector, add_pairs, add_products, add_sums, add_words, evens, lanes, load, odds, sums_of,
-  vector_of,
-}
+import ./vector { Sums, Vector, add_pairs, add_products, lanes, load }
+import ./weights { Running, Strip, weight_before }
 
 pub type Percent = Int where 0 <= it <= 100
 
+// One copy's legibility at each shift.
 pub type Levels = [u8; slots]
 
 // Scores one mask anywhere on one picture.
@@ -28,18 +26,8 @@ pub type Scorer {
   pub readonly best_points: Int,
 }
 
-// 64 of a mask's columns. There's a margin of zeros above and below their weights.
-type Strip { weights: List<Vector> = [], total_coverage: Int = 0, total_weight: Int = 0 }
-
-// Two lines that are weighed together are within this many rows of each other, inside one patch.
-inline fn margin_for(height: Side) -> Size { min(height, patch.max_rows) }
-
 pub fn Scorer.new(mask: Mask, visibility: Visibility) -> Scorer {
-  // A thread takes neighboring strips, since they share cache lines. A small mask is one batch.
-  count = mask.width.ceil_div(lanes)
-  batch = if mask.values.size < 100_000 { count } else { count.ceil_div(4) }
-  var strips = List.filled(count, Strip {})
-  strips.parallel_chunks(batch, (first, edit part) => fill_strips(edit part, mask, lanes * first))
+  strips = weights.strips_of(mask)
   Scorer {
     height: mask.height,
     visibility,
@@ -72,52 +60,6 @@ pub inline fn Scorer.levels(self, points: Points) -> Levels {
   }
 
   levels
-}
-
-// A half-covered pixel matters half as much, and is also stamped half as strongly. Without the
-// second factor, a mask that's too faint to see would score as well as a solid one.
-inline fn weights_of(coverage: Vector) -> Vector {
-  vector.widened(k => pixel.fade(coverage[k], coverage[k]))
-}
-
-// The first strip starts at column `left`.
-simd fn fill_strips(edit strips: [Strip], mask: Mask, left: Size) {
-  margin = margin_for(mask.height)
-  for edit strip in strips {
-    strip.weights.reserve_exact(mask.height + 2 * margin)
-    strip.weights.grow_by(margin, [0; 64])
-  }
-
-  for top in 0..mask.height by 16 {
-    for index, edit strip in strips {
-      strip.add_rows(mask, left + lanes * index, top, min(top + 16, mask.height))
-    }
-  }
-
-  for edit strip in strips { strip.weights.grow_by(margin, [0; 64]) }
-}
-
-inline fn Strip.add_rows(edit self, mask: Mask, x: Size, top: Size, bottom: Size) {
-  width = u8(min(mask.width - x, lanes))
-  var coverage_sums = [i32(0); 16], weight_sums = [i32(0); 16]
-  for y in top..bottom {
-    at = y * mask.width + x
-    mask.values.prefetch(at + 16 * mask.width)
-    loaded = if at + lanes <= mask.values.size {
-      load(mask.values, at)
-    } else {
-      load(scan.padded(mask.values, at, lanes), 0)
-    }
-
-    coverage = vector_of(k => if u8(k) < width { loaded[k] } else { 0 })
-    weights = weights_of(coverage)
-    @weights.push(weights)
-    coverage_sums = add_products(coverage_sums, coverage, _ => 1)
-    weight_sums = add_products(weight_sums, weights, _ => 1)
-  }
-
-  @total_coverage += coverage_sums.sum(sum => Int(sum))
-  @total_weight += weight_sums.sum(sum => Int(sum))
 }
 
 // The points that a patch holds for the mask, if the mask is at (`x`, `y`).
@@ -193,18 +135,8 @@ pub simd fn Scorer.tally_clear(self, grid: Grid, area: Rect) -> Tally {
   var running = List.filled(strips.size, Running {})
   for line in grid.lines_reaching(area.y, area.bottom()) {
     (top, bottom) = (max(area.y - line.y, 0), min(area.bottom() - line.y, @height))
-    for y in top..bottom by rows_in_words {
-      rows = min(bottom - y, rows_in_words)
-      var before = 0
-      for index, strip in strips {
-        running[index] = Running {
-          before,
-          within: running_totals(strip.weights[margin_for(@height) + y..][..rows]),
-        }
-
-        before += running[index].within[lanes - 1]
-      }
-
+    for y in top..bottom by weights.rows_in_words {
+      weights.add_up(edit running, strips, y, min(bottom - y, weights.rows_in_words))
       for index, span in spans.chunks(steps) {
         edit points = tally.at(tally.first_column + index, line.row)[steps * line.step..][..steps]
         for across, (from, to) in span {
@@ -218,48 +150,6 @@ pub simd fn Scorer.tally_clear(self, grid: Grid, area: Rect) -> Tally {
   tally
 }
 
-// The weights of some rows, added up from the left: all those before a strip, and then those up to
-// each of its columns.
-type Running { before: Int = 0, within: [i32; 64] = [0; 64] }
-
-inline fn weight_before(running: [Running], x: Size) -> Int {
-  if x == 0 {
-    0
-  } else {
-    running[(x - 1) / lanes].before + running[(x - 1) / lanes].within[(x - 1) % lanes]
-  }
-}
-
-// A word holds the sum of this many bytes.
-const rows_in_words = 256
-
-inline fn running_totals(rows: [Vector]) -> [i32; 64] {
-  require rows.size <= rows_in_words
-
-  var even = [u16(0); 32], odd = [u16(0); 32]
-  for row in rows {
-    (even, odd) = (add_words(even, evens(row)), add_words(odd, odds(row)))
-  }
-
-  var totals = [i32(0); 64], carried: i32 = 0
-  for quarter in 0..4 {
-    columns =
-      sums_of(k => if k % 2 == 0 { even[8 * quarter + k / 2] } else { odd[8 * quarter + k / 2] })
-    sums = add_sums(
-      with_earlier<8>(with_earlier<4>(with_earlier<2>(with_earlier<1>(columns)))),
-      [carried; 16],
-    )
-    for k in 0..16 { totals[16 * quarter + k] = sums[k] }
-    carried = sums[15]
-  }
-
-  totals
-}
-
-inline fn with_earlier<n>(sums: Sums) -> Sums {
-  add_sums(sums, sums_of(k => if k < n { 0 } else { sums[k - n] }))
-}
-
 // Weighs a strip against the patch at `n` offsets, with the top of the mask at each of `tops`. The
 // mask has to reach the patch from all of those.
 inline fn Scorer.weigh<m, n>(
@@ -271,9 +161,7 @@ inline fn Scorer.weigh<m, n>(
 ) -> [[Sums; n]; m] {
   top = max(min(tops[0], tops[m - 1]), patch.y)
   rows = min(max(tops[0], tops[m - 1]) + @height, patch.y + patch.rows) - top
-  margin = margin_for(@height)
-  upper = strip.weights[margin + top - tops[0]..][..rows]
-  lower = strip.weights[margin + top - tops[m - 1]..][..rows]
+  (upper, lower) = (strip.rows(top - tops[0], rows), strip.rows(top - tops[m - 1], rows))
   values = patch.values[(top - patch.y) * patch.stride()..]
 
   // No value is more than the visibility, and the dot product is twice as fast on signed bytes.

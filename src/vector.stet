@@ -39,6 +39,14 @@ pub inline fn store(edit bytes: [u8], at: Size, vector: Vector) {
   for k in 0..64 { bytes[at + k] = vector[k] }
 }
 
+// A copy of `size` bytes from `start`, with zeros for any that are outside `bytes`.
+pub fn padded(bytes: [u8], start: Int, size: Size) -> List<u8> {
+  (from, to) = (max(start, 0), min(start + size, bytes.size))
+  var part = List.filled(size, u8(0))
+  part[from - start..to - start].copy_from(bytes[from..to])
+  part
+}
+
 // Widening the even and the odd lanes apart takes a mask and a shift, and no shuffles.
 pub inline fn evens(vector: Vector) -> Words { words_of(k => vector[2 * k]) }
 pub inline fn odds(vector: Vector) -> Words { words_of(k => vector[2 * k + 1]) }
