@@ -123,6 +123,8 @@ type Tile { highest: Vector, lowest: Vector, top: Totals, rest: Totals }
 
 // `rgb` starts with the tile's rows. The picture's last column is repeated to its right.
 inline fn read_tile(rgb: [u8], width: Side, tile: Size) -> Tile {
+  require lanes * tile < width, rgb.size >= 3 * ((cell - 1) * width + lanes * (tile + 1))
+
   // The next 8 rows are fetched in the order that they lie in memory.
   upcoming = 3 * cell * (width + lanes * tile)
   (start, inside) = (3 * lanes * tile, width - lanes * tile)
@@ -143,16 +145,33 @@ inline fn sum_up(rgb: [u8], upcoming: Size, brightness_at: fn(Size) -> Vector) -
   first = brightness_at(0)
   var tile = Tile { highest: first, lowest: first, top: Totals {}, rest: Totals {} }
   tile.top.add(first)
-  for line in 0..3 { rgb.prefetch(upcoming + lanes * line) }
-  for y in 1..cell {
-    for line in 0..3 { rgb.prefetch(upcoming + lanes * (3 * y + line)) }
+  fetch(rgb, upcoming)
+  each_later_row(y => {
+    fetch(rgb, upcoming + 3 * lanes * y)
     brightness = brightness_at(y)
     tile.highest = vector_of(k => max(tile.highest[k], brightness[k]))
     tile.lowest = vector_of(k => min(tile.lowest[k], brightness[k]))
     tile.rest.add(brightness)
-  }
+  })
 
   tile
+}
+
+// This isn't a loop, so that the compiler can follow each sum's range, and needs no guards.
+inline fn each_later_row(visit: fn(Size)) {
+  visit(1)
+  visit(2)
+  visit(3)
+  visit(4)
+  visit(5)
+  visit(6)
+  visit(7)
+}
+
+inline fn fetch(rgb: [u8], at: Int) {
+  rgb.prefetch(at)
+  rgb.prefetch(at + lanes)
+  rgb.prefetch(at + 2 * lanes)
 }
 
 // Stores the highest lane of each cell.

@@ -2,10 +2,14 @@
 // patch notes which of its tiles, which are a vector wide, have anything in them.
 
 import ./rect { Rect }
-import ./vector { lanes, load, store, vector_of }
+import ./vector { Vector, lanes, vector_of }
 
 pub const max_rows = 32
 pub type Rows = Size where it <= max_rows
+
+// Each value is stored less this, since the dot product is fastest if one side's bytes are signed.
+pub const bias = 128
+const nothing: i8 = -bias
 
 // There's an empty tile before each row, and after the last, so a vector may hang over either side.
 pub type Patch {
@@ -13,7 +17,7 @@ pub type Patch {
   pub readonly y: Size,
   pub readonly rows: Rows,
   pub readonly tiles: Size,
-  pub readonly values: List<u8>,
+  pub readonly biased: List<i8>,
   is_live: List<Bool>,
 }
 
@@ -34,7 +38,7 @@ pub fn Patch.new(area: Rect) -> Patch {
     y: area.y,
     rows: area.height,
     tiles,
-    values: List.filled(lanes * (area.height * (tiles + 1) + 1), u8(0)),
+    biased: List.filled(lanes * (area.height * (tiles + 1) + 1), nothing),
     is_live: List.filled(tiles + 3, false),
   }
 }
@@ -43,8 +47,20 @@ pub fn Patch.area(self) -> Rect { Rect { x: @x, y: @y, width: lanes * @tiles, he
 
 pub inline fn Patch.stride(self) -> Size { lanes * (@tiles + 1) }
 
-pub inline fn Patch.row(self, index: Size) -> edit [u8] {
-  @values[index * @stride() + lanes..][..lanes * @tiles]
+pub inline fn Patch.row(self, index: Size) -> edit [i8] {
+  @biased[index * @stride() + lanes..][..lanes * @tiles]
+}
+
+pub inline fn read_from(row: [i8], at: Size) -> Vector {
+  require at + lanes <= row.size
+
+  vector_of(k => u8(Int(row[at + k]) + bias))
+}
+
+pub inline fn write_to(edit row: [i8], at: Size, values: Vector) {
+  require at + lanes <= row.size
+
+  for k in 0..64 { row[at + k] = i8(Int(values[k]) - bias) }
 }
 
 // This has to follow any change that's made through `row`.
@@ -52,7 +68,7 @@ pub inline fn Patch.find_live_tiles(edit self) {
   for tile in 0..@tiles {
     var seen = [u8(0); 64]
     for index in 0..@rows {
-      values = load(@values, index * @stride() + lanes * (tile + 1))
+      values = read_from(@biased, index * @stride() + lanes * (tile + 1))
       seen = vector_of(k => seen[k] | values[k])
     }
 
@@ -75,7 +91,7 @@ pub inline fn Patch.is_live_at(self, offset: Size) -> Bool {
 pub fn Patch.fill(edit self, area: Rect, value: u8) {
   part = area.overlap(@area()) else return
   (left, right) = (part.x - @x, part.right() - @x)
-  for y in part.y..part.bottom() { @row(y - @y)[left..right].fill(value) }
+  for y in part.y..part.bottom() { @row(y - @y)[left..right].fill(i8(Int(value) - bias)) }
   if value > 0 {
     @is_live[left / lanes + 1..right.ceil_div(lanes) + 1].fill(true)
   }
@@ -89,8 +105,8 @@ pub simd fn Patch.subtract_from(edit self, limit: u8, width: Size) {
     kept = u8(min(width - lanes * tile, lanes))
     for index in 0..@rows {
       edit row = @row(index)
-      values = load(row, lanes * tile)
-      store(edit row, lanes * tile, vector_of(k => if u8(k) < kept {
+      values = read_from(row, lanes * tile)
+      write_to(edit row, lanes * tile, vector_of(k => if u8(k) < kept {
         limit - values[k]
       } else {
         0

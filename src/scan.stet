@@ -5,10 +5,7 @@ import ./image { Side }
 import ./luma
 import ./pixel
 import ./rect { Rect }
-import ./vector {
-  Vector, Words, add_words, evens, interleave, lanes, load, odds, store, subtract_words, vector_of,
-  words_of,
-}
+import ./vector { Vector, Words, evens, interleave, lanes, load, odds, store, vector_of, words_of }
 
 const radius = 7
 const window = 2 * radius + 1
@@ -211,6 +208,10 @@ inline fn blur(edit sums: [Columns], ring: [u8], y: Size, last: Size, emit: fn(S
     emit(lanes * index, interleave(means_of(even_totals), means_of(odd_totals)))
   }
 }
+
+// A whole window adds up to at most 225 * 255, so no sum wraps. `+%` only spares the guards.
+inline fn add_words(a: Words, b: Words) -> Words { words_of(k => a[k] +% b[k]) }
+inline fn subtract_words(a: Words, b: Words) -> Words { words_of(k => a[k] -% b[k]) }
 
 inline fn from_lane<n>(words: Words, following: Words) -> Words {
   words_of(k => if k + n < 32 { words[k + n] } else { following[k + n - 32] })

@@ -4,11 +4,11 @@
 
 import ./image { Mask, Side }
 import ./layout { Eighths, Grid, steps }
-import ./patch { Patch }
+import ./patch { Patch, Rows, bias, max_rows, read_from }
 import ./pixel { Visibility }
 import ./rect { Rect }
 import ./tally { Points, Tally, slots }
-import ./vector { Sums, Vector, add_pairs, add_products, lanes, load }
+import ./vector { Sums, Vector, add_pairs, add_products, lanes, sums_of }
 import ./weights { Running, Strip, weight_before }
 
 pub type Percent = Int where 0 <= it <= 100
@@ -62,12 +62,19 @@ pub inline fn Scorer.levels(self, points: Points) -> Levels {
   levels
 }
 
-// The points that a patch holds for the mask, if the mask is at (`x`, `y`).
+// The points that a patch holds for the mask, if the mask is at (`x`, `y`) and spans the patch's
+// rows.
 pub simd fn Scorer.points_in(self, patch: Patch, x: Int, y: Int) -> Int {
   var total = 0
   for index, strip in @strips {
-    sums = @weigh(strip, [y], patch, [patch.offset_of(x + lanes * index)])
-    total += sums[0][0].sum(sum => Int(sum))
+    (weights, offset) = (strip.rows(patch.y - y, patch.rows), patch.offset_of(x + lanes * index))
+    var sums = [i32(0); 16]
+    for row in 0..patch.rows {
+      values = read_from(patch.biased, row * patch.stride() + offset)
+      sums = add_products(sums, weights[row], k => values[k])
+    }
+
+    total += sums.sum(sum => Int(sum))
   }
 
   total
@@ -98,13 +105,13 @@ pub simd fn Scorer.tally(self, grid: Grid, patch: Patch, edit tally: Tally) {
       while next < lines.size {
         upper = lines[next]
         if lines.get(next + 1) is some(lower) and (lower.y - upper.y).abs() <= @height {
-          sums = @weigh(strip, [upper.y, lower.y], patch, offsets)
-          add_totals(edit tally.at(column, upper.row), upper.step, sums[0])
-          add_totals(edit tally.at(column, lower.row), lower.step, sums[1])
+          totals = @weigh(strip, [upper.y, lower.y], patch, offsets)
+          add_totals(edit tally.at(column, upper.row), upper.step, totals.0)
+          add_totals(edit tally.at(column, lower.row), lower.step, totals.1)
           next += 2
         } else {
-          sums = @weigh(strip, [upper.y], patch, offsets)
-          add_totals(edit tally.at(column, upper.row), upper.step, sums[0])
+          totals = @weigh(strip, [upper.y], patch, offsets)
+          add_totals(edit tally.at(column, upper.row), upper.step, totals.0)
           next += 1
         }
       }
@@ -150,61 +157,64 @@ pub simd fn Scorer.tally_clear(self, grid: Grid, area: Rect) -> Tally {
   tally
 }
 
-// Weighs a strip against the patch at `n` offsets, with the top of the mask at each of `tops`. The
-// mask has to reach the patch from all of those.
-inline fn Scorer.weigh<m, n>(
+// Weighs a strip against the patch at each offset, with the top of the mask at one or two `tops`.
+// The mask has to reach the patch from both. Each total is in the lane of its offset.
+inline fn Scorer.weigh<n>(
   self,
   strip: Strip,
-  tops: [Int; m],
+  tops: [Int; n],
   patch: Patch,
-  offsets: [Size; n],
-) -> [[Sums; n]; m] {
-  top = max(min(tops[0], tops[m - 1]), patch.y)
-  rows = min(max(tops[0], tops[m - 1]) + @height, patch.y + patch.rows) - top
-  (upper, lower) = (strip.rows(top - tops[0], rows), strip.rows(top - tops[m - 1], rows))
-  values = patch.values[(top - patch.y) * patch.stride()..]
-
-  // No value is more than the visibility, and the dot product is twice as fast on signed bytes.
-  if @visibility <= 127 {
-    weigh_rows<m, n>(upper, lower, values, patch.stride(), offsets, v => i8.wrap(v))
-  } else {
-    weigh_rows<m, n>(upper, lower, values, patch.stride(), offsets, v => v)
-  }
+  offsets: [Size; steps],
+) -> (Sums, Sums) {
+  top = max(min(tops[0], tops[n - 1]), patch.y)
+  rows: Rows = min(max(tops[0], tops[n - 1]) + @height, patch.y + patch.rows) - top
+  (upper, lower) = (strip.rows(top - tops[0], rows), strip.rows(top - tops[n - 1], rows))
+  biased = patch.biased[(top - patch.y) * patch.stride()..]
+  weigh_rows<n>(upper, lower, biased, patch.stride(), offsets)
 }
 
-inline fn weigh_rows<m, n>(
+simd fn weigh_rows<n>(
   upper: [Vector],
   lower: [Vector],
-  values: [u8],
+  biased: [i8],
   stride: Size,
-  offsets: [Size; n],
-  widen: fn(u8) -> i32,
-) -> [[Sums; n]; m] {
-  require lower.size == upper.size, every index in 0..n { offsets[index] <= stride }
+  offsets: [Size; steps],
+) -> (Sums, Sums) {
+  require lower.size == upper.size, upper.size <= max_rows
+  require biased.size >= upper.size * stride + lanes
+  require every step in 0..steps { offsets[step] <= stride }
 
-  var sums = [[[i32(0); 16]; n]; m], at: Size = 0
+  var first = [[i32(0); 16]; steps], second = [[i32(0); 16]; steps]
+  var first_weight = [i32(0); 16], second_weight = [i32(0); 16]
   for row in 0..upper.size {
-    line = values[at..at + stride + lanes]
-    (first, second) = (upper[row], lower[row])
-    for index in 0..n {
-      vector = load(line, offsets[index])
-      sums[0][index] = add_products(sums[0][index], first, k => widen(vector[k]))
-      if m > 1 {
-        sums[m - 1][index] = add_products(sums[m - 1][index], second, k => widen(vector[k]))
-      }
+    line = biased[row * stride..][..stride + lanes]
+    (above, below) = (upper[row], lower[row])
+    first = at_each_step(step => add_products(first[step], above, k => line[offsets[step] + k]))
+    first_weight = add_products(first_weight, above, _ => 1)
+    if n > 1 {
+      second = at_each_step(step => add_products(second[step], below, k => line[offsets[step] + k]))
+      second_weight = add_products(second_weight, below, _ => 1)
     }
-
-    at += stride
   }
 
-  sums
+  (totals_of(first, first_weight), totals_of(second, second_weight))
 }
 
-inline fn add_totals(edit points: Points, down: Eighths, sums: [Sums; steps]) {
+// This isn't a loop, so that the compiler can follow each sum's range, and needs no guards.
+inline fn at_each_step<T: Plain>(item: fn(Int) -> T) -> [T; steps] {
+  [item(0), item(1), item(2), item(3), item(4), item(5), item(6), item(7), item(8)]
+}
+
+// Lane `k` is the total of `sums[k]`, once the bias is put back.
+inline fn totals_of(sums: [Sums; steps], weight: Sums) -> Sums {
   nothing = [i32(0); 16]
   low = add_pairs(add_pairs(sums[0], sums[1]), add_pairs(sums[2], sums[3]))
   high = add_pairs(add_pairs(sums[4], sums[5]), add_pairs(sums[6], sums[7]))
-  last = add_pairs(add_pairs(sums[8], nothing), nothing)
+  last = add_pairs(add_pairs(sums[8], weight), nothing)
   totals = add_pairs(add_pairs(low, high), add_pairs(last, nothing))
+  sums_of(k => totals[k] + bias * totals[steps])
+}
+
+inline fn add_totals(edit points: Points, down: Eighths, totals: Sums) {
   for across in 0..steps { points[steps * down + across] += totals[across] }
 }

@@ -36,7 +36,7 @@ simd fn find_shortfall(
     edit row = block.row(index)
     scan.advance(
       source,
-      pixels => store(edit row, pixels.at, shortfall_of(pixels, pivot, strength)),
+      pixels => patch.write_to(edit row, pixels.at, shortfall_of(pixels, pivot, strength)),
     )
   }
 

@@ -12,9 +12,9 @@ fn clarity_of(picture: Picture, strength: Strength) -> List<u8> {
   whole = Rect { x: 0, y: 0, width: picture.width, height: picture.height }
   sweep(picture, whole, pivot_of(picture), strength, (edit block) => {
     for index in 0..block.rows {
-      clarity.append(
-        block.row(index)[..picture.width].map(shortfall => strength.visibility - shortfall)
-      )
+      for value in block.row(index)[..picture.width] {
+        clarity.push(u8(strength.visibility - (Int(value) + patch.bias)))
+      }
     }
   })
 

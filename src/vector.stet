@@ -5,8 +5,7 @@ pub const lanes = 64
 pub type Vector = [u8; 64]
 pub type Words = [u16; 32]
 
-// A total that's still spread over the lanes. None holds more than 64 by 32 products of bytes, or
-// 2^17 bytes, so it can't wrap. `+%` only spares the guards.
+// A total that's still spread over the lanes.
 pub type Sums = [i32; 16]
 
 pub inline fn vector_of(lane: fn(Int) -> u8) -> Vector {
@@ -51,11 +50,11 @@ pub fn padded(bytes: [u8], start: Int, size: Size) -> List<u8> {
 pub inline fn evens(vector: Vector) -> Words { words_of(k => vector[2 * k]) }
 pub inline fn odds(vector: Vector) -> Words { words_of(k => vector[2 * k + 1]) }
 
-// Puts the even and the odd lanes back together, from the low byte of each word.
+// Puts the even and the odd lanes back together. Each word has to fit in a byte.
 pub inline fn interleave(even: Words, odd: Words) -> Vector {
   var vector = [u8(0); 64]
   for k in 0..32 {
-    (vector[2 * k], vector[2 * k + 1]) = (u8.wrap(even[k]), u8.wrap(odd[k]))
+    (vector[2 * k], vector[2 * k + 1]) = (u8(even[k]), u8(odd[k]))
   }
 
   vector
@@ -75,18 +74,19 @@ pub inline fn is_zero(vector: Vector) -> Bool {
   set_lanes == 0
 }
 
-// Adds four products to each lane.
+// Adds four products to each lane. In a short loop that has no other guard, the compiler can tell
+// that this won't overflow. One guard there brings back a test for every sum.
 pub inline fn add_products(sums: Sums, bytes: Vector, factor: fn(Int) -> i32) -> Sums {
   sums_of(k => {
     first = i32(bytes[4 * k]) * factor(4 * k)
     second = i32(bytes[4 * k + 1]) * factor(4 * k + 1)
     third = i32(bytes[4 * k + 2]) * factor(4 * k + 2)
     fourth = i32(bytes[4 * k + 3]) * factor(4 * k + 3)
-    (first + second + third + fourth) +% sums[k]
+    (first + second + third + fourth) + sums[k]
   })
 }
 
-pub inline fn add_sums(a: Sums, b: Sums) -> Sums { sums_of(k => a[k] +% b[k]) }
+pub inline fn add_sums(a: Sums, b: Sums) -> Sums { sums_of(k => a[k] + b[k]) }
 
 // The sums of neighboring lanes: eight from `a`, and then eight from `b`.
 pub inline fn add_pairs(a: Sums, b: Sums) -> Sums {
@@ -94,7 +94,3 @@ pub inline fn add_pairs(a: Sums, b: Sums) -> Sums {
   odd = sums_of(k => if k < 8 { a[2 * k + 1] } else { b[2 * k - 15] })
   add_sums(even, odd)
 }
-
-// No sum of words holds more than 256 bytes, so these don't wrap either.
-pub inline fn add_words(a: Words, b: Words) -> Words { words_of(k => a[k] +% b[k]) }
-pub inline fn subtract_words(a: Words, b: Words) -> Words { words_of(k => a[k] -% b[k]) }

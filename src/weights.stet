@@ -4,8 +4,7 @@ import ./image { Mask }
 import ./patch
 import ./pixel
 import ./vector {
-  Sums, Vector, add_products, add_sums, add_words, evens, lanes, load, odds, padded, sums_of,
-  vector_of,
+  Sums, Vector, add_products, add_sums, lanes, load, padded, sums_of, vector_of, words_of,
 }
 
 // 64 of a mask's columns, from the top down. There's a margin of zeros above and below, so that the
@@ -45,31 +44,38 @@ simd fn fill_strips(edit strips: [Strip], mask: Mask, left: Size) {
     strip.weights.grow_by(strip.margin, [0; 64])
   }
 
-  for top in 0..mask.height by 16 {
+  var spare = List<u8>()
+  for top in 0..mask.height by block_rows {
+    rows = min(mask.height - top, block_rows)
     for index, edit strip in strips {
-      strip.add_rows(mask, left + lanes * index, top, min(top + 16, mask.height))
+      x = left + lanes * index
+      (start, size) = (top * mask.width + x, (rows - 1) * mask.width + lanes)
+      is_inside = start + size <= mask.values.size
+      if not is_inside { spare = padded(mask.values, start, size) }
+      coverage = if is_inside { mask.values[start..] } else { spare[..] }
+      strip.add_rows(coverage, mask.width, rows, u8(min(mask.width - x, lanes)))
     }
   }
 
   for edit strip in strips { strip.weights.grow_by(strip.margin, [0; 64]) }
 }
 
-inline fn Strip.add_rows(edit self, mask: Mask, x: Size, top: Size, bottom: Size) {
-  width = u8(min(mask.width - x, lanes))
-  var coverage_sums = [i32(0); 16], weight_sums = [i32(0); 16]
-  for y in top..bottom {
-    at = y * mask.width + x
-    mask.values.prefetch(at + 16 * mask.width)
-    loaded = if at + lanes <= mask.values.size {
-      load(mask.values, at)
-    } else {
-      load(padded(mask.values, at, lanes), 0)
-    }
+const block_rows = 16
 
-    coverage = vector_of(k => if u8(k) < width { loaded[k] } else { 0 })
-    weights = weights_of(coverage)
-    @weights.push(weights)
-    coverage_sums = add_products(coverage_sums, coverage, _ => 1)
+// Only the first `width` lanes of each row of `coverage` are in the strip.
+inline fn Strip.add_rows(edit self, coverage: [u8], stride: Size, rows: Size, width: u8) {
+  require rows <= block_rows, coverage.size + stride >= rows * stride + lanes
+
+  @weights.grow_by(rows, [0; 64])
+  edit added = @weights[@weights.size - rows..]
+  var coverage_sums = [i32(0); 16], weight_sums = [i32(0); 16]
+  for row in 0..rows {
+    coverage.prefetch((row + block_rows) * stride)
+    loaded = load(coverage, row * stride)
+    kept = vector_of(k => if u8(k) < width { loaded[k] } else { 0 })
+    weights = weights_of(kept)
+    added[row] = weights
+    coverage_sums = add_products(coverage_sums, kept, _ => 1)
     weight_sums = add_products(weight_sums, weights, _ => 1)
   }
 
@@ -107,7 +113,8 @@ inline fn running_totals(rows: [Vector]) -> [i32; 64] {
 
   var even = [u16(0); 32], odd = [u16(0); 32]
   for row in rows {
-    (even, odd) = (add_words(even, evens(row)), add_words(odd, odds(row)))
+    even = words_of(k => even[k] + u16(row[2 * k]))
+    odd = words_of(k => odd[k] + u16(row[2 * k + 1]))
   }
 
   var totals = [i32(0); 64], carried: i32 = 0
