@@ -115,7 +115,7 @@ simd fn brightness_rows(picture: Picture, area: Rect, top: Int, bottom: Int) -> 
 simd fn paint_piece(edit rgb: [u8], top: Size, piece: Piece, stencil: Stencil) {
   (area, width) = (piece.area, stencil.width)
   bottom = top + rgb.size / (3 * width)
-  copies = stencil.placement.copies.filter(each => each.area.overlap(area) is not none)
+  copies = copies_in(stencil.placement.copies, area)
   holes = stencil.protected.filter_map(hole => hole.overlap(area))
   line = stencil.placement.credit.area
   has_line = line.overlap(area) is not none
@@ -157,6 +157,13 @@ simd fn paint_piece(edit rgb: [u8], top: Size, piece: Piece, stencil: Stencil) {
       }
     }
   }
+}
+
+// `copies` are in reading order.
+fn copies_in(copies: [Imprint], area: Rect) -> List<Imprint> {
+  start = copies.partition_point(each => each.area.bottom() <= area.y)
+  end = copies.partition_point(each => each.area.y < area.bottom())
+  copies[start..end].filter(each => each.area.overlap(area) is not none)
 }
 
 // Puts a mask that's placed at `area` into row `y`, replacing whatever was there. `coverage` starts

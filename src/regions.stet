@@ -40,24 +40,11 @@ fn groups(areas: [Rect], least_gap: Size, span: fn(Rect) -> (Int, Int)) -> List<
 pub fn cuts(regions: [Rect], height: Side) -> List<Int> {
   total = work_above(regions, height)
   count = scan.band_count(total)
-  var rows: List<Int> = [0]
-  for band in 1..count {
-    var low = rows[band - 1], high: Int = height
-    while low < high {
-      decreases high - low
+  starts = List.filled_by(count, band => {
+    height.partition_point(y => work_above(regions, y) < total * band / count)
+  })
 
-      middle = (low + high) / 2
-      if work_above(regions, middle) < total * band / count {
-        low = middle + 1
-      } else {
-        high = middle
-      }
-    }
-
-    rows.push(low)
-  }
-
-  rows + [height]
+  starts + [height]
 }
 
 fn work_above(regions: [Rect], y: Int) -> Int {
