@@ -1,0 +1,105 @@
+// Compares `stamp` with the plain version, on pictures that are too large for `stet test`. The
+// arguments are how many jobs to make up, and their greatest width and height. The first job has
+// just that size.
+
+import error
+import random
+import watermark { Mask, Options, Picture, Preview, Rect, Refusal }
+import /src/plain
+
+type Outcome = stamped(Preview) | refused(Refusal)
+
+fn outcome_of(attempt: fn() -> Preview fails Refusal) -> Outcome {
+  preview = attempt() catch refusal { return :refused(refusal) }
+  :stamped(preview)
+}
+
+// Small numbers are likelier, so that every scale turns up.
+fn any_up_to(most: Size, edit rng: random.Rng) -> Size {
+  1 + rng.below(if rng.below(2) == 0 { most } else { 1 + rng.below(most) })
+}
+
+// Blocks of color, most of which are calm, with a few specks.
+fn any_picture(width: Size, height: Size, edit rng: random.Rng) -> Picture {
+  (across, down) = (any_up_to(width, edit rng), any_up_to(height, edit rng))
+  colors = List.filled_by(3 * 11, _ => rng.below(256))
+  grains = List.filled_by(11, _ => [0, 0, 3, 3, 12, 30, 70, 200][rng.below(8)])
+  var rgb = List.filled_by(3 * width * height, at => {
+    block = (at / 3 % width / across + 3 * (at / 3 / width / down)) % 11
+    u8((colors[3 * block + at % 3] + rng.between(-grains[block], grains[block])).clamp(0, 255))
+  })
+
+  for _ in 0..rng.below(40) {
+    rgb.chunk(rng.below(width * height), 3).fill(u8(255 * rng.below(2)))
+  }
+
+  Picture { width, height, rgb }
+}
+
+// Clear, solid and soft columns, in runs that may be longer than a vector.
+fn any_mask(most_width: Size, most_height: Size, edit rng: random.Rng) -> Mask {
+  (width, height) = (any_up_to(most_width, edit rng), any_up_to(most_height, edit rng))
+  run = any_up_to(150, edit rng)
+  values =
+    List.filled_by(width * height, at => u8([255, rng.below(256), 0, 255][at % width / run % 4]))
+  Mask { width, height, values }
+}
+
+fn any_area(width: Size, height: Size, edit rng: random.Rng) -> Rect {
+  Rect {
+    x: rng.below(width + 20) - 10,
+    y: rng.below(height + 20) - 10,
+    width: rng.below(width / 4 + 2),
+    height: rng.below(height / 4 + 2),
+  }
+}
+
+fn any_options(edit rng: random.Rng) -> Options {
+  (columns, rows) = (any_up_to(6, edit rng), any_up_to(6, edit rng))
+  Options {
+    visibility: u8(any_up_to([60, 60, 255][rng.below(3)], edit rng)),
+    max_opacity: u8(256 - any_up_to(256, edit rng)),
+    min_legibility: any_up_to(90, edit rng),
+    columns,
+    rows,
+    min_copies: any_up_to(columns * rows, edit rng),
+    credit_margin: rng.below(20),
+  }
+}
+
+// Returns whether the picture was stamped.
+fn compare(width: Size, height: Size, edit rng: random.Rng) -> Bool {
+  (picture, options) = (any_picture(width, height, edit rng), any_options(edit rng))
+  mark = any_mask(width.ceil_div(options.columns), height.ceil_div(options.rows), edit rng)
+  credit = any_mask(width, height.ceil_div(8), edit rng)
+  protected = List.filled_by(rng.below(9), _ => any_area(width, height, edit rng))
+
+  expected = outcome_of(() => plain.stamp(picture, mark, credit, protected, options))
+  if outcome_of(() => watermark.stamp(picture, mark, credit, protected, options)) != expected {
+    fail error.other("the two versions differ on a picture of {width} by {height}")
+  }
+
+  expected is :stamped(_)
+}
+
+fn main() {
+  numbers = Env.args().filter_map(arg => arg.to_int())
+  (jobs, width, height) = (numbers[0], numbers[1], numbers[2])
+
+  var rng = random.new(1), stamped = 0
+  for job in 0..jobs {
+    size = if job == 0 {
+      (width, height)
+    } else {
+      (any_up_to(width, edit rng), any_up_to(height, edit rng))
+    }
+
+    if compare(size.0, size.1, edit rng) { stamped += 1 }
+  }
+
+  if 2 * stamped < jobs {
+    fail error.other("only {stamped} of {jobs} jobs were stamped")
+  }
+
+  Console.print("{jobs} jobs agree, and {stamped} were stamped")
+}
