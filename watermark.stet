@@ -72,12 +72,12 @@ pub fn stamp(
   }
 
   // The credit line is never cropped.
-  claim if succeeds {
+  tested claim if succeeds {
     search.is_whole(result.credit.area, credit, original.width, original.height, protected)
   }
 
   // There are enough copies, and they and the credit line all score high enough.
-  claim if succeeds {
+  tested claim if succeeds {
     search.is_legible_enough(result.copies, result.credit, options)
   }
 
