@@ -28,6 +28,14 @@ test clarity {
   0, 0, usual     => 0
 }
 
+test "fading divides by 255, to the nearest" {
+  for full in 0..256 {
+    for coverage in 0..256 {
+      expect fade(u8(full), u8(coverage)) == (full * coverage + 127) / 255
+    }
+  }
+}
+
 test blend {
   100, 255, 0   => 100
   100, 255, 255 => 255
