@@ -58,6 +58,8 @@ pub fn paint(
   pivot: u8,
   strength: Strength,
 ) {
+  require fits(credit, placement.credit.area, picture)
+  require placement.copies.all(each => fits(mark, each.area, picture))
   claim picture.width == old picture.width and picture.height == old picture.height
   tested claim every at in 0..picture.rgb.size {
     pixel.is_within_opacity((old picture).rgb[at], picture.rgb[at], strength.max_opacity)
@@ -89,6 +91,13 @@ pub fn paint(
   parallel.parts(edit picture.rgb, cuts.map(y => 3 * width * y), (index, edit rgb) => {
     for piece in pieces[index] { paint_piece(edit rgb, cuts[index], piece, stencil) }
   })
+}
+
+// `area` is the mask's size, and inside the picture.
+fn fits(mask: Mask, area: Rect, picture: Picture) -> Bool {
+  (area.width, area.height) == (mask.width, mask.height)
+    and 0 <= area.x <= picture.width - area.width
+    and 0 <= area.y <= picture.height - area.height
 }
 
 fn piece_of(picture: Picture, area: Rect, band: Rect) -> Piece {
