@@ -42,12 +42,8 @@ test blend {
   100, 0, 128   => 50
 }
 
-test "a blended pixel shows the clarity that it was scored with, to within rounding" (
-  color: [u8; 3],
-  backdrop: u8,
-  texture: u8,
-  strength: Strength,
-) {
+// How many more levels of clarity a blended pixel shows than it was scored with.
+fn surplus(color: [u8; 3], backdrop: u8, texture: u8, strength: Strength) -> Int {
   target = ink(backdrop, 128)
   before = brightness(color[0], color[1], color[2])
   room = distance(before, target)
@@ -55,5 +51,20 @@ test "a blended pixel shows the clarity that it was scored with, to within round
   stamped = color.map(channel => blend(channel, target, alpha))
 
   moved = Int(distance(before, brightness(stamped[0], stamped[1], stamped[2])))
-  expect (max(moved - texture, 0) - clarity(room, texture, strength)).abs() <= 1
+  max(moved - texture, 0) - clarity(room, texture, strength)
+}
+
+// The two brightnesses and the channels are each rounded by up to half a level, and the score is
+// also rounded down.
+test "a blended pixel shows the clarity that it was scored with, to within rounding" (
+  color: [u8; 3],
+  backdrop: u8,
+  texture: u8,
+  strength: Strength,
+) {
+  expect -1 <= surplus(color, backdrop, texture, strength) <= 2
+}
+
+test "when every rounding goes the same way, a pixel shows two levels more than it scored" {
+  expect surplus([254, 223, 181], 128, 0, Strength { visibility: 110, max_opacity: 123 }) == 2
 }
