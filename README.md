@@ -57,28 +57,34 @@ For a demo that draws a winter night, stamps it and saves preview.ppm:
 
 ## Speed
 
-The loops are vectorized, and spread over the cores. These times are for 15 copies, on an AMD EPYC:
+The loops are vectorized, and spread over the cores. One quick pass over the picture finds the parts that are busy enough to cost legibility, and only those are scored pixel by pixel. The texture is worked out again, a few rows at a time, where the copies are blended in. So a calm picture is the fastest, and one that's all foliage takes up to about twice as long as the mean.
+
+These are mean times over a stock agency's batch, on an Intel Xeon with AVX-512:
 
 | Picture | Four cores | One core | The plain version, which isn't tuned at all |
 |-|-|-|-|
-| 600 by 400 | 0.5 ms | 0.8 ms | 0.13 s |
-| 1800 by 1200 | 2.6 ms | 5.3 ms | 1.2 s |
-| 6000 by 4000 | 21 ms | 70 ms | 13 s |
+| 600 by 400 | 0.2 ms | 0.3 ms | 0.15 s |
+| 1800 by 1200 | 0.8 ms | 1.8 ms | 1.3 s |
+| 6000 by 4000 | 7 ms | 21 ms | 15 s |
 
+The first command times that batch of 2,000 pictures. The second times the plain version too, on one scene with 15 copies.
+
+    stet build examples/batch.stet -o tmp/batch && tmp/batch
     stet build examples/benchmark.stet -o tmp/benchmark && tmp/benchmark
 
-Beside the picture, it needs three bytes for each pixel, and a copy of each mask.
+Beside the picture, it needs a byte for every 32 pixels, a copy of each mask, a few dozen rows for each thread, and a few kilobytes for each copy of the mark. For a photo of 6000 by 4000 in that batch, that comes to between 3 and 14 MB.
 
 ## What's proved and what's tested
 
-Proved of every preview that `stamp` returns:
+Proved, of the parts that `stamp` is built from:
+- Given a pixel's texture and its distance from the ink, the opacity is the least that reaches the visibility, or else the ceiling. A mask's soft edge never raises it, and it's 0 where the mask is clear.
+- Each spot that's considered for the credit line holds its whole mask, is inside the picture, and touches no protected area.
+
+Only tested, of the previews that `stamp` returns:
 - A pixel is exactly unchanged if it's in a protected area, or if neither the credit line nor a reported copy covers it.
 - No color channel has moved further toward black or white than the ceiling allows, to the nearest level.
-- The credit line's area holds its whole mask, is inside the picture, and touches no protected area. That all of the mask is then drawn there, with no copy over it, is only tested.
-- There are at least as many copies as you asked for, and their scores and the credit line's reach `min_legibility`. That the scores are right is only tested.
-
-It's also proved that, given a pixel's texture and its distance from the ink, the opacity is the least that reaches the visibility, or else the ceiling.
-
-Only tested: that `stamp` gives the same pixels, scores and refusals as the plain version in src/plain.stet. That covers the choice of ink and placement, and that it refuses only when it has to.
+- The credit line is at one of those spots, and all of its mask is drawn there, with no copy over it.
+- There are at least as many copies as you asked for, and their scores and the credit line's reach `min_legibility`.
+- The pixels, scores and refusals are the same as those of the plain version in src/plain.stet. That covers the choice of ink and placement, and that it refuses only when it has to. test/same_as_plain.sh compares the optimized build too, on pictures of up to 6000 by 4000.
 
 Checked at run time: `Picture.new` and `Mask.new` fail with `WrongSize` if the bytes don't match the size, or there are none. An option that's out of range, such as more `min_copies` than the grid holds, is a panic. Indexes and sums are guarded, and it isn't proved that no guard can fail.
