@@ -72,13 +72,30 @@ pub fn stamp(
   }
 
   // The credit line is never cropped.
-  tested claim if succeeds {
+  claim if succeeds {
     search.is_whole(result.credit.area, credit, original.width, original.height, protected)
   }
 
   // There are enough copies, and they and the credit line all score high enough.
-  tested claim if succeeds {
+  claim if succeeds {
     search.is_legible_enough(result.copies, result.credit, options)
+  }
+
+  // Each copy is the mark's size, and is inside the picture.
+  claim if succeeds {
+    every each in result.copies {
+      search.fits(each.area, mark, original.width, original.height)
+    }
+  }
+
+  // They're in reading order, and no two of them overlap.
+  claim if succeeds {
+    every later in 0..result.copies.size {
+      every earlier in 0..later {
+        result.copies[earlier].area.comes_before(result.copies[later].area)
+          and result.copies[earlier].area.is_clear_of(result.copies[later].area)
+      }
+    }
   }
 
   tested claim same as plain.stamp

@@ -29,8 +29,26 @@ pub data Axis { count: Side, length: Side, pitch: Side, slack: Size }
 
 pub data Grid { across: Axis, down: Axis }
 
+// Where the last copy ends, once it has slid all the way.
+pub spec fn Axis.span(self) -> Int { (@count - 1) * @pitch + @slack + @length }
+
+// Each copy ends before the next one starts.
+pub spec fn Grid.is_spaced(self) -> Bool {
+  @across.length <= @across.pitch and @down.length <= @down.pitch
+}
+
+// `area` is the size of a copy, and inside the grid's picture.
+pub spec fn Grid.holds(self, area: Rect) -> Bool {
+  area.width == @across.length
+    and area.height == @down.length
+    and area.is_within(@across.span(), @down.span())
+}
+
 pub fn Grid.new(width: Side, height: Side, mark: Mask, options: Options) -> Grid {
   require grid_fits(width, height, mark, options)
+  claim result.is_spaced() and result.across.span() == width and result.down.span() == height
+  claim result.across.length == mark.width and result.down.length == mark.height
+  claim result.across.count == options.columns and result.down.count == options.rows
 
   Grid {
     across: Axis.new(width, mark.width, options.columns),
@@ -39,6 +57,10 @@ pub fn Grid.new(width: Side, height: Side, mark: Mask, options: Options) -> Grid
 }
 
 pub fn Grid.area(self, column: Size, row: Size, shift: Shift) -> Rect {
+  claim result.x == @across.position(column, shift.across)
+    and result.y == @down.position(row, shift.down)
+  claim if column < @across.count and row < @down.count { @holds(result) }
+
   Rect {
     x: @across.start(column, shift.across),
     y: @down.start(row, shift.down),
@@ -67,13 +89,19 @@ pub fn Grid.lines_reaching(self, top: Size, bottom: Size) -> List<Line> {
 
 fn Axis.new(span: Side, length: Side, count: Side) -> Axis {
   require length <= span / count
-  claim (count - 1) * result.pitch + result.slack + length == span
+  claim result.span() == span and result.count == count and result.length == length <= result.pitch
 
   pitch = span / count
   Axis { count, length, pitch, slack: span - (count - 1) * pitch - length }
 }
 
+pub spec fn Axis.position(self, index: Int, shift: Int) -> Int {
+  index * @pitch + @slack * shift / 8
+}
+
 pub inline fn Axis.start(self, index: Size, shift: Eighths) -> Size {
+  claim result == @position(index, shift)
+
   index * @pitch + @slack * shift / 8
 }
 

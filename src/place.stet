@@ -18,12 +18,17 @@ pub fn place(
   protected: [Rect],
   wanted: Options,
 ) -> (Placement, u8) fails Refusal {
-  tested claim if succeeds {
+  claim if succeeds {
     search.is_whole(result.0.credit.area, credit, picture.width, picture.height, protected)
   }
 
-  tested claim if succeeds {
+  claim if succeeds {
     search.is_legible_enough(result.0.copies, result.0.credit, wanted)
+  }
+
+  claim if succeeds { search.are_in_order(result.0.copies) }
+  claim if succeeds {
+    every each in result.0.copies { search.fits(each.area, mark, picture.width, picture.height) }
   }
 
   (width, height) = (picture.width, picture.height)

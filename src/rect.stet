@@ -23,6 +23,11 @@ pub spec fn Rect.is_clear_of(self, other: Rect) -> Bool {
   }
 }
 
+// `other` is on a later line, or further along the same one.
+pub spec fn Rect.comes_before(self, other: Rect) -> Bool {
+  @y + @height <= other.y or (@y == other.y and @x + @width <= other.x)
+}
+
 // The pixels that are in both, or none if they share none.
 pub fn Rect.overlap(self, other: Rect) -> Rect? {
   claim every x: Int {

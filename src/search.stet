@@ -30,12 +30,21 @@ pub Refusal is Shown {
   }
 }
 
+// `area` is the mask's size, and inside the picture.
+pub spec fn fits(area: Rect, mask: Mask, width: Int, height: Int) -> Bool {
+  area.width == mask.width and area.height == mask.height and area.is_within(width, height)
+}
+
 // `area` holds all of the mask, inside the picture and clear of every protected area.
 pub spec fn is_whole(area: Rect, mask: Mask, width: Int, height: Int, protected: [Rect]) -> Bool {
-  area.width == mask.width
-    and area.height == mask.height
-    and area.is_within(width, height)
-    and every other in protected { other.is_clear_of(area) }
+  fits(area, mask, width, height) and every other in protected { other.is_clear_of(area) }
+}
+
+// The copies are in reading order, so no two of them overlap.
+pub spec fn are_in_order(copies: [Imprint]) -> Bool {
+  every later in 0..copies.size {
+    every earlier in 0..later { copies[earlier].area.comes_before(copies[later].area) }
+  }
 }
 
 pub spec fn is_legible_enough(copies: [Imprint], credit: Imprint, options: Options) -> Bool {
@@ -53,9 +62,43 @@ pub data Spot { line: Imprint, hidden: Tally }
 pub data Scores { grid: Grid, mark: read Scorer, lost: [Tally], spots: [Spot] }
 
 // The levels of one row of the grid, without the credit line, and then of the copies that it can
-// hide.
+// hide from each spot.
 type RowLevels { copies: List<Levels>, hidden: List<Hidden> }
-type Hidden { spot: Size, column: Size, levels: Levels }
+type Hidden { first_column: Size = 0, levels: List<Levels> = [] }
+
+// One copy's level at the shift numbered `at`, without the credit line, and then with it at `spot`.
+spec fn RowLevels.bare_level(self, column: Int, at: Int) -> Int {
+  if 0 <= column < @copies.size and 0 <= at < slots { @copies[column][at] } else { 0 }
+}
+
+spec fn RowLevels.level(self, spot: Int, column: Int, at: Int) -> Int {
+  if not (0 <= spot < @hidden.size and 0 <= at < slots) { return 0 }
+
+  (levels, offset) = (@hidden[spot].levels, column - @hidden[spot].first_column)
+  if 0 <= offset < levels.size { levels[offset][at] } else { @bare_level(column, at) }
+}
+
+// How many of the row's copies reach `level`.
+spec fn RowLevels.bare_count(self, at: Int, level: Int) -> Int {
+  range_list(0, @copies.size).count(column => @bare_level(column, at) >= level)
+}
+
+spec fn RowLevels.count(self, spot: Int, at: Int, level: Int) -> Int {
+  range_list(0, @copies.size).count(column => @level(spot, column, at) >= level)
+}
+
+// The credit line and `needed` copies reach `level` in this placement.
+spec fn is_legible(
+  rows: [RowLevels],
+  spots: [Spot],
+  choice: Choice,
+  needed: Int,
+  level: Int,
+) -> Bool {
+  choice.spot < spots.size
+    and spots[choice.spot].line.legibility >= level
+    and rows.sum(row => row.count(choice.spot, choice.shift.index(), level)) >= needed
+}
 
 // At each shift, how many copies are legible, and the sum of their scores.
 type Counts { copies: [Int; slots] = [0; slots], total: [Int; slots] = [0; slots] }
@@ -83,6 +126,17 @@ pub fn credit_spots(
 }
 
 pub fn best_placement(scores: Scores, options: Options) -> Placement fails Refusal {
+  proved require scores.grid.is_spaced()
+  proved require scores.grid.across.count == options.columns, scores.grid.down.count == options.rows
+  claim if succeeds { is_legible_enough(result.copies, result.credit, options) }
+  claim if succeeds {
+    any spot in scores.spots { spot.line == result.credit }
+  }
+
+  claim if succeeds {
+    are_in_order(result.copies) and every each in result.copies { scores.grid.holds(each.area) }
+  }
+
   needed = options.min_copies else (options.columns * options.rows)
 
   // A few copies aren't worth sharing among threads.
@@ -95,25 +149,62 @@ pub fn best_placement(scores: Scores, options: Options) -> Placement fails Refus
   choice = best_choice(rows, scores.spots, needed, options.min_legibility)
     else fail :illegible(best_level(rows, scores.spots, needed, options.min_legibility))
 
+  copies = legible_copies(scores.grid, rows, choice, options.min_legibility)
+  Placement { copies, credit: scores.spots[choice.spot].line }
+}
+
+// The copies that reach `level` in the chosen placement.
+fn legible_copies(grid: Grid, rows: [RowLevels], choice: Choice, level: Percent) -> List<Imprint> {
+  spec shift = choice.shift
+  spec spot = choice.spot
+
+  proved require grid.is_spaced(), rows.size == grid.down.count
+  proved require every row in rows { row.copies.size == grid.across.count }
+  claim result.size == rows.sum(row => row.count(spot, shift.index(), level))
+  claim every each in result { each.legibility >= level and grid.holds(each.area) }
+  claim are_in_order(result)
+
   at = choice.shift.index()
   var copies = List<Imprint>()
   for row, levels in rows {
-    var shown = levels.copies.map(each => each[at])
-    for hidden in levels.hidden {
-      if hidden.spot == choice.spot { shown[hidden.column] = hidden.levels[at] }
-    }
+    invariant copies.size == rows[..row].sum(done => done.count(spot, at, level))
+    invariant every each in copies { each.legibility >= level and grid.holds(each.area) }
+    invariant every each in copies { each.area.bottom() <= grid.down.position(row, shift.down) }
+    invariant are_in_order(copies)
 
-    for column, legibility in shown {
-      if legibility >= options.min_legibility {
-        copies.push(Imprint { area: scores.grid.area(column, row, choice.shift), legibility })
+    hidden = levels.hidden[choice.spot]
+    spec first = copies.size
+    for column, bare in levels.copies {
+      invariant copies.size
+        == first + range_list(0, column).count(done => levels.level(spot, done, at) >= level)
+      invariant every each in copies { each.legibility >= level and grid.holds(each.area) }
+      invariant every each in copies {
+        each.area.bottom() <= grid.down.position(row, shift.down)
+          or (each.area.y == grid.down.position(row, shift.down)
+            and each.area.right() <= grid.across.position(column, shift.across))
+      }
+
+      invariant are_in_order(copies)
+
+      legibility = if hidden.levels.get(column - hidden.first_column) is some(left) {
+        left[at]
+      } else {
+        bare[at]
+      }
+
+      prove legibility == levels.level(spot, column, at)
+      if legibility >= level {
+        copies.push(Imprint { area: grid.area(column, row, choice.shift), legibility })
       }
     }
   }
 
-  Placement { copies, credit: scores.spots[choice.spot].line }
+  copies
 }
 
 simd fn Scores.levels_on(self, row: Size) -> RowLevels {
+  claim result.copies.size == @grid.across.count
+
   var points = List.filled(@grid.across.count, [@mark.best_points; slots])
   for lost in @lost {
     if not lost.has_row(row) { continue }
@@ -123,16 +214,25 @@ simd fn Scores.levels_on(self, row: Size) -> RowLevels {
   }
 
   var hidden = List<Hidden>()
-  for index, spot in @spots {
-    if not spot.hidden.has_row(row) { continue }
-    for column in spot.hidden.first_column..spot.hidden.end_column {
-      var left = copy points[column]
-      subtract(edit left, spot.hidden.at(column, row))
-      hidden.push(Hidden { spot: index, column, levels: @mark.levels(left) })
-    }
+  for spot in @spots { hidden.push(@hidden_by(spot.hidden, row, points)) }
+
+  var copies = List<Levels>()
+  for each in points { copies.push(@mark.levels(each)) }
+  RowLevels { copies, hidden }
+}
+
+// `points` are the row's without the credit line, which hides those in `tally`.
+inline fn Scores.hidden_by(self, tally: Tally, row: Size, points: [Points]) -> Hidden {
+  if not tally.has_row(row) { return Hidden {} }
+
+  var levels = List<Levels>()
+  for column in tally.first_column..tally.end_column {
+    var left = copy points[column]
+    subtract(edit left, tally.at(column, row))
+    levels.push(@mark.levels(left))
   }
 
-  RowLevels { copies: points.map(each => @mark.levels(each)), hidden }
+  Hidden { first_column: tally.first_column, levels }
 }
 
 inline fn subtract(edit points: Points, lost: Points) {
@@ -153,44 +253,141 @@ fn best_level(rows: [RowLevels], spots: [Spot], needed: Int, refused: Percent) -
 // The best placement in which the credit line and `needed` copies reach `level`. More legible
 // copies win, and then higher scores.
 simd fn best_choice(rows: [RowLevels], spots: [Spot], needed: Int, level: Percent) -> Choice? {
+  proved require level >= 1
+  claim if result is some(choice) { is_legible(rows, spots, choice, needed, level) }
+
   if spots.all(spot => spot.line.legibility < level) { return none }
 
-  var whole = Counts {}
-  for row in rows {
-    for levels in row.copies { whole.add(levels, u8(level)) }
-  }
-
-  var counts = List.filled(spots.size, whole)
-  for row in rows {
-    for hidden in row.hidden {
-      counts[hidden.spot].replace(row.copies[hidden.column], hidden.levels, u8(level))
-    }
-  }
-
+  whole = bare_counts(rows, u8(level))
   var best: Choice? = none, best_rank = (needed, 0, 0)
   for index, spot in spots {
+    invariant best_rank.0 >= needed
+    invariant if best is some(choice) { is_legible(rows, spots, choice, needed, level) }
+
     if spot.line.legibility < level { continue }
+
+    counts = counts_with(whole, rows, index, u8(level))
     for order, shift in layout.shifts {
+      invariant best_rank.0 >= needed
+      invariant if best is some(choice) { is_legible(rows, spots, choice, needed, level) }
+
       at = shift.index()
-      if counts[index].copies[at] < best_rank.0 { continue }
+      if counts.copies[at] < best_rank.0 { continue }
 
       // A tie goes to the more central grid, and then to the earlier spot.
-      rank = (counts[index].copies[at], counts[index].total[at] + spot.line.legibility, -order)
-      if rank > best_rank { (best, best_rank) = (Choice { shift, spot: index }, rank) }
+      rank = (counts.copies[at], counts.total[at] + spot.line.legibility, -order)
+      if best is none or rank > best_rank {
+        (best, best_rank) = (Choice { shift, spot: index }, rank)
+      }
     }
   }
 
   best
 }
 
-inline fn Counts.add(edit self, levels: Levels, level: u8) { @replace([0; slots], levels, level) }
+// The counts without the credit line.
+inline fn bare_counts(rows: [RowLevels], level: u8) -> Counts {
+  proved require level >= 1
+  claim every at in 0..slots {
+    result.copies[at] == rows.sum(row => row.bare_count(at, level))
+  }
+
+  var counts = Counts {}
+  for index, row in rows {
+    invariant every at in 0..slots {
+      counts.copies[at] == rows[..index].sum(done => done.bare_count(at, level))
+    }
+
+    spec before = counts
+    for column, levels in row.copies {
+      invariant every at in 0..slots {
+        counts.copies[at]
+          == before.copies[at]
+            + range_list(0, column).count(done => row.bare_level(done, at) >= level)
+      }
+
+      counts.replace([0; slots], levels, level)
+    }
+  }
+
+  counts
+}
+
+// The counts once the credit line is at `spot`.
+inline fn counts_with(bare: Counts, rows: [RowLevels], spot: Size, level: u8) -> Counts {
+  claim every at in 0..slots {
+    result.copies[at] - bare.copies[at]
+      == rows.sum(row => row.count(spot, at, level)) - rows.sum(row => row.bare_count(at, level))
+  }
+
+  var counts = bare
+  for index, row in rows {
+    invariant every at in 0..slots {
+      counts.copies[at] - bare.copies[at]
+        == rows[..index].sum(done => done.count(spot, at, level))
+          - rows[..index].sum(done => done.bare_count(at, level))
+    }
+
+    counts.hide(row, spot, level)
+  }
+
+  counts
+}
+
+inline fn Counts.hide(edit self, row: RowLevels, spot: Size, level: u8) {
+  claim every at in 0..slots {
+    @copies[at] == old @copies[at] + row.count(spot, at, level) - row.bare_count(at, level)
+  }
+
+  hidden = row.hidden[spot]
+  for offset, levels in hidden.levels {
+    invariant offset == 0 or hidden.first_column + offset <= row.copies.size
+    invariant every at in 0..slots {
+      @copies[at] - old @copies[at]
+        == range_list(hidden.first_column, hidden.first_column + offset)
+            .count(column => row.level(spot, column, at) >= level)
+          - range_list(hidden.first_column, hidden.first_column + offset)
+            .count(column => row.bare_level(column, at) >= level)
+    }
+
+    @replace(row.copies[hidden.first_column + offset], levels, level)
+  }
+
+  prove every at in 0..slots {
+    @copies[at] == old @copies[at] + row.count(spot, at, level) - row.bare_count(at, level)
+  } by {
+    only_hidden_copies_differ(row, spot, at, level)
+  }
+}
 
 // Changes one copy's levels. It only counts at the shifts where it reaches `level`.
 inline fn Counts.replace(edit self, before: Levels, after: Levels, level: u8) {
+  claim every at in 0..slots {
+    @copies[at] == old @copies[at] + Int(after[at] >= level) - Int(before[at] >= level)
+  }
+
   for at in 0..slots {
     (was, now) = (i16(before[at]), i16(after[at]))
-    (was_legible, is_legible) = (i16(was >= level), i16(now >= level))
-    @copies[at] += is_legible - was_legible
-    @total[at] += is_legible * now - was_legible * was
+    (was_counted, is_counted) = (i16(was >= level), i16(now >= level))
+    @copies[at] += is_counted - was_counted
+    @total[at] += is_counted * now - was_counted * was
+  }
+}
+
+proof fn only_hidden_copies_differ(row: RowLevels, spot: Int, at: Int, level: Int) {
+  spec from = row.hidden[spot].first_column
+  spec to = from + row.hidden[spot].levels.size
+
+  require 0 <= spot < row.hidden.size, 0 <= at < slots, from == to or to <= row.copies.size
+
+  claim row.count(spot, at, level) - row.bare_count(at, level)
+    == range_list(from, to).count(column => row.level(spot, column, at) >= level)
+      - range_list(from, to).count(column => row.bare_level(column, at) >= level)
+
+  prove every n in 0..=row.copies.size {
+    range_list(0, n).count(column => row.level(spot, column, at) >= level)
+        - range_list(0, n).count(column => row.bare_level(column, at) >= level)
+      == range_list(from, n.clamp(from, to)).count(column => row.level(spot, column, at) >= level)
+        - range_list(from, n.clamp(from, to)).count(column => row.bare_level(column, at) >= level)
   }
 }

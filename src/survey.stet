@@ -33,6 +33,8 @@ type Job = busy(Rect) | protected(Rect) | spot(Rect)
 type Finding = lost(Tally) | spot(Spot)
 
 pub fn Survey.new(seen: Glance, request: Request) -> Survey {
+  claim every spot in result.spots { request.spots.has(spot.line.area) }
+
   (width, height) = (request.picture.width, request.picture.height)
   busy = Flags { width, height, values: seen.busy_tiles(request.strength) }
 
@@ -73,6 +75,8 @@ fn Request.lost_to_texture(self, area: Rect, pivot: u8) -> Tally {
 }
 
 fn Request.calm_spot(self, area: Rect) -> Spot {
+  claim result.line.area == area
+
   Spot {
     line: Imprint { area, legibility: @credit.legibility(@credit.best_points) },
     hidden: @mark.tally_clear(@grid, area),
@@ -80,6 +84,8 @@ fn Request.calm_spot(self, area: Rect) -> Spot {
 }
 
 fn Request.busy_spot(self, area: Rect, pivot: u8) -> Spot {
+  claim result.line.area == area
+
   var points = 0, hidden = Tally.new(@grid, area)
   sweep(@picture, area, pivot, @strength, (edit block) => {
     block.subtract_from(@strength.visibility, area.width)
