@@ -28,18 +28,25 @@ pub inline fn sums_of(lane: fn(Int) -> i32) -> Sums {
 
 pub inline fn load(bytes: [u8], at: Size) -> Vector {
   require at + lanes <= bytes.size
+  claim every k in 0..64 { result[k] == bytes[at + k] }
 
   vector_of(k => bytes[at + k])
 }
 
 pub inline fn store(edit bytes: [u8], at: Size, vector: Vector) {
   require at + lanes <= bytes.size
+  claim every k in 0..bytes.size {
+    bytes[k] == if at <= k < at + lanes { vector[k - at] } else { (old bytes)[k] }
+  }
 
   for k in 0..64 { bytes[at + k] = vector[k] }
 }
 
 // A copy of `size` bytes from `start`, with zeros for any that are outside `bytes`.
 pub fn padded(bytes: [u8], start: Int, size: Size) -> List<u8> {
+  claim result.size == size
+  claim every k in 0..size { result[k] == (bytes.get(start + k) else 0) }
+
   (from, to) = (max(start, 0), min(start + size, bytes.size))
   var part = List.filled(size, u8(0))
   part[from - start..to - start].copy_from(bytes[from..to])
