@@ -1,23 +1,15 @@
 // Works out the brightness, the backdrop and the texture of part of a picture, a row at a time. It
 // only keeps the rows that its two blurs still need, so they stay in the cache.
 
+import ./blur { Columns, radius, ring_rows, slide, slot, start_sums }
 import ./image { Side }
 import ./luma
 import ./pixel
 import ./rect { Rect }
-import ./vector { Vector, Words, evens, interleave, lanes, load, odds, store, vector_of, words_of }
-
-const radius = 7
-const window = 2 * radius + 1
+import ./vector { Vector, lanes, load, store, vector_of }
 
 // A pixel's texture depends on the pixels up to this far away.
 pub const halo = 2 * radius
-
-// The sums down 64 columns of a window.
-type Columns { even: Words = [0; 32], odd: Words = [0; 32] }
-
-// The latest rows of a stage are kept in a ring, where row `y` replaces row `y - 16`.
-const ring_rows = window + 1
 
 // The rows of a picture from `top` up to `bottom`. If a scan needs rows above or below them, their
 // brightness has to have been saved.
@@ -94,7 +86,7 @@ pub inline fn Scan.advance(edit self, source: Source, visit: fn(Pixels)) {
 
   brightness = @brightness[slot(y, vectors) + halo..][..lanes * vectors]
   backdrop = @backdrop[slot(y, vectors) + radius..][..lanes * vectors]
-  blur(edit sums, @deviation, y, last, (at, texture) => {
+  slide(edit sums, @deviation, y, last, (at, texture) => {
     source.rgb.prefetch(upcoming - 2 * at)
     source.rgb.prefetch(upcoming - 2 * at + lanes)
     if at < width {
@@ -104,8 +96,6 @@ pub inline fn Scan.advance(edit self, source: Source, visit: fn(Pixels)) {
 
   @next_y += 1
 }
-
-inline fn slot(y: Size, vectors: Side) -> Size { y % ring_rows * lanes * vectors }
 
 // Where a row starts that will soon be read. Fetching it during the blurs hides the wait for it.
 inline fn Scan.upcoming(self, source: Source) -> Int {
@@ -137,7 +127,7 @@ inline fn Scan.add_backdrop(edit self, source: Source) {
   centers = @brightness[slot(y, vectors) + radius..][..lanes * vectors]
   edit backdrop = @backdrop[slot(y, vectors)..][..lanes * vectors]
   edit deviation = @deviation[slot(y, vectors)..][..lanes * vectors]
-  blur(edit sums, @brightness, y, last, (at, means) => {
+  slide(edit sums, @brightness, y, last, (at, means) => {
     source.rgb.prefetch(upcoming - at)
     center = load(centers, at)
     store(edit backdrop, at, means)
@@ -165,57 +155,3 @@ inline fn repeat_edges(edit row: [u8], x: Int, width: Side) {
     }
   }
 }
-
-// Sums the window of the row above `y`. Its top row may never have been filled, but whatever it
-// holds is taken away again as the window slides down to `y`.
-inline fn start_sums(edit sums: [Columns], ring: [u8], y: Size, last: Size) {
-  for row in y - radius - 1..y + radius {
-    values = ring[slot(row.clamp(0, last), sums.size)..][..lanes * sums.size]
-    for index, edit sum in sums {
-      vector = load(values, lanes * index)
-      sum = Columns {
-        even: add_words(sum.even, evens(vector)),
-        odd: add_words(sum.odd, odds(vector)),
-      }
-    }
-  }
-}
-
-// Slides the window down to row `y`, and emits the means of each 15 columns, from right to left.
-inline fn blur(edit sums: [Columns], ring: [u8], y: Size, last: Size, emit: fn(Size, Vector)) {
-  entering = ring[slot(min(y + radius, last), sums.size)..][..lanes * sums.size]
-  leaving = ring[slot(max(y - radius - 1, 0), sums.size)..][..lanes * sums.size]
-
-  // What the vector to the right held, for the windows that run into it.
-  var right_odd = [u16(0); 32], right_twos = right_odd, right_fours = right_odd
-  var right_eights = right_odd
-  for index in reverse 0..sums.size {
-    (below, above) = (load(entering, lanes * index), load(leaving, lanes * index))
-    even = subtract_words(add_words(sums[index].even, evens(below)), evens(above))
-    odd = subtract_words(add_words(sums[index].odd, odds(below)), odds(above))
-    sums[index] = Columns { even, odd }
-
-    // Two neighboring windows are the same 16 columns, less the last or the first.
-    twos = add_words(even, odd)
-    fours = add_words(twos, from_lane<1>(twos, right_twos))
-    eights = add_words(fours, from_lane<2>(fours, right_fours))
-    sixteens =
-      add_words(add_words(eights, from_lane<4>(eights, right_eights)), [window * window / 2; 32])
-    even_totals = subtract_words(sixteens, from_lane<7>(odd, right_odd))
-    odd_totals = subtract_words(sixteens, even)
-    (right_odd, right_twos, right_fours, right_eights) = (odd, twos, fours, eights)
-
-    emit(lanes * index, interleave(means_of(even_totals), means_of(odd_totals)))
-  }
-}
-
-// A whole window adds up to at most 225 * 255, so no sum wraps. `+%` only spares the guards.
-inline fn add_words(a: Words, b: Words) -> Words { words_of(k => a[k] +% b[k]) }
-inline fn subtract_words(a: Words, b: Words) -> Words { words_of(k => a[k] -% b[k]) }
-
-inline fn from_lane<n>(words: Words, following: Words) -> Words {
-  words_of(k => if k + n < 32 { words[k + n] } else { following[k + n - 32] })
-}
-
-// A window holds 225 bytes, so its mean fits in one.
-inline fn means_of(totals: Words) -> Words { words_of(k => totals[k] / (window * window)) }

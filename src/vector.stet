@@ -54,11 +54,24 @@ pub fn padded(bytes: [u8], start: Int, size: Size) -> List<u8> {
 }
 
 // Widening the even and the odd lanes apart takes a mask and a shift, and no shuffles.
-pub inline fn evens(vector: Vector) -> Words { words_of(k => vector[2 * k]) }
-pub inline fn odds(vector: Vector) -> Words { words_of(k => vector[2 * k + 1]) }
+pub inline fn evens(vector: Vector) -> Words {
+  claim every k in 0..32 { result[k] == vector[2 * k] }
+
+  words_of(k => vector[2 * k])
+}
+
+pub inline fn odds(vector: Vector) -> Words {
+  claim every k in 0..32 { result[k] == vector[2 * k + 1] }
+
+  words_of(k => vector[2 * k + 1])
+}
 
 // Puts the even and the odd lanes back together. Each word has to fit in a byte.
 pub inline fn interleave(even: Words, odd: Words) -> Vector {
+  claim every k in 0..64 {
+    result[k] == if k % 2 == 0 { even[k / 2] } else { odd[k / 2] }
+  }
+
   var vector = [u8(0); 64]
   for k in 0..32 {
     (vector[2 * k], vector[2 * k + 1]) = (u8(even[k]), u8(odd[k]))
