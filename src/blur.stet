@@ -76,10 +76,23 @@ pub spec fn Columns.at(self, lane: Int) -> Int {
 
 // `sums` are those of the window around row `y`.
 pub spec fn are_sums_of(sums: [Columns], ring: [u8], y: Int, last: Int) -> Bool {
+  opaque
   every index in 0..sums.size {
     every k in 0..64 {
       sums[index].at(k) == column_total(ring, sums.size, y, last, lanes * index + k)
     }
+  }
+}
+
+// Writing the row below a window leaves its sums as they were.
+pub proof fn sums_stay(sums: [Columns], ring: [u8], before: [u8], y: Int, last: Int) {
+  require differ_in_row(ring, before, sums.size, y + 8), sums.size >= 1, 0 <= y, y + 8 <= last
+  require are_sums_of(sums, before, y, last)
+  claim are_sums_of(sums, ring, y, last)
+
+  earlier_rows_stay(ring, before, sums.size, y + 8)
+  prove every lane in 0..lanes * sums.size {
+    column_total(ring, sums.size, y, last, lane) == column_total(before, sums.size, y, last, lane)
   }
 }
 
@@ -154,7 +167,7 @@ proof fn column_slides(ring: [u8], vectors: Int, y: Int, last: Int, lane: Int) {
 }
 
 // Slides the window down to row `y`, and emits the means of each 15 columns, from right to left.
-pub inline fn slide(edit sums: [Columns], ring: [u8], y: Size, last: Size, emit: fn(Size, Vector)) {
+pub inline fn slide(edit sums: [Columns], ring: [u8], y: Size, last: Size, emit: fn(Int, Vector)) {
   proved require sums.size >= 1, has_room(ring, sums.size, last), y <= last
   proved require are_sums_of(sums, ring, y - 1, last)
 

@@ -43,6 +43,7 @@ type Stencil {
   placement: read Placement,
   pivot: u8,
   strength: Strength,
+  original: ProofOnly<Picture>,
 }
 
 // The part of a region that's in one band. Its scan also needs rows from the bands above and below,
@@ -79,7 +80,18 @@ pub fn paint(
   }
 
   (width, height) = (picture.width, picture.height)
-  stencil = Stencil { width, height, mark, credit, protected, placement, pivot, strength }
+  stencil = Stencil {
+    width,
+    height,
+    mark,
+    credit,
+    protected,
+    placement,
+    pivot,
+    strength,
+    original: proof_only(picture),
+  }
+
   areas = regions.around(placement.copies.map(each => each.area) + [placement.credit.area])
   cuts = regions.cuts(areas, height)
   pieces = parallel.filled_by(cuts.size - 1, index => {
@@ -129,7 +141,7 @@ simd fn paint_piece(edit rgb: [u8], top: Size, piece: Piece, stencil: Stencil) {
   line = stencil.placement.credit.area
   has_line = line.overlap(area) is not none
 
-  var surroundings = Scan.new(width, stencil.height, area), first_copy: Size = 0
+  var surroundings = Scan.new(width, stencil.height, area, stencil.original), first_copy: Size = 0
   var coverage = List.filled(area.width.round_up(lanes), u8(0))
   var dabs = List.filled(coverage.size / lanes, Dab {})
   (pivot, strength) = (stencil.pivot, stencil.strength)
@@ -152,11 +164,9 @@ simd fn paint_piece(edit rgb: [u8], top: Size, piece: Piece, stencil: Stencil) {
     }
 
     source = Source { rgb, top, bottom, above: piece.above, below: piece.below }
-    surroundings.advance(source, pixels => {
-      covered = load(coverage, pixels.at)
-      if not is_zero(covered) {
-        dabs[pixels.at / lanes] = dab_of(pixels, covered, pivot, strength)
-      }
+    surroundings.advance(source, (at, pixels) => {
+      covered = load(coverage, at)
+      if not is_zero(covered) { dabs[at / lanes] = dab_of(pixels, covered, pivot, strength) }
     })
 
     edit row = rgb[3 * ((y - top) * width + area.x)..]

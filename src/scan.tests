@@ -17,13 +17,13 @@ fn whole(picture: Picture) -> Rect {
 }
 
 fn scanned(picture: Picture, area: Rect) -> Planes {
-  var scan = Scan.new(picture.width, picture.height, area), planes = Planes {}
+  var scan = Scan.new(picture.width, picture.height, area, proof_only(picture)), planes = Planes {}
   size = area.width.round_up(lanes)
   for _ in 0..area.height {
     var backdrop = List.filled(size, u8(0)), texture = List.filled(size, u8(0))
-    scan.advance(Source { rgb: picture.rgb, top: 0, bottom: picture.height }, pixels => {
-      store(edit backdrop, pixels.at, pixels.backdrop)
-      store(edit texture, pixels.at, pixels.texture)
+    scan.advance(Source { rgb: picture.rgb, top: 0, bottom: picture.height }, (at, pixels) => {
+      store(edit backdrop, at, pixels.backdrop)
+      store(edit texture, at, pixels.texture)
     })
 
     planes.backdrop.extend(backdrop[..area.width])

@@ -17,7 +17,7 @@ pub inline fn sweep(
   strength: Strength,
   visit: fn(edit Patch),
 ) {
-  var scan = Scan.new(picture.width, picture.height, area)
+  var scan = Scan.new(picture.width, picture.height, area, proof_only(picture))
   patch.each_block(area, (edit block) => {
     find_shortfall(edit block, edit scan, picture, pivot, strength)
     visit(edit block)
@@ -36,7 +36,7 @@ simd fn find_shortfall(
     edit row = block.row(index)
     scan.advance(
       source,
-      pixels => patch.write_to(edit row, pixels.at, shortfall_of(pixels, pivot, strength)),
+      (at, pixels) => patch.write_to(edit row, at, shortfall_of(pixels, pivot, strength)),
     )
   }
 
