@@ -23,6 +23,27 @@ pub spec fn Rect.is_clear_of(self, other: Rect) -> Bool {
   }
 }
 
+pub spec fn Rect.holds(self, other: Rect) -> Bool {
+  @x <= other.x
+    and @y <= other.y
+    and other.x + other.width <= @x + @width
+    and other.y + other.height <= @y + @height
+}
+
+// There are at least `gap` columns or rows between the two.
+pub spec fn Rect.is_apart_from(self, other: Rect, gap: Int) -> Bool {
+  @x + @width + gap <= other.x
+    or other.x + other.width + gap <= @x
+    or @y + @height + gap <= other.y
+    or other.y + other.height + gap <= @y
+}
+
+pub spec fn are_apart(areas: [Rect], gap: Int) -> Bool {
+  every later in 0..areas.size {
+    every earlier in 0..later { areas[earlier].is_apart_from(areas[later], gap) }
+  }
+}
+
 // `other` is on a later line, or further along the same one.
 pub spec fn Rect.comes_before(self, other: Rect) -> Bool {
   @y + @height <= other.y or (@y == other.y and @x + @width <= other.x)
@@ -34,6 +55,15 @@ pub fn Rect.overlap(self, other: Rect) -> Rect? {
     every y: Int {
       (@contains(x, y) and other.contains(x, y)) == (result is some(both) and both.contains(x, y))
     }
+  }
+
+  claim if result is some(both) {
+    both.x == max(@x, other.x)
+      and both.y == max(@y, other.y)
+      and both.x + both.width == min(@x + @width, other.x + other.width) > both.x
+      and both.y + both.height == min(@y + @height, other.y + other.height) > both.y
+  } else {
+    @is_apart_from(other, 0) or min(min(@width, @height), min(other.width, other.height)) == 0
   }
 
   (left, right) = (max(@x, other.x), min(@right(), other.right()))

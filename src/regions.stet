@@ -1,7 +1,7 @@
 // Divides the painting into regions that don't affect each other, and into bands for the threads.
 
 import ./image { Side }
-import ./rect { Rect }
+import ./rect { Rect, are_apart }
 import ./scan { halo }
 
 // A narrower gap costs less to scan than to skip.
@@ -10,26 +10,162 @@ const least_gap_across = 2 * halo + 100
 // Rectangles that hold all of `areas`, from the top down. No pixel in one is close enough to
 // another to affect its texture. Areas whose halos would overlap share a region.
 pub fn around(areas: [Rect]) -> List<Rect> {
+  claim are_held(areas, result)
+  claim are_apart(result, halo)
+
+  strips = groups(areas, 2 * halo, :down)
   var regions = List<Rect>()
-  for strip in groups(areas, 2 * halo, area => (area.y, area.bottom())) {
-    for group in groups(strip, least_gap_across, area => (area.x, area.right())) {
-      var region = group[0]
-      for area in group { region = region.union(area) }
-      regions.push(region)
+  for index, strip in strips {
+    invariant are_apart(regions, halo)
+    invariant every done in 0..index { are_held(strips[done], regions) }
+    invariant every region in regions {
+      every later in index..strips.size { is_before(region, strips[later], 2 * halo, :down) }
     }
+
+    added = around_strip(strip)
+    prove every region in added {
+      every later in index + 1..strips.size { is_before(region, strips[later], 2 * halo, :down) }
+    }
+
+    prove every earlier in regions {
+      every region in added { earlier.is_apart_from(region, halo) }
+    }
+
+    proof still_held(strips, index, regions, added)
+    regions.extend(added)
   }
 
   regions
 }
 
-// Splits the areas wherever there's a wide gap between their spans.
-fn groups(areas: [Rect], least_gap: Size, span: fn(Rect) -> (Int, Int)) -> List<List<Rect>> {
-  var found = List<List<Rect>>(), reached = 0
-  for area in areas.sorted_by(area => span(area).0) {
-    (start, end) = span(area)
-    if found.is_empty() or start >= reached + least_gap { found.push([]) }
-    found[found.size - 1].push(area)
-    reached = max(reached, end)
+spec fn are_held(areas: [Rect], regions: [Rect]) -> Bool {
+  every area in areas {
+    any region in regions { region.holds(area) }
+  }
+}
+
+proof fn still_held(strips: [List<Rect>], index: Int, regions: [Rect], added: [Rect]) {
+  require 0 <= index < strips.size, are_held(strips[index], added)
+  require every done in 0..index { are_held(strips[done], regions) }
+  claim every done in 0..=index { are_held(strips[done], regions + added) }
+}
+
+// The regions of some areas that are side by side.
+fn around_strip(strip: [Rect]) -> List<Rect> {
+  claim are_held(strip, result)
+  claim are_apart(result, halo)
+  claim every region in result { has_edges_of(region, strip, :down) }
+
+  found = groups(strip, least_gap_across, :across)
+  var regions = List<Rect>()
+  for index, group in found {
+    invariant regions.size == index
+    invariant every done in 0..index {
+      every area in found[done] { regions[done].holds(area) }
+    }
+
+    invariant every done in 0..index { has_edges_of(regions[done], found[done], :across) }
+    invariant every region in regions { has_edges_of(region, strip, :down) }
+
+    regions.push(bounds_of(group))
+  }
+
+  regions
+}
+
+fn bounds_of(group: [Rect]) -> Rect {
+  require not group.is_empty()
+  claim every area in group { result.holds(area) }
+  claim has_edges_of(result, group, :across) and has_edges_of(result, group, :down)
+
+  var region = group[0]
+  for index, area in group {
+    invariant every done in 0..index { region.holds(group[done]) }
+    invariant has_edges_of(region, group, :across) and has_edges_of(region, group, :down)
+
+    region = region.union(area)
+  }
+
+  region
+}
+
+type Direction = across | down
+
+fn start_of(area: Rect, direction: Direction) -> Int {
+  match direction {
+    :across => area.x
+    :down => area.y
+  }
+}
+
+fn end_of(area: Rect, direction: Direction) -> Int {
+  match direction {
+    :across => area.right()
+    :down => area.bottom()
+  }
+}
+
+// The region starts where one of the areas does, and ends where one does.
+spec fn has_edges_of(region: Rect, areas: [Rect], direction: Direction) -> Bool {
+  (any area in areas { start_of(area, direction) == start_of(region, direction) })
+    and any area in areas { end_of(area, direction) == end_of(region, direction) }
+}
+
+spec fn is_before(area: Rect, others: [Rect], gap: Int, direction: Direction) -> Bool {
+  every other in others { end_of(area, direction) + gap <= start_of(other, direction) }
+}
+
+// There's a gap between each group and all the later ones.
+spec fn are_split(groups: [List<Rect>], gap: Int, direction: Direction) -> Bool {
+  every later in 0..groups.size {
+    every earlier in 0..later {
+      every area in groups[earlier] { is_before(area, groups[later], gap, direction) }
+    }
+  }
+}
+
+// Splits the areas wherever there's a wide gap between them.
+fn groups(areas: [Rect], least_gap: Size, direction: Direction) -> List<List<Rect>> {
+  claim every area in areas {
+    any group in result { group.has(area) }
+  }
+
+  claim every group in result {
+    group.size >= 1 and every area in group { areas.has(area) }
+  }
+
+  claim are_split(result, least_gap, direction)
+
+  sorted = areas.sorted_by(area => start_of(area, direction))
+  var found = List<List<Rect>>(), first: Size = 0
+  while first < sorted.size {
+    invariant first <= sorted.size
+    invariant every done in 0..first {
+      any group in found { group.has(sorted[done]) }
+    }
+
+    invariant every group in found {
+      group.size >= 1 and every area in group { sorted.has(area) }
+    }
+
+    invariant every group in found {
+      every area in group { is_before(area, sorted[first..], least_gap, direction) }
+    }
+
+    invariant are_split(found, least_gap, direction)
+
+    var end = first + 1, reached = end_of(sorted[first], direction)
+    while end < sorted.size and start_of(sorted[end], direction) < reached + least_gap {
+      invariant first < end <= sorted.size
+      invariant every at in first..end { end_of(sorted[at], direction) <= reached }
+
+      reached = max(reached, end_of(sorted[end], direction))
+      end += 1
+    }
+
+    found.push(copy sorted[first..end])
+    prove every done in first..end { found[found.size - 1].has(sorted[done]) }
+    first = end
   }
 
   found
@@ -38,6 +174,9 @@ fn groups(areas: [Rect], least_gap: Size, span: fn(Rect) -> (Int, Int)) -> List<
 // The rows at which to cut a picture into bands with about equal shares of the regions. The first
 // is 0, and the last is `height`.
 pub fn cuts(regions: [Rect], height: Side) -> List<Int> {
+  claim result.size >= 2 and result[0] == 0 and result[result.size - 1] == height
+  claim every cut in result { 0 <= cut <= height }
+
   total = work_above(regions, height)
   count = scan.band_count(total)
   starts = List.filled_by(count, band => {
@@ -48,6 +187,8 @@ pub fn cuts(regions: [Rect], height: Side) -> List<Int> {
 }
 
 fn work_above(regions: [Rect], y: Int) -> Int {
+  claim result >= 0
+
   regions.sum(region => {
     rows = (y - region.y).clamp(0, region.height)
     if rows == 0 { 0 } else { scan.cost(Rect { ..region, height: rows }) }
