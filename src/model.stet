@@ -29,15 +29,61 @@ pub spec fn mean_around(x: Int, y: Int, value: fn(Int, Int) -> Int) -> Int {
 
 pub spec fn backdrop(picture: Picture, x: Int, y: Int) -> Int {
   opaque
+
+  claim 0 <= result <= 255
+
   mean_around(x, y, (column, row) => brightness(picture, column, row))
 }
 
 pub spec fn deviation(picture: Picture, x: Int, y: Int) -> Int {
+  claim 0 <= result <= 255
+
   (column, row) = (nearest(x, picture.width), nearest(y, picture.height))
   (brightness(picture, column, row) - backdrop(picture, column, row)).abs()
 }
 
 pub spec fn texture(picture: Picture, x: Int, y: Int) -> Int {
   opaque
+
+  claim 0 <= result <= 255
+
   mean_around(x, y, (column, row) => deviation(picture, column, row))
+}
+
+// A picture, and how strongly it's to be stamped. The ink is white on a backdrop below the pivot.
+pub spec data Scene { picture: Picture, pivot: u8, visibility: u8, max_opacity: u8 }
+
+pub spec fn Scene.ink(self, x: Int, y: Int) -> Int {
+  if backdrop(@picture, x, y) < @pivot { 255 } else { 0 }
+}
+
+// How far the pixel's brightness is from the ink's.
+pub spec fn Scene.room(self, x: Int, y: Int) -> Int {
+  (@ink(x, y) - brightness(@picture, x, y)).abs()
+}
+
+// The least opacity that moves the brightness by the visibility and the texture, or the ceiling.
+pub spec fn Scene.opacity(self, x: Int, y: Int) -> Int {
+  least_opacity(@room(x, y), @visibility + texture(@picture, x, y), @max_opacity)
+}
+
+pub spec fn least_opacity(room: Int, contrast: Int, ceiling: Int) -> Int {
+  if room <= 0 { ceiling } else { min((255 * contrast + room - 1) / room, ceiling) }
+}
+
+// `share` 255ths of `value`, to the nearest.
+pub spec fn scaled(value: Int, share: Int) -> Int { (value * share + 127) / 255 }
+
+// A level that has gone `alpha` 255ths of the way to the ink, to the nearest.
+pub spec fn mixed(level: Int, ink: Int, alpha: Int) -> Int {
+  (level * (255 - alpha) + ink * alpha + 127) / 255
+}
+
+// One channel of a pixel, once it's stamped through that much of a mask.
+pub spec fn Scene.inked(self, level: Int, x: Int, y: Int, coverage: Int) -> Int {
+  opaque
+
+  claim if coverage == 0 and level >= 0 { result == level }
+
+  mixed(level, @ink(x, y), scaled(@opacity(x, y), coverage))
 }

@@ -2,16 +2,16 @@
 // so ink can't pile up beyond the ceiling.
 
 import parallel
+import ./dab { Dab, dab_of }
 import ./image { Mask, Picture, Side }
 import ./luma
+import ./model { Scene }
 import ./pixel { Strength }
 import ./rect { Rect }
 import ./regions
-import ./scan { Pixels, Scan, Source, halo }
+import ./scan { Scan, Source, halo }
 import ./search { Imprint, Placement }
-import ./vector {
-  Vector, Words, evens, interleave, is_zero, lanes, load, odds, store, vector_of, words_of,
-}
+import ./vector { is_zero, lanes, load }
 
 spec fn covers(mask: Mask, area: Rect, x: Int, y: Int) -> Bool {
   0 <= x - area.x < mask.width
@@ -44,6 +44,15 @@ type Stencil {
   pivot: u8,
   strength: Strength,
   original: ProofOnly<Picture>,
+}
+
+spec fn Stencil.scene(self) -> Scene {
+  Scene {
+    picture: @original,
+    pivot: @pivot,
+    visibility: @strength.visibility,
+    max_opacity: @strength.max_opacity,
+  }
 }
 
 // The part of a region that's in one band. Its scan also needs rows from the bands above and below,
@@ -170,11 +179,14 @@ simd fn paint_piece(edit rgb: [u8], top: Size, piece: Piece, stencil: Stencil) {
     })
 
     edit row = rgb[3 * ((y - top) * width + area.x)..]
-    for index in 0..coverage.size / lanes {
-      if not is_zero(load(coverage, lanes * index)) {
-        blend(edit row, 3 * lanes * index, dabs[index])
-      }
-    }
+    dab.blend_row(
+      edit row,
+      coverage,
+      dabs,
+      proof_only(stencil.scene()),
+      proof_only(area.x),
+      proof_only(y),
+    )
   }
 }
 
@@ -189,48 +201,4 @@ fn copies_in(copies: [Imprint], area: Rect) -> List<Imprint> {
 // at `x`.
 inline fn lay(edit coverage: [u8], x: Int, y: Int, mask: Mask, area: Rect) {
   coverage[area.x - x..][..mask.width].copy_from(mask.row(y - area.y))
-}
-
-// How to blend 64 pixels of a row. All is kept of any that run past its end.
-type Dab {
-  ink: Vector = [0; 64],
-  kept: Vector = [0; 64],  // How many 255ths of each channel's distance from the ink are left.
-}
-
-inline fn dab_of(pixels: Pixels, coverage: Vector, pivot: u8, strength: Strength) -> Dab {
-  ink = vector_of(k => pixel.ink(pixels.backdrop[k], pivot))
-  room = vector_of(k => pixel.room(pixels.brightness[k], ink[k]))
-  even = alphas(evens(room), evens(pixels.texture), evens(coverage), strength)
-  odd = alphas(odds(room), odds(pixels.texture), odds(coverage), strength)
-  alpha = interleave(even, odd)
-  Dab { ink, kept: vector_of(k => 255 - alpha[k]) }
-}
-
-inline fn alphas(room: Words, texture: Words, coverage: Words, strength: Strength) -> Words {
-  words_of(k => pixel.fade(pixel.opacity(u8(room[k]), u8(texture[k]), strength), u8(coverage[k])))
-}
-
-inline fn blend(edit rgb: [u8], at: Size, dab: Dab) {
-  if at + 3 * lanes <= rgb.size {
-    blend_third<0>(edit rgb, at, dab)
-    blend_third<64>(edit rgb, at, dab)
-    blend_third<128>(edit rgb, at, dab)
-    return
-  }
-
-  // This is the end of the band.
-  for index, edit channel in rgb[at..] {
-    channel = pixel.blend(channel, dab.ink[index / 3], 255 - dab.kept[index / 3])
-  }
-}
-
-// Does what `pixel.blend` does, to 64 of the 192 channels that start at `at`.
-inline fn blend_third<offset>(edit rgb: [u8], at: Size, dab: Dab) {
-  require at + offset + lanes <= rgb.size
-
-  channels = load(rgb, at + offset)
-  ink = vector_of(k => dab.ink[(offset + k) / 3])
-  room = vector_of(k => pixel.room(channels[k], ink[k]))
-  left = vector.widened(k => pixel.fade(room[k], dab.kept[(offset + k) / 3]))
-  store(edit rgb, at + offset, vector_of(k => pixel.room(left[k], ink[k])))
 }

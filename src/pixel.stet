@@ -1,5 +1,7 @@
 // The rules for one pixel. They're inlined into vector loops, so their arithmetic stays in 16 bits.
 
+import ./model
+
 // How far a mark should move a pixel's brightness, over and above the texture around it.
 pub type Visibility = u8 where it >= 1
 
@@ -19,7 +21,12 @@ pub inline fn ink(backdrop: u8, pivot: u8) -> u8 {
 }
 
 // How far a level is from the ink, which is 0 or 255. This is its own inverse.
-pub inline fn room(level: u8, ink: u8) -> u8 { level ^ ink }
+pub inline fn room(level: u8, ink: u8) -> u8 {
+  claim if ink == 0 { result == level }
+  claim if ink == 255 { result == 255 - level }
+
+  level ^ ink
+}
 
 // The least opacity that reaches the visibility, or the ceiling if that's lower. `room` is how far
 // the pixel's brightness is from the ink's.
@@ -29,6 +36,7 @@ pub inline fn opacity(room: u8, texture: u8, strength: Strength) -> u8 {
   claim result <= strength.max_opacity
   claim result == strength.max_opacity or result * room >= goal
   claim (result - 1) * room < goal
+  claim result == model.least_opacity(room, strength.visibility + texture, strength.max_opacity)
 
   // A contrast of 255, or a room of 1, already calls for solid ink.
   contrast = min(u16(strength.visibility) + u16(texture), 255)
@@ -50,6 +58,7 @@ pub inline fn shortfall(reach: u8, texture: u8, visibility: Visibility) -> u8 {
 pub inline fn fade(full: u8, coverage: u8) -> u8 {
   claim result <= full
   claim if coverage == 0 { result == 0 }
+  claim result == model.scaled(full, coverage)
 
   // This divides by 255, to the nearest, in one multiplication.
   u8(u32(u16(full) * u16(coverage) + 128) * 257 / 65_536)
@@ -58,6 +67,7 @@ pub inline fn fade(full: u8, coverage: u8) -> u8 {
 // Moves a channel `alpha` 255ths of the way to `target`, to the nearest level.
 pub inline fn blend(channel: u8, target: u8, alpha: u8) -> u8 {
   claim is_within_opacity(channel, result, alpha)
+  claim result == model.mixed(channel, target, alpha)
 
   u8((u16(channel) * u16(255 - alpha) + u16(target) * u16(alpha) + 127) / 255)
 }

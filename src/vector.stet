@@ -82,10 +82,14 @@ pub inline fn interleave(even: Words, odd: Words) -> Vector {
 
 // Like `vector_of`, for lanes that are worked out in 16 bits.
 pub inline fn widened(lane: fn(Int) -> u8) -> Vector {
+  claim every k in 0..64 { result[k] == lane(k) }
+
   interleave(words_of(k => lane(2 * k)), words_of(k => lane(2 * k + 1)))
 }
 
 pub inline fn is_zero(vector: Vector) -> Bool {
+  claim result == every k in 0..64 { vector[k] == 0 }
+
   var set_lanes: u64 = 0
   for k in 0..64 {
     set_lanes |= if vector[k] != 0 { u64(1) << k } else { 0 }
