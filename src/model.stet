@@ -1,7 +1,8 @@
 // What the claims mean by brightness, texture and the like, a pixel at a time and in exact
 // arithmetic. None of this runs. It has to share none of the fast code's rules or constants.
 
-import ./image { Picture }
+import ./image { Mask, Picture }
+import ./rect { Rect }
 
 // Rec. 601 luma, of the pixel whose three bytes start at `at`.
 pub spec fn luma(rgb: [u8], at: Int) -> Int {
@@ -86,4 +87,50 @@ pub spec fn Scene.inked(self, level: Int, x: Int, y: Int, coverage: Int) -> Int 
   claim if coverage == 0 and level >= 0 { result == level }
 
   mixed(level, @ink(x, y), scaled(@opacity(x, y), coverage))
+}
+
+// Where the masks go.
+pub spec data Overlay {
+  mark: Mask,
+  copies: List<Rect>,
+  credit: Mask,
+  line: Rect,
+  protected: List<Rect>,
+}
+
+// The coverage at a pixel of the picture, if the mask is placed at `area`.
+pub spec fn laid(mask: Mask, area: Rect, x: Int, y: Int) -> Int {
+  claim 0 <= result <= 255
+
+  (across, down) = (x - area.x, y - area.y)
+  if not (0 <= across < mask.width and 0 <= down < mask.height) { return 0 }
+  mask.values.get(down * mask.width + across) else 0
+}
+
+pub spec fn is_inside(area: Rect, x: Int, y: Int) -> Bool {
+  0 <= x - area.x < area.width and 0 <= y - area.y < area.height
+}
+
+pub spec fn is_in_any(areas: [Rect], x: Int, y: Int) -> Bool {
+  any area in areas { is_inside(area, x, y) }
+}
+
+// A protected area hides everything, and the credit line hides the mark.
+pub spec fn Overlay.coverage(self, x: Int, y: Int) -> Int {
+  opaque
+
+  claim 0 <= result <= 255
+
+  if is_in_any(@protected, x, y) { return 0 }
+  if is_inside(@line, x, y) { return laid(@credit, @line, x, y) }
+  @mark_coverage(x, y)
+}
+
+pub spec fn Overlay.mark_coverage(self, x: Int, y: Int) -> Int {
+  opaque
+
+  claim 0 <= result <= 255
+
+  found = @copies.find_where(area => is_inside(area, x, y)) else return 0
+  laid(@mark, @copies[found], x, y)
 }

@@ -11,6 +11,7 @@ import ./rect { Rect }
 import ./regions
 import ./scan { Scan, Source, halo }
 import ./search { Imprint, Placement }
+import ./stencil { Stencil }
 import ./vector { is_zero, lanes, load }
 
 spec fn covers(mask: Mask, area: Rect, x: Int, y: Int) -> Bool {
@@ -34,7 +35,7 @@ pub spec fn may_change(
 }
 
 // What to paint, and how.
-type Stencil {
+type Job {
   width: Side,
   height: Side,
   mark: read Mask,
@@ -46,7 +47,7 @@ type Stencil {
   original: ProofOnly<Picture>,
 }
 
-spec fn Stencil.scene(self) -> Scene {
+spec fn Job.scene(self) -> Scene {
   Scene {
     picture: @original,
     pivot: @pivot,
@@ -89,7 +90,7 @@ pub fn paint(
   }
 
   (width, height) = (picture.width, picture.height)
-  stencil = Stencil {
+  job = Job {
     width,
     height,
     mark,
@@ -110,7 +111,7 @@ pub fn paint(
 
   // allow(slow-guard): there are only a few bands.
   parallel.parts(edit picture.rgb, cuts.map(y => 3 * width * y), (index, edit rgb) => {
-    for piece in pieces[index] { paint_piece(edit rgb, cuts[index], piece, stencil) }
+    for piece in pieces[index] { paint_piece(edit rgb, cuts[index], piece, job) }
   })
 }
 
@@ -142,35 +143,18 @@ simd fn brightness_rows(picture: Picture, area: Rect, top: Int, bottom: Int) -> 
 }
 
 // `rgb` is the band, which starts at row `top`.
-simd fn paint_piece(edit rgb: [u8], top: Size, piece: Piece, stencil: Stencil) {
-  (area, width) = (piece.area, stencil.width)
+simd fn paint_piece(edit rgb: [u8], top: Size, piece: Piece, job: Job) {
+  (area, width) = (piece.area, job.width)
   bottom = top + rgb.size / (3 * width)
-  copies = copies_in(stencil.placement.copies, area)
-  holes = stencil.protected.filter_map(hole => hole.overlap(area))
-  line = stencil.placement.credit.area
-  has_line = line.overlap(area) is not none
+  copies = job.placement.copies.map(each => each.area)
+  cutout = Stencil.new(job.mark, copies, job.credit, job.placement.credit.area, job.protected, area)
 
-  var surroundings = Scan.new(width, stencil.height, area, stencil.original), first_copy: Size = 0
+  var surroundings = Scan.new(width, job.height, area, job.original)
   var coverage = List.filled(area.width.round_up(lanes), u8(0))
   var dabs = List.filled(coverage.size / lanes, Dab {})
-  (pivot, strength) = (stencil.pivot, stencil.strength)
+  (pivot, strength) = (job.pivot, job.strength)
   for y in area.y..area.bottom() {
-    // The copies are in reading order, so those on this row are together.
-    while first_copy < copies.size and copies[first_copy].area.bottom() <= y { first_copy += 1 }
-
-    coverage.fill(0)
-    for each in copies[first_copy..] {
-      if each.area.y > y { break }
-      lay(edit coverage, area.x, y, stencil.mark, each.area)
-    }
-
-    if has_line and line.y <= y < line.bottom() {
-      lay(edit coverage, area.x, y, stencil.credit, line)
-    }
-
-    for hole in holes {
-      if hole.y <= y < hole.bottom() { coverage[hole.x - area.x..][..hole.width].fill(0) }
-    }
+    cutout.fill(edit coverage, y)
 
     source = Source { rgb, top, bottom, above: piece.above, below: piece.below }
     surroundings.advance(source, (at, pixels) => {
@@ -183,22 +167,9 @@ simd fn paint_piece(edit rgb: [u8], top: Size, piece: Piece, stencil: Stencil) {
       edit row,
       coverage,
       dabs,
-      proof_only(stencil.scene()),
+      proof_only(job.scene()),
       proof_only(area.x),
       proof_only(y),
     )
   }
-}
-
-// `copies` are in reading order.
-fn copies_in(copies: [Imprint], area: Rect) -> List<Imprint> {
-  start = copies.partition_point(each => each.area.bottom() <= area.y)
-  end = copies.partition_point(each => each.area.y < area.bottom())
-  copies[start..end].filter(each => each.area.overlap(area) is not none)
-}
-
-// Puts a mask that's placed at `area` into row `y`, replacing whatever was there. `coverage` starts
-// at `x`.
-inline fn lay(edit coverage: [u8], x: Int, y: Int, mask: Mask, area: Rect) {
-  coverage[area.x - x..][..mask.width].copy_from(mask.row(y - area.y))
 }
