@@ -49,7 +49,7 @@ pub fn stamp(
   }
 
   // Pixels outside the masks, and inside protected areas, are exactly as they were.
-  tested claim if succeeds {
+  claim if succeeds {
     every at in 0..original.rgb.size {
       result.picture.rgb[at] == original.rgb[at]
         or may_change(
@@ -65,7 +65,7 @@ pub fn stamp(
   }
 
   // No pixel is stamped more opaquely than the ceiling.
-  tested claim if succeeds {
+  claim if succeeds {
     every at in 0..original.rgb.size {
       pixel.is_within_opacity(original.rgb[at], result.picture.rgb[at], options.max_opacity)
     }

@@ -1,7 +1,7 @@
 // What the claims mean by brightness, texture and the like, a pixel at a time and in exact
 // arithmetic. None of this runs. It has to share none of the fast code's rules or constants.
 
-import ./image { Mask, Picture }
+import ./image { Mask, Picture, Side }
 import ./rect { Rect }
 
 // Rec. 601 luma, of the pixel whose three bytes start at `at`.
@@ -133,4 +133,21 @@ pub spec fn Overlay.mark_coverage(self, x: Int, y: Int) -> Int {
 
   found = @copies.find_where(area => is_inside(area, x, y)) else return 0
   laid(@mark, @copies[found], x, y)
+}
+
+// Which pixel a byte of a picture belongs to.
+pub spec fn column_of(at: Int, width: Side) -> Int {
+  opaque
+  at % (3 * width) / 3
+}
+
+pub spec fn row_of(at: Int, width: Side) -> Int {
+  opaque
+  at / (3 * width)
+}
+
+// One byte of the preview.
+pub spec fn stamped(scene: Scene, overlay: Overlay, at: Int) -> Int {
+  (x, y) = (column_of(at, scene.picture.width), row_of(at, scene.picture.width))
+  scene.inked(scene.picture.rgb.get(at) else 0, x, y, overlay.coverage(x, y))
 }

@@ -5,7 +5,7 @@ import parallel
 import ./dab { Dab, dab_of }
 import ./image { Mask, Picture, Side }
 import ./luma
-import ./model { Scene }
+import ./model { Overlay, Scene, column_of, is_inside, row_of }
 import ./pixel { Strength }
 import ./rect { Rect }
 import ./regions
@@ -39,26 +39,79 @@ type Job {
   width: Side,
   height: Side,
   mark: read Mask,
+  copies: [Rect],
   credit: read Mask,
+  line: Rect,
   protected: [Rect],
-  placement: read Placement,
   pivot: u8,
   strength: Strength,
   original: ProofOnly<Picture>,
 }
+  claim @width == @original.width and @height == @original.height
+  claim stencil.is_sound(@overlay())
+  claim @line.is_within(@width, @height)
+    and every each in @copies { each.is_within(@width, @height) }
 
-spec fn Job.scene(self) -> Scene {
-  Scene {
-    picture: @original,
-    pivot: @pivot,
-    visibility: @strength.visibility,
-    max_opacity: @strength.max_opacity,
-  }
+spec fn Job.scene(self) -> Scene { pixel.scene_of(@original, @pivot, @strength) }
+
+spec fn Job.overlay(self) -> Overlay {
+  Overlay { mark: @mark, copies: @copies, credit: @credit, line: @line, protected: @protected }
+}
+
+// What a byte of the picture starts as, and what it should become.
+spec fn Job.before(self, at: Int) -> Int { @original.rgb.get(at) else 0 }
+
+spec fn Job.after(self, at: Int) -> Int {
+  opaque
+  model.stamped(@scene(), @overlay(), at)
 }
 
 // The part of a region that's in one band. Its scan also needs rows from the bands above and below,
 // so their brightness is saved before anything is painted.
 type Piece { area: Rect, above: List<u8>, below: List<u8> }
+
+// The piece is in the band from row `top` up to `bottom`, and has the rows that it needs.
+spec fn Piece.is_in_band(self, picture: Picture, top: Int, bottom: Int) -> Bool {
+  0 <= top <= @area.y
+    and @area.y + @area.height <= bottom <= picture.height
+    and @area.is_within(picture.width, picture.height)
+    and scan.are_rows_of(@above, picture, @area, max(@area.y - halo, 0), top)
+    and scan.are_rows_of(
+      @below,
+      picture,
+      @area,
+      bottom,
+      min(@area.y + @area.height + halo, picture.height),
+    )
+}
+
+// The pieces take in all that's covered in a band, and painting one can't affect another.
+spec fn Job.is_band_cut(self, pieces: [Piece], top: Int, bottom: Int) -> Bool {
+  opaque
+  (every piece in pieces {
+    piece.is_in_band(@original, top, bottom) and stencil.is_cut_out(@overlay(), piece.area)
+  })
+    and (every later in 0..pieces.size {
+      every earlier in 0..later { pieces[earlier].area.is_apart_from(pieces[later].area, halo) }
+    })
+    and every y in top..bottom {
+      every x in 0..@width { @overlay().coverage(x, y) == 0 or is_in_pieces(pieces, x, y) }
+    }
+}
+
+spec fn is_in_pieces(pieces: [Piece], x: Int, y: Int) -> Bool {
+  any piece in pieces { is_inside(piece.area, x, y) }
+}
+
+pub spec fn overlay_of(
+  mark: Mask,
+  copies: [Imprint],
+  credit: Mask,
+  line: Imprint,
+  protected: [Rect],
+) -> Overlay {
+  Overlay { mark, copies: copies.map(each => each.area), credit, line: line.area, protected }
+}
 
 pub fn paint(
   edit picture: Picture,
@@ -69,14 +122,24 @@ pub fn paint(
   pivot: u8,
   strength: Strength,
 ) {
-  require fits(credit, placement.credit.area, picture)
-  require placement.copies.all(each => fits(mark, each.area, picture))
-  claim picture.width == old picture.width and picture.height == old picture.height
-  tested claim every at in 0..picture.rgb.size {
-    pixel.is_within_opacity((old picture).rgb[at], picture.rgb[at], strength.max_opacity)
+  spec scene = pixel.scene_of(old picture, pivot, strength)
+  spec overlay = overlay_of(mark, placement.copies, credit, placement.credit, protected)
+
+  proved require search.fits(placement.credit.area, credit, picture.width, picture.height)
+  proved require every each in placement.copies {
+    search.fits(each.area, mark, picture.width, picture.height)
   }
 
-  tested claim every at in 0..picture.rgb.size {
+  proved require search.are_in_order(placement.copies)
+  claim picture.width == old picture.width and picture.height == old picture.height
+  claim every at in 0..picture.rgb.size { picture.rgb[at] == model.stamped(scene, overlay, at) }
+  claim every at in 0..picture.rgb.size {
+    pixel.is_within_opacity((old picture).rgb[at], picture.rgb[at], strength.max_opacity)
+  } by {
+    stamp_keeps_ceiling(scene, overlay, at)
+  }
+
+  claim every at in 0..picture.rgb.size {
     picture.rgb[at] == (old picture).rgb[at]
       or may_change(
         at % (3 * picture.width) / 3,
@@ -87,89 +150,425 @@ pub fn paint(
         placement.credit,
         protected,
       )
+  } by {
+    covered_may_change(
+      column_of(at, picture.width),
+      row_of(at, picture.width),
+      mark,
+      placement.copies,
+      credit,
+      placement.credit,
+      protected,
+    )
   }
 
   (width, height) = (picture.width, picture.height)
+  (copies, line) = (placement.copies.map(each => each.area), placement.credit.area)
   job = Job {
     width,
     height,
     mark,
+    copies,
     credit,
+    line,
     protected,
-    placement,
     pivot,
     strength,
     original: proof_only(picture),
   }
 
-  areas = regions.around(placement.copies.map(each => each.area) + [placement.credit.area])
+  stamped = job.copies + [line]
+  areas = regions.around(stamped)
+  prove stamped.has(line) and every each in job.copies { stamped.has(each) }
+  prove job.are_regions(areas)
   cuts = regions.cuts(areas, height)
   pieces = parallel.filled_by(cuts.size - 1, index => {
-    band = Rect { x: 0, y: cuts[index], width, height: cuts[index + 1] - cuts[index] }
-    areas.filter_map(area => piece_of(picture, try area.overlap(band), band))
+    job.pieces_of(picture, areas, cuts[index], cuts[index + 1])
   })
 
-  // allow(slow-guard): there are only a few bands.
-  parallel.parts(edit picture.rgb, cuts.map(y => 3 * width * y), (index, edit rgb) => {
-    for piece in pieces[index] { paint_piece(edit rgb, cuts[index], piece, job) }
-  })
+  job.paint_bands(edit picture.rgb, cuts, pieces)
 }
 
-// `area` is the mask's size, and inside the picture.
-fn fits(mask: Mask, area: Rect, picture: Picture) -> Bool {
-  (area.width, area.height) == (mask.width, mask.height)
-    and 0 <= area.x <= picture.width - area.width
-    and 0 <= area.y <= picture.height - area.height
+proof fn stamp_keeps_ceiling(scene: Scene, overlay: Overlay, at: Int) {
+  spec x = column_of(at, scene.picture.width)
+  spec y = row_of(at, scene.picture.width)
+
+  require 0 <= at < scene.picture.rgb.size
+
+  claim 0 <= model.stamped(scene, overlay, at) <= 255
+  claim pixel.is_within_opacity(
+    scene.picture.rgb[at],
+    u8(model.stamped(scene, overlay, at)),
+    scene.max_opacity,
+  )
+
+  prove 0 <= scene.opacity(x, y) <= scene.max_opacity
+  alpha = model.scaled(scene.opacity(x, y), overlay.coverage(x, y))
+  prove 0 <= alpha <= scene.max_opacity
+  prove model.stamped(scene, overlay, at)
+    == model.mixed(scene.picture.rgb[at], scene.ink(x, y), alpha)
+  mix_keeps_ceiling(scene.picture.rgb[at], scene.ink(x, y), alpha, scene.max_opacity)
 }
 
-fn piece_of(picture: Picture, area: Rect, band: Rect) -> Piece {
-  Piece {
-    area,
-    above: brightness_rows(picture, area, max(area.y - halo, 0), band.y),
-    below: brightness_rows(picture, area, band.bottom(), min(area.bottom() + halo, picture.height)),
+proof fn mix_keeps_ceiling(level: u8, ink: Int, alpha: Int, ceiling: u8) {
+  require ink == 0 or ink == 255, 0 <= alpha <= ceiling
+  claim 0 <= model.mixed(level, ink, alpha) <= 255
+  claim pixel.is_within_opacity(level, u8(model.mixed(level, ink, alpha)), ceiling)
+}
+
+proof fn covered_may_change(
+  x: Int,
+  y: Int,
+  mark: Mask,
+  copies: [Imprint],
+  credit: Mask,
+  line: Imprint,
+  protected: [Rect],
+) {
+  spec overlay = overlay_of(mark, copies, credit, line, protected)
+
+  require 0 <= x <= 1 << 56, 0 <= y <= 1 << 56
+
+  claim overlay.coverage(x, y) == 0 or may_change(x, y, mark, copies, credit, line, protected)
+
+  if overlay.copies.find_where(area => is_inside(area, x, y)) is some(found) {
+    prove overlay.mark_coverage(x, y) == model.laid(mark, copies[found].area, x, y)
+    prove overlay.mark_coverage(x, y) == 0 or covers(mark, copies[found].area, x, y)
   }
+}
+
+spec fn Job.are_regions(self, areas: [Rect]) -> Bool {
+  rect.are_apart(areas, halo)
+    and (any area in areas { area.holds(@line) })
+    and every each in @copies {
+      any area in areas { area.holds(each) }
+    }
+}
+
+fn Job.pieces_of(self, picture: Picture, areas: [Rect], top: Int, bottom: Int) -> List<Piece> {
+  proved require picture == @original, @are_regions(areas), 0 <= top <= bottom <= @height
+  claim @is_band_cut(result, top, bottom)
+
+  band = Rect { x: 0, y: top, width: @width, height: bottom - top }
+  var pieces = List<Piece>()
+  for index, region in areas {
+    invariant every piece in pieces {
+      piece.is_in_band(@original, top, bottom) and stencil.is_cut_out(@overlay(), piece.area)
+    }
+
+    invariant every piece in pieces {
+      every later in index..areas.size { piece.area.is_apart_from(areas[later], halo) }
+    }
+
+    invariant every later in 0..pieces.size {
+      every earlier in 0..later { pieces[earlier].area.is_apart_from(pieces[later].area, halo) }
+    }
+
+    invariant every done in 0..index {
+      if areas[done].overlap(band) is some(part) {
+        any piece in pieces { piece.area == part }
+      }
+    }
+
+    area = region.overlap(band) else continue
+    prove stencil.is_uncut(@line, area)
+    prove every each in @copies { stencil.is_uncut(each, area) }
+    pieces.push(Piece {
+      area,
+      above: brightness_rows(picture, area, max(area.y - halo, 0), top),
+      below: brightness_rows(picture, area, bottom, min(area.bottom() + halo, picture.height)),
+    })
+  }
+
+  prove every y in top..bottom {
+    every x in 0..@width { @overlay().coverage(x, y) == 0 or is_in_pieces(pieces, x, y) }
+  } by {
+    covered_is_in_region(self, areas, x, y)
+  }
+
+  pieces
+}
+
+proof fn covered_is_in_region(job: Job, areas: [Rect], x: Int, y: Int) {
+  require job.are_regions(areas)
+  claim job.overlay().coverage(x, y) == 0 or any area in areas { is_inside(area, x, y) }
 }
 
 // The rows from `top` up to `bottom`, as a scan of `area` asks for them.
 simd fn brightness_rows(picture: Picture, area: Rect, top: Int, bottom: Int) -> List<u8> {
+  proved require 0 <= top <= picture.height,
+    0 <= bottom <= picture.height,
+    area.is_within(picture.width, picture.height)
+  claim scan.are_rows_of(result, picture, area, top, bottom)
+
   stride = scan.stride_for(area)
-  var rows = List.filled(max(bottom - top, 0) * stride, u8(0))
+  var rows = List<u8>()
+  rows.reserve_exact(max(bottom - top, 0) * stride)
   for y in top..bottom {
-    first = y * picture.width + area.x - halo
-    luma.find_brightness(edit rows.chunk(y - top, stride), picture.rgb, first)
+    invariant scan.are_rows_of(rows, picture, area, top, y)
+
+    spec before = rows
+    start = rows.size
+    rows.grow_by(stride, 0)
+    luma.find_brightness(edit rows[start..], picture.rgb, y * picture.width + area.x - halo)
+    prove 0 <= y * picture.width <= picture.width * picture.height - picture.width
+    proof scan.row_is_saved(rows, before, picture, area, top, y)
   }
 
   rows
 }
 
-// `rgb` is the band, which starts at row `top`.
-simd fn paint_piece(edit rgb: [u8], top: Size, piece: Piece, job: Job) {
-  (area, width) = (piece.area, job.width)
-  bottom = top + rgb.size / (3 * width)
-  copies = job.placement.copies.map(each => each.area)
-  cutout = Stencil.new(job.mark, copies, job.credit, job.placement.credit.area, job.protected, area)
+fn Job.paint_bands(self, edit rgb: [u8], cuts: [Int], pieces: [List<Piece>]) {
+  proved require rgb == @original.rgb,
+    cuts.size == pieces.size + 1,
+    cuts[0] == 0,
+    cuts[pieces.size] == @height
+  proved require every index in 0..pieces.size {
+    0 <= cuts[index] <= cuts[index + 1] <= @height
+      and @is_band_cut(pieces[index], cuts[index], cuts[index + 1])
+  }
 
-  var surroundings = Scan.new(width, job.height, area, job.original)
+  claim every at in 0..rgb.size { rgb[at] == model.stamped(@scene(), @overlay(), at) }
+
+  bounds = cuts.map(y => 3 * @width * y)
+  prove every index in 0..pieces.size { 0 <= bounds[index] <= bounds[index + 1] <= rgb.size }
+
+  // allow(slow-guard): there are only a few bands.
+  parallel.parts(edit rgb, bounds, (index, edit band) => {
+    invariant every at in 0..bounds[index] { rgb[at] == @after(at) }
+
+    prove band == @original.rgb[bounds[index]..bounds[index + 1]]
+    prove bounds[index] == 3 * @width * cuts[index]
+    @paint_band(edit band, cuts[index], cuts[index + 1], pieces[index])
+  })
+}
+
+// `rgb` has the rows from `top` up to `bottom`.
+fn Job.paint_band(self, edit rgb: [u8], top: Size, bottom: Size, pieces: [Piece]) {
+  spec start = 3 * @width * top
+
+  proved require @is_band_cut(pieces, top, bottom),
+    rgb.size == 3 * @width * (bottom - top),
+    bottom <= @height
+  proved require every at in 0..rgb.size { rgb[at] == @before(start + at) }
+  claim every at in 0..rgb.size { rgb[at] == @after(start + at) }
+
+  for index, piece in pieces {
+    invariant every at in 0..rgb.size {
+      rgb[at]
+        == if is_in_pieces(
+          pieces[..index],
+          column_of(start + at, @width),
+          row_of(start + at, @width),
+        ) {
+          @after(start + at)
+        } else {
+          @before(start + at)
+        }
+    }
+
+    @paint_piece(edit rgb, top, bottom, piece)
+  }
+
+  prove every at in 0..rgb.size { rgb[at] == @after(start + at) } by {
+    byte_is_in_rows(start + at, @width, top, bottom)
+    unfold @after(start + at)
+  }
+}
+
+proof fn byte_is_in_rows(at: Int, width: Side, top: Int, bottom: Int) {
+  require at >= 0
+  claim (3 * width * top <= at < 3 * width * bottom) == (top <= row_of(at, width) < bottom)
+  claim 0 <= column_of(at, width) < width
+  claim column_of(at, width) == (at - 3 * width * row_of(at, width)) / 3
+}
+
+proof fn byte_is_at(at: Int, width: Side, x: Int, y: Int) {
+  require 0 <= x < width, y >= 0, 0 <= at - 3 * (y * width + x) < 3
+  claim column_of(at, width) == x and row_of(at, width) == y
+
+  byte_is_in_rows(at, width, y, y + 1)
+}
+
+// The band is still as it was in `area` and its halo, from row `from` down.
+spec fn Job.is_unpainted(self, rgb: [u8], top: Int, area: Rect, from: Int) -> Bool {
+  spec start = 3 * @width * top
+  every at in 0..rgb.size {
+    (x, y) = (column_of(start + at, @width), row_of(start + at, @width))
+    if area.x - halo <= x < area.x + area.width + halo
+        and max(from, area.y - halo) <= y < area.y + area.height + halo {
+      rgb[at] == @before(start + at)
+    }
+  }
+}
+
+proof fn band_shows_picture(
+  job: Job,
+  rgb: [u8],
+  top: Int,
+  bottom: Int,
+  area: Rect,
+  from: Int,
+  x: Int,
+  y: Int,
+) {
+  spec at = 3 * ((y - top) * job.width + x)
+  spec start = 3 * job.width * top
+
+  require job.is_unpainted(rgb, top, area, from), rgb.size == 3 * job.width * (bottom - top)
+  require 0 <= top <= y < bottom <= job.height,
+    max(from, area.y - halo) <= y < area.y + area.height + halo
+  require max(area.x - halo, 0) <= x < min(area.x + area.width + halo, job.width)
+
+  claim model.luma(rgb, at) == model.brightness(job.original, x, y)
+
+  prove 0 <= at <= rgb.size - 3
+  prove start + at <= job.original.rgb.size - 3
+  prove every channel in 0..3 { rgb[at + channel] == job.original.rgb[start + at + channel] } by {
+    byte_is_at(start + at + channel, job.width, x, y)
+  }
+
+  prove rgb[at] == job.original.rgb[start + at]
+    and rgb[at + 1] == job.original.rgb[start + at + 1]
+    and rgb[at + 2] == job.original.rgb[start + at + 2]
+}
+
+simd fn Job.paint_piece(self, edit rgb: [u8], top: Size, bottom: Size, piece: Piece) {
+  spec start = 3 * @width * top
+
+  proved require piece.is_in_band(@original, top, bottom),
+    stencil.is_cut_out(@overlay(), piece.area)
+  proved require rgb.size == 3 * @width * (bottom - top), @is_unpainted(rgb, top, piece.area, 0)
+  claim every at in 0..rgb.size {
+    rgb[at]
+      == if is_inside(piece.area, column_of(start + at, @width), row_of(start + at, @width)) {
+        @after(start + at)
+      } else {
+        (old rgb)[at]
+      }
+  }
+
+  area = piece.area
+  cutout = Stencil.new(@mark, @copies, @credit, @line, @protected, area)
+  var surroundings = Scan.new(@width, @height, area, @original)
   var coverage = List.filled(area.width.round_up(lanes), u8(0))
   var dabs = List.filled(coverage.size / lanes, Dab {})
-  (pivot, strength) = (job.pivot, job.strength)
   for y in area.y..area.bottom() {
+    invariant surroundings.picture == @original
+      and surroundings.area == area
+      and surroundings.next_y == y
+    invariant coverage.size == lanes * dabs.size
+      and area.width <= coverage.size < area.width + lanes
+    invariant every at in 0..rgb.size {
+      rgb[at]
+        == if is_inside(area, column_of(start + at, @width), row_of(start + at, @width))
+            and row_of(start + at, @width) < y {
+              @after(start + at)
+            } else {
+              (old rgb)[at]
+            }
+    }
+
+    spec from = if y == area.y { 0 } else { y }
+    prove @is_unpainted(rgb, top, area, from)
+    prove every row in max(max(from, area.y - halo), top)..min(
+      area.y + area.height + halo,
+      bottom,
+    ) {
+      every x in max(area.x - halo, 0)..min(area.x + area.width + halo, @width) {
+        model.luma(rgb, 3 * ((row - top) * @width + x)) == model.brightness(@original, x, row)
+      }
+    } by {
+      band_shows_picture(self, rgb, top, bottom, area, from, x, row)
+    }
+
     cutout.fill(edit coverage, y)
-
     source = Source { rgb, top, bottom, above: piece.above, below: piece.below }
-    surroundings.advance(source, (at, pixels) => {
-      covered = load(coverage, at)
-      if not is_zero(covered) { dabs[at / lanes] = dab_of(pixels, covered, pivot, strength) }
-    })
+    find_dabs(edit dabs, edit surroundings, source, coverage, @pivot, @strength)
+    @paint_row(edit rgb, top, area, y, coverage, dabs)
+  }
+}
 
-    edit row = rgb[3 * ((y - top) * width + area.x)..]
-    dab.blend_row(
-      edit row,
-      coverage,
-      dabs,
-      proof_only(job.scene()),
-      proof_only(area.x),
-      proof_only(y),
-    )
+// Works out the dabs of the scan's next row.
+inline fn find_dabs(
+  edit dabs: [Dab],
+  edit surroundings: Scan,
+  source: Source,
+  coverage: [u8],
+  pivot: u8,
+  strength: Strength,
+) {
+  spec area = old surroundings.area
+  spec y = old surroundings.next_y
+  spec scene = pixel.scene_of(old surroundings.picture, pivot, strength)
+
+  proved require surroundings.can_advance(source), coverage.size == lanes * dabs.size
+  proved require area.width <= coverage.size < area.width + lanes
+  proved require every lane in area.width..coverage.size { coverage[lane] == 0 }
+  claim surroundings.picture == scene.picture
+    and surroundings.area == area
+    and surroundings.next_y == y + 1
+  claim dab.are_dabs_for(dabs, scene, area.x, y, coverage, 0)
+
+  surroundings.advance(source, (at, pixels) => {
+    invariant dab.are_dabs_for(dabs, scene, area.x, y, coverage, (at + lanes) / lanes)
+
+    covered = load(coverage, at)
+    prove covered == coverage[at..][..lanes]
+    if not is_zero(covered) {
+      proof dab.dab_is_right(pixels, covered, strength, scene, area.x + at, y, area.width - at)
+      dabs[at / lanes] = dab_of(pixels, covered, pivot, strength)
+    }
+  })
+}
+
+inline fn Job.paint_row(
+  self,
+  edit rgb: [u8],
+  top: Size,
+  area: Rect,
+  y: Int,
+  coverage: [u8],
+  dabs: [Dab],
+) {
+  spec start = 3 * @width * top
+  spec first = 3 * ((y - top) * @width + area.x)
+
+  proved require area.is_within(@width, @height),
+    top <= y < @height,
+    3 * @width * (y + 1 - top) <= rgb.size
+  proved require @is_unpainted(rgb, top, area, y), area.y <= y < area.y + area.height
+  proved require dab.are_dabs_for(dabs, @scene(), area.x, y, coverage, 0),
+    area.width <= coverage.size < area.width + lanes
+  proved require every lane in 0..coverage.size {
+    coverage[lane] == if lane < area.width { @overlay().coverage(area.x + lane, y) } else { 0 }
+  }
+
+  claim every at in 0..rgb.size {
+    rgb[at]
+      == if is_inside(area, column_of(start + at, @width), y) and row_of(start + at, @width) == y {
+        @after(start + at)
+      } else {
+        (old rgb)[at]
+      }
+  }
+
+  prove every at in 0..rgb.size {
+    (first <= at < first + 3 * area.width)
+      == (is_inside(area, column_of(start + at, @width), y) and row_of(start + at, @width) == y)
+  } by {
+    byte_is_in_rows(start + at, @width, y, y + 1)
+  }
+
+  edit row = rgb[3 * ((y - top) * @width + area.x)..]
+  dab.blend_row(edit row, coverage, dabs, proof_only(@scene()), proof_only(area.x), proof_only(y))
+  prove every at in 0..rgb.size {
+    first <= at < first + 3 * area.width or rgb[at] == (old rgb)[at]
+  }
+
+  prove every at in first..first + 3 * area.width { rgb[at] == @after(start + at) } by {
+    byte_is_at(start + at, @width, area.x + (at - first) / 3, y)
+    prove (old rgb)[at] == @before(start + at)
+    unfold @after(start + at)
   }
 }

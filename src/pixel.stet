@@ -1,12 +1,17 @@
 // The rules for one pixel. They're inlined into vector loops, so their arithmetic stays in 16 bits.
 
-import ./model
+import ./image { Picture }
+import ./model { Scene }
 
 // How far a mark should move a pixel's brightness, over and above the texture around it.
 pub type Visibility = u8 where it >= 1
 
 // An opacity runs from 0, which changes nothing, to 255, which is solid ink.
 pub data Strength { visibility: Visibility, max_opacity: u8 }
+
+pub spec fn scene_of(picture: Picture, pivot: u8, strength: Strength) -> Scene {
+  Scene { picture, pivot, visibility: strength.visibility, max_opacity: strength.max_opacity }
+}
 
 // Rec. 601 luma.
 pub inline fn brightness(red: u8, green: u8, blue: u8) -> u8 {

@@ -175,15 +175,22 @@ fn groups(areas: [Rect], least_gap: Size, direction: Direction) -> List<List<Rec
 // is 0, and the last is `height`.
 pub fn cuts(regions: [Rect], height: Side) -> List<Int> {
   claim result.size >= 2 and result[0] == 0 and result[result.size - 1] == height
-  claim every cut in result { 0 <= cut <= height }
+  claim every index in 1..result.size { 0 <= result[index - 1] <= result[index] <= height }
 
   total = work_above(regions, height)
   count = scan.band_count(total)
-  starts = List.filled_by(count, band => {
-    height.partition_point(y => work_above(regions, y) < total * band / count)
-  })
+  var found: List<Int> = [0]
+  for band in 1..count {
+    invariant found.size == band and found[0] == 0 and 0 <= found[band - 1] <= height
+    invariant every index in 1..found.size { 0 <= found[index - 1] <= found[index] <= height }
 
-  starts + [height]
+    (top, share) = (found[band - 1], total * band / count)
+    found.push(
+      top + (height - top).partition_point(rows => work_above(regions, top + rows) < share)
+    )
+  }
+
+  found + [height]
 }
 
 fn work_above(regions: [Rect], y: Int) -> Int {

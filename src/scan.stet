@@ -43,6 +43,27 @@ pub spec fn are_rows_of(rows: [u8], picture: Picture, area: Rect, top: Int, bott
   }
 }
 
+pub proof fn row_is_saved(
+  rows: [u8],
+  before: [u8],
+  picture: Picture,
+  area: Rect,
+  top: Int,
+  y: Int,
+) {
+  require are_rows_of(before, picture, area, top, y), top <= y
+  require rows.size == before.size + stride_of(area), rows[..before.size] == before
+  require every x in max(area.x - halo, 0)..min(area.x + area.width + halo, picture.width) {
+    rows[before.size + x - area.x + halo] == model.brightness(picture, x, y)
+  }
+
+  claim are_rows_of(rows, picture, area, top, y + 1)
+
+  prove every row in top..y {
+    0 <= (row - top) * stride_of(area) <= before.size - stride_of(area)
+  }
+}
+
 pub spec fn stride_of(area: Rect) -> Int { lanes * ((area.width + 2 * halo + lanes - 1) / lanes) }
 
 // A blur's window starts at its own lane, so each stage's rows start 7 pixels to the right of the
