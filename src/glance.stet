@@ -29,6 +29,9 @@ pub type Glance {
 inline fn border(stride: Size) -> Size { 2 * (stride + lanes) }
 
 pub fn Glance.new(picture: Picture) -> Glance {
+  claim result.tiles == picture.width.ceil_div(lanes)
+    and result.rows == picture.height.ceil_div(cell)
+
   (tiles, rows) = (picture.width.ceil_div(lanes), picture.height.ceil_div(cell))
   stride = cells_in_tile * (tiles + 1)
   var lightest = List.filled(rows * stride + 2 * border(stride), u8(0)), darkest = copy lightest
@@ -189,6 +192,8 @@ const cells_in_batch = 8000
 
 // Which tiles might have a pixel where the visibility can't be reached, for each row of cells.
 pub fn Glance.busy_tiles(self, strength: Strength) -> List<Bool> {
+  claim result.size == @rows * @tiles
+
   var busy = List.filled(@rows * @tiles, false)
   batch_rows = max(cells_in_batch / @stride, 16)
   busy.parallel_chunks(batch_rows * @tiles, (first, edit batch) => {

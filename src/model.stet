@@ -72,6 +72,15 @@ pub spec fn least_opacity(room: Int, contrast: Int, ceiling: Int) -> Int {
   if room <= 0 { ceiling } else { min((255 * contrast + room - 1) / room, ceiling) }
 }
 
+// How much of the visibility can be reached above the texture.
+pub spec fn Scene.clarity(self, x: Int, y: Int) -> Int {
+  opaque
+
+  claim 0 <= result <= @visibility
+
+  max(min(@room(x, y) * @max_opacity / 255 - texture(@picture, x, y), @visibility), 0)
+}
+
 // `share` 255ths of `value`, to the nearest.
 pub spec fn scaled(value: Int, share: Int) -> Int { (value * share + 127) / 255 }
 

@@ -50,11 +50,15 @@ pub inline fn opacity(room: u8, texture: u8, strength: Strength) -> u8 {
 }
 
 // How far a pixel's brightness can be moved under the ceiling.
-pub inline fn reach(room: u8, max_opacity: u8) -> u8 { u8(u16(room) * u16(max_opacity) / 255) }
+pub inline fn reach(room: u8, max_opacity: u8) -> u8 {
+  claim result == room * max_opacity / 255
+
+  u8(u16(room) * u16(max_opacity) / 255)
+}
 
 // How much of the visibility is out of reach. The rest of it is the pixel's clarity.
 pub inline fn shortfall(reach: u8, texture: u8, visibility: Visibility) -> u8 {
-  claim result <= visibility
+  claim result == visibility - max(min(reach - texture, visibility), 0)
 
   visibility.saturating_sub(reach.saturating_sub(texture))
 }

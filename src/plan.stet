@@ -2,6 +2,7 @@
 
 import ./glance { cell }
 import ./image { Side }
+import ./model
 import ./rect { Rect }
 import ./scan
 import ./vector { lanes }
@@ -11,74 +12,172 @@ pub data Flags { width: Side, height: Side, values: List<Bool> }
 
 inline fn Flags.tiles(self) -> Side { @width.ceil_div(lanes) }
 
-// `area` has to be inside the picture.
+pub spec fn Flags.is_full(self) -> Bool { @values.size == @tiles() * @height.ceil_div(cell) }
+
+pub spec fn Flags.is_set(self, tile: Int, row: Int) -> Bool {
+  opaque
+  @values.get(row * @tiles() + tile) == true
+}
+
+inline fn Flags.row(self, row: Size) -> [Bool] {
+  proved require @is_full(), cell * row < @height
+  claim result.size == @tiles() and every tile in 0..@tiles() { result[tile] == @is_set(tile, row) }
+
+  @values.chunk(row, @tiles())
+}
+
 pub fn Flags.any_in(self, area: Rect) -> Bool {
+  proved require @is_full(), area.is_part_of(@width, @height)
+  claim result or every y in area.y..area.y + area.height {
+    every x in area.x..area.x + area.width { not @is_set(x / lanes, y / cell) }
+  }
+
+  (first, end) = (area.x / lanes, area.right().ceil_div(lanes))
   for row in area.y / cell..area.bottom().ceil_div(cell) {
-    if @values.chunk(row, @tiles())[area.x / lanes..area.right().ceil_div(lanes)].has(true) {
-      return true
+    invariant every done in area.y / cell..row {
+      every tile in first..end { not @is_set(tile, done) }
     }
+
+    if @row(row)[first..end].has(true) { return true }
   }
 
   false
 }
 
-// Rectangles that don't overlap, and hold all the flagged tiles, with the largest first. A strip
-// grows downward for as long as that saves work, or until it's one thread's share.
+// `area` is made of whole tiles, apart from any that the picture's edge cuts.
+pub spec fn is_tiled(area: Rect, width: Int, height: Int) -> Bool {
+  area.is_part_of(width, height) and (area.width % lanes == 0 or area.x + area.width == width)
+}
+
+// The flagged pixels above row `bottom` are all in the areas.
+pub spec fn Flags.is_covered(self, areas: [Rect], bottom: Int) -> Bool {
+  every y in 0..min(bottom, @height) {
+    every x in 0..@width {
+      if @is_set(x / lanes, y / cell) { model.is_in_any(areas, x, y) }
+    }
+  }
+}
+
+// Rectangles that don't overlap, and hold all the flagged tiles, with the largest first.
 pub fn Flags.cover(self) -> List<Rect> {
-  (tiles, rows) = (@tiles(), @height.ceil_div(cell))
+  proved require @is_full()
+  claim every area in result { is_tiled(area, @width, @height) }
+  claim rect.are_apart(result, 0)
+  claim @is_covered(result, @height)
+
   total = @values.count(flag => flag) * lanes * cell
   if total == 0 { return [] }
 
   share = total.ceil_div(scan.band_count(total))
-  var areas = List<Rect>(), strip = List.filled(tiles, false), top: Size = 0
-  while top < rows {
-    strip.copy_from(@values.chunk(top, tiles))
-    var bottom = top + 1, flagged = strip.count(flag => flag), held = flagged
-    while flagged > 0 and bottom < rows and held * lanes * cell < share {
-      next = @values.chunk(bottom, tiles)
-      var in_next = 0, in_both = 0
-      for tile in 0..tiles {
-        in_next += Int(next[tile])
-        in_both += Int(next[tile] & strip[tile])
-      }
-
-      // The tiles that joining would sweep for nothing, against those that it would save warming
-      // up.
-      wasted = (in_next - in_both) * (bottom - top) + (flagged - in_both)
-      if wasted > in_both * warm_up_cells { break }
-
-      for tile in 0..tiles { strip[tile] |= next[tile] }
-      (bottom, flagged, held) = (bottom + 1, flagged + in_next - in_both, held + in_next)
+  var areas = List<Rect>(), strip = List.filled(@tiles(), false), top: Size = 0
+  while cell * top < @height {
+    invariant strip.size == @tiles()
+    invariant every area in areas {
+      is_tiled(area, @width, @height) and area.y + area.height <= cell * top
     }
 
-    y = cell * top
-    add_runs(edit areas, strip, Rect {
-      x: 0,
-      y,
-      width: @width,
-      height: min(cell * bottom, @height) - y,
-    })
+    invariant rect.are_apart(areas, 0) and @is_covered(areas, cell * top)
 
+    bottom = @grow(edit strip, top, share)
+    y = cell * top
+    runs = runs_of(strip, Rect { x: 0, y, width: @width, height: min(cell * bottom, @height) - y })
+    prove @is_covered(areas + runs, cell * bottom)
+    areas.extend(runs)
     top = bottom
   }
 
   areas.sorted_by(area => -scan.cost(area))
 }
 
+// Grows a strip down from row `top` for as long as that saves work, or until it's one thread's
+// share. Returns the row below it.
+fn Flags.grow(self, edit strip: [Bool], top: Size, share: Int) -> Size {
+  proved require @is_full(), strip.size == @tiles(), cell * top < @height
+  claim top < result <= @height.ceil_div(cell)
+  claim every row in top..result {
+    every tile in 0..strip.size {
+      if @is_set(tile, row) { strip[tile] }
+    }
+  }
+
+  strip.copy_from(@row(top))
+  var bottom = top + 1, flagged = strip.count(flag => flag), held = flagged
+  while flagged > 0 and cell * bottom < @height and held * lanes * cell < share {
+    invariant top < bottom <= @height.ceil_div(cell)
+    invariant every row in top..bottom {
+      every tile in 0..strip.size {
+        if @is_set(tile, row) { strip[tile] }
+      }
+    }
+
+    next = @row(bottom)
+    var in_next = 0, in_both = 0
+    for tile in 0..strip.size {
+      in_next += Int(next[tile])
+      in_both += Int(next[tile] & strip[tile])
+    }
+
+    // The tiles that joining would sweep for nothing, against those that it would save warming up.
+    wasted = (in_next - in_both) * (bottom - top) + (flagged - in_both)
+    if wasted > in_both * warm_up_cells { break }
+
+    for tile in 0..strip.size { strip[tile] |= next[tile] }
+    (bottom, flagged, held) = (bottom + 1, flagged + in_next - in_both, held + in_next)
+  }
+
+  bottom
+}
+
 // About what it costs to start another strip, in rows of cells.
 const warm_up_cells = 4
 
 // A run takes in a short gap, which costs less to sweep than to skip.
-fn add_runs(edit areas: List<Rect>, flags: [Bool], strip: Rect) {
-  first = areas.size
-  for tile, flag in flags {
-    if not flag { continue }
-
-    (x, right) = (lanes * tile, min(lanes * (tile + 1), strip.width))
-    if areas.size > first and edit areas.last() is some(run) and x - run.right() <= 2 * lanes {
-      run.width = right - run.x
-    } else {
-      areas.push(Rect { ..strip, x, width: right - x })
+fn runs_of(flags: [Bool], strip: Rect) -> List<Rect> {
+  proved require flags.size == (strip.width + lanes - 1) / lanes, strip.y >= 0, strip.height >= 1
+  claim every run in result { is_run_of(run, strip) }
+  claim rect.are_apart(result, 0)
+  claim every x in 0..strip.width {
+    if flags[x / lanes] {
+      any run in result { run.x <= x < run.x + run.width }
     }
   }
+
+  var runs = List<Rect>(), tile: Size = 0
+  while tile < flags.size {
+    invariant every run in runs { is_run_of(run, strip) and run.x + run.width <= lanes * tile }
+    invariant rect.are_apart(runs, 0)
+    invariant every x in 0..min(lanes * tile, strip.width) {
+      if flags[x / lanes] {
+        any run in runs { run.x <= x < run.x + run.width }
+      }
+    }
+
+    if not flags[tile] {
+      tile += 1
+      continue
+    }
+
+    var end = tile + 1
+    while flags[end..].first_items(3).has(true) {
+      invariant tile < end <= flags.size
+
+      end += 1
+    }
+
+    runs.push(Rect {
+      ..strip,
+      x: lanes * tile,
+      width: min(lanes * end, strip.width) - lanes * tile,
+    })
+
+    tile = end
+  }
+
+  runs
+}
+
+spec fn is_run_of(run: Rect, strip: Rect) -> Bool {
+  run.y == strip.y
+    and run.height == strip.height
+    and is_tiled(run, strip.width, strip.y + strip.height)
 }

@@ -16,6 +16,11 @@ pub spec fn Rect.is_within(self, width: Int, height: Int) -> Bool {
   @x >= 0 and @y >= 0 and @x + @width <= width and @y + @height <= height
 }
 
+// It has some pixels, and they're all in a picture of that size.
+pub spec fn Rect.is_part_of(self, width: Int, height: Int) -> Bool {
+  @width >= 1 and @height >= 1 and @is_within(width, height)
+}
+
 // No pixel is in both.
 pub spec fn Rect.is_clear_of(self, other: Rect) -> Bool {
   every x: Int {

@@ -82,6 +82,8 @@ pub simd fn Scorer.points_in(self, patch: Patch, x: Int, y: Int) -> Int {
 
 // Adds the points that a patch holds for each copy of the mask, wherever the grid has slid to.
 pub simd fn Scorer.tally(self, grid: Grid, patch: Patch, edit tally: Tally) {
+  proved require patch.is_sound()
+
   if patch.is_empty() { return }
 
   lines = grid.lines_reaching(patch.y, patch.y + patch.rows)
@@ -95,7 +97,7 @@ pub simd fn Scorer.tally(self, grid: Grid, patch: Patch, edit tally: Tally) {
       var offsets = [Size(0); steps], is_live = false
       for step in 0..steps {
         offsets[step] = patch.offset_of(starts[step] + lanes * index)
-        is_live |= patch.is_live_at(offsets[step])
+        is_live |= patch.is_live_at(starts[step] + lanes * index)
       }
 
       if not is_live { continue }

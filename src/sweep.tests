@@ -10,13 +10,15 @@ fn pivot_of(picture: Picture) -> u8 { Glance.new(picture).pivot }
 fn clarity_of(picture: Picture, strength: Strength) -> List<u8> {
   var clarity = List<u8>()
   whole = Rect { x: 0, y: 0, width: picture.width, height: picture.height }
-  sweep(picture, whole, pivot_of(picture), strength, (edit block) => {
+  var rows = Sweep.new(picture, whole, pivot_of(picture), strength), block = block_for(whole)
+  while not rows.is_done() {
+    rows.fill(edit block)
     for index in 0..block.rows {
       for value in block.row(index)[..picture.width] {
         clarity.push(u8(strength.visibility - (Int(value) + patch.bias)))
       }
     }
-  })
+  }
 
   clarity
 }
