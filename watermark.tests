@@ -1,4 +1,5 @@
 import random
+import ./src/regions
 import ./src/samples { even_mask, flat_picture, gray_picture }
 
 fn stamp_bar(picture: Picture, options: Options = Options {}) -> Preview {
@@ -94,6 +95,27 @@ test "a picture that's split among threads comes out as the plain version's does
   options = Options { columns: 3, rows: 3, min_copies: 4, min_legibility: 20 }
   expect stamp(picture, mark, credit, protected, options)
     == plain.stamp(picture, mark, credit, protected, options)
+}
+
+test "a job with several bands and regions comes out as the plain version's does" (seed: u32) {
+  set_time_limit(120s)
+  var rng = random.new(seed)
+  samples.Job { picture, mark, credit, protected, options } = samples.scattered_job(edit rng)
+  expected = outcome_of(() => plain.stamp(picture, mark, credit, protected, options))
+  expect outcome_of(() => stamp(picture, mark, credit, protected, options)) == expected
+}
+
+test "most of those jobs do have several regions, and many have several bands" {
+  var rng = random.new(1), with_regions = 0, with_bands = 0
+  for _ in 0..20 {
+    samples.Job { picture, mark, credit, protected, options } = samples.scattered_job(edit rng)
+    preview = stamp(picture, mark, credit, protected, options) catch _ { continue }
+    areas = regions.around((preview.copies + [preview.credit]).map(each => each.area))
+    with_regions += Int(areas.size > 1)
+    with_bands += Int(regions.cuts(areas, picture.height).size > 2)
+  }
+
+  expect with_regions >= 15 and with_bands >= 8
 }
 
 fn covers(mask: Mask, area: Rect, x: Int, y: Int) -> Bool {

@@ -71,6 +71,33 @@ pub fn points_of(tally: Tally, column: Size, row: Size, shift: Shift) -> Int {
 
 pub data Job { picture: Picture, mark: Mask, credit: Mask, protected: List<Rect>, options: Options }
 
+// A job that's painted in several regions, which are side by side, or else in several bands. The
+// picture is thin and the masks are small, to keep the plain version quick.
+pub fn scattered_job(edit rng: random.Rng) -> Job {
+  is_wide = rng.below(3) == 0
+  (width, height) = if is_wide {
+    (rng.between(450, 500), rng.between(3, 8))
+  } else {
+    (rng.between(3, 6), rng.between(650, 700))
+  }
+
+  Job {
+    picture: mottled(width, height, 60, edit rng),
+    mark: ragged_mask(rng.between(2, 3), rng.between(2, 3), edit rng),
+    credit: ragged_mask(3, 2, edit rng),
+    protected: List.filled_by(rng.below(6), _ => {
+      Rect { x: rng.below(width), y: rng.below(height), width: rng.below(5), height: rng.below(5) }
+    }),
+    options: Options {
+      min_legibility: 1 + rng.below(10),
+      columns: if is_wide { 3 } else { 1 },
+      rows: if is_wide { 1 } else { rng.between(19, 22) },
+      min_copies: 1 + rng.below(3),
+      credit_margin: rng.below(9),
+    },
+  }
+}
+
 // A small job. Many of them succeed, and the rest are refused for every reason that there is.
 pub fn any_job(edit rng: random.Rng) -> Job {
   (width, height) = (1 + rng.below(100), 1 + rng.below(30))

@@ -6,15 +6,19 @@ folder=$(mktemp -d)
 trap 'rm -r "$folder"' EXIT
 
 stet build test/compare/compare.stet -o "$folder/wide"
-"$folder/wide" 1 6000 4000 &
+"$folder/wide" usual 1 6000 4000 1 &
 largest=$!
 
 stet build test/compare/compare.stet --no-avx512 -o "$folder/narrow"
 status=0
 for program in wide narrow; do
   for sizes in "120 700 500" "40 5000 20" "40 20 5000"; do
-    "$folder/$program" $sizes || status=1
+    "$folder/$program" usual $sizes 1 || status=1
   done
+
+  # These get a new seed each time. To repeat a run that fails, add the seed that it printed.
+  "$folder/$program" usual 400 300 200 || status=1
+  "$folder/$program" crowded 150 400 300 || status=1
 done
 
 wait $largest

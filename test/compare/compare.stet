@@ -1,11 +1,18 @@
 // Compares `stamp` with the plain version, on pictures that are too large for `stet test`. The
-// arguments are how many jobs to make up, and their greatest width and height. The first job has
-// just that size.
+// arguments are the kind of job, how many to make up, their greatest width and height, and a seed.
+// The first job has just that size. Without a seed, it picks a new one.
 
 import error
 import random
 import watermark { Mask, Options, Picture, Preview, Rect, Refusal }
 import /src/plain
+
+// The most copies in each direction and protected areas that a job has, and how many of those areas
+// would fit across the picture. At least one job in `stamped_one_in` has to be stamped.
+table Kind | most_copies: Size | most_areas: Size | areas_across: Size | stamped_one_in: Size {
+  usual    | 6                 | 8                | 4                  | 2
+  crowded  | 40                | 120              | 16                 | 10
+}
 
 type Outcome = stamped(Preview) | refused(Refusal)
 
@@ -45,17 +52,17 @@ fn any_mask(most_width: Size, most_height: Size, edit rng: random.Rng) -> Mask {
   Mask { width, height, values }
 }
 
-fn any_area(width: Size, height: Size, edit rng: random.Rng) -> Rect {
+fn any_area(kind: Kind, width: Size, height: Size, edit rng: random.Rng) -> Rect {
   Rect {
     x: rng.below(width + 20) - 10,
     y: rng.below(height + 20) - 10,
-    width: rng.below(width / 4 + 2),
-    height: rng.below(height / 4 + 2),
+    width: rng.below(width / kind.areas_across + 2),
+    height: rng.below(height / kind.areas_across + 2),
   }
 }
 
-fn any_options(edit rng: random.Rng) -> Options {
-  (columns, rows) = (any_up_to(6, edit rng), any_up_to(6, edit rng))
+fn any_options(kind: Kind, edit rng: random.Rng) -> Options {
+  (columns, rows) = (any_up_to(kind.most_copies, edit rng), any_up_to(kind.most_copies, edit rng))
   Options {
     visibility: u8(any_up_to([60, 60, 255][rng.below(3)], edit rng)),
     max_opacity: u8(256 - any_up_to(256, edit rng)),
@@ -68,11 +75,12 @@ fn any_options(edit rng: random.Rng) -> Options {
 }
 
 // Returns whether the picture was stamped.
-fn compare(width: Size, height: Size, edit rng: random.Rng) -> Bool {
-  (picture, options) = (any_picture(width, height, edit rng), any_options(edit rng))
+fn compare(kind: Kind, width: Size, height: Size, edit rng: random.Rng) -> Bool {
+  (picture, options) = (any_picture(width, height, edit rng), any_options(kind, edit rng))
   mark = any_mask(width.ceil_div(options.columns), height.ceil_div(options.rows), edit rng)
   credit = any_mask(width, height.ceil_div(8), edit rng)
-  protected = List.filled_by(rng.below(9), _ => any_area(width, height, edit rng))
+  protected =
+    List.filled_by(rng.below(kind.most_areas + 1), _ => any_area(kind, width, height, edit rng))
 
   expected = outcome_of(() => plain.stamp(picture, mark, credit, protected, options))
   if outcome_of(() => watermark.stamp(picture, mark, credit, protected, options)) != expected {
@@ -83,10 +91,14 @@ fn compare(width: Size, height: Size, edit rng: random.Rng) -> Bool {
 }
 
 fn main() {
+  kind = Kind.from_name("{Env.args()[0]}") else fail error.other("the kind is usual or crowded")
   numbers = Env.args().filter_map(arg => arg.to_int())
   (jobs, width, height) = (numbers[0], numbers[1], numbers[2])
 
-  var rng = random.new(1), stamped = 0
+  seed = numbers.get(3) else Random.below(1 << 32)
+  Log.line("{jobs} {kind.name} jobs of up to {width} by {height}, from seed {seed}")
+
+  var rng = random.new(seed), stamped = 0
   for job in 0..jobs {
     size = if job == 0 {
       (width, height)
@@ -94,10 +106,10 @@ fn main() {
       (any_up_to(width, edit rng), any_up_to(height, edit rng))
     }
 
-    if compare(size.0, size.1, edit rng) { stamped += 1 }
+    if compare(kind, size.0, size.1, edit rng) { stamped += 1 }
   }
 
-  if 2 * stamped < jobs {
+  if kind.stamped_one_in * stamped < jobs {
     fail error.other("only {stamped} of {jobs} jobs were stamped")
   }
 
