@@ -5,6 +5,7 @@
 import parallel
 import ./image { Picture, Side }
 import ./luma
+import ./model { Scene }
 import ./pivot { Samples }
 import ./pixel { Strength }
 import ./vector { Sums, Vector, add_products, add_sums, lanes, load, store, sums_of, vector_of }
@@ -23,33 +24,242 @@ pub type Glance {
   stride: Size,
   lightest: List<u8>,  // The furthest that a pixel is from black.
   darkest: List<u8>,   // The furthest that one is from white.
+  pub readonly picture: ProofOnly<Picture>,
+}
+  claim @tiles == @picture.width.ceil_div(lanes) and @rows == @picture.height.ceil_div(cell)
+  claim @stride == cells_in_tile * (@tiles + 1)
+  claim @lightest.size == @rows * @stride + 2 * border(@stride) and @darkest.size == @lightest.size
+  claim are_extremes(@lightest, @darkest, border(@stride), @picture, 0, @rows)
+
+// No pixel in the cell at that column and row is lighter or darker than the maps say at `at`.
+spec fn bounds_cell(
+  lightest: [u8],
+  darkest: [u8],
+  at: Int,
+  picture: Picture,
+  column: Int,
+  row: Int,
+) -> Bool {
+  are_cell_bounds(entry(lightest, at), entry(darkest, at), picture, column, row)
+}
+
+spec fn are_cell_bounds(light: Int, dark: Int, picture: Picture, column: Int, row: Int) -> Bool {
+  opaque
+  every y in cell * row..cell * (row + 1) {
+    every x in cell * column..cell * (column + 1) {
+      255 - dark <= model.brightness(picture, x, y) <= light
+    }
+  }
+}
+
+spec fn entry(map: [u8], at: Int) -> Int {
+  claim 0 <= result <= 255
+
+  map.get(at) else 0
+}
+
+spec fn stride_of(picture: Picture) -> Int {
+  cells_in_tile * ((picture.width + lanes - 1) / lanes + 1)
+}
+
+// From `start` on, the maps have `count` rows of cells, beginning with `first_row`.
+spec fn are_extremes(
+  lightest: [u8],
+  darkest: [u8],
+  start: Int,
+  picture: Picture,
+  first_row: Int,
+  count: Int,
+) -> Bool {
+  opaque
+  every row in 0..count {
+    every column in 0..stride_of(picture) - cells_in_tile {
+      bounds_cell(
+        lightest,
+        darkest,
+        start + row * stride_of(picture) + column,
+        picture,
+        column,
+        first_row + row,
+      )
+    }
+  }
+}
+
+// The maps only changed after those rows, and then gained some more.
+proof fn extremes_join(
+  lightest: [u8],
+  darkest: [u8],
+  old_lightest: [u8],
+  old_darkest: [u8],
+  picture: Picture,
+  first_row: Int,
+  count: Int,
+  more: Int,
+) {
+  spec size = count * stride_of(picture)
+
+  require count >= 0,
+    more >= 0,
+    are_extremes(old_lightest, old_darkest, 0, picture, first_row, count)
+  require every at in 0..size {
+    entry(lightest, at) == entry(old_lightest, at) and entry(darkest, at) == entry(old_darkest, at)
+  }
+
+  require are_extremes(lightest, darkest, size, picture, first_row + count, more)
+
+  claim are_extremes(lightest, darkest, 0, picture, first_row, count + more)
+
+  prove every row in 0..count + more {
+    every column in 0..stride_of(picture) - cells_in_tile {
+      bounds_cell(
+        lightest,
+        darkest,
+        row * stride_of(picture) + column,
+        picture,
+        column,
+        first_row + row,
+      )
+    }
+  } by {
+    if row < count {
+      prove 0 <= row * stride_of(picture) <= size - stride_of(picture)
+      prove bounds_cell(
+        old_lightest,
+        old_darkest,
+        row * stride_of(picture) + column,
+        picture,
+        column,
+        first_row + row,
+      )
+    } else {
+      prove bounds_cell(
+        lightest,
+        darkest,
+        size + (row - count) * stride_of(picture) + column,
+        picture,
+        column,
+        first_row + count + (row - count),
+      )
+    }
+  }
+}
+
+// The rows of a part of the maps are also in the whole of them.
+proof fn extremes_in_part(
+  lightest: [u8],
+  darkest: [u8],
+  start: Int,
+  picture: Picture,
+  first_row: Int,
+  count: Int,
+) {
+  spec end = start + count * stride_of(picture)
+
+  require 0 <= start <= end <= lightest.size, darkest.size == lightest.size
+  require are_extremes(lightest[start..end], darkest[start..end], 0, picture, first_row, count)
+
+  claim are_extremes(lightest, darkest, start, picture, first_row, count)
+
+  prove every row in 0..count {
+    every column in 0..stride_of(picture) - cells_in_tile {
+      bounds_cell(
+        lightest,
+        darkest,
+        start + row * stride_of(picture) + column,
+        picture,
+        column,
+        first_row + row,
+      )
+    }
+  } by {
+    prove 0 <= row * stride_of(picture) <= end - start - stride_of(picture)
+    prove bounds_cell(
+      lightest[start..end],
+      darkest[start..end],
+      row * stride_of(picture) + column,
+      picture,
+      column,
+      first_row + row,
+    )
+  }
 }
 
 // The cells of the border above the first row, and below the last.
 inline fn border(stride: Size) -> Size { 2 * (stride + lanes) }
 
 pub fn Glance.new(picture: Picture) -> Glance {
-  claim result.tiles == picture.width.ceil_div(lanes)
-    and result.rows == picture.height.ceil_div(cell)
+  claim result.picture == picture
 
   (tiles, rows) = (picture.width.ceil_div(lanes), picture.height.ceil_div(cell))
   stride = cells_in_tile * (tiles + 1)
   var lightest = List.filled(rows * stride + 2 * border(stride), u8(0)), darkest = copy lightest
 
-  band_rows = max(rows.ceil_div(16), max(64 / tiles, 6))
-  var samples = List.filled(rows.ceil_div(band_rows), Samples {})
   edit light = lightest[border(stride)..][..rows * stride]
   edit dark = darkest[border(stride)..][..rows * stride]
+  samples = glance_at_bands(picture, rows, stride, edit light, edit dark)
+  proof extremes_in_part(lightest, darkest, border(stride), picture, 0, rows)
+  Glance {
+    pivot: pivot.choose(samples),
+    tiles,
+    rows,
+    stride,
+    lightest,
+    darkest,
+    picture: proof_only(picture),
+  }
+}
+
+fn glance_at_bands(
+  picture: Picture,
+  rows: Size,
+  stride: Size,
+  edit lightest: [u8],
+  edit darkest: [u8],
+) -> List<Samples> {
+  proved require stride == stride_of(picture), rows == picture.height.ceil_div(cell)
+  proved require lightest.size == rows * stride, darkest.size == lightest.size
+  claim are_extremes(lightest, darkest, 0, picture, 0, rows)
+
+  band_rows = max(rows.ceil_div(16), max(64 / picture.width.ceil_div(lanes), 6))
+  var samples = List.filled(rows.ceil_div(band_rows), Samples {})
   parallel.each_index(samples.size, index => {
+    invariant are_extremes(lightest, darkest, 0, picture, 0, min(index * band_rows, rows))
+
+    spec old_lightest = lightest
+    spec old_darkest = darkest
+    spec count = min(band_rows, rows - index * band_rows)
+    prove 0 <= index * band_rows < rows
+    prove min((index + 1) * band_rows * stride, lightest.size)
+      == index * band_rows * stride + count * stride
     samples[index] = glance_at_band(
       picture,
       index * band_rows,
-      edit light.chunk_up_to(index, band_rows * stride),
-      edit dark.chunk_up_to(index, band_rows * stride),
+      min(band_rows, rows - index * band_rows),
+      edit lightest.chunk_up_to(index, band_rows * stride),
+      edit darkest.chunk_up_to(index, band_rows * stride),
+    )
+    proof extremes_in_part(
+      lightest,
+      darkest,
+      index * band_rows * stride,
+      picture,
+      index * band_rows,
+      count,
+    )
+    proof extremes_join(
+      lightest,
+      darkest,
+      old_lightest,
+      old_darkest,
+      picture,
+      0,
+      index * band_rows,
+      count,
     )
   })
 
-  Glance { pivot: pivot.choose(samples), tiles, rows, stride, lightest, darkest }
+  samples
 }
 
 // The brightness of some rows of a tile, added up in groups of four columns.
@@ -68,23 +278,44 @@ inline fn Totals.add(edit self, brightness: Vector) {
 simd fn glance_at_band(
   picture: Picture,
   first_row: Size,
+  rows: Size,
   edit lightest: [u8],
   edit darkest: [u8],
 ) -> Samples {
+  proved require lightest.size == rows * stride_of(picture), darkest.size == lightest.size
+  proved require cell * (first_row + rows) < picture.height + cell
+  claim are_extremes(lightest, darkest, 0, picture, first_row, rows)
+
   tiles = picture.width.ceil_div(lanes)
   stride = cells_in_tile * (tiles + 1)
 
   // The row of cells above the band is only read for its part of the first samples.
   var above = List.filled(tiles, Totals {}), samples = Samples {}, spare = List<u8>()
-  for row in -1..lightest.size / stride {
+  for row in -1..rows {
+    invariant above.size == tiles
+      and are_extremes(lightest, darkest, 0, picture, first_row, max(row, 0))
+
     top = cell * (first_row + row)
     is_inside =
       top >= 0 and 3 * ((top + cell - 1) * picture.width + lanes * tiles) <= picture.rgb.size
     if not is_inside { spare = padded_rows(picture, top) }
     rgb = if is_inside { picture.rgb[3 * top * picture.width..] } else { spare[..] }
+    proof if is_inside { rows_are_in_place(picture, top) }
+    prove starts_with_rows(rgb, picture, top)
 
+    spec old_lightest = lightest
+    spec old_darkest = darkest
+    prove row < 0 or 0 <= row * stride <= lightest.size - stride
     var left: i32 = 0
     for tile, edit totals in above {
+      invariant every at in 0..max(row, 0) * stride {
+        lightest[at] == old_lightest[at] and darkest[at] == old_darkest[at]
+      }
+
+      invariant row < 0 or every column in 0..cells_in_tile * tile {
+        bounds_cell(lightest, darkest, row * stride + column, picture, column, first_row + row)
+      }
+
       seen = read_tile(rgb, picture.width, tile)
       whole = add_sums(add_sums(totals.whole, seen.top.whole), seen.rest.whole)
       trimmed = add_sums(add_sums(totals.trimmed, seen.top.trimmed), seen.rest.trimmed)
@@ -94,6 +325,20 @@ simd fn glance_at_band(
       at = row * stride + cells_in_tile * tile
       store_highest(edit lightest[at..][..cells_in_tile], seen.highest)
       store_highest(edit darkest[at..][..cells_in_tile], vector_of(k => 255 - seen.lowest[k]))
+      prove every column in cells_in_tile * tile..cells_in_tile * (tile + 1) {
+        bounds_cell(lightest, darkest, row * stride + column, picture, column, first_row + row)
+      } by {
+        cell_is_bounded(
+          lightest[row * stride + column],
+          darkest[row * stride + column],
+          seen,
+          rgb,
+          picture,
+          tile,
+          column,
+          first_row + row,
+        )
+      }
 
       // The picture's first column is repeated to its left.
       if tile == 0 { left = 7 * (whole[0] - trimmed[0]) }
@@ -103,20 +348,118 @@ simd fn glance_at_band(
       count = min((picture.width - lanes * tile).ceil_div(cell), cells_in_tile)
       samples.add(vector.add_pairs(add_sums(whole, before), [0; 16]), count)
     }
+
+    proof if row >= 0 {
+      extremes_join(lightest, darkest, old_lightest, old_darkest, picture, first_row, row, 1)
+    }
   }
 
   samples
 }
 
+proof fn cell_is_bounded(
+  light: u8,
+  dark: u8,
+  seen: Tile,
+  rgb: [u8],
+  picture: Picture,
+  tile: Int,
+  column: Int,
+  row: Int,
+) {
+  spec first = cell * column - lanes * tile
+
+  require tile >= 0,
+    0 <= first < lanes,
+    starts_with_rows(rgb, picture, cell * row),
+    seen.bounds(rgb, picture.width, tile)
+  require every k in first..first + cell {
+    seen.highest[k] <= light and 255 - seen.lowest[k] <= dark
+  }
+
+  claim are_cell_bounds(light, dark, picture, column, row)
+
+  prove every y in cell * row..cell * (row + 1) {
+    every x in cell * column..cell * (column + 1) {
+      255 - dark <= model.brightness(picture, x, y) <= light
+    }
+  } by {
+    prove model.brightness(picture, x, y)
+      == model.brightness(picture, min(x, picture.width - 1), cell * row + (y - cell * row))
+    prove model.brightness(picture, x, y)
+      == level(rgb, picture.width, lanes * tile + (x - lanes * tile), y - cell * row)
+    prove seen.lowest[x - lanes * tile]
+      <= model.brightness(picture, x, y)
+      <= seen.highest[x - lanes * tile]
+  }
+}
+
+// The brightness in some rows of `width` pixels, whose last column is repeated to the right.
+spec fn level(rgb: [u8], width: Int, x: Int, y: Int) -> Int {
+  opaque
+  model.luma(rgb, 3 * (y * width + min(x, width - 1)))
+}
+
+// `rgb` starts with the 8 rows from `top` down, and has room for the last tile to run over.
+spec fn starts_with_rows(rgb: [u8], picture: Picture, top: Int) -> Bool {
+  opaque
+  rgb.size >= 3 * ((cell - 1) * picture.width + lanes * ((picture.width + lanes - 1) / lanes))
+    and every y in 0..cell {
+      every x in 0..picture.width {
+        model.luma(rgb, 3 * (y * picture.width + x)) == model.brightness(picture, x, top + y)
+      }
+    }
+}
+
+proof fn rows_are_in_place(picture: Picture, top: Int) {
+  require top >= 0,
+    3 * ((top + cell - 1) * picture.width + lanes * ((picture.width + lanes - 1) / lanes))
+      <= picture.rgb.size
+  claim starts_with_rows(picture.rgb[3 * top * picture.width..], picture, top)
+
+  prove top + cell <= picture.height
+  prove every y in 0..cell {
+    every x in 0..picture.width {
+      model.luma(picture.rgb[3 * top * picture.width..], 3 * (y * picture.width + x))
+        == model.brightness(picture, x, top + y)
+    }
+  } by {
+    prove 0 <= y * picture.width <= 7 * picture.width
+  }
+}
+
 // The 8 rows from `top` down, with the picture's first and last rows repeated outward, and room for
 // the last tile to run over.
 fn padded_rows(picture: Picture, top: Int) -> List<u8> {
+  proved require -cell <= top < picture.height
+  claim starts_with_rows(result, picture, top)
+
   var rgb = List<u8>()
   rgb.reserve_exact(3 * (cell * picture.width + lanes))
-  for y in top..top + cell {
-    rgb.extend(picture.rgb.chunk(y.clamp(0, picture.height - 1), 3 * picture.width))
+  for y in 0..cell {
+    invariant rgb.size == 3 * y * picture.width
+    invariant every done in 0..y {
+      every x in 0..picture.width {
+        model.luma(rgb, 3 * (done * picture.width + x)) == model.brightness(picture, x, top + done)
+      }
+    }
+
+    prove every done in 0..y {
+      0 <= done * picture.width <= y * picture.width - picture.width
+    }
+
+    row = picture.rgb.chunk((top + y).clamp(0, picture.height - 1), 3 * picture.width)
+    prove every x in 0..picture.width {
+      model.luma(row, 3 * x) == model.brightness(picture, x, top + y)
+    }
+
+    rgb.extend(row)
+    prove every x in 0..picture.width {
+      model.luma(rgb, 3 * (y * picture.width + x)) == model.luma(row, 3 * x)
+    }
   }
 
+  prove every y in 0..cell { 0 <= y * picture.width <= 7 * picture.width }
   rgb.grow_by(3 * lanes, 0)
   rgb
 }
@@ -124,44 +467,70 @@ fn padded_rows(picture: Picture, top: Int) -> List<u8> {
 // The brightness down each column of a tile of 8 rows.
 type Tile { highest: Vector, lowest: Vector, top: Totals, rest: Totals }
 
+spec fn Tile.bounds(self, rgb: [u8], width: Int, tile: Int) -> Bool {
+  every y in 0..cell {
+    every k in 0..64 {
+      @lowest[k] <= level(rgb, width, lanes * tile + k, y) <= @highest[k]
+    }
+  }
+}
+
 // `rgb` starts with the tile's rows. The picture's last column is repeated to its right.
 inline fn read_tile(rgb: [u8], width: Side, tile: Size) -> Tile {
   require lanes * tile < width, rgb.size >= 3 * ((cell - 1) * width + lanes * (tile + 1))
+  claim result.bounds(rgb, width, tile)
 
   // The next 8 rows are fetched in the order that they lie in memory.
   upcoming = 3 * cell * (width + lanes * tile)
-  (start, inside) = (3 * lanes * tile, width - lanes * tile)
-  if inside >= lanes {
-    return sum_up(rgb, upcoming, y => luma.brightness_of(rgb, start + 3 * width * y))
+  if width - lanes * tile >= lanes {
+    sum_up<0>(rgb, width, tile, upcoming)
+  } else {
+    sum_up<1>(rgb, width, tile, upcoming)
   }
-
-  kept = u8(inside)
-  sum_up(rgb, upcoming, y => {
-    brightness = luma.brightness_of(rgb, start + 3 * width * y)
-    end = 3 * width * (y + 1)
-    edge = pixel.brightness(rgb[end - 3], rgb[end - 2], rgb[end - 1])
-    vector_of(k => if u8(k) < kept { brightness[k] } else { edge })
-  })
 }
 
-inline fn sum_up(rgb: [u8], upcoming: Size, brightness_at: fn(Size) -> Vector) -> Tile {
-  first = brightness_at(0)
-  var tile = Tile { highest: first, lowest: first, top: Totals {}, rest: Totals {} }
-  tile.top.add(first)
+// One row of a tile. `is_cut` is 1 if the picture ends inside the tile, and otherwise 0.
+inline fn tile_row<is_cut>(rgb: [u8], width: Side, tile: Size, y: Size) -> Vector {
+  require lanes * tile < width, rgb.size >= 3 * ((cell - 1) * width + lanes * (tile + 1)), y < cell
+  proved require (is_cut == 1) == (width - lanes * tile < lanes)
+  claim every k in 0..64 { result[k] == level(rgb, width, lanes * tile + k, y) }
+
+  brightness = luma.brightness_of(rgb, 3 * lanes * tile + 3 * width * y)
+  if is_cut != 1 { return brightness }
+
+  (kept, end) = (u8(width - lanes * tile), 3 * width * (y + 1))
+  edge = pixel.brightness(rgb[end - 3], rgb[end - 2], rgb[end - 1])
+  vector_of(k => if u8(k) < kept { brightness[k] } else { edge })
+}
+
+inline fn sum_up<is_cut>(rgb: [u8], width: Side, tile: Size, upcoming: Size) -> Tile {
+  require lanes * tile < width, rgb.size >= 3 * ((cell - 1) * width + lanes * (tile + 1))
+  proved require (is_cut == 1) == (width - lanes * tile < lanes)
+  claim result.bounds(rgb, width, tile)
+
+  first = tile_row<is_cut>(rgb, width, tile, 0)
+  var seen = Tile { highest: first, lowest: first, top: Totals {}, rest: Totals {} }
+  seen.top.add(first)
   fetch(rgb, upcoming)
   each_later_row(y => {
+    invariant every done in 0..y {
+      every k in 0..64 {
+        seen.lowest[k] <= level(rgb, width, lanes * tile + k, done) <= seen.highest[k]
+      }
+    }
+
     fetch(rgb, upcoming + 3 * lanes * y)
-    brightness = brightness_at(y)
-    tile.highest = vector_of(k => max(tile.highest[k], brightness[k]))
-    tile.lowest = vector_of(k => min(tile.lowest[k], brightness[k]))
-    tile.rest.add(brightness)
+    brightness = tile_row<is_cut>(rgb, width, tile, y)
+    seen.highest = vector_of(k => max(seen.highest[k], brightness[k]))
+    seen.lowest = vector_of(k => min(seen.lowest[k], brightness[k]))
+    seen.rest.add(brightness)
   })
 
-  tile
+  seen
 }
 
 // This isn't a loop, so that the compiler can follow each sum's range, and needs no guards.
-inline fn each_later_row(visit: fn(Size)) {
+inline fn each_later_row(visit: fn(Int)) {
   visit(1)
   visit(2)
   visit(3)
@@ -180,10 +549,12 @@ inline fn fetch(rgb: [u8], at: Int) {
 // Stores the highest lane of each cell.
 inline fn store_highest(edit cells: [u8], values: Vector) {
   require cells.size == cells_in_tile
+  claim every k in 0..64 { values[k] <= cells[k / cell] }
 
   halves = vector_of(k => max(values[k], values[k ^ 4]))
   quarters = vector_of(k => max(halves[k], halves[k ^ 2]))
   highest = vector_of(k => max(quarters[k], quarters[k ^ 1]))
+  prove every k in 0..64 { values[k] <= highest[k / cell * cell] } by { cases k }
   for k in 0..cells_in_tile { cells[k] = highest[cell * k] }
 }
 

@@ -53,9 +53,10 @@ test "the samples are the plain version's backdrop at every eighth pixel" (seed:
 
   // A band may start at any row of cells.
   first_row = rng.below(height.ceil_div(cell))
-  size = cells_in_tile * (width.ceil_div(lanes) + 1) * (height.ceil_div(cell) - first_row)
+  rows = height.ceil_div(cell) - first_row
+  size = cells_in_tile * (width.ceil_div(lanes) + 1) * rows
   var lightest = List.filled(size, u8(0)), darkest = List.filled(size, u8(0))
-  counts = glance_at_band(picture, first_row, edit lightest, edit darkest).counts
+  counts = glance_at_band(picture, first_row, rows, edit lightest, edit darkest).counts
 
   var expected = [0; 256]
   for y in cell * first_row..height by 8 {

@@ -34,8 +34,7 @@ pub data Survey {
 type Finding { tally: Tally, legibility: Percent = 0 }
 
 pub fn Survey.new(seen: Glance, request: Request) -> Survey {
-  proved require seen.tiles == request.picture.width.ceil_div(64),
-    seen.rows == request.picture.height.ceil_div(8)
+  proved require seen.picture == request.picture
   proved require every spot in request.spots {
     spot.is_part_of(request.picture.width, request.picture.height)
   }
