@@ -565,67 +565,360 @@ const cells_in_batch = 8000
 pub fn Glance.busy_tiles(self, strength: Strength) -> List<Bool> {
   claim result.size == @rows * @tiles
 
+  // All of the visibility can be reached at every pixel of the other tiles.
+  claim every y in 0..@picture.height {
+    every x in 0..@picture.width {
+      result.get(y / cell * @tiles + x / lanes) == true
+        or @scene(strength).clarity(x, y) == strength.visibility
+    }
+  } by {
+    prove @tile_is_calm(y / cell * @tiles + x / lanes, strength)
+        == @is_calm_tile(x / lanes, y / cell, strength) by {
+      tile_is_at(@tiles, x / lanes, y / cell)
+    }
+
+    prove 0 <= y / cell * @tiles <= @rows * @tiles - @tiles
+    if @is_calm_tile(x / lanes, y / cell, strength) { calm_cell_is_clear(self, strength, x, y) }
+  }
+
   var busy = List.filled(@rows * @tiles, false)
   batch_rows = max(cells_in_batch / @stride, 16)
-  busy.parallel_chunks(batch_rows * @tiles, (first, edit batch) => {
-    @find_busy(edit batch, first / @tiles, strength)
+  parallel.each_index(@rows.ceil_div(batch_rows), index => {
+    invariant busy.size == @rows * @tiles
+    invariant every at in 0..min(index * batch_rows * @tiles, busy.size) {
+      busy[at] or @tile_is_calm(at, strength)
+    }
+
+    (first, rows) = (index * batch_rows, min(batch_rows, @rows - index * batch_rows))
+    prove 0 <= first < @rows
+    prove min((index + 1) * batch_rows * @tiles, busy.size) == first * @tiles + rows * @tiles
+    @find_busy(edit busy.chunk_up_to(index, batch_rows * @tiles), first, rows, strength)
   })
 
+  prove @rows.ceil_div(batch_rows) * batch_rows * @tiles >= busy.size
   busy
 }
 
-simd fn Glance.find_busy(self, edit busy: [Bool], first_row: Size, strength: Strength) {
-  (stride, rows) = (@stride, busy.size / @tiles)
-  start = border(stride) + first_row * stride
+pub spec fn Glance.scene(self, strength: Strength) -> Scene {
+  pixel.scene_of(@picture, @pivot, strength)
+}
 
-  // A pixel's backdrop is between the extremes of the cells around it, which limits its deviation.
-  // These two maps also have the ring of cells around the batch.
-  skipped = start - stride - 1
-  var deviation = List.filled((rows + 2) * stride + 2 * lanes, u8(0)), room = copy deviation
-  for at in 0..(rows + 2) * stride + 2 by lanes {
-    (light, dark) = (load(@lightest, skipped + at), load(@darkest, skipped + at))
-    light_near = highest_around(@lightest, skipped + at, stride)
-    dark_near = highest_around(@darkest, skipped + at, stride)
-    store(edit deviation, at, vector_of(k => {
-      max(light[k].saturating_sub(255 - dark_near[k]), dark[k].saturating_sub(255 - light_near[k]))
-    }))
+// Where the maps have the cell at that column and row.
+spec fn Glance.place(self, column: Int, row: Int) -> Int {
+  2 * (@stride + lanes) + row * @stride + column
+}
 
-    store(edit room, at, vector_of(k => {
-      to_white = if 255 - dark_near[k] < @pivot { 255 - light[k] } else { 255 }
-      if light_near[k] < @pivot { to_white } else { min(to_white, 255 - dark[k]) }
-    }))
+// A pixel's backdrop is between the extremes of the cells around it, which limits its deviation.
+spec fn Glance.most_deviation(self, at: Int) -> Int {
+  opaque
+  below = entry(@lightest, at) - (255 - highest_near(@darkest, at, @stride))
+  above = entry(@darkest, at) - (255 - highest_near(@lightest, at, @stride))
+  max(max(below, above), 0)
+}
+
+// It also says which inks the pixel might get.
+spec fn Glance.least_room(self, at: Int) -> Int {
+  opaque
+  to_white = if 255 - highest_near(@darkest, at, @stride) < @pivot {
+    255 - entry(@lightest, at)
+  } else {
+    255
   }
 
-  // Its texture is no more than the highest deviation around it.
-  var shortfall = List.filled(rows * stride + lanes, u8(0))
-  for at in 0..rows * stride by lanes {
+  if highest_near(@lightest, at, @stride) < @pivot {
+    to_white
+  } else {
+    min(to_white, 255 - entry(@darkest, at))
+  }
+}
+
+// How deep a texture the cell can take, and still reach the visibility.
+spec fn Glance.spare_reach(self, at: Int, strength: Strength) -> Int {
+  @least_room(at) * strength.max_opacity / 255 - strength.visibility
+}
+
+// A pixel's texture is no more than the highest deviation around it.
+spec fn Glance.is_calm(self, at: Int, strength: Strength) -> Bool {
+  opaque
+  highest_of(at, @stride, near => @most_deviation(near)) <= @spare_reach(at, strength)
+}
+
+spec fn Glance.is_calm_tile(self, tile: Int, row: Int, strength: Strength) -> Bool {
+  every column in cells_in_tile * tile..cells_in_tile * (tile + 1) {
+    @is_calm(@place(column, row), strength)
+  }
+}
+
+// The same, by the tile's number.
+spec fn Glance.tile_is_calm(self, number: Int, strength: Strength) -> Bool {
+  opaque
+  @is_calm_tile(number % max(@tiles, 1), number / max(@tiles, 1), strength)
+}
+
+proof fn tile_is_at(tiles: Int, tile: Int, row: Int) {
+  require 0 <= tile < tiles, row >= 0
+  claim (row * tiles + tile) % tiles == tile and (row * tiles + tile) / tiles == row
+}
+
+// The highest of the 3 by 3 cells around one.
+spec fn highest_of(at: Int, stride: Int, value: fn(Int) -> Int) -> Int {
+  above = max(max(value(at - stride - 1), value(at - stride)), value(at - stride + 1))
+  beside = max(max(value(at - 1), value(at)), value(at + 1))
+  below = max(max(value(at + stride - 1), value(at + stride)), value(at + stride + 1))
+  max(max(above, beside), below)
+}
+
+spec fn highest_near(map: [u8], at: Int, stride: Int) -> Int {
+  opaque
+
+  claim 0 <= result <= 255
+
+  highest_of(at, stride, near => entry(map, near))
+}
+
+// `near` is one of the 3 by 3 cells around `at`.
+spec fn is_near(near: Int, at: Int, stride: Int) -> Bool {
+  -1 <= near - (at - stride) <= 1 or -1 <= near - at <= 1 or -1 <= near - (at + stride) <= 1
+}
+
+spec fn Glance.has_pixel(self, x: Int, y: Int) -> Bool {
+  0 <= x < @picture.width and 0 <= y < @picture.height
+}
+
+// The cell of a pixel, or of the one at the edge that's repeated there.
+spec fn Glance.cell_of(self, x: Int, y: Int) -> Int {
+  @place(model.nearest(x, @picture.width) / cell, model.nearest(y, @picture.height) / cell)
+}
+
+proof fn pixel_is_bounded(seen: Glance, x: Int, y: Int) {
+  spec column = model.nearest(x, seen.picture.width)
+  spec row = model.nearest(y, seen.picture.height)
+
+  claim 255 - entry(seen.darkest, seen.cell_of(x, y))
+    <= model.brightness(seen.picture, x, y)
+    <= entry(seen.lightest, seen.cell_of(x, y))
+
+  prove bounds_cell(
+    seen.lightest,
+    seen.darkest,
+    seen.cell_of(x, y),
+    seen.picture,
+    column / cell,
+    row / cell,
+  )
+  prove model.brightness(seen.picture, x, y) == model.brightness(seen.picture, column, row)
+}
+
+proof fn window_is_near(seen: Glance, x: Int, y: Int, column: Int, row: Int) {
+  require seen.has_pixel(x, y), -7 <= column - x <= 7, -7 <= row - y <= 7
+  claim is_near(seen.cell_of(column, row), seen.cell_of(x, y), seen.stride)
+
+  down = model.nearest(row, seen.picture.height) / cell - y / cell
+  prove down == -1 or down == 0 or down == 1
+}
+
+proof fn backdrop_is_bounded(seen: Glance, x: Int, y: Int) {
+  spec low = 255 - highest_near(seen.darkest, seen.cell_of(x, y), seen.stride)
+  spec high = highest_near(seen.lightest, seen.cell_of(x, y), seen.stride)
+
+  require seen.has_pixel(x, y)
+
+  claim low <= model.backdrop(seen.picture, x, y) <= high
+
+  prove every row in y - 7..=y + 7 {
+    every column in x - 7..=x + 7 { low <= model.brightness(seen.picture, column, row) <= high }
+  } by {
+    window_is_near(seen, x, y, column, row)
+    pixel_is_bounded(seen, column, row)
+    near_is_lower(seen.lightest, seen.cell_of(column, row), seen.cell_of(x, y), seen.stride)
+    near_is_lower(seen.darkest, seen.cell_of(column, row), seen.cell_of(x, y), seen.stride)
+  }
+
+  mean_is_between(x, y, (column, row) => model.brightness(seen.picture, column, row), low, high)
+}
+
+proof fn mean_is_between(x: Int, y: Int, value: fn(Int, Int) -> Int, low: Int, high: Int) {
+  require every row in y - 7..y + 8 {
+    every column in x - 7..x + 8 { low <= value(column, row) <= high }
+  }
+
+  require low >= 0
+  claim low <= model.mean_around(x, y, value) <= high
+
+  prove every across in 0..15 {
+    15 * low <= range_list(0, 15).sum(down => value(x - 7 + across, y - 7 + down)) <= 15 * high
+  } by {
+    prove every down in 0..15 { low <= value(x - 7 + across, y - 7 + down) <= high }
+    sum_bounds(range_list(0, 15), down => value(x - 7 + across, y - 7 + down), low, high)
+  }
+
+  sum_bounds(
+    range_list(0, 15),
+    across => range_list(0, 15).sum(down => value(x - 7 + across, y - 7 + down)),
+    15 * low,
+    15 * high,
+  )
+}
+
+proof fn near_is_lower(map: [u8], near: Int, at: Int, stride: Int) {
+  require is_near(near, at, stride)
+  claim entry(map, near) <= highest_near(map, at, stride)
+}
+
+proof fn deviation_is_bounded(seen: Glance, x: Int, y: Int) {
+  claim model.deviation(seen.picture, x, y) <= seen.most_deviation(seen.cell_of(x, y))
+
+  (column, row) = (model.nearest(x, seen.picture.width), model.nearest(y, seen.picture.height))
+  backdrop_is_bounded(seen, column, row)
+  pixel_is_bounded(seen, column, row)
+}
+
+proof fn near_is_calm(seen: Glance, near: Int, at: Int, strength: Strength) {
+  require is_near(near, at, seen.stride), seen.is_calm(at, strength)
+  claim 0 <= seen.most_deviation(near) <= seen.spare_reach(at, strength)
+}
+
+// This is why a calm tile can be skipped.
+proof fn calm_cell_is_clear(seen: Glance, strength: Strength, x: Int, y: Int) {
+  spec at = seen.cell_of(x, y)
+  spec spare = seen.spare_reach(at, strength)
+
+  require seen.has_pixel(x, y), seen.is_calm(at, strength)
+
+  claim seen.scene(strength).clarity(x, y) == strength.visibility
+
+  prove every row in y - 7..=y + 7 {
+    every column in x - 7..=x + 7 { 0 <= model.deviation(seen.picture, column, row) <= spare }
+  } by {
+    window_is_near(seen, x, y, column, row)
+    deviation_is_bounded(seen, column, row)
+    near_is_calm(seen, seen.cell_of(column, row), at, strength)
+  }
+
+  mean_is_between(x, y, (column, row) => model.deviation(seen.picture, column, row), 0, spare)
+  prove model.texture(seen.picture, x, y) <= spare
+  prove seen.scene(strength).room(x, y) >= seen.least_room(at) >= 0 by {
+    backdrop_is_bounded(seen, x, y)
+    pixel_is_bounded(seen, x, y)
+  }
+
+  mul_monotonic(seen.least_room(at), seen.scene(strength).room(x, y), strength.max_opacity)
+}
+
+simd fn Glance.find_busy(self, edit busy: [Bool], first_row: Size, rows: Size, strength: Strength) {
+  proved require busy.size == rows * @tiles, first_row + rows <= @rows
+  claim every at in 0..busy.size { busy[at] or @tile_is_calm(first_row * @tiles + at, strength) }
+
+  prove 0 <= (first_row + rows) * @stride <= @rows * @stride
+  shortfall = @most_shortfall(border(@stride) + first_row * @stride, rows * @stride, strength)
+  for row in 0..rows {
+    invariant every at in 0..row * @tiles {
+      busy[at] or @tile_is_calm(first_row * @tiles + at, strength)
+    }
+
+    prove 0 <= row * @tiles <= busy.size - @tiles and 0 <= row * @stride <= rows * @stride - @stride
+    cells = shortfall[row * @stride..][..cells_in_tile * @tiles]
+    for tile in 0..@tiles {
+      invariant every at in 0..row * @tiles + tile {
+        busy[at] or @tile_is_calm(first_row * @tiles + at, strength)
+      }
+
+      is_busy = cells.load_le64(cells_in_tile * tile) != 0
+      prove is_busy
+        or every column in cells_in_tile * tile..cells_in_tile * (tile + 1) { cells[column] == 0 }
+      prove is_busy or @is_calm_tile(tile, first_row + row, strength)
+      proof tile_is_at(@tiles, tile, first_row + row)
+      busy[row * @tiles + tile] = is_busy
+    }
+  }
+}
+
+// The most that a pixel might fall short by, in each of the `count` cells from `start` on.
+inline fn Glance.most_shortfall(self, start: Size, count: Size, strength: Strength) -> List<u8> {
+  proved require border(@stride) <= start, start + count + border(@stride) <= @lightest.size
+  claim result.size >= count
+  claim every at in 0..count { result[at] != 0 or @is_calm(start + at, strength) }
+
+  // These two maps also have the ring of cells around the batch.
+  stride = @stride
+  (skipped, size) = (start - stride - 1, count + 2 * stride + 2)
+  var deviation = List.filled(count + 2 * stride + 2 * lanes, u8(0)), room = copy deviation
+  for index in 0..size.ceil_div(lanes) {
+    invariant deviation.size == count + 2 * stride + 2 * lanes and room.size == deviation.size
+    invariant every at in 0..lanes * index {
+      deviation[at] == @most_deviation(skipped + at) and room[at] == @least_room(skipped + at)
+    }
+
+    (most, least) = @limits_at(skipped + lanes * index)
+    store(edit deviation, lanes * index, most)
+    store(edit room, lanes * index, least)
+  }
+
+  var shortfall = List.filled(count + lanes, u8(0))
+  for index in 0..count.ceil_div(lanes) {
+    invariant shortfall.size == count + lanes
+    invariant every at in 0..min(lanes * index, count) {
+      shortfall[at] != 0 or @is_calm(start + at, strength)
+    }
+
+    at = lanes * index
     (least, texture) =
       (load(room, stride + 1 + at), highest_around(deviation, stride + 1 + at, stride))
     reach = vector.widened(k => pixel.reach(least[k], strength.max_opacity))
-    store(
-      edit shortfall,
-      at,
-      vector_of(k => pixel.shortfall(reach[k], texture[k], strength.visibility)),
-    )
+    short = vector_of(k => pixel.shortfall(reach[k], texture[k], strength.visibility))
+    prove every k in 0..min(lanes, count - at) {
+      short[k] != 0 or @is_calm(start + at + k, strength)
+    } by {
+      prove texture[k] == highest_of(start + at + k, stride, near => @most_deviation(near)) by {
+        unfold highest_near(deviation, stride + 1 + at + k, stride)
+      }
+
+      prove reach[k] - strength.visibility == @spare_reach(start + at + k, strength)
+    }
+
+    store(edit shortfall, at, short)
   }
 
-  for row in 0..rows {
-    cells = shortfall[row * stride..][..cells_in_tile * @tiles]
-    for tile, edit is_busy in busy.chunk(row, @tiles) {
-      is_busy = cells.load_le64(cells_in_tile * tile) != 0
-    }
-  }
+  shortfall
+}
+
+// The most deviation and the least room in each of 64 cells.
+inline fn Glance.limits_at(self, at: Size) -> (Vector, Vector) {
+  proved require @stride < at <= @lightest.size - @stride - 1 - lanes
+  claim every k in 0..64 { result.0[k] == @most_deviation(at + k) }
+  claim every k in 0..64 { result.1[k] == @least_room(at + k) }
+
+  (light, dark) = (load(@lightest, at), load(@darkest, at))
+  light_near = highest_around(@lightest, at, @stride)
+  dark_near = highest_around(@darkest, at, @stride)
+  deviation = vector_of(k => {
+    max(light[k].saturating_sub(255 - dark_near[k]), dark[k].saturating_sub(255 - light_near[k]))
+  })
+
+  room = vector_of(k => {
+    to_white = if 255 - dark_near[k] < @pivot { 255 - light[k] } else { 255 }
+    if light_near[k] < @pivot { to_white } else { min(to_white, 255 - dark[k]) }
+  })
+
+  (deviation, room)
 }
 
 // The highest of the 3 by 3 cells around each of 64.
 inline fn highest_around(map: [u8], at: Size, stride: Size) -> Vector {
-  var highest = [u8(0); 64]
-  for row in 0..3 {
-    for column in 0..3 {
-      values = load(map, at + (row - 1) * stride + column - 1)
-      highest = vector_of(k => max(highest[k], values[k]))
-    }
+  proved require stride < at <= map.size - stride - 1 - lanes
+  claim every k in 0..64 { result[k] == highest_near(map, at + k, stride) }
+
+  (above, beside) = (highest_beside(map, at - stride), highest_beside(map, at))
+  below = highest_beside(map, at + stride)
+  vector_of(k => max(max(above[k], beside[k]), below[k]))
+}
+
+inline fn highest_beside(map: [u8], at: Size) -> Vector {
+  proved require 0 < at <= map.size - 1 - lanes
+  claim every k in 0..64 {
+    result[k] == max(max(entry(map, at + k - 1), entry(map, at + k)), entry(map, at + k + 1))
   }
 
-  highest
+  (left, middle, right) = (load(map, at - 1), load(map, at), load(map, at + 1))
+  vector_of(k => max(max(left[k], middle[k]), right[k]))
 }

@@ -71,6 +71,6 @@ test "a batch of rows is as busy as it is in the whole picture" (seed: u32) {
   seen = Glance.new(samples.mottled(1 + rng.below(200), 1 + rng.below(90), 40, edit rng))
   first = rng.below(seen.rows)
   var batch = List.filled(seen.tiles * (1 + rng.below(seen.rows - first)), false)
-  seen.find_busy(edit batch, first, usual)
+  seen.find_busy(edit batch, first, batch.size / seen.tiles, usual)
   expect batch == seen.busy_tiles(usual)[first * seen.tiles..][..batch.size]
 }
