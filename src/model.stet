@@ -107,13 +107,17 @@ pub spec data Overlay {
   protected: List<Rect>,
 }
 
-// The coverage at a pixel of the picture, if the mask is placed at `area`.
-pub spec fn laid(mask: Mask, area: Rect, x: Int, y: Int) -> Int {
+// A mask is clear beyond its edges.
+pub spec fn mask_at(mask: Mask, across: Int, down: Int) -> Int {
   claim 0 <= result <= 255
 
-  (across, down) = (x - area.x, y - area.y)
   if not (0 <= across < mask.width and 0 <= down < mask.height) { return 0 }
   mask.values.get(down * mask.width + across) else 0
+}
+
+// The coverage at a pixel of the picture, if the mask is placed at `area`.
+pub spec fn laid(mask: Mask, area: Rect, x: Int, y: Int) -> Int {
+  mask_at(mask, x - area.x, y - area.y)
 }
 
 pub spec fn is_inside(area: Rect, x: Int, y: Int) -> Bool {
@@ -159,4 +163,32 @@ pub spec fn row_of(at: Int, width: Side) -> Int {
 pub spec fn stamped(scene: Scene, overlay: Overlay, at: Int) -> Int {
   (x, y) = (column_of(at, scene.picture.width), row_of(at, scene.picture.width))
   scene.inked(scene.picture.rgb.get(at) else 0, x, y, overlay.coverage(x, y))
+}
+
+// A half-covered pixel matters half as much, and is also stamped half as strongly.
+pub spec fn weight(mask: Mask, across: Int, down: Int) -> Int {
+  opaque
+
+  claim 0 <= result <= mask_at(mask, across, down)
+
+  scaled(mask_at(mask, across, down), mask_at(mask, across, down))
+}
+
+pub spec fn total_coverage(mask: Mask) -> Int {
+  opaque
+  range_list(0, mask.width)
+    .sum(across => range_list(0, mask.height).sum(down => mask_at(mask, across, down)))
+}
+
+// Adds up a value for each pixel under a mask whose corner is at (`left`, `top`), by its weight.
+pub spec fn weighed(mask: Mask, left: Int, top: Int, value: fn(Int, Int) -> Int) -> Int {
+  range_list(0, mask.width).sum(across => {
+    range_list(0, mask.height)
+      .sum(down => weight(mask, across, down) * value(left + across, top + down))
+  })
+}
+
+// Rounds down, and is 0 if there's nothing to have a share of.
+pub spec fn percent(part: Int, whole: Int) -> Int {
+  if whole <= 0 { 0 } else { 100 * part / whole }
 }

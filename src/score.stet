@@ -4,6 +4,7 @@
 
 import ./image { Mask, Side }
 import ./layout { Eighths, Grid, steps }
+import ./model
 import ./patch { Patch, Rows, bias, max_rows, read_from }
 import ./pixel { Visibility }
 import ./rect { Rect }
@@ -19,47 +20,72 @@ pub type Levels = [u8; slots]
 // Scores one mask anywhere on one picture.
 pub type Scorer {
   height: Side,
-  visibility: Visibility,
+  pub readonly visibility: Visibility,
   strips: List<Strip>,
   // The points that would score 100, and those that the mask earns where all of it is clear.
-  full_points: Int,
+  pub readonly full_points: Int,
   pub readonly best_points: Int,
+  pub readonly mask: ProofOnly<Mask>,
 }
+  claim @height == @mask.height
+  claim @strips.size == @mask.width.ceil_div(lanes) and weights.are_strips_of(@strips, @mask, 0)
+  claim @full_points == @visibility * model.total_coverage(@mask)
+  claim @best_points == @visibility * weights.block_weight(@mask, 0, @mask.width, 0, @mask.height)
 
 pub fn Scorer.new(mask: Mask, visibility: Visibility) -> Scorer {
+  claim result.mask == mask and result.visibility == visibility
+
   strips = weights.strips_of(mask)
+  (coverage, weight) = weights.totals_of(strips, proof_only(mask))
   Scorer {
     height: mask.height,
     visibility,
-    full_points: strips.sum(strip => strip.total_coverage) * visibility,
-    best_points: strips.sum(strip => strip.total_weight) * visibility,
+    full_points: coverage * visibility,
+    best_points: weight * visibility,
     strips,
+    mask: proof_only(mask),
   }
 }
 
 // Rounds down. A blank mask has nothing to read, so it scores 0.
 pub fn Scorer.legibility(self, points: Int) -> Percent {
+  claim if 0 <= points <= @full_points { result == model.percent(points, @full_points) }
+
   if @full_points == 0 { 0 } else { 100 * points / @full_points }
 }
 
-// The legibility at each shift. This is long division, which unlike `/` can be done on vectors.
+// The legibility at each shift.
 pub inline fn Scorer.levels(self, points: Points) -> Levels {
+  claim every at in 0..slots {
+    if 0 <= points[at] <= @full_points { result[at] == model.percent(points[at], @full_points) }
+  }
+
   var levels = [u8(0); slots]
   if @full_points == 0 { return levels }
 
-  full = Size(@full_points)
   for at in 0..slots {
-    var rest = 100 * Size(points[at]), level = 0
-    for bit in reverse 0..7 {
-      fits = rest >= full << bit
-      rest = if fits { rest - (full << bit) } else { rest }
-      level = if fits { level + (1 << bit) } else { level }
-    }
-
-    levels[at] = u8(level)
+    levels[at] = percent_of(Size(points[at]), Size(@full_points))
   }
 
   levels
+}
+
+// This is long division, which unlike `/` can be done on vectors.
+inline fn percent_of(part: Size, whole: Size) -> u8 {
+  claim if 0 < whole and part <= whole { result == model.percent(part, whole) }
+
+  var rest = 100 * part, level = 0
+  for bit in reverse 0..7 {
+    invariant 0 <= level <= 128 - (1 << bit)
+    invariant rest + level * whole == 100 * part and rest >= 0
+    invariant if 0 < whole and part <= whole { rest < whole << bit }
+
+    fits = rest >= whole << bit
+    rest = if fits { rest - (whole << bit) } else { rest }
+    level = if fits { level + (1 << bit) } else { level }
+  }
+
+  u8(level)
 }
 
 // The points that a patch holds for the mask, if the mask is at (`x`, `y`) and spans the patch's
@@ -67,7 +93,10 @@ pub inline fn Scorer.levels(self, points: Points) -> Levels {
 pub simd fn Scorer.points_in(self, patch: Patch, x: Int, y: Int) -> Int {
   var total = 0
   for index, strip in @strips {
-    (weights, offset) = (strip.rows(patch.y - y, patch.rows), patch.offset_of(x + lanes * index))
+    (weights, offset) = (
+      strip.rows(patch.y - y, patch.rows, @mask, proof_only(lanes * index)),
+      patch.offset_of(x + lanes * index),
+    )
     var sums = [i32(0); 16]
     for row in 0..patch.rows {
       values = read_from(patch.biased, row * patch.stride() + offset)
@@ -145,7 +174,7 @@ pub simd fn Scorer.tally_clear(self, grid: Grid, area: Rect) -> Tally {
   for line in grid.lines_reaching(area.y, area.bottom()) {
     (top, bottom) = (max(area.y - line.y, 0), min(area.bottom() - line.y, @height))
     for y in top..bottom by weights.rows_in_words {
-      weights.add_up(edit running, strips, y, min(bottom - y, weights.rows_in_words))
+      weights.add_up(edit running, strips, y, min(bottom - y, weights.rows_in_words), @mask, left)
       for index, span in spans.chunks(steps) {
         edit points = tally.at(tally.first_column + index, line.row)[steps * line.step..][..steps]
         for across, (from, to) in span {
@@ -170,7 +199,10 @@ inline fn Scorer.weigh<n>(
 ) -> (Sums, Sums) {
   top = max(min(tops[0], tops[n - 1]), patch.y)
   rows: Rows = min(max(tops[0], tops[n - 1]) + @height, patch.y + patch.rows) - top
-  (upper, lower) = (strip.rows(top - tops[0], rows), strip.rows(top - tops[n - 1], rows))
+  (upper, lower) = (
+    strip.rows(top - tops[0], rows, @mask, proof_only(0)),
+    strip.rows(top - tops[n - 1], rows, @mask, proof_only(0)),
+  )
   biased = patch.biased[(top - patch.y) * patch.stride()..]
   weigh_rows<n>(upper, lower, biased, patch.stride(), offsets)
 }

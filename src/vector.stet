@@ -101,6 +101,10 @@ pub inline fn is_zero(vector: Vector) -> Bool {
 // Adds four products to each lane. In a short loop that has no other guard, the compiler can tell
 // that this won't overflow. One guard there brings back a test for every sum.
 pub inline fn add_products(sums: Sums, bytes: Vector, factor: fn(Int) -> i32) -> Sums {
+  claim every k in 0..16 {
+    result[k] == sums[k] + quad(k, lane => bytes[lane] * factor(lane))
+  }
+
   sums_of(k => {
     first = i32(bytes[4 * k]) * factor(4 * k)
     second = i32(bytes[4 * k + 1]) * factor(4 * k + 1)
@@ -110,10 +114,47 @@ pub inline fn add_products(sums: Sums, bytes: Vector, factor: fn(Int) -> i32) ->
   })
 }
 
-pub inline fn add_sums(a: Sums, b: Sums) -> Sums { sums_of(k => a[k] + b[k]) }
+// The total of the four values that go into lane `k` of some Sums.
+pub spec fn quad(k: Int, value: fn(Int) -> Int) -> Int {
+  value(4 * k) + value(4 * k + 1) + value(4 * k + 2) + value(4 * k + 3)
+}
+
+pub spec fn lane_total(sums: Sums) -> Int {
+  (sums[0] + sums[1] + sums[2] + sums[3])
+    + (sums[4] + sums[5] + sums[6] + sums[7])
+    + (sums[8] + sums[9] + sums[10] + sums[11])
+    + (sums[12] + sums[13] + sums[14] + sums[15])
+}
+
+pub inline fn total_of(sums: Sums) -> Int {
+  claim result == lane_total(sums)
+
+  sums.sum(sum => Int(sum))
+}
+
+// `first` and `factor` times `second` have all 64 values between them.
+pub proof fn quads_add_up(first: Sums, factor: Int, second: Sums, value: fn(Int) -> Int) {
+  require every k in 0..16 { first[k] + factor * second[k] == quad(k, value) }
+  claim lane_total(first) + factor * lane_total(second) == range_list(0, 64).sum(value)
+
+  prove every n in 0..=16 {
+    range_list(0, 4 * n).sum(value) == first[..n].sum() + factor * second[..n].sum()
+  }
+
+  prove first[..16].sum() == lane_total(first) and second[..16].sum() == lane_total(second)
+}
+
+pub inline fn add_sums(a: Sums, b: Sums) -> Sums {
+  claim every k in 0..16 { result[k] == a[k] + b[k] }
+
+  sums_of(k => a[k] + b[k])
+}
 
 // The sums of neighboring lanes: eight from `a`, and then eight from `b`.
 pub inline fn add_pairs(a: Sums, b: Sums) -> Sums {
+  claim every k in 0..8 { result[k] == a[2 * k] + a[2 * k + 1] }
+  claim every k in 8..16 { result[k] == b[2 * k - 16] + b[2 * k - 15] }
+
   even = sums_of(k => if k < 8 { a[2 * k] } else { b[2 * k - 16] })
   odd = sums_of(k => if k < 8 { a[2 * k + 1] } else { b[2 * k - 15] })
   add_sums(even, odd)
