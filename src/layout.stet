@@ -69,22 +69,62 @@ pub fn Grid.area(self, column: Size, row: Size, shift: Shift) -> Rect {
   }
 }
 
+// Where a copy starts, at the shift numbered `at`.
+pub spec fn Grid.left(self, column: Int, at: Int) -> Int { @across.position(column, at % steps) }
+pub spec fn Grid.top(self, row: Int, at: Int) -> Int { @down.position(row, at / steps) }
+
 // One of the grid's rows, once it has slid `step` eighths of the way down.
 pub data Line { row: Size, step: Eighths, y: Size }
 
 // The lines whose copies reach the pixels from `top` up to `bottom`.
 pub fn Grid.lines_reaching(self, top: Size, bottom: Size) -> List<Line> {
+  claim @are_lines_reaching(result, top, bottom)
+
   var lines = List<Line>()
   (first, end) = @down.reaching(top, bottom)
   lines.reserve(steps * (end - first))
   for row in first..end {
+    invariant @are_lines_before(lines, steps * row, top, bottom)
+
     for step in 0..steps {
+      invariant @are_lines_before(lines, steps * row + step, top, bottom)
+
       y = @down.start(row, step)
       if y < bottom and y + @down.length > top { lines.push(Line { row, step, y }) }
     }
   }
 
   lines
+}
+
+pub spec fn Line.order(self) -> Int { steps * @row + @step }
+
+pub spec fn is_listed(lines: [Line], row: Int, step: Int) -> Bool {
+  any line in lines { line.row == row and line.step == step }
+}
+
+// Each line that reaches those pixels is listed once, and no other is.
+pub spec fn Grid.are_lines_reaching(self, lines: [Line], top: Int, bottom: Int) -> Bool {
+  @are_lines_before(lines, steps * @down.count, top, bottom)
+}
+
+spec fn Grid.are_lines_before(self, lines: [Line], end: Int, top: Int, bottom: Int) -> Bool {
+  (every line in lines {
+    line.order() < end
+      and line.row < @down.count
+      and line.y == @down.position(line.row, line.step)
+      and @down.reaches(line.row, line.step, top, bottom)
+  })
+    and (every row in 0..@down.count {
+      every step in 0..steps {
+        if steps * row + step < end and @down.reaches(row, step, top, bottom) {
+          is_listed(lines, row, step)
+        }
+      }
+    })
+    and every later in 0..lines.size {
+      every earlier in 0..later { lines[earlier].order() < lines[later].order() }
+    }
 }
 
 fn Axis.new(span: Side, length: Side, count: Side) -> Axis {
@@ -105,8 +145,27 @@ pub inline fn Axis.start(self, index: Size, shift: Eighths) -> Size {
   index * @pitch + @slack * shift / 8
 }
 
+// At that shift, the copy is on some of the pixels in `from..to`.
+pub spec fn Axis.reaches(self, index: Int, shift: Int, from: Int, to: Int) -> Bool {
+  @position(index, shift) < to and @position(index, shift) + @length > from
+}
+
+// Only the copies from `first` up to `end` can slide onto those pixels.
+pub spec fn Axis.are_all_reaching(self, first: Int, end: Int, from: Int, to: Int) -> Bool {
+  0 <= first <= end <= @count and every index in 0..@count {
+    every shift in 0..steps {
+      if @reaches(index, shift, from, to) { first <= index < end }
+    }
+  }
+}
+
 // The first copy that can slide onto the pixels in `from..to`, and the one after the last.
 pub fn Axis.reaching(self, from: Size, to: Size) -> (Size, Size) {
+  claim @are_all_reaching(result.0, result.1, from, to)
+  claim every index in result.0..result.1 {
+    @position(index, 0) < to and @position(index, 8) + @length > from
+  }
+
   first = max(from - @slack - @length + 1, 0).ceil_div(@pitch)
   end = min(to.ceil_div(@pitch), @count)
   (min(first, end), end)

@@ -39,6 +39,7 @@ pub spec fn Patch.value(self, x: Int, y: Int) -> Int {
   opaque
 
   claim 0 <= result <= 255
+  claim @has_pixel(x, y) or result == 0
 
   if @has_pixel(x, y) { @cell(y - @y, x - @x + lanes) } else { 0 }
 }
@@ -209,8 +210,8 @@ inline fn Patch.is_clear_at(self, tile: Size) -> Bool {
 
 pub fn Patch.is_empty(self) -> Bool {
   claim if result and @is_sound() {
-    every x: Int {
-      every y: Int { @value(x, y) == 0 }
+    every y in @y..@y + @rows {
+      every x in @x..@x + lanes * @tiles { @value(x, y) == 0 }
     }
   }
 

@@ -3,13 +3,14 @@
 // are its clarity times the mask's weight there.
 
 import ./image { Mask, Side }
-import ./layout { Eighths, Grid, steps }
+import ./layout { Grid, Line, steps }
 import ./model
-import ./patch { Patch, Rows, bias, max_rows, read_from }
+import ./patch { Patch }
 import ./pixel { Visibility }
 import ./rect { Rect }
 import ./tally { Points, Tally, slots }
-import ./vector { Sums, Vector, add_pairs, add_products, lanes, sums_of }
+import ./vector { Sums, lanes }
+import ./weigh
 import ./weights { Running, Strip, weight_before }
 
 pub type Percent = Int where 0 <= it <= 100
@@ -90,64 +91,240 @@ inline fn percent_of(part: Size, whole: Size) -> u8 {
 
 // The points that a patch holds for the mask, if the mask is at (`x`, `y`) and spans the patch's
 // rows.
-pub simd fn Scorer.points_in(self, patch: Patch, x: Int, y: Int) -> Int {
+pub simd fn Scorer.points_in(self, patch: Patch, x: Size, y: Size) -> Int {
+  proved require patch.is_sound(),
+    y <= patch.y,
+    patch.y + patch.rows <= y + @mask.height,
+    x + @mask.width <= 1 << 56
+  claim result == weigh.patch_points(@mask, x, y, patch)
+
   var total = 0
   for index, strip in @strips {
-    (weights, offset) = (
-      strip.rows(patch.y - y, patch.rows, @mask, proof_only(lanes * index)),
-      patch.offset_of(x + lanes * index),
-    )
-    var sums = [i32(0); 16]
-    for row in 0..patch.rows {
-      values = read_from(patch.biased, row * patch.stride() + offset)
-      sums = add_products(sums, weights[row], k => values[k])
-    }
+    invariant total == weigh.first_points(@mask, x, y, patch, index)
 
-    total += sums.sum(sum => Int(sum))
+    total += weigh.at_one_place(strip, @mask, index, x, y, patch)
   }
 
+  proof weigh.strips_add_up(@mask, x, y, patch, @strips.size)
   total
+}
+
+pub spec fn Scorer.is_on(self, grid: Grid) -> Bool {
+  grid.across.length == @mask.width
+    and grid.down.length == @mask.height
+    and grid.across.span() <= 1 << 56
+    and grid.down.span() <= 1 << 56
+}
+
+// What the patch's first `count` strips add to one copy's points, at the shift numbered `at`.
+spec fn Scorer.gain(
+  self,
+  grid: Grid,
+  patch: Patch,
+  column: Int,
+  row: Int,
+  at: Int,
+  count: Int,
+) -> Int {
+  if at >= steps * steps {
+    0
+  } else {
+    weigh.first_points(@mask, grid.left(column, at), grid.top(row, at), patch, count)
+  }
+}
+
+// The tally has all the rows of copies that can reach the patch.
+spec fn has_rows_for(tally: Tally, grid: Grid, patch: Patch) -> Bool {
+  tally.end_column <= grid.across.count
+    and grid.down.are_all_reaching(tally.first_row, tally.end_row, patch.y, patch.y + patch.rows)
 }
 
 // Adds the points that a patch holds for each copy of the mask, wherever the grid has slid to.
 pub simd fn Scorer.tally(self, grid: Grid, patch: Patch, edit tally: Tally) {
-  proved require patch.is_sound()
+  proved require patch.is_sound(),
+    @is_on(grid),
+    has_rows_for(tally, grid, patch),
+    patch.y + patch.rows <= 1 << 56
+  claim tally.has_copies_of(old tally)
+  claim every column in tally.first_column..tally.end_column {
+    every row in tally.first_row..tally.end_row {
+      every at in 0..slots {
+        tally.points(column, row, at)
+          == (old tally).points(column, row, at)
+            + if at >= steps * steps {
+              0
+            } else {
+              weigh.patch_points(@mask, grid.left(column, at), grid.top(row, at), patch)
+            }
+      }
+    }
+  } by {
+    weigh.strips_add_up(@mask, grid.left(column, at), grid.top(row, at), patch, @strips.size)
+  }
 
-  if patch.is_empty() { return }
+  if patch.is_empty() {
+    prove every column in tally.first_column..tally.end_column {
+      every row in tally.first_row..tally.end_row {
+        every at in 0..slots { @gain(grid, patch, column, row, at, @strips.size) == 0 }
+      }
+    } by {
+      prove every count in 0..=@strips.size {
+        weigh.first_points(@mask, grid.left(column, at), grid.top(row, at), patch, count) == 0
+      } by {
+        weigh.miss_has_no_points(@mask, grid.left(column, at), grid.top(row, at), patch, count - 1)
+      }
+    }
+
+    return
+  }
 
   lines = grid.lines_reaching(patch.y, patch.y + patch.rows)
-  if lines.is_empty() { return }
-
   for column in tally.first_column..tally.end_column {
-    var starts = [Size(0); steps]
-    for step in 0..steps { starts[step] = grid.across.start(column, step) }
-
-    for index, strip in @strips {
-      var offsets = [Size(0); steps], is_live = false
-      for step in 0..steps {
-        offsets[step] = patch.offset_of(starts[step] + lanes * index)
-        is_live |= patch.is_live_at(starts[step] + lanes * index)
-      }
-
-      if not is_live { continue }
-
-      // Loading the patch takes longer than multiplying it, so each load serves two lines.
-      var next: Size = 0
-      while next < lines.size {
-        upper = lines[next]
-        if lines.get(next + 1) is some(lower) and (lower.y - upper.y).abs() <= @height {
-          totals = @weigh(strip, [upper.y, lower.y], patch, offsets)
-          add_totals(edit tally.at(column, upper.row), upper.step, totals.0)
-          add_totals(edit tally.at(column, lower.row), lower.step, totals.1)
-          next += 2
-        } else {
-          totals = @weigh(strip, [upper.y], patch, offsets)
-          add_totals(edit tally.at(column, upper.row), upper.step, totals.0)
-          next += 1
+    invariant tally.has_copies_of(old tally)
+    invariant every each in tally.first_column..tally.end_column {
+      every row in tally.first_row..tally.end_row {
+        every at in 0..slots {
+          tally.points(each, row, at)
+            == (old tally).points(each, row, at)
+              + @gain(grid, patch, each, row, at, if each < column { @strips.size } else { 0 })
         }
       }
     }
+
+    lefts = weigh.at_each_step(step => grid.across.start(column, step))
+    prove every step in 0..steps { lefts[step] == grid.across.position(column, step) } by {
+      cases step
+    }
+
+    for index in 0..@strips.size {
+      invariant tally.has_copies_of(old tally)
+      invariant every each in tally.first_column..tally.end_column {
+        every row in tally.first_row..tally.end_row {
+          every at in 0..slots {
+            tally.points(each, row, at)
+              == (old tally).points(each, row, at) + @gain(
+                grid,
+                patch,
+                each,
+                row,
+                at,
+                if each < column { @strips.size } else if each == column { index } else { 0 },
+              )
+          }
+        }
+      }
+
+      @tally_strip(grid, lines, patch, column, lefts, index, edit tally)
+    }
   }
+}
+
+// What one strip adds to a copy's points.
+spec fn Scorer.strip_gain(
+  self,
+  grid: Grid,
+  patch: Patch,
+  column: Int,
+  row: Int,
+  at: Int,
+  index: Int,
+) -> Int {
+  if at >= steps * steps {
+    0
+  } else {
+    weigh.strip_points(@mask, grid.left(column, at), grid.top(row, at), patch, index)
+  }
+}
+
+// Does that for one strip of the copies in one column, which slide to each of the `lefts`.
+inline fn Scorer.tally_strip(
+  self,
+  grid: Grid,
+  lines: [Line],
+  patch: Patch,
+  column: Size,
+  lefts: [Size; steps],
+  index: Size,
+  edit tally: Tally,
+) {
+  proved require patch.is_sound(),
+    @is_on(grid),
+    has_rows_for(tally, grid, patch),
+    index < @strips.size
+  proved require tally.first_column <= column < tally.end_column
+  proved require grid.are_lines_reaching(lines, patch.y, patch.y + patch.rows)
+  proved require every step in 0..steps { lefts[step] == grid.across.position(column, step) }
+  claim tally.has_copies_of(old tally)
+  claim every each in tally.first_column..tally.end_column {
+    every row in tally.first_row..tally.end_row {
+      every at in 0..slots {
+        tally.points(each, row, at)
+          == (old tally).points(each, row, at)
+            + if each == column { @strip_gain(grid, patch, column, row, at, index) } else { 0 }
+      }
+    }
+  } by {
+    if at < steps * steps
+        and weigh.misses(@mask, grid.left(column, at), grid.top(row, at), patch, index) {
+      weigh.miss_has_no_points(@mask, grid.left(column, at), grid.top(row, at), patch, index)
+    }
+  }
+
+  var offsets = [Size(0); steps], is_live = false
+  for step in 0..steps {
+    invariant every done in 0..step { offsets[done] == patch.offset(lefts[done] + lanes * index) }
+    invariant is_live or every done in 0..step {
+      every y in patch.y..patch.y + patch.rows {
+        every k in 0..64 { patch.value(lefts[done] + lanes * index + k, y) == 0 }
+      }
+    }
+
+    offsets[step] = patch.offset_of(lefts[step] + lanes * index)
+    is_live |= patch.is_live_at(lefts[step] + lanes * index)
+  }
+
+  if not is_live { return }
+
+  // Loading the patch takes longer than multiplying it, so each load serves two lines.
+  strip = @strips[index]
+  var next: Size = 0
+  while next < lines.size {
+    invariant next <= lines.size and tally.has_copies_of(old tally)
+    invariant every each in tally.first_column..tally.end_column {
+      every row in tally.first_row..tally.end_row {
+        every at in 0..slots {
+          tally.points(each, row, at)
+            == (old tally).points(each, row, at)
+              + if each == column and layout.is_listed(lines[..next], row, at / steps) {
+                @strip_gain(grid, patch, column, row, at, index)
+              } else {
+                0
+              }
+        }
+      }
+    }
+
+    upper = lines[next]
+    prove not layout.is_listed(lines[..next], upper.row, upper.step)
+    if lines.get(next + 1) is some(lower) and (lower.y - upper.y).abs() <= @height {
+      prove not layout.is_listed(lines[..next + 1], lower.row, lower.step)
+      totals =
+        weigh.at_each_place(strip, @height, [upper.y, lower.y], offsets, patch, @mask, index, lefts)
+      tally.add(column, upper.row, upper.step, gains_of(totals.0))
+      tally.add(column, lower.row, lower.step, gains_of(totals.1))
+      next += 2
+    } else {
+      totals = weigh.at_each_place(strip, @height, [upper.y], offsets, patch, @mask, index, lefts)
+      tally.add(column, upper.row, upper.step, gains_of(totals.0))
+      next += 1
+    }
+  }
+}
+
+inline fn gains_of(totals: Sums) -> [Int; steps] {
+  claim every step in 0..steps { result[step] == totals[step] } by { cases step }
+
+  weigh.at_each_step(step => Int(totals[step]))
 }
 
 // The points that each copy would earn in `area`, if all of the visibility were reached there.
@@ -176,79 +353,13 @@ pub simd fn Scorer.tally_clear(self, grid: Grid, area: Rect) -> Tally {
     for y in top..bottom by weights.rows_in_words {
       weights.add_up(edit running, strips, y, min(bottom - y, weights.rows_in_words), @mask, left)
       for index, span in spans.chunks(steps) {
-        edit points = tally.at(tally.first_column + index, line.row)[steps * line.step..][..steps]
-        for across, (from, to) in span {
-          points[across] += @visibility
-            * (weight_before(running, to) - weight_before(running, from))
-        }
+        tally.add(tally.first_column + index, line.row, line.step, weigh.at_each_step(across => {
+          @visibility
+            * (weight_before(running, span[across].1) - weight_before(running, span[across].0))
+        }))
       }
     }
   }
 
   tally
-}
-
-// Weighs a strip against the patch at each offset, with the top of the mask at one or two `tops`.
-// The mask has to reach the patch from both. Each total is in the lane of its offset.
-inline fn Scorer.weigh<n>(
-  self,
-  strip: Strip,
-  tops: [Int; n],
-  patch: Patch,
-  offsets: [Size; steps],
-) -> (Sums, Sums) {
-  top = max(min(tops[0], tops[n - 1]), patch.y)
-  rows: Rows = min(max(tops[0], tops[n - 1]) + @height, patch.y + patch.rows) - top
-  (upper, lower) = (
-    strip.rows(top - tops[0], rows, @mask, proof_only(0)),
-    strip.rows(top - tops[n - 1], rows, @mask, proof_only(0)),
-  )
-  biased = patch.biased[(top - patch.y) * patch.stride()..]
-  weigh_rows<n>(upper, lower, biased, patch.stride(), offsets)
-}
-
-simd fn weigh_rows<n>(
-  upper: [Vector],
-  lower: [Vector],
-  biased: [i8],
-  stride: Size,
-  offsets: [Size; steps],
-) -> (Sums, Sums) {
-  require lower.size == upper.size, upper.size <= max_rows
-  require biased.size >= upper.size * stride + lanes
-  require every step in 0..steps { offsets[step] <= stride }
-
-  var first = [[i32(0); 16]; steps], second = [[i32(0); 16]; steps]
-  var first_weight = [i32(0); 16], second_weight = [i32(0); 16]
-  for row in 0..upper.size {
-    line = biased[row * stride..][..stride + lanes]
-    (above, below) = (upper[row], lower[row])
-    first = at_each_step(step => add_products(first[step], above, k => line[offsets[step] + k]))
-    first_weight = add_products(first_weight, above, _ => 1)
-    if n > 1 {
-      second = at_each_step(step => add_products(second[step], below, k => line[offsets[step] + k]))
-      second_weight = add_products(second_weight, below, _ => 1)
-    }
-  }
-
-  (totals_of(first, first_weight), totals_of(second, second_weight))
-}
-
-// This isn't a loop, so that the compiler can follow each sum's range, and needs no guards.
-inline fn at_each_step<T: Plain>(item: fn(Int) -> T) -> [T; steps] {
-  [item(0), item(1), item(2), item(3), item(4), item(5), item(6), item(7), item(8)]
-}
-
-// Lane `k` is the total of `sums[k]`, once the bias is put back.
-inline fn totals_of(sums: [Sums; steps], weight: Sums) -> Sums {
-  nothing = [i32(0); 16]
-  low = add_pairs(add_pairs(sums[0], sums[1]), add_pairs(sums[2], sums[3]))
-  high = add_pairs(add_pairs(sums[4], sums[5]), add_pairs(sums[6], sums[7]))
-  last = add_pairs(add_pairs(sums[8], weight), nothing)
-  totals = add_pairs(add_pairs(low, high), add_pairs(last, nothing))
-  sums_of(k => totals[k] + bias * totals[steps])
-}
-
-inline fn add_totals(edit points: Points, down: Eighths, totals: Sums) {
-  for across in 0..steps { points[steps * down + across] += totals[across] }
 }

@@ -1,6 +1,6 @@
 // Points for the copies near one part of a picture, at each of the grid's shifts.
 
-import ./layout { Grid, steps }
+import ./layout { Eighths, Grid, steps }
 import ./rect { Rect }
 
 // One copy's points at each shift, by `Shift.index`. The last few only fill out a vector.
@@ -15,8 +15,57 @@ pub type Tally {
   pub readonly end_row: Size,
   copies: List<Points>,
 }
+  claim @first_column <= @end_column and @first_row <= @end_row
+  claim @copies.size == (@end_column - @first_column) * (@end_row - @first_row)
+
+pub spec fn Tally.has(self, column: Int, row: Int) -> Bool {
+  @first_column <= column < @end_column and @first_row <= row < @end_row
+}
+
+spec fn Tally.place(self, column: Int, row: Int) -> Int {
+  (row - @first_row) * (@end_column - @first_column) + column - @first_column
+}
+
+// A copy that the tally doesn't have has no points.
+pub spec fn Tally.points(self, column: Int, row: Int, at: Int) -> Int {
+  opaque
+
+  claim @has(column, row) or result == 0
+
+  if @has(column, row) and @copies.get(@place(column, row)) is some(each) {
+    each.get(at) else 0
+  } else {
+    0
+  }
+}
+
+pub spec fn Tally.has_copies_of(self, other: Tally) -> Bool {
+  @first_column == other.first_column
+    and @end_column == other.end_column
+    and @first_row == other.first_row
+    and @end_row == other.end_row
+}
+
+// It has every copy that can slide onto `area`.
+pub spec fn Tally.is_for(self, grid: Grid, area: Rect) -> Bool {
+  grid.across.are_all_reaching(@first_column, @end_column, area.x, area.x + area.width)
+    and grid.down.are_all_reaching(@first_row, @end_row, area.y, area.y + area.height)
+}
 
 pub fn Tally.new(grid: Grid, area: Rect) -> Tally {
+  proved require area.is_within(1 << 56, 1 << 56)
+  claim result.is_for(grid, area)
+  claim every column in result.first_column..result.end_column {
+    grid.across.position(column, 0) < area.x + area.width
+      and grid.across.position(column, 8) + grid.across.length > area.x
+  }
+
+  claim every column in 0..grid.across.count {
+    every row in 0..grid.down.count {
+      every at in 0..slots { result.points(column, row, at) == 0 }
+    }
+  }
+
   (first_column, end_column) = grid.across.reaching(area.x, area.right())
   (first_row, end_row) = grid.down.reaching(area.y, area.bottom())
   copies = List.filled((end_column - first_column) * (end_row - first_row), [0; slots])
@@ -25,8 +74,54 @@ pub fn Tally.new(grid: Grid, area: Rect) -> Tally {
 
 pub inline fn Tally.has_row(self, row: Size) -> Bool { @first_row <= row < @end_row }
 
-pub inline fn Tally.at(self, column: Size, row: Size) -> edit Points {
+pub inline fn Tally.at(self, column: Size, row: Size) -> read Points {
   require @first_column <= column < @end_column, @has_row(row)
+  claim every at in 0..slots { result[at] == @points(column, row, at) }
 
-  @copies[(row - @first_row) * (@end_column - @first_column) + column - @first_column]
+  @copies[@index_of(column, row)]
+}
+
+inline fn Tally.index_of(self, column: Size, row: Size) -> Size {
+  proved require @has(column, row)
+  claim result == @place(column, row) < @copies.size
+
+  proof mul_monotonic(row - @first_row + 1, @end_row - @first_row, @end_column - @first_column)
+  (row - @first_row) * (@end_column - @first_column) + column - @first_column
+}
+
+// Adds to one copy's points at each step across, once the grid has slid `down`.
+pub inline fn Tally.add(edit self, column: Size, row: Size, down: Eighths, gains: [Int; steps]) {
+  proved require @has(column, row)
+  claim @has_copies_of(old self)
+  claim every each_column in @first_column..@end_column {
+    every each_row in @first_row..@end_row {
+      every at in 0..slots {
+        @points(each_column, each_row, at)
+          == (old self).points(each_column, each_row, at)
+            + if each_column == column and each_row == row and at / steps == down {
+              gains[at % steps]
+            } else {
+              0
+            }
+      }
+    }
+  } by {
+    places_differ(self, column, row, each_column, each_row)
+  }
+
+  edit points = @copies[@index_of(column, row)]
+  for across in 0..steps { points[steps * down + across] += gains[across] }
+}
+
+proof fn places_differ(tally: Tally, column: Int, row: Int, other_column: Int, other_row: Int) {
+  spec columns = tally.end_column - tally.first_column
+
+  require tally.has(column, row), tally.has(other_column, other_row)
+
+  claim (tally.place(column, row) == tally.place(other_column, other_row))
+    == (column == other_column and row == other_row)
+
+  prove row == other_row
+    or (row + 1) * columns <= other_row * columns
+    or (other_row + 1) * columns <= row * columns
 }

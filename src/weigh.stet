@@ -1,0 +1,484 @@
+// Multiplies a patch's values by a mask's weights, a strip at a time, and adds them up.
+
+import ./image { Mask }
+import ./layout { steps }
+import ./model { weight }
+import ./patch { Patch, Rows, bias, max_rows }
+import ./vector { Sums, Vector, add_pairs, add_products, lane_total, lanes, quad, sums_of }
+import ./weights { Strip }
+
+// The points that a patch holds for a mask whose corner is at (`left`, `top`).
+pub spec fn patch_points(mask: Mask, left: Int, top: Int, values: Patch) -> Int {
+  opaque
+  model.weighed(mask, left, top, (x, y) => values.value(x, y))
+}
+
+// The part of those that's in one of the mask's columns, from its row `from` up to `to`.
+spec fn column_points(
+  mask: Mask,
+  left: Int,
+  top: Int,
+  values: Patch,
+  across: Int,
+  from: Int,
+  to: Int,
+) -> Int {
+  claim 0 <= result <= 255 * 255 * max(to - from, 0)
+
+  range_list(from, to)
+    .sum(down => weight(mask, across, down) * values.value(left + across, top + down))
+}
+
+// The part that's in one strip, and in the first `count` strips.
+pub spec fn strip_points(mask: Mask, left: Int, top: Int, values: Patch, index: Int) -> Int {
+  opaque
+  range_list(0, 64)
+    .sum(lane => column_points(mask, left, top, values, lanes * index + lane, 0, mask.height))
+}
+
+pub spec fn first_points(mask: Mask, left: Int, top: Int, values: Patch, count: Int) -> Int {
+  if count <= 0 { return 0 }
+  first_points(mask, left, top, values, count - 1)
+    + strip_points(mask, left, top, values, count - 1)
+}
+
+pub proof fn strips_add_up(mask: Mask, left: Int, top: Int, values: Patch, count: Int) {
+  require lanes * count >= mask.width
+  claim first_points(mask, left, top, values, count) == patch_points(mask, left, top, values)
+
+  prove every n in 0..=count {
+    first_points(mask, left, top, values, n) == range_list(0, lanes * n)
+      .sum(across => column_points(mask, left, top, values, across, 0, mask.height))
+  } by {
+    if n > 0 { strip_is_columns(mask, left, top, values, n - 1) }
+  }
+
+  prove every across in mask.width..lanes * count {
+    column_points(mask, left, top, values, across, 0, mask.height) == 0
+  } by {
+    prove every down in 0..mask.height { weight(mask, across, down) == 0 }
+  }
+
+  prove range_list(0, mask.width)
+      .sum(across => column_points(mask, left, top, values, across, 0, mask.height))
+    == patch_points(mask, left, top, values)
+}
+
+proof fn strip_is_columns(mask: Mask, left: Int, top: Int, values: Patch, index: Int) {
+  claim strip_points(mask, left, top, values, index)
+    == range_list(lanes * index, lanes * index + 64)
+      .sum(across => column_points(mask, left, top, values, across, 0, mask.height))
+
+  prove every n in 0..=64 {
+    range_list(0, n)
+        .sum(lane => column_points(mask, left, top, values, lanes * index + lane, 0, mask.height))
+      == range_list(lanes * index, lanes * index + n)
+        .sum(across => column_points(mask, left, top, values, across, 0, mask.height))
+  }
+}
+
+// The strip's pixels all have the value 0, or the mask misses the patch's rows.
+pub spec fn misses(mask: Mask, left: Int, top: Int, values: Patch, index: Int) -> Bool {
+  top >= values.y + values.rows
+    or top + mask.height <= values.y
+    or every y in values.y..values.y + values.rows {
+      every k in 0..64 { values.value(left + lanes * index + k, y) == 0 }
+    }
+}
+
+pub proof fn miss_has_no_points(mask: Mask, left: Int, top: Int, values: Patch, index: Int) {
+  require misses(mask, left, top, values, index)
+  claim strip_points(mask, left, top, values, index) == 0
+
+  prove every lane in 0..64 {
+    column_points(mask, left, top, values, lanes * index + lane, 0, mask.height) == 0
+  } by {
+    prove every down in 0..mask.height {
+      values.value(left + lanes * index + lane, top + down) == 0
+    }
+  }
+}
+
+// Only the rows that are in both the mask and the patch have any points.
+proof fn rows_have_all_points(
+  mask: Mask,
+  left: Int,
+  top: Int,
+  values: Patch,
+  across: Int,
+  from: Int,
+  to: Int,
+) {
+  require from <= to,
+    from <= max(values.y - top, 0),
+    to >= min(values.y + values.rows - top, mask.height)
+  claim column_points(mask, left, top, values, across, from, to)
+    == column_points(mask, left, top, values, across, 0, mask.height)
+
+  (first, end) = (min(from, 0), max(to, mask.height))
+  prove every down in first..end {
+    (from <= down < to and 0 <= down < mask.height)
+      or weight(mask, across, down) * values.value(left + across, top + down) == 0
+  } by {
+    prove (from <= down < to and 0 <= down < mask.height)
+      or weight(mask, across, down) == 0
+      or values.value(left + across, top + down) == 0
+  }
+
+  sum_is_within(
+    first,
+    from,
+    to,
+    end,
+    down => weight(mask, across, down) * values.value(left + across, top + down),
+  )
+  sum_is_within(
+    first,
+    0,
+    mask.height,
+    end,
+    down => weight(mask, across, down) * values.value(left + across, top + down),
+  )
+}
+
+pub proof fn sum_is_within(first: Int, from: Int, to: Int, end: Int, value: fn(Int) -> Int) {
+  require first <= from <= to <= end, every at in first..end { from <= at < to or value(at) == 0 }
+  claim range_list(first, end).sum(value) == range_list(from, to).sum(value)
+
+  prove every n in first..=end {
+    range_list(first, n).sum(value) == range_list(from, max(min(n, to), from)).sum(value)
+  }
+}
+
+// Weighs strip `index` of a mask that's at (`left`, `top`), and spans the patch's rows.
+pub inline fn at_one_place(
+  strip: Strip,
+  mask: ProofOnly<Mask>,
+  index: Size,
+  left: Size,
+  top: Size,
+  values: Patch,
+) -> Int {
+  spec from = values.y - top
+
+  proved require strip.is_of(mask, lanes * index),
+    values.is_sound(),
+    lanes * index < mask.width,
+    left + mask.width <= 1 << 56
+  proved require top <= values.y, values.y + values.rows <= top + mask.height
+  claim result == strip_points(mask, left, top, values, index)
+
+  rows = strip.rows(values.y - top, values.rows, mask, proof_only(lanes * index))
+  offset = values.offset_of(left + lanes * index)
+  var sums = [i32(0); 16]
+  for row in 0..values.rows {
+    invariant every k in 0..16 {
+      sums[k] == quad(
+        k,
+        lane => column_points(mask, left, top, values, lanes * index + lane, from, from + row),
+      )
+    }
+
+    loaded = values.vector_at(row, offset)
+    prove every k in 0..64 {
+      column_points(mask, left, top, values, lanes * index + k, from, from + row + 1)
+        == column_points(mask, left, top, values, lanes * index + k, from, from + row)
+          + rows[row][k] * loaded[k]
+    } by {
+      patch.cell_is_value(values, left + lanes * index, row, k)
+    }
+
+    sums = add_products(sums, rows[row], k => loaded[k])
+  }
+
+  prove every k in 0..64 {
+    column_points(mask, left, top, values, lanes * index + k, from, from + values.rows)
+      == column_points(mask, left, top, values, lanes * index + k, 0, mask.height)
+  } by {
+    rows_have_all_points(mask, left, top, values, lanes * index + k, from, from + values.rows)
+  }
+
+  proof vector.quads_add_up(
+    sums,
+    0,
+    sums,
+    lane => column_points(mask, left, top, values, lanes * index + lane, 0, mask.height),
+  )
+  vector.total_of(sums)
+}
+
+// Weighs strip `index` of a mask at each of the `lefts`, with its top at one or two `tops`. The
+// mask has to reach the patch from both. The `offsets` are where the strip then is in the patch.
+pub inline fn at_each_place<n>(
+  strip: Strip,
+  height: Size,
+  tops: [Size; n],
+  offsets: [Size; steps],
+  values: Patch,
+  mask: ProofOnly<Mask>,
+  index: Size,
+  lefts: [Size; steps],
+) -> (Sums, Sums) {
+  proved require strip.is_of(mask, lanes * index),
+    height == mask.height,
+    values.is_sound(),
+    1 <= n <= 2
+  proved require every top in tops { values.y - height < top < values.y + values.rows }
+  proved require -height <= tops[0] - tops[n - 1] <= height, lanes * index < mask.width
+  proved require every step in 0..steps {
+    offsets[step] == values.offset(lefts[step] + lanes * index)
+  }
+
+  claim every step in 0..steps {
+    result.0[step] == strip_points(mask, lefts[step], tops[0], values, index)
+  }
+
+  claim n == 1 or every step in 0..steps {
+    result.1[step] == strip_points(mask, lefts[step], tops[n - 1], values, index)
+  }
+
+  top = max(min(tops[0], tops[n - 1]), values.y)
+  rows: Rows = min(max(tops[0], tops[n - 1]) + height, values.y + values.rows) - top
+  upper = strip.rows(top - tops[0], rows, mask, proof_only(lanes * index))
+  lower = strip.rows(top - tops[n - 1], rows, mask, proof_only(lanes * index))
+  prove 0
+    <= (top - values.y) * values.stride()
+    <= values.biased.size - rows * values.stride() - lanes
+  biased = values.biased[(top - values.y) * values.stride()..]
+  prove every step in 0..steps {
+    strip_dot(upper, biased, values.stride(), offsets[step])
+      == strip_points(mask, lefts[step], tops[0], values, index)
+  } by {
+    dot_is_points(upper, biased, top, mask, lefts[step], tops[0], values, index)
+  }
+
+  prove every step in 0..steps {
+    strip_dot(lower, biased, values.stride(), offsets[step])
+      == strip_points(mask, lefts[step], tops[n - 1], values, index)
+  } by {
+    dot_is_points(lower, biased, top, mask, lefts[step], tops[n - 1], values, index)
+  }
+
+  weigh_rows<n>(upper, lower, biased, values.stride(), offsets)
+}
+
+// One lane of the first `count` rows of weights, times the values from `offset` on.
+spec fn dot(rows: [Vector], biased: [i8], stride: Int, offset: Int, lane: Int, count: Int) -> Int {
+  claim 0 <= result <= 255 * 255 * max(count, 0)
+
+  if not (0 < count <= rows.size and 0 <= lane < 64) { return 0 }
+  value = if biased.get((count - 1) * stride + offset + lane) is some(each) {
+    Int(each) + bias
+  } else {
+    0
+  }
+
+  dot(rows, biased, stride, offset, lane, count - 1) + rows[count - 1][lane] * value
+}
+
+spec fn strip_dot(rows: [Vector], biased: [i8], stride: Int, offset: Int) -> Int {
+  opaque
+  range_list(0, 64).sum(lane => dot(rows, biased, stride, offset, lane, rows.size))
+}
+
+// `rows` and `biased` both start at the picture's row `y`.
+proof fn dot_is_points(
+  rows: [Vector],
+  biased: [i8],
+  y: Int,
+  mask: Mask,
+  left: Int,
+  top: Int,
+  values: Patch,
+  index: Int,
+) {
+  spec stride = lanes * (values.tiles + 1)
+  spec offset = values.offset(left + lanes * index)
+
+  require values.is_sound(), values.y <= y <= max(values.y, top)
+  require min(values.y + values.rows, top + mask.height) <= y + rows.size <= values.y + values.rows
+  require 0 <= (y - values.y) * stride <= values.biased.size,
+    biased == values.biased[(y - values.y) * stride..]
+  require every row in 0..rows.size {
+    every k in 0..64 {
+      rows[row][k] == weight(mask, lanes * index + k, y - top + row)
+    }
+  }
+
+  claim strip_dot(rows, biased, stride, offset) == strip_points(mask, left, top, values, index)
+
+  prove every lane in 0..64 {
+    dot(rows, biased, stride, offset, lane, rows.size)
+      == column_points(mask, left, top, values, lanes * index + lane, 0, mask.height)
+  } by {
+    prove every row in 0..rows.size {
+      dot(rows, biased, stride, offset, lane, row + 1)
+        == dot(rows, biased, stride, offset, lane, row)
+          + weight(mask, lanes * index + lane, y - top + row) * values.value(
+            left + lanes * index + lane,
+            y + row,
+          )
+    } by {
+      patch.cell_is_value(values, left + lanes * index, y - values.y + row, lane)
+      prove biased.get(row * stride + offset + lane)
+        == values.biased.get((y - values.y + row) * stride + offset + lane)
+    }
+
+    prove every count in 0..=rows.size {
+      dot(rows, biased, stride, offset, lane, count)
+        == column_points(mask, left, top, values, lanes * index + lane, y - top, y - top + count)
+    }
+
+    rows_have_all_points(
+      mask,
+      left,
+      top,
+      values,
+      lanes * index + lane,
+      y - top,
+      y - top + rows.size,
+    )
+  }
+}
+
+// With the bias put back, the sums are those of the first `count` rows at each offset.
+spec fn are_dots(
+  sums: [Sums; steps],
+  total_weight: Sums,
+  rows: [Vector],
+  biased: [i8],
+  stride: Int,
+  offsets: [Size; steps],
+  count: Int,
+) -> Bool {
+  every step in 0..steps {
+    every k in 0..16 {
+      sums[step][k] + bias * total_weight[k]
+        == quad(k, lane => dot(rows, biased, stride, offsets[step], lane, count))
+    }
+  }
+}
+
+// Each total is in the lane of its offset.
+simd fn weigh_rows<n>(
+  upper: [Vector],
+  lower: [Vector],
+  biased: [i8],
+  stride: Size,
+  offsets: [Size; steps],
+) -> (Sums, Sums) {
+  require lower.size == upper.size, upper.size <= max_rows
+  require biased.size >= upper.size * stride + lanes
+  require every step in 0..steps { offsets[step] <= stride }
+  claim every step in 0..steps {
+    result.0[step] == strip_dot(upper, biased, stride, offsets[step])
+  }
+
+  claim n <= 1 or every step in 0..steps {
+    result.1[step] == strip_dot(lower, biased, stride, offsets[step])
+  }
+
+  var first = [[i32(0); 16]; steps], second = [[i32(0); 16]; steps]
+  var first_weight = [i32(0); 16], second_weight = [i32(0); 16]
+  for row in 0..upper.size {
+    invariant are_dots(first, first_weight, upper, biased, stride, offsets, row)
+    invariant n <= 1 or are_dots(second, second_weight, lower, biased, stride, offsets, row)
+
+    line = biased[row * stride..][..stride + lanes]
+    (above, below) = (upper[row], lower[row])
+    (first, first_weight) = with_row(first, first_weight, above, line, offsets)
+    if n > 1 {
+      (second, second_weight) = with_row(second, second_weight, below, line, offsets)
+    }
+  }
+
+  prove every step in 0..steps {
+    lane_total(first[step]) + bias * lane_total(first_weight)
+      == strip_dot(upper, biased, stride, offsets[step])
+  } by {
+    quads_are_dot(first[step], first_weight, upper, biased, stride, offsets[step])
+  }
+
+  prove every step in 0..steps {
+    n <= 1
+      or lane_total(second[step]) + bias * lane_total(second_weight)
+        == strip_dot(lower, biased, stride, offsets[step])
+  } by {
+    if n > 1 {
+      quads_are_dot(second[step], second_weight, lower, biased, stride, offsets[step])
+    }
+  }
+
+  (totals_of(first, first_weight), totals_of(second, second_weight))
+}
+
+proof fn quads_are_dot(
+  sums: Sums,
+  total_weight: Sums,
+  rows: [Vector],
+  biased: [i8],
+  stride: Int,
+  offset: Int,
+) {
+  require every k in 0..16 {
+    sums[k] + bias * total_weight[k]
+      == quad(k, lane => dot(rows, biased, stride, offset, lane, rows.size))
+  }
+
+  claim lane_total(sums) + bias * lane_total(total_weight)
+    == strip_dot(rows, biased, stride, offset)
+
+  vector.quads_add_up(
+    sums,
+    bias,
+    total_weight,
+    lane => dot(rows, biased, stride, offset, lane, rows.size),
+  )
+}
+
+// Adds one row of weights, times a line of the patch at each offset.
+inline fn with_row(
+  sums: [Sums; steps],
+  total_weight: Sums,
+  row: Vector,
+  line: [i8],
+  offsets: [Size; steps],
+) -> ([Sums; steps], Sums) {
+  proved require every step in 0..steps { offsets[step] + lanes <= line.size }
+  claim every step in 0..steps {
+    every k in 0..16 {
+      result.0[step][k] + bias * result.1[k]
+        == sums[step][k]
+          + bias * total_weight[k]
+          + quad(k, lane => row[lane] * (line[offsets[step] + lane] + bias))
+    }
+  } by {
+    cases step
+  }
+
+  (
+    at_each_step(step => add_products(sums[step], row, k => line[offsets[step] + k])),
+    add_products(total_weight, row, _ => 1),
+  )
+}
+
+// This isn't a loop, so that the compiler can follow each sum's range, and needs no guards.
+pub inline fn at_each_step<T: Plain>(item: fn(Int) -> T) -> [T; steps] {
+  [item(0), item(1), item(2), item(3), item(4), item(5), item(6), item(7), item(8)]
+}
+
+// Lane `k` is the total of `sums[k]`, once the bias is put back.
+inline fn totals_of(sums: [Sums; steps], total_weight: Sums) -> Sums {
+  claim every step in 0..steps {
+    result[step] == lane_total(sums[step]) + bias * lane_total(total_weight)
+  } by {
+    cases step
+  }
+
+  nothing = [i32(0); 16]
+  low = add_pairs(add_pairs(sums[0], sums[1]), add_pairs(sums[2], sums[3]))
+  high = add_pairs(add_pairs(sums[4], sums[5]), add_pairs(sums[6], sums[7]))
+  last = add_pairs(add_pairs(sums[8], total_weight), nothing)
+  totals = add_pairs(add_pairs(low, high), add_pairs(last, nothing))
+  sums_of(k => totals[k] + bias * totals[steps])
+}
