@@ -192,3 +192,14 @@ pub spec fn weighed(mask: Mask, left: Int, top: Int, value: fn(Int, Int) -> Int)
 pub spec fn percent(part: Int, whole: Int) -> Int {
   if whole <= 0 { 0 } else { 100 * part / whole }
 }
+
+// The clarity under a mask, by its weights. What's hidden counts as 0.
+pub spec fn Scene.points(self, mask: Mask, left: Int, top: Int, hidden: [Rect]) -> Int {
+  opaque
+  weighed(mask, left, top, (x, y) => if is_in_any(hidden, x, y) { 0 } else { @clarity(x, y) })
+}
+
+// The percentage of the visibility that's reached, averaged over the mask.
+pub spec fn Scene.legibility(self, mask: Mask, left: Int, top: Int, hidden: [Rect]) -> Int {
+  percent(@points(mask, left, top, hidden), @visibility * total_coverage(mask))
+}

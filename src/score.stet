@@ -7,6 +7,7 @@ import ./layout { Grid, Line, steps }
 import ./model
 import ./patch { Patch }
 import ./pixel { Visibility }
+import ./points as parts
 import ./rect { Rect }
 import ./tally { Points, Tally, slots }
 import ./vector { Sums, lanes }
@@ -31,11 +32,13 @@ pub type Scorer {
   claim @height == @mask.height
   claim @strips.size == @mask.width.ceil_div(lanes) and weights.are_strips_of(@strips, @mask, 0)
   claim @full_points == @visibility * model.total_coverage(@mask)
-  claim @best_points == @visibility * weights.block_weight(@mask, 0, @mask.width, 0, @mask.height)
+  claim @best_points == @visibility * parts.total_weight(@mask)
+  claim 0 <= @best_points <= @full_points
 
 pub fn Scorer.new(mask: Mask, visibility: Visibility) -> Scorer {
   claim result.mask == mask and result.visibility == visibility
 
+  proof parts.weight_is_within_coverage(mask)
   strips = weights.strips_of(mask)
   (coverage, weight) = weights.totals_of(strips, proof_only(mask))
   Scorer {

@@ -141,7 +141,7 @@ proof fn rows_have_all_points(
   )
 }
 
-pub proof fn sum_is_within(first: Int, from: Int, to: Int, end: Int, value: fn(Int) -> Int) {
+proof fn sum_is_within(first: Int, from: Int, to: Int, end: Int, value: fn(Int) -> Int) {
   require first <= from <= to <= end, every at in first..end { from <= at < to or value(at) == 0 }
   claim range_list(first, end).sum(value) == range_list(from, to).sum(value)
 

@@ -1,0 +1,503 @@
+// Why a copy's points can be worked out in parts. These are only for proofs.
+
+import ./image { Mask }
+import ./model { Scene, is_in_any, is_inside, weighed, weight }
+import ./patch { Patch }
+import ./rect { Rect }
+import ./weigh { patch_points }
+import ./weights { block_weight, column_weight }
+
+proof fn weighed_adds(
+  mask: Mask,
+  left: Int,
+  top: Int,
+  first: fn(Int, Int) -> Int,
+  second: fn(Int, Int) -> Int,
+  both: fn(Int, Int) -> Int,
+) {
+  require every x in left..left + mask.width {
+    every y in top..top + mask.height { both(x, y) == first(x, y) + second(x, y) }
+  }
+
+  claim weighed(mask, left, top, both)
+    == weighed(mask, left, top, first) + weighed(mask, left, top, second)
+
+  prove every across in 0..mask.width {
+    column(mask, left, top, across, mask.height, both)
+      == column(mask, left, top, across, mask.height, first)
+        + column(mask, left, top, across, mask.height, second)
+  } by {
+    prove every down in 0..mask.height {
+      both(left + across, top + down)
+        == first(left + across, top + down) + second(left + across, top + down)
+    }
+
+    prove every rows in 0..=mask.height {
+      column(mask, left, top, across, rows, both)
+        == column(mask, left, top, across, rows, first)
+          + column(mask, left, top, across, rows, second)
+    }
+  }
+
+  prove every count in 0..=mask.width {
+    columns(mask, left, top, count, both)
+      == columns(mask, left, top, count, first) + columns(mask, left, top, count, second)
+  }
+}
+
+// `weighed`, for the first rows of one column, and for the first columns.
+spec fn column(
+  mask: Mask,
+  left: Int,
+  top: Int,
+  across: Int,
+  rows: Int,
+  value: fn(Int, Int) -> Int,
+) -> Int {
+  range_list(0, rows).sum(down => weight(mask, across, down) * value(left + across, top + down))
+}
+
+spec fn columns(mask: Mask, left: Int, top: Int, count: Int, value: fn(Int, Int) -> Int) -> Int {
+  range_list(0, count).sum(across => column(mask, left, top, across, mask.height, value))
+}
+
+pub spec fn total_weight(mask: Mask) -> Int { block_weight(mask, 0, mask.width, 0, mask.height) }
+
+// If every value is from `low` to `high`, so is their mean.
+proof fn weighed_is_between(
+  mask: Mask,
+  left: Int,
+  top: Int,
+  value: fn(Int, Int) -> Int,
+  low: Int,
+  high: Int,
+) {
+  require every x in left..left + mask.width {
+    every y in top..top + mask.height { low <= value(x, y) <= high }
+  }
+
+  claim low * total_weight(mask) <= weighed(mask, left, top, value) <= high * total_weight(mask)
+
+  prove every across in 0..mask.width {
+    low * column_weight(mask, across, 0, mask.height)
+      <= column(mask, left, top, across, mask.height, value)
+      <= high * column_weight(mask, across, 0, mask.height)
+  } by {
+    prove every down in 0..mask.height {
+      low * weight(mask, across, down)
+        <= weight(mask, across, down) * value(left + across, top + down)
+        <= high * weight(mask, across, down)
+    } by {
+      mul_monotonic(low, value(left + across, top + down), weight(mask, across, down))
+      mul_monotonic(value(left + across, top + down), high, weight(mask, across, down))
+    }
+
+    prove every rows in 0..=mask.height {
+      low * column_weight(mask, across, 0, rows)
+        <= column(mask, left, top, across, rows, value)
+        <= high * column_weight(mask, across, 0, rows)
+    } by {
+      prove rows == 0
+        or column_weight(mask, across, 0, rows)
+          == column_weight(mask, across, 0, rows - 1) + weight(mask, across, rows - 1)
+    }
+  }
+
+  prove every count in 0..=mask.width {
+    low * block_weight(mask, 0, count, 0, mask.height)
+      <= columns(mask, left, top, count, value)
+      <= high * block_weight(mask, 0, count, 0, mask.height)
+  } by {
+    prove count == 0
+      or block_weight(mask, 0, count, 0, mask.height)
+        == block_weight(mask, 0, count - 1, 0, mask.height)
+          + column_weight(mask, count - 1, 0, mask.height)
+  }
+}
+
+pub proof fn weight_is_within_coverage(mask: Mask) {
+  claim 0 <= total_weight(mask) <= model.total_coverage(mask) <= 255 * mask.values.size
+
+  prove every across in 0..mask.width {
+    column_weight(mask, across, 0, mask.height)
+      <= weights.column_coverage(mask, across, 0, mask.height)
+  }
+
+  prove every count in 0..=mask.width {
+    0
+      <= block_weight(mask, 0, count, 0, mask.height)
+      <= weights.block_coverage(mask, 0, count, 0, mask.height)
+      <= 255 * count * mask.height
+  }
+
+  prove weights.block_coverage(mask, 0, mask.width, 0, mask.height) == model.total_coverage(mask)
+}
+
+pub type Measure = shortfall | clarity | visibility
+
+// One measure of the pixels that are in some areas, above row `bottom` and in none of the holes.
+pub spec data Part {
+  scene: Scene,
+  measure: Measure,
+  areas: List<Rect>,
+  bottom: Int,
+  holes: List<Rect>,
+}
+
+pub spec fn Part.value(self, x: Int, y: Int) -> Int {
+  claim 0 <= result <= @scene.visibility
+
+  if y >= @bottom or not is_in_any(@areas, x, y) or is_in_any(@holes, x, y) { return 0 }
+  match @measure {
+    :shortfall => @scene.visibility - @scene.clarity(x, y)
+    :clarity => @scene.clarity(x, y)
+    :visibility => @scene.visibility
+  }
+}
+
+pub spec fn Part.points(self, mask: Mask, left: Int, top: Int) -> Int {
+  opaque
+  weighed(mask, left, top, (x, y) => @value(x, y))
+}
+
+pub spec fn Part.above(self, bottom: Int) -> Part { Part { ..self, bottom } }
+
+pub spec fn part_of(scene: Scene, measure: Measure, areas: [Rect], holes: [Rect]) -> Part {
+  Part { scene, measure, areas, bottom: scene.picture.height, holes }
+}
+
+pub proof fn points_are_bounded(part: Part, mask: Mask, left: Int, top: Int) {
+  claim 0 <= part.points(mask, left, top) <= part.scene.visibility * total_weight(mask)
+
+  weighed_is_between(mask, left, top, (x, y) => part.value(x, y), 0, part.scene.visibility)
+}
+
+pub proof fn nothing_has_no_points(part: Part, mask: Mask, left: Int, top: Int) {
+  require every x in left..left + mask.width {
+    every y in top..top + mask.height { part.value(x, y) == 0 }
+  }
+
+  claim part.points(mask, left, top) == 0
+
+  weighed_is_between(mask, left, top, (x, y) => part.value(x, y), 0, 0)
+}
+
+pub proof fn same_values_have_same_points(
+  part: Part,
+  other: Part,
+  mask: Mask,
+  left: Int,
+  top: Int,
+) {
+  require every x in left..left + mask.width {
+    every y in top..top + mask.height { part.value(x, y) == other.value(x, y) }
+  }
+
+  claim part.points(mask, left, top) == other.points(mask, left, top)
+
+  weighed_is_between(mask, left, top, (_, _) => 0, 0, 0)
+  weighed_adds(
+    mask,
+    left,
+    top,
+    (x, y) => part.value(x, y),
+    (_, _) => 0,
+    (x, y) => other.value(x, y),
+  )
+}
+
+// The patch has the part's values in its own rows, all across the picture.
+pub spec fn is_block_of(block: Patch, part: Part) -> Bool {
+  opaque
+  every y in block.y..block.y + block.rows {
+    every x in 0..part.scene.picture.width { block.value(x, y) == part.value(x, y) }
+  }
+}
+
+pub proof fn block_adds_its_rows(block: Patch, part: Part, mask: Mask, left: Int, top: Int) {
+  spec before = part.above(block.y)
+  spec after = part.above(block.y + block.rows)
+
+  require is_block_of(block, part),
+    block.y + block.rows <= part.bottom,
+    0 <= left <= part.scene.picture.width - mask.width
+
+  claim after.points(mask, left, top)
+    == before.points(mask, left, top) + patch_points(mask, left, top, block)
+
+  weighed_adds(
+    mask,
+    left,
+    top,
+    (x, y) => before.value(x, y),
+    (x, y) => block.value(x, y),
+    (x, y) => after.value(x, y),
+  )
+}
+
+// The points in some areas that don't overlap are the sum of those in each.
+pub proof fn area_adds_its_points(
+  scene: Scene,
+  measure: Measure,
+  areas: [Rect],
+  index: Int,
+  holes: [Rect],
+  mask: Mask,
+  left: Int,
+  top: Int,
+) {
+  spec before = part_of(scene, measure, areas[..index], holes)
+  spec added = part_of(scene, measure, [areas[index]], holes)
+  spec after = part_of(scene, measure, areas[..index + 1], holes)
+
+  require 0 <= index < areas.size, rect.are_apart(areas, 0)
+
+  claim after.points(mask, left, top)
+    == before.points(mask, left, top) + added.points(mask, left, top)
+
+  prove every x in left..left + mask.width {
+    every y in top..top + mask.height {
+      after.value(x, y) == before.value(x, y) + added.value(x, y)
+    }
+  } by {
+    prove is_in_any(areas[..index + 1], x, y)
+      == (is_in_any(areas[..index], x, y) or is_inside(areas[index], x, y))
+    prove not (is_in_any(areas[..index], x, y) and is_inside(areas[index], x, y))
+    prove is_in_any([areas[index]], x, y) == is_inside(areas[index], x, y)
+  }
+
+  parts_add(before, added, after, mask, left, top)
+}
+
+proof fn parts_add(first: Part, second: Part, both: Part, mask: Mask, left: Int, top: Int) {
+  require every x in left..left + mask.width {
+    every y in top..top + mask.height { both.value(x, y) == first.value(x, y) + second.value(x, y) }
+  }
+
+  claim both.points(mask, left, top)
+    == first.points(mask, left, top) + second.points(mask, left, top)
+
+  weighed_adds(
+    mask,
+    left,
+    top,
+    (x, y) => first.value(x, y),
+    (x, y) => second.value(x, y),
+    (x, y) => both.value(x, y),
+  )
+}
+
+// Outside the `busy` areas, all of the visibility is reached.
+pub spec fn is_calm_outside(scene: Scene, busy: [Rect]) -> Bool {
+  opaque
+  every y in 0..scene.picture.height {
+    every x in 0..scene.picture.width {
+      is_in_any(busy, x, y) or scene.clarity(x, y) == scene.visibility
+    }
+  }
+}
+
+pub spec fn is_in_picture(scene: Scene, mask: Mask, left: Int, top: Int) -> Bool {
+  0 <= left <= scene.picture.width - mask.width and 0 <= top <= scene.picture.height - mask.height
+}
+
+// A copy has its best points, less its shortfall in the busy areas and all those that are
+// protected.
+pub proof fn losses_leave_points(
+  scene: Scene,
+  busy: [Rect],
+  protected: [Rect],
+  parts: [Rect],
+  mask: Mask,
+  left: Int,
+  top: Int,
+) {
+  spec short = part_of(scene, :shortfall, busy, protected)
+  spec hidden = part_of(scene, :visibility, parts, [])
+
+  require is_in_picture(scene, mask, left, top), is_calm_outside(scene, busy)
+  require every y in 0..scene.picture.height {
+    every x in 0..scene.picture.width { is_in_any(parts, x, y) == is_in_any(protected, x, y) }
+  }
+
+  claim scene.points(mask, left, top, protected)
+    == scene.visibility * total_weight(mask)
+      - short.points(mask, left, top)
+      - hidden.points(mask, left, top)
+
+  weighed_adds(
+    mask,
+    left,
+    top,
+    (x, y) => short.value(x, y),
+    (x, y) => hidden.value(x, y),
+    (x, y) => short.value(x, y) + hidden.value(x, y),
+  )
+  weighed_adds(
+    mask,
+    left,
+    top,
+    (x, y) => short.value(x, y) + hidden.value(x, y),
+    (x, y) => shown(scene, protected, x, y),
+    (_, _) => Int(scene.visibility),
+  )
+  weighed_is_between(
+    mask,
+    left,
+    top,
+    (_, _) => Int(scene.visibility),
+    scene.visibility,
+    scene.visibility,
+  )
+  points_are_shown(scene, protected, mask, left, top)
+}
+
+spec fn shown(scene: Scene, hidden: [Rect], x: Int, y: Int) -> Int {
+  if is_in_any(hidden, x, y) { 0 } else { scene.clarity(x, y) }
+}
+
+pub proof fn points_are_shown(scene: Scene, hidden: [Rect], mask: Mask, left: Int, top: Int) {
+  claim scene.points(mask, left, top, hidden)
+    == weighed(mask, left, top, (x, y) => shown(scene, hidden, x, y))
+  claim 0 <= scene.points(mask, left, top, hidden) <= scene.visibility * total_weight(mask)
+
+  weighed_is_between(mask, left, top, (x, y) => shown(scene, hidden, x, y), 0, scene.visibility)
+}
+
+// The credit line takes away the clarity that's under it.
+pub proof fn line_hides_points(
+  scene: Scene,
+  protected: [Rect],
+  line: Rect,
+  mask: Mask,
+  left: Int,
+  top: Int,
+) {
+  spec under = part_of(scene, :clarity, [line], [])
+
+  require is_in_picture(scene, mask, left, top)
+  require every y in line.y..line.y + line.height {
+    every x in line.x..line.x + line.width { not is_in_any(protected, x, y) }
+  }
+
+  claim scene.points(mask, left, top, protected + [line])
+    == scene.points(mask, left, top, protected) - under.points(mask, left, top)
+
+  prove every x in left..left + mask.width {
+    every y in top..top + mask.height {
+      shown(scene, protected, x, y) == shown(scene, protected + [line], x, y) + under.value(x, y)
+    }
+  } by {
+    prove is_in_any(protected + [line], x, y)
+      == (is_in_any(protected, x, y) or is_inside(line, x, y))
+    prove is_in_any([line], x, y) == is_inside(line, x, y)
+  }
+
+  weighed_adds(
+    mask,
+    left,
+    top,
+    (x, y) => shown(scene, protected + [line], x, y),
+    (x, y) => under.value(x, y),
+    (x, y) => shown(scene, protected, x, y),
+  )
+  points_are_shown(scene, protected, mask, left, top)
+  points_are_shown(scene, protected + [line], mask, left, top)
+}
+
+// The credit line's own points are the clarity in its area.
+pub proof fn line_has_points(scene: Scene, line: Rect, mask: Mask) {
+  spec under = part_of(scene, :clarity, [line], [])
+
+  require line.width == mask.width,
+    line.height == mask.height,
+    is_in_picture(scene, mask, line.x, line.y)
+
+  claim scene.points(mask, line.x, line.y, []) == under.points(mask, line.x, line.y)
+
+  prove every x in line.x..line.x + mask.width {
+    every y in line.y..line.y + mask.height { shown(scene, [], x, y) == under.value(x, y) }
+  } by {
+    prove is_in_any([line], x, y)
+  }
+
+  weighed_is_between(mask, line.x, line.y, (_, _) => 0, 0, 0)
+  weighed_adds(
+    mask,
+    line.x,
+    line.y,
+    (x, y) => shown(scene, [], x, y),
+    (_, _) => 0,
+    (x, y) => under.value(x, y),
+  )
+  points_are_shown(scene, [], mask, line.x, line.y)
+}
+
+// The weight of the part of a mask that's in `area`, counting only the mask's rows above `bottom`.
+pub spec fn weight_in(area: Rect, mask: Mask, left: Int, top: Int, bottom: Int) -> Int {
+  block_weight(
+    mask,
+    within(area.x - left, mask.width),
+    within(area.x + area.width - left, mask.width),
+    within(area.y - top, mask.height),
+    bottom,
+  )
+}
+
+pub spec fn within(position: Int, size: Int) -> Int { max(min(position, size), 0) }
+
+pub spec fn clear_weight(area: Rect, mask: Mask, left: Int, top: Int) -> Int {
+  weight_in(area, mask, left, top, within(area.y + area.height - top, mask.height))
+}
+
+// Where all of the visibility is reached, the points only depend on the weights.
+pub proof fn clear_points(scene: Scene, area: Rect, mask: Mask, left: Int, top: Int) {
+  spec part = part_of(scene, :visibility, [area], [])
+
+  require area.y + area.height <= scene.picture.height
+
+  claim part.points(mask, left, top) == scene.visibility * clear_weight(area, mask, left, top)
+
+  (from, to) = (within(area.x - left, mask.width), within(area.x + area.width - left, mask.width))
+  (first, end) =
+    (within(area.y - top, mask.height), within(area.y + area.height - top, mask.height))
+  prove every across in 0..mask.width {
+    column(mask, left, top, across, mask.height, (x, y) => part.value(x, y))
+      == if from <= across < to {
+        scene.visibility * column_weight(mask, across, first, end)
+      } else {
+        0
+      }
+  } by {
+    prove every down in 0..mask.height {
+      part.value(left + across, top + down)
+        == if from <= across < to and first <= down < end { Int(scene.visibility) } else { 0 }
+    } by {
+      prove is_in_any([area], left + across, top + down)
+        == is_inside(area, left + across, top + down)
+    }
+
+    prove every rows in 0..=mask.height {
+      column(mask, left, top, across, rows, (x, y) => part.value(x, y))
+        == if from <= across < to {
+          scene.visibility * column_weight(mask, across, first, max(min(rows, end), first))
+        } else {
+          0
+        }
+    } by {
+      prove rows <= first
+        or column_weight(mask, across, first, rows)
+          == column_weight(mask, across, first, rows - 1) + weight(mask, across, rows - 1)
+    }
+  }
+
+  prove every count in 0..=mask.width {
+    columns(mask, left, top, count, (x, y) => part.value(x, y))
+      == scene.visibility * block_weight(mask, from, max(min(count, to), from), first, end)
+  } by {
+    prove count <= from
+      or block_weight(mask, from, count, first, end)
+        == block_weight(mask, from, count - 1, first, end)
+          + column_weight(mask, count - 1, first, end)
+  }
+}
