@@ -450,6 +450,17 @@ pub spec fn clear_weight(area: Rect, mask: Mask, left: Int, top: Int) -> Int {
   weight_in(area, mask, left, top, within(area.y + area.height - top, mask.height))
 }
 
+pub proof fn empty_rows_have_no_weight(area: Rect, mask: Mask, left: Int, top: Int) {
+  claim weight_in(area, mask, left, top, within(area.y - top, mask.height)) == 0
+}
+
+pub proof fn no_rows_have_no_weight(area: Rect, mask: Mask, left: Int, top: Int) {
+  require top >= area.y + area.height or top + mask.height <= area.y
+  claim clear_weight(area, mask, left, top) == 0
+
+  empty_rows_have_no_weight(area, mask, left, top)
+}
+
 // Where all of the visibility is reached, the points only depend on the weights.
 pub proof fn clear_points(scene: Scene, area: Rect, mask: Mask, left: Int, top: Int) {
   spec part = part_of(scene, :visibility, [area], [])

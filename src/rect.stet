@@ -1,5 +1,7 @@
 // Rectangles of pixels, measured from a picture's top left corner.
 
+import ./model { is_in_any, is_inside }
+
 // As far in either direction as a Size goes.
 pub type Coordinate = Int where -(1 << 56) <= it <= 1 << 56
 
@@ -85,28 +87,131 @@ internal fn Rect.union(self, other: Rect) -> Rect {
 
 // The pixels of `bounds` that are in any of `areas`, as rectangles that don't overlap.
 pub fn disjoint_parts(areas: [Rect], bounds: Rect) -> List<Rect> {
+  proved require bounds.is_within(1 << 56, 1 << 56)
+  claim are_apart(result, 0) and are_parts_of(result, bounds)
+  claim every y in bounds.y..bounds.y + bounds.height {
+    every x in bounds.x..bounds.x + bounds.width {
+      is_in_any(result, x, y) == is_in_any(areas, x, y)
+    }
+  }
+
   var parts = List<Rect>()
-  for area in areas {
-    added = area.overlap(bounds) else continue
-    for index in reverse 0..parts.size {
-      cut = parts[index].overlap(added) else continue
-      for side in around(parts.swap_remove(index), cut) {
-        if side.width > 0 and side.height > 0 { parts.push(side) }
+  for index, area in areas {
+    invariant are_apart(parts, 0) and are_parts_of(parts, bounds)
+    invariant every y in bounds.y..bounds.y + bounds.height {
+      every x in bounds.x..bounds.x + bounds.width {
+        is_in_any(parts, x, y) == is_in_any(areas[..index], x, y)
       }
     }
 
+    added = area.overlap(bounds) else continue
+    cut_out(edit parts, added, proof_only(bounds))
     parts.push(added)
   }
 
   parts
 }
 
-// The parts of `outer` that are above, below, left of and right of `inner`.
-fn around(outer: Rect, inner: Rect) -> [Rect; 4] {
-  [
+spec fn are_parts_of(parts: [Rect], bounds: Rect) -> Bool {
+  every part in parts { part.width >= 1 and part.height >= 1 and bounds.holds(part) }
+}
+
+// Takes the pixels of `hole` out of the parts.
+fn cut_out(edit parts: List<Rect>, hole: Rect, bounds: ProofOnly<Rect>) {
+  proved require are_apart(parts, 0),
+    are_parts_of(parts, bounds),
+    bounds.is_within(1 << 56, 1 << 56)
+  proved require hole.width >= 1, hole.height >= 1
+  claim are_apart(parts, 0) and are_parts_of(parts, bounds)
+  claim every part in parts { part.is_apart_from(hole, 0) }
+  claim every y in bounds.y..bounds.y + bounds.height {
+    every x in bounds.x..bounds.x + bounds.width {
+      is_inside(hole, x, y) or is_in_any(parts, x, y) == is_in_any(old parts, x, y)
+    }
+  }
+
+  for index in reverse 0..parts.size {
+    invariant index <= parts.size and are_apart(parts, 0) and are_parts_of(parts, bounds)
+    invariant every done in index..parts.size { parts[done].is_apart_from(hole, 0) }
+    invariant every y in bounds.y..bounds.y + bounds.height {
+      every x in bounds.x..bounds.x + bounds.width {
+        is_inside(hole, x, y) or is_in_any(parts, x, y) == is_in_any(old parts, x, y)
+      }
+    }
+
+    cut = parts[index].overlap(hole) else continue
+    spec before = parts
+    outer = parts.swap_remove(index)
+    spec others = parts
+    prove are_apart(others, 0) and every part in others { part.is_apart_from(outer, 0) }
+    prove every at in 0..before.size { at == index or others.has(before[at]) } by {
+      prove at == index or others[if at == others.size { index } else { at }] == before[at]
+    }
+
+    push_around(edit parts, outer, cut)
+    prove every y in bounds.y..bounds.y + bounds.height {
+      every x in bounds.x..bounds.x + bounds.width {
+        is_inside(hole, x, y) or is_in_any(parts, x, y) == is_in_any(before, x, y)
+      }
+    } by {
+      prove is_in_any(before, x, y) == (is_in_any(others, x, y) or is_inside(outer, x, y))
+      prove is_in_any(parts, x, y)
+        == (is_in_any(others, x, y) or is_in_any(parts[others.size..], x, y))
+      prove is_in_any(parts[others.size..], x, y)
+        == (is_inside(outer, x, y) and not is_inside(cut, x, y))
+    }
+  }
+}
+
+// Adds the parts of `outer` that are above, below, left of and right of `inner`.
+inline fn push_around(edit parts: List<Rect>, outer: Rect, inner: Rect) {
+  spec first = old parts.size
+
+  proved require outer.holds(inner),
+    inner.is_part_of(1 << 56, 1 << 56),
+    outer.is_within(1 << 56, 1 << 56)
+  claim (old parts).is_prefix_of(parts)
+    and are_apart(parts[first..], 0)
+    and are_parts_of(parts[first..], outer)
+  claim every at in first..parts.size { parts[at].is_apart_from(inner, 0) }
+  claim every y in outer.y..outer.y + outer.height {
+    every x in outer.x..outer.x + outer.width {
+      is_inside(inner, x, y) or is_in_any(parts[first..], x, y)
+    }
+  }
+
+  sides = [
     Rect { ..outer, height: inner.y - outer.y },
     Rect { ..outer, y: inner.bottom(), height: outer.bottom() - inner.bottom() },
     Rect { ..inner, x: outer.x, width: inner.x - outer.x },
     Rect { ..inner, x: inner.right(), width: outer.right() - inner.right() },
   ]
+
+  for index, side in sides {
+    invariant (old parts).is_prefix_of(parts)
+      and are_apart(parts[first..], 0)
+      and are_parts_of(parts[first..], outer)
+    invariant every at in first..parts.size {
+      parts[at].is_apart_from(inner, 0)
+        and every later in index..4 { parts[at].is_apart_from(sides[later], 0) }
+    }
+
+    invariant every done in 0..index {
+      sides[done].width == 0 or sides[done].height == 0 or parts[first..].has(sides[done])
+    }
+
+    if side.width > 0 and side.height > 0 { parts.push(side) }
+  }
+
+  prove every y in outer.y..outer.y + outer.height {
+    every x in outer.x..outer.x + outer.width {
+      is_inside(inner, x, y) or is_in_any(parts[first..], x, y)
+    }
+  } by {
+    prove is_inside(inner, x, y)
+      or is_inside(sides[0], x, y)
+      or is_inside(sides[1], x, y)
+      or is_inside(sides[2], x, y)
+      or is_inside(sides[3], x, y)
+  }
 }

@@ -332,6 +332,16 @@ inline fn gains_of(totals: Sums) -> [Int; steps] {
 
 // The points that each copy would earn in `area`, if all of the visibility were reached there.
 pub simd fn Scorer.tally_clear(self, grid: Grid, area: Rect) -> Tally {
+  proved require @is_on(grid), area.is_part_of(grid.across.span(), grid.down.span())
+  claim result.is_for(grid, area)
+  claim every column in result.first_column..result.end_column {
+    every row in result.first_row..result.end_row {
+      every at in 0..slots {
+        result.points(column, row, at) == @clear_gain(grid, area, column, row, at)
+      }
+    }
+  }
+
   var tally = Tally.new(grid, area)
   if tally.first_column == tally.end_column { return tally }
 
@@ -340,29 +350,256 @@ pub simd fn Scorer.tally_clear(self, grid: Grid, area: Rect) -> Tally {
   end_x = min(area.right() - grid.across.start(tally.first_column, 0), grid.across.length)
   strips = @strips[first_x / lanes..end_x.ceil_div(lanes)]
   left = first_x.round_down(lanes)
+  prove weights.are_strips_of(strips, @mask, left)
 
   // Where the area starts and ends among those columns, for each copy at each step across.
-  var spans = List<(Size, Size)>()
+  var spans = List<Spans>()
   for column in tally.first_column..tally.end_column {
+    invariant spans.size == column - tally.first_column
+    invariant @are_spans(spans, grid, area, tally.first_column, left, strips.size)
+
+    var found = [Span { from: 0, to: 0 }; steps]
     for step in 0..steps {
+      invariant every done in 0..step {
+        @is_span(found[done], area, grid.across.position(column, done), left, strips.size)
+      }
+
       x = grid.across.start(column, step) + left
-      spans.push(((area.x - x).clamp(0, end_x - left), (area.right() - x).clamp(0, end_x - left)))
+      prove grid.across.position(tally.first_column, 0)
+        <= x - left
+        <= grid.across.position(tally.end_column - 1, 8)
+      found[step] = Span {
+        from: (area.x - x).clamp(0, end_x - left),
+        to: (area.right() - x).clamp(0, end_x - left),
+      }
     }
+
+    spans.push(found)
   }
 
+  spec empty = tally
   var running = List.filled(strips.size, Running {})
-  for line in grid.lines_reaching(area.y, area.bottom()) {
-    (top, bottom) = (max(area.y - line.y, 0), min(area.bottom() - line.y, @height))
-    for y in top..bottom by weights.rows_in_words {
-      weights.add_up(edit running, strips, y, min(bottom - y, weights.rows_in_words), @mask, left)
-      for index, span in spans.chunks(steps) {
-        tally.add(tally.first_column + index, line.row, line.step, weigh.at_each_step(across => {
-          @visibility
-            * (weight_before(running, span[across].1) - weight_before(running, span[across].0))
-        }))
+  lines = grid.lines_reaching(area.y, area.bottom())
+  for index, line in lines {
+    invariant tally.has_copies_of(empty) and running.size == strips.size
+    invariant every column in tally.first_column..tally.end_column {
+      every row in tally.first_row..tally.end_row {
+        every at in 0..slots {
+          tally.points(column, row, at)
+            == if layout.is_listed(lines[..index], row, at / steps) {
+              @clear_gain(grid, area, column, row, at)
+            } else {
+              0
+            }
+        }
       }
+    }
+
+    prove not layout.is_listed(lines[..index], line.row, line.step)
+    @tally_clear_line(grid, area, line, strips, left, spans, edit running, edit tally)
+  }
+
+  prove every column in tally.first_column..tally.end_column {
+    every row in tally.first_row..tally.end_row {
+      every at in 0..steps * steps {
+        layout.is_listed(lines, row, at / steps) or @clear_gain(grid, area, column, row, at) == 0
+      }
+    }
+  } by {
+    if not layout.is_listed(lines, row, at / steps) {
+      parts.no_rows_have_no_weight(area, @mask, grid.left(column, at), grid.top(row, at))
     }
   }
 
   tally
+}
+
+pub spec fn Scorer.clear_gain(self, grid: Grid, area: Rect, column: Int, row: Int, at: Int) -> Int {
+  if at >= steps * steps {
+    0
+  } else {
+    @visibility * parts.clear_weight(area, @mask, grid.left(column, at), grid.top(row, at))
+  }
+}
+
+// Some of a mask's columns, counted from the start of a strip.
+type Span { from: Size, to: Size }
+type Spans = [Span; steps]
+
+// The span has the columns that are in `area` if the mask is at `x`. They're in the `count` strips
+// from column `left` on.
+spec fn Scorer.is_span(self, span: Span, area: Rect, x: Int, left: Int, count: Int) -> Bool {
+  left + span.from == parts.within(area.x - x, @mask.width)
+    and left + span.to == parts.within(area.x + area.width - x, @mask.width)
+    and span.from <= span.to <= lanes * count
+}
+
+spec fn Scorer.are_spans(
+  self,
+  spans: [Spans],
+  grid: Grid,
+  area: Rect,
+  first_column: Int,
+  left: Int,
+  count: Int,
+) -> Bool {
+  every index in 0..spans.size {
+    every step in 0..steps {
+      @is_span(
+        spans[index][step],
+        area,
+        grid.across.position(first_column + index, step),
+        left,
+        count,
+      )
+    }
+  }
+}
+
+// Adds those points for one line of copies. `running` is only scratch.
+inline fn Scorer.tally_clear_line(
+  self,
+  grid: Grid,
+  area: Rect,
+  line: Line,
+  strips: [Strip],
+  left: Size,
+  spans: [Spans],
+  edit running: [Running],
+  edit tally: Tally,
+) {
+  proved require tally.has_row(line.row), line.y == grid.down.position(line.row, line.step)
+  proved require line.y < area.y + area.height,
+    area.y < line.y + @height,
+    area.is_within(1 << 56, 1 << 56)
+  proved require weights.are_strips_of(strips, @mask, left),
+    left + lanes * strips.size < @mask.width + lanes,
+    running.size == strips.size
+  proved require spans.size == tally.end_column - tally.first_column,
+    @are_spans(spans, grid, area, tally.first_column, left, strips.size)
+  claim tally.has_copies_of(old tally)
+  claim every column in tally.first_column..tally.end_column {
+    every row in tally.first_row..tally.end_row {
+      every at in 0..slots {
+        tally.points(column, row, at)
+          == (old tally).points(column, row, at)
+            + if row == line.row and at / steps == line.step {
+              @clear_gain(grid, area, column, row, at)
+            } else {
+              0
+            }
+      }
+    }
+  }
+
+  (top, bottom) = (max(area.y - line.y, 0), min(area.bottom() - line.y, @height))
+  prove every column in tally.first_column..tally.end_column {
+    every step in 0..steps { @rows_gain(grid, area, line, column, step, top) == 0 }
+  } by {
+    parts.empty_rows_have_no_weight(area, @mask, grid.across.position(column, step), line.y)
+  }
+
+  var y = top
+  while y < bottom {
+    invariant top <= y <= bottom and tally.has_copies_of(old tally)
+    invariant every column in tally.first_column..tally.end_column {
+      every row in tally.first_row..tally.end_row {
+        every at in 0..slots {
+          tally.points(column, row, at)
+            == (old tally).points(column, row, at)
+              + if row == line.row and at / steps == line.step {
+                @rows_gain(grid, area, line, column, at % steps, y)
+              } else {
+                0
+              }
+        }
+      }
+    }
+
+    count = min(bottom - y, weights.rows_in_words)
+    weights.add_up(edit running, strips, y, count, @mask, left)
+    for index, span in spans {
+      invariant tally.has_copies_of(old tally)
+      invariant every column in tally.first_column..tally.end_column {
+        every row in tally.first_row..tally.end_row {
+          every at in 0..slots {
+            tally.points(column, row, at)
+              == (old tally).points(column, row, at)
+                + if row == line.row and at / steps == line.step {
+                  @rows_gain(
+                    grid,
+                    area,
+                    line,
+                    column,
+                    at % steps,
+                    if column < tally.first_column + index { y + count } else { y },
+                  )
+                } else {
+                  0
+                }
+          }
+        }
+      }
+
+      each = tally.first_column + index
+      var gains = [0; steps]
+      for step in 0..steps {
+        invariant every done in 0..step {
+          gains[done]
+            == @rows_gain(grid, area, line, each, done, y + count)
+              - @rows_gain(grid, area, line, each, done, y)
+        }
+
+        (from, to) = (span[step].from, span[step].to)
+        prove @is_span(span[step], area, grid.across.position(each, step), left, strips.size)
+        proof weights.running_gives_block(running, @mask, left, from, to, y, y + count)
+        added = weight_before(running, to) - weight_before(running, from)
+        proof rows_add(self, grid, area, line, each, step, y, y + count, added)
+        gains[step] = @visibility * added
+      }
+
+      tally.add(each, line.row, line.step, gains)
+    }
+
+    y += count
+  }
+}
+
+// The part of a copy's `clear_gain` that's above the mask's row `bottom`.
+spec fn Scorer.rows_gain(
+  self,
+  grid: Grid,
+  area: Rect,
+  line: Line,
+  column: Int,
+  step: Int,
+  bottom: Int,
+) -> Int {
+  opaque
+  @visibility * parts.weight_in(area, @mask, grid.across.position(column, step), line.y, bottom)
+}
+
+proof fn rows_add(
+  scorer: Scorer,
+  grid: Grid,
+  area: Rect,
+  line: Line,
+  column: Int,
+  step: Int,
+  top: Int,
+  bottom: Int,
+  added: Int,
+) {
+  spec from = parts.within(area.x - grid.across.position(column, step), scorer.mask.width)
+  spec to =
+    parts.within(area.x + area.width - grid.across.position(column, step), scorer.mask.width)
+  spec first = parts.within(area.y - line.y, scorer.mask.height)
+
+  require first <= top <= bottom, added == weights.block_weight(scorer.mask, from, to, top, bottom)
+
+  claim scorer.visibility * added
+    == scorer.rows_gain(grid, area, line, column, step, bottom)
+      - scorer.rows_gain(grid, area, line, column, step, top)
+
+  weights.blocks_stack(scorer.mask, from, to, first, top, bottom)
 }

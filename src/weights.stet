@@ -339,6 +339,23 @@ pub inline fn weight_before(running: [Running], x: Size) -> Int {
   }
 }
 
+pub proof fn running_gives_block(
+  running: [Running],
+  mask: Mask,
+  left: Int,
+  from: Size,
+  to: Size,
+  top: Int,
+  bottom: Int,
+) {
+  require are_running(running, mask, left, top, bottom), from <= to <= lanes * running.size
+  claim weight_before(running, to) - weight_before(running, from)
+    == block_weight(mask, left + from, left + to, top, bottom)
+
+  prove weight_before(running, to) == block_weight(mask, left, left + to, top, bottom)
+  prove weight_before(running, from) == block_weight(mask, left, left + from, top, bottom)
+}
+
 // A word holds the sum of this many bytes.
 pub const rows_in_words = 256
 
