@@ -433,6 +433,24 @@ pub proof fn line_has_points(scene: Scene, line: Rect, mask: Mask) {
   points_are_shown(scene, [], mask, line.x, line.y)
 }
 
+pub proof fn calm_line_has_best_points(scene: Scene, mask: Mask, left: Int, top: Int) {
+  require every y in top..top + mask.height {
+    every x in left..left + mask.width { scene.clarity(x, y) == scene.visibility }
+  }
+
+  claim scene.points(mask, left, top, []) == scene.visibility * total_weight(mask)
+
+  weighed_is_between(
+    mask,
+    left,
+    top,
+    (x, y) => shown(scene, [], x, y),
+    scene.visibility,
+    scene.visibility,
+  )
+  points_are_shown(scene, [], mask, left, top)
+}
+
 // The weight of the part of a mask that's in `area`, counting only the mask's rows above `bottom`.
 pub spec fn weight_in(area: Rect, mask: Mask, left: Int, top: Int, bottom: Int) -> Int {
   block_weight(

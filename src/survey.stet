@@ -5,15 +5,18 @@
 import parallel
 import ./glance { Glance }
 import ./image { Picture }
-import ./layout { Grid }
+import ./layout { Grid, steps }
+import ./model { Scene, is_in_any }
+import ./patch { Patch }
 import ./pixel { Strength }
 import ./plan { Flags }
+import ./points { Part, part_of }
 import ./rect { Rect }
 import ./score { Percent, Scorer }
 import ./search { Imprint, Spot }
 import ./stencil
 import ./sweep { Sweep }
-import ./tally { Tally }
+import ./tally { Tally, slots, total_points }
 
 pub data Request {
   picture: read Picture,
@@ -25,6 +28,90 @@ pub data Request {
   spots: [Rect],  // Where the credit line could go.
 }
 
+pub spec fn Request.scene(self, pivot: u8) -> Scene { pixel.scene_of(@picture, pivot, @strength) }
+
+// The request's parts belong together.
+pub spec fn Request.is_sound(self) -> Bool {
+  @mark.is_on(@grid)
+    and @grid.across.span() == @picture.width
+    and @grid.down.span() == @picture.height
+    and @mark.visibility == @strength.visibility
+    and @credit.visibility == @strength.visibility
+}
+
+// Each copy has its points in `part`, at every shift.
+pub spec fn Request.is_tally_of(self, tally: Tally, part: Part) -> Bool {
+  opaque
+  tally.end_column <= @grid.across.count and every column in 0..@grid.across.count {
+    every row in 0..@grid.down.count {
+      every at in 0..slots {
+        tally.points(column, row, at) == @points_in(part, column, row, at)
+      }
+    }
+  }
+}
+
+// The same, as far as the tally goes.
+spec fn Request.has_points_in(self, tally: Tally, part: Part) -> Bool {
+  opaque
+  every column in tally.first_column..tally.end_column {
+    every row in tally.first_row..tally.end_row {
+      every at in 0..slots {
+        tally.points(column, row, at) == @points_in(part, column, row, at)
+      }
+    }
+  }
+}
+
+pub spec fn Request.points_in(self, part: Part, column: Int, row: Int, at: Int) -> Int {
+  if at >= steps * steps {
+    0
+  } else {
+    part.points(@mark.mask, @grid.left(column, at), @grid.top(row, at))
+  }
+}
+
+pub proof fn copy_is_in_picture(request: Request, pivot: u8, column: Int, row: Int, at: Int) {
+  require request.is_sound(),
+    0 <= column < request.grid.across.count,
+    0 <= row < request.grid.down.count,
+    0 <= at < steps * steps
+  claim points.is_in_picture(
+    request.scene(pivot),
+    request.mark.mask,
+    request.grid.left(column, at),
+    request.grid.top(row, at),
+  )
+}
+
+// The copies that a tally doesn't have can't reach its area.
+proof fn tally_is_whole(request: Request, tally: Tally, part: Part, area: Rect) {
+  require request.is_sound(),
+    part.areas == [area],
+    tally.is_for(request.grid, area),
+    request.has_points_in(tally, part)
+  claim request.is_tally_of(tally, part)
+
+  prove every column in 0..request.grid.across.count {
+    every row in 0..request.grid.down.count {
+      every at in 0..slots {
+        tally.points(column, row, at) == request.points_in(part, column, row, at)
+      }
+    }
+  } by {
+    if at < steps * steps and not tally.has(column, row) {
+      prove not request.grid.across.reaches(column, at % steps, area.x, area.x + area.width)
+        or not request.grid.down.reaches(row, at / steps, area.y, area.y + area.height)
+      points.nothing_has_no_points(
+        part,
+        request.mark.mask,
+        request.grid.left(column, at),
+        request.grid.top(row, at),
+      )
+    }
+  }
+}
+
 pub data Survey {
   lost: List<Tally> = [],  // The points that the mark loses to texture and to protected areas.
   spots: List<Spot> = [],
@@ -33,98 +120,516 @@ pub data Survey {
 // The points that the mark loses in one area. If that's a spot, it has the credit line's score too.
 type Finding { tally: Tally, legibility: Percent = 0 }
 
+// The line has its true score, and the tally has the clarity that it would hide.
+pub spec fn Request.is_spot(self, area: Rect, legibility: Int, hidden: Tally, pivot: u8) -> Bool {
+  opaque
+  legibility == @scene(pivot).legibility(@credit.mask, area.x, area.y, [])
+    and @is_tally_of(hidden, part_of(@scene(pivot), :clarity, [area], []))
+}
+
+// What the tallies take from each copy leaves its true points, without the credit line.
+pub spec fn Request.are_losses(self, lost: [Tally], pivot: u8) -> Bool {
+  opaque
+  (every tally in lost { tally.is_within(@grid) }) and every column in 0..@grid.across.count {
+    every row in 0..@grid.down.count {
+      every at in 0..slots {
+        @mark.best_points - total_points(lost, column, row, at)
+          == if at >= steps * steps {
+            @mark.best_points
+          } else {
+            @scene(pivot).points(@mark.mask, @grid.left(column, at), @grid.top(row, at), @protected)
+          }
+      }
+    }
+  }
+}
+
 pub fn Survey.new(seen: Glance, request: Request) -> Survey {
-  proved require seen.picture == request.picture
+  proved require seen.picture == request.picture, request.is_sound()
   proved require every spot in request.spots {
-    spot.is_part_of(request.picture.width, request.picture.height)
+    search.fits(spot, request.credit.mask, request.picture.width, request.picture.height)
   }
 
-  claim every spot in result.spots { request.spots.has(spot.line.area) }
+  claim request.are_losses(result.lost, seen.pivot)
+  claim result.spots.size == request.spots.size
+  claim every index, spot in result.spots {
+    spot.line.area == request.spots[index]
+      and request.is_spot(spot.line.area, spot.line.legibility, spot.hidden, seen.pivot)
+  }
 
   (width, height) = (request.picture.width, request.picture.height)
   busy = Flags { width, height, values: seen.busy_tiles(request.strength) }
-  swept = busy.cover()
-  protected = rect.disjoint_parts(request.protected, Rect { x: 0, y: 0, width, height })
+  prove are_busy(busy, request.scene(seen.pivot))
+  jobs = Jobs {
+    busy: busy.cover(),
+    protected: rect.disjoint_parts(request.protected, Rect { x: 0, y: 0, width, height }),
+  }
 
   // The small jobs come last, to even out the threads' shares.
-  first_spot = swept.size + protected.size
-  findings = parallel.filled_by(first_spot + request.spots.size, index => {
-    if index < swept.size {
-      return Finding { tally: request.lost_to_texture(swept[index], seen.pivot) }
-    }
-
-    if index < first_spot {
-      return Finding {
-        tally: request.mark.tally_clear(request.grid, protected[index - swept.size]),
-      }
-    }
-
-    area = request.spots[index - first_spot]
-    if busy.any_in(area) { request.busy_spot(area, seen.pivot) } else { request.calm_spot(area) }
-  })
+  first_spot = jobs.busy.size + jobs.protected.size
+  findings = parallel.filled_by(
+    first_spot + request.spots.size,
+    index => request.finding(jobs, index, busy, seen.pivot),
+  )
+  spec found = findings
+  prove every index in 0..found.size { request.is_finding(found[index], jobs, index, seen.pivot) }
 
   var survey = Survey {}
   for index, finding in take findings {
-    invariant every spot in survey.spots { request.spots.has(spot.line.area) }
+    invariant survey.lost.size == min(index, first_spot)
+      and survey.spots.size == max(index - first_spot, 0)
+    invariant every done, tally in survey.lost {
+      request.is_tally_of(tally, request.part(jobs, done, seen.pivot))
+    }
+
+    invariant every done, spot in survey.spots {
+      spot.line.area == request.spots[done]
+        and request.is_spot(spot.line.area, spot.line.legibility, spot.hidden, seen.pivot)
+    }
 
     Finding { tally, legibility } = take finding
     if index < first_spot {
       survey.lost.push(tally)
     } else {
-      survey.spots.push(Spot {
-        line: Imprint { area: request.spots[index - first_spot], legibility },
-        hidden: tally,
-      })
+      line = Imprint { area: request.spots[index - first_spot], legibility }
+      survey.spots.push(Spot { line, hidden: tally })
     }
   }
 
+  prove points.is_calm_outside(request.scene(seen.pivot), jobs.busy)
+  proof losses_are_all_found(request, jobs, survey.lost, seen.pivot)
   survey
+}
+
+// The areas where the mark loses points. They're numbered in this order, and the spots come next.
+type Jobs { busy: List<Rect>, protected: List<Rect> }
+
+// The flags are set wherever the visibility isn't reached.
+spec fn are_busy(flags: Flags, scene: Scene) -> Bool {
+  flags.is_full()
+    and flags.width == scene.picture.width
+    and flags.height == scene.picture.height
+    and every y in 0..flags.height {
+      every x in 0..flags.width {
+        flags.is_set(x / 64, y / 8) or scene.clarity(x, y) == scene.visibility
+      }
+    }
+}
+
+// What's lost in the area with that number.
+spec fn Request.part(self, jobs: Jobs, index: Int, pivot: u8) -> Part {
+  if jobs.busy.get(index) is some(area) {
+    return part_of(@scene(pivot), :shortfall, [area], @protected)
+  }
+
+  part_of(
+    @scene(pivot),
+    :visibility,
+    if jobs.protected.get(index - jobs.busy.size) is some(area) { [area] } else { [] },
+    [],
+  )
+}
+
+spec fn Request.is_finding(self, finding: Finding, jobs: Jobs, index: Int, pivot: u8) -> Bool {
+  if @spots.get(index - jobs.busy.size - jobs.protected.size) is some(area) {
+    @is_spot(area, finding.legibility, finding.tally, pivot)
+  } else {
+    @is_tally_of(finding.tally, @part(jobs, index, pivot))
+  }
+}
+
+fn Request.finding(self, jobs: Jobs, index: Size, busy: Flags, pivot: u8) -> Finding {
+  proved require @is_sound(),
+    are_busy(busy, @scene(pivot)),
+    index < jobs.busy.size + jobs.protected.size + @spots.size
+  proved require every area in jobs.busy { plan.is_tiled(area, @picture.width, @picture.height) }
+  proved require every area in jobs.protected { area.is_part_of(@picture.width, @picture.height) }
+  proved require every spot in @spots {
+    search.fits(spot, @credit.mask, @picture.width, @picture.height)
+  }
+
+  claim @is_finding(result, jobs, index, pivot)
+
+  if jobs.busy.get(index) is some(area) { return Finding { tally: @lost_to_texture(area, pivot) } }
+  if jobs.protected.get(index - jobs.busy.size) is some(area) {
+    return Finding { tally: @all_points(area, pivot) }
+  }
+
+  spot = @spots[index - jobs.busy.size - jobs.protected.size]
+  if busy.any_in(spot) { @busy_spot(spot, pivot) } else { @calm_spot(spot, pivot) }
+}
+
+proof fn losses_are_all_found(request: Request, jobs: Jobs, lost: [Tally], pivot: u8) {
+  spec scene = request.scene(pivot)
+
+  require request.is_sound(), lost.size == jobs.busy.size + jobs.protected.size
+  require every index, tally in lost {
+    request.is_tally_of(tally, request.part(jobs, index, pivot))
+  }
+
+  require rect.are_apart(jobs.busy, 0),
+    rect.are_apart(jobs.protected, 0),
+    points.is_calm_outside(scene, jobs.busy)
+  require every y in 0..scene.picture.height {
+    every x in 0..scene.picture.width {
+      is_in_any(jobs.protected, x, y) == is_in_any(request.protected, x, y)
+    }
+  }
+
+  claim request.are_losses(lost, pivot)
+
+  prove every index in 0..lost.size { lost[index].is_within(request.grid) } by {
+    tally_is_within(request, lost[index], request.part(jobs, index, pivot))
+  }
+
+  prove every column in 0..request.grid.across.count {
+    every row in 0..request.grid.down.count {
+      every at in 0..slots {
+        request.mark.best_points - total_points(lost, column, row, at)
+          == if at >= steps * steps {
+            request.mark.best_points
+          } else {
+            scene.points(
+              request.mark.mask,
+              request.grid.left(column, at),
+              request.grid.top(row, at),
+              request.protected,
+            )
+          }
+      }
+    }
+  } by {
+    prove every index in 0..lost.size {
+      lost[index].points(column, row, at)
+        == request.points_in(request.part(jobs, index, pivot), column, row, at)
+    }
+
+    if at < steps * steps {
+      copy_is_in_picture(request, pivot, column, row, at)
+      losses_add_up(request, jobs, lost, pivot, column, row, at, lost.size)
+      points.losses_leave_points(
+        scene,
+        jobs.busy,
+        request.protected,
+        jobs.protected,
+        request.mark.mask,
+        request.grid.left(column, at),
+        request.grid.top(row, at),
+      )
+    }
+  }
+}
+
+pub proof fn tally_is_within(request: Request, tally: Tally, part: Part) {
+  require request.is_tally_of(tally, part)
+  claim tally.is_within(request.grid)
+
+  prove every column in 0..request.grid.across.count {
+    every row in 0..request.grid.down.count {
+      every at in 0..slots { tally.points(column, row, at) >= 0 }
+    }
+  } by {
+    points.points_are_bounded(
+      part,
+      request.mark.mask,
+      request.grid.left(column, at),
+      request.grid.top(row, at),
+    )
+  }
+}
+
+// The first `count` tallies have a copy's points in all of their areas.
+proof fn losses_add_up(
+  request: Request,
+  jobs: Jobs,
+  lost: [Tally],
+  pivot: u8,
+  column: Int,
+  row: Int,
+  at: Int,
+  count: Int,
+) {
+  spec scene = request.scene(pivot)
+  spec left = request.grid.left(column, at)
+  spec top = request.grid.top(row, at)
+  spec short =
+    part_of(scene, :shortfall, jobs.busy[..min(count, jobs.busy.size)], request.protected)
+  spec hidden = part_of(scene, :visibility, jobs.protected[..max(count - jobs.busy.size, 0)], [])
+
+  require 0 <= count <= lost.size,
+    lost.size == jobs.busy.size + jobs.protected.size,
+    at < steps * steps
+  require rect.are_apart(jobs.busy, 0), rect.are_apart(jobs.protected, 0)
+  require every index in 0..lost.size {
+    lost[index].points(column, row, at)
+      == request.points_in(request.part(jobs, index, pivot), column, row, at)
+  }
+
+  claim total_points(lost[..count], column, row, at)
+    == short.points(request.mark.mask, left, top) + hidden.points(request.mark.mask, left, top)
+
+  decreases count
+
+  if count == 0 {
+    points.nothing_has_no_points(short, request.mark.mask, left, top)
+    points.nothing_has_no_points(hidden, request.mark.mask, left, top)
+  } else {
+    losses_add_up(request, jobs, lost, pivot, column, row, at, count - 1)
+    if count <= jobs.busy.size {
+      points.area_adds_its_points(
+        scene,
+        :shortfall,
+        jobs.busy,
+        count - 1,
+        request.protected,
+        request.mark.mask,
+        left,
+        top,
+      )
+    } else {
+      points.area_adds_its_points(
+        scene,
+        :visibility,
+        jobs.protected,
+        count - 1 - jobs.busy.size,
+        [],
+        request.mark.mask,
+        left,
+        top,
+      )
+    }
+  }
 }
 
 // This leaves out the protected pixels, which lose all their points anyway.
 fn Request.lost_to_texture(self, area: Rect, pivot: u8) -> Tally {
-  proved require area.is_part_of(@picture.width, @picture.height)
+  spec part = part_of(@scene(pivot), :shortfall, [area], @protected)
+
+  proved require @is_sound(), plan.is_tiled(area, @picture.width, @picture.height)
+  claim @is_tally_of(result, part)
 
   holes = stencil.holes_in(@protected, area)
-  var lost = Tally.new(@grid, area)
+  var lost = @empty_tally(area, proof_only(part))
   var rows = Sweep.new(@picture, area, pivot, @strength), shortfall = sweep.block_for(area)
   while not rows.is_done() {
-    invariant rows.area() == area and sweep.is_block_for(shortfall, area)
+    invariant rows.area() == area
+      and rows.scene() == @scene(pivot)
+      and sweep.is_block_for(shortfall, area)
+    invariant lost.is_for(@grid, area) and @has_points_in(lost, part.above(rows.top()))
 
     rows.fill(edit shortfall)
-    for hole in holes {
-      invariant sweep.is_block_for(shortfall, area)
+    spec filled = shortfall
+    for index, hole in holes {
+      invariant shortfall.is_sound() and shortfall.is_placed_as(filled)
+      invariant every y in filled.y..filled.y + filled.rows {
+        every x in area.x..area.x + area.width {
+          shortfall.value(x, y)
+            == if is_in_any(holes[..index], x, y) { 0 } else { filled.value(x, y) }
+        }
+      }
 
       shortfall.fill(hole, 0)
     }
 
-    @mark.tally(@grid, shortfall, edit lost)
+    prove every y in shortfall.y..shortfall.y + shortfall.rows {
+      every x in 0..@picture.width { shortfall.value(x, y) == part.value(x, y) }
+    } by {
+      prove is_in_any([area], x, y) == shortfall.has_pixel(x, y)
+    }
+
+    @add_block(edit lost, shortfall, proof_only(part), proof_only(area))
   }
 
+  proof tally_is_done(self, lost, part, area)
   lost
 }
 
-fn Request.calm_spot(self, area: Rect) -> Finding {
-  Finding {
-    tally: @mark.tally_clear(@grid, area),
-    legibility: @credit.legibility(@credit.best_points),
+inline fn Request.empty_tally(self, area: Rect, part: ProofOnly<Part>) -> Tally {
+  proved require part.areas == [area], area.is_part_of(@picture.width, @picture.height)
+  claim result.is_for(@grid, area) and @has_points_in(result, part.above(area.y))
+
+  tally = Tally.new(@grid, area)
+  prove every column in tally.first_column..tally.end_column {
+    every row in tally.first_row..tally.end_row {
+      every at in 0..slots { @points_in(part.above(area.y), column, row, at) == 0 }
+    }
+  } by {
+    points.nothing_has_no_points(
+      part.above(area.y),
+      @mark.mask,
+      @grid.left(column, at),
+      @grid.top(row, at),
+    )
+  }
+
+  tally
+}
+
+// Adds the next rows of `part`, which `block` has, to a tally of those above.
+inline fn Request.add_block(
+  self,
+  edit tally: Tally,
+  block: Patch,
+  part: ProofOnly<Part>,
+  area: ProofOnly<Rect>,
+) {
+  proved require @is_sound(),
+    block.is_sound(),
+    points.is_block_of(block, part),
+    part.scene == @scene(part.scene.pivot)
+  proved require area.y <= block.y,
+    block.y + block.rows <= area.y + area.height <= part.bottom <= @picture.height
+  proved require tally.is_for(@grid, area), @has_points_in(tally, part.above(block.y))
+  claim tally.is_for(@grid, area) and @has_points_in(tally, part.above(block.y + block.rows))
+
+  @mark.tally(@grid, block, edit tally)
+  prove every column in tally.first_column..tally.end_column {
+    every row in tally.first_row..tally.end_row {
+      every at in 0..slots {
+        tally.points(column, row, at)
+          == @points_in(part.above(block.y + block.rows), column, row, at)
+      }
+    }
+  } by {
+    if at < steps * steps {
+      copy_is_in_picture(self, part.scene.pivot, column, row, at)
+      points.block_adds_its_rows(
+        block,
+        part,
+        @mark.mask,
+        @grid.left(column, at),
+        @grid.top(row, at),
+      )
+    }
   }
 }
 
-fn Request.busy_spot(self, area: Rect, pivot: u8) -> Finding {
-  proved require area.is_part_of(@picture.width, @picture.height)
+proof fn tally_is_done(request: Request, tally: Tally, part: Part, area: Rect) {
+  require request.is_sound(),
+    part.areas == [area],
+    tally.is_for(request.grid, area),
+    area.y + area.height <= part.bottom
+  require request.has_points_in(tally, part.above(area.y + area.height))
+  claim request.is_tally_of(tally, part)
 
-  var points = 0, hidden = Tally.new(@grid, area)
+  tally_is_same(request, tally, part.above(area.y + area.height), part, area)
+}
+
+// Two parts of one area that agree there have the same tally.
+proof fn tally_is_same(request: Request, tally: Tally, part: Part, other: Part, area: Rect) {
+  require request.is_sound(),
+    part.areas == [area],
+    other.areas == [area],
+    tally.is_for(request.grid, area),
+    request.has_points_in(tally, part)
+  require every y in area.y..area.y + area.height {
+    every x in area.x..area.x + area.width { part.value(x, y) == other.value(x, y) }
+  }
+
+  claim request.is_tally_of(tally, other)
+
+  prove every column in tally.first_column..tally.end_column {
+    every row in tally.first_row..tally.end_row {
+      every at in 0..slots {
+        request.points_in(part, column, row, at) == request.points_in(other, column, row, at)
+      }
+    }
+  } by {
+    points.same_values_have_same_points(
+      part,
+      other,
+      request.mark.mask,
+      request.grid.left(column, at),
+      request.grid.top(row, at),
+    )
+  }
+
+  tally_is_whole(request, tally, other, area)
+}
+
+// The points that each copy would earn in `area`, if all of the visibility were reached there.
+fn Request.all_points(self, area: Rect, pivot: u8) -> Tally {
+  spec part = part_of(@scene(pivot), :visibility, [area], [])
+
+  proved require @is_sound(), area.is_part_of(@picture.width, @picture.height)
+  claim result.is_for(@grid, area) and @has_points_in(result, part) and @is_tally_of(result, part)
+
+  tally = @mark.tally_clear(@grid, area)
+  prove every column in tally.first_column..tally.end_column {
+    every row in tally.first_row..tally.end_row {
+      every at in 0..slots {
+        tally.points(column, row, at) == @points_in(part, column, row, at)
+      }
+    }
+  } by {
+    points.clear_points(@scene(pivot), area, @mark.mask, @grid.left(column, at), @grid.top(row, at))
+  }
+
+  proof tally_is_whole(self, tally, part, area)
+  tally
+}
+
+fn Request.calm_spot(self, area: Rect, pivot: u8) -> Finding {
+  spec scene = @scene(pivot)
+
+  proved require @is_sound(), search.fits(area, @credit.mask, @picture.width, @picture.height)
+  proved require every y in area.y..area.y + area.height {
+    every x in area.x..area.x + area.width { scene.clarity(x, y) == scene.visibility }
+  }
+
+  claim @is_spot(area, result.legibility, result.tally, pivot)
+
+  tally = @all_points(area, pivot)
+  proof tally_is_same(
+    self,
+    tally,
+    part_of(scene, :visibility, [area], []),
+    part_of(scene, :clarity, [area], []),
+    area,
+  )
+  proof points.calm_line_has_best_points(scene, @credit.mask, area.x, area.y)
+  Finding { tally, legibility: @credit.legibility(@credit.best_points) }
+}
+
+fn Request.busy_spot(self, area: Rect, pivot: u8) -> Finding {
+  spec part = part_of(@scene(pivot), :clarity, [area], [])
+
+  proved require @is_sound(), search.fits(area, @credit.mask, @picture.width, @picture.height)
+  claim @is_spot(area, result.legibility, result.tally, pivot)
+
+  proof points.nothing_has_no_points(part.above(area.y), @credit.mask, area.x, area.y)
+  var earned = 0, hidden = @empty_tally(area, proof_only(part))
   var rows = Sweep.new(@picture, area, pivot, @strength), block = sweep.block_for(area)
   while not rows.is_done() {
-    invariant rows.area() == area and sweep.is_block_for(block, area)
-    invariant rows.scene() == pixel.scene_of(@picture, pivot, @strength)
+    invariant rows.area() == area
+      and rows.scene() == @scene(pivot)
+      and sweep.is_block_for(block, area)
+    invariant hidden.is_for(@grid, area) and @has_points_in(hidden, part.above(rows.top()))
+    invariant earned == part.above(rows.top()).points(@credit.mask, area.x, area.y)
 
     rows.fill(edit block)
     block.subtract_from(@strength.visibility, area.width)
-    points += @credit.points_in(block, area.x, area.y)
-    @mark.tally(@grid, block, edit hidden)
+    prove every y in block.y..block.y + block.rows {
+      every x in 0..@picture.width { block.value(x, y) == part.value(x, y) }
+    } by {
+      prove is_in_any([area], x, y) == (area.x <= x < area.x + area.width)
+    }
+
+    proof points.block_adds_its_rows(block, part, @credit.mask, area.x, area.y)
+    proof points.points_are_bounded(part.above(rows.top()), @credit.mask, area.x, area.y)
+    earned += @credit.points_in(block, area.x, area.y)
+    @add_block(edit hidden, block, proof_only(part), proof_only(area))
   }
 
-  Finding { tally: hidden, legibility: @credit.legibility(points) }
+  proof tally_is_done(self, hidden, part, area)
+  proof points.same_values_have_same_points(
+    part.above(area.y + area.height),
+    part,
+    @credit.mask,
+    area.x,
+    area.y,
+  )
+  proof points.line_has_points(@scene(pivot), area, @credit.mask)
+  proof points.points_are_bounded(part, @credit.mask, area.x, area.y)
+  Finding { tally: hidden, legibility: @credit.legibility(earned) }
 }

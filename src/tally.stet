@@ -52,6 +52,19 @@ pub spec fn Tally.is_for(self, grid: Grid, area: Rect) -> Bool {
     and grid.down.are_all_reaching(@first_row, @end_row, area.y, area.y + area.height)
 }
 
+// It has no columns beyond the grid's, and no negative points.
+pub spec fn Tally.is_within(self, grid: Grid) -> Bool {
+  @end_column <= grid.across.count and every column in 0..grid.across.count {
+    every row in 0..grid.down.count {
+      every at in 0..slots { @points(column, row, at) >= 0 }
+    }
+  }
+}
+
+pub spec fn total_points(tallies: [Tally], column: Int, row: Int, at: Int) -> Int {
+  tallies.sum(tally => tally.points(column, row, at))
+}
+
 pub fn Tally.new(grid: Grid, area: Rect) -> Tally {
   proved require area.is_within(1 << 56, 1 << 56)
   claim result.is_for(grid, area)
