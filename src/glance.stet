@@ -3,12 +3,12 @@
 // by 8 pixels. Those are enough to show that most of a picture is calm, and needs no closer look.
 
 import parallel
-import ./image { Picture, Side }
-import ./luma
+import ./image { Picture }
 import ./model { Scene }
 import ./pivot { Samples }
 import ./pixel { Strength }
-import ./vector { Sums, Vector, add_products, add_sums, lanes, load, store, sums_of, vector_of }
+import ./tile as reader { Tile, Totals, read_tile }
+import ./vector { Vector, lanes, load, store, vector_of }
 
 pub const cell = 8
 
@@ -189,7 +189,7 @@ proof fn extremes_in_part(
 inline fn border(stride: Size) -> Size { 2 * (stride + lanes) }
 
 pub fn Glance.new(picture: Picture) -> Glance {
-  claim result.picture == picture
+  claim result.picture == picture and result.pivot == model.pivot(picture)
 
   (tiles, rows) = (picture.width.ceil_div(lanes), picture.height.ceil_div(cell))
   stride = cells_in_tile * (tiles + 1)
@@ -200,7 +200,7 @@ pub fn Glance.new(picture: Picture) -> Glance {
   samples = glance_at_bands(picture, rows, stride, edit light, edit dark)
   proof extremes_in_part(lightest, darkest, border(stride), picture, 0, rows)
   Glance {
-    pivot: pivot.choose(samples),
+    pivot: pivot.choose(samples, picture),
     tiles,
     rows,
     stride,
@@ -220,12 +220,17 @@ fn glance_at_bands(
   proved require stride == stride_of(picture), rows == picture.height.ceil_div(cell)
   proved require lightest.size == rows * stride, darkest.size == lightest.size
   claim are_extremes(lightest, darkest, 0, picture, 0, rows)
+  claim pivot.are_bands_of(result, picture, rows)
 
   band_rows = max(rows.ceil_div(16), max(64 / picture.width.ceil_div(lanes), 6))
   var samples = List.filled(rows.ceil_div(band_rows), Samples {})
+  spec bands = samples.size
   parallel.each_index(samples.size, index => {
     invariant are_extremes(lightest, darkest, 0, picture, 0, min(index * band_rows, rows))
+    invariant samples.size == bands
+      and pivot.are_bands_of(samples[..index], picture, min(index * band_rows, rows))
 
+    spec earlier = samples[..index]
     spec old_lightest = lightest
     spec old_darkest = darkest
     spec count = min(band_rows, rows - index * band_rows)
@@ -257,24 +262,19 @@ fn glance_at_bands(
       index * band_rows,
       count,
     )
+    proof pivot.band_is_added(
+      earlier,
+      samples[index],
+      picture,
+      index * band_rows,
+      index * band_rows + count,
+    )
+    prove samples[..index + 1] == earlier + [samples[index]]
   })
 
   samples
 }
 
-// The brightness of some rows of a tile, added up in groups of four columns.
-type Totals {
-  whole: Sums = [0; 16],
-  trimmed: Sums = [0; 16],  // This leaves out the first column of each cell.
-}
-
-inline fn Totals.add(edit self, brightness: Vector) {
-  @whole = add_products(@whole, brightness, _ => 1)
-  @trimmed = add_products(@trimmed, brightness, k => if k % cell == 0 { 0 } else { 1 })
-}
-
-// A sample is at the top left corner of each cell. Its window is that cell and the three above and
-// to the left, less their top row and left column.
 simd fn glance_at_band(
   picture: Picture,
   first_row: Size,
@@ -285,94 +285,133 @@ simd fn glance_at_band(
   proved require lightest.size == rows * stride_of(picture), darkest.size == lightest.size
   proved require cell * (first_row + rows) < picture.height + cell
   claim are_extremes(lightest, darkest, 0, picture, first_row, rows)
+  claim result.are_of(picture, first_row, first_row + rows, 0)
 
   tiles = picture.width.ceil_div(lanes)
   stride = cells_in_tile * (tiles + 1)
-
-  // The row of cells above the band is only read for its part of the first samples.
   var above = List.filled(tiles, Totals {}), samples = Samples {}, spare = List<u8>()
   for row in -1..rows {
     invariant above.size == tiles
       and are_extremes(lightest, darkest, 0, picture, first_row, max(row, 0))
+    invariant row < 0 or are_above(above, picture, cell * (first_row + row))
+    invariant samples.are_of(picture, first_row, first_row + max(row, 0), 0)
 
     top = cell * (first_row + row)
     is_inside =
       top >= 0 and 3 * ((top + cell - 1) * picture.width + lanes * tiles) <= picture.rgb.size
-    if not is_inside { spare = padded_rows(picture, top) }
+    if not is_inside { spare = reader.padded_rows(picture, top) }
     rgb = if is_inside { picture.rgb[3 * top * picture.width..] } else { spare[..] }
-    proof if is_inside { rows_are_in_place(picture, top) }
-    prove starts_with_rows(rgb, picture, top)
+    proof if is_inside { reader.rows_are_in_place(picture, top) }
+    prove reader.starts_with_rows(rgb, picture, top)
+
+    // The row of cells above the band is only read for its part of the first samples.
+    if row < 0 {
+      for index in 0..tiles {
+        invariant above.size == tiles and are_above(above[..index], picture, top + cell)
+
+        above[index] = read_tile(rgb, picture, index, top).rest
+      }
+
+      continue
+    }
 
     spec old_lightest = lightest
     spec old_darkest = darkest
-    prove row < 0 or 0 <= row * stride <= lightest.size - stride
-    var left: i32 = 0
-    for tile, edit totals in above {
-      invariant every at in 0..max(row, 0) * stride {
-        lightest[at] == old_lightest[at] and darkest[at] == old_darkest[at]
-      }
-
-      invariant row < 0 or every column in 0..cells_in_tile * tile {
-        bounds_cell(lightest, darkest, row * stride + column, picture, column, first_row + row)
-      }
-
-      seen = read_tile(rgb, picture.width, tile)
-      whole = add_sums(add_sums(totals.whole, seen.top.whole), seen.rest.whole)
-      trimmed = add_sums(add_sums(totals.trimmed, seen.top.trimmed), seen.rest.trimmed)
-      totals = seen.rest
-      if row < 0 { continue }
-
-      at = row * stride + cells_in_tile * tile
-      store_highest(edit lightest[at..][..cells_in_tile], seen.highest)
-      store_highest(edit darkest[at..][..cells_in_tile], vector_of(k => 255 - seen.lowest[k]))
-      prove every column in cells_in_tile * tile..cells_in_tile * (tile + 1) {
-        bounds_cell(lightest, darkest, row * stride + column, picture, column, first_row + row)
-      } by {
-        cell_is_bounded(
-          lightest[row * stride + column],
-          darkest[row * stride + column],
-          seen,
-          rgb,
-          picture,
-          tile,
-          column,
-          first_row + row,
-        )
-      }
-
-      // The picture's first column is repeated to its left.
-      if tile == 0 { left = 7 * (whole[0] - trimmed[0]) }
-
-      before = sums_of(k => if k == 0 { left } else if k == 1 { 0 } else { trimmed[k - 2] })
-      left = trimmed[14] + trimmed[15]
-      count = min((picture.width - lanes * tile).ceil_div(cell), cells_in_tile)
-      samples.add(vector.add_pairs(add_sums(whole, before), [0; 16]), count)
-    }
-
-    proof if row >= 0 {
-      extremes_join(lightest, darkest, old_lightest, old_darkest, picture, first_row, row, 1)
-    }
+    prove 0 <= row * stride <= lightest.size - stride
+    edit light = lightest[row * stride..][..stride]
+    edit dark = darkest[row * stride..][..stride]
+    glance_at_row(
+      rgb,
+      picture,
+      first_row,
+      first_row + row,
+      edit above,
+      edit light,
+      edit dark,
+      edit samples,
+    )
+    proof extremes_in_part(lightest, darkest, row * stride, picture, first_row + row, 1)
+    proof extremes_join(lightest, darkest, old_lightest, old_darkest, picture, first_row, row, 1)
   }
 
   samples
+}
+
+// Each tile's totals for the 7 rows above row `y`.
+spec fn are_above(above: [Totals], picture: Picture, y: Int) -> Bool {
+  every index in 0..above.size { above[index].are_of(picture, lanes * index, y - 7, 7) }
+}
+
+// `rgb` starts with that row of cells, and `samples` has those from `first_row` down to it.
+inline fn glance_at_row(
+  rgb: [u8],
+  picture: Picture,
+  first_row: Size,
+  row: Size,
+  edit above: [Totals],
+  edit lightest: [u8],
+  edit darkest: [u8],
+  edit samples: Samples,
+) {
+  proved require reader.starts_with_rows(rgb, picture, cell * row),
+    cell * row < picture.height,
+    first_row <= row
+  proved require above.size == picture.width.ceil_div(lanes), are_above(above, picture, cell * row)
+  proved require lightest.size == stride_of(picture),
+    darkest.size == lightest.size,
+    samples.are_of(picture, first_row, row, 0)
+  claim are_above(above, picture, cell * (row + 1))
+  claim are_extremes(lightest, darkest, 0, picture, row, 1)
+  claim samples.are_of(picture, first_row, row + 1, 0)
+
+  (top, columns) = (cell * row, picture.width.ceil_div(cell))
+  var left: i32 = 0
+  for index in 0..above.size {
+    invariant every each in 0..above.size {
+      above[each].are_of(picture, lanes * each, if each < index { top + 1 } else { top - 7 }, 7)
+    }
+
+    invariant every column in 0..cells_in_tile * index {
+      bounds_cell(lightest, darkest, column, picture, column, row)
+    }
+
+    invariant samples.are_of(picture, first_row, row, min(cells_in_tile * index, columns))
+    invariant index == 0 or left == reader.left_columns(picture, lanes * index, top)
+
+    seen = read_tile(rgb, picture, index, top)
+    windows = seen.windows(above[index], edit left, picture, lanes * index, top)
+    above[index] = seen.rest
+
+    at = cells_in_tile * index
+    store_highest(edit lightest[at..][..cells_in_tile], seen.highest)
+    store_highest(edit darkest[at..][..cells_in_tile], vector_of(k => 255 - seen.lowest[k]))
+    prove every column in at..at + cells_in_tile {
+      bounds_cell(lightest, darkest, column, picture, column, row)
+    } by {
+      cell_is_bounded(lightest[column], darkest[column], seen, picture, lanes * index, column, row)
+    }
+
+    spec before = samples
+    count = min(columns - at, cells_in_tile)
+    samples.add(windows, count)
+    proof pivot.cells_are_added(samples, before, windows, picture, first_row, row, at, count)
+  }
+
+  proof pivot.row_is_done(samples, picture, first_row, row)
 }
 
 proof fn cell_is_bounded(
   light: u8,
   dark: u8,
   seen: Tile,
-  rgb: [u8],
   picture: Picture,
-  tile: Int,
+  left: Int,
   column: Int,
   row: Int,
 ) {
-  spec first = cell * column - lanes * tile
+  spec first = cell * column - left
 
-  require tile >= 0,
-    0 <= first < lanes,
-    starts_with_rows(rgb, picture, cell * row),
-    seen.bounds(rgb, picture.width, tile)
+  require 0 <= first <= lanes - cell, seen.is_of(picture, left, cell * row, cell)
   require every k in first..first + cell {
     seen.highest[k] <= light and 255 - seen.lowest[k] <= dark
   }
@@ -384,166 +423,10 @@ proof fn cell_is_bounded(
       255 - dark <= model.brightness(picture, x, y) <= light
     }
   } by {
-    prove model.brightness(picture, x, y)
-      == model.brightness(picture, min(x, picture.width - 1), cell * row + (y - cell * row))
-    prove model.brightness(picture, x, y)
-      == level(rgb, picture.width, lanes * tile + (x - lanes * tile), y - cell * row)
-    prove seen.lowest[x - lanes * tile]
-      <= model.brightness(picture, x, y)
-      <= seen.highest[x - lanes * tile]
+    prove seen.lowest[x - left]
+      <= model.brightness(picture, left + (x - left), y)
+      <= seen.highest[x - left]
   }
-}
-
-// The brightness in some rows of `width` pixels, whose last column is repeated to the right.
-spec fn level(rgb: [u8], width: Int, x: Int, y: Int) -> Int {
-  opaque
-  model.luma(rgb, 3 * (y * width + min(x, width - 1)))
-}
-
-// `rgb` starts with the 8 rows from `top` down, and has room for the last tile to run over.
-spec fn starts_with_rows(rgb: [u8], picture: Picture, top: Int) -> Bool {
-  opaque
-  rgb.size >= 3 * ((cell - 1) * picture.width + lanes * ((picture.width + lanes - 1) / lanes))
-    and every y in 0..cell {
-      every x in 0..picture.width {
-        model.luma(rgb, 3 * (y * picture.width + x)) == model.brightness(picture, x, top + y)
-      }
-    }
-}
-
-proof fn rows_are_in_place(picture: Picture, top: Int) {
-  require top >= 0,
-    3 * ((top + cell - 1) * picture.width + lanes * ((picture.width + lanes - 1) / lanes))
-      <= picture.rgb.size
-  claim starts_with_rows(picture.rgb[3 * top * picture.width..], picture, top)
-
-  prove top + cell <= picture.height
-  prove every y in 0..cell {
-    every x in 0..picture.width {
-      model.luma(picture.rgb[3 * top * picture.width..], 3 * (y * picture.width + x))
-        == model.brightness(picture, x, top + y)
-    }
-  } by {
-    prove 0 <= y * picture.width <= 7 * picture.width
-  }
-}
-
-// The 8 rows from `top` down, with the picture's first and last rows repeated outward, and room for
-// the last tile to run over.
-fn padded_rows(picture: Picture, top: Int) -> List<u8> {
-  proved require -cell <= top < picture.height
-  claim starts_with_rows(result, picture, top)
-
-  var rgb = List<u8>()
-  rgb.reserve_exact(3 * (cell * picture.width + lanes))
-  for y in 0..cell {
-    invariant rgb.size == 3 * y * picture.width
-    invariant every done in 0..y {
-      every x in 0..picture.width {
-        model.luma(rgb, 3 * (done * picture.width + x)) == model.brightness(picture, x, top + done)
-      }
-    }
-
-    prove every done in 0..y {
-      0 <= done * picture.width <= y * picture.width - picture.width
-    }
-
-    row = picture.rgb.chunk((top + y).clamp(0, picture.height - 1), 3 * picture.width)
-    prove every x in 0..picture.width {
-      model.luma(row, 3 * x) == model.brightness(picture, x, top + y)
-    }
-
-    rgb.extend(row)
-    prove every x in 0..picture.width {
-      model.luma(rgb, 3 * (y * picture.width + x)) == model.luma(row, 3 * x)
-    }
-  }
-
-  prove every y in 0..cell { 0 <= y * picture.width <= 7 * picture.width }
-  rgb.grow_by(3 * lanes, 0)
-  rgb
-}
-
-// The brightness down each column of a tile of 8 rows.
-type Tile { highest: Vector, lowest: Vector, top: Totals, rest: Totals }
-
-spec fn Tile.bounds(self, rgb: [u8], width: Int, tile: Int) -> Bool {
-  every y in 0..cell {
-    every k in 0..64 {
-      @lowest[k] <= level(rgb, width, lanes * tile + k, y) <= @highest[k]
-    }
-  }
-}
-
-// `rgb` starts with the tile's rows. The picture's last column is repeated to its right.
-inline fn read_tile(rgb: [u8], width: Side, tile: Size) -> Tile {
-  require lanes * tile < width, rgb.size >= 3 * ((cell - 1) * width + lanes * (tile + 1))
-  claim result.bounds(rgb, width, tile)
-
-  // The next 8 rows are fetched in the order that they lie in memory.
-  upcoming = 3 * cell * (width + lanes * tile)
-  if width - lanes * tile >= lanes {
-    sum_up<0>(rgb, width, tile, upcoming)
-  } else {
-    sum_up<1>(rgb, width, tile, upcoming)
-  }
-}
-
-// One row of a tile. `is_cut` is 1 if the picture ends inside the tile, and otherwise 0.
-inline fn tile_row<is_cut>(rgb: [u8], width: Side, tile: Size, y: Size) -> Vector {
-  require lanes * tile < width, rgb.size >= 3 * ((cell - 1) * width + lanes * (tile + 1)), y < cell
-  proved require (is_cut == 1) == (width - lanes * tile < lanes)
-  claim every k in 0..64 { result[k] == level(rgb, width, lanes * tile + k, y) }
-
-  brightness = luma.brightness_of(rgb, 3 * lanes * tile + 3 * width * y)
-  if is_cut != 1 { return brightness }
-
-  (kept, end) = (u8(width - lanes * tile), 3 * width * (y + 1))
-  edge = pixel.brightness(rgb[end - 3], rgb[end - 2], rgb[end - 1])
-  vector_of(k => if u8(k) < kept { brightness[k] } else { edge })
-}
-
-inline fn sum_up<is_cut>(rgb: [u8], width: Side, tile: Size, upcoming: Size) -> Tile {
-  require lanes * tile < width, rgb.size >= 3 * ((cell - 1) * width + lanes * (tile + 1))
-  proved require (is_cut == 1) == (width - lanes * tile < lanes)
-  claim result.bounds(rgb, width, tile)
-
-  first = tile_row<is_cut>(rgb, width, tile, 0)
-  var seen = Tile { highest: first, lowest: first, top: Totals {}, rest: Totals {} }
-  seen.top.add(first)
-  fetch(rgb, upcoming)
-  each_later_row(y => {
-    invariant every done in 0..y {
-      every k in 0..64 {
-        seen.lowest[k] <= level(rgb, width, lanes * tile + k, done) <= seen.highest[k]
-      }
-    }
-
-    fetch(rgb, upcoming + 3 * lanes * y)
-    brightness = tile_row<is_cut>(rgb, width, tile, y)
-    seen.highest = vector_of(k => max(seen.highest[k], brightness[k]))
-    seen.lowest = vector_of(k => min(seen.lowest[k], brightness[k]))
-    seen.rest.add(brightness)
-  })
-
-  seen
-}
-
-// This isn't a loop, so that the compiler can follow each sum's range, and needs no guards.
-inline fn each_later_row(visit: fn(Int)) {
-  visit(1)
-  visit(2)
-  visit(3)
-  visit(4)
-  visit(5)
-  visit(6)
-  visit(7)
-}
-
-inline fn fetch(rgb: [u8], at: Int) {
-  rgb.prefetch(at)
-  rgb.prefetch(at + lanes)
-  rgb.prefetch(at + 2 * lanes)
 }
 
 // Stores the highest lane of each cell.

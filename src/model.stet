@@ -51,6 +51,38 @@ pub spec fn texture(picture: Picture, x: Int, y: Int) -> Int {
   mean_around(x, y, (column, row) => deviation(picture, column, row))
 }
 
+// The backdrop is sampled at every eighth pixel of every eighth row. This is how many of the first
+// `count` samples in one row of them have that shade.
+pub spec fn samples_in_row(picture: Picture, shade: Int, row: Int, count: Int) -> Int {
+  range_list(0, count).count(column => backdrop(picture, 8 * column, 8 * row) == shade)
+}
+
+pub spec fn samples_of(picture: Picture, shade: Int) -> Int {
+  range_list(0, (picture.height + 7) / 8)
+    .sum(row => samples_in_row(picture, shade, row, (picture.width + 7) / 8))
+}
+
+pub spec fn samples_near(picture: Picture, gray: Int) -> Int {
+  opaque
+  range_list(gray - 4, gray + 4).sum(shade => samples_of(picture, shade))
+}
+
+// Fewer samples are better, and then a gray that's nearer to 128, and then a darker one.
+pub spec fn is_as_good(picture: Picture, gray: Int, other: Int) -> Bool {
+  (samples_near(picture, gray), (gray - 128).abs(), gray)
+    <= (samples_near(picture, other), (other - 128).abs(), other)
+}
+
+pub spec fn is_pivot(picture: Picture, gray: Int) -> Bool {
+  every other in 104..153 { is_as_good(picture, gray, other) }
+}
+
+// The gray from 104 to 152 that the picture has least of.
+pub spec fn pivot(picture: Picture) -> u8 {
+  opaque
+  u8(104 + (range_list(104, 153).find_where(gray => is_pivot(picture, gray)) else 24))
+}
+
 // A picture, and how strongly it's to be stamped. The ink is white on a backdrop below the pivot.
 pub spec data Scene { picture: Picture, pivot: u8, visibility: u8, max_opacity: u8 }
 

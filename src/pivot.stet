@@ -2,6 +2,8 @@
 // blotches where the backdrop hovers around it, as a gray wall would around 128. So it's the middle
 // gray that the picture has least of.
 
+import ./image { Picture }
+import ./model { samples_in_row }
 import ./vector { Sums }
 
 const lowest = 104
@@ -23,41 +25,200 @@ const least_total = darkest * window_area - window_area / 2
 // the same gray, and each would wait for the last.
 pub data Samples { counts: [[Int; 2]; grays] = [[0; 2]; grays] }
 
+spec fn Samples.count(self, slot: Int) -> Int {
+  if 0 <= slot < grays { @counts[slot][0] + @counts[slot][1] } else { 0 }
+}
+
+spec fn Samples.are_positive(self) -> Bool {
+  every slot in 0..grays { @counts[slot][0] >= 0 and @counts[slot][1] >= 0 }
+}
+
+// How many samples have that shade, in the rows of them from `first` up to `end`.
+spec fn samples_in_rows(picture: Picture, shade: Int, first: Int, end: Int) -> Int {
+  range_list(first, end).sum(row => samples_in_row(picture, shade, row, (picture.width + 7) / 8))
+}
+
+// They're the samples from row `first` up to `row`, and the first `count` of that one.
+pub spec fn Samples.are_of(self, picture: Picture, first: Int, row: Int, count: Int) -> Bool {
+  opaque
+  @are_positive() and every slot in 0..grays {
+    @count(slot)
+      == samples_in_rows(picture, darkest + slot, first, row)
+        + samples_in_row(picture, darkest + slot, row, count)
+  }
+}
+
+// How many of the first `count` windows have that shade.
+spec fn windows_of(windows: Sums, shade: Int, count: Int) -> Int {
+  if not (0 < count <= 16) { return 0 }
+  windows_of(windows, shade, count - 1)
+    + Int(windows[count - 1] >= 0 and (windows[count - 1] + 112) / 225 == shade)
+}
+
+pub spec fn Samples.has_gained(self, before: Samples, windows: Sums, count: Int) -> Bool {
+  (if before.are_positive() { @are_positive() }) and every slot in 0..grays {
+    @count(slot) == before.count(slot) + windows_of(windows, darkest + slot, count)
+  }
+}
+
 // Adds the first `count` samples, which are given as the total brightness of their windows.
 pub inline fn Samples.add(edit self, windows: Sums, count: Size) {
-  var matters: u32 = 0
-  for k in 0..16 {
-    is_near = (windows[k] >= least_total) & (windows[k] < least_total + grays * window_area)
-    matters |= if is_near { u32(1) << k } else { 0 }
+  proved require count <= 8
+  claim @has_gained(old self, windows, count)
+
+  matters = lanes_that_matter(windows)
+  if matters == 0 {
+    prove every slot in 0..grays {
+      every done in 0..=count { windows_of(windows, darkest + slot, done) == 0 }
+    }
+
+    return
   }
 
-  if matters == 0 { return }
-
   for k in 0..8 {
+    invariant @has_gained(old self, windows, min(k, count))
+
     if k < count and matters & (1 << k) != 0 {
       @counts[(windows[k] - least_total) / window_area][k % 2] += 1
     }
   }
 }
 
-// A tie goes to the gray that's nearest to 128, and then to the darker.
-pub fn choose(bands: [Samples]) -> u8 {
-  var counts = [0; grays]
-  for band in bands {
-    for slot, edit count in counts { count += band.counts[slot].sum() }
+// A bit for each window whose gray is counted.
+inline fn lanes_that_matter(windows: Sums) -> u32 {
+  claim every k in 0..16 {
+    (result & (1 << k) != 0) == (least_total <= windows[k] < least_total + grays * window_area)
   }
 
-  var best = 128, fewest = count_near(counts, best)
-  for offset in 1..=24 {
-    for pivot in [128 - offset, 128 + offset] {
-      count = count_near(counts, pivot)
-      if count < fewest { (best, fewest) = (pivot, count) }
+  claim result != 0 or every k in 0..16 {
+    not (least_total <= windows[k] < least_total + grays * window_area)
+  }
+
+  var matters: u32 = 0
+  for k in 0..16 {
+    is_near = (windows[k] >= least_total) & (windows[k] < least_total + grays * window_area)
+    matters |= if is_near { u32(1) << k } else { 0 }
+  }
+
+  matters
+}
+
+pub proof fn cells_are_added(
+  samples: Samples,
+  before: Samples,
+  windows: Sums,
+  picture: Picture,
+  first: Int,
+  row: Int,
+  column: Int,
+  count: Int,
+) {
+  require before.are_of(picture, first, row, column),
+    samples.has_gained(before, windows, count),
+    column >= 0,
+    0 <= count <= 8
+  require every k in 0..8 {
+    windows[k] >= 0
+      and (windows[k] + 112) / 225 == model.backdrop(picture, 8 * column + 8 * k, 8 * row)
+  }
+
+  claim samples.are_of(picture, first, row, column + count)
+
+  prove every slot in 0..grays {
+    samples_in_row(picture, darkest + slot, row, column + count)
+      == samples_in_row(picture, darkest + slot, row, column)
+        + windows_of(windows, darkest + slot, count)
+  } by {
+    prove every n in 0..=count {
+      samples_in_row(picture, darkest + slot, row, column + n)
+        == samples_in_row(picture, darkest + slot, row, column)
+          + windows_of(windows, darkest + slot, n)
     }
   }
+}
 
+pub proof fn row_is_done(samples: Samples, picture: Picture, first: Int, row: Int) {
+  require samples.are_of(picture, first, row, (picture.width + 7) / 8), first <= row
+  claim samples.are_of(picture, first, row + 1, 0)
+}
+
+// Between them, the bands have the first `rows` rows of samples.
+pub spec fn are_bands_of(bands: [Samples], picture: Picture, rows: Int) -> Bool {
+  (every band in bands { band.are_positive() }) and every slot in 0..grays {
+    bands.sum(band => band.count(slot)) == samples_in_rows(picture, darkest + slot, 0, rows)
+  }
+}
+
+pub proof fn band_is_added(
+  bands: [Samples],
+  band: Samples,
+  picture: Picture,
+  first: Int,
+  end: Int,
+) {
+  require are_bands_of(bands, picture, first),
+    band.are_of(picture, first, end, 0),
+    0 <= first <= end
+  claim are_bands_of(bands + [band], picture, end)
+}
+
+// A tie goes to the gray that's nearest to 128, and then to the darker.
+pub fn choose(bands: [Samples], picture: Picture) -> u8 {
+  proved require are_bands_of(bands, picture, (picture.height + 7) / 8)
+  claim result == model.pivot(picture)
+
+  var counts = [0; grays]
+  for slot in 0..grays {
+    invariant every done in 0..slot { counts[done] == model.samples_of(picture, darkest + done) }
+
+    var total = 0
+    for index, band in bands {
+      invariant total == bands[..index].sum(done => done.count(slot))
+
+      total += band.counts[slot][0] + band.counts[slot][1]
+    }
+
+    counts[slot] = total
+  }
+
+  var best = 128, fewest = count_near(counts, best, picture)
+  for offset in 1..25 {
+    invariant (best - 128).abs() < offset and fewest == model.samples_near(picture, best)
+    invariant every other in 129 - offset..128 + offset { model.is_as_good(picture, best, other) }
+
+    (darker, lighter) =
+      (count_near(counts, 128 - offset, picture), count_near(counts, 128 + offset, picture))
+    if darker < fewest { (best, fewest) = (128 - offset, darker) }
+    if lighter < fewest { (best, fewest) = (128 + offset, lighter) }
+  }
+
+  proof pivot_is_unique(picture, best)
   u8(best)
 }
 
-fn count_near(counts: [Int; grays], pivot: Int) -> Int {
-  counts[pivot - darkest - nearness..pivot - darkest + nearness].sum()
+pub proof fn pivot_is_unique(picture: Picture, gray: Int) {
+  require lowest <= gray <= highest, model.is_pivot(picture, gray)
+  claim model.pivot(picture) == gray
+
+  prove range_list(104, 153)[gray - 104] == gray
+
+  if range_list(104, 153).find_where(each => model.is_pivot(picture, each)) is some(found) {
+    prove model.is_as_good(picture, 104 + found, gray)
+      and model.is_as_good(picture, gray, 104 + found)
+  }
+}
+
+fn count_near(counts: [Int; grays], pivot: Int, picture: Picture) -> Int {
+  proved require lowest <= pivot <= highest,
+    every slot in 0..grays { counts[slot] == model.samples_of(picture, darkest + slot) }
+  claim result == model.samples_near(picture, pivot)
+
+  var total = 0
+  for shade in pivot - nearness..pivot + nearness {
+    invariant total == range_list(pivot - 4, shade).sum(done => model.samples_of(picture, done))
+
+    total += counts[shade - darkest]
+  }
+
+  total
 }
