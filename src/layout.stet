@@ -1,6 +1,7 @@
 // The positions that the search tries. Each list is in the order that settles a tie.
 
 import ./image { Mask, Side }
+import ./model
 import ./options { Options }
 import ./rect { Rect }
 
@@ -20,6 +21,8 @@ pub const shifts: List<Shift> = List
 
 // Whether the copies fit in the picture without overlapping.
 pub fn grid_fits(width: Side, height: Side, mark: Mask, options: Options) -> Bool {
+  claim result == (options.columns * mark.width <= width and options.rows * mark.height <= height)
+
   mark.width <= width / options.columns and mark.height <= height / options.rows
 }
 
@@ -49,6 +52,8 @@ pub fn Grid.new(width: Side, height: Side, mark: Mask, options: Options) -> Grid
   claim result.is_spaced() and result.across.span() == width and result.down.span() == height
   claim result.across.length == mark.width and result.down.length == mark.height
   claim result.across.count == options.columns and result.down.count == options.rows
+  claim result.across.pitch == width / options.columns
+    and result.down.pitch == height / options.rows
 
   Grid {
     across: Axis.new(width, mark.width, options.columns),
@@ -130,6 +135,7 @@ spec fn Grid.are_lines_before(self, lines: [Line], end: Int, top: Int, bottom: I
 fn Axis.new(span: Side, length: Side, count: Side) -> Axis {
   require length <= span / count
   claim result.span() == span and result.count == count and result.length == length <= result.pitch
+  claim result.pitch == span / count
 
   pitch = span / count
   Axis { count, length, pitch, slack: span - (count - 1) * pitch - length }
@@ -178,15 +184,16 @@ pub fn credit_spots(width: Side, height: Side, credit: Mask, margin: Size) -> Li
     spot.is_within(width, height) and spot.width == credit.width and spot.height == credit.height
   }
 
+  claim result == model.edge_spots(width, height, credit, margin)
+
   (spare_width, spare_height) = (width - credit.width, height - credit.height)
   (left, top) = (min(margin, spare_width / 2), min(margin, spare_height / 2))
 
-  var spots = List<Rect>()
-  for y in [spare_height - top, top] {
-    for x in [spare_width - left, left, spare_width / 2] {
-      spots.push(Rect { x, y, width: credit.width, height: credit.height })
-    }
-  }
-
-  spots
+  (xs, ys) = ([spare_width - left, left, spare_width / 2], [spare_height - top, top])
+  List.filled_by(6, index => Rect {
+    x: xs[index % 3],
+    y: ys[index / 3],
+    width: credit.width,
+    height: credit.height,
+  })
 }

@@ -2,6 +2,7 @@
 // arithmetic. None of this runs. It has to share none of the fast code's rules or constants.
 
 import ./image { Mask, Picture, Side }
+import ./options { Options }
 import ./rect { Rect }
 
 // Rec. 601 luma, of the pixel whose three bytes start at `at`.
@@ -234,4 +235,88 @@ pub spec fn Scene.points(self, mask: Mask, left: Int, top: Int, hidden: [Rect]) 
 // The percentage of the visibility that's reached, averaged over the mask.
 pub spec fn Scene.legibility(self, mask: Mask, left: Int, top: Int, hidden: [Rect]) -> Int {
   percent(@points(mask, left, top, hidden), @visibility * total_coverage(mask))
+}
+
+// One call of `stamp`. A placement is a spot for the credit line, by its place in `spots`, and one
+// of 81 shifts of the grid: `shift % 9` eighths of the way across, and `shift / 9` down.
+pub spec data Task {
+  picture: Picture,
+  mark: Mask,
+  credit: Mask,
+  protected: List<Rect>,
+  options: Options,
+}
+
+pub spec fn Task.scene(self) -> Scene {
+  Scene {
+    picture: @picture,
+    pivot: pivot(@picture),
+    visibility: @options.visibility,
+    max_opacity: @options.max_opacity,
+  }
+}
+
+pub spec fn Task.mark_fits(self) -> Bool {
+  @options.columns * @mark.width <= @picture.width
+    and @options.rows * @mark.height <= @picture.height
+}
+
+pub spec fn Task.credit_fits(self) -> Bool {
+  @credit.width <= @picture.width and @credit.height <= @picture.height
+}
+
+// The right, left and middle of the bottom edge, and then of the top edge.
+pub spec fn edge_spots(width: Side, height: Side, credit: Mask, margin: Size) -> [Rect] {
+  if credit.width > width or credit.height > height { return [] }
+
+  (middle_x, middle_y) = ((width - credit.width) / 2, (height - credit.height) / 2)
+  (left, top) = (min(margin, middle_x), min(margin, middle_y))
+  (right, bottom) = (width - left - credit.width, height - top - credit.height)
+  corner = Rect { x: right, y: bottom, width: credit.width, height: credit.height }
+  [
+    corner,
+    Rect { ..corner, x: left },
+    Rect { ..corner, x: middle_x },
+    Rect { ..corner, y: top },
+    Rect { ..corner, x: left, y: top },
+    Rect { ..corner, x: middle_x, y: top },
+  ]
+}
+
+pub spec fn is_unprotected(area: Rect, protected: [Rect]) -> Bool {
+  every y in area.y..area.y + area.height {
+    every x in area.x..area.x + area.width { not is_in_any(protected, x, y) }
+  }
+}
+
+pub spec fn Task.spots(self) -> [Rect] {
+  opaque
+  edge_spots(@picture.width, @picture.height, @credit, @options.credit_margin)
+    .filter(area => is_unprotected(area, @protected))
+}
+
+// Where one of `count` evenly spaced copies starts, once they've slid `eighths` of the way.
+pub spec fn start(span: Int, length: Int, count: Side, index: Int, eighths: Int) -> Int {
+  slack = span - ((count - 1) * (span / count) + length)
+  index * (span / count) + slack * eighths / 8
+}
+
+pub spec fn Task.left(self, shift: Int, column: Int) -> Int {
+  start(@picture.width, @mark.width, @options.columns, column, shift % 9)
+}
+
+pub spec fn Task.top(self, shift: Int, row: Int) -> Int {
+  start(@picture.height, @mark.height, @options.rows, row, shift / 9)
+}
+
+pub spec fn Task.credit_score(self, spot: Int) -> Int {
+  opaque
+  line = @spots().get(spot) else return 0
+  @scene().legibility(@credit, line.x, line.y, [])
+}
+
+pub spec fn Task.copy_score(self, spot: Int, shift: Int, column: Int, row: Int) -> Int {
+  opaque
+  line = @spots().get(spot) else return 0
+  @scene().legibility(@mark, @left(shift, column), @top(shift, row), @protected + [line])
 }

@@ -4,11 +4,15 @@ import parallel
 import ./glance { Glance }
 import ./image { Mask, Picture }
 import ./layout { Grid }
+import ./levels { Scores }
+import ./model { Task }
 import ./options { Options }
+import ./points
 import ./rect { Rect }
 import ./score { Scorer }
-import ./search { Placement, Refusal, Scores }
+import ./search { Placement, Refusal }
 import ./survey { Request, Survey }
+import ./tally { slots }
 
 // Returns the best placement, and the backdrop at which the ink turns from white to black.
 pub fn place(
@@ -18,6 +22,8 @@ pub fn place(
   protected: [Rect],
   wanted: Options,
 ) -> (Placement, u8) fails Refusal {
+  spec task = Task { picture, mark, credit, protected, options: wanted }
+
   claim if succeeds {
     search.is_whole(result.0.credit.area, credit, picture.width, picture.height, protected)
   }
@@ -43,7 +49,7 @@ pub fn place(
     () => (Scorer.new(mark, wanted.visibility), Scorer.new(credit, wanted.visibility)),
   )
 
-  survey = Survey.new(glance, Request {
+  request = Request {
     picture,
     strength: options.strength_of(wanted),
     protected,
@@ -51,8 +57,98 @@ pub fn place(
     grid,
     credit: credit_scorer,
     spots,
-  })
+  }
 
-  scores = Scores { grid, mark: mark_scorer, lost: survey.lost, spots: survey.spots }
+  found = Survey.new(glance, request)
+  scores = Scores {
+    grid,
+    mark: mark_scorer,
+    lost: found.lost,
+    spots: found.spots,
+    task: proof_only(task),
+  }
+
+  proof scores_are_true(scores, request)
   (search.best_placement(scores, wanted), glance.pivot)
+}
+
+// The request is for the task, and the scores have what its survey found.
+spec fn are_found(scores: Scores, request: Request) -> Bool {
+  spec task = scores.task
+  request.is_sound()
+    and levels.is_grid_of(scores.grid, task)
+    and request.grid == scores.grid
+    and request.mark == scores.mark
+    and request.mark.mask == task.mark
+    and request.credit.mask == task.credit
+    and request.protected == task.protected
+    and request.scene(model.pivot(task.picture)) == task.scene()
+    and request.are_losses(scores.lost, model.pivot(task.picture))
+    and scores.spots.size == task.spots().size
+    and 1 <= scores.spots.size <= 6
+    and every index, spot in scores.spots {
+      spot.line.area == task.spots()[index]
+        and request.is_spot(
+          spot.line.area,
+          spot.line.legibility,
+          spot.hidden,
+          model.pivot(task.picture),
+        )
+    }
+}
+
+proof fn scores_are_true(scores: Scores, request: Request) {
+  require are_found(scores, request)
+  claim scores.are_true()
+
+  prove every spot in scores.spots { spot.hidden.is_within(scores.grid) } by {
+    survey.tally_is_within(
+      request,
+      spot.hidden,
+      points.part_of(scores.task.scene(), :clarity, [spot.line.area], []),
+    )
+  }
+
+  prove every spot in 0..scores.spots.size {
+    every column in 0..scores.grid.across.count {
+      every row in 0..scores.grid.down.count {
+        every at in 0..slots { scores.is_true(spot, column, row, at) }
+      }
+    }
+  } by {
+    score_is_true(scores, request, spot, column, row, at)
+  }
+}
+
+proof fn score_is_true(
+  scores: Scores,
+  request: Request,
+  spot: Int,
+  column: Int,
+  row: Int,
+  at: Int,
+) {
+  require are_found(scores, request), 0 <= spot < scores.spots.size, 0 <= at < slots
+  require 0 <= column < scores.grid.across.count, 0 <= row < scores.grid.down.count
+  claim scores.is_true(spot, column, row, at)
+
+  task = scores.task
+  (scene, line, left, top) = (
+    task.scene(),
+    scores.spots[spot].line.area,
+    scores.grid.left(column, at),
+    scores.grid.top(row, at),
+  )
+  under = points.part_of(scene, :clarity, [line], [])
+  prove scores.spots[spot].hidden.points(column, row, at)
+    == request.points_in(under, column, row, at)
+  if at < 81 {
+    prove left == task.left(at, column) and top == task.top(at, row)
+    prove model.is_unprotected(line, task.protected)
+    survey.copy_is_in_picture(request, scene.pivot, column, row, at)
+    points.line_hides_points(scene, task.protected, line, task.mark, left, top)
+    points.points_are_bounded(under, task.mark, left, top)
+    points.points_are_shown(scene, task.protected, task.mark, left, top)
+    points.points_are_shown(scene, task.protected + [line], task.mark, left, top)
+  }
 }

@@ -2,11 +2,13 @@
 
 import parallel
 import ./image { Mask, Side }
-import ./layout { Grid, Shift, steps }
+import ./layout { Grid, Shift }
+import ./levels as scoring { RowLevels, Scores, Spot }
+import ./model
 import ./options { Options }
 import ./rect { Rect }
-import ./score { Levels, Percent, Scorer }
-import ./tally { Points, Tally, slots }
+import ./score { Levels, Percent }
+import ./tally { slots }
 
 // One copy of the mark, or the credit line.
 pub data Imprint { area: Rect, legibility: Percent }
@@ -54,39 +56,6 @@ pub spec fn is_legible_enough(copies: [Imprint], credit: Imprint, options: Optio
     and every each in copies { each.legibility >= options.min_legibility }
 }
 
-// A spot where the credit line would be whole, with its score, and the points that it would hide.
-pub data Spot { line: Imprint, hidden: Tally }
-
-// All that's known of the placements. A copy has the mark's best points, less those in each tally
-// of `lost`, and less those that the credit line hides.
-pub data Scores { grid: Grid, mark: read Scorer, lost: [Tally], spots: [Spot] }
-
-// The levels of one row of the grid, without the credit line, and then of the copies that it can
-// hide from each spot.
-type RowLevels { copies: List<Levels>, hidden: List<Hidden> }
-type Hidden { first_column: Size = 0, levels: List<Levels> = [] }
-
-// One copy's level at the shift numbered `at`, without the credit line, and then with it at `spot`.
-spec fn RowLevels.bare_level(self, column: Int, at: Int) -> Int {
-  if 0 <= column < @copies.size and 0 <= at < slots { @copies[column][at] } else { 0 }
-}
-
-spec fn RowLevels.level(self, spot: Int, column: Int, at: Int) -> Int {
-  if not (0 <= spot < @hidden.size and 0 <= at < slots) { return 0 }
-
-  (levels, offset) = (@hidden[spot].levels, column - @hidden[spot].first_column)
-  if 0 <= offset < levels.size { levels[offset][at] } else { @bare_level(column, at) }
-}
-
-// How many of the row's copies reach `level`.
-spec fn RowLevels.bare_count(self, at: Int, level: Int) -> Int {
-  range_list(0, @copies.size).count(column => @bare_level(column, at) >= level)
-}
-
-spec fn RowLevels.count(self, spot: Int, at: Int, level: Int) -> Int {
-  range_list(0, @copies.size).count(column => @level(spot, column, at) >= level)
-}
-
 // The credit line and `needed` copies reach `level` in this placement.
 spec fn is_legible(
   rows: [RowLevels],
@@ -113,21 +82,51 @@ pub fn credit_spots(
   protected: [Rect],
   margin: Size,
 ) -> List<Rect> fails Refusal {
+  spec open = model.edge_spots(width, height, credit, margin)
+    .filter(area => model.is_unprotected(area, protected))
+
   claim if succeeds {
     every area in result { is_whole(area, credit, width, height, protected) }
   }
 
+  claim (fails :credit_too_large) == (credit.width > width or credit.height > height)
+  claim (fails :credit_blocked)
+    == (credit.width <= width and credit.height <= height and open.is_empty())
+  claim fails :credit_too_large or fails :credit_blocked or (succeeds and result == open)
+
   if credit.width > width or credit.height > height { fail :credit_too_large }
 
-  spots = layout.credit_spots(width, height, credit, margin)
-    .filter(spot => protected.all(area => area.overlap(spot) is none))
+  edges = layout.credit_spots(width, height, credit, margin)
+  var spots = List<Rect>()
+  for index, spot in edges {
+    invariant spots == edges[..index].filter(area => model.is_unprotected(area, protected))
+    invariant every area in spots { is_whole(area, credit, width, height, protected) }
+
+    if is_unprotected(spot, protected) { spots.push(spot) }
+  }
+
   if spots.is_empty() { fail :credit_blocked }
   spots
 }
 
+fn is_unprotected(spot: Rect, protected: [Rect]) -> Bool {
+  claim result == model.is_unprotected(spot, protected)
+  claim if result {
+    every area in protected { area.is_clear_of(spot) }
+  }
+
+  for area in protected {
+    if area.overlap(spot) is some(both) {
+      prove model.is_in_any(protected, both.x, both.y)
+      return false
+    }
+  }
+
+  true
+}
+
 pub fn best_placement(scores: Scores, options: Options) -> Placement fails Refusal {
-  proved require scores.grid.is_spaced()
-  proved require scores.grid.across.count == options.columns, scores.grid.down.count == options.rows
+  proved require scores.are_true(), scores.task.options == options
   claim if succeeds { is_legible_enough(result.copies, result.credit, options) }
   claim if succeeds {
     any spot in scores.spots { spot.line == result.credit }
@@ -200,43 +199,6 @@ fn legible_copies(grid: Grid, rows: [RowLevels], choice: Choice, level: Percent)
   }
 
   copies
-}
-
-simd fn Scores.levels_on(self, row: Size) -> RowLevels {
-  claim result.copies.size == @grid.across.count
-
-  var points = List.filled(@grid.across.count, [@mark.best_points; slots])
-  for lost in @lost {
-    if not lost.has_row(row) { continue }
-    for column in lost.first_column..lost.end_column {
-      subtract(edit points[column], lost.at(column, row))
-    }
-  }
-
-  var hidden = List<Hidden>()
-  for spot in @spots { hidden.push(@hidden_by(spot.hidden, row, points)) }
-
-  var copies = List<Levels>()
-  for each in points { copies.push(@mark.levels(each)) }
-  RowLevels { copies, hidden }
-}
-
-// `points` are the row's without the credit line, which hides those in `tally`.
-inline fn Scores.hidden_by(self, tally: Tally, row: Size, points: [Points]) -> Hidden {
-  if not tally.has_row(row) { return Hidden {} }
-
-  var levels = List<Levels>()
-  for column in tally.first_column..tally.end_column {
-    var left = copy points[column]
-    subtract(edit left, tally.at(column, row))
-    levels.push(@mark.levels(left))
-  }
-
-  Hidden { first_column: tally.first_column, levels }
-}
-
-inline fn subtract(edit points: Points, lost: Points) {
-  for at in 0..slots { points[at] -= lost[at] }
 }
 
 // The highest level that some placement reaches, given that none reaches `refused`.

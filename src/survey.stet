@@ -6,6 +6,7 @@ import parallel
 import ./glance { Glance }
 import ./image { Picture }
 import ./layout { Grid, steps }
+import ./levels { Spot }
 import ./model { Scene, is_in_any }
 import ./patch { Patch }
 import ./pixel { Strength }
@@ -13,7 +14,7 @@ import ./plan { Flags }
 import ./points { Part, part_of }
 import ./rect { Rect }
 import ./score { Percent, Scorer }
-import ./search { Imprint, Spot }
+import ./search { Imprint }
 import ./stencil
 import ./sweep { Sweep }
 import ./tally { Tally, slots, total_points }
