@@ -3,8 +3,9 @@
 pub module
 
 import ./src/image
+import ./src/model
 import ./src/options as settings
-import ./src/paint { may_change, paint }
+import ./src/paint { may_change, overlay_of, paint }
 import ./src/pixel
 import ./src/place { place }
 import ./src/plain
@@ -43,6 +44,7 @@ pub fn stamp(
   options: Options = Options {},
 ) -> Preview fails Refusal {
   spec original = old picture
+  spec task = model.Task { picture: original, mark, credit, protected, options }
 
   claim if succeeds {
     result.picture.width == original.width and result.picture.height == original.height
@@ -97,6 +99,28 @@ pub fn stamp(
       }
     }
   }
+
+  // Each byte is what src/model.stet says, so all of the credit line and of each copy is drawn.
+  claim if succeeds {
+    every at in 0..original.rgb.size {
+      result.picture.rgb[at] == model.stamped(
+        task.scene(),
+        overlay_of(mark, result.copies, credit, result.credit, protected),
+        at,
+      )
+    }
+  }
+
+  // The scores are true, and no placement is better.
+  claim if succeeds { search.is_best_placement(result.copies, result.credit, task) }
+
+  // It only refuses when it has to, and gives the first reason that applies.
+  claim (fails :mark_too_large) == not task.mark_fits()
+  claim (fails :credit_too_large) == (task.mark_fits() and not task.credit_fits())
+  claim (fails :credit_blocked)
+    == (task.mark_fits() and task.credit_fits() and task.spots().is_empty())
+  claim succeeds == (task.mark_fits() and task.can_reach(options.min_legibility))
+  claim if fails :illegible(best) { search.is_out_of_reach(task, best) }
 
   tested claim same as plain.stamp
 

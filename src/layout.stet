@@ -1,4 +1,4 @@
-// The positions that the search tries. Each list is in the order that settles a tie.
+// The positions that the search tries, and the order that settles a tie among them.
 
 import ./image { Mask, Side }
 import ./model
@@ -15,9 +15,10 @@ pub const steps = 9
 pub fn Shift.index(self) -> Size { steps * @down + @across }
 
 // The most central come first, since a central mark is the hardest to crop away.
-pub const shifts: List<Shift> = List
-  .filled_by(81, index => Shift { across: index % 9, down: index / 9 })
-  .sorted_by(shift => (shift.across - 4).pow(2) + (shift.down - 4).pow(2))
+pub fn Shift.order(self) -> Size {
+  (across, down) = (@across - 4, @down - 4)
+  steps * steps * (across * across + down * down) + @index()
+}
 
 // Whether the copies fit in the picture without overlapping.
 pub fn grid_fits(width: Side, height: Side, mark: Mask, options: Options) -> Bool {

@@ -1,4 +1,4 @@
-import ./samples { even_mask }
+import ./samples { even_mask, shifts }
 
 type Small = Int where 1 <= it <= 6
 

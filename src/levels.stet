@@ -29,7 +29,8 @@ spec fn Scores.points(self, spot: Spot, column: Int, row: Int, at: Int) -> Int {
 
 // The grid is the task's.
 pub spec fn is_grid_of(grid: Grid, task: Task) -> Bool {
-  grid.is_spaced()
+  task.mark_fits()
+    and grid.is_spaced()
     and grid.across.count == task.options.columns
     and grid.down.count == task.options.rows
     and grid.across.span() == task.picture.width
@@ -78,23 +79,18 @@ pub data Hidden { first_column: Size = 0, levels: List<Levels> = [] }
 
 // One copy's level at the shift numbered `at`, without the credit line, and then with it at `spot`.
 pub spec fn RowLevels.bare_level(self, column: Int, at: Int) -> Int {
+  claim 0 <= result <= 255
+
   if 0 <= column < @copies.size and 0 <= at < slots { @copies[column][at] } else { 0 }
 }
 
 pub spec fn RowLevels.level(self, spot: Int, column: Int, at: Int) -> Int {
+  claim 0 <= result <= 255
+
   if not (0 <= spot < @hidden.size and 0 <= at < slots) { return 0 }
 
   (levels, offset) = (@hidden[spot].levels, column - @hidden[spot].first_column)
   if 0 <= offset < levels.size { levels[offset][at] } else { @bare_level(column, at) }
-}
-
-// How many of the row's copies reach `level`.
-pub spec fn RowLevels.bare_count(self, at: Int, level: Int) -> Int {
-  range_list(0, @copies.size).count(column => @bare_level(column, at) >= level)
-}
-
-pub spec fn RowLevels.count(self, spot: Int, at: Int, level: Int) -> Int {
-  range_list(0, @copies.size).count(column => @level(spot, column, at) >= level)
 }
 
 // Each spot's hidden copies are among the row's `columns`.
@@ -118,7 +114,7 @@ pub spec fn RowLevels.are_of(self, task: Task, row: Int) -> Bool {
 
 pub simd fn Scores.levels_on(self, row: Size) -> RowLevels {
   proved require @are_true(), row < @grid.down.count
-  claim result.are_of(@task, row)
+  claim result.are_of(@task, row) and result.has_shape(@grid.across.count, @spots.size)
 
   points = @bare_points_on(row)
   var hidden = List<Hidden>()

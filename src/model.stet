@@ -320,3 +320,61 @@ pub spec fn Task.copy_score(self, spot: Int, shift: Int, column: Int, row: Int) 
   line = @spots().get(spot) else return 0
   @scene().legibility(@mark, @left(shift, column), @top(shift, row), @protected + [line])
 }
+
+// Two things to add up over the copies that reach a level: how many they are, and their scores.
+pub type Figure = copies | scores
+
+pub spec fn worth(figure: Figure, score: Int, level: Int) -> Int {
+  if score < level { 0 } else if figure is :copies { 1 } else { score }
+}
+
+pub spec fn Task.total(self, figure: Figure, spot: Int, shift: Int, level: Int) -> Int {
+  opaque
+  range_list(0, @options.rows).sum(row => {
+    range_list(0, @options.columns)
+      .sum(column => worth(figure, @copy_score(spot, shift, column, row), level))
+  })
+}
+
+pub spec fn Task.needed(self) -> Int {
+  if @options.min_copies is some(count) { count } else { @options.columns * @options.rows }
+}
+
+// The credit line and enough copies reach `level` in this placement.
+pub spec fn Task.is_legible(self, spot: Int, shift: Int, level: Int) -> Bool {
+  @credit_score(spot) >= level and @total(:copies, spot, shift, level) >= @needed()
+}
+
+pub spec fn Task.can_reach(self, level: Int) -> Bool {
+  any spot in 0..@spots().size {
+    any shift in 0..81 { @is_legible(spot, shift, level) }
+  }
+}
+
+// The most legible copies win, then the highest total score, and then the most central grid. After
+// that, the earlier shift and the earlier spot do.
+pub spec fn Task.rank(self, spot: Int, shift: Int, level: Int) -> (Int, Int, Int) {
+  (
+    @total(:copies, spot, shift, level),
+    @total(:scores, spot, shift, level) + @credit_score(spot),
+    -tie_break(spot, shift),
+  )
+}
+
+pub spec fn tie_break(spot: Int, shift: Int) -> Int {
+  (across, down) = (shift % 9 - 4, shift / 9 - 4)
+  6 * (81 * (across * across + down * down) + shift) + spot
+}
+
+pub spec fn Task.is_best(self, spot: Int, shift: Int, level: Int) -> Bool {
+  0 <= spot < @spots().size
+    and 0 <= shift < 81
+    and @is_legible(spot, shift, level)
+    and every other_spot in 0..@spots().size {
+      every other_shift in 0..81 {
+        if @is_legible(other_spot, other_shift, level) {
+          @rank(other_spot, other_shift, level) <= @rank(spot, shift, level)
+        }
+      }
+    }
+}

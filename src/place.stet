@@ -37,6 +37,18 @@ pub fn place(
     every each in result.0.copies { search.fits(each.area, mark, picture.width, picture.height) }
   }
 
+  claim if succeeds {
+    search.is_best_placement(result.0.copies, result.0.credit, task)
+      and result.1 == model.pivot(picture)
+  }
+
+  claim (fails :mark_too_large) == not task.mark_fits()
+  claim (fails :credit_too_large) == (task.mark_fits() and not task.credit_fits())
+  claim (fails :credit_blocked)
+    == (task.mark_fits() and task.credit_fits() and task.spots().is_empty())
+  claim succeeds == (task.mark_fits() and task.can_reach(wanted.min_legibility))
+  claim if fails :illegible(best) { search.is_out_of_reach(task, best) }
+
   (width, height) = (picture.width, picture.height)
   if not layout.grid_fits(width, height, mark, wanted) { fail :mark_too_large }
 

@@ -7,6 +7,11 @@ import ./options { Options }
 import ./rect { Rect }
 import ./tally { Tally }
 
+// Every shift, in the order that settles a tie.
+pub const shifts: List<Shift> = List
+  .filled_by(81, index => Shift { across: index % 9, down: index / 9 })
+  .sorted_by(shift => shift.order())
+
 pub fn gray_picture(width: Size, height: Size, shade: fn(Int, Int) -> Int) -> Picture {
   rgb = List.filled_by(3 * width * height, at => u8(shade(at / 3 % width, at / 3 / width)))
   Picture { width, height, rgb }

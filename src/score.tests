@@ -73,7 +73,7 @@ test "a tally has each copy's points at every step" (seed: u32, visibility: Visi
 
   var tally = Tally.new(grid, block.area())
   Scorer.new(mask, visibility).tally(grid, block, edit tally)
-  for shift in layout.shifts {
+  for shift in samples.shifts {
     for index in 0..options.columns * options.rows {
       (column, row) = (index % options.columns, index / options.columns)
       area = grid.area(column, row, shift)
@@ -111,5 +111,5 @@ test "a solid mask's tallest columns don't overflow" {
   (scorer, grid) = (Scorer.new(mask, 255), Grid.new(70, 600, mask, Options {}))
   expect scorer.best_points == 70 * 600 * 255 * 255
   clear = scorer.tally_clear(grid, Rect { x: 0, y: 0, width: 70, height: 600 })
-  expect points_of(clear, 0, 0, layout.shifts[0]) == scorer.best_points
+  expect points_of(clear, 0, 0, samples.shifts[0]) == scorer.best_points
 }

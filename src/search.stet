@@ -1,14 +1,14 @@
 // Compares every grid with every spot for the credit line, and picks the best pair.
 
 import parallel
+import ./counts
 import ./image { Mask, Side }
-import ./layout { Grid, Shift }
+import ./layout { Grid, Shift, steps }
 import ./levels as scoring { RowLevels, Scores, Spot }
-import ./model
+import ./model { Task }
 import ./options { Options }
 import ./rect { Rect }
-import ./score { Levels, Percent }
-import ./tally { slots }
+import ./score { Percent }
 
 // One copy of the mark, or the credit line.
 pub data Imprint { area: Rect, legibility: Percent }
@@ -56,21 +56,55 @@ pub spec fn is_legible_enough(copies: [Imprint], credit: Imprint, options: Optio
     and every each in copies { each.legibility >= options.min_legibility }
 }
 
-// The credit line and `needed` copies reach `level` in this placement.
-spec fn is_legible(
-  rows: [RowLevels],
-  spots: [Spot],
-  choice: Choice,
-  needed: Int,
-  level: Int,
+// These are the credit line and the legible copies of that placement, with their true scores.
+pub spec fn is_placed(
+  copies: [Imprint],
+  credit: Imprint,
+  task: Task,
+  spot: Int,
+  shift: Int,
 ) -> Bool {
-  choice.spot < spots.size
-    and spots[choice.spot].line.legibility >= level
-    and rows.sum(row => row.count(choice.spot, choice.shift.index(), level)) >= needed
+  task.spots().get(spot) == credit.area
+    and credit.legibility == task.credit_score(spot)
+    and copies.size == task.total(:copies, spot, shift, task.options.min_legibility)
+    and every each in copies { is_copy(each, task, spot, shift) }
 }
 
-// At each shift, how many copies are legible, and the sum of their scores.
-type Counts { copies: [Int; slots] = [0; slots], total: [Int; slots] = [0; slots] }
+spec fn is_copy(each: Imprint, task: Task, spot: Int, shift: Int) -> Bool {
+  any row in 0..task.options.rows {
+    any column in 0..task.options.columns { is_copy_at(each, task, spot, shift, column, row) }
+  }
+}
+
+spec fn is_copy_at(
+  each: Imprint,
+  task: Task,
+  spot: Int,
+  shift: Int,
+  column: Int,
+  row: Int,
+) -> Bool {
+  each.area.x == task.left(shift, column)
+    and each.area.y == task.top(shift, row)
+    and each.legibility == task.copy_score(spot, shift, column, row)
+}
+
+pub spec fn is_best_placement(copies: [Imprint], credit: Imprint, task: Task) -> Bool {
+  any spot in 0..task.spots().size {
+    any shift in 0..81 {
+      task.is_best(spot, shift, task.options.min_legibility)
+        and is_placed(copies, credit, task, spot, shift)
+    }
+  }
+}
+
+// No placement reaches the level that's asked for, or any above `best`. One does reach `best`,
+// unless that's 0.
+pub spec fn is_out_of_reach(task: Task, best: Int) -> Bool {
+  best < task.options.min_legibility
+    and (best == 0 or task.can_reach(best))
+    and every level in best + 1..101 { not task.can_reach(level) }
+}
 
 type Choice { shift: Shift, spot: Size }
 
@@ -127,11 +161,11 @@ fn is_unprotected(spot: Rect, protected: [Rect]) -> Bool {
 
 pub fn best_placement(scores: Scores, options: Options) -> Placement fails Refusal {
   proved require scores.are_true(), scores.task.options == options
+  claim succeeds == scores.task.can_reach(options.min_legibility)
+  claim succeeds or (fails :illegible(best) and is_out_of_reach(scores.task, best))
+  claim if succeeds { is_best_placement(result.copies, result.credit, scores.task) }
   claim if succeeds { is_legible_enough(result.copies, result.credit, options) }
-  claim if succeeds {
-    any spot in scores.spots { spot.line == result.credit }
-  }
-
+  claim if succeeds { scores.task.spots().has(result.credit.area) }
   claim if succeeds {
     are_in_order(result.copies) and every each in result.copies { scores.grid.holds(each.area) }
   }
@@ -145,38 +179,53 @@ pub fn best_placement(scores: Scores, options: Options) -> Placement fails Refus
     parallel.filled_by(options.rows, row => scores.levels_on(row))
   }
 
-  choice = best_choice(rows, scores.spots, needed, options.min_legibility)
-    else fail :illegible(best_level(rows, scores.spots, needed, options.min_legibility))
+  search = Search { rows, spots: scores.spots, needed, task: scores.task }
+  choice = search.best_choice(options.min_legibility)
+    else fail :illegible(search.best_level(options.min_legibility))
 
-  copies = legible_copies(scores.grid, rows, choice, options.min_legibility)
-  Placement { copies, credit: scores.spots[choice.spot].line }
+  copies = search.legible_copies(scores.grid, choice, options.min_legibility)
+  credit = scores.spots[choice.spot].line
+  prove is_placed(copies, credit, scores.task, choice.spot, choice.shift.index())
+  Placement { copies, credit }
 }
 
+// Every placement's true scores, and how many copies have to be legible.
+type Search { rows: [RowLevels], spots: [Spot], needed: Int, task: ProofOnly<Task> }
+  claim counts.are_rows_of(@rows, @task) and scoring.are_spots_of(@spots, @task)
+  claim @needed == @task.needed()
+
 // The copies that reach `level` in the chosen placement.
-fn legible_copies(grid: Grid, rows: [RowLevels], choice: Choice, level: Percent) -> List<Imprint> {
+fn Search.legible_copies(self, grid: Grid, choice: Choice, level: Percent) -> List<Imprint> {
   spec shift = choice.shift
   spec spot = choice.spot
 
-  proved require grid.is_spaced(), rows.size == grid.down.count
-  proved require every row in rows { row.copies.size == grid.across.count }
-  claim result.size == rows.sum(row => row.count(spot, shift.index(), level))
-  claim every each in result { each.legibility >= level and grid.holds(each.area) }
+  proved require scoring.is_grid_of(grid, @task), spot < @spots.size
+  claim result.size == @task.total(:copies, spot, shift.index(), level)
+  claim every each in result {
+    each.legibility >= level and grid.holds(each.area) and is_copy(each, @task, spot, shift.index())
+  }
+
   claim are_in_order(result)
 
   at = choice.shift.index()
   var copies = List<Imprint>()
-  for row, levels in rows {
-    invariant copies.size == rows[..row].sum(done => done.count(spot, at, level))
-    invariant every each in copies { each.legibility >= level and grid.holds(each.area) }
+  for row, levels in @rows {
+    invariant copies.size == counts.row_totals(@rows, row, spot, :copies, at, level)
+    invariant every each in copies {
+      each.legibility >= level and grid.holds(each.area) and is_copy(each, @task, spot, at)
+    }
+
     invariant every each in copies { each.area.bottom() <= grid.down.position(row, shift.down) }
     invariant are_in_order(copies)
 
     hidden = levels.hidden[choice.spot]
     spec first = copies.size
     for column, bare in levels.copies {
-      invariant copies.size
-        == first + range_list(0, column).count(done => levels.level(spot, done, at) >= level)
-      invariant every each in copies { each.legibility >= level and grid.holds(each.area) }
+      invariant copies.size == first + counts.row_total(levels, column, spot, :copies, at, level)
+      invariant every each in copies {
+        each.legibility >= level and grid.holds(each.area) and is_copy(each, @task, spot, at)
+      }
+
       invariant every each in copies {
         each.area.bottom() <= grid.down.position(row, shift.down)
           or (each.area.y == grid.down.position(row, shift.down)
@@ -191,53 +240,113 @@ fn legible_copies(grid: Grid, rows: [RowLevels], choice: Choice, level: Percent)
         bare[at]
       }
 
-      prove legibility == levels.level(spot, column, at)
+      prove legibility == levels.level(spot, column, at) == @task.copy_score(spot, at, column, row)
       if legibility >= level {
-        copies.push(Imprint { area: grid.area(column, row, choice.shift), legibility })
+        found = Imprint { area: grid.area(column, row, choice.shift), legibility }
+        prove is_copy_at(found, @task, spot, at, column, row)
+        copies.push(found)
       }
     }
   }
 
+  proof counts.totals_are_true(@rows, @task, spot, :copies, at, level)
   copies
 }
 
 // The highest level that some placement reaches, given that none reaches `refused`.
-fn best_level(rows: [RowLevels], spots: [Spot], needed: Int, refused: Percent) -> Percent {
+fn Search.best_level(self, refused: Percent) -> Percent {
+  proved require refused >= 1, not @task.can_reach(refused)
+  claim result < refused and (result == 0 or @task.can_reach(result))
+  claim every level in result + 1..101 { not @task.can_reach(level) } by {
+    lower_is_reached(@task, result + 1, level)
+  }
+
   var low: Percent = 0, high = refused
   while low + 1 < high {
+    invariant low < high <= refused
+      and (low == 0 or @task.can_reach(low))
+      and not @task.can_reach(high)
+
     middle = (low + high) / 2
-    if best_choice(rows, spots, needed, middle) is none { high = middle } else { low = middle }
+    if @best_choice(middle) is none { high = middle } else { low = middle }
   }
 
   low
 }
 
-// The best placement in which the credit line and `needed` copies reach `level`. More legible
-// copies win, and then higher scores.
-simd fn best_choice(rows: [RowLevels], spots: [Spot], needed: Int, level: Percent) -> Choice? {
+proof fn lower_is_reached(task: Task, low: Int, high: Int) {
+  require low <= high
+  claim if task.can_reach(high) { task.can_reach(low) }
+
+  prove every spot in 0..task.spots().size {
+    every shift in 0..81 {
+      if task.is_legible(spot, shift, high) { task.is_legible(spot, shift, low) }
+    }
+  } by {
+    prove every row in 0..task.options.rows {
+      range_list(0, task.options.columns)
+          .sum(column => model.worth(:copies, task.copy_score(spot, shift, column, row), high))
+        <= range_list(0, task.options.columns)
+          .sum(column => model.worth(:copies, task.copy_score(spot, shift, column, row), low))
+    }
+
+    prove task.total(:copies, spot, shift, high) <= task.total(:copies, spot, shift, low)
+  }
+}
+
+type Rank = (Int, Int, Int)
+
+// `best` is the best of the placements before that spot and shift, if any of those is legible.
+spec fn Search.is_best_so_far(
+  self,
+  best: Choice?,
+  rank: Rank,
+  level: Int,
+  end_spot: Int,
+  end_shift: Int,
+) -> Bool {
+  (if best is some(choice) {
+    choice.spot < @spots.size
+      and @task.is_legible(choice.spot, choice.shift.index(), level)
+      and rank == @task.rank(choice.spot, choice.shift.index(), level)
+  } else {
+    rank.0 == @needed
+  })
+    and every spot in 0..@spots.size {
+      every shift in 0..81 {
+        if (spot < end_spot or (spot == end_spot and shift < end_shift))
+            and @task.is_legible(spot, shift, level) {
+          best is not none and @task.rank(spot, shift, level) <= rank
+        }
+      }
+    }
+}
+
+// The best placement in which the credit line and enough copies reach `level`.
+simd fn Search.best_choice(self, level: Percent) -> Choice? {
   proved require level >= 1
-  claim if result is some(choice) { is_legible(rows, spots, choice, needed, level) }
+  claim (result is not none) == @task.can_reach(level)
+  claim if result is some(choice) { @task.is_best(choice.spot, choice.shift.index(), level) }
 
-  if spots.all(spot => spot.line.legibility < level) { return none }
+  if @spots.all(spot => spot.line.legibility < level) { return none }
 
-  whole = bare_counts(rows, u8(level))
-  var best: Choice? = none, best_rank = (needed, 0, 0)
-  for index, spot in spots {
-    invariant best_rank.0 >= needed
-    invariant if best is some(choice) { is_legible(rows, spots, choice, needed, level) }
+  bare = counts.bare_counts(@rows, u8(level), @task)
+  var best: Choice? = none, best_rank: Rank = (@needed, 0, 0)
+  for index, spot in @spots {
+    invariant @is_best_so_far(best, best_rank, level, index, 0)
 
     if spot.line.legibility < level { continue }
 
-    counts = counts_with(whole, rows, index, u8(level))
-    for order, shift in layout.shifts {
-      invariant best_rank.0 >= needed
-      invariant if best is some(choice) { is_legible(rows, spots, choice, needed, level) }
+    found = bare.with_line(@rows, index, u8(level), @task)
+    for at in 0..steps * steps {
+      invariant @is_best_so_far(best, best_rank, level, index, at)
 
-      at = shift.index()
-      if counts.copies[at] < best_rank.0 { continue }
+      if found.copies[at] < best_rank.0 { continue }
 
       // A tie goes to the more central grid, and then to the earlier spot.
-      rank = (counts.copies[at], counts.total[at] + spot.line.legibility, -order)
+      shift = Shift { across: at % steps, down: at / steps }
+      rank = (found.copies[at], found.total[at] + spot.line.legibility, -6 * shift.order() - index)
+      prove rank == @task.rank(index, at, level)
       if best is none or rank > best_rank {
         (best, best_rank) = (Choice { shift, spot: index }, rank)
       }
@@ -245,111 +354,4 @@ simd fn best_choice(rows: [RowLevels], spots: [Spot], needed: Int, level: Percen
   }
 
   best
-}
-
-// The counts without the credit line.
-inline fn bare_counts(rows: [RowLevels], level: u8) -> Counts {
-  proved require level >= 1
-  claim every at in 0..slots {
-    result.copies[at] == rows.sum(row => row.bare_count(at, level))
-  }
-
-  var counts = Counts {}
-  for index, row in rows {
-    invariant every at in 0..slots {
-      counts.copies[at] == rows[..index].sum(done => done.bare_count(at, level))
-    }
-
-    spec before = counts
-    for column, levels in row.copies {
-      invariant every at in 0..slots {
-        counts.copies[at]
-          == before.copies[at]
-            + range_list(0, column).count(done => row.bare_level(done, at) >= level)
-      }
-
-      counts.replace([0; slots], levels, level)
-    }
-  }
-
-  counts
-}
-
-// The counts once the credit line is at `spot`.
-inline fn counts_with(bare: Counts, rows: [RowLevels], spot: Size, level: u8) -> Counts {
-  claim every at in 0..slots {
-    result.copies[at] - bare.copies[at]
-      == rows.sum(row => row.count(spot, at, level)) - rows.sum(row => row.bare_count(at, level))
-  }
-
-  var counts = bare
-  for index, row in rows {
-    invariant every at in 0..slots {
-      counts.copies[at] - bare.copies[at]
-        == rows[..index].sum(done => done.count(spot, at, level))
-          - rows[..index].sum(done => done.bare_count(at, level))
-    }
-
-    counts.hide(row, spot, level)
-  }
-
-  counts
-}
-
-inline fn Counts.hide(edit self, row: RowLevels, spot: Size, level: u8) {
-  claim every at in 0..slots {
-    @copies[at] == old @copies[at] + row.count(spot, at, level) - row.bare_count(at, level)
-  }
-
-  hidden = row.hidden[spot]
-  for offset, levels in hidden.levels {
-    invariant offset == 0 or hidden.first_column + offset <= row.copies.size
-    invariant every at in 0..slots {
-      @copies[at] - old @copies[at]
-        == range_list(hidden.first_column, hidden.first_column + offset)
-            .count(column => row.level(spot, column, at) >= level)
-          - range_list(hidden.first_column, hidden.first_column + offset)
-            .count(column => row.bare_level(column, at) >= level)
-    }
-
-    @replace(row.copies[hidden.first_column + offset], levels, level)
-  }
-
-  prove every at in 0..slots {
-    @copies[at] == old @copies[at] + row.count(spot, at, level) - row.bare_count(at, level)
-  } by {
-    only_hidden_copies_differ(row, spot, at, level)
-  }
-}
-
-// Changes one copy's levels. It only counts at the shifts where it reaches `level`.
-inline fn Counts.replace(edit self, before: Levels, after: Levels, level: u8) {
-  claim every at in 0..slots {
-    @copies[at] == old @copies[at] + Int(after[at] >= level) - Int(before[at] >= level)
-  }
-
-  for at in 0..slots {
-    (was, now) = (i16(before[at]), i16(after[at]))
-    (was_counted, is_counted) = (i16(was >= level), i16(now >= level))
-    @copies[at] += is_counted - was_counted
-    @total[at] += is_counted * now - was_counted * was
-  }
-}
-
-proof fn only_hidden_copies_differ(row: RowLevels, spot: Int, at: Int, level: Int) {
-  spec from = row.hidden[spot].first_column
-  spec to = from + row.hidden[spot].levels.size
-
-  require 0 <= spot < row.hidden.size, 0 <= at < slots, from == to or to <= row.copies.size
-
-  claim row.count(spot, at, level) - row.bare_count(at, level)
-    == range_list(from, to).count(column => row.level(spot, column, at) >= level)
-      - range_list(from, to).count(column => row.bare_level(column, at) >= level)
-
-  prove every n in 0..=row.copies.size {
-    range_list(0, n).count(column => row.level(spot, column, at) >= level)
-        - range_list(0, n).count(column => row.bare_level(column, at) >= level)
-      == range_list(from, n.clamp(from, to)).count(column => row.level(spot, column, at) >= level)
-        - range_list(from, n.clamp(from, to)).count(column => row.bare_level(column, at) >= level)
-  }
 }

@@ -22,7 +22,7 @@ fn expect_plain_scores(picture: Picture, edit rng: random.Rng) {
     expect spot.line.legibility == plain.legibility(surveyed, line, spot.line.area, [])
   }
 
-  for shift in layout.shifts {
+  for shift in samples.shifts {
     for index in 0..4 {
       area = grid.area(index % 2, index / 2, shift)
       lost = survey.lost.sum(tally => points_of(tally, index % 2, index / 2, shift))
