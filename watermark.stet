@@ -46,6 +46,12 @@ pub fn stamp(
   spec original = old picture
   spec task = model.Task { picture: original, mark, credit, protected, options }
 
+  require mark.values.size <= image.most_in_mask, credit.values.size <= image.most_in_mask
+
+  // Every call returns or refuses: no index, sum or conversion can fail.
+  claim never panics
+  claim terminates
+
   claim if succeeds {
     result.picture.width == original.width and result.picture.height == original.height
   }

@@ -87,6 +87,37 @@ pub proof fn totals_are_true(
   }
 }
 
+proof fn totals_are_small(
+  rows: [RowLevels],
+  task: Task,
+  count: Int,
+  spot: Int,
+  figure: Figure,
+  at: Int,
+  level: Int,
+) {
+  require are_rows_of(rows, task), 0 <= count <= rows.size
+  claim 0 <= bare_totals(rows, count, figure, at, level) <= 1 << 56
+  claim 0 <= row_totals(rows, count, spot, figure, at, level) <= 1 << 56
+
+  prove every done in 0..=count {
+    0 <= bare_totals(rows, done, figure, at, level) <= 255 * done * task.options.columns
+  }
+
+  prove every done in 0..=count {
+    0 <= row_totals(rows, done, spot, figure, at, level) <= 255 * done * task.options.columns
+  }
+
+  prove task.options.columns <= task.picture.width and count <= task.picture.height
+  prove count * task.options.columns <= task.picture.width * task.picture.height
+}
+
+pub spec fn Counts.are_within(self, limit: Int) -> Bool {
+  every figure: Figure {
+    every at in 0..slots { -limit <= @get(figure, at) <= limit }
+  }
+}
+
 pub spec fn Counts.are_bare(self, rows: [RowLevels], count: Int, level: Int) -> Bool {
   every figure: Figure {
     every at in 0..slots {
@@ -103,6 +134,12 @@ pub inline fn bare_counts(rows: [RowLevels], level: u8, task: ProofOnly<Task>) -
   var counts = Counts {}
   for index, row in rows {
     invariant counts.are_bare(rows, index, level)
+
+    prove every figure: Figure {
+      every at in 0..slots { 0 <= bare_totals(rows, index, figure, at, level) <= 1 << 56 }
+    } by {
+      totals_are_small(rows, task, index, 0, figure, at, level)
+    }
 
     for column, each in row.copies {
       invariant every figure: Figure {
@@ -131,6 +168,11 @@ pub inline fn Counts.with_line(
   proved require are_rows_of(rows, task),
     spot < task.spots().size,
     @are_bare(rows, rows.size, level)
+  claim every at in 0..81 { 0 <= result.total[at] <= 1 << 56 } by {
+    totals_are_small(rows, task, rows.size, spot, :scores, at, level)
+    prove result.get(:scores, at) == row_totals(rows, rows.size, spot, :scores, at, level)
+  }
+
   claim every at in 0..81 { result.copies[at] == task.total(:copies, spot, at, level) } by {
     totals_are_true(rows, task, spot, :copies, at, level)
     prove result.get(:copies, at) == row_totals(rows, rows.size, spot, :copies, at, level)
@@ -152,6 +194,13 @@ pub inline fn Counts.with_line(
       }
     }
 
+    prove every figure: Figure {
+      every at in 0..slots { -(1 << 58) <= counts.get(figure, at) <= 1 << 58 }
+    } by {
+      totals_are_small(rows, task, index, spot, figure, at, level)
+      totals_are_small(rows, task, rows.size, spot, figure, at, level)
+    }
+
     counts.hide(row, spot, level)
   }
 
@@ -167,6 +216,7 @@ inline fn Counts.hide(edit self, row: RowLevels, spot: Size, level: u8) {
   spec first = row.hidden[spot].first_column
 
   proved require spot < row.hidden.size, first + row.hidden[spot].levels.size <= row.copies.size
+  proved require @are_within(1 << 58)
   claim every figure: Figure {
     every at in 0..slots {
       @get(figure, at)
@@ -215,6 +265,8 @@ proof fn others_stay(
 
 // Changes one copy's levels. It only counts at the shifts where it reaches `level`.
 inline fn Counts.replace(edit self, before: Levels, after: Levels, level: u8) {
+  proved require @are_within(1 << 60)
+  claim never panics
   claim every figure: Figure {
     every at in 0..slots {
       @get(figure, at)
@@ -245,6 +297,8 @@ inline fn Counts.replace(edit self, before: Levels, after: Levels, level: u8) {
           }
     }
 
+    prove -(1 << 60) <= (old self).get(:copies, at) <= 1 << 60
+      and -(1 << 60) <= (old self).get(:scores, at) <= 1 << 60
     (was, now) = (i16(before[at]), i16(after[at]))
     (was_counted, is_counted) = (i16(was >= level), i16(now >= level))
     @copies[at] += is_counted - was_counted

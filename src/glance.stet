@@ -189,6 +189,7 @@ proof fn extremes_in_part(
 inline fn border(stride: Size) -> Size { 2 * (stride + lanes) }
 
 pub fn Glance.new(picture: Picture) -> Glance {
+  claim never panics
   claim result.picture == picture and result.pivot == model.pivot(picture)
 
   (tiles, rows) = (picture.width.ceil_div(lanes), picture.height.ceil_div(cell))
@@ -393,6 +394,7 @@ inline fn glance_at_row(
 
     spec before = samples
     count = min(columns - at, cells_in_tile)
+    proof pivot.samples_are_few(samples, picture, first_row, row, at)
     samples.add(windows, count)
     proof pivot.cells_are_added(samples, before, windows, picture, first_row, row, at, count)
   }
@@ -446,6 +448,7 @@ const cells_in_batch = 8000
 
 // Which tiles might have a pixel where the visibility can't be reached, for each row of cells.
 pub fn Glance.busy_tiles(self, strength: Strength) -> List<Bool> {
+  claim never panics
   claim result.size == @rows * @tiles
 
   // All of the visibility can be reached at every pixel of the other tiles.

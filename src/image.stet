@@ -11,6 +11,9 @@ pub data Plane { width: Side, height: Side, values: List<u8> } where values.size
 // The shape of a mark or a credit line: 0 outside it, 255 inside, and in between on a soft edge.
 pub type Mask = Plane
 
+// The most pixels that a mask can have, which keeps its points within an Int.
+pub const most_in_mask = 1 << 40
+
 // The bytes don't make an image of the stated size, or that size has no pixels.
 pub data WrongSize { width: Int, height: Int, bytes: Size }
 
@@ -21,6 +24,7 @@ pub WrongSize is Shown {
 }
 
 pub fn Picture.new(width: Int, height: Int, take rgb: List<u8>) -> Picture fails WrongSize {
+  claim never panics
   claim succeeds == (width >= 1 and height >= 1 and (old rgb).size == 3 * width * height)
 
   if rgb.size % 3 != 0 or not has_area(width, height, rgb.size / 3) {
@@ -31,6 +35,7 @@ pub fn Picture.new(width: Int, height: Int, take rgb: List<u8>) -> Picture fails
 }
 
 pub fn Plane.new(width: Int, height: Int, take values: List<u8>) -> Plane fails WrongSize {
+  claim never panics
   claim succeeds == (width >= 1 and height >= 1 and (old values).size == width * height)
 
   if not has_area(width, height, values.size) {

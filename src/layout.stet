@@ -36,6 +36,11 @@ pub data Grid { across: Axis, down: Axis }
 // Where the last copy ends, once it has slid all the way.
 pub spec fn Axis.span(self) -> Int { (@count - 1) * @pitch + @slack + @length }
 
+// No picture is larger than this.
+pub spec fn Grid.is_small(self) -> Bool {
+  @across.span() <= 1 << 48 and @down.span() <= 1 << 48 and @across.count * @down.count <= 1 << 48
+}
+
 // Each copy ends before the next one starts.
 pub spec fn Grid.is_spaced(self) -> Bool {
   @across.length <= @across.pitch and @down.length <= @down.pitch
@@ -63,9 +68,10 @@ pub fn Grid.new(width: Side, height: Side, mark: Mask, options: Options) -> Grid
 }
 
 pub fn Grid.area(self, column: Size, row: Size, shift: Shift) -> Rect {
+  proved require @is_small(), column < @across.count, row < @down.count
   claim result.x == @across.position(column, shift.across)
     and result.y == @down.position(row, shift.down)
-  claim if column < @across.count and row < @down.count { @holds(result) }
+  claim @holds(result)
 
   Rect {
     x: @across.start(column, shift.across),
@@ -84,6 +90,7 @@ pub data Line { row: Size, step: Eighths, y: Size }
 
 // The lines whose copies reach the pixels from `top` up to `bottom`.
 pub fn Grid.lines_reaching(self, top: Size, bottom: Size) -> List<Line> {
+  proved require @is_small()
   claim @are_lines_reaching(result, top, bottom)
 
   var lines = List<Line>()
@@ -147,6 +154,7 @@ pub spec fn Axis.position(self, index: Int, shift: Int) -> Int {
 }
 
 pub inline fn Axis.start(self, index: Size, shift: Eighths) -> Size {
+  proved require index < @count, @span() <= 1 << 48
   claim result == @position(index, shift)
 
   index * @pitch + @slack * shift / 8

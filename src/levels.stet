@@ -31,6 +31,7 @@ spec fn Scores.points(self, spot: Spot, column: Int, row: Int, at: Int) -> Int {
 pub spec fn is_grid_of(grid: Grid, task: Task) -> Bool {
   task.mark_fits()
     and grid.is_spaced()
+    and grid.is_small()
     and grid.across.count == task.options.columns
     and grid.down.count == task.options.rows
     and grid.across.span() == task.picture.width
@@ -192,6 +193,13 @@ inline fn Scores.bare_points_on(self, row: Size) -> List<Points> {
         }
       }
 
+      prove every at in 0..slots { 0 <= lost.points(column, row, at) <= points[column][at] } by {
+        prove @is_true(0, column, row, at)
+        prove every each in @lost { each.points(column, row, at) >= 0 }
+        prove total_points(@lost[..index], column, row, at) + lost.points(column, row, at)
+          <= total_points(@lost, column, row, at)
+      }
+
       subtract(edit points[column], lost.at(column, row))
     }
   }
@@ -253,6 +261,7 @@ inline fn Scores.hidden_by(self, spot: Size, row: Size, points: [Points]) -> Hid
 }
 
 inline fn subtract(edit points: Points, lost: Points) {
+  proved require every at in 0..slots { 0 <= lost[at] <= points[at] }
   claim every at in 0..slots { points[at] == (old points)[at] - lost[at] }
 
   for at in 0..slots { points[at] -= lost[at] }

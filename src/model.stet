@@ -55,6 +55,8 @@ pub spec fn texture(picture: Picture, x: Int, y: Int) -> Int {
 // The backdrop is sampled at every eighth pixel of every eighth row. This is how many of the first
 // `count` samples in one row of them have that shade.
 pub spec fn samples_in_row(picture: Picture, shade: Int, row: Int, count: Int) -> Int {
+  claim 0 <= result <= max(count, 0)
+
   range_list(0, count).count(column => backdrop(picture, 8 * column, 8 * row) == shade)
 }
 

@@ -131,6 +131,7 @@ pub fn paint(
   }
 
   proved require search.are_in_order(placement.copies)
+  claim never panics
   claim picture.width == old picture.width and picture.height == old picture.height
   claim every at in 0..picture.rgb.size { picture.rgb[at] == model.stamped(scene, overlay, at) }
   claim every at in 0..picture.rgb.size {

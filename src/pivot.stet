@@ -33,8 +33,32 @@ spec fn Samples.are_positive(self) -> Bool {
   every slot in 0..grays { @counts[slot][0] >= 0 and @counts[slot][1] >= 0 }
 }
 
+pub spec fn Samples.are_few(self) -> Bool {
+  @are_positive() and every slot in 0..grays { @count(slot) <= 1 << 50 }
+}
+
+pub proof fn samples_are_few(samples: Samples, picture: Picture, first: Int, row: Int, count: Int) {
+  require samples.are_of(picture, first, row, count),
+    0 <= first <= row <= picture.height,
+    count <= picture.width
+  claim samples.are_few()
+
+  mul_monotonic(row - first, picture.height, picture.width)
+}
+
+proof fn all_samples_are_few(picture: Picture, shade: Int) {
+  claim 0 <= model.samples_of(picture, shade) <= 1 << 48
+
+  prove model.samples_of(picture, shade)
+    == samples_in_rows(picture, shade, 0, (picture.height + 7) / 8)
+
+  mul_monotonic((picture.height + 7) / 8, picture.height, picture.width)
+}
+
 // How many samples have that shade, in the rows of them from `first` up to `end`.
 spec fn samples_in_rows(picture: Picture, shade: Int, first: Int, end: Int) -> Int {
+  claim 0 <= result <= max(end - first, 0) * picture.width
+
   range_list(first, end).sum(row => samples_in_row(picture, shade, row, (picture.width + 7) / 8))
 }
 
@@ -50,6 +74,8 @@ pub spec fn Samples.are_of(self, picture: Picture, first: Int, row: Int, count: 
 
 // How many of the first `count` windows have that shade.
 spec fn windows_of(windows: Sums, shade: Int, count: Int) -> Int {
+  claim 0 <= result <= max(count, 0)
+
   if not (0 < count <= 16) { return 0 }
   windows_of(windows, shade, count - 1)
     + Int(windows[count - 1] >= 0 and (windows[count - 1] + 112) / 225 == shade)
@@ -64,6 +90,8 @@ pub spec fn Samples.has_gained(self, before: Samples, windows: Sums, count: Int)
 // Adds the first `count` samples, which are given as the total brightness of their windows.
 pub inline fn Samples.add(edit self, windows: Sums, count: Size) {
   proved require count <= 8
+  proved require @are_few()
+  claim never panics
   claim @has_gained(old self, windows, count)
 
   matters = lanes_that_matter(windows)
@@ -165,16 +193,19 @@ pub proof fn band_is_added(
 // A tie goes to the gray that's nearest to 128, and then to the darker.
 pub fn choose(bands: [Samples], picture: Picture) -> u8 {
   proved require are_bands_of(bands, picture, (picture.height + 7) / 8)
+  claim never panics
   claim result == model.pivot(picture)
 
   var counts = [0; grays]
   for slot in 0..grays {
     invariant every done in 0..slot { counts[done] == model.samples_of(picture, darkest + done) }
 
+    proof all_samples_are_few(picture, darkest + slot)
     var total = 0
     for index, band in bands {
       invariant total == bands[..index].sum(done => done.count(slot))
 
+      prove 0 <= total and total + band.count(slot) <= bands.sum(each => each.count(slot))
       total += band.counts[slot][0] + band.counts[slot][1]
     }
 
@@ -216,7 +247,9 @@ fn count_near(counts: [Int; grays], pivot: Int, picture: Picture) -> Int {
   var total = 0
   for shade in pivot - nearness..pivot + nearness {
     invariant total == range_list(pivot - 4, shade).sum(done => model.samples_of(picture, done))
+    invariant 0 <= total <= (shade - pivot + 4) * (1 << 48)
 
+    proof all_samples_are_few(picture, shade)
     total += counts[shade - darkest]
   }
 

@@ -24,6 +24,7 @@ pub fn place(
 ) -> (Placement, u8) fails Refusal {
   spec task = Task { picture, mark, credit, protected, options: wanted }
 
+  proved require mark.values.size <= image.most_in_mask, credit.values.size <= image.most_in_mask
   claim if succeeds {
     search.is_whole(result.0.credit.area, credit, picture.width, picture.height, protected)
   }
@@ -54,6 +55,8 @@ pub fn place(
 
   spots = search.credit_spots(width, height, credit, protected, wanted.credit_margin)
   grid = Grid.new(width, height, mark, wanted)
+  prove wanted.columns <= width and wanted.rows <= height
+  prove wanted.columns * wanted.rows <= width * height
 
   // The masks are prepared during the glance, which mostly waits for memory.
   (glance, (mark_scorer, credit_scorer)) = parallel.both_complete(

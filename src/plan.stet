@@ -12,7 +12,9 @@ pub data Flags { width: Side, height: Side, values: List<Bool> }
 
 inline fn Flags.tiles(self) -> Side { @width.ceil_div(lanes) }
 
-pub spec fn Flags.is_full(self) -> Bool { @values.size == @tiles() * @height.ceil_div(cell) }
+pub spec fn Flags.is_full(self) -> Bool {
+  @values.size == @tiles() * @height.ceil_div(cell) and @width * @height <= 1 << 48
+}
 
 pub spec fn Flags.is_set(self, tile: Int, row: Int) -> Bool {
   opaque

@@ -468,6 +468,17 @@ pub spec fn clear_weight(area: Rect, mask: Mask, left: Int, top: Int) -> Int {
   weight_in(area, mask, left, top, within(area.y + area.height - top, mask.height))
 }
 
+pub proof fn weight_in_is_bounded(area: Rect, mask: Mask, left: Int, top: Int, bottom: Int) {
+  claim if bottom <= mask.height {
+    0 <= weight_in(area, mask, left, top, bottom) <= 255 * mask.values.size
+  }
+
+  across =
+    max(within(area.x + area.width - left, mask.width) - within(area.x - left, mask.width), 0)
+  down = max(bottom - within(area.y - top, mask.height), 0)
+  prove if bottom <= mask.height { across * down <= mask.width * mask.height }
+}
+
 pub proof fn empty_rows_have_no_weight(area: Rect, mask: Mask, left: Int, top: Int) {
   claim weight_in(area, mask, left, top, within(area.y - top, mask.height)) == 0
 }

@@ -10,13 +10,16 @@ const least_gap_across = 2 * halo + 100
 // Rectangles that hold all of `areas`, from the top down. No pixel in one is close enough to
 // another to affect its texture. Areas whose halos would overlap share a region.
 pub fn around(areas: [Rect]) -> List<Rect> {
+  proved require are_small(areas)
+  claim never panics
+  claim are_small(result)
   claim are_held(areas, result)
   claim are_apart(result, halo)
 
   strips = groups(areas, 2 * halo, :down)
   var regions = List<Rect>()
   for index, strip in strips {
-    invariant are_apart(regions, halo)
+    invariant are_apart(regions, halo) and are_small(regions)
     invariant every done in 0..index { are_held(strips[done], regions) }
     invariant every region in regions {
       every later in index..strips.size { is_before(region, strips[later], 2 * halo, :down) }
@@ -52,6 +55,8 @@ proof fn still_held(strips: [List<Rect>], index: Int, regions: [Rect], added: [R
 
 // The regions of some areas that are side by side.
 fn around_strip(strip: [Rect]) -> List<Rect> {
+  proved require are_small(strip)
+  claim are_small(result)
   claim are_held(strip, result)
   claim are_apart(result, halo)
   claim every region in result { has_edges_of(region, strip, :down) }
@@ -59,7 +64,7 @@ fn around_strip(strip: [Rect]) -> List<Rect> {
   found = groups(strip, least_gap_across, :across)
   var regions = List<Rect>()
   for index, group in found {
-    invariant regions.size == index
+    invariant regions.size == index and are_small(regions)
     invariant every done in 0..index {
       every area in found[done] { regions[done].holds(area) }
     }
@@ -75,6 +80,8 @@ fn around_strip(strip: [Rect]) -> List<Rect> {
 
 fn bounds_of(group: [Rect]) -> Rect {
   require not group.is_empty()
+  proved require are_small(group)
+  claim result.is_within(1 << 48, 1 << 48)
   claim every area in group { result.holds(area) }
   claim has_edges_of(result, group, :across) and has_edges_of(result, group, :down)
 
@@ -174,6 +181,8 @@ fn groups(areas: [Rect], least_gap: Size, direction: Direction) -> List<List<Rec
 // The rows at which to cut a picture into bands with about equal shares of the regions. The first
 // is 0, and the last is `height`.
 pub fn cuts(regions: [Rect], height: Side) -> List<Int> {
+  proved require are_small(regions)
+  claim never panics
   claim result.size >= 2 and result[0] == 0 and result[result.size - 1] == height
   claim every index in 1..result.size { 0 <= result[index - 1] <= result[index] <= height }
 
@@ -184,7 +193,7 @@ pub fn cuts(regions: [Rect], height: Side) -> List<Int> {
     invariant found.size == band and found[0] == 0 and 0 <= found[band - 1] <= height
     invariant every index in 1..found.size { 0 <= found[index - 1] <= found[index] <= height }
 
-    (top, share) = (found[band - 1], total * band / count)
+    (top, share) = (found[band - 1], total / count * band)
     found.push(
       top + (height - top).partition_point(rows => work_above(regions, top + rows) < share)
     )
@@ -193,11 +202,23 @@ pub fn cuts(regions: [Rect], height: Side) -> List<Int> {
   found + [height]
 }
 
-fn work_above(regions: [Rect], y: Int) -> Int {
-  claim result >= 0
+fn work_above(regions: [Rect], y: Size) -> Size {
+  proved require are_small(regions)
 
-  regions.sum(region => {
+  var total: Size = 0
+  for region in regions {
+    invariant total <= scan.most_cost
+
     rows = (y - region.y).clamp(0, region.height)
-    if rows == 0 { 0 } else { scan.cost(Rect { ..region, height: rows }) }
-  })
+    if rows > 0 {
+      total = min(total + scan.cost(Rect { ..region, height: rows }), scan.most_cost)
+    }
+  }
+
+  total
+}
+
+// No picture is larger than this.
+spec fn are_small(areas: [Rect]) -> Bool {
+  every area in areas { area.is_within(1 << 48, 1 << 48) }
 }

@@ -244,13 +244,22 @@ pub spec fn Pixels.are_true(self, picture: Picture, x: Int, y: Int, count: Int) 
 // The size of the rows of brightness that a scan of `area` asks for. They start `halo` pixels to
 // its left.
 pub fn stride_for(area: Rect) -> Size {
+  proved require area.width <= 1 << 48
   claim result == stride_of(area)
 
   (area.width + 2 * halo).round_up(lanes)
 }
 
-// About how many pixels' worth of work it is to scan `area`, which includes warming up.
-pub fn cost(area: Rect) -> Size { (area.height + 16) * stride_for(area) }
+// About how many pixels' worth of work it is to scan `area`, which includes warming up. This only
+// guides how the work is shared, so it stops at a size that's already more than any picture's.
+pub fn cost(area: Rect) -> Size {
+  proved require area.width <= 1 << 48
+  claim result <= most_cost
+
+  Size(min(i128(area.height + 16) * i128(stride_for(area)), most_cost))
+}
+
+pub const most_cost = 1 << 50
 
 // How many bands to share a scan of this many pixels among. Each band costs a halo above and below,
 // so there are few, and a multiple of four keeps common processors evenly loaded.

@@ -33,12 +33,16 @@ pub type Scorer {
   claim @strips.size == @mask.width.ceil_div(lanes) and weights.are_strips_of(@strips, @mask, 0)
   claim @full_points == @visibility * model.total_coverage(@mask)
   claim @best_points == @visibility * parts.total_weight(@mask)
-  claim 0 <= @best_points <= @full_points
+  claim 0 <= @best_points <= @full_points <= 255 * 255 * image.most_in_mask
+  claim @mask.values.size <= image.most_in_mask
 
 pub fn Scorer.new(mask: Mask, visibility: Visibility) -> Scorer {
+  proved require mask.values.size <= image.most_in_mask
+  claim never panics
   claim result.mask == mask and result.visibility == visibility
 
   proof parts.weight_is_within_coverage(mask)
+  proof mul_monotonic(visibility, 255, model.total_coverage(mask))
   strips = weights.strips_of(mask)
   (coverage, weight) = weights.totals_of(strips, proof_only(mask))
   Scorer {
@@ -53,7 +57,8 @@ pub fn Scorer.new(mask: Mask, visibility: Visibility) -> Scorer {
 
 // Rounds down. A blank mask has nothing to read, so it scores 0.
 pub fn Scorer.legibility(self, points: Int) -> Percent {
-  claim if 0 <= points <= @full_points { result == model.percent(points, @full_points) }
+  proved require 0 <= points <= @full_points
+  claim result == model.percent(points, @full_points)
 
   if @full_points == 0 { 0 } else { 100 * points / @full_points }
 }
@@ -99,12 +104,14 @@ pub simd fn Scorer.points_in(self, patch: Patch, x: Size, y: Size) -> Int {
     y <= patch.y,
     patch.y + patch.rows <= y + @mask.height,
     x + @mask.width <= 1 << 56
+  claim never panics
   claim result == weigh.patch_points(@mask, x, y, patch)
 
   var total = 0
   for index, strip in @strips {
     invariant total == weigh.first_points(@mask, x, y, patch, index)
 
+    proof first_points_are_few(self, x, y, patch, index + 1)
     total += weigh.at_one_place(strip, @mask, index, x, y, patch)
   }
 
@@ -112,11 +119,15 @@ pub simd fn Scorer.points_in(self, patch: Patch, x: Size, y: Size) -> Int {
   total
 }
 
+proof fn first_points_are_few(scorer: Scorer, left: Int, top: Int, patch: Patch, count: Int) {
+  require 0 <= count <= scorer.strips.size
+  claim 0 <= weigh.first_points(scorer.mask, left, top, patch, count) <= 1 << 62
+
+  mul_monotonic(count, scorer.mask.width, scorer.mask.height)
+}
+
 pub spec fn Scorer.is_on(self, grid: Grid) -> Bool {
-  grid.across.length == @mask.width
-    and grid.down.length == @mask.height
-    and grid.across.span() <= 1 << 56
-    and grid.down.span() <= 1 << 56
+  grid.across.length == @mask.width and grid.down.length == @mask.height and grid.is_small()
 }
 
 // What the patch's first `count` strips add to one copy's points, at the shift numbered `at`.
@@ -148,6 +159,8 @@ pub simd fn Scorer.tally(self, grid: Grid, patch: Patch, edit tally: Tally) {
     @is_on(grid),
     has_rows_for(tally, grid, patch),
     patch.y + patch.rows <= 1 << 56
+  proved require tally.is_below(1 << 56)
+  claim never panics
   claim tally.has_copies_of(old tally)
   claim every column in tally.first_column..tally.end_column {
     every row in tally.first_row..tally.end_row {
@@ -217,6 +230,33 @@ pub simd fn Scorer.tally(self, grid: Grid, patch: Patch, edit tally: Tally) {
         }
       }
 
+      prove tally.is_below(5 << 60) by {
+        prove every each in tally.first_column..tally.end_column {
+          every row in tally.first_row..tally.end_row {
+            every at in 0..slots {
+              0
+                <= @gain(
+                  grid,
+                  patch,
+                  each,
+                  row,
+                  at,
+                  if each < column { @strips.size } else if each == column { index } else { 0 },
+                )
+                <= 1 << 62
+            }
+          }
+        } by {
+          first_points_are_few(
+            self,
+            grid.left(each, at),
+            grid.top(row, at),
+            patch,
+            if each < column { @strips.size } else if each == column { index } else { 0 },
+          )
+        }
+      }
+
       @tally_strip(grid, lines, patch, column, lefts, index, edit tally)
     }
   }
@@ -257,6 +297,8 @@ inline fn Scorer.tally_strip(
   proved require tally.first_column <= column < tally.end_column
   proved require grid.are_lines_reaching(lines, patch.y, patch.y + patch.rows)
   proved require every step in 0..steps { lefts[step] == grid.across.position(column, step) }
+  proved require tally.is_below(5 << 60)
+  claim never panics
   claim tally.has_copies_of(old tally)
   claim every each in tally.first_column..tally.end_column {
     every row in tally.first_row..tally.end_row {
@@ -333,6 +375,7 @@ inline fn gains_of(totals: Sums) -> [Int; steps] {
 // The points that each copy would earn in `area`, if all of the visibility were reached there.
 pub simd fn Scorer.tally_clear(self, grid: Grid, area: Rect) -> Tally {
   proved require @is_on(grid), area.is_part_of(grid.across.span(), grid.down.span())
+  claim never panics
   claim result.is_for(grid, area)
   claim every column in result.first_column..result.end_column {
     every row in result.first_row..result.end_row {
@@ -415,6 +458,16 @@ pub simd fn Scorer.tally_clear(self, grid: Grid, area: Rect) -> Tally {
 }
 
 pub spec fn Scorer.clear_gain(self, grid: Grid, area: Rect, column: Int, row: Int, at: Int) -> Int {
+  claim 0 <= result <= 1 << 56 by {
+    parts.weight_in_is_bounded(
+      area,
+      @mask,
+      grid.left(column, at),
+      grid.top(row, at),
+      parts.within(area.y + area.height - grid.top(row, at), @mask.height),
+    )
+  }
+
   if at >= steps * steps {
     0
   } else {
@@ -477,6 +530,8 @@ inline fn Scorer.tally_clear_line(
     running.size == strips.size
   proved require spans.size == tally.end_column - tally.first_column,
     @are_spans(spans, grid, area, tally.first_column, left, strips.size)
+  proved require tally.is_below(1 << 56)
+  claim never panics
   claim tally.has_copies_of(old tally)
   claim every column in tally.first_column..tally.end_column {
     every row in tally.first_row..tally.end_row {
@@ -576,6 +631,11 @@ spec fn Scorer.rows_gain(
   bottom: Int,
 ) -> Int {
   opaque
+
+  claim if bottom <= @mask.height { 0 <= result <= 1 << 56 } by {
+    parts.weight_in_is_bounded(area, @mask, grid.across.position(column, step), line.y, bottom)
+  }
+
   @visibility * parts.weight_in(area, @mask, grid.across.position(column, step), line.y, bottom)
 }
 

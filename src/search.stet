@@ -161,6 +161,7 @@ fn is_unprotected(spot: Rect, protected: [Rect]) -> Bool {
 
 pub fn best_placement(scores: Scores, options: Options) -> Placement fails Refusal {
   proved require scores.are_true(), scores.task.options == options
+  claim never panics
   claim succeeds == scores.task.can_reach(options.min_legibility)
   claim succeeds or (fails :illegible(best) and is_out_of_reach(scores.task, best))
   claim if succeeds { is_best_placement(result.copies, result.credit, scores.task) }

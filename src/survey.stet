@@ -151,6 +151,7 @@ pub fn Survey.new(seen: Glance, request: Request) -> Survey {
     search.fits(spot, request.credit.mask, request.picture.width, request.picture.height)
   }
 
+  claim never panics
   claim request.are_losses(result.lost, seen.pivot)
   claim result.spots.size == request.spots.size
   claim every index, spot in result.spots {
@@ -447,6 +448,7 @@ fn Request.lost_to_texture(self, area: Rect, pivot: u8) -> Tally {
 
 inline fn Request.empty_tally(self, area: Rect, part: ProofOnly<Part>) -> Tally {
   proved require part.areas == [area], area.is_part_of(@picture.width, @picture.height)
+  proved require @is_sound()
   claim result.is_for(@grid, area) and @has_points_in(result, part.above(area.y))
 
   tally = Tally.new(@grid, area)
@@ -482,6 +484,21 @@ inline fn Request.add_block(
     block.y + block.rows <= area.y + area.height <= part.bottom <= @picture.height
   proved require tally.is_for(@grid, area), @has_points_in(tally, part.above(block.y))
   claim tally.is_for(@grid, area) and @has_points_in(tally, part.above(block.y + block.rows))
+
+  prove every column in tally.first_column..tally.end_column {
+    every row in tally.first_row..tally.end_row {
+      every at in 0..slots {
+        0 <= @points_in(part.above(block.y), column, row, at) <= @mark.best_points
+      }
+    }
+  } by {
+    points.points_are_bounded(
+      part.above(block.y),
+      @mark.mask,
+      @grid.left(column, at),
+      @grid.top(row, at),
+    )
+  }
 
   @mark.tally(@grid, block, edit tally)
   prove every column in tally.first_column..tally.end_column {

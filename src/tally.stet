@@ -61,12 +61,22 @@ pub spec fn Tally.is_within(self, grid: Grid) -> Bool {
   }
 }
 
+pub spec fn Tally.is_below(self, limit: Int) -> Bool {
+  every column in @first_column..@end_column {
+    every row in @first_row..@end_row {
+      every at in 0..slots { 0 <= @points(column, row, at) <= limit }
+    }
+  }
+}
+
 pub spec fn total_points(tallies: [Tally], column: Int, row: Int, at: Int) -> Int {
   tallies.sum(tally => tally.points(column, row, at))
 }
 
 pub fn Tally.new(grid: Grid, area: Rect) -> Tally {
   proved require area.is_within(1 << 56, 1 << 56)
+  proved require grid.is_small()
+  claim never panics
   claim result.is_for(grid, area)
   claim every column in result.first_column..result.end_column {
     grid.across.position(column, 0) < area.x + area.width
@@ -81,6 +91,7 @@ pub fn Tally.new(grid: Grid, area: Rect) -> Tally {
 
   (first_column, end_column) = grid.across.reaching(area.x, area.right())
   (first_row, end_row) = grid.down.reaching(area.y, area.bottom())
+  prove (end_column - first_column) * (end_row - first_row) <= grid.across.count * grid.down.count
   copies = List.filled((end_column - first_column) * (end_row - first_row), [0; slots])
   Tally { first_column, end_column, first_row, end_row, copies }
 }
@@ -105,6 +116,11 @@ inline fn Tally.index_of(self, column: Size, row: Size) -> Size {
 // Adds to one copy's points at each step across, once the grid has slid `down`.
 pub inline fn Tally.add(edit self, column: Size, row: Size, down: Eighths, gains: [Int; steps]) {
   proved require @has(column, row)
+  proved require every across in 0..steps {
+    -(7 << 60) <= @points(column, row, steps * down + across) + gains[across] <= 7 << 60
+  }
+
+  claim never panics
   claim @has_copies_of(old self)
   claim every each_column in @first_column..@end_column {
     every each_row in @first_row..@end_row {

@@ -32,11 +32,23 @@ spec fn column_points(
 // The part that's in one strip, and in the first `count` strips.
 pub spec fn strip_points(mask: Mask, left: Int, top: Int, values: Patch, index: Int) -> Int {
   opaque
+
+  claim 0 <= result <= 255 * 255 * lanes * mask.height by {
+    sum_bounds(
+      range_list(0, 64),
+      lane => column_points(mask, left, top, values, lanes * index + lane, 0, mask.height),
+      0,
+      255 * 255 * mask.height,
+    )
+  }
+
   range_list(0, 64)
     .sum(lane => column_points(mask, left, top, values, lanes * index + lane, 0, mask.height))
 }
 
 pub spec fn first_points(mask: Mask, left: Int, top: Int, values: Patch, count: Int) -> Int {
+  claim 0 <= result <= 255 * 255 * lanes * mask.height * max(count, 0)
+
   if count <= 0 { return 0 }
   first_points(mask, left, top, values, count - 1)
     + strip_points(mask, left, top, values, count - 1)
@@ -166,6 +178,7 @@ pub inline fn at_one_place(
     lanes * index < mask.width,
     left + mask.width <= 1 << 56
   proved require top <= values.y, values.y + values.rows <= top + mask.height
+  claim never panics
   claim result == strip_points(mask, left, top, values, index)
 
   rows = strip.rows(values.y - top, values.rows, mask, proof_only(lanes * index))
@@ -359,6 +372,15 @@ spec fn are_dots(
   }
 }
 
+// The sums are no more than `count` rows can make.
+spec fn are_small(sums: [Sums; steps], total_weight: Sums, count: Int) -> Bool {
+  every k in 0..16 {
+    0 <= total_weight[k] <= 4 * 255 * count and every step in 0..steps {
+      -4 * 255 * bias * count <= sums[step][k] <= 4 * 255 * bias * count
+    }
+  }
+}
+
 // Each total is in the lane of its offset.
 simd fn weigh_rows<n>(
   upper: [Vector],
@@ -381,14 +403,15 @@ simd fn weigh_rows<n>(
   var first = [[i32(0); 16]; steps], second = [[i32(0); 16]; steps]
   var first_weight = [i32(0); 16], second_weight = [i32(0); 16]
   for row in 0..upper.size {
+    invariant are_small(first, first_weight, row) and are_small(second, second_weight, row)
     invariant are_dots(first, first_weight, upper, biased, stride, offsets, row)
     invariant n <= 1 or are_dots(second, second_weight, lower, biased, stride, offsets, row)
 
     line = biased[row * stride..][..stride + lanes]
     (above, below) = (upper[row], lower[row])
-    (first, first_weight) = with_row(first, first_weight, above, line, offsets)
+    (first, first_weight) = with_row(first, first_weight, above, line, offsets, row)
     if n > 1 {
-      (second, second_weight) = with_row(second, second_weight, below, line, offsets)
+      (second, second_weight) = with_row(second, second_weight, below, line, offsets, row)
     }
   }
 
@@ -436,15 +459,19 @@ proof fn quads_are_dot(
   )
 }
 
-// Adds one row of weights, times a line of the patch at each offset.
+// Adds one row of weights, times a line of the patch at each offset, to the sums of `count` rows.
 inline fn with_row(
   sums: [Sums; steps],
   total_weight: Sums,
   row: Vector,
   line: [i8],
   offsets: [Size; steps],
+  count: Size,
 ) -> ([Sums; steps], Sums) {
   proved require every step in 0..steps { offsets[step] + lanes <= line.size }
+  proved require count < max_rows, are_small(sums, total_weight, count)
+  claim never panics
+  claim are_small(result.0, result.1, count + 1)
   claim every step in 0..steps {
     every k in 0..16 {
       result.0[step][k] + bias * result.1[k]
@@ -469,6 +496,8 @@ pub inline fn at_each_step<T: Plain>(item: fn(Int) -> T) -> [T; steps] {
 
 // Lane `k` is the total of `sums[k]`, once the bias is put back.
 inline fn totals_of(sums: [Sums; steps], total_weight: Sums) -> Sums {
+  proved require are_small(sums, total_weight, max_rows)
+  claim never panics
   claim every step in 0..steps {
     result[step] == lane_total(sums[step]) + bias * lane_total(total_weight)
   } by {

@@ -33,10 +33,14 @@ pub spec fn column_coverage(mask: Mask, across: Int, top: Int, bottom: Int) -> I
 
 // The same for the columns from `left` up to `right`.
 pub spec fn block_weight(mask: Mask, left: Int, right: Int, top: Int, bottom: Int) -> Int {
+  claim 0 <= result <= 255 * max(right - left, 0) * max(bottom - top, 0)
+
   range_list(left, right).sum(across => column_weight(mask, across, top, bottom))
 }
 
 pub spec fn block_coverage(mask: Mask, left: Int, right: Int, top: Int, bottom: Int) -> Int {
+  claim 0 <= result <= 255 * max(right - left, 0) * max(bottom - top, 0)
+
   range_list(left, right).sum(across => column_coverage(mask, across, top, bottom))
 }
 
@@ -81,6 +85,7 @@ pub spec fn are_strips_of(strips: [Strip], mask: Mask, left: Int) -> Bool {
 }
 
 pub fn strips_of(mask: Mask) -> List<Strip> {
+  claim never panics
   claim result.size == mask.width.ceil_div(lanes) and are_strips_of(result, mask, 0)
 
   count = mask.width.ceil_div(lanes)
@@ -101,6 +106,7 @@ pub fn strips_of(mask: Mask) -> List<Strip> {
 // The total coverage and the total weight of a mask.
 pub fn totals_of(strips: [Strip], mask: ProofOnly<Mask>) -> (Int, Int) {
   proved require strips.size == mask.width.ceil_div(lanes), are_strips_of(strips, mask, 0)
+  claim never panics
   claim result.0 == model.total_coverage(mask)
   claim result.1 == block_weight(mask, 0, mask.width, 0, mask.height)
 
@@ -110,6 +116,10 @@ pub fn totals_of(strips: [Strip], mask: ProofOnly<Mask>) -> (Int, Int) {
     invariant total == block_weight(mask, 0, lanes * index, 0, mask.height)
 
     prove strip.is_of(mask, lanes * index)
+    prove lanes * (index + 1) * mask.height <= lanes * mask.values.size
+    prove coverage + strip.total_coverage
+      == block_coverage(mask, 0, lanes * (index + 1), 0, mask.height)
+    prove total + strip.total_weight == block_weight(mask, 0, lanes * (index + 1), 0, mask.height)
     coverage += strip.total_coverage
     total += strip.total_weight
   }
