@@ -44,9 +44,6 @@ pub proof fn earlier_rows_stay(ring: [u8], before: [u8], vectors: Int, y: Int) {
     every lane in 0..lanes * vectors {
       held(ring, vectors, row, lane) == held(before, vectors, row, lane)
     }
-  } by {
-    prove (row % ring_rows + 1) * vectors <= y % ring_rows * vectors
-      or (y % ring_rows + 1) * vectors <= row % ring_rows * vectors
   }
 }
 
@@ -90,7 +87,6 @@ pub proof fn sums_stay(sums: [Columns], ring: [u8], before: [u8], y: Int, last: 
   require are_sums_of(sums, before, y, last)
   claim are_sums_of(sums, ring, y, last)
 
-  earlier_rows_stay(ring, before, sums.size, y + 8)
   prove every lane in 0..lanes * sums.size {
     column_total(ring, sums.size, y, last, lane) == column_total(before, sums.size, y, last, lane)
   }
@@ -237,11 +233,6 @@ proof fn window_is_mean(
   }
 
   claim (run(columns, right, lane, 15) + 112) / 225 == mean_at(ring, vectors, y, last, at + lane)
-
-  prove every n in 0..=15 {
-    run(columns, right, lane, n)
-      == range_list(0, n).sum(across => column_total(ring, vectors, y, last, at + lane + across))
-  }
 }
 
 // The total of `count` columns from `first` on, which may run into those to the `right`.
@@ -262,12 +253,6 @@ proof fn runs_join(columns: Columns, right: Columns, first: Int, count: Int, mor
 proof fn run_is_bounded(columns: Columns, right: Columns, first: Int, count: Int) {
   require count >= 0, are_bounded(columns), are_bounded(right)
   claim 0 <= run(columns, right, first, count) <= 15 * 255 * count
-}
-
-// A run that's all in the `right` columns doesn't depend on any others.
-proof fn run_moves_left(columns: Columns, right: Columns, beyond: Columns, first: Int, count: Int) {
-  require first >= 0, first + count <= 64
-  claim run(columns, right, 64 + first, count) == run(right, beyond, first, count)
 }
 
 spec fn are_bounded(columns: Columns) -> Bool {
@@ -302,7 +287,6 @@ inline fn Spill.means(edit self, columns: Columns) -> Vector {
 
   // Two neighboring windows are the same 16 columns, less the last or the first.
   twos = add_words(columns.even, columns.odd)
-  prove are_runs(twos, 32, columns, right, 2)
   fours = doubled<1>(twos, @twos, proof_only(columns), proof_only(right))
   eights = doubled<2>(fours, @fours, proof_only(columns), proof_only(right))
   sixteens = doubled<4>(eights, @eights, proof_only(columns), proof_only(right))
@@ -314,7 +298,6 @@ inline fn Spill.means(edit self, columns: Columns) -> Vector {
   prove every k in 0..32 {
     even_totals[k] == run(columns, right, 2 * k, 15) + 112 <= 225 * 255 + 112
   } by {
-    run_is_bounded(columns, right, 2 * k, 15)
     run_is_bounded(columns, right, 2 * k, 16)
   }
 
@@ -322,25 +305,10 @@ inline fn Spill.means(edit self, columns: Columns) -> Vector {
     odd_totals[k] == run(columns, right, 2 * k + 1, 15) + 112 <= 225 * 255 + 112
   } by {
     runs_join(columns, right, 2 * k, 1, 15)
-    run_is_bounded(columns, right, 2 * k + 1, 15)
-    run_is_bounded(columns, right, 2 * k, 16)
   }
 
-  proof first_runs_stay(twos, columns, right, 2)
-  proof first_runs_stay(fours, columns, right, 4)
-  proof first_runs_stay(eights, columns, right, 8)
   self = Spill { odd: columns.odd, twos, fours, eights, right: proof_only(columns) }
   interleave(means_of(even_totals), means_of(odd_totals))
-}
-
-proof fn first_runs_stay(words: Words, columns: Columns, right: Columns, count: Int) {
-  require are_runs(words, 32, columns, right, count), count <= 8
-  claim are_runs(words, 4, columns, columns, count)
-
-  prove every k in 0..4 { words[k] == run(columns, columns, 2 * k, count) } by {
-    run_moves_left(columns, columns, right, 2 * k, count)
-    run_moves_left(columns, columns, columns, 2 * k, count)
-  }
 }
 
 // From the totals of each `2 * n` columns to those of twice as many.
@@ -356,9 +324,6 @@ inline fn doubled<n>(
   claim are_runs(result, 32, columns, right, 4 * n)
 
   next = from_lane<n>(runs, following)
-  prove every k in 0..n { following[k] == run(columns, right, 64 + 2 * k, 2 * n) } by {
-    run_moves_left(columns, right, right, 2 * k, 2 * n)
-  }
 
   prove every k in 0..32 {
     runs[k] + next[k] == run(columns, right, 2 * k, 4 * n) <= 16 * 15 * 255

@@ -78,13 +78,6 @@ pub proof fn totals_are_true(
       rows[row].level(spot, column, at) == task.copy_score(spot, at, column, row)
     }
   }
-
-  prove every count in 0..=rows.size {
-    row_totals(rows, count, spot, figure, at, level) == range_list(0, count).sum(
-      row => range_list(0, task.options.columns)
-        .sum(column => worth(figure, task.copy_score(spot, at, column, row), level))
-    )
-  }
 }
 
 proof fn totals_are_small(
@@ -108,7 +101,6 @@ proof fn totals_are_small(
     0 <= row_totals(rows, done, spot, figure, at, level) <= 255 * done * task.options.columns
   }
 
-  prove task.options.columns <= task.picture.width and count <= task.picture.height
   prove count * task.options.columns <= task.picture.width * task.picture.height
 }
 
@@ -133,8 +125,6 @@ pub inline fn bare_counts(rows: [RowLevels], level: u8, task: ProofOnly<Task>) -
 
   var counts = Counts {}
   for index, row in rows {
-    invariant counts.are_bare(rows, index, level)
-
     prove every figure: Figure {
       every at in 0..slots { 0 <= bare_totals(rows, index, figure, at, level) <= 1 << 56 }
     } by {
@@ -170,17 +160,14 @@ pub inline fn Counts.with_line(
     @are_bare(rows, rows.size, level)
   claim every at in 0..81 { 0 <= result.total[at] <= 1 << 56 } by {
     totals_are_small(rows, task, rows.size, spot, :scores, at, level)
-    prove result.get(:scores, at) == row_totals(rows, rows.size, spot, :scores, at, level)
   }
 
   claim every at in 0..81 { result.copies[at] == task.total(:copies, spot, at, level) } by {
     totals_are_true(rows, task, spot, :copies, at, level)
-    prove result.get(:copies, at) == row_totals(rows, rows.size, spot, :copies, at, level)
   }
 
   claim every at in 0..81 { result.total[at] == task.total(:scores, spot, at, level) } by {
     totals_are_true(rows, task, spot, :scores, at, level)
-    prove result.get(:scores, at) == row_totals(rows, rows.size, spot, :scores, at, level)
   }
 
   var counts = self
@@ -277,28 +264,6 @@ inline fn Counts.replace(edit self, before: Levels, after: Levels, level: u8) {
   }
 
   for at in 0..slots {
-    invariant every each in 0..slots {
-      @copies[each]
-        == old @copies[each]
-          + if each < at {
-            worth(:copies, after[each], level) - worth(:copies, before[each], level)
-          } else {
-            0
-          }
-    }
-
-    invariant every each in 0..slots {
-      @total[each]
-        == old @total[each]
-          + if each < at {
-            worth(:scores, after[each], level) - worth(:scores, before[each], level)
-          } else {
-            0
-          }
-    }
-
-    prove -(1 << 60) <= (old self).get(:copies, at) <= 1 << 60
-      and -(1 << 60) <= (old self).get(:scores, at) <= 1 << 60
     (was, now) = (i16(before[at]), i16(after[at]))
     (was_counted, is_counted) = (i16(was >= level), i16(now >= level))
     @copies[at] += is_counted - was_counted

@@ -89,13 +89,6 @@ pub proof fn dab_is_right(
   require pixels.are_true(scene.picture, x, y, count),
     every k in max(count, 0)..64 { coverage[k] == 0 }
   claim dab_of(pixels, coverage, scene.pivot, strength).is_for(scene, x, y, coverage)
-
-  dab = dab_of(pixels, coverage, scene.pivot, strength)
-  prove every k in 0..64 {
-    dab.kept[k] == 255 - model.scaled(scene.opacity(x + k, y), coverage[k])
-  } by {
-    cases k < count
-  }
 }
 
 inline fn alphas(room: Words, texture: Words, coverage: Words, strength: Strength) -> Words {
@@ -149,7 +142,6 @@ pub inline fn blend_row(
     spec start = 3 * lanes * index
     spec covered = coverage[lanes * index..][..lanes]
     if not is_zero(load(coverage, lanes * index)) {
-      prove dabs[index].is_for(scene, x + lanes * index, y, covered)
       blend(edit rgb, 3 * lanes * index, dabs[index])
       prove every at in start..min(start + 3 * lanes, rgb.size) {
         rgb[at] == scene.inked((old rgb)[at], x + at / 3, y, coverage[at / 3])
@@ -210,16 +202,6 @@ inline fn blend_third<offset>(edit rgb: [u8], at: Size, dab: Dab) {
   room = vector_of(k => pixel.room(channels[k], ink[k]))
   left = vector.widened(k => pixel.fade(room[k], dab.kept[(offset + k) / 3]))
   blended = vector_of(k => pixel.room(left[k], ink[k]))
-  prove every k in 0..64 { blended[k] == dab.applied(channels[k], (offset + k) / 3) } by {
-    prove left[k] == model.scaled(room[k], dab.kept[(offset + k) / 3])
-    scaling_mixes(channels[k], dab.kept[(offset + k) / 3])
-  }
 
   store(edit rgb, at + offset, blended)
-}
-
-// Scaling a level's distance from black or white is the same as mixing that in.
-proof fn scaling_mixes(level: u8, kept: u8) {
-  claim model.mixed(level, 0, 255 - kept) == model.scaled(level, kept)
-  claim model.mixed(level, 255, 255 - kept) == 255 - model.scaled(255 - level, kept)
 }

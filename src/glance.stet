@@ -109,40 +109,6 @@ proof fn extremes_join(
   require are_extremes(lightest, darkest, size, picture, first_row + count, more)
 
   claim are_extremes(lightest, darkest, 0, picture, first_row, count + more)
-
-  prove every row in 0..count + more {
-    every column in 0..stride_of(picture) - cells_in_tile {
-      bounds_cell(
-        lightest,
-        darkest,
-        row * stride_of(picture) + column,
-        picture,
-        column,
-        first_row + row,
-      )
-    }
-  } by {
-    if row < count {
-      prove 0 <= row * stride_of(picture) <= size - stride_of(picture)
-      prove bounds_cell(
-        old_lightest,
-        old_darkest,
-        row * stride_of(picture) + column,
-        picture,
-        column,
-        first_row + row,
-      )
-    } else {
-      prove bounds_cell(
-        lightest,
-        darkest,
-        size + (row - count) * stride_of(picture) + column,
-        picture,
-        column,
-        first_row + count + (row - count),
-      )
-    }
-  }
 }
 
 // The rows of a part of the maps are also in the whole of them.
@@ -160,29 +126,6 @@ proof fn extremes_in_part(
   require are_extremes(lightest[start..end], darkest[start..end], 0, picture, first_row, count)
 
   claim are_extremes(lightest, darkest, start, picture, first_row, count)
-
-  prove every row in 0..count {
-    every column in 0..stride_of(picture) - cells_in_tile {
-      bounds_cell(
-        lightest,
-        darkest,
-        start + row * stride_of(picture) + column,
-        picture,
-        column,
-        first_row + row,
-      )
-    }
-  } by {
-    prove 0 <= row * stride_of(picture) <= end - start - stride_of(picture)
-    prove bounds_cell(
-      lightest[start..end],
-      darkest[start..end],
-      row * stride_of(picture) + column,
-      picture,
-      column,
-      first_row + row,
-    )
-  }
 }
 
 // The cells of the border above the first row, and below the last.
@@ -199,7 +142,6 @@ pub fn Glance.new(picture: Picture) -> Glance {
   edit light = lightest[border(stride)..][..rows * stride]
   edit dark = darkest[border(stride)..][..rows * stride]
   samples = glance_at_bands(picture, rows, stride, edit light, edit dark)
-  proof extremes_in_part(lightest, darkest, border(stride), picture, 0, rows)
   Glance {
     pivot: pivot.choose(samples, picture),
     tiles,
@@ -235,23 +177,12 @@ fn glance_at_bands(
     spec old_lightest = lightest
     spec old_darkest = darkest
     spec count = min(band_rows, rows - index * band_rows)
-    prove 0 <= index * band_rows < rows
-    prove min((index + 1) * band_rows * stride, lightest.size)
-      == index * band_rows * stride + count * stride
     samples[index] = glance_at_band(
       picture,
       index * band_rows,
       min(band_rows, rows - index * band_rows),
       edit lightest.chunk_up_to(index, band_rows * stride),
       edit darkest.chunk_up_to(index, band_rows * stride),
-    )
-    proof extremes_in_part(
-      lightest,
-      darkest,
-      index * band_rows * stride,
-      picture,
-      index * band_rows,
-      count,
     )
     proof extremes_join(
       lightest,
@@ -270,7 +201,6 @@ fn glance_at_bands(
       index * band_rows,
       index * band_rows + count,
     )
-    prove samples[..index + 1] == earlier + [samples[index]]
   })
 
   samples
@@ -292,10 +222,7 @@ simd fn glance_at_band(
   stride = cells_in_tile * (tiles + 1)
   var above = List.filled(tiles, Totals {}), samples = Samples {}, spare = List<u8>()
   for row in -1..rows {
-    invariant above.size == tiles
-      and are_extremes(lightest, darkest, 0, picture, first_row, max(row, 0))
     invariant row < 0 or are_above(above, picture, cell * (first_row + row))
-    invariant samples.are_of(picture, first_row, first_row + max(row, 0), 0)
 
     top = cell * (first_row + row)
     is_inside =
@@ -303,7 +230,6 @@ simd fn glance_at_band(
     if not is_inside { spare = reader.padded_rows(picture, top) }
     rgb = if is_inside { picture.rgb[3 * top * picture.width..] } else { spare[..] }
     proof if is_inside { reader.rows_are_in_place(picture, top) }
-    prove reader.starts_with_rows(rgb, picture, top)
 
     // The row of cells above the band is only read for its part of the first samples.
     if row < 0 {
@@ -318,7 +244,6 @@ simd fn glance_at_band(
 
     spec old_lightest = lightest
     spec old_darkest = darkest
-    prove 0 <= row * stride <= lightest.size - stride
     edit light = lightest[row * stride..][..stride]
     edit dark = darkest[row * stride..][..stride]
     glance_at_row(
@@ -377,7 +302,6 @@ inline fn glance_at_row(
     }
 
     invariant samples.are_of(picture, first_row, row, min(cells_in_tile * index, columns))
-    invariant index == 0 or left == reader.left_columns(picture, lanes * index, top)
 
     seen = read_tile(rgb, picture, index, top)
     windows = seen.windows(above[index], edit left, picture, lanes * index, top)
@@ -394,7 +318,6 @@ inline fn glance_at_row(
 
     spec before = samples
     count = min(columns - at, cells_in_tile)
-    proof pivot.samples_are_few(samples, picture, first_row, row, at)
     samples.add(windows, count)
     proof pivot.cells_are_added(samples, before, windows, picture, first_row, row, at, count)
   }
@@ -419,16 +342,6 @@ proof fn cell_is_bounded(
   }
 
   claim are_cell_bounds(light, dark, picture, column, row)
-
-  prove every y in cell * row..cell * (row + 1) {
-    every x in cell * column..cell * (column + 1) {
-      255 - dark <= model.brightness(picture, x, y) <= light
-    }
-  } by {
-    prove seen.lowest[x - left]
-      <= model.brightness(picture, left + (x - left), y)
-      <= seen.highest[x - left]
-  }
 }
 
 // Stores the highest lane of each cell.
@@ -439,7 +352,7 @@ inline fn store_highest(edit cells: [u8], values: Vector) {
   halves = vector_of(k => max(values[k], values[k ^ 4]))
   quarters = vector_of(k => max(halves[k], halves[k ^ 2]))
   highest = vector_of(k => max(quarters[k], quarters[k ^ 1]))
-  prove every k in 0..64 { values[k] <= highest[k / cell * cell] } by { cases k }
+  prove every k in 0..64 { values[k] <= highest[k / cell * cell] }
   for k in 0..cells_in_tile { cells[k] = highest[cell * k] }
 }
 
@@ -463,25 +376,21 @@ pub fn Glance.busy_tiles(self, strength: Strength) -> List<Bool> {
       tile_is_at(@tiles, x / lanes, y / cell)
     }
 
-    prove 0 <= y / cell * @tiles <= @rows * @tiles - @tiles
     if @is_calm_tile(x / lanes, y / cell, strength) { calm_cell_is_clear(self, strength, x, y) }
   }
 
   var busy = List.filled(@rows * @tiles, false)
   batch_rows = max(cells_in_batch / @stride, 16)
   parallel.each_index(@rows.ceil_div(batch_rows), index => {
-    invariant busy.size == @rows * @tiles
     invariant every at in 0..min(index * batch_rows * @tiles, busy.size) {
       busy[at] or @tile_is_calm(at, strength)
     }
 
     (first, rows) = (index * batch_rows, min(batch_rows, @rows - index * batch_rows))
     prove 0 <= first < @rows
-    prove min((index + 1) * batch_rows * @tiles, busy.size) == first * @tiles + rows * @tiles
     @find_busy(edit busy.chunk_up_to(index, batch_rows * @tiles), first, rows, strength)
   })
 
-  prove @rows.ceil_div(batch_rows) * batch_rows * @tiles >= busy.size
   busy
 }
 
@@ -598,9 +507,6 @@ proof fn pixel_is_bounded(seen: Glance, x: Int, y: Int) {
 proof fn window_is_near(seen: Glance, x: Int, y: Int, column: Int, row: Int) {
   require seen.has_pixel(x, y), -7 <= column - x <= 7, -7 <= row - y <= 7
   claim is_near(seen.cell_of(column, row), seen.cell_of(x, y), seen.stride)
-
-  down = model.nearest(row, seen.picture.height) / cell - y / cell
-  prove down == -1 or down == 0 or down == 1
 }
 
 proof fn backdrop_is_bounded(seen: Glance, x: Int, y: Int) {
@@ -616,8 +522,6 @@ proof fn backdrop_is_bounded(seen: Glance, x: Int, y: Int) {
   } by {
     window_is_near(seen, x, y, column, row)
     pixel_is_bounded(seen, column, row)
-    near_is_lower(seen.lightest, seen.cell_of(column, row), seen.cell_of(x, y), seen.stride)
-    near_is_lower(seen.darkest, seen.cell_of(column, row), seen.cell_of(x, y), seen.stride)
   }
 
   mean_is_between(x, y, (column, row) => model.brightness(seen.picture, column, row), low, high)
@@ -634,7 +538,6 @@ proof fn mean_is_between(x: Int, y: Int, value: fn(Int, Int) -> Int, low: Int, h
   prove every across in 0..15 {
     15 * low <= range_list(0, 15).sum(down => value(x - 7 + across, y - 7 + down)) <= 15 * high
   } by {
-    prove every down in 0..15 { low <= value(x - 7 + across, y - 7 + down) <= high }
     sum_bounds(range_list(0, 15), down => value(x - 7 + across, y - 7 + down), low, high)
   }
 
@@ -646,22 +549,12 @@ proof fn mean_is_between(x: Int, y: Int, value: fn(Int, Int) -> Int, low: Int, h
   )
 }
 
-proof fn near_is_lower(map: [u8], near: Int, at: Int, stride: Int) {
-  require is_near(near, at, stride)
-  claim entry(map, near) <= highest_near(map, at, stride)
-}
-
 proof fn deviation_is_bounded(seen: Glance, x: Int, y: Int) {
   claim model.deviation(seen.picture, x, y) <= seen.most_deviation(seen.cell_of(x, y))
 
   (column, row) = (model.nearest(x, seen.picture.width), model.nearest(y, seen.picture.height))
   backdrop_is_bounded(seen, column, row)
   pixel_is_bounded(seen, column, row)
-}
-
-proof fn near_is_calm(seen: Glance, near: Int, at: Int, strength: Strength) {
-  require is_near(near, at, seen.stride), seen.is_calm(at, strength)
-  claim 0 <= seen.most_deviation(near) <= seen.spare_reach(at, strength)
 }
 
 // This is why a calm tile can be skipped.
@@ -678,7 +571,6 @@ proof fn calm_cell_is_clear(seen: Glance, strength: Strength, x: Int, y: Int) {
   } by {
     window_is_near(seen, x, y, column, row)
     deviation_is_bounded(seen, column, row)
-    near_is_calm(seen, seen.cell_of(column, row), at, strength)
   }
 
   mean_is_between(x, y, (column, row) => model.deviation(seen.picture, column, row), 0, spare)
@@ -687,22 +579,14 @@ proof fn calm_cell_is_clear(seen: Glance, strength: Strength, x: Int, y: Int) {
     backdrop_is_bounded(seen, x, y)
     pixel_is_bounded(seen, x, y)
   }
-
-  mul_monotonic(seen.least_room(at), seen.scene(strength).room(x, y), strength.max_opacity)
 }
 
 simd fn Glance.find_busy(self, edit busy: [Bool], first_row: Size, rows: Size, strength: Strength) {
   proved require busy.size == rows * @tiles, first_row + rows <= @rows
   claim every at in 0..busy.size { busy[at] or @tile_is_calm(first_row * @tiles + at, strength) }
 
-  prove 0 <= (first_row + rows) * @stride <= @rows * @stride
   shortfall = @most_shortfall(border(@stride) + first_row * @stride, rows * @stride, strength)
   for row in 0..rows {
-    invariant every at in 0..row * @tiles {
-      busy[at] or @tile_is_calm(first_row * @tiles + at, strength)
-    }
-
-    prove 0 <= row * @tiles <= busy.size - @tiles and 0 <= row * @stride <= rows * @stride - @stride
     cells = shortfall[row * @stride..][..cells_in_tile * @tiles]
     for tile in 0..@tiles {
       invariant every at in 0..row * @tiles + tile {
@@ -710,9 +594,6 @@ simd fn Glance.find_busy(self, edit busy: [Bool], first_row: Size, rows: Size, s
       }
 
       is_busy = cells.load_le64(cells_in_tile * tile) != 0
-      prove is_busy
-        or every column in cells_in_tile * tile..cells_in_tile * (tile + 1) { cells[column] == 0 }
-      prove is_busy or @is_calm_tile(tile, first_row + row, strength)
       proof tile_is_at(@tiles, tile, first_row + row)
       busy[row * @tiles + tile] = is_busy
     }
@@ -730,7 +611,6 @@ inline fn Glance.most_shortfall(self, start: Size, count: Size, strength: Streng
   (skipped, size) = (start - stride - 1, count + 2 * stride + 2)
   var deviation = List.filled(count + 2 * stride + 2 * lanes, u8(0)), room = copy deviation
   for index in 0..size.ceil_div(lanes) {
-    invariant deviation.size == count + 2 * stride + 2 * lanes and room.size == deviation.size
     invariant every at in 0..lanes * index {
       deviation[at] == @most_deviation(skipped + at) and room[at] == @least_room(skipped + at)
     }
@@ -742,7 +622,6 @@ inline fn Glance.most_shortfall(self, start: Size, count: Size, strength: Streng
 
   var shortfall = List.filled(count + lanes, u8(0))
   for index in 0..count.ceil_div(lanes) {
-    invariant shortfall.size == count + lanes
     invariant every at in 0..min(lanes * index, count) {
       shortfall[at] != 0 or @is_calm(start + at, strength)
     }

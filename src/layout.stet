@@ -97,8 +97,6 @@ pub fn Grid.lines_reaching(self, top: Size, bottom: Size) -> List<Line> {
   (first, end) = @down.reaching(top, bottom)
   lines.reserve(steps * (end - first))
   for row in first..end {
-    invariant @are_lines_before(lines, steps * row, top, bottom)
-
     for step in 0..steps {
       invariant @are_lines_before(lines, steps * row + step, top, bottom)
 

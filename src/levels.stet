@@ -174,7 +174,6 @@ inline fn Scores.bare_points_on(self, row: Size) -> List<Points> {
 
   var points = List.filled(@grid.across.count, [@mark.best_points; slots])
   for index, lost in @lost {
-    invariant points.size == @grid.across.count
     invariant every column in 0..points.size {
       every at in 0..slots {
         points[column][at] == @mark.best_points - total_points(@lost[..index], column, row, at)
@@ -185,7 +184,6 @@ inline fn Scores.bare_points_on(self, row: Size) -> List<Points> {
 
     spec before = points
     for column in lost.first_column..lost.end_column {
-      invariant points.size == before.size
       invariant every each in 0..points.size {
         every at in 0..slots {
           points[each][at]

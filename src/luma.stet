@@ -39,10 +39,6 @@ pub inline fn brightness_of(rgb: [u8], at: Size) -> Vector {
   b = scaled_brightness<0>(load(rgb, at + 48))
   c = scaled_brightness<0>(load(rgb, at + 96))
   d = scaled_brightness<16>(load(rgb, at + 128))
-  prove every k in 0..16 { a[k] / 256 == model.luma(rgb, at + 3 * k) }
-  prove every k in 0..16 { b[k] / 256 == model.luma(rgb, at + 3 * (k + 16)) }
-  prove every k in 0..16 { c[k] / 256 == model.luma(rgb, at + 3 * (k + 32)) }
-  prove every k in 0..16 { d[k] / 256 == model.luma(rgb, at + 3 * (k + 48)) }
   high_bytes(a, b, c, d)
 }
 

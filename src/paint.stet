@@ -180,8 +180,6 @@ pub fn paint(
 
   stamped = job.copies + [line]
   areas = regions.around(stamped)
-  prove stamped.has(line) and every each in job.copies { stamped.has(each) }
-  prove job.are_regions(areas)
   cuts = regions.cuts(areas, height)
   pieces = parallel.filled_by(cuts.size - 1, index => {
     job.pieces_of(picture, areas, cuts[index], cuts[index + 1])
@@ -205,16 +203,8 @@ proof fn stamp_keeps_ceiling(scene: Scene, overlay: Overlay, at: Int) {
 
   prove 0 <= scene.opacity(x, y) <= scene.max_opacity
   alpha = model.scaled(scene.opacity(x, y), overlay.coverage(x, y))
-  prove 0 <= alpha <= scene.max_opacity
   prove model.stamped(scene, overlay, at)
     == model.mixed(scene.picture.rgb[at], scene.ink(x, y), alpha)
-  mix_keeps_ceiling(scene.picture.rgb[at], scene.ink(x, y), alpha, scene.max_opacity)
-}
-
-proof fn mix_keeps_ceiling(level: u8, ink: Int, alpha: Int, ceiling: u8) {
-  require ink == 0 or ink == 255, 0 <= alpha <= ceiling
-  claim 0 <= model.mixed(level, ink, alpha) <= 255
-  claim pixel.is_within_opacity(level, u8(model.mixed(level, ink, alpha)), ceiling)
 }
 
 proof fn covered_may_change(
@@ -231,11 +221,6 @@ proof fn covered_may_change(
   require 0 <= x <= 1 << 56, 0 <= y <= 1 << 56
 
   claim overlay.coverage(x, y) == 0 or may_change(x, y, mark, copies, credit, line, protected)
-
-  if overlay.copies.find_where(area => is_inside(area, x, y)) is some(found) {
-    prove overlay.mark_coverage(x, y) == model.laid(mark, copies[found].area, x, y)
-    prove overlay.mark_coverage(x, y) == 0 or covers(mark, copies[found].area, x, y)
-  }
 }
 
 spec fn Job.are_regions(self, areas: [Rect]) -> Bool {
@@ -254,15 +239,7 @@ fn Job.pieces_of(self, picture: Picture, areas: [Rect], top: Int, bottom: Int) -
   var pieces = List<Piece>()
   for index, region in areas {
     invariant every piece in pieces {
-      piece.is_in_band(@original, top, bottom) and stencil.is_cut_out(@overlay(), piece.area)
-    }
-
-    invariant every piece in pieces {
       every later in index..areas.size { piece.area.is_apart_from(areas[later], halo) }
-    }
-
-    invariant every later in 0..pieces.size {
-      every earlier in 0..later { pieces[earlier].area.is_apart_from(pieces[later].area, halo) }
     }
 
     invariant every done in 0..index {
@@ -308,12 +285,10 @@ simd fn brightness_rows(picture: Picture, area: Rect, top: Int, bottom: Int) -> 
   for y in top..bottom {
     invariant scan.are_rows_of(rows, picture, area, top, y)
 
-    spec before = rows
     start = rows.size
     rows.grow_by(stride, 0)
     luma.find_brightness(edit rows[start..], picture.rgb, y * picture.width + area.x - halo)
     prove 0 <= y * picture.width <= picture.width * picture.height - picture.width
-    proof scan.row_is_saved(rows, before, picture, area, top, y)
   }
 
   rows
@@ -339,7 +314,6 @@ fn Job.paint_bands(self, edit rgb: [u8], cuts: [Int], pieces: [List<Piece>]) {
     invariant every at in 0..bounds[index] { rgb[at] == @after(at) }
 
     prove band == @original.rgb[bounds[index]..bounds[index + 1]]
-    prove bounds[index] == 3 * @width * cuts[index]
     @paint_band(edit band, cuts[index], cuts[index + 1], pieces[index])
   })
 }
@@ -373,7 +347,6 @@ fn Job.paint_band(self, edit rgb: [u8], top: Size, bottom: Size, pieces: [Piece]
 
   prove every at in 0..rgb.size { rgb[at] == @after(start + at) } by {
     byte_is_in_rows(start + at, @width, top, bottom)
-    unfold @after(start + at)
   }
 }
 
@@ -382,13 +355,6 @@ proof fn byte_is_in_rows(at: Int, width: Side, top: Int, bottom: Int) {
   claim (3 * width * top <= at < 3 * width * bottom) == (top <= row_of(at, width) < bottom)
   claim 0 <= column_of(at, width) < width
   claim column_of(at, width) == (at - 3 * width * row_of(at, width)) / 3
-}
-
-proof fn byte_is_at(at: Int, width: Side, x: Int, y: Int) {
-  require 0 <= x < width, y >= 0, 0 <= at - 3 * (y * width + x) < 3
-  claim column_of(at, width) == x and row_of(at, width) == y
-
-  byte_is_in_rows(at, width, y, y + 1)
 }
 
 // The band is still as it was in `area` and its halo, from row `from` down.
@@ -424,14 +390,7 @@ proof fn band_shows_picture(
   claim model.luma(rgb, at) == model.brightness(job.original, x, y)
 
   prove 0 <= at <= rgb.size - 3
-  prove start + at <= job.original.rgb.size - 3
-  prove every channel in 0..3 { rgb[at + channel] == job.original.rgb[start + at + channel] } by {
-    byte_is_at(start + at + channel, job.width, x, y)
-  }
-
-  prove rgb[at] == job.original.rgb[start + at]
-    and rgb[at + 1] == job.original.rgb[start + at + 1]
-    and rgb[at + 2] == job.original.rgb[start + at + 2]
+  prove every channel in 0..3 { rgb[at + channel] == job.original.rgb[start + at + channel] }
 }
 
 simd fn Job.paint_piece(self, edit rgb: [u8], top: Size, bottom: Size, piece: Piece) {
@@ -512,6 +471,7 @@ inline fn find_dabs(
   claim dab.are_dabs_for(dabs, scene, area.x, y, coverage, 0)
 
   surroundings.advance(source, (at, pixels) => {
+    // Every dab that will be used is made afresh, so none is left over from the row above.
     invariant dab.are_dabs_for(dabs, scene, area.x, y, coverage, (at + lanes) / lanes)
 
     covered = load(coverage, at)
@@ -533,7 +493,6 @@ inline fn Job.paint_row(
   dabs: [Dab],
 ) {
   spec start = 3 * @width * top
-  spec first = 3 * ((y - top) * @width + area.x)
 
   proved require area.is_within(@width, @height),
     top <= y < @height,
@@ -554,22 +513,6 @@ inline fn Job.paint_row(
       }
   }
 
-  prove every at in 0..rgb.size {
-    (first <= at < first + 3 * area.width)
-      == (is_inside(area, column_of(start + at, @width), y) and row_of(start + at, @width) == y)
-  } by {
-    byte_is_in_rows(start + at, @width, y, y + 1)
-  }
-
   edit row = rgb[3 * ((y - top) * @width + area.x)..]
   dab.blend_row(edit row, coverage, dabs, proof_only(@scene()), proof_only(area.x), proof_only(y))
-  prove every at in 0..rgb.size {
-    first <= at < first + 3 * area.width or rgb[at] == (old rgb)[at]
-  }
-
-  prove every at in first..first + 3 * area.width { rgb[at] == @after(start + at) } by {
-    byte_is_at(start + at, @width, area.x + (at - first) / 3, y)
-    prove (old rgb)[at] == @before(start + at)
-    unfold @after(start + at)
-  }
 }

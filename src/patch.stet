@@ -96,10 +96,6 @@ pub proof fn rest_stays(patch: Patch, before: Patch, row: Int, from: Int, to: In
       (other == row and from <= offset < to)
         or patch.cell(other, offset) == before.cell(other, offset)
     }
-  } by {
-    prove other == row
-      or (other + 1) * (patch.tiles + 1) <= row * (patch.tiles + 1)
-      or (row + 1) * (patch.tiles + 1) <= other * (patch.tiles + 1)
   }
 }
 
@@ -164,7 +160,6 @@ pub inline fn Patch.vector_at(self, row: Size, offset: Size) -> Vector {
   proved require @is_framed(), row < @rows, offset <= lanes * (@tiles + 1)
   claim every k in 0..64 { result[k] == @cell(row, offset + k) }
 
-  proof row_is_in_patch(self, row)
   read_from(@biased, row * @stride() + offset)
 }
 
@@ -173,16 +168,7 @@ pub inline fn Patch.find_live_tiles(edit self) {
   proved require @is_framed()
   claim @is_sound() and @is_placed_as(old self) and @biased == old @biased
 
-  for tile in 0..@tiles {
-    invariant @is_placed_as(old self) and @biased == old @biased
-    invariant every row in 0..@rows {
-      every offset in lanes..lanes * (tile + 1) {
-        @cell(row, offset) == 0 or @is_live[offset / lanes]
-      }
-    }
-
-    @is_live[tile + 1] = not @is_clear_at(tile)
-  }
+  for tile in 0..@tiles { @is_live[tile + 1] = not @is_clear_at(tile) }
 }
 
 inline fn Patch.is_clear_at(self, tile: Size) -> Bool {
@@ -274,10 +260,7 @@ pub fn Patch.fill(edit self, area: Rect, value: u8) {
       }
     }
 
-    spec before = self
-    proof row_is_in_patch(self, index)
     @row(index)[left..right].fill(i8(Int(value) - bias))
-    proof rest_stays(self, before, index, left + lanes, right + lanes)
   }
 
   if value > 0 {
@@ -289,10 +272,7 @@ pub fn Patch.fill(edit self, area: Rect, value: u8) {
       @value(x, y) == if model.is_inside(area, x, y) { value } else { (old self).value(x, y) }
     }
   } by {
-    prove @value(x, y) == @cell(y - @y, x - @x + lanes)
     prove (old self).value(x, y) == (old self).cell(y - @y, x - @x + lanes)
-    prove model.is_inside(area, x, y)
-      == (part.y <= y < part.y + part.height and left <= x - @x < right)
   }
 }
 
@@ -313,12 +293,9 @@ pub simd fn Patch.subtract_from(edit self, limit: u8, width: Size) {
 
   prove every row in 0..@rows {
     every offset in lanes..lanes + width { @cell(row, offset) <= limit }
-  } by {
-    prove @cell(row, offset) == @value(@x + offset - lanes, @y + row)
   }
 
   for index in 0..@rows {
-    invariant @is_framed() and @is_placed_as(old self)
     invariant every row in 0..@rows {
       every offset in lanes..lanes * (@tiles + 1) {
         @cell(row, offset)
@@ -332,11 +309,8 @@ pub simd fn Patch.subtract_from(edit self, limit: u8, width: Size) {
       }
     }
 
-    spec before = self
-    proof row_is_in_patch(self, index)
     prove every lane in 0..width { @row(index)[lane] + bias == @cell(index, lanes + lane) }
     subtract_row_from(edit @row(index), limit, width)
-    proof rest_stays(self, before, index, lanes, lanes * (@tiles + 1))
   }
 
   @is_live[1..@tiles + 1].fill(true)

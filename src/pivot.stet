@@ -42,8 +42,6 @@ pub proof fn samples_are_few(samples: Samples, picture: Picture, first: Int, row
     0 <= first <= row <= picture.height,
     count <= picture.width
   claim samples.are_few()
-
-  mul_monotonic(row - first, picture.height, picture.width)
 }
 
 proof fn all_samples_are_few(picture: Picture, shade: Int) {
@@ -51,8 +49,6 @@ proof fn all_samples_are_few(picture: Picture, shade: Int) {
 
   prove model.samples_of(picture, shade)
     == samples_in_rows(picture, shade, 0, (picture.height + 7) / 8)
-
-  mul_monotonic((picture.height + 7) / 8, picture.height, picture.width)
 }
 
 // How many samples have that shade, in the rows of them from `first` up to `end`.
@@ -95,13 +91,7 @@ pub inline fn Samples.add(edit self, windows: Sums, count: Size) {
   claim @has_gained(old self, windows, count)
 
   matters = lanes_that_matter(windows)
-  if matters == 0 {
-    prove every slot in 0..grays {
-      every done in 0..=count { windows_of(windows, darkest + slot, done) == 0 }
-    }
-
-    return
-  }
+  if matters == 0 { return }
 
   for k in 0..8 {
     invariant @has_gained(old self, windows, min(k, count))
@@ -198,9 +188,6 @@ pub fn choose(bands: [Samples], picture: Picture) -> u8 {
 
   var counts = [0; grays]
   for slot in 0..grays {
-    invariant every done in 0..slot { counts[done] == model.samples_of(picture, darkest + done) }
-
-    proof all_samples_are_few(picture, darkest + slot)
     var total = 0
     for index, band in bands {
       invariant total == bands[..index].sum(done => done.count(slot))
@@ -232,11 +219,6 @@ pub proof fn pivot_is_unique(picture: Picture, gray: Int) {
   claim model.pivot(picture) == gray
 
   prove range_list(104, 153)[gray - 104] == gray
-
-  if range_list(104, 153).find_where(each => model.is_pivot(picture, each)) is some(found) {
-    prove model.is_as_good(picture, 104 + found, gray)
-      and model.is_as_good(picture, gray, 104 + found)
-  }
 }
 
 fn count_near(counts: [Int; grays], pivot: Int, picture: Picture) -> Int {
@@ -246,7 +228,6 @@ fn count_near(counts: [Int; grays], pivot: Int, picture: Picture) -> Int {
 
   var total = 0
   for shade in pivot - nearness..pivot + nearness {
-    invariant total == range_list(pivot - 4, shade).sum(done => model.samples_of(picture, done))
     invariant 0 <= total <= (shade - pivot + 4) * (1 << 48)
 
     proof all_samples_are_few(picture, shade)

@@ -55,7 +55,6 @@ pub fn place(
 
   spots = search.credit_spots(width, height, credit, protected, wanted.credit_margin)
   grid = Grid.new(width, height, mark, wanted)
-  prove wanted.columns <= width and wanted.rows <= height
   prove wanted.columns * wanted.rows <= width * height
 
   // The masks are prepared during the glance, which mostly waits for memory.
@@ -159,7 +158,6 @@ proof fn score_is_true(
     == request.points_in(under, column, row, at)
   if at < 81 {
     prove left == task.left(at, column) and top == task.top(at, row)
-    prove model.is_unprotected(line, task.protected)
     survey.copy_is_in_picture(request, scene.pivot, column, row, at)
     points.line_hides_points(scene, task.protected, line, task.mark, left, top)
     points.points_are_bounded(under, task.mark, left, top)

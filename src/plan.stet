@@ -36,10 +36,6 @@ pub fn Flags.any_in(self, area: Rect) -> Bool {
 
   (first, end) = (area.x / lanes, area.right().ceil_div(lanes))
   for row in area.y / cell..area.bottom().ceil_div(cell) {
-    invariant every done in area.y / cell..row {
-      every tile in first..end { not @is_set(tile, done) }
-    }
-
     if @row(row)[first..end].has(true) { return true }
   }
 
@@ -105,13 +101,6 @@ fn Flags.grow(self, edit strip: [Bool], top: Size, share: Int) -> Size {
   strip.copy_from(@row(top))
   var bottom = top + 1, flagged = strip.count(flag => flag), held = flagged
   while flagged > 0 and cell * bottom < @height and held * lanes * cell < share {
-    invariant top < bottom <= @height.ceil_div(cell)
-    invariant every row in top..bottom {
-      every tile in 0..strip.size {
-        if @is_set(tile, row) { strip[tile] }
-      }
-    }
-
     next = @row(bottom)
     var in_next = 0, in_both = 0
     for tile in 0..strip.size {
@@ -147,12 +136,6 @@ fn runs_of(flags: [Bool], strip: Rect) -> List<Rect> {
   var runs = List<Rect>(), tile: Size = 0
   while tile < flags.size {
     invariant every run in runs { is_run_of(run, strip) and run.x + run.width <= lanes * tile }
-    invariant rect.are_apart(runs, 0)
-    invariant every x in 0..min(lanes * tile, strip.width) {
-      if flags[x / lanes] {
-        any run in runs { run.x <= x < run.x + run.width }
-      }
-    }
 
     if not flags[tile] {
       tile += 1
@@ -160,11 +143,7 @@ fn runs_of(flags: [Bool], strip: Rect) -> List<Rect> {
     }
 
     var end = tile + 1
-    while flags[end..].first_items(3).has(true) {
-      invariant tile < end <= flags.size
-
-      end += 1
-    }
+    while flags[end..].first_items(3).has(true) { end += 1 }
 
     runs.push(Rect {
       ..strip,

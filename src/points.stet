@@ -123,13 +123,6 @@ pub proof fn weight_is_within_coverage(mask: Mask) {
       <= weights.column_coverage(mask, across, 0, mask.height)
   }
 
-  prove every count in 0..=mask.width {
-    0
-      <= block_weight(mask, 0, count, 0, mask.height)
-      <= weights.block_coverage(mask, 0, count, 0, mask.height)
-      <= 255 * count * mask.height
-  }
-
   prove weights.block_coverage(mask, 0, mask.width, 0, mask.height) == model.total_coverage(mask)
 }
 
@@ -195,7 +188,6 @@ pub proof fn same_values_have_same_points(
 
   claim part.points(mask, left, top) == other.points(mask, left, top)
 
-  weighed_is_between(mask, left, top, (_, _) => 0, 0, 0)
   weighed_adds(
     mask,
     left,
@@ -254,17 +246,6 @@ pub proof fn area_adds_its_points(
 
   claim after.points(mask, left, top)
     == before.points(mask, left, top) + added.points(mask, left, top)
-
-  prove every x in left..left + mask.width {
-    every y in top..top + mask.height {
-      after.value(x, y) == before.value(x, y) + added.value(x, y)
-    }
-  } by {
-    prove is_in_any(areas[..index + 1], x, y)
-      == (is_in_any(areas[..index], x, y) or is_inside(areas[index], x, y))
-    prove not (is_in_any(areas[..index], x, y) and is_inside(areas[index], x, y))
-    prove is_in_any([areas[index]], x, y) == is_inside(areas[index], x, y)
-  }
 
   parts_add(before, added, after, mask, left, top)
 }
@@ -329,14 +310,6 @@ pub proof fn losses_leave_points(
     mask,
     left,
     top,
-    (x, y) => short.value(x, y),
-    (x, y) => hidden.value(x, y),
-    (x, y) => short.value(x, y) + hidden.value(x, y),
-  )
-  weighed_adds(
-    mask,
-    left,
-    top,
     (x, y) => short.value(x, y) + hidden.value(x, y),
     (x, y) => shown(scene, protected, x, y),
     (_, _) => Int(scene.visibility),
@@ -382,16 +355,6 @@ pub proof fn line_hides_points(
 
   claim scene.points(mask, left, top, protected + [line])
     == scene.points(mask, left, top, protected) - under.points(mask, left, top)
-
-  prove every x in left..left + mask.width {
-    every y in top..top + mask.height {
-      shown(scene, protected, x, y) == shown(scene, protected + [line], x, y) + under.value(x, y)
-    }
-  } by {
-    prove is_in_any(protected + [line], x, y)
-      == (is_in_any(protected, x, y) or is_inside(line, x, y))
-    prove is_in_any([line], x, y) == is_inside(line, x, y)
-  }
 
   weighed_adds(
     mask,
@@ -472,11 +435,6 @@ pub proof fn weight_in_is_bounded(area: Rect, mask: Mask, left: Int, top: Int, b
   claim if bottom <= mask.height {
     0 <= weight_in(area, mask, left, top, bottom) <= 255 * mask.values.size
   }
-
-  across =
-    max(within(area.x + area.width - left, mask.width) - within(area.x - left, mask.width), 0)
-  down = max(bottom - within(area.y - top, mask.height), 0)
-  prove if bottom <= mask.height { across * down <= mask.width * mask.height }
 }
 
 pub proof fn empty_rows_have_no_weight(area: Rect, mask: Mask, left: Int, top: Int) {
@@ -486,8 +444,6 @@ pub proof fn empty_rows_have_no_weight(area: Rect, mask: Mask, left: Int, top: I
 pub proof fn no_rows_have_no_weight(area: Rect, mask: Mask, left: Int, top: Int) {
   require top >= area.y + area.height or top + mask.height <= area.y
   claim clear_weight(area, mask, left, top) == 0
-
-  empty_rows_have_no_weight(area, mask, left, top)
 }
 
 // Where all of the visibility is reached, the points only depend on the weights.
@@ -512,9 +468,6 @@ pub proof fn clear_points(scene: Scene, area: Rect, mask: Mask, left: Int, top: 
     prove every down in 0..mask.height {
       part.value(left + across, top + down)
         == if from <= across < to and first <= down < end { Int(scene.visibility) } else { 0 }
-    } by {
-      prove is_in_any([area], left + across, top + down)
-        == is_inside(area, left + across, top + down)
     }
 
     prove every rows in 0..=mask.height {
@@ -534,10 +487,5 @@ pub proof fn clear_points(scene: Scene, area: Rect, mask: Mask, left: Int, top: 
   prove every count in 0..=mask.width {
     columns(mask, left, top, count, (x, y) => part.value(x, y))
       == scene.visibility * block_weight(mask, from, max(min(count, to), from), first, end)
-  } by {
-    prove count <= from
-      or block_weight(mask, from, count, first, end)
-        == block_weight(mask, from, count - 1, first, end)
-          + column_weight(mask, count - 1, first, end)
   }
 }

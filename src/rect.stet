@@ -96,14 +96,7 @@ pub fn disjoint_parts(areas: [Rect], bounds: Rect) -> List<Rect> {
   }
 
   var parts = List<Rect>()
-  for index, area in areas {
-    invariant are_apart(parts, 0) and are_parts_of(parts, bounds)
-    invariant every y in bounds.y..bounds.y + bounds.height {
-      every x in bounds.x..bounds.x + bounds.width {
-        is_in_any(parts, x, y) == is_in_any(areas[..index], x, y)
-      }
-    }
-
+  for area in areas {
     added = area.overlap(bounds) else continue
     cut_out(edit parts, added, proof_only(bounds))
     parts.push(added)
@@ -132,34 +125,11 @@ fn cut_out(edit parts: List<Rect>, hole: Rect, bounds: ProofOnly<Rect>) {
 
   for index in reverse 0..parts.size {
     invariant index <= parts.size and are_apart(parts, 0) and are_parts_of(parts, bounds)
-    invariant every done in index..parts.size { parts[done].is_apart_from(hole, 0) }
-    invariant every y in bounds.y..bounds.y + bounds.height {
-      every x in bounds.x..bounds.x + bounds.width {
-        is_inside(hole, x, y) or is_in_any(parts, x, y) == is_in_any(old parts, x, y)
-      }
-    }
 
     cut = parts[index].overlap(hole) else continue
-    spec before = parts
     outer = parts.swap_remove(index)
-    spec others = parts
-    prove are_apart(others, 0) and every part in others { part.is_apart_from(outer, 0) }
-    prove every at in 0..before.size { at == index or others.has(before[at]) } by {
-      prove at == index or others[if at == others.size { index } else { at }] == before[at]
-    }
 
     push_around(edit parts, outer, cut)
-    prove every y in bounds.y..bounds.y + bounds.height {
-      every x in bounds.x..bounds.x + bounds.width {
-        is_inside(hole, x, y) or is_in_any(parts, x, y) == is_in_any(before, x, y)
-      }
-    } by {
-      prove is_in_any(before, x, y) == (is_in_any(others, x, y) or is_inside(outer, x, y))
-      prove is_in_any(parts, x, y)
-        == (is_in_any(others, x, y) or is_in_any(parts[others.size..], x, y))
-      prove is_in_any(parts[others.size..], x, y)
-        == (is_inside(outer, x, y) and not is_inside(cut, x, y))
-    }
   }
 }
 
@@ -187,31 +157,11 @@ inline fn push_around(edit parts: List<Rect>, outer: Rect, inner: Rect) {
     Rect { ..inner, x: inner.right(), width: outer.right() - inner.right() },
   ]
 
-  for index, side in sides {
+  for side in sides {
     invariant (old parts).is_prefix_of(parts)
       and are_apart(parts[first..], 0)
       and are_parts_of(parts[first..], outer)
-    invariant every at in first..parts.size {
-      parts[at].is_apart_from(inner, 0)
-        and every later in index..4 { parts[at].is_apart_from(sides[later], 0) }
-    }
-
-    invariant every done in 0..index {
-      sides[done].width == 0 or sides[done].height == 0 or parts[first..].has(sides[done])
-    }
 
     if side.width > 0 and side.height > 0 { parts.push(side) }
-  }
-
-  prove every y in outer.y..outer.y + outer.height {
-    every x in outer.x..outer.x + outer.width {
-      is_inside(inner, x, y) or is_in_any(parts[first..], x, y)
-    }
-  } by {
-    prove is_inside(inner, x, y)
-      or is_inside(sides[0], x, y)
-      or is_inside(sides[1], x, y)
-      or is_inside(sides[2], x, y)
-      or is_inside(sides[3], x, y)
   }
 }

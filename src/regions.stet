@@ -19,22 +19,13 @@ pub fn around(areas: [Rect]) -> List<Rect> {
   strips = groups(areas, 2 * halo, :down)
   var regions = List<Rect>()
   for index, strip in strips {
-    invariant are_apart(regions, halo) and are_small(regions)
     invariant every done in 0..index { are_held(strips[done], regions) }
     invariant every region in regions {
       every later in index..strips.size { is_before(region, strips[later], 2 * halo, :down) }
     }
 
     added = around_strip(strip)
-    prove every region in added {
-      every later in index + 1..strips.size { is_before(region, strips[later], 2 * halo, :down) }
-    }
 
-    prove every earlier in regions {
-      every region in added { earlier.is_apart_from(region, halo) }
-    }
-
-    proof still_held(strips, index, regions, added)
     regions.extend(added)
   }
 
@@ -45,12 +36,6 @@ spec fn are_held(areas: [Rect], regions: [Rect]) -> Bool {
   every area in areas {
     any region in regions { region.holds(area) }
   }
-}
-
-proof fn still_held(strips: [List<Rect>], index: Int, regions: [Rect], added: [Rect]) {
-  require 0 <= index < strips.size, are_held(strips[index], added)
-  require every done in 0..index { are_held(strips[done], regions) }
-  claim every done in 0..=index { are_held(strips[done], regions + added) }
 }
 
 // The regions of some areas that are side by side.
@@ -65,9 +50,6 @@ fn around_strip(strip: [Rect]) -> List<Rect> {
   var regions = List<Rect>()
   for index, group in found {
     invariant regions.size == index and are_small(regions)
-    invariant every done in 0..index {
-      every area in found[done] { regions[done].holds(area) }
-    }
 
     invariant every done in 0..index { has_edges_of(regions[done], found[done], :across) }
     invariant every region in regions { has_edges_of(region, strip, :down) }
@@ -86,8 +68,7 @@ fn bounds_of(group: [Rect]) -> Rect {
   claim has_edges_of(result, group, :across) and has_edges_of(result, group, :down)
 
   var region = group[0]
-  for index, area in group {
-    invariant every done in 0..index { region.holds(group[done]) }
+  for area in group {
     invariant has_edges_of(region, group, :across) and has_edges_of(region, group, :down)
 
     region = region.union(area)
@@ -146,24 +127,16 @@ fn groups(areas: [Rect], least_gap: Size, direction: Direction) -> List<List<Rec
   sorted = areas.sorted_by(area => start_of(area, direction))
   var found = List<List<Rect>>(), first: Size = 0
   while first < sorted.size {
-    invariant first <= sorted.size
     invariant every done in 0..first {
       any group in found { group.has(sorted[done]) }
-    }
-
-    invariant every group in found {
-      group.size >= 1 and every area in group { sorted.has(area) }
     }
 
     invariant every group in found {
       every area in group { is_before(area, sorted[first..], least_gap, direction) }
     }
 
-    invariant are_split(found, least_gap, direction)
-
     var end = first + 1, reached = end_of(sorted[first], direction)
     while end < sorted.size and start_of(sorted[end], direction) < reached + least_gap {
-      invariant first < end <= sorted.size
       invariant every at in first..end { end_of(sorted[at], direction) <= reached }
 
       reached = max(reached, end_of(sorted[end], direction))
@@ -171,7 +144,6 @@ fn groups(areas: [Rect], least_gap: Size, direction: Direction) -> List<List<Rec
     }
 
     found.push(copy sorted[first..end])
-    prove every done in first..end { found[found.size - 1].has(sorted[done]) }
     first = end
   }
 
@@ -191,7 +163,6 @@ pub fn cuts(regions: [Rect], height: Side) -> List<Int> {
   var found: List<Int> = [0]
   for band in 1..count {
     invariant found.size == band and found[0] == 0 and 0 <= found[band - 1] <= height
-    invariant every index in 1..found.size { 0 <= found[index - 1] <= found[index] <= height }
 
     (top, share) = (found[band - 1], total / count * band)
     found.push(
@@ -207,8 +178,6 @@ fn work_above(regions: [Rect], y: Size) -> Size {
 
   var total: Size = 0
   for region in regions {
-    invariant total <= scan.most_cost
-
     rows = (y - region.y).clamp(0, region.height)
     if rows > 0 {
       total = min(total + scan.cost(Rect { ..region, height: rows }), scan.most_cost)

@@ -58,10 +58,6 @@ pub proof fn row_is_saved(
   }
 
   claim are_rows_of(rows, picture, area, top, y + 1)
-
-  prove every row in top..y {
-    0 <= (row - top) * stride_of(area) <= before.size - stride_of(area)
-  }
 }
 
 pub spec fn stride_of(area: Rect) -> Int { lanes * ((area.width + 2 * halo + lanes - 1) / lanes) }
@@ -306,21 +302,16 @@ pub inline fn Scan.advance(edit self, source: Source, visit: fn(Int, Pixels)) {
   edit sums = @deviation_sums[..vectors]
   if y == @area.y { start_sums(edit sums, @deviation, y, last) }
 
-  proof blur.row_is_in_ring(@brightness, vectors, last, y)
   brightness = @brightness[slot(y, vectors) + halo..][..lanes * vectors]
   backdrop = @backdrop[slot(y, vectors) + radius..][..lanes * vectors]
   prove holds_row(@brightness, vectors, :brightness, @picture, @area, y)
   prove holds_row(@backdrop, vectors, :backdrop, @picture, @area, y)
   prove every lane in 0..width {
     brightness[lane] == model.brightness(@picture, @area.x + lane, y)
-  } by {
-    prove brightness[lane] == blur.held(@brightness, vectors, y, lane + halo)
   }
 
   prove every lane in 0..width {
     backdrop[lane] == model.backdrop(@picture, @area.x + lane, y)
-  } by {
-    prove backdrop[lane] == blur.held(@backdrop, vectors, y, lane + radius)
   }
 
   prove every lane in 0..width {
@@ -389,12 +380,9 @@ inline fn Scan.add_brightness(edit self, source: Source, from: ProofOnly<Size>) 
 
   y = @next_brightness
   spec before = @brightness
-  proof blur.row_is_in_ring(@brightness, @vectors, @height - 1, y)
   edit row = @brightness[slot(y, @vectors)..][..lanes * @vectors]
   source.read_row(edit row, y, @area, @width, @picture, from)
 
-  prove blur.differ_in_row(@brightness, before, @vectors, y)
-  prove holds_row(@brightness, @vectors, :brightness, @picture, @area, y)
   proof row_is_added(@brightness, before, @vectors, :brightness, @picture, @area, y)
   proof if @next_backdrop > max(@area.y - radius, 0) {
     blur.sums_stay(@brightness_sums, @brightness, before, @next_backdrop - 1, @height - 1)
@@ -447,11 +435,6 @@ inline fn Source.read_row(
     )
   } else {
     luma.find_brightness(edit row, @rgb, (y - @top) * width + x)
-    prove 0 <= (y - @top) * width <= width * (@bottom - @top) - width
-  }
-
-  prove every lane in max(-x, 0)..min(area.width + 2 * halo, width - x) {
-    row[lane] == model.brightness(picture, x + lane, y)
   }
 
   repeat_edges(edit row, x, width)

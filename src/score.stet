@@ -42,7 +42,6 @@ pub fn Scorer.new(mask: Mask, visibility: Visibility) -> Scorer {
   claim result.mask == mask and result.visibility == visibility
 
   proof parts.weight_is_within_coverage(mask)
-  proof mul_monotonic(visibility, 255, model.total_coverage(mask))
   strips = weights.strips_of(mask)
   (coverage, weight) = weights.totals_of(strips, proof_only(mask))
   Scorer {
@@ -111,7 +110,6 @@ pub simd fn Scorer.points_in(self, patch: Patch, x: Size, y: Size) -> Int {
   for index, strip in @strips {
     invariant total == weigh.first_points(@mask, x, y, patch, index)
 
-    proof first_points_are_few(self, x, y, patch, index + 1)
     total += weigh.at_one_place(strip, @mask, index, x, y, patch)
   }
 
@@ -122,8 +120,6 @@ pub simd fn Scorer.points_in(self, patch: Patch, x: Size, y: Size) -> Int {
 proof fn first_points_are_few(scorer: Scorer, left: Int, top: Int, patch: Patch, count: Int) {
   require 0 <= count <= scorer.strips.size
   claim 0 <= weigh.first_points(scorer.mask, left, top, patch, count) <= 1 << 62
-
-  mul_monotonic(count, scorer.mask.width, scorer.mask.height)
 }
 
 pub spec fn Scorer.is_on(self, grid: Grid) -> Bool {
@@ -196,7 +192,6 @@ pub simd fn Scorer.tally(self, grid: Grid, patch: Patch, edit tally: Tally) {
 
   lines = grid.lines_reaching(patch.y, patch.y + patch.rows)
   for column in tally.first_column..tally.end_column {
-    invariant tally.has_copies_of(old tally)
     invariant every each in tally.first_column..tally.end_column {
       every row in tally.first_row..tally.end_row {
         every at in 0..slots {
@@ -208,12 +203,8 @@ pub simd fn Scorer.tally(self, grid: Grid, patch: Patch, edit tally: Tally) {
     }
 
     lefts = weigh.at_each_step(step => grid.across.start(column, step))
-    prove every step in 0..steps { lefts[step] == grid.across.position(column, step) } by {
-      cases step
-    }
 
     for index in 0..@strips.size {
-      invariant tally.has_copies_of(old tally)
       invariant every each in tally.first_column..tally.end_column {
         every row in tally.first_row..tally.end_row {
           every at in 0..slots {
@@ -367,7 +358,7 @@ inline fn Scorer.tally_strip(
 }
 
 inline fn gains_of(totals: Sums) -> [Int; steps] {
-  claim every step in 0..steps { result[step] == totals[step] } by { cases step }
+  claim every step in 0..steps { result[step] == totals[step] }
 
   weigh.at_each_step(step => Int(totals[step]))
 }
@@ -550,8 +541,6 @@ inline fn Scorer.tally_clear_line(
   (top, bottom) = (max(area.y - line.y, 0), min(area.bottom() - line.y, @height))
   prove every column in tally.first_column..tally.end_column {
     every step in 0..steps { @rows_gain(grid, area, line, column, step, top) == 0 }
-  } by {
-    parts.empty_rows_have_no_weight(area, @mask, grid.across.position(column, step), line.y)
   }
 
   var y = top
@@ -574,7 +563,6 @@ inline fn Scorer.tally_clear_line(
     count = min(bottom - y, weights.rows_in_words)
     weights.add_up(edit running, strips, y, count, @mask, left)
     for index, span in spans {
-      invariant tally.has_copies_of(old tally)
       invariant every column in tally.first_column..tally.end_column {
         every row in tally.first_row..tally.end_row {
           every at in 0..slots {

@@ -134,7 +134,6 @@ pub fn credit_spots(
   var spots = List<Rect>()
   for index, spot in edges {
     invariant spots == edges[..index].filter(area => model.is_unprotected(area, protected))
-    invariant every area in spots { is_whole(area, credit, width, height, protected) }
 
     if is_unprotected(spot, protected) { spots.push(spot) }
   }
@@ -211,12 +210,6 @@ fn Search.legible_copies(self, grid: Grid, choice: Choice, level: Percent) -> Li
   at = choice.shift.index()
   var copies = List<Imprint>()
   for row, levels in @rows {
-    invariant copies.size == counts.row_totals(@rows, row, spot, :copies, at, level)
-    invariant every each in copies {
-      each.legibility >= level and grid.holds(each.area) and is_copy(each, @task, spot, at)
-    }
-
-    invariant every each in copies { each.area.bottom() <= grid.down.position(row, shift.down) }
     invariant are_in_order(copies)
 
     hidden = levels.hidden[choice.spot]
@@ -347,7 +340,6 @@ simd fn Search.best_choice(self, level: Percent) -> Choice? {
       // A tie goes to the more central grid, and then to the earlier spot.
       shift = Shift { across: at % steps, down: at / steps }
       rank = (found.copies[at], found.total[at] + spot.line.legibility, -6 * shift.order() - index)
-      prove rank == @task.rank(index, at, level)
       if best is none or rank > best_rank {
         (best, best_rank) = (Choice { shift, spot: index }, rank)
       }

@@ -68,15 +68,7 @@ pub fn holes_in(protected: [Rect], area: Rect) -> List<Rect> {
   claim are_holes_in(result, protected, area)
 
   var holes = List<Rect>()
-  for index, each in protected {
-    invariant every hole in holes {
-      area.holds(hole) and any other in protected { other.holds(hole) }
-    }
-
-    invariant every done in 0..index {
-      if protected[done].overlap(area) is some(hole) { holes.has(hole) }
-    }
-
+  for each in protected {
     if each.overlap(area) is some(hole) { holes.push(hole) }
   }
 
@@ -125,16 +117,9 @@ fn copies_in(copies: [Rect], area: Rect) -> List<Rect> {
   var found = List<Rect>()
   for index in start..end {
     invariant every each in found { copies.has(each) and not each.is_apart_from(area, 0) }
-    invariant every done in 0..index {
-      copies[done].is_apart_from(area, 0) or found.has(copies[done])
-    }
 
     invariant every each in found {
       every later in index..copies.size { each.y <= copies[later].y }
-    }
-
-    invariant every later in 0..found.size {
-      every earlier in 0..later { found[earlier].y <= found[later].y }
     }
 
     if copies[index].overlap(area) is not none { found.push(copies[index]) }
@@ -176,7 +161,6 @@ inline fn Stencil.lay_copies(self, edit coverage: [u8], y: Int) {
   // The copies are in reading order, so those on this row are together.
   var next = @copies.partition_point(each => each.bottom() <= y)
   while next < @copies.size and @copies[next].y <= y {
-    invariant 0 <= next <= @copies.size
     invariant every later in next..@copies.size { @copies[later].bottom() > y }
     invariant every lane in 0..coverage.size {
       coverage[lane]
@@ -196,10 +180,6 @@ inline fn Stencil.lay_copies(self, edit coverage: [u8], y: Int) {
 
     lay(edit coverage, @area.x, y, @mark, @copies[next])
     next += 1
-  }
-
-  prove every lane in 0..@area.width {
-    is_in_any(@copies[..next], @area.x + lane, y) == is_in_any(@overlay.copies, @area.x + lane, y)
   }
 
   prove every lane in @area.width..coverage.size {

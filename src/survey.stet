@@ -101,8 +101,6 @@ proof fn tally_is_whole(request: Request, tally: Tally, part: Part, area: Rect) 
     }
   } by {
     if at < steps * steps and not tally.has(column, row) {
-      prove not request.grid.across.reaches(column, at % steps, area.x, area.x + area.width)
-        or not request.grid.down.reaches(row, at / steps, area.y, area.y + area.height)
       points.nothing_has_no_points(
         part,
         request.mark.mask,
@@ -374,7 +372,6 @@ proof fn losses_add_up(
 
   if count == 0 {
     points.nothing_has_no_points(short, request.mark.mask, left, top)
-    points.nothing_has_no_points(hidden, request.mark.mask, left, top)
   } else {
     losses_add_up(request, jobs, lost, pivot, column, row, at, count - 1)
     if count <= jobs.busy.size {

@@ -67,10 +67,8 @@ pub simd fn Sweep.fill(edit self, edit block: Patch) {
 
   top = @scan.next_y
   block.move_to(top, min(block.most_rows, @scan.area.bottom() - top))
-  spec moved = block
   for index in 0..block.rows {
     invariant @scene() == scene and @area() == area and @top() == top + index
-    invariant block.is_framed() and block.is_placed_as(moved)
     invariant every row in 0..index {
       every offset in lanes..lanes + area.width {
         block.cell(row, offset)
@@ -78,10 +76,7 @@ pub simd fn Sweep.fill(edit self, edit block: Patch) {
       }
     }
 
-    spec before = block
-    proof patch.row_is_in_patch(block, index)
     find_shortfall(edit block.row(index), edit @scan, @picture, @pivot, @strength)
-    proof patch.rest_stays(block, before, index, lanes, lanes * (block.tiles + 1))
   }
 
   block.find_live_tiles()

@@ -91,7 +91,6 @@ pub fn Tally.new(grid: Grid, area: Rect) -> Tally {
 
   (first_column, end_column) = grid.across.reaching(area.x, area.right())
   (first_row, end_row) = grid.down.reaching(area.y, area.bottom())
-  prove (end_column - first_column) * (end_row - first_row) <= grid.across.count * grid.down.count
   copies = List.filled((end_column - first_column) * (end_row - first_row), [0; slots])
   Tally { first_column, end_column, first_row, end_row, copies }
 }
@@ -109,7 +108,6 @@ inline fn Tally.index_of(self, column: Size, row: Size) -> Size {
   proved require @has(column, row)
   claim result == @place(column, row) < @copies.size
 
-  proof mul_monotonic(row - @first_row + 1, @end_row - @first_row, @end_column - @first_column)
   (row - @first_row) * (@end_column - @first_column) + column - @first_column
 }
 
@@ -134,23 +132,8 @@ pub inline fn Tally.add(edit self, column: Size, row: Size, down: Eighths, gains
             }
       }
     }
-  } by {
-    places_differ(self, column, row, each_column, each_row)
   }
 
   edit points = @copies[@index_of(column, row)]
   for across in 0..steps { points[steps * down + across] += gains[across] }
-}
-
-proof fn places_differ(tally: Tally, column: Int, row: Int, other_column: Int, other_row: Int) {
-  spec columns = tally.end_column - tally.first_column
-
-  require tally.has(column, row), tally.has(other_column, other_row)
-
-  claim (tally.place(column, row) == tally.place(other_column, other_row))
-    == (column == other_column and row == other_row)
-
-  prove row == other_row
-    or (row + 1) * columns <= other_row * columns
-    or (other_row + 1) * columns <= row * columns
 }

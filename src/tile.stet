@@ -18,11 +18,6 @@ proof fn columns_join(picture: Picture, x: Int, top: Int, count: Int, more: Int)
   require count >= 0, more >= 0
   claim column_sum(picture, x, top, count + more)
     == column_sum(picture, x, top, count) + column_sum(picture, x, top + count, more)
-
-  prove every n in 0..=more {
-    column_sum(picture, x, top, count + n)
-      == column_sum(picture, x, top, count) + column_sum(picture, x, top + count, n)
-  }
 }
 
 // The brightness of some rows of a tile, added up in groups of four columns.
@@ -55,11 +50,6 @@ inline fn Totals.add(
   }
 
   claim @are_of(picture, x, top, count + 1)
-
-  prove every k in 0..64 {
-    column_sum(picture, x + k, top, count + 1)
-      == column_sum(picture, x + k, top, count) + brightness[k]
-  }
 
   @whole = add_products(@whole, brightness, _ => 1)
   @trimmed = add_products(@trimmed, brightness, k => if k % cell == 0 { 0 } else { 1 })
@@ -95,16 +85,6 @@ pub proof fn rows_are_in_place(picture: Picture, top: Int) {
     3 * ((top + cell - 1) * picture.width + lanes * ((picture.width + lanes - 1) / lanes))
       <= picture.rgb.size
   claim starts_with_rows(picture.rgb[3 * top * picture.width..], picture, top)
-
-  prove top + cell <= picture.height
-  prove every y in 0..cell {
-    every x in 0..picture.width {
-      model.luma(picture.rgb[3 * top * picture.width..], 3 * (y * picture.width + x))
-        == model.brightness(picture, x, top + y)
-    }
-  } by {
-    prove 0 <= y * picture.width <= 7 * picture.width
-  }
 }
 
 // The 8 rows from `top` down, with the picture's first and last rows repeated outward, and room for
@@ -123,22 +103,11 @@ pub fn padded_rows(picture: Picture, top: Int) -> List<u8> {
       }
     }
 
-    prove every done in 0..y {
-      0 <= done * picture.width <= y * picture.width - picture.width
-    }
-
     row = picture.rgb.chunk((top + y).clamp(0, picture.height - 1), 3 * picture.width)
-    prove every x in 0..picture.width {
-      model.luma(row, 3 * x) == model.brightness(picture, x, top + y)
-    }
 
     rgb.extend(row)
-    prove every x in 0..picture.width {
-      model.luma(rgb, 3 * (y * picture.width + x)) == model.luma(row, 3 * x)
-    }
   }
 
-  prove every y in 0..cell { 0 <= y * picture.width <= 7 * picture.width }
   rgb.grow_by(3 * lanes, 0)
   rgb
 }
@@ -201,13 +170,6 @@ inline fn tile_row<is_cut>(rgb: [u8], picture: Picture, tile: Size, top: Int, y:
   }
 
   width = picture.width
-  prove every k in 0..64 {
-    model.luma(rgb, 3 * (y * width + min(lanes * tile + k, width - 1)))
-      == model.brightness(picture, lanes * tile + k, top + y)
-  } by {
-    prove model.brightness(picture, lanes * tile + k, top + y)
-      == model.brightness(picture, min(lanes * tile + k, width - 1), top + y)
-  }
 
   brightness = luma.brightness_of(rgb, 3 * lanes * tile + 3 * width * y)
   if is_cut != 1 { return brightness }

@@ -80,13 +80,6 @@ proof fn strip_is_columns(mask: Mask, left: Int, top: Int, values: Patch, index:
   claim strip_points(mask, left, top, values, index)
     == range_list(lanes * index, lanes * index + 64)
       .sum(across => column_points(mask, left, top, values, across, 0, mask.height))
-
-  prove every n in 0..=64 {
-    range_list(0, n)
-        .sum(lane => column_points(mask, left, top, values, lanes * index + lane, 0, mask.height))
-      == range_list(lanes * index, lanes * index + n)
-        .sum(across => column_points(mask, left, top, values, across, 0, mask.height))
-  }
 }
 
 // The strip's pixels all have the value 0, or the mask misses the patch's rows.
@@ -104,10 +97,6 @@ pub proof fn miss_has_no_points(mask: Mask, left: Int, top: Int, values: Patch, 
 
   prove every lane in 0..64 {
     column_points(mask, left, top, values, lanes * index + lane, 0, mask.height) == 0
-  } by {
-    prove every down in 0..mask.height {
-      values.value(left + lanes * index + lane, top + down) == 0
-    }
   }
 }
 
@@ -128,14 +117,6 @@ proof fn rows_have_all_points(
     == column_points(mask, left, top, values, across, 0, mask.height)
 
   (first, end) = (min(from, 0), max(to, mask.height))
-  prove every down in first..end {
-    (from <= down < to and 0 <= down < mask.height)
-      or weight(mask, across, down) * values.value(left + across, top + down) == 0
-  } by {
-    prove (from <= down < to and 0 <= down < mask.height)
-      or weight(mask, across, down) == 0
-      or values.value(left + across, top + down) == 0
-  }
 
   sum_is_within(
     first,
@@ -254,9 +235,6 @@ pub inline fn at_each_place<n>(
   rows: Rows = min(max(tops[0], tops[n - 1]) + height, values.y + values.rows) - top
   upper = strip.rows(top - tops[0], rows, mask, proof_only(lanes * index))
   lower = strip.rows(top - tops[n - 1], rows, mask, proof_only(lanes * index))
-  prove 0
-    <= (top - values.y) * values.stride()
-    <= values.biased.size - rows * values.stride() - lanes
   biased = values.biased[(top - values.y) * values.stride()..]
   prove every step in 0..steps {
     strip_dot(upper, biased, values.stride(), offsets[step])
@@ -333,8 +311,6 @@ proof fn dot_is_points(
           )
     } by {
       patch.cell_is_value(values, left + lanes * index, y - values.y + row, lane)
-      prove biased.get(row * stride + offset + lane)
-        == values.biased.get((y - values.y + row) * stride + offset + lane)
     }
 
     prove every count in 0..=rows.size {
@@ -403,6 +379,7 @@ simd fn weigh_rows<n>(
   var first = [[i32(0); 16]; steps], second = [[i32(0); 16]; steps]
   var first_weight = [i32(0); 16], second_weight = [i32(0); 16]
   for row in 0..upper.size {
+    // A patch has few enough rows that the sums fit in 32 bits.
     invariant are_small(first, first_weight, row) and are_small(second, second_weight, row)
     invariant are_dots(first, first_weight, upper, biased, stride, offsets, row)
     invariant n <= 1 or are_dots(second, second_weight, lower, biased, stride, offsets, row)

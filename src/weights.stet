@@ -94,7 +94,6 @@ pub fn strips_of(mask: Mask) -> List<Strip> {
   // A thread takes neighboring strips, since they share cache lines. A small mask is one batch.
   batch = if mask.values.size < 100_000 { count } else { count.ceil_div(4) }
   strips.parallel_chunks(batch, (first, edit part) => {
-    invariant strips.size == count
     invariant every index in 0..min(first, count) { strips[index].is_of(mask, lanes * index) }
 
     fill_strips(edit part, mask, lanes * first)
@@ -176,17 +175,13 @@ simd fn fill_strips(edit strips: [Strip], mask: Mask, left: Size) {
 
   margin = min(mask.height, patch.max_rows)
   for index in 0..strips.size {
-    invariant every done in 0..index { strips[done].has_rows(mask, left + lanes * done, 0, 0) }
-
     strips[index] = Strip { margin }
     strips[index].weights.reserve_exact(mask.height + 2 * margin)
     strips[index].weights.grow_by(margin, [0; 64])
-    prove strips[index].has_rows(mask, left + lanes * index, 0, 0)
   }
 
   var spare = List<u8>(), top: Size = 0
   while top < mask.height {
-    invariant top <= mask.height
     invariant every each in 0..strips.size {
       strips[each].has_rows(mask, left + lanes * each, top, 0)
     }
@@ -207,13 +202,6 @@ simd fn fill_strips(edit strips: [Strip], mask: Mask, left: Size) {
       is_inside = start + size <= mask.values.size
       if not is_inside { spare = padded(mask.values, start, size) }
       coverage = if is_inside { mask.values[start..] } else { spare[..] }
-      prove every row in 0..rows {
-        every k in 0..min(mask.width - x, lanes) {
-          (coverage.get(row * mask.width + k) else 0) == mask_at(mask, x + k, top + row)
-        }
-      } by {
-        prove 0 <= row * mask.width <= (rows - 1) * mask.width
-      }
 
       strips[index].add_rows(coverage, mask, x, top, rows)
     }
@@ -222,18 +210,8 @@ simd fn fill_strips(edit strips: [Strip], mask: Mask, left: Size) {
   }
 
   for index in 0..strips.size {
-    invariant every each in 0..strips.size {
-      strips[each].has_rows(
-        mask,
-        left + lanes * each,
-        mask.height,
-        if each < index { margin } else { 0 },
-      )
-    }
-
     prove strips[index].has_rows(mask, left + lanes * index, mask.height, 0)
     strips[index].weights.grow_by(margin, [0; 64])
-    prove strips[index].has_rows(mask, left + lanes * index, mask.height, margin)
   }
 }
 
@@ -314,16 +292,6 @@ proof fn strip_is_block(mask: Mask, left: Int, top: Int, bottom: Int) {
     == block_weight(mask, left, left + 64, top, bottom)
   claim range_list(0, 64).sum(lane => column_coverage(mask, left + lane, top, bottom))
     == block_coverage(mask, left, left + 64, top, bottom)
-
-  prove every n in 0..=64 {
-    range_list(0, n).sum(lane => column_weight(mask, left + lane, top, bottom))
-      == block_weight(mask, left, left + n, top, bottom)
-  }
-
-  prove every n in 0..=64 {
-    range_list(0, n).sum(lane => column_coverage(mask, left + lane, top, bottom))
-      == block_coverage(mask, left, left + n, top, bottom)
-  }
 }
 
 // The weights of some rows, added up from the left: all those before a strip, and then those up to
@@ -387,7 +355,6 @@ pub inline fn add_up(
   var before = 0
   for index, strip in strips {
     invariant before == block_weight(mask, left, left + lanes * index, top, top + count)
-    invariant are_running(running[..index], mask, left, top, top + count)
 
     spec x = left + lanes * index
     rows = strip.rows(top, count, mask, proof_only(x))
