@@ -1,5 +1,7 @@
 // Slides a window of 15 by 15 pixels down the rows of a ring, and works out its mean.
 
+part lemmas/blur
+
 import ./image { Side }
 import ./model
 import ./vector { Vector, Words, evens, interleave, lanes, load, odds, words_of }
@@ -17,11 +19,6 @@ pub spec fn has_room(ring: [u8], vectors: Int, last: Int) -> Bool {
   ring.size == lanes * (min(ring_rows, last + 1) * vectors + 1)
 }
 
-pub proof fn row_is_in_ring(ring: [u8], vectors: Int, last: Int, y: Int) {
-  require has_room(ring, vectors, last), vectors >= 1, 0 <= y <= last
-  claim 0 <= y % ring_rows * lanes * vectors <= ring.size - lanes * (vectors + 1)
-}
-
 // What the ring has in one lane of row `y`.
 pub spec fn held(ring: [u8], vectors: Int, y: Int, lane: Int) -> Int {
   claim 0 <= result <= 255
@@ -34,16 +31,6 @@ pub spec fn differ_in_row(ring: [u8], other: [u8], vectors: Int, y: Int) -> Bool
   spec start = y % ring_rows * lanes * vectors
   ring.size == other.size and every at in 0..ring.size {
     start <= at < start + lanes * vectors or ring[at] == other[at]
-  }
-}
-
-// Writing a row leaves the 15 above it alone, and so the sums of any window among those.
-pub proof fn earlier_rows_stay(ring: [u8], before: [u8], vectors: Int, y: Int) {
-  require differ_in_row(ring, before, vectors, y), vectors >= 1
-  claim every row in max(y - window, 0)..y {
-    every lane in 0..lanes * vectors {
-      held(ring, vectors, row, lane) == held(before, vectors, row, lane)
-    }
   }
 }
 
@@ -78,17 +65,6 @@ pub spec fn are_sums_of(sums: [Columns], ring: [u8], y: Int, last: Int) -> Bool 
     every k in 0..64 {
       sums[index].at(k) == column_total(ring, sums.size, y, last, lanes * index + k)
     }
-  }
-}
-
-// Writing the row below a window leaves its sums as they were.
-pub proof fn sums_stay(sums: [Columns], ring: [u8], before: [u8], y: Int, last: Int) {
-  require differ_in_row(ring, before, sums.size, y + 8), sums.size >= 1, 0 <= y, y + 8 <= last
-  require are_sums_of(sums, before, y, last)
-  claim are_sums_of(sums, ring, y, last)
-
-  prove every lane in 0..lanes * sums.size {
-    column_total(ring, sums.size, y, last, lane) == column_total(before, sums.size, y, last, lane)
   }
 }
 
@@ -148,20 +124,6 @@ inline fn Columns.moved(self, entering: Vector, leaving: Vector) -> Columns {
   }
 }
 
-proof fn column_slides(ring: [u8], vectors: Int, y: Int, last: Int, lane: Int) {
-  require lane < lanes * vectors, 0 <= y <= last
-  claim column_total(ring, vectors, y, last, lane)
-    == column_total(ring, vectors, y - 1, last, lane)
-      + held(ring, vectors, min(y + 7, last), lane)
-      - held(ring, vectors, max(y - 8, 0), lane)
-
-  prove every n in 0..=15 {
-    top_of_column(ring, vectors, y, last, lane, n)
-      == top_of_column(ring, vectors, y - 1, last, lane, n + 1)
-        - held(ring, vectors, max(y - 8, 0), lane)
-  }
-}
-
 // Slides the window down to row `y`, and emits the means of each 15 columns, from right to left.
 pub inline fn slide(edit sums: [Columns], ring: [u8], y: Size, last: Size, emit: fn(Int, Vector)) {
   proved require sums.size >= 1, has_room(ring, sums.size, last), y <= last
@@ -213,28 +175,6 @@ pub inline fn slide(edit sums: [Columns], ring: [u8], y: Size, last: Size, emit:
   }
 }
 
-proof fn window_is_mean(
-  columns: Columns,
-  right: Columns,
-  ring: [u8],
-  vectors: Int,
-  y: Int,
-  last: Int,
-  at: Int,
-  lane: Int,
-) {
-  require 0 <= lane < 64
-  require every k in 0..64 {
-    columns.at(k) == column_total(ring, vectors, y, last, at + k)
-  }
-
-  require every k in 0..64 {
-    right.at(k) == column_total(ring, vectors, y, last, at + 64 + k)
-  }
-
-  claim (run(columns, right, lane, 15) + 112) / 225 == mean_at(ring, vectors, y, last, at + lane)
-}
-
 // The total of `count` columns from `first` on, which may run into those to the `right`.
 spec fn run(columns: Columns, right: Columns, first: Int, count: Int) -> Int {
   if count <= 0 { return 0 }
@@ -242,17 +182,6 @@ spec fn run(columns: Columns, right: Columns, first: Int, count: Int) -> Int {
   lane = first + count - 1
   run(columns, right, first, count - 1)
     + if lane < 64 { columns.at(lane) } else { right.at(lane - 64) }
-}
-
-proof fn runs_join(columns: Columns, right: Columns, first: Int, count: Int, more: Int) {
-  require count >= 0, more >= 0
-  claim run(columns, right, first, count + more)
-    == run(columns, right, first, count) + run(columns, right, first + count, more)
-}
-
-proof fn run_is_bounded(columns: Columns, right: Columns, first: Int, count: Int) {
-  require count >= 0, are_bounded(columns), are_bounded(right)
-  claim 0 <= run(columns, right, first, count) <= 15 * 255 * count
 }
 
 spec fn are_bounded(columns: Columns) -> Bool {

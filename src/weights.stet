@@ -1,5 +1,7 @@
 // How much each pixel of a mask counts toward its score, laid out for the loops that add it up.
 
+part lemmas/weights
+
 import ./image { Mask }
 import ./model { mask_at, weight }
 import ./patch
@@ -42,24 +44,6 @@ pub spec fn block_coverage(mask: Mask, left: Int, right: Int, top: Int, bottom: 
   claim 0 <= result <= 255 * max(right - left, 0) * max(bottom - top, 0)
 
   range_list(left, right).sum(across => column_coverage(mask, across, top, bottom))
-}
-
-pub proof fn blocks_stack(mask: Mask, left: Int, right: Int, top: Int, middle: Int, bottom: Int) {
-  require top <= middle <= bottom
-  claim block_weight(mask, left, right, top, bottom)
-    == block_weight(mask, left, right, top, middle)
-      + block_weight(mask, left, right, middle, bottom)
-  claim block_coverage(mask, left, right, top, bottom)
-    == block_coverage(mask, left, right, top, middle)
-      + block_coverage(mask, left, right, middle, bottom)
-
-  prove every across in left..right {
-    column_weight(mask, across, top, bottom)
-        == column_weight(mask, across, top, middle) + column_weight(mask, across, middle, bottom)
-      and column_coverage(mask, across, top, bottom)
-        == column_coverage(mask, across, top, middle)
-          + column_coverage(mask, across, middle, bottom)
-  }
 }
 
 // The strip has the mask's columns from `left` on, down to row `bottom`, and then `below` rows of
@@ -125,20 +109,6 @@ pub fn totals_of(strips: [Strip], mask: ProofOnly<Mask>) -> (Int, Int) {
 
   proof nothing_is_beyond(mask, lanes * strips.size)
   (coverage, total)
-}
-
-proof fn nothing_is_beyond(mask: Mask, right: Int) {
-  require right >= mask.width
-  claim block_coverage(mask, 0, right, 0, mask.height) == model.total_coverage(mask)
-  claim block_weight(mask, 0, right, 0, mask.height)
-    == block_weight(mask, 0, mask.width, 0, mask.height)
-
-  prove every across in mask.width..right {
-    column_coverage(mask, across, 0, mask.height) == 0
-      and column_weight(mask, across, 0, mask.height) == 0
-  }
-
-  prove block_coverage(mask, 0, mask.width, 0, mask.height) == model.total_coverage(mask)
 }
 
 // The rows may run into the margins.
@@ -287,13 +257,6 @@ inline fn Strip.add_rows(edit self, coverage: [u8], mask: Mask, x: Size, top: Si
   @total_weight += total_of(weight_sums)
 }
 
-proof fn strip_is_block(mask: Mask, left: Int, top: Int, bottom: Int) {
-  claim range_list(0, 64).sum(lane => column_weight(mask, left + lane, top, bottom))
-    == block_weight(mask, left, left + 64, top, bottom)
-  claim range_list(0, 64).sum(lane => column_coverage(mask, left + lane, top, bottom))
-    == block_coverage(mask, left, left + 64, top, bottom)
-}
-
 // The weights of some rows, added up from the left: all those before a strip, and then those up to
 // each of its columns.
 pub data Running { before: Int = 0, within: [i32; 64] = [0; 64] }
@@ -315,23 +278,6 @@ pub inline fn weight_before(running: [Running], x: Size) -> Int {
   } else {
     running[(x - 1) / lanes].before + running[(x - 1) / lanes].within[(x - 1) % lanes]
   }
-}
-
-pub proof fn running_gives_block(
-  running: [Running],
-  mask: Mask,
-  left: Int,
-  from: Size,
-  to: Size,
-  top: Int,
-  bottom: Int,
-) {
-  require are_running(running, mask, left, top, bottom), from <= to <= lanes * running.size
-  claim weight_before(running, to) - weight_before(running, from)
-    == block_weight(mask, left + from, left + to, top, bottom)
-
-  prove weight_before(running, to) == block_weight(mask, left, left + to, top, bottom)
-  prove weight_before(running, from) == block_weight(mask, left, left + from, top, bottom)
 }
 
 // A word holds the sum of this many bytes.

@@ -1,0 +1,74 @@
+// The lemmas that ../paint.stet relies on.
+
+part of paint
+
+proof fn stamp_keeps_ceiling(scene: Scene, overlay: Overlay, at: Int) {
+  spec x = column_of(at, scene.picture.width)
+  spec y = row_of(at, scene.picture.width)
+
+  require 0 <= at < scene.picture.rgb.size
+
+  claim 0 <= model.stamped(scene, overlay, at) <= 255
+  claim pixel.is_within_opacity(
+    scene.picture.rgb[at],
+    u8(model.stamped(scene, overlay, at)),
+    scene.max_opacity,
+  )
+
+  prove 0 <= scene.opacity(x, y) <= scene.max_opacity
+  alpha = model.scaled(scene.opacity(x, y), overlay.coverage(x, y))
+  prove model.stamped(scene, overlay, at)
+    == model.mixed(scene.picture.rgb[at], scene.ink(x, y), alpha)
+}
+
+proof fn covered_may_change(
+  x: Int,
+  y: Int,
+  mark: Mask,
+  copies: [Imprint],
+  credit: Mask,
+  line: Imprint,
+  protected: [Rect],
+) {
+  spec overlay = overlay_of(mark, copies, credit, line, protected)
+
+  require 0 <= x <= 1 << 56, 0 <= y <= 1 << 56
+
+  claim overlay.coverage(x, y) == 0 or may_change(x, y, mark, copies, credit, line, protected)
+}
+
+proof fn covered_is_in_region(job: Job, areas: [Rect], x: Int, y: Int) {
+  require job.are_regions(areas)
+  claim job.overlay().coverage(x, y) == 0 or any area in areas { is_inside(area, x, y) }
+}
+
+proof fn byte_is_in_rows(at: Int, width: Side, top: Int, bottom: Int) {
+  require at >= 0
+  claim (3 * width * top <= at < 3 * width * bottom) == (top <= row_of(at, width) < bottom)
+  claim 0 <= column_of(at, width) < width
+  claim column_of(at, width) == (at - 3 * width * row_of(at, width)) / 3
+}
+
+proof fn band_shows_picture(
+  job: Job,
+  rgb: [u8],
+  top: Int,
+  bottom: Int,
+  area: Rect,
+  from: Int,
+  x: Int,
+  y: Int,
+) {
+  spec at = 3 * ((y - top) * job.width + x)
+  spec start = 3 * job.width * top
+
+  require job.is_unpainted(rgb, top, area, from), rgb.size == 3 * job.width * (bottom - top)
+  require 0 <= top <= y < bottom <= job.height,
+    max(from, area.y - halo) <= y < area.y + area.height + halo
+  require max(area.x - halo, 0) <= x < min(area.x + area.width + halo, job.width)
+
+  claim model.luma(rgb, at) == model.brightness(job.original, x, y)
+
+  prove 0 <= at <= rgb.size - 3
+  prove every channel in 0..3 { rgb[at + channel] == job.original.rgb[start + at + channel] }
+}

@@ -1,0 +1,226 @@
+// The lemmas that ../survey.stet relies on.
+
+part of survey
+
+pub proof fn copy_is_in_picture(request: Request, pivot: u8, column: Int, row: Int, at: Int) {
+  require request.is_sound(),
+    0 <= column < request.grid.across.count,
+    0 <= row < request.grid.down.count,
+    0 <= at < steps * steps
+  claim points.is_in_picture(
+    request.scene(pivot),
+    request.mark.mask,
+    request.grid.left(column, at),
+    request.grid.top(row, at),
+  )
+}
+
+// The copies that a tally doesn't have can't reach its area.
+proof fn tally_is_whole(request: Request, tally: Tally, part: Part, area: Rect) {
+  require request.is_sound(),
+    part.areas == [area],
+    tally.is_for(request.grid, area),
+    request.has_points_in(tally, part)
+  claim request.is_tally_of(tally, part)
+
+  prove every column in 0..request.grid.across.count {
+    every row in 0..request.grid.down.count {
+      every at in 0..slots {
+        tally.points(column, row, at) == request.points_in(part, column, row, at)
+      }
+    }
+  } by {
+    if at < steps * steps and not tally.has(column, row) {
+      points.nothing_has_no_points(
+        part,
+        request.mark.mask,
+        request.grid.left(column, at),
+        request.grid.top(row, at),
+      )
+    }
+  }
+}
+
+proof fn losses_are_all_found(request: Request, jobs: Jobs, lost: [Tally], pivot: u8) {
+  spec scene = request.scene(pivot)
+
+  require request.is_sound(), lost.size == jobs.busy.size + jobs.protected.size
+  require every index, tally in lost {
+    request.is_tally_of(tally, request.part(jobs, index, pivot))
+  }
+
+  require rect.are_apart(jobs.busy, 0),
+    rect.are_apart(jobs.protected, 0),
+    points.is_calm_outside(scene, jobs.busy)
+  require every y in 0..scene.picture.height {
+    every x in 0..scene.picture.width {
+      is_in_any(jobs.protected, x, y) == is_in_any(request.protected, x, y)
+    }
+  }
+
+  claim request.are_losses(lost, pivot)
+
+  prove every index in 0..lost.size { lost[index].is_within(request.grid) } by {
+    tally_is_within(request, lost[index], request.part(jobs, index, pivot))
+  }
+
+  prove every column in 0..request.grid.across.count {
+    every row in 0..request.grid.down.count {
+      every at in 0..slots {
+        request.mark.best_points - total_points(lost, column, row, at)
+          == if at >= steps * steps {
+            request.mark.best_points
+          } else {
+            scene.points(
+              request.mark.mask,
+              request.grid.left(column, at),
+              request.grid.top(row, at),
+              request.protected,
+            )
+          }
+      }
+    }
+  } by {
+    prove every index in 0..lost.size {
+      lost[index].points(column, row, at)
+        == request.points_in(request.part(jobs, index, pivot), column, row, at)
+    }
+
+    if at < steps * steps {
+      copy_is_in_picture(request, pivot, column, row, at)
+      losses_add_up(request, jobs, lost, pivot, column, row, at, lost.size)
+      points.losses_leave_points(
+        scene,
+        jobs.busy,
+        request.protected,
+        jobs.protected,
+        request.mark.mask,
+        request.grid.left(column, at),
+        request.grid.top(row, at),
+      )
+    }
+  }
+}
+
+pub proof fn tally_is_within(request: Request, tally: Tally, part: Part) {
+  require request.is_tally_of(tally, part)
+  claim tally.is_within(request.grid)
+
+  prove every column in 0..request.grid.across.count {
+    every row in 0..request.grid.down.count {
+      every at in 0..slots { tally.points(column, row, at) >= 0 }
+    }
+  } by {
+    points.points_are_bounded(
+      part,
+      request.mark.mask,
+      request.grid.left(column, at),
+      request.grid.top(row, at),
+    )
+  }
+}
+
+// The first `count` tallies have a copy's points in all of their areas.
+proof fn losses_add_up(
+  request: Request,
+  jobs: Jobs,
+  lost: [Tally],
+  pivot: u8,
+  column: Int,
+  row: Int,
+  at: Int,
+  count: Int,
+) {
+  spec scene = request.scene(pivot)
+  spec left = request.grid.left(column, at)
+  spec top = request.grid.top(row, at)
+  spec short =
+    part_of(scene, :shortfall, jobs.busy[..min(count, jobs.busy.size)], request.protected)
+  spec hidden = part_of(scene, :visibility, jobs.protected[..max(count - jobs.busy.size, 0)], [])
+
+  require 0 <= count <= lost.size,
+    lost.size == jobs.busy.size + jobs.protected.size,
+    at < steps * steps
+  require rect.are_apart(jobs.busy, 0), rect.are_apart(jobs.protected, 0)
+  require every index in 0..lost.size {
+    lost[index].points(column, row, at)
+      == request.points_in(request.part(jobs, index, pivot), column, row, at)
+  }
+
+  claim total_points(lost[..count], column, row, at)
+    == short.points(request.mark.mask, left, top) + hidden.points(request.mark.mask, left, top)
+
+  decreases count
+
+  if count == 0 {
+    points.nothing_has_no_points(short, request.mark.mask, left, top)
+  } else {
+    losses_add_up(request, jobs, lost, pivot, column, row, at, count - 1)
+    if count <= jobs.busy.size {
+      points.area_adds_its_points(
+        scene,
+        :shortfall,
+        jobs.busy,
+        count - 1,
+        request.protected,
+        request.mark.mask,
+        left,
+        top,
+      )
+    } else {
+      points.area_adds_its_points(
+        scene,
+        :visibility,
+        jobs.protected,
+        count - 1 - jobs.busy.size,
+        [],
+        request.mark.mask,
+        left,
+        top,
+      )
+    }
+  }
+}
+
+proof fn tally_is_done(request: Request, tally: Tally, part: Part, area: Rect) {
+  require request.is_sound(),
+    part.areas == [area],
+    tally.is_for(request.grid, area),
+    area.y + area.height <= part.bottom
+  require request.has_points_in(tally, part.above(area.y + area.height))
+  claim request.is_tally_of(tally, part)
+
+  tally_is_same(request, tally, part.above(area.y + area.height), part, area)
+}
+
+// Two parts of one area that agree there have the same tally.
+proof fn tally_is_same(request: Request, tally: Tally, part: Part, other: Part, area: Rect) {
+  require request.is_sound(),
+    part.areas == [area],
+    other.areas == [area],
+    tally.is_for(request.grid, area),
+    request.has_points_in(tally, part)
+  require every y in area.y..area.y + area.height {
+    every x in area.x..area.x + area.width { part.value(x, y) == other.value(x, y) }
+  }
+
+  claim request.is_tally_of(tally, other)
+
+  prove every column in tally.first_column..tally.end_column {
+    every row in tally.first_row..tally.end_row {
+      every at in 0..slots {
+        request.points_in(part, column, row, at) == request.points_in(other, column, row, at)
+      }
+    }
+  } by {
+    points.same_values_have_same_points(
+      part,
+      other,
+      request.mark.mask,
+      request.grid.left(column, at),
+      request.grid.top(row, at),
+    )
+  }
+
+  tally_is_whole(request, tally, other, area)
+}
