@@ -5,7 +5,7 @@ pub module
 import ./src/image
 import ./src/model
 import ./src/options as settings
-import ./src/paint { may_change, overlay_of, paint }
+import ./src/paint { is_solid, may_change, overlay_of, paint, solid_line_is_inked }
 import ./src/pixel
 import ./src/place { place }
 import ./src/plain
@@ -82,6 +82,31 @@ pub fn stamp(
   // The credit line is never cropped.
   claim if succeeds {
     search.is_whole(result.credit.area, credit, original.width, original.height, protected)
+  }
+
+  // Nor is any of it left out: wherever it's solid, it's as opaque as the visibility or the
+  // ceiling.
+  claim if succeeds {
+    every at in 0..original.rgb.size {
+      if is_solid(
+        credit,
+        result.credit.area,
+        at % (3 * original.width) / 3,
+        at / (3 * original.width),
+      ) {
+        pixel.reaches_opacity(
+          original.rgb[at],
+          result.picture.rgb[at],
+          min(options.visibility, options.max_opacity),
+        )
+      }
+    }
+  } by {
+    solid_line_is_inked(
+      task.scene(),
+      overlay_of(mark, result.copies, credit, result.credit, protected),
+      at,
+    )
   }
 
   // There are enough copies, and they and the credit line all score high enough.

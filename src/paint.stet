@@ -36,6 +36,11 @@ pub spec fn may_change(
     and every area in protected { not area.contains(x, y) }
 }
 
+// The mask is solid at that pixel, if it's placed at `area`.
+pub spec fn is_solid(mask: Mask, area: Rect, x: Int, y: Int) -> Bool {
+  covers(mask, area, x, y) and mask.at(x - area.x, y - area.y) == 255
+}
+
 // What to paint, and how.
 type Job {
   width: Side,

@@ -87,3 +87,9 @@ pub spec fn is_within_opacity(before: u8, after: u8, limit: u8) -> Bool {
   255 * (before - after) <= limit * before + 127
     and 255 * (after - before) <= limit * (255 - before) + 127
 }
+
+// A channel has gone at least `least` 255ths of the way to black or white, to the nearest level.
+pub spec fn reaches_opacity(before: u8, after: u8, least: u8) -> Bool {
+  255 * (before - after) >= least * before - 127
+    or 255 * (after - before) >= least * (255 - before) - 127
+}

@@ -72,3 +72,49 @@ proof fn band_shows_picture(
   prove 0 <= at <= rgb.size - 3
   prove every channel in 0..3 { rgb[at + channel] == job.original.rgb[start + at + channel] }
 }
+
+pub proof fn solid_line_is_inked(scene: Scene, overlay: Overlay, at: Int) {
+  spec x = column_of(at, scene.picture.width)
+  spec y = row_of(at, scene.picture.width)
+
+  require 0 <= at < scene.picture.rgb.size, scene.visibility >= 1
+  require search.is_whole(
+    overlay.line, overlay.credit, scene.picture.width, scene.picture.height, overlay.protected,
+  )
+
+  claim 0 <= model.stamped(scene, overlay, at) <= 255
+  claim if is_solid(overlay.credit, overlay.line, x, y) {
+    pixel.reaches_opacity(
+      scene.picture.rgb[at],
+      u8(model.stamped(scene, overlay, at)),
+      min(scene.visibility, scene.max_opacity),
+    )
+  }
+
+  stamp_keeps_ceiling(scene, overlay, at)
+  if is_solid(overlay.credit, overlay.line, x, y) {
+    prove overlay.line.contains(x, y) and overlay.coverage(x, y) == 255
+    opacity_reaches_visibility(
+      scene.room(x, y),
+      scene.visibility + model.texture(scene.picture, x, y),
+      scene.max_opacity,
+    )
+    prove model.stamped(scene, overlay, at)
+      == model.mixed(scene.picture.rgb[at], scene.ink(x, y), scene.opacity(x, y))
+    mul_monotonic(
+      min(scene.visibility, scene.max_opacity),
+      scene.opacity(x, y),
+      scene.picture.rgb[at],
+    )
+    mul_monotonic(
+      min(scene.visibility, scene.max_opacity),
+      scene.opacity(x, y),
+      255 - scene.picture.rgb[at],
+    )
+  }
+}
+
+proof fn opacity_reaches_visibility(room: Int, contrast: Int, ceiling: Int) {
+  require room <= 255, contrast >= 0
+  claim min(contrast, ceiling) <= model.least_opacity(room, contrast, ceiling) <= ceiling
+}
