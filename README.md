@@ -76,15 +76,29 @@ Beside the picture, it needs a byte for every 32 pixels, a copy of each mask, a 
 
 ## What's proved and what's tested
 
-Proved, of the parts that `stamp` is built from:
-- Given a pixel's texture and its distance from the ink, the opacity is the least that reaches the visibility, or else the ceiling. A mask's soft edge never raises it, and it's 0 where the mask is clear.
-- Each spot that's considered for the credit line holds its whole mask, is inside the picture, and touches no protected area.
+The claims are at the top of `stamp`, in watermark.stet. They're proved of the vector code that callers run, for every picture, mask and option.
 
-Only tested, of the previews that `stamp` returns:
+Proved of each preview:
 - A pixel is exactly unchanged if it's in a protected area, or if neither the credit line nor a reported copy covers it.
 - No color channel has moved further toward black or white than the ceiling allows, to the nearest level.
-- The credit line is at one of those spots, and all of its mask is drawn there, with no copy over it.
+- The credit line has its mask's size, is inside the picture, and touches no protected area. Wherever its mask is solid, its opacity is at least `visibility`, or the ceiling if that's lower.
 - There are at least as many copies as you asked for, and their scores and the credit line's reach `min_legibility`.
-- The pixels, scores and refusals are the same as those of the plain version in src/plain.stet. That covers the choice of ink and placement, and that it refuses only when it has to. test/same_as_plain.sh compares the optimized build too, on pictures of up to 6000 by 4000.
+- Each copy has the mark's size and is inside the picture. They're in reading order, and don't overlap.
 
-Checked at run time: `Picture.new` and `Mask.new` fail with `WrongSize` if the bytes don't match the size, or there are none. An option that's out of range, such as more `min_copies` than the grid holds, is a panic. Indexes and sums are guarded, and it isn't proved that no guard can fail.
+Proved against src/model.stet, which says "How it decides" in exact arithmetic, a pixel at a time:
+- Every byte of the preview is the model's. So all of the credit line and of each reported copy is drawn, with the right ink and opacity, and no copy is drawn over the credit line.
+- Every score is the model's. That includes the parts of the picture that are skipped as calm.
+- The placement is the best of those that are tried, and all of its legible copies are reported.
+- `stamp` refuses just when the masks don't fit, every spot is blocked, or no placement is legible enough. It gives the first reason that applies, and `best` is the highest level that can be reached.
+
+Also proved: `stamp` always returns or refuses, and no index, sum or conversion in it can fail. Nor can one in `Picture.new` or `Mask.new`, which succeed just when the bytes match a size that has some pixels.
+
+Where the proofs stop:
+- They take the model as the meaning of legibility. A score is worked out before the blend is rounded to whole levels, and isn't measured on the preview. That a solid pixel shows what it scored, to within two levels, is only tested. Rounding can erase a faint mask at a `visibility` of 1 or so, and it still gets a score.
+- They rely on Stet's compiler and standard library, such as its sorting and its parallel loops, and on memory not running out. They say nothing about speed.
+
+Only tested:
+- The pixels, scores and refusals are the same as those of the plain version in src/plain.stet, which shares no code with the model. `stet test` compares small jobs, and jobs with several bands and regions. test/same_as_plain.sh compares the optimized build, with and without AVX-512, on pictures of up to 6000 by 4000. Some of its runs have a new seed each time, and up to 40 by 40 copies and 120 protected areas.
+- The example above works in a program that gets the package from `stet add` (test/as_a_package.sh).
+
+Checked at run time: an option that's out of range, such as more `min_copies` than the grid holds, is a panic. So is a mask of more than 2^40 pixels.
