@@ -144,6 +144,8 @@ fn glance_at_bands(
       edit lightest.chunk_up_to(index, band_rows * stride),
       edit darkest.chunk_up_to(index, band_rows * stride),
     )
+
+    // This band's maps and samples carry on from those of the bands above.
     proof extremes_join(
       lightest,
       darkest,

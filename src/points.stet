@@ -187,15 +187,6 @@ pub proof fn same_values_have_same_points(
   }
 
   claim part.points(mask, left, top) == other.points(mask, left, top)
-
-  weighed_adds(
-    mask,
-    left,
-    top,
-    (x, y) => part.value(x, y),
-    (_, _) => 0,
-    (x, y) => other.value(x, y),
-  )
 }
 
 // The patch has the part's values in its own rows, all across the picture.

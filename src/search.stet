@@ -226,8 +226,6 @@ fn Search.legible_copies(self, grid: Grid, choice: Choice, level: Percent) -> Li
             and each.area.right() <= grid.across.position(column, shift.across))
       }
 
-      invariant are_in_order(copies)
-
       legibility = if hidden.levels.get(column - hidden.first_column) is some(left) {
         left[at]
       } else {

@@ -118,10 +118,6 @@ fn copies_in(copies: [Rect], area: Rect) -> List<Rect> {
   for index in start..end {
     invariant every each in found { copies.has(each) and not each.is_apart_from(area, 0) }
 
-    invariant every each in found {
-      every later in index..copies.size { each.y <= copies[later].y }
-    }
-
     if copies[index].overlap(area) is not none { found.push(copies[index]) }
   }
 

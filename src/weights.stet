@@ -179,10 +179,7 @@ simd fn fill_strips(edit strips: [Strip], mask: Mask, left: Size) {
     top += rows
   }
 
-  for index in 0..strips.size {
-    prove strips[index].has_rows(mask, left + lanes * index, mask.height, 0)
-    strips[index].weights.grow_by(margin, [0; 64])
-  }
+  for index in 0..strips.size { strips[index].weights.grow_by(margin, [0; 64]) }
 }
 
 const block_rows = 16

@@ -103,6 +103,7 @@ proof fn backdrop_is_bounded(seen: Glance, x: Int, y: Int) {
   prove every row in y - 7..=y + 7 {
     every column in x - 7..=x + 7 { low <= model.brightness(seen.picture, column, row) <= high }
   } by {
+    // A window only reaches into the 3 by 3 cells around its pixel.
     window_is_near(seen, x, y, column, row)
     pixel_is_bounded(seen, column, row)
   }
@@ -152,6 +153,7 @@ proof fn calm_cell_is_clear(seen: Glance, strength: Strength, x: Int, y: Int) {
   prove every row in y - 7..=y + 7 {
     every column in x - 7..=x + 7 { 0 <= model.deviation(seen.picture, column, row) <= spare }
   } by {
+    // A window only reaches into the 3 by 3 cells around its pixel.
     window_is_near(seen, x, y, column, row)
     deviation_is_bounded(seen, column, row)
   }

@@ -60,7 +60,6 @@ proof fn band_shows_picture(
   y: Int,
 ) {
   spec at = 3 * ((y - top) * job.width + x)
-  spec start = 3 * job.width * top
 
   require job.is_unpainted(rgb, top, area, from), rgb.size == 3 * job.width * (bottom - top)
   require 0 <= top <= y < bottom <= job.height,
@@ -70,7 +69,6 @@ proof fn band_shows_picture(
   claim model.luma(rgb, at) == model.brightness(job.original, x, y)
 
   prove 0 <= at <= rgb.size - 3
-  prove every channel in 0..3 { rgb[at + channel] == job.original.rgb[start + at + channel] }
 }
 
 pub proof fn solid_line_is_inked(scene: Scene, overlay: Overlay, at: Int) {
@@ -94,27 +92,10 @@ pub proof fn solid_line_is_inked(scene: Scene, overlay: Overlay, at: Int) {
   stamp_keeps_ceiling(scene, overlay, at)
   if is_solid(overlay.credit, overlay.line, x, y) {
     prove overlay.line.contains(x, y) and overlay.coverage(x, y) == 255
-    opacity_reaches_visibility(
-      scene.room(x, y),
-      scene.visibility + model.texture(scene.picture, x, y),
-      scene.max_opacity,
-    )
-    prove model.stamped(scene, overlay, at)
-      == model.mixed(scene.picture.rgb[at], scene.ink(x, y), scene.opacity(x, y))
     mul_monotonic(
       min(scene.visibility, scene.max_opacity),
       scene.opacity(x, y),
       scene.picture.rgb[at],
     )
-    mul_monotonic(
-      min(scene.visibility, scene.max_opacity),
-      scene.opacity(x, y),
-      255 - scene.picture.rgb[at],
-    )
   }
-}
-
-proof fn opacity_reaches_visibility(room: Int, contrast: Int, ceiling: Int) {
-  require room <= 255, contrast >= 0
-  claim min(contrast, ceiling) <= model.least_opacity(room, contrast, ceiling) <= ceiling
 }
