@@ -37,6 +37,19 @@ test "a preview is never returned with nothing to see" {
   expect stamp(night, solid, solid, options: Options { max_opacity: 0 }) fails :illegible(0)
 }
 
+test "a faint mark that's accepted isn't rounded away" {
+  (shade, coverage, options) = each(
+    (u8(0), u8(120), Options { visibility: 1, min_legibility: 40 }),
+    (u8(0), u8(12), Options { max_opacity: 10, min_legibility: 2 }),
+    (u8(126), u8(60), Options { visibility: 1, min_legibility: 20 }),
+  )
+  wall = flat_picture(20, 30, shade)
+  preview = stamp(wall, even_mask(4, 4, coverage), even_mask(6, 2, coverage), options: options)
+  for each in [preview.copies[0], preview.credit] {
+    expect preview.picture.at(each.area.x, each.area.y) == [shade + 1; 3]
+  }
+}
+
 test "a mark as large as the picture goes around a protected area and the credit line" {
   face = Rect { x: 1, y: 1, width: 2, height: 1 }
   preview = stamp(
