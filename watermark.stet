@@ -5,7 +5,7 @@ pub module
 import ./src/image
 import ./src/model
 import ./src/options as settings
-import ./src/paint { is_solid, may_change, overlay_of, paint, solid_line_is_inked }
+import ./src/paint { is_changed_in, is_solid, may_change, overlay_of, paint, solid_line_is_inked }
 import ./src/pixel
 import ./src/place { place }
 import ./src/plain
@@ -112,6 +112,14 @@ pub fn stamp(
   // There are enough copies, and they and the credit line all score high enough.
   claim if succeeds {
     search.is_legible_enough(result.copies, result.credit, options)
+  }
+
+  // A preview is never the original: the credit line changes some pixel, and so does each copy.
+  claim if succeeds {
+    is_changed_in(result.credit.area, [], original, result.picture)
+      and every each in result.copies {
+        is_changed_in(each.area, [result.credit.area], original, result.picture)
+      }
   }
 
   // Each copy is the mark's size, and is inside the picture.
