@@ -1,7 +1,6 @@
 # Notes
 
 ## Open questions about the spec
-- **Should a score allow for rounding?** Today it doesn't. With a `visibility` of 1, masks of coverage 120 on black score 46, though the blend rounds to no change at all. So a caller who also lowers `min_legibility` can get a preview with nothing on it. Counting the rounding would change other scores too.
 - **What is "visibility"?** Taken as how far the mark moves a pixel's brightness (0 to 255), over and above the texture around that pixel.
 - **What is a "placement"?** Taken as a grid of copies of the mark, shifted as a whole, together with a spot for the credit line.
 - **What if only some copies are legible?** By default that placement won't do. The caller may settle for fewer copies, and the illegible ones are then left out.
@@ -16,6 +15,7 @@
 6. The fast code gives the same preview, scores and refusals as the plain version.
 7. The copies have the mark's size, are inside the picture, and don't overlap.
 8. A valid call never panics.
+9. The credit line and each copy that's reported change the picture, however faint I ask them to be.
 
 ## Other rules
 - A copy is never rotated. A protected area or the credit line may hide part of it.
@@ -24,6 +24,7 @@
 - Among grids that are equally good and equally central, the higher one wins, and then the one further left.
 - Among equal spots, the credit line prefers the bottom edge to the top, and then right, left and middle, in that order.
 - A protected area may be empty, overlap another, or stick out of the picture.
+- A mask's pixel counts toward the score from a coverage of 12 up.
 - A blank mask scores 0, so a blank mark or credit line is refused as illegible.
 - Brightness is the Rec. 601 luma of the stored bytes, and blending is done on those bytes, with no gamma correction.
 - The ink turns from white to black at the gray from 104 to 152 that the picture has least of, so that a gray wall gets one ink.

@@ -51,7 +51,7 @@ For a demo that draws a winter night, stamps it and saves preview.ppm:
 ## How it decides
 
 - **Ink.** A pixel is blended toward white if the 15 by 15 pixels around it are dark, and toward black if they're light. So a letter that crosses a horizon changes ink there.
-- **Opacity.** It's the least that moves the pixel's brightness by `visibility` plus the depth of the texture around it, or the ceiling if that's lower.
+- **Opacity.** It's the least that moves the pixel's brightness by `visibility` plus the depth of the texture around it, or the ceiling if that's lower. A soft edge gets its share of that. But a pixel that counts toward a score always moves by at least one level, so rounding can't erase it.
 - **Legibility.** It's the percentage of `visibility` that's reached above the texture, averaged over the mask. What a protected area or the credit line hides counts as 0. Soft edges count for less, so smoothed lettering tops out near 97 when it's large, and near 75 when it's 12 pixels tall. The score measures contrast, and hasn't been calibrated against human readers.
 - **Placement.** The grid slides through 9 by 9 positions, and each is paired with six spots for the credit line, along the bottom and top edges. The pair with the most legible copies wins, then the highest total score, then the most central grid.
 
@@ -83,6 +83,7 @@ Proved of each preview:
 - No color channel has moved further toward black or white than the ceiling allows, to the nearest level.
 - The credit line has its mask's size, is inside the picture, and touches no protected area. Wherever its mask is solid, its opacity is at least `visibility`, or the ceiling if that's lower.
 - There are at least as many copies as you asked for, and their scores and the credit line's reach `min_legibility`.
+- The credit line changes at least one pixel, and so does each copy. So a preview is never just the original.
 - Each copy has the mark's size and is inside the picture. They're in reading order, and don't overlap.
 
 Proved against src/model.stet, which says "How it decides" in exact arithmetic, a pixel at a time:
@@ -94,7 +95,7 @@ Proved against src/model.stet, which says "How it decides" in exact arithmetic, 
 Also proved: `stamp` always returns or refuses, and no index, sum or conversion in it can fail. Nor can one in `Picture.new` or `Mask.new`, which succeed just when the bytes match a size that has some pixels.
 
 Where the proofs stop:
-- They take the model as the meaning of legibility. A score is worked out before the blend is rounded to whole levels, and isn't measured on the preview. That a solid pixel shows what it scored, to within two levels, is only tested. Rounding can erase a faint mask at a `visibility` of 1 or so, and it still gets a score.
+- They take the model as the meaning of legibility. A score is worked out before the blend is rounded to whole levels, and isn't measured on the preview. That a solid pixel shows what it scored, to within two levels, is only tested.
 - They rely on Stet's compiler and standard library, such as its sorting and its parallel loops, and on memory not running out. They say nothing about speed.
 
 Only tested:

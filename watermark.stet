@@ -3,9 +3,10 @@
 pub module
 
 import ./src/image
+import ./src/inked { is_changed_in }
 import ./src/model
 import ./src/options as settings
-import ./src/paint { is_changed_in, is_solid, may_change, overlay_of, paint, solid_line_is_inked }
+import ./src/paint { is_solid, may_change, overlay_of, paint, solid_line_is_inked }
 import ./src/pixel
 import ./src/place { place }
 import ./src/plain
@@ -120,6 +121,8 @@ pub fn stamp(
       and every each in result.copies {
         is_changed_in(each.area, [result.credit.area], original, result.picture)
       }
+  } by {
+    inked.placement_shows(task, result.copies, result.credit, result.picture)
   }
 
   // Each copy is the mark's size, and is inside the picture.

@@ -29,7 +29,7 @@ spec fn Dab.applied(self, level: Int, lane: Int) -> Int {
 pub spec fn Dab.is_for(self, scene: Scene, x: Int, y: Int, coverage: [u8]) -> Bool {
   opaque
   coverage.size == 64 and @is_black_or_white() and every k in 0..64 {
-    @kept[k] == 255 - model.scaled(scene.opacity(x + k, y), coverage[k])
+    @kept[k] == 255 - model.through_mask(scene.opacity(x + k, y), scene.room(x + k, y), coverage[k])
       and (coverage[k] == 0 or @ink[k] == scene.ink(x + k, y))
   }
 }
@@ -69,8 +69,9 @@ pub inline fn dab_of(pixels: Pixels, coverage: Vector, pivot: u8, strength: Stre
 
 spec fn alpha_of(room: Int, texture: Int, coverage: Int, strength: Strength) -> Int {
   opaque
-  model.scaled(
+  model.through_mask(
     model.least_opacity(room, strength.visibility + texture, strength.max_opacity),
+    room,
     coverage,
   )
 }
@@ -97,7 +98,10 @@ inline fn alphas(room: Words, texture: Words, coverage: Words, strength: Strengt
     result[k] == alpha_of(room[k], texture[k], coverage[k], strength) <= 255
   }
 
-  words_of(k => pixel.fade(pixel.opacity(u8(room[k]), u8(texture[k]), strength), u8(coverage[k])))
+  words_of(k => {
+    full = pixel.opacity(u8(room[k]), u8(texture[k]), strength)
+    pixel.alpha(full, u8(room[k]), u8(coverage[k]))
+  })
 }
 
 // One dab for each 64 lanes of `coverage`, from (`x`, `y`) on. A dab isn't used if its lanes are

@@ -119,6 +119,13 @@ pub spec fn Scene.clarity(self, x: Int, y: Int) -> Int {
 // `share` 255ths of `value`, to the nearest.
 pub spec fn scaled(value: Int, share: Int) -> Int { (value * share + 127) / 255 }
 
+// The opacity through that much of a mask. A pixel that has any weight gets at least the opacity
+// that moves it by half a level, which rounds to a whole one, but never more than the full opacity.
+pub spec fn through_mask(full: Int, room: Int, coverage: Int) -> Int {
+  if scaled(coverage, coverage) == 0 { return scaled(full, coverage) }
+  max(scaled(full, coverage), min(127 / max(room, 1) + 1, full))
+}
+
 // A level that has gone `alpha` 255ths of the way to the ink, to the nearest.
 pub spec fn mixed(level: Int, ink: Int, alpha: Int) -> Int {
   (level * (255 - alpha) + ink * alpha + 127) / 255
@@ -130,7 +137,7 @@ pub spec fn Scene.inked(self, level: Int, x: Int, y: Int, coverage: Int) -> Int 
 
   claim if coverage == 0 and level >= 0 { result == level }
 
-  mixed(level, @ink(x, y), scaled(@opacity(x, y), coverage))
+  mixed(level, @ink(x, y), through_mask(@opacity(x, y), @room(x, y), coverage))
 }
 
 // Where the masks go.

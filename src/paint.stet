@@ -41,17 +41,6 @@ pub spec fn is_solid(mask: Mask, area: Rect, x: Int, y: Int) -> Bool {
   covers(mask, area, x, y) and mask.at(x - area.x, y - area.y) == 255
 }
 
-// The two pictures differ somewhere in `area`, and not just in `others`.
-pub spec fn is_changed_in(area: Rect, others: [Rect], before: Picture, after: Picture) -> Bool {
-  any at in 0..before.rgb.size {
-    spec x = column_of(at, before.width)
-    spec y = row_of(at, before.width)
-    is_inside(area, x, y)
-      and not model.is_in_any(others, x, y)
-      and after.rgb.get(at) != before.rgb[at]
-  }
-}
-
 // What to paint, and how.
 type Job {
   width: Side,

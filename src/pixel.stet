@@ -73,6 +73,18 @@ pub inline fn fade(full: u8, coverage: u8) -> u8 {
   u8(u32(u16(full) * u16(coverage) + 128) * 257 / 65_536)
 }
 
+// A mask's pixel has no weight in a score if its coverage is less than this.
+const least_weighed = 12
+
+// The opacity through that much of a mask. Where the mask has any weight, it's enough to move the
+// pixel by a level, if the full opacity is. Otherwise rounding could erase what had been scored.
+pub inline fn alpha(full: u8, room: u8, coverage: u8) -> u8 {
+  claim result == model.through_mask(full, room, coverage)
+
+  one_level = min(u8(127 / max(u16(room), 1) + 1), full)
+  max(fade(full, coverage), if coverage >= least_weighed { one_level } else { 0 })
+}
+
 // Moves a channel `alpha` 255ths of the way to `target`, to the nearest level.
 pub inline fn blend(channel: u8, target: u8, alpha: u8) -> u8 {
   claim is_within_opacity(channel, result, alpha)

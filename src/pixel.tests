@@ -36,6 +36,16 @@ test "fading divides by 255, to the nearest" {
   }
 }
 
+test alpha {
+  40, 255, 255 => 40
+  40, 255, 128 => 20
+  1, 255, 12   => 1
+  1, 255, 11   => 0
+  3, 105, 60   => 2
+  1, 105, 60   => 1
+  0, 255, 255  => 0
+}
+
 test blend {
   100, 255, 0   => 100
   100, 255, 255 => 255

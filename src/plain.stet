@@ -232,7 +232,12 @@ pub fn stamp(
       var opacity = 0
       while opacity < options.max_opacity and opacity * room < 255 * contrast { opacity += 1 }
 
-      alpha = rounded(opacity * coverage, 255)
+      // A pixel that counts toward the score mustn't be rounded away.
+      var alpha = rounded(opacity * coverage, 255)
+      if rounded(coverage * coverage, 255) > 0 {
+        while alpha < opacity and rounded(alpha * max(room, 1), 255) == 0 { alpha += 1 }
+      }
+
       for channel in picture.at(x, y) {
         rgb.push(u8(rounded(channel * (255 - alpha) + ink * alpha, 255)))
       }

@@ -328,6 +328,29 @@ pub proof fn points_are_shown(scene: Scene, hidden: [Rect], mask: Mask, left: In
   weighed_is_between(mask, left, top, (x, y) => shown(scene, hidden, x, y), 0, scene.visibility)
 }
 
+pub proof fn unweighed_has_no_points(
+  scene: Scene,
+  mask: Mask,
+  left: Int,
+  top: Int,
+  hidden: [Rect],
+) {
+  require every across in 0..mask.width {
+    every down in 0..mask.height {
+      weight(mask, across, down) == 0
+        or is_in_any(hidden, left + across, top + down)
+        or scene.clarity(left + across, top + down) == 0
+    }
+  }
+
+  claim scene.points(mask, left, top, hidden) == 0
+
+  points_are_shown(scene, hidden, mask, left, top)
+  prove every across in 0..mask.width {
+    column(mask, left, top, across, mask.height, (x, y) => shown(scene, hidden, x, y)) == 0
+  }
+}
+
 // The credit line takes away the clarity that's under it.
 pub proof fn line_hides_points(
   scene: Scene,

@@ -16,7 +16,7 @@ proof fn stamp_keeps_ceiling(scene: Scene, overlay: Overlay, at: Int) {
   )
 
   prove 0 <= scene.opacity(x, y) <= scene.max_opacity
-  alpha = model.scaled(scene.opacity(x, y), overlay.coverage(x, y))
+  alpha = model.through_mask(scene.opacity(x, y), scene.room(x, y), overlay.coverage(x, y))
   prove model.stamped(scene, overlay, at)
     == model.mixed(scene.picture.rgb[at], scene.ink(x, y), alpha)
 }
@@ -69,6 +69,17 @@ proof fn band_shows_picture(
   claim model.luma(rgb, at) == model.brightness(job.original, x, y)
 
   prove 0 <= at <= rgb.size - 3
+}
+
+// Nothing hides a credit line that's whole.
+pub proof fn line_is_on_top(overlay: Overlay, width: Side, height: Side, x: Int, y: Int) {
+  require search.is_whole(overlay.line, overlay.credit, width, height, overlay.protected)
+  require is_inside(overlay.line, x, y)
+  claim overlay.coverage(x, y) == model.laid(overlay.credit, overlay.line, x, y)
+
+  prove overlay.line.contains(x, y)
+  prove every area in overlay.protected { not area.contains(x, y) }
+  prove not model.is_in_any(overlay.protected, x, y)
 }
 
 pub proof fn solid_line_is_inked(scene: Scene, overlay: Overlay, at: Int) {

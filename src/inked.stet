@@ -1,0 +1,162 @@
+// Why whatever has a score shows in the preview. These are only for proofs.
+
+import ./image { Mask, Picture }
+import ./model { Overlay, Scene, Task, column_of, is_in_any, is_inside, row_of, scaled, weight }
+import ./paint { overlay_of }
+import ./points
+import ./rect { Rect }
+import ./search { Imprint }
+
+// The two pictures differ somewhere in `area`, and not just in `others`.
+pub spec fn is_changed_in(area: Rect, others: [Rect], before: Picture, after: Picture) -> Bool {
+  any at in 0..before.rgb.size {
+    spec x = column_of(at, before.width)
+    spec y = row_of(at, before.width)
+    is_inside(area, x, y) and not is_in_any(others, x, y) and after.rgb.get(at) != before.rgb[at]
+  }
+}
+
+spec fn is_stamped(after: Picture, scene: Scene, overlay: Overlay) -> Bool {
+  after.rgb.size == scene.picture.rgb.size
+    and every at in 0..after.rgb.size { after.rgb[at] == model.stamped(scene, overlay, at) }
+}
+
+pub proof fn placement_shows(task: Task, copies: [Imprint], line: Imprint, after: Picture) {
+  spec before = task.picture
+  spec scene = task.scene()
+  spec overlay = overlay_of(task.mark, copies, task.credit, line, task.protected)
+
+  require is_stamped(after, scene, overlay), search.is_best_placement(copies, line, task)
+  require search.is_legible_enough(copies, line, task.options), search.are_in_order(copies)
+  require search.is_whole(line.area, task.credit, before.width, before.height, task.protected)
+  require every each in copies {
+    search.fits(each.area, task.mark, before.width, before.height)
+  }
+
+  claim is_changed_in(line.area, [], before, after)
+  claim every each in copies { is_changed_in(each.area, [line.area], before, after) }
+
+  prove line.legibility == scene.legibility(task.credit, line.area.x, line.area.y, [])
+  prove every x in line.area.x..line.area.x + line.area.width {
+    every y in line.area.y..line.area.y + line.area.height {
+      overlay.coverage(x, y) == model.laid(task.credit, line.area, x, y)
+    }
+  } by {
+    paint.line_is_on_top(overlay, before.width, before.height, x, y)
+  }
+
+  score_shows(scene, overlay, after, task.credit, line.area, [], [])
+
+  hidden = task.protected + [line.area]
+  prove every index in 0..copies.size {
+    is_changed_in(copies[index].area, [line.area], before, after)
+  } by {
+    area = copies[index].area
+    prove copies[index].legibility == scene.legibility(task.mark, area.x, area.y, hidden)
+    copy_is_laid(overlay, index)
+    score_shows(scene, overlay, after, task.mark, area, hidden, [line.area])
+  }
+}
+
+// Wherever the mask isn't hidden, it's what is stamped, and none of the `others` is there.
+spec fn is_laid(overlay: Overlay, mask: Mask, area: Rect, hidden: [Rect], others: [Rect]) -> Bool {
+  every x in area.x..area.x + area.width {
+    every y in area.y..area.y + area.height {
+      is_in_any(hidden, x, y)
+        or (overlay.coverage(x, y) == model.laid(mask, area, x, y) and not is_in_any(others, x, y))
+    }
+  }
+}
+
+proof fn copy_is_laid(overlay: Overlay, index: Int) {
+  require 0 <= index < overlay.copies.size
+  require every earlier in 0..index { overlay.copies[earlier].comes_before(overlay.copies[index]) }
+  claim is_laid(overlay, overlay.mark, overlay.copies[index], overlay.protected + [overlay.line], [
+    overlay.line,
+  ])
+}
+
+// A score takes some pixel that has both weight and clarity.
+proof fn score_shows(
+  scene: Scene,
+  overlay: Overlay,
+  after: Picture,
+  mask: Mask,
+  area: Rect,
+  hidden: [Rect],
+  others: [Rect],
+) {
+  require is_stamped(after, scene, overlay), is_laid(overlay, mask, area, hidden, others)
+  require search.fits(area, mask, scene.picture.width, scene.picture.height)
+  require scene.legibility(mask, area.x, area.y, hidden) >= 1
+  claim is_changed_in(area, others, scene.picture, after)
+
+  if not is_changed_in(area, others, scene.picture, after) {
+    prove every across in 0..mask.width {
+      every down in 0..mask.height {
+        weight(mask, across, down) == 0
+          or is_in_any(hidden, area.x + across, area.y + down)
+          or scene.clarity(area.x + across, area.y + down) == 0
+      }
+    } by {
+      (x, y) = (area.x + across, area.y + down)
+      if weight(mask, across, down) > 0
+          and not is_in_any(hidden, x, y)
+          and scene.clarity(x, y) > 0 {
+        pixel_shows(scene, overlay, after, area, others, x, y)
+      }
+    }
+
+    points.unweighed_has_no_points(scene, mask, area.x, area.y, hidden)
+  }
+}
+
+// One of a pixel's channels is at least as far from the ink as its brightness is.
+proof fn pixel_shows(
+  scene: Scene,
+  overlay: Overlay,
+  after: Picture,
+  area: Rect,
+  others: [Rect],
+  x: Int,
+  y: Int,
+) {
+  spec before = scene.picture
+  spec coverage = overlay.coverage(x, y)
+
+  require is_stamped(after, scene, overlay), 0 <= x < before.width, 0 <= y < before.height
+  require is_inside(area, x, y), not is_in_any(others, x, y)
+  require scaled(coverage, coverage) > 0, scene.clarity(x, y) > 0
+
+  claim is_changed_in(area, others, before, after)
+
+  first = 3 * (y * before.width + x)
+  prove 0 <= first <= before.rgb.size - 3
+  (ink, room) = (scene.ink(x, y), scene.room(x, y))
+  at = if (ink - before.rgb[first]).abs() >= room {
+    first
+  } else if (ink - before.rgb[first + 1]).abs() >= room {
+    first + 1
+  } else {
+    first + 2
+  }
+
+  prove (ink - before.rgb[at]).abs() >= room
+  prove column_of(at, before.width) == x and row_of(at, before.width) == y
+  channel_moves(scene, before.rgb[at], x, y, coverage)
+  prove after.rgb.get(at) != before.rgb[at]
+}
+
+proof fn channel_moves(scene: Scene, level: u8, x: Int, y: Int, coverage: Int) {
+  spec room = scene.room(x, y)
+
+  require 0 <= coverage <= 255, scaled(coverage, coverage) > 0, scene.clarity(x, y) > 0
+  require (scene.ink(x, y) - level).abs() >= room
+
+  claim scene.inked(level, x, y, coverage) != level
+
+  prove room >= 1 and room * scene.opacity(x, y) >= 255
+  alpha = model.through_mask(scene.opacity(x, y), room, coverage)
+  prove 0 <= alpha <= 255 and room * alpha >= 128
+  mul_monotonic(room, (scene.ink(x, y) - level).abs(), alpha)
+}
