@@ -42,3 +42,19 @@ test "they also do in a picture that has several bands and blocks" {
   var rng = random.new(each(1, 2))
   expect_plain_scores(mottled(330, 140, 90, edit rng), edit rng)
 }
+
+// How many copies' points a survey keeps for the areas where they lose some. Each takes 768 bytes.
+fn points_kept(picture: Picture, protected: [Rect], options: Options) -> Int {
+  (dot, strength) = (samples.even_mask(1, 1), Strength { visibility: 40, max_opacity: 128 })
+  mark = Scorer.new(dot, strength.visibility)
+  grid = Grid.new(picture.width, picture.height, dot, options)
+  request = Request { picture, strength, protected, mark, grid, credit: mark, spots: [] }
+  Survey.new(Glance.new(picture), request).lost
+    .sum(tally => (tally.end_column - tally.first_column) * (tally.end_row - tally.first_row))
+}
+
+test "a protected fence doesn't take memory for each of its crossings" {
+  rails = List.filled_by(80, index => Rect { x: 0, y: 2 * index, width: 160, height: 1 })
+  posts = rails.map(rail => Rect { x: rail.y, y: 0, width: 1, height: 160 })
+  expect points_kept(samples.flat_picture(160, 160, 0), rails + posts, Options {}) <= 160
+}
