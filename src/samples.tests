@@ -68,6 +68,14 @@ pub fn scattered_rects(count: Size, width: Size, height: Size, edit rng: random.
   })
 }
 
+// Specks, and strips that run right across or down a picture of this size.
+pub fn thin_rects(count: Size, width: Size, height: Size, edit rng: random.Rng) -> List<Rect> {
+  List.filled_by(count, _ => {
+    speck = Rect { x: rng.below(width), y: rng.below(height), width: 1, height: 1 }
+    [speck, Rect { ..speck, x: 0, width }, Rect { ..speck, y: 0, height }][rng.below(3)]
+  })
+}
+
 // A copy that can't reach a tally's area has no points in it.
 pub fn points_of(tally: Tally, column: Size, row: Size, shift: Shift) -> Int {
   is_near = tally.first_column <= column < tally.end_column and tally.has_row(row)

@@ -58,3 +58,20 @@ test "a protected fence doesn't take memory for each of its crossings" {
   posts = rails.map(rail => Rect { x: rail.y, y: 0, width: 1, height: 160 })
   expect points_kept(samples.flat_picture(160, 160, 0), rails + posts, Options {}) <= 160
 }
+
+// A grid is finest, and slides furthest, when it has about one copy for every two pixels.
+test "a survey's memory depends on the copies, and not on the areas that it visits" (seed: u32) {
+  set_time_limit(120s)
+  var rng = random.new(seed)
+  (width, height) = if rng.below(3) == 0 {
+    (3, rng.between(3000, 4000))
+  } else {
+    (rng.between(40, 60), 59)
+  }
+
+  gap = rng.between(64, 100)
+  picture = samples.gray_picture(width, height, (x, y) => if x + y % gap == 0 { 255 } else { 0 })
+  protected = samples.thin_rects(rng.below(80), width, height, edit rng)
+  (columns, rows) = (width / rng.between(2, 3) + 1, height / rng.between(2, 3) + 1)
+  expect points_kept(picture, protected, Options { columns, rows }) <= 4 * columns * rows + 4096
+}
