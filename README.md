@@ -57,7 +57,7 @@ For a demo that draws a winter night, stamps it and saves preview.ppm:
 
 ## Speed
 
-The loops are vectorized, and spread over the cores. One quick pass over the picture finds the parts that are busy enough to cost legibility, and only those are scored pixel by pixel. The texture is worked out again, a few rows at a time, where the copies are blended in. So a calm picture is the fastest, and one that's all foliage takes up to about twice as long as the mean.
+The loops are vectorized, and spread over the cores. One quick pass over the picture finds the parts that are busy enough to cost legibility, and only those are scored pixel by pixel. The texture is worked out again, a few rows at a time, where the copies are blended in. So a calm picture is the fastest, and one that's all foliage takes up to about twice as long as the mean. If the protected areas break up into more than a few hundred rectangles, the whole picture is scored as if it were busy. After that, each area only adds the time that it takes to blank it out.
 
 These are mean times over a stock agency's batch, on an Intel Xeon with AVX-512:
 
@@ -72,7 +72,7 @@ The first command times that batch of 2,000 pictures. The second times the plain
     stet build examples/batch.stet -o tmp/batch && tmp/batch
     stet build examples/benchmark.stet -o tmp/benchmark && tmp/benchmark
 
-Beside the picture, it needs a byte for every 32 pixels, a copy of each mask, a few dozen rows for each thread, and a few kilobytes for each copy of the mark. For a photo of 6000 by 4000 in that batch, that comes to between 3 and 14 MB.
+Beside the picture, it needs a byte for every 32 pixels, a copy of each mask (with its width rounded up to a multiple of 64), a few dozen rows for each thread, a few kilobytes for each copy of the mark, and a few dozen bytes for each protected area. For a photo of 6000 by 4000 in that batch, that comes to between 3 and 14 MB.
 
 ## What's proved and what's tested
 
@@ -99,7 +99,8 @@ Where the proofs stop:
 - They rely on Stet's compiler and standard library, such as its sorting and its parallel loops, and on memory not running out. They say nothing about speed.
 
 Only tested:
-- The pixels, scores and refusals are the same as those of the plain version in src/plain.stet, which shares no code with the model. `stet test` compares small jobs, and jobs with several bands and regions. test/same_as_plain.sh compares the optimized build, with and without AVX-512, on pictures of up to 6000 by 4000. Some of its runs have a new seed each time, and up to 40 by 40 copies and 120 protected areas.
+- The pixels, scores and refusals are the same as those of the plain version in src/plain.stet, which shares no code with the model. `stet test` compares small jobs, and jobs with several bands and regions. test/same_as_plain.sh compares the optimized build, with and without AVX-512, on pictures of up to 6000 by 4000. Some of its runs have a new seed each time, and up to 40 by 40 copies, or 1,500 protected areas.
+- A million protected areas don't take long (test/many_areas.sh), and the memory for scores doesn't grow with the number of busy or protected areas.
 - The example above works in a program that gets the package from `stet add` (test/as_a_package.sh).
 
 Checked at run time: an option that's out of range, such as more `min_copies` than the grid holds, is a panic. So is a mask of more than 2^40 pixels.

@@ -87,6 +87,28 @@ pub fn Flags.cover(self) -> List<Rect> {
   areas.sorted_by(area => -scan.cost(area))
 }
 
+// Covers all of a picture, with about equal shares for the threads.
+pub fn bands(width: Side, height: Side) -> List<Rect> {
+  proved require width * height <= 1 << 48
+  claim every area in result { is_tiled(area, width, height) }
+  claim rect.are_apart(result, 0)
+  claim every y in 0..height {
+    every x in 0..width { model.is_in_any(result, x, y) }
+  }
+
+  rows = height.ceil_div(scan.band_count(width * height))
+  var areas = List<Rect>(), top: Size = 0
+  while top < height {
+    decreases height - top
+
+    bottom = min(top + rows, height)
+    areas.push(Rect { x: 0, y: top, width, height: bottom - top })
+    top = bottom
+  }
+
+  areas
+}
+
 // Grows a strip down from row `top` for as long as that saves work, or until it's one thread's
 // share. Returns the row below it.
 fn Flags.grow(self, edit strip: [Bool], top: Size, share: Int) -> Size {

@@ -126,9 +126,11 @@ pub proof fn weight_is_within_coverage(mask: Mask) {
   prove weights.block_coverage(mask, 0, mask.width, 0, mask.height) == model.total_coverage(mask)
 }
 
-pub type Measure = shortfall | clarity | visibility
+// A pixel's loss is its shortfall, or the whole visibility if it's in a hole. The other measures
+// leave the holes out.
+pub type Measure = shortfall | loss | clarity | visibility
 
-// One measure of the pixels that are in some areas, above row `bottom` and in none of the holes.
+// One measure of the pixels that are in some areas, and above row `bottom`.
 pub spec data Part {
   scene: Scene,
   measure: Measure,
@@ -140,9 +142,13 @@ pub spec data Part {
 pub spec fn Part.value(self, x: Int, y: Int) -> Int {
   claim 0 <= result <= @scene.visibility
 
-  if y >= @bottom or not is_in_any(@areas, x, y) or is_in_any(@holes, x, y) { return 0 }
+  if y >= @bottom or not is_in_any(@areas, x, y) { return 0 }
+  if is_in_any(@holes, x, y) {
+    return if @measure is :loss { Int(@scene.visibility) } else { 0 }
+  }
+
   match @measure {
-    :shortfall => @scene.visibility - @scene.clarity(x, y)
+    :shortfall | :loss => @scene.visibility - @scene.clarity(x, y)
     :clarity => @scene.clarity(x, y)
     :visibility => @scene.visibility
   }
@@ -273,10 +279,28 @@ pub spec fn is_in_picture(scene: Scene, mask: Mask, left: Int, top: Int) -> Bool
   0 <= left <= scene.picture.width - mask.width and 0 <= top <= scene.picture.height - mask.height
 }
 
-// A copy has its best points, less its shortfall in the busy areas and all those that are
-// protected.
+// Each point that's lost is either in that measure of the `busy` areas, or in the `parts`.
+pub spec fn hold_all_losses(
+  scene: Scene,
+  measure: Measure,
+  busy: [Rect],
+  protected: [Rect],
+  parts: [Rect],
+) -> Bool {
+  opaque
+  every y in 0..scene.picture.height {
+    every x in 0..scene.picture.width {
+      part_of(scene, measure, busy, protected).value(x, y)
+          + part_of(scene, :visibility, parts, []).value(x, y)
+        == scene.visibility - shown(scene, protected, x, y)
+    }
+  }
+}
+
+// A copy has its best points, less those losses.
 pub proof fn losses_leave_points(
   scene: Scene,
+  measure: Measure,
   busy: [Rect],
   protected: [Rect],
   parts: [Rect],
@@ -284,13 +308,11 @@ pub proof fn losses_leave_points(
   left: Int,
   top: Int,
 ) {
-  spec short = part_of(scene, :shortfall, busy, protected)
+  spec short = part_of(scene, measure, busy, protected)
   spec hidden = part_of(scene, :visibility, parts, [])
 
-  require is_in_picture(scene, mask, left, top), is_calm_outside(scene, busy)
-  require every y in 0..scene.picture.height {
-    every x in 0..scene.picture.width { is_in_any(parts, x, y) == is_in_any(protected, x, y) }
-  }
+  require is_in_picture(scene, mask, left, top),
+    hold_all_losses(scene, measure, busy, protected, parts)
 
   claim scene.points(mask, left, top, protected)
     == scene.visibility * total_weight(mask)

@@ -85,13 +85,16 @@ internal fn Rect.union(self, other: Rect) -> Rect {
   Rect { x, y, width: max(@right(), other.right()) - x, height: max(@bottom(), other.bottom()) - y }
 }
 
-// The pixels of `bounds` that are in any of `areas`, as rectangles that don't overlap.
-pub fn disjoint_parts(areas: [Rect], bounds: Rect) -> List<Rect> {
+// The pixels of `bounds` that are in any of `areas`, as rectangles that don't overlap. Each area is
+// compared with all the parts so far, so this gives up once there are more than `most`.
+pub fn disjoint_parts(areas: [Rect], bounds: Rect, most: Size) -> List<Rect>? {
   proved require bounds.is_within(1 << 56, 1 << 56)
-  claim are_apart(result, 0) and are_parts_of(result, bounds)
-  claim every y in bounds.y..bounds.y + bounds.height {
-    every x in bounds.x..bounds.x + bounds.width {
-      is_in_any(result, x, y) == is_in_any(areas, x, y)
+  claim if result is some(found) { are_apart(found, 0) and are_parts_of(found, bounds) }
+  claim if result is some(found) {
+    every y in bounds.y..bounds.y + bounds.height {
+      every x in bounds.x..bounds.x + bounds.width {
+        is_in_any(found, x, y) == is_in_any(areas, x, y)
+      }
     }
   }
 
@@ -100,6 +103,7 @@ pub fn disjoint_parts(areas: [Rect], bounds: Rect) -> List<Rect> {
     added = area.overlap(bounds) else continue
     cut_out(edit parts, added, proof_only(bounds))
     parts.push(added)
+    if parts.size > most { return none }
   }
 
   parts

@@ -1,6 +1,6 @@
 // Scores every place that a copy of the mark or the credit line could go. A copy starts with the
 // points that it would earn on a calm picture, so only the busy and the protected parts are
-// visited.
+// visited, unless there are a great many of them.
 
 part lemmas/survey
 
@@ -13,7 +13,7 @@ import ./model { Scene, is_in_any }
 import ./patch { Patch }
 import ./pixel { Strength }
 import ./plan { Flags }
-import ./points { Part, part_of }
+import ./points { Measure, Part, part_of }
 import ./rect { Rect }
 import ./score { Percent, Scorer }
 import ./search { Imprint }
@@ -123,10 +123,7 @@ pub fn Survey.new(seen: Glance, request: Request) -> Survey {
   (width, height) = (request.picture.width, request.picture.height)
   busy = Flags { width, height, values: seen.busy_tiles(request.strength) }
   prove are_busy(busy, request.scene(seen.pivot))
-  jobs = Jobs {
-    busy: busy.cover(),
-    protected: rect.disjoint_parts(request.protected, Rect { x: 0, y: 0, width, height }),
-  }
+  jobs = request.jobs(busy, seen.pivot)
 
   // The small jobs come last, to even out the threads' shares.
   first_spot = jobs.busy.size + jobs.protected.size
@@ -159,13 +156,46 @@ pub fn Survey.new(seen: Glance, request: Request) -> Survey {
     }
   }
 
-  prove points.is_calm_outside(request.scene(seen.pivot), jobs.busy)
   proof losses_are_all_found(request, jobs, survey.lost, seen.pivot)
   survey
 }
 
 // The areas where the mark loses points. They're numbered in this order, and the spots come next.
-type Jobs { busy: List<Rect>, protected: List<Rect> }
+// If the whole picture is swept, that takes care of the protected pixels too.
+type Jobs { busy: List<Rect>, protected: List<Rect>, is_whole: Bool = false }
+
+spec fn measure_of(is_whole: Bool) -> Measure {
+  if is_whole { :loss } else { :shortfall }
+}
+
+// Beyond this many, the parts of the protected areas take longer to find than a sweep does.
+const most_parts = 512
+
+// Each area gets a tally of all the copies that can reach it. If there would be too many, the whole
+// picture is swept in a few bands instead.
+fn Request.jobs(self, busy: Flags, pivot: u8) -> Jobs {
+  proved require @is_sound(), are_busy(busy, @scene(pivot))
+  claim every area in result.busy { plan.is_tiled(area, @picture.width, @picture.height) }
+  claim every area in result.protected { area.is_part_of(@picture.width, @picture.height) }
+  claim rect.are_apart(result.busy, 0) and rect.are_apart(result.protected, 0)
+  claim points.hold_all_losses(
+    @scene(pivot),
+    measure_of(result.is_whole),
+    result.busy,
+    @protected,
+    result.protected,
+  )
+
+  (width, height) = (@picture.width, @picture.height)
+  if rect.disjoint_parts(@protected, Rect { x: 0, y: 0, width, height }, most_parts)
+      is some(parts) {
+    areas = busy.cover()
+    prove points.is_calm_outside(@scene(pivot), areas)
+    if tally.are_small(@grid, areas + parts) { return Jobs { busy: areas, protected: parts } }
+  }
+
+  Jobs { busy: plan.bands(width, height), protected: [], is_whole: true }
+}
 
 // The flags are set wherever the visibility isn't reached.
 spec fn are_busy(flags: Flags, scene: Scene) -> Bool {
@@ -182,7 +212,7 @@ spec fn are_busy(flags: Flags, scene: Scene) -> Bool {
 // What's lost in the area with that number.
 spec fn Request.part(self, jobs: Jobs, index: Int, pivot: u8) -> Part {
   if jobs.busy.get(index) is some(area) {
-    return part_of(@scene(pivot), :shortfall, [area], @protected)
+    return part_of(@scene(pivot), measure_of(jobs.is_whole), [area], @protected)
   }
 
   part_of(
@@ -213,7 +243,10 @@ fn Request.finding(self, jobs: Jobs, index: Size, busy: Flags, pivot: u8) -> Fin
 
   claim @is_finding(result, jobs, index, pivot)
 
-  if jobs.busy.get(index) is some(area) { return Finding { tally: @lost_to_texture(area, pivot) } }
+  if jobs.busy.get(index) is some(area) {
+    return Finding { tally: @lost_in(area, pivot, jobs.is_whole) }
+  }
+
   if jobs.protected.get(index - jobs.busy.size) is some(area) {
     return Finding { tally: @all_points(area, pivot) }
   }
@@ -222,14 +255,16 @@ fn Request.finding(self, jobs: Jobs, index: Size, busy: Flags, pivot: u8) -> Fin
   if busy.any_in(spot) { @busy_spot(spot, pivot) } else { @calm_spot(spot, pivot) }
 }
 
-// This leaves out the protected pixels, which lose all their points anyway.
-fn Request.lost_to_texture(self, area: Rect, pivot: u8) -> Tally {
-  spec part = part_of(@scene(pivot), :shortfall, [area], @protected)
+// The points that are lost to texture. A protected pixel loses all of its points, but those are
+// left to other jobs unless the whole picture is swept.
+fn Request.lost_in(self, area: Rect, pivot: u8, is_whole: Bool) -> Tally {
+  spec part = part_of(@scene(pivot), measure_of(is_whole), [area], @protected)
 
   proved require @is_sound(), plan.is_tiled(area, @picture.width, @picture.height)
   claim @is_tally_of(result, part)
 
   holes = stencil.holes_in(@protected, area)
+  in_hole: u8 = if is_whole { @strength.visibility } else { 0 }
   var lost = @empty_tally(area, proof_only(part))
   var rows = Sweep.new(@picture, area, pivot, @strength), shortfall = sweep.block_for(area)
   while not rows.is_done() {
@@ -245,11 +280,11 @@ fn Request.lost_to_texture(self, area: Rect, pivot: u8) -> Tally {
       invariant every y in filled.y..filled.y + filled.rows {
         every x in area.x..area.x + area.width {
           shortfall.value(x, y)
-            == if is_in_any(holes[..index], x, y) { 0 } else { filled.value(x, y) }
+            == if is_in_any(holes[..index], x, y) { in_hole } else { filled.value(x, y) }
         }
       }
 
-      shortfall.fill(hole, 0)
+      shortfall.fill(hole, in_hole)
     }
 
     prove every y in shortfall.y..shortfall.y + shortfall.rows {

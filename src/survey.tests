@@ -4,14 +4,14 @@ import ./options { Options }
 import ./plain
 import ./samples { mottled, points_of }
 
-fn expect_plain_scores(picture: Picture, edit rng: random.Rng) {
+fn expect_plain_scores(picture: Picture, edit rng: random.Rng, fence: [Rect] = []) {
   (width, height) = (picture.width, picture.height)
   strength = Strength { visibility: u8(1 + rng.below(255)), max_opacity: u8(rng.between(100, 255)) }
   options = Options { columns: 2, rows: 2 }
   (mask, line) = (samples.ragged_mask(20, 3, edit rng), samples.ragged_mask(70, 2, edit rng))
   (mark, credit) = (Scorer.new(mask, strength.visibility), Scorer.new(line, strength.visibility))
   grid = Grid.new(width, height, mask, options)
-  protected = samples.scattered_rects(2, width, height, edit rng)
+  protected = samples.scattered_rects(2, width, height, edit rng) + fence
   spots = layout.credit_spots(width, height, line, 1)
   seen = Glance.new(picture)
   survey = Survey.new(seen, Request { picture, strength, protected, mark, grid, credit, spots })
@@ -43,6 +43,18 @@ test "they also do in a picture that has several bands and blocks" {
   expect_plain_scores(mottled(330, 140, 90, edit rng), edit rng)
 }
 
+// Strips along every other row and column of a square.
+fn fence_of(side: Size) -> List<Rect> {
+  rails = List.filled_by(side / 2, index => Rect { x: 0, y: 2 * index, width: side, height: 1 })
+  rails + rails.map(rail => Rect { x: rail.y, y: 0, width: 1, height: side })
+}
+
+test "and where so much is protected that the whole picture is swept" {
+  set_time_limit(120s)
+  var rng = random.new(each(1, 2))
+  expect_plain_scores(mottled(150, 140, 90, edit rng), edit rng, fence_of(70))
+}
+
 // How many copies' points a survey keeps for the areas where they lose some. Each takes 768 bytes.
 fn points_kept(picture: Picture, protected: [Rect], options: Options) -> Int {
   (dot, strength) = (samples.even_mask(1, 1), Strength { visibility: 40, max_opacity: 128 })
@@ -53,10 +65,13 @@ fn points_kept(picture: Picture, protected: [Rect], options: Options) -> Int {
     .sum(tally => (tally.end_column - tally.first_column) * (tally.end_row - tally.first_row))
 }
 
+test "on a calm picture, only the copies near a protected area are visited" {
+  speck = Rect { x: 0, y: 0, width: 1, height: 1 }
+  expect points_kept(samples.flat_picture(60, 60, 0), [speck], Options { columns: 3, rows: 3 }) == 1
+}
+
 test "a protected fence doesn't take memory for each of its crossings" {
-  rails = List.filled_by(80, index => Rect { x: 0, y: 2 * index, width: 160, height: 1 })
-  posts = rails.map(rail => Rect { x: rail.y, y: 0, width: 1, height: 160 })
-  expect points_kept(samples.flat_picture(160, 160, 0), rails + posts, Options {}) <= 160
+  expect points_kept(samples.flat_picture(160, 160, 0), fence_of(160), Options {}) <= 160
 }
 
 // A grid is finest, and slides furthest, when it has about one copy for every two pixels.

@@ -95,6 +95,22 @@ pub fn Tally.new(grid: Grid, area: Rect) -> Tally {
   Tally { first_column, end_column, first_row, end_row, copies }
 }
 
+// Tallies for all these areas would take no more than a few kilobytes for each copy, and a few
+// megabytes besides.
+pub fn are_small(grid: Grid, areas: [Rect]) -> Bool {
+  proved require grid.is_small(), every area in areas { area.is_within(1 << 56, 1 << 56) }
+
+  var room = 4 * grid.across.count * grid.down.count + 4096
+  for area in areas {
+    (first_column, end_column) = grid.across.reaching(area.x, area.right())
+    (first_row, end_row) = grid.down.reaching(area.y, area.bottom())
+    room -= (end_column - first_column) * (end_row - first_row)
+    if room < 0 { return false }
+  }
+
+  true
+}
+
 pub inline fn Tally.has_row(self, row: Size) -> Bool { @first_row <= row < @end_row }
 
 pub inline fn Tally.at(self, column: Size, row: Size) -> read Points {

@@ -19,6 +19,7 @@ for program in wide narrow; do
   # These get a new seed each time. To repeat a run that fails, add the seed that it printed.
   "$folder/$program" usual 400 300 200 || status=1
   "$folder/$program" crowded 150 400 300 || status=1
+  "$folder/$program" traced 100 150 120 || status=1
 done
 
 wait $largest

@@ -43,20 +43,15 @@ proof fn tally_is_whole(request: Request, tally: Tally, part: Part, area: Rect) 
 
 proof fn losses_are_all_found(request: Request, jobs: Jobs, lost: [Tally], pivot: u8) {
   spec scene = request.scene(pivot)
+  spec measure = measure_of(jobs.is_whole)
 
   require request.is_sound(), lost.size == jobs.busy.size + jobs.protected.size
   require every index, tally in lost {
     request.is_tally_of(tally, request.part(jobs, index, pivot))
   }
 
-  require rect.are_apart(jobs.busy, 0),
-    rect.are_apart(jobs.protected, 0),
-    points.is_calm_outside(scene, jobs.busy)
-  require every y in 0..scene.picture.height {
-    every x in 0..scene.picture.width {
-      is_in_any(jobs.protected, x, y) == is_in_any(request.protected, x, y)
-    }
-  }
+  require rect.are_apart(jobs.busy, 0), rect.are_apart(jobs.protected, 0)
+  require points.hold_all_losses(scene, measure, jobs.busy, request.protected, jobs.protected)
 
   claim request.are_losses(lost, pivot)
 
@@ -91,6 +86,7 @@ proof fn losses_are_all_found(request: Request, jobs: Jobs, lost: [Tally], pivot
       losses_add_up(request, jobs, lost, pivot, column, row, at, lost.size)
       points.losses_leave_points(
         scene,
+        measure,
         jobs.busy,
         request.protected,
         jobs.protected,
@@ -134,8 +130,8 @@ proof fn losses_add_up(
   spec scene = request.scene(pivot)
   spec left = request.grid.left(column, at)
   spec top = request.grid.top(row, at)
-  spec short =
-    part_of(scene, :shortfall, jobs.busy[..min(count, jobs.busy.size)], request.protected)
+  spec measure = measure_of(jobs.is_whole)
+  spec short = part_of(scene, measure, jobs.busy[..min(count, jobs.busy.size)], request.protected)
   spec hidden = part_of(scene, :visibility, jobs.protected[..max(count - jobs.busy.size, 0)], [])
 
   require 0 <= count <= lost.size,
@@ -159,7 +155,7 @@ proof fn losses_add_up(
     if count <= jobs.busy.size {
       points.area_adds_its_points(
         scene,
-        :shortfall,
+        measure,
         jobs.busy,
         count - 1,
         request.protected,

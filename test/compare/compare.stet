@@ -12,6 +12,7 @@ import /src/plain
 table Kind | most_copies: Size | most_areas: Size | areas_across: Size | stamped_one_in: Size {
   usual    | 6                 | 8                | 4                  | 2
   crowded  | 40                | 120              | 16                 | 10
+  traced   | 6                 | 1500             | 40                 | 10
 }
 
 type Outcome = stamped(Preview) | refused(Refusal)
@@ -91,7 +92,8 @@ fn compare(kind: Kind, width: Size, height: Size, edit rng: random.Rng) -> Bool 
 }
 
 fn main() {
-  kind = Kind.from_name("{Env.args()[0]}") else fail error.other("the kind is usual or crowded")
+  kind =
+    Kind.from_name("{Env.args()[0]}") else fail error.other("the kind is usual, crowded or traced")
   numbers = Env.args().filter_map(arg => arg.to_int())
   (jobs, width, height) = (numbers[0], numbers[1], numbers[2])
 
