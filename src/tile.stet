@@ -229,8 +229,35 @@ proof fn window_is_backdrop(picture: Picture, x: Int, y: Int) {
     across => range_list(0, 15)
       .sum(down => model.brightness(picture, x - 7 + across, y - 7 + down)),
   )
-  prove range_list(0, 15).sum(across => window_column(picture, x - 7 + across, y))
-    == left_columns(picture, x, y) + right
+
+  // Without these steps, the search is too long for a program that imports the package.
+  five_more_columns(picture, x, y, 0)
+  five_more_columns(picture, x, y, 5)
+  five_more_columns(picture, x, y, 10)
+  prove window_columns(picture, x, y, 15) == left_columns(picture, x, y) + right
+}
+
+// The first `count` columns of the window around a pixel.
+spec fn window_columns(picture: Picture, x: Int, y: Int, count: Int) -> Int {
+  opaque
+
+  claim count > 0 or result == 0
+
+  range_list(0, count).sum(across => window_column(picture, x - 7 + across, y))
+}
+
+proof fn five_more_columns(picture: Picture, x: Int, y: Int, count: Int) {
+  require count >= 0
+  claim window_columns(picture, x, y, count + 5)
+    == window_columns(picture, x, y, count)
+      + quad(0, lane => window_column(picture, x - 7 + count + lane, y))
+      + window_column(picture, x - 3 + count, y)
+
+  // One column at a time keeps the search short.
+  prove every done in count..count + 5 {
+    window_columns(picture, x, y, done + 1)
+      == window_columns(picture, x, y, done) + window_column(picture, x - 7 + done, y)
+  }
 }
 
 // The total brightness of the window around the top left corner of each of the tile's 8 cells. A

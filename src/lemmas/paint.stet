@@ -102,7 +102,9 @@ pub proof fn solid_line_is_inked(scene: Scene, overlay: Overlay, at: Int) {
 
   stamp_keeps_ceiling(scene, overlay, at)
   if is_solid(overlay.credit, overlay.line, x, y) {
-    prove overlay.line.contains(x, y) and overlay.coverage(x, y) == 255
+    // A caller's shorter search needs this.
+    line_is_on_top(overlay, scene.picture.width, scene.picture.height, x, y)
+    prove overlay.coverage(x, y) == 255
     mul_monotonic(
       min(scene.visibility, scene.max_opacity),
       scene.opacity(x, y),
