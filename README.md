@@ -92,7 +92,7 @@ Proved against src/model.stet, which says "How it decides" in exact arithmetic, 
 - The placement is the best of those that are tried, and all of its legible copies are reported.
 - `stamp` refuses just when the masks don't fit, every spot is blocked, or no placement is legible enough. It gives the first reason that applies, and `best` is the highest level that can be reached.
 
-Also proved: `stamp` always returns or refuses, and no index, sum or conversion in it can fail. Nor can one in `Picture.new` or `Mask.new`, which succeed just when the bytes match a size that has some pixels.
+Also proved: `stamp` always returns or refuses, and no index, sum or conversion in it can fail. Nor can one in `Picture.new` or `Mask.new`, which succeed just when the bytes match a size that has some pixels, and keep both as they were given.
 
 Where the proofs stop:
 - They take the model as the meaning of legibility. A score is worked out before the blend is rounded to whole levels, and isn't measured on the preview. That a solid pixel shows what it scored, to within two levels, is only tested.

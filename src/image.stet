@@ -26,6 +26,9 @@ pub WrongSize is Shown {
 pub fn Picture.new(width: Int, height: Int, take rgb: List<u8>) -> Picture fails WrongSize {
   claim never panics
   claim succeeds == (width >= 1 and height >= 1 and (old rgb).size == 3 * width * height)
+  claim if succeeds {
+    result.width == width and result.height == height and result.rgb == old rgb
+  }
 
   if rgb.size % 3 != 0 or not has_area(width, height, rgb.size / 3) {
     fail WrongSize { width, height, bytes: rgb.size }
@@ -37,6 +40,9 @@ pub fn Picture.new(width: Int, height: Int, take rgb: List<u8>) -> Picture fails
 pub fn Plane.new(width: Int, height: Int, take values: List<u8>) -> Plane fails WrongSize {
   claim never panics
   claim succeeds == (width >= 1 and height >= 1 and (old values).size == width * height)
+  claim if succeeds {
+    result.width == width and result.height == height and result.values == old values
+  }
 
   if not has_area(width, height, values.size) {
     fail WrongSize { width, height, bytes: values.size }
