@@ -1,6 +1,9 @@
 # Notes
 
 ## Open questions about the spec
+- **Should a translucent mask score less on texture?** Today a partly covered pixel is scored as if part of it were solid, which suits a smoothed edge. But it only gets that share of the opacity, and the texture stays as deep. On the batch's foliage, a mask with an even coverage of 160 scores 62, and so is accepted, though it reaches only 40% of the visibility above the texture. Lettering 12 pixels tall scores 75, and reaches 61%. On a checker of 0 and 80, at a `visibility` of 20, the even mask scores 62 and reaches nothing. Scoring what's reached would refuse more pictures, and the fast scoring would have to be redesigned.
+- **Does every part of the credit line have to be legible?** Today only its mean score counts. All of it is inked, but a line whose last quarter is lost in texture scores 73, and is accepted. Scoring it in pieces would refuse more pictures.
+- **Should a fine grid reach both edges?** Today the copies are a whole number of pixels apart, and what's left over goes to the margins. So 100 columns on a picture 599 wide leave 50 pixels bare at each side. Letting the gaps differ by a pixel would fill it, but would move the copies of most grids.
 - **What is "visibility"?** Taken as how far the mark moves a pixel's brightness (0 to 255), over and above the texture around that pixel.
 - **What is a "placement"?** Taken as a grid of copies of the mark, shifted as a whole, together with a spot for the credit line.
 - **What if only some copies are legible?** By default that placement won't do. The caller may settle for fewer copies, and the illegible ones are then left out.

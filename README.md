@@ -52,7 +52,7 @@ For a demo that draws a winter night, stamps it and saves preview.ppm:
 
 - **Ink.** A pixel is blended toward white if the 15 by 15 pixels around it are dark, and toward black if they're light. So a letter that crosses a horizon changes ink there.
 - **Opacity.** It's the least that moves the pixel's brightness by `visibility` plus the depth of the texture around it, or the ceiling if that's lower. A soft edge gets its share of that. But a pixel that counts toward a score always moves by at least one level, so rounding can't erase it.
-- **Legibility.** It's the percentage of `visibility` that's reached above the texture, averaged over the mask. What a protected area or the credit line hides counts as 0. Soft edges count for less, so smoothed lettering tops out near 97 when it's large, and near 75 when it's 12 pixels tall. The score measures contrast, and hasn't been calibrated against human readers.
+- **Legibility.** It's the percentage of `visibility` that's reached above the texture, averaged over the mask. What a protected area or the credit line hides counts as 0. Soft edges count for less, so smoothed lettering tops out near 97 when it's large, and near 75 when it's 12 pixels tall. A partly covered pixel is scored as if that part of it were solid, which flatters it on texture. So keep a mask solid inside its edges, and use `visibility` to make it fainter. The score measures contrast, and hasn't been calibrated against human readers.
 - **Placement.** The grid slides through 9 by 9 positions, and each is paired with six spots for the credit line, along the bottom and top edges. The pair with the most legible copies wins, then the highest total score, then the most central grid.
 
 ## Speed
@@ -95,8 +95,8 @@ Proved against src/model.stet, which says "How it decides" in exact arithmetic, 
 Also proved: `stamp` always returns or refuses, and no index, sum or conversion in it can fail. Nor can one in `Picture.new` or `Mask.new`, which succeed just when the bytes match a size that has some pixels, and keep both as they were given.
 
 Where the proofs stop:
-- They take the model as the meaning of legibility. A score is worked out before the blend is rounded to whole levels, and isn't measured on the preview. That a solid pixel shows what it scored, to within two levels, is only tested.
-- They rely on Stet's compiler and standard library, such as its sorting and its parallel loops, and on memory not running out. They say nothing about speed.
+- They take the model as the meaning of legibility. A score is worked out before the blend is rounded to whole levels, and isn't measured on the preview. That a solid pixel shows what it scored, to within two levels, is only tested. On texture, a soft pixel can show much less than it scored, and the proofs only promise that each copy and the credit line change something. A score is also a mean, so part of a legible credit line may be lost in texture. NOTES.md has examples.
+- They rely on Stet's compiler and standard library, such as its sorting and its parallel loops, and on memory not running out. They say nothing about speed, or how much memory is used.
 
 Only tested:
 - The pixels, scores and refusals are the same as those of the plain version in src/plain.stet, which shares no code with the model. `stet test` compares small jobs, and jobs with several bands and regions. test/same_as_plain.sh compares the optimized build, with and without AVX-512, on pictures of up to 6000 by 4000. Some of its runs have a new seed each time, and up to 40 by 40 copies, or 1,500 protected areas.
