@@ -431,6 +431,7 @@ simd fn Glance.find_busy(self, edit busy: [Bool], first_row: Size, rows: Size, s
   for row in 0..rows {
     cells = shortfall[row * @stride..][..cells_in_tile * @tiles]
     for tile in 0..@tiles {
+      // Each tile so far is flagged, unless it's calm.
       invariant every at in 0..row * @tiles + tile {
         busy[at] or @tile_is_calm(first_row * @tiles + at, strength)
       }

@@ -131,7 +131,6 @@ proof fn pixel_shows(
   claim is_changed_in(area, others, before, after)
 
   first = 3 * (y * before.width + x)
-  prove 0 <= first <= before.rgb.size - 3
   (ink, room) = (scene.ink(x, y), scene.room(x, y))
   at = if (ink - before.rgb[first]).abs() >= room {
     first
@@ -141,10 +140,7 @@ proof fn pixel_shows(
     first + 2
   }
 
-  prove (ink - before.rgb[at]).abs() >= room
-  prove column_of(at, before.width) == x and row_of(at, before.width) == y
   channel_moves(scene, before.rgb[at], x, y, coverage)
-  prove after.rgb.get(at) != before.rgb[at]
 }
 
 proof fn channel_moves(scene: Scene, level: u8, x: Int, y: Int, coverage: Int) {
@@ -157,6 +153,8 @@ proof fn channel_moves(scene: Scene, level: u8, x: Int, y: Int, coverage: Int) {
 
   prove room >= 1 and room * scene.opacity(x, y) >= 255
   alpha = model.through_mask(scene.opacity(x, y), room, coverage)
-  prove 0 <= alpha <= 255 and room * alpha >= 128
+
+  // That moves the channel by over half a level.
+  prove room * alpha >= 128
   mul_monotonic(room, (scene.ink(x, y) - level).abs(), alpha)
 }

@@ -368,9 +368,6 @@ pub proof fn unweighed_has_no_points(
   claim scene.points(mask, left, top, hidden) == 0
 
   points_are_shown(scene, hidden, mask, left, top)
-  prove every across in 0..mask.width {
-    column(mask, left, top, across, mask.height, (x, y) => shown(scene, hidden, x, y)) == 0
-  }
 }
 
 // The credit line takes away the clarity that's under it.

@@ -76,10 +76,6 @@ pub proof fn line_is_on_top(overlay: Overlay, width: Side, height: Side, x: Int,
   require search.is_whole(overlay.line, overlay.credit, width, height, overlay.protected)
   require is_inside(overlay.line, x, y)
   claim overlay.coverage(x, y) == model.laid(overlay.credit, overlay.line, x, y)
-
-  prove overlay.line.contains(x, y)
-  prove every area in overlay.protected { not area.contains(x, y) }
-  prove not model.is_in_any(overlay.protected, x, y)
 }
 
 pub proof fn solid_line_is_inked(scene: Scene, overlay: Overlay, at: Int) {
