@@ -27,7 +27,7 @@
 - Among grids that are equally good and equally central, the higher one wins, and then the one further left.
 - Among equal spots, the credit line prefers the bottom edge to the top, and then right, left and middle, in that order.
 - A protected area may be empty, overlap another, or stick out of the picture.
-- A mask's pixel counts toward the score from a coverage of 12 up.
+- A mask's pixel adds nothing to the score if its coverage is under 12.
 - A blank mask scores 0, so a blank mark or credit line is refused as illegible.
 - Brightness is the Rec. 601 luma of the stored bytes, and blending is done on those bytes, with no gamma correction.
 - The ink turns from white to black at the gray from 104 to 152 that the picture has least of, so that a gray wall gets one ink.

@@ -51,7 +51,7 @@ For a demo that draws a winter night, stamps it and saves preview.ppm:
 ## How it decides
 
 - **Ink.** A pixel is blended toward white if the 15 by 15 pixels around it are dark, and toward black if they're light. So a letter that crosses a horizon changes ink there.
-- **Opacity.** It's the least that moves the pixel's brightness by `visibility` plus the depth of the texture around it, or the ceiling if that's lower. A soft edge gets its share of that. But a pixel that counts toward a score always moves by at least one level, so rounding can't erase it.
+- **Opacity.** It's the least that moves the pixel's brightness by `visibility` plus the depth of the texture around it, or the ceiling if that's lower. A soft edge gets its share of that. But a pixel that adds to a score always moves by at least one level in some channel, so rounding can't erase it.
 - **Legibility.** It's the percentage of `visibility` that's reached above the texture, averaged over the mask. What a protected area or the credit line hides counts as 0. Soft edges count for less, so smoothed lettering tops out near 97 when it's large, and near 75 when it's 12 pixels tall. A partly covered pixel is scored as if that part of it were solid, which flatters it on texture. So keep a mask solid inside its edges, and use `visibility` to make it fainter. The score measures contrast, and hasn't been calibrated against human readers.
 - **Placement.** The grid slides through 9 by 9 positions, and each is paired with six spots for the credit line, along the bottom and top edges. The pair with the most legible copies wins, then the highest total score, then the most central grid.
 
