@@ -71,6 +71,66 @@ test "protected areas may be as large and as far away as their type allows" {
   expect stamp(night, dot, dot, [Rect { ..far, x: 0 }]) fails :credit_blocked
 }
 
+// Snow of 300 by 100, with a checker of two grays in some bands of columns.
+fn banded_snow(is_band: fn(Int) -> Bool, even: Int, odd: Int) -> Picture {
+  gray_picture(300, 100, (x, y) => if is_band(x) { [even, odd][(x + y) % 2] } else { 240 })
+}
+
+fn is_side_or_middle(x: Int) -> Bool { x is 0..=27 | 140..=159 | 272..=299 }
+
+// A credit line of 80 by 10, with one coverage for each column.
+fn line_of(coverage: fn(Int) -> u8) -> Mask {
+  Mask.new(80, 10, List.filled_by(80 * 10, at => coverage(at % 80)))
+}
+
+fn stamp_line(picture: Picture, credit: Mask, options: Options = Options {}) -> Preview {
+  stamp(picture, even_mask(20, 10), credit, options: options)
+}
+
+fn corner_and_score(each: Imprint) -> (Int, Int, Int) {
+  (each.area.x, each.area.y, each.legibility)
+}
+
+test "a credit line is refused if part of it is lost in texture, wherever it goes" {
+  (even, odd, best) = each((0, 255, 21), (100, 220, 51))
+  picture = banded_snow(is_side_or_middle, even, odd)
+  expect stamp_line(picture, even_mask(80, 10)) fails :illegible(found) and found == best
+}
+
+test "the credit line scores what its worst piece does, so a refusal's best level works" {
+  picture = banded_snow(is_side_or_middle, 100, 220)
+  preview = stamp_line(picture, even_mask(80, 10), Options { min_legibility: 51 })
+  expect corner_and_score(preview.credit) == (110, 82, 51)
+  expect preview.copies.map(corner_and_score) == [(105, 45, 100)]
+}
+
+test "the credit line goes where it's evenly legible, and not where its mean is highest" {
+  picture = gray_picture(300, 100, (x, y) => {
+    if y < 40 { return [150, 250][(x + y) % 2] }
+    if x is 0..=17 | 145..=154 | 282..=299 { samples.checker(x, y) } else { 240 }
+  })
+
+  preview = stamp_line(picture, even_mask(80, 10))
+  expect corner_and_score(preview.credit) == (212, 8, 81)
+  expect preview.copies.map(corner_and_score) == [(105, 45, 100)]
+}
+
+test "texture under a space in the credit line costs nothing" {
+  spaced = line_of(x => if x is 20..=59 { 0 } else { 255 })
+  preview = stamp_line(banded_snow(is_side_or_middle, 0, 255), spaced)
+  expect corner_and_score(preview.credit) == (110, 82, 100)
+}
+
+test "a piece's softness isn't held against it twice" {
+  soft = line_of(x => if x < 70 { 200 } else { 20 })
+  expect corner_and_score(stamp_line(flat_picture(300, 100, 240), soft).credit) == (212, 82, 77)
+}
+
+test "the credit line's last piece counts, though it's narrower" {
+  picture = banded_snow(x => x is 88..=99 | 187..=198 | 287..=299, 0, 255)
+  expect stamp_line(picture, even_mask(85, 10)) fails :illegible(37)
+}
+
 type Outcome = stamped(Preview) | refused(Refusal)
 
 fn outcome_of(attempt: fn() -> Preview fails Refusal) -> Outcome {
