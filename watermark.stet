@@ -115,6 +115,22 @@ pub fn stamp(
     search.is_legible_enough(result.copies, result.credit, options)
   }
 
+  // So does every piece of the credit line that has any weight.
+  claim if succeeds {
+    task.scene().pieces_reach(
+      credit,
+      result.credit.area.x,
+      result.credit.area.y,
+      model.piece_count(credit),
+      options.min_legibility,
+    )
+  }
+
+  // However the line is scored, no long stretch of the name is lost in texture.
+  claim if succeeds {
+    inked.has_no_lost_stretch(task.scene(), credit, result.credit.area, options.min_legibility)
+  }
+
   // A preview is never the original: the credit line changes some pixel, and so does each copy.
   claim if succeeds {
     is_changed_in(result.credit.area, [], original, result.picture)

@@ -131,6 +131,21 @@ test "the credit line's last piece counts, though it's narrower" {
   expect stamp_line(picture, even_mask(85, 10)) fails :illegible(37)
 }
 
+// The line spans the picture, so it can't get away. Texture fades over 7 pixels at each side of the
+// band, so the band is that much wider than the stretch that it has to swallow.
+test "a line is refused if any stretch that's twice its height is lost" (seed: u32) {
+  var rng = random.new(seed)
+  (height, width) = (rng.between(1, 12), rng.between(150, 200))
+  band = rng.between(2 * height, 3 * height) + 14
+  from = rng.between(-7, width - band + 7)
+  picture = gray_picture(width, 24, (x, y) => {
+    if from <= x < from + band { samples.checker(x, y) } else { 240 }
+  })
+
+  expect stamp(picture, even_mask(1, 1), even_mask(width, height)) fails :illegible(best)
+    and best < 10
+}
+
 type Outcome = stamped(Preview) | refused(Refusal)
 
 fn outcome_of(attempt: fn() -> Preview fails Refusal) -> Outcome {

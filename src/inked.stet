@@ -16,6 +16,26 @@ pub spec fn is_changed_in(area: Rect, others: [Rect], before: Picture, after: Pi
   }
 }
 
+// Wherever the credit line has any weight, so does a pixel that's less than the line's height to
+// either side, and that reaches `level` percent of the visibility above the texture.
+pub spec fn has_no_lost_stretch(scene: Scene, credit: Mask, line: Rect, level: Int) -> Bool {
+  every across in 0..credit.width {
+    every down in 0..credit.height {
+      weight(credit, across, down) == 0
+        or any near in across - credit.height + 1..across + credit.height {
+          stands_out(scene, credit, line, near, level)
+        }
+    }
+  }
+}
+
+spec fn stands_out(scene: Scene, credit: Mask, line: Rect, across: Int, level: Int) -> Bool {
+  any down in 0..credit.height {
+    weight(credit, across, down) > 0
+      and 100 * scene.clarity(line.x + across, line.y + down) >= level * scene.visibility
+  }
+}
+
 spec fn is_stamped(after: Picture, scene: Scene, overlay: Overlay) -> Bool {
   after.rgb.size == scene.picture.rgb.size
     and every at in 0..after.rgb.size { after.rgb[at] == model.stamped(scene, overlay, at) }

@@ -246,6 +246,64 @@ pub spec fn Scene.legibility(self, mask: Mask, left: Int, top: Int, hidden: [Rec
   percent(@points(mask, left, top, hidden), @visibility * total_coverage(mask))
 }
 
+// The credit line is cut into pieces from its left edge, each as wide as the line is tall. The last
+// may be narrower.
+pub spec fn piece_count(mask: Mask) -> Int { (mask.width + mask.height - 1) / mask.height }
+
+pub spec fn piece_columns(mask: Mask, piece: Int) -> [Int] {
+  range_list(piece * mask.height, min((piece + 1) * mask.height, mask.width))
+}
+
+pub spec fn piece_weight(mask: Mask, piece: Int) -> Int {
+  opaque
+  piece_columns(mask, piece)
+    .sum(across => range_list(0, mask.height).sum(down => weight(mask, across, down)))
+}
+
+pub spec fn Scene.piece_points(self, mask: Mask, left: Int, top: Int, piece: Int) -> Int {
+  opaque
+  piece_columns(mask, piece).sum(across => {
+    range_list(0, mask.height)
+      .sum(down => weight(mask, across, down) * @clarity(left + across, top + down))
+  })
+}
+
+// This is a share of the piece's weight, and not of its coverage, since the score of the whole line
+// already counts soft edges for less.
+pub spec fn Scene.piece_score(self, mask: Mask, left: Int, top: Int, piece: Int) -> Int {
+  percent(@piece_points(mask, left, top, piece), @visibility * piece_weight(mask, piece))
+}
+
+// Each of the line's first `count` pieces reaches `level`, or has no weight.
+pub spec fn Scene.pieces_reach(
+  self,
+  mask: Mask,
+  left: Int,
+  top: Int,
+  count: Int,
+  level: Int,
+) -> Bool {
+  every piece in 0..count {
+    piece_weight(mask, piece) == 0 or @piece_score(mask, left, top, piece) >= level
+  }
+}
+
+// The lowest of the whole line's score and those of its first `count` pieces. A piece that has no
+// weight isn't scored.
+pub spec fn Scene.lowest_score(self, mask: Mask, left: Int, top: Int, count: Int) -> Int {
+  claim result <= @legibility(mask, left, top, []) and @pieces_reach(mask, left, top, count, result)
+
+  if count <= 0 { return @legibility(mask, left, top, []) }
+
+  rest = @lowest_score(mask, left, top, count - 1)
+  if piece_weight(mask, count - 1) == 0 { return rest }
+  min(rest, @piece_score(mask, left, top, count - 1))
+}
+
+pub spec fn Scene.line_score(self, mask: Mask, left: Int, top: Int) -> Int {
+  @lowest_score(mask, left, top, piece_count(mask))
+}
+
 // One call of `stamp`. A placement is a spot for the credit line, by its place in `spots`, and one
 // of 81 shifts of the grid: `shift % 9` eighths of the way across, and `shift / 9` down.
 pub spec data Task {
@@ -321,7 +379,7 @@ pub spec fn Task.top(self, shift: Int, row: Int) -> Int {
 pub spec fn Task.credit_score(self, spot: Int) -> Int {
   opaque
   line = @spots().get(spot) else return 0
-  @scene().legibility(@credit, line.x, line.y, [])
+  @scene().line_score(@credit, line.x, line.y)
 }
 
 pub spec fn Task.copy_score(self, spot: Int, shift: Int, column: Int, row: Int) -> Int {
