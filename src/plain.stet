@@ -98,6 +98,26 @@ pub fn legibility(surveyed: Survey, mask: Mask, area: Rect, hidden: [Rect]) -> I
   if wanted == 0 { 0 } else { 100 * reached / wanted }
 }
 
+// The lowest of the whole line's score and its pieces' scores. Each piece is as wide as the line is
+// tall, or else has what's left, and one that has no weight isn't scored.
+pub fn line_legibility(surveyed: Survey, credit: Mask, area: Rect) -> Int {
+  var lowest = legibility(surveyed, credit, area, [])
+  for left in 0..credit.width by credit.height {
+    var reached = 0, wanted = 0
+    for y in 0..credit.height {
+      for x in left..min(left + credit.height, credit.width) {
+        weight = rounded(Int(credit.at(x, y)).pow(2), 255)
+        wanted += weight * surveyed.strength.visibility
+        reached += weight * surveyed.clarity.at(area.x + x, area.y + y)
+      }
+    }
+
+    if wanted > 0 { lowest = min(lowest, 100 * reached / wanted) }
+  }
+
+  lowest
+}
+
 // Where each of `count` copies starts along one side, when they've slid `eighths` of the way.
 fn starts(span: Int, length: Int, count: Int, eighths: Int) -> List<Int> {
   packed = List.filled_by(count, index => index * (span / count))
@@ -151,7 +171,7 @@ pub fn best_placement(
 
   lines = credit_spots(width, height, credit, options.credit_margin)
     .filter(area => not touches(area, protected))
-    .map(area => Imprint { area, legibility: legibility(surveyed, credit, area, []) })
+    .map(area => Imprint { area, legibility: line_legibility(surveyed, credit, area) })
   if lines.is_empty() { fail :credit_blocked }
 
   // Each placement, with its grid's squared distance from the center.

@@ -401,34 +401,6 @@ pub proof fn line_hides_points(
   points_are_shown(scene, protected + [line], mask, left, top)
 }
 
-// The credit line's own points are the clarity in its area.
-pub proof fn line_has_points(scene: Scene, line: Rect, mask: Mask) {
-  spec under = part_of(scene, :clarity, [line], [])
-
-  require line.width == mask.width,
-    line.height == mask.height,
-    is_in_picture(scene, mask, line.x, line.y)
-
-  claim scene.points(mask, line.x, line.y, []) == under.points(mask, line.x, line.y)
-
-  prove every x in line.x..line.x + mask.width {
-    every y in line.y..line.y + mask.height { shown(scene, [], x, y) == under.value(x, y) }
-  } by {
-    prove is_in_any([line], x, y)
-  }
-
-  weighed_is_between(mask, line.x, line.y, (_, _) => 0, 0, 0)
-  weighed_adds(
-    mask,
-    line.x,
-    line.y,
-    (x, y) => shown(scene, [], x, y),
-    (_, _) => 0,
-    (x, y) => under.value(x, y),
-  )
-  points_are_shown(scene, [], mask, line.x, line.y)
-}
-
 pub proof fn calm_line_has_best_points(scene: Scene, mask: Mask, left: Int, top: Int) {
   require every y in top..top + mask.height {
     every x in left..left + mask.width { scene.clarity(x, y) == scene.visibility }

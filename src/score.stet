@@ -23,7 +23,7 @@ pub type Levels = [u8; slots]
 pub type Scorer {
   height: Side,
   pub readonly visibility: Visibility,
-  strips: List<Strip>,
+  pub readonly strips: List<Strip>,
   // The points that would score 100, and those that the mask earns where all of it is clear.
   pub readonly full_points: Int,
   pub readonly best_points: Int,
@@ -94,27 +94,6 @@ inline fn percent_of(part: Size, whole: Size) -> u8 {
   }
 
   u8(level)
-}
-
-// The points that a patch holds for the mask, if the mask is at (`x`, `y`) and spans the patch's
-// rows.
-pub simd fn Scorer.points_in(self, patch: Patch, x: Size, y: Size) -> Int {
-  proved require patch.is_sound(),
-    y <= patch.y,
-    patch.y + patch.rows <= y + @mask.height,
-    x + @mask.width <= 1 << 56
-  claim never panics
-  claim result == weigh.patch_points(@mask, x, y, patch)
-
-  var total = 0
-  for index, strip in @strips {
-    invariant total == weigh.first_points(@mask, x, y, patch, index)
-
-    total += weigh.at_one_place(strip, @mask, index, x, y, patch)
-  }
-
-  proof weigh.strips_add_up(@mask, x, y, patch, @strips.size)
-  total
 }
 
 proof fn first_points_are_few(scorer: Scorer, left: Int, top: Int, patch: Patch, count: Int) {

@@ -11,6 +11,7 @@ import ./layout { Grid, steps }
 import ./levels { Spot }
 import ./model { Scene, is_in_any }
 import ./patch { Patch }
+import ./pieces { Column }
 import ./pixel { Strength }
 import ./plan { Flags }
 import ./points { Measure, Part, part_of }
@@ -85,7 +86,7 @@ type Finding { tally: Tally, legibility: Percent = 0 }
 // The line has its true score, and the tally has the clarity that it would hide.
 pub spec fn Request.is_spot(self, area: Rect, legibility: Int, hidden: Tally, pivot: u8) -> Bool {
   opaque
-  legibility == @scene(pivot).legibility(@credit.mask, area.x, area.y, [])
+  legibility == @scene(pivot).line_score(@credit.mask, area.x, area.y)
     and @is_tally_of(hidden, part_of(@scene(pivot), :clarity, [area], []))
 }
 
@@ -426,15 +427,14 @@ fn Request.busy_spot(self, area: Rect, pivot: u8) -> Finding {
   proved require @is_sound(), search.fits(area, @credit.mask, @picture.width, @picture.height)
   claim @is_spot(area, result.legibility, result.tally, pivot)
 
-  proof points.nothing_has_no_points(part.above(area.y), @credit.mask, area.x, area.y)
-  var earned = 0, hidden = @empty_tally(area, proof_only(part))
+  var columns = List.filled(area.width, Column {}), hidden = @empty_tally(area, proof_only(part))
   var rows = Sweep.new(@picture, area, pivot, @strength), block = sweep.block_for(area)
   while not rows.is_done() {
     invariant rows.area() == area
       and rows.scene() == @scene(pivot)
       and sweep.is_block_for(block, area)
     invariant hidden.is_for(@grid, area) and @has_points_in(hidden, part.above(rows.top()))
-    invariant earned == part.above(rows.top()).points(@credit.mask, area.x, area.y)
+    invariant pieces.are_columns_of(columns, part.scene, @credit.mask, area, rows.top() - area.y)
 
     rows.fill(edit block)
     block.subtract_from(@strength.visibility, area.width)
@@ -444,21 +444,13 @@ fn Request.busy_spot(self, area: Rect, pivot: u8) -> Finding {
       prove is_in_any([area], x, y) == (area.x <= x < area.x + area.width)
     }
 
-    proof points.block_adds_its_rows(block, part, @credit.mask, area.x, area.y)
-    proof points.points_are_bounded(part.above(rows.top()), @credit.mask, area.x, area.y)
-    earned += @credit.points_in(block, area.x, area.y)
+    pieces.add_block(edit columns, @credit, area, block, proof_only(part.scene))
     @add_block(edit hidden, block, proof_only(part), proof_only(area))
   }
 
   proof tally_is_done(self, hidden, part, area)
-  proof points.same_values_have_same_points(
-    part.above(area.y + area.height),
-    part,
-    @credit.mask,
-    area.x,
-    area.y,
-  )
-  proof points.line_has_points(@scene(pivot), area, @credit.mask)
-  proof points.points_are_bounded(part, @credit.mask, area.x, area.y)
-  Finding { tally: hidden, legibility: @credit.legibility(earned) }
+  Finding {
+    tally: hidden,
+    legibility: pieces.line_score(columns, @credit, area, proof_only(part.scene)),
+  }
 }

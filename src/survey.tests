@@ -1,4 +1,5 @@
 import random
+import ./image { Mask }
 import ./layout { Shift, steps }
 import ./options { Options }
 import ./plain
@@ -19,7 +20,7 @@ fn expect_plain_scores(picture: Picture, edit rng: random.Rng, fence: [Rect] = [
   surveyed = plain.survey_of(picture, strength)
   expect seen.pivot == surveyed.pivot
   for spot in survey.spots {
-    expect spot.line.legibility == plain.legibility(surveyed, line, spot.line.area, [])
+    expect spot.line.legibility == plain.line_legibility(surveyed, line, spot.line.area)
   }
 
   for shift in samples.shifts {
@@ -41,6 +42,40 @@ test "they also do in a picture that has several bands and blocks" {
   set_time_limit(120s)
   var rng = random.new(each(1, 2))
   expect_plain_scores(mottled(330, 140, 90, edit rng), edit rng)
+}
+
+// The score of a line that has the picture to itself, which has to be the plain version's too.
+fn score_alone(picture: Picture, line: Mask, strength: Strength) -> Percent {
+  area = Rect { x: 0, y: 0, width: picture.width, height: picture.height }
+  credit = Scorer.new(line, strength.visibility)
+  grid = Grid.new(picture.width, picture.height, line, Options {})
+  request = Request { picture, strength, protected: [], mark: credit, grid, credit, spots: [area] }
+  score = Survey.new(Glance.new(picture), request).spots[0].line.legibility
+  expect score == plain.line_legibility(plain.survey_of(picture, strength), line, area)
+  score
+}
+
+test "so does a line of any shape, whose pieces cross strips and blocks" {
+  set_time_limit(120s)
+  (width, height) = (each(1, 33, 34, 64, 131), each(1, 7, 33))
+  var rng = random.new(width * height)
+  (picture, line) =
+    (mottled(width, height, 120, edit rng), samples.ragged_mask(width, height, edit rng))
+  _ = score_alone(picture, line, Strength { visibility: each(40, 255), max_opacity: 200 })
+}
+
+test "a line that's no wider than it's tall is one piece, so only its mean counts" {
+  usual = Strength { visibility: 40, max_opacity: 128 }
+  picture = samples.gray_picture(40, each(40, 70), (x, y) => if x < 10 {
+    samples.checker(x, y)
+  } else {
+    240
+  })
+
+  line = samples.even_mask(picture.width, picture.height)
+  area = Rect { x: 0, y: 0, width: line.width, height: line.height }
+  mean = plain.legibility(plain.survey_of(picture, usual), line, area, [])
+  expect mean == 80 and score_alone(picture, line, usual) == mean
 }
 
 // Strips along every other row and column of a square.

@@ -65,64 +65,6 @@ pub spec fn misses(mask: Mask, left: Int, top: Int, values: Patch, index: Int) -
     }
 }
 
-// Weighs strip `index` of a mask that's at (`left`, `top`), and spans the patch's rows.
-pub inline fn at_one_place(
-  strip: Strip,
-  mask: ProofOnly<Mask>,
-  index: Size,
-  left: Size,
-  top: Size,
-  values: Patch,
-) -> Int {
-  spec from = values.y - top
-
-  proved require strip.is_of(mask, lanes * index),
-    values.is_sound(),
-    lanes * index < mask.width,
-    left + mask.width <= 1 << 56
-  proved require top <= values.y, values.y + values.rows <= top + mask.height
-  claim never panics
-  claim result == strip_points(mask, left, top, values, index)
-
-  rows = strip.rows(values.y - top, values.rows, mask, proof_only(lanes * index))
-  offset = values.offset_of(left + lanes * index)
-  var sums = [i32(0); 16]
-  for row in 0..values.rows {
-    invariant every k in 0..16 {
-      sums[k] == quad(
-        k,
-        lane => column_points(mask, left, top, values, lanes * index + lane, from, from + row),
-      )
-    }
-
-    loaded = values.vector_at(row, offset)
-    prove every k in 0..64 {
-      column_points(mask, left, top, values, lanes * index + k, from, from + row + 1)
-        == column_points(mask, left, top, values, lanes * index + k, from, from + row)
-          + rows[row][k] * loaded[k]
-    } by {
-      patch.cell_is_value(values, left + lanes * index, row, k)
-    }
-
-    sums = add_products(sums, rows[row], k => loaded[k])
-  }
-
-  prove every k in 0..64 {
-    column_points(mask, left, top, values, lanes * index + k, from, from + values.rows)
-      == column_points(mask, left, top, values, lanes * index + k, 0, mask.height)
-  } by {
-    rows_have_all_points(mask, left, top, values, lanes * index + k, from, from + values.rows)
-  }
-
-  proof vector.quads_add_up(
-    sums,
-    0,
-    sums,
-    lane => column_points(mask, left, top, values, lanes * index + lane, 0, mask.height),
-  )
-  vector.total_of(sums)
-}
-
 // Weighs strip `index` of a mask at each of the `lefts`, with its top at one or two `tops`. The
 // mask has to reach the patch from both. The `offsets` are where the strip then is in the patch.
 pub inline fn at_each_place<n>(
