@@ -21,7 +21,7 @@ pub type Levels = [u8; slots]
 
 // Scores one mask anywhere on one picture.
 pub type Scorer {
-  height: Side,
+  pub readonly height: Side,
   pub readonly visibility: Visibility,
   pub readonly strips: List<Strip>,
   // The points that would score 100, and those that the mask earns where all of it is clear.

@@ -11,7 +11,7 @@ import ./layout { Grid, steps }
 import ./levels { Spot }
 import ./model { Scene, is_in_any }
 import ./patch { Patch }
-import ./pieces { Column }
+import ./pieces { Column, Lettering }
 import ./pixel { Strength }
 import ./plan { Flags }
 import ./points { Measure, Part, part_of }
@@ -418,11 +418,16 @@ fn Request.calm_spot(self, area: Rect, pivot: u8) -> Finding {
     area,
   )
   proof points.calm_line_has_best_points(scene, @credit.mask, area.x, area.y)
+  proof pieces.calm_pieces_cost_nothing(
+    Lettering { scene, mask: @credit.mask, area },
+    model.piece_count(@credit.mask),
+  )
   Finding { tally, legibility: @credit.legibility(@credit.best_points) }
 }
 
 fn Request.busy_spot(self, area: Rect, pivot: u8) -> Finding {
   spec part = part_of(@scene(pivot), :clarity, [area], [])
+  spec line = Lettering { scene: @scene(pivot), mask: @credit.mask, area }
 
   proved require @is_sound(), search.fits(area, @credit.mask, @picture.width, @picture.height)
   claim @is_spot(area, result.legibility, result.tally, pivot)
@@ -434,7 +439,7 @@ fn Request.busy_spot(self, area: Rect, pivot: u8) -> Finding {
       and rows.scene() == @scene(pivot)
       and sweep.is_block_for(block, area)
     invariant hidden.is_for(@grid, area) and @has_points_in(hidden, part.above(rows.top()))
-    invariant pieces.are_columns_of(columns, part.scene, @credit.mask, area, rows.top() - area.y)
+    invariant line.has_columns(columns, rows.top() - area.y)
 
     rows.fill(edit block)
     block.subtract_from(@strength.visibility, area.width)
@@ -444,13 +449,10 @@ fn Request.busy_spot(self, area: Rect, pivot: u8) -> Finding {
       prove is_in_any([area], x, y) == (area.x <= x < area.x + area.width)
     }
 
-    pieces.add_block(edit columns, @credit, area, block, proof_only(part.scene))
+    pieces.add_block(edit columns, @credit, area, block, proof_only(line))
     @add_block(edit hidden, block, proof_only(part), proof_only(area))
   }
 
   proof tally_is_done(self, hidden, part, area)
-  Finding {
-    tally: hidden,
-    legibility: pieces.line_score(columns, @credit, area, proof_only(part.scene)),
-  }
+  Finding { tally: hidden, legibility: pieces.line_score(columns, @credit, proof_only(line)) }
 }
