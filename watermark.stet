@@ -129,6 +129,8 @@ pub fn stamp(
   // However the line is scored, no long stretch of the name is lost in texture.
   claim if succeeds {
     inked.has_no_lost_stretch(task.scene(), credit, result.credit.area, options.min_legibility)
+  } by {
+    inked.pieces_leave_no_gap(task.scene(), credit, result.credit.area, options.min_legibility)
   }
 
   // A preview is never the original: the credit line changes some pixel, and so does each copy.

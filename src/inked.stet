@@ -3,6 +3,7 @@
 import ./image { Mask, Picture }
 import ./model { Overlay, Scene, Task, column_of, is_in_any, is_inside, row_of, scaled, weight }
 import ./paint { overlay_of }
+import ./pieces { Lettering }
 import ./points
 import ./rect { Rect }
 import ./search { Imprint }
@@ -29,10 +30,33 @@ pub spec fn has_no_lost_stretch(scene: Scene, credit: Mask, line: Rect, level: I
   }
 }
 
-spec fn stands_out(scene: Scene, credit: Mask, line: Rect, across: Int, level: Int) -> Bool {
+pub spec fn stands_out(scene: Scene, credit: Mask, line: Rect, across: Int, level: Int) -> Bool {
   any down in 0..credit.height {
     weight(credit, across, down) > 0
       and 100 * scene.clarity(line.x + across, line.y + down) >= level * scene.visibility
+  }
+}
+
+pub proof fn pieces_leave_no_gap(scene: Scene, credit: Mask, line: Rect, level: Int) {
+  require level >= 1, scene.pieces_reach(credit, line.x, line.y, model.piece_count(credit), level)
+  claim has_no_lost_stretch(scene, credit, line, level)
+
+  prove every across in 0..credit.width {
+    every down in 0..credit.height {
+      weight(credit, across, down) == 0
+        or any near in across - credit.height + 1..across + credit.height {
+          stands_out(scene, credit, line, near, level)
+        }
+    }
+  } by {
+    if weight(credit, across, down) > 0 {
+      pieces.piece_has_clear_pixel(
+        Lettering { scene, mask: credit, area: line },
+        across,
+        down,
+        level,
+      )
+    }
   }
 }
 

@@ -4,6 +4,7 @@
 part lemmas/pieces
 
 import ./image { Mask }
+import ./inked { stands_out }
 import ./model { Scene, piece_count, piece_weight, weight }
 import ./patch { Patch }
 import ./points as parts

@@ -98,3 +98,46 @@ pub proof fn calm_pieces_cost_nothing(line: Lettering, count: Int) {
     )
   }
 }
+
+// A column that has any weight is in a piece that's scored, and a mean can't reach a level unless
+// one of its values does.
+pub proof fn piece_has_clear_pixel(line: Lettering, column: Int, row: Int, level: Int) {
+  spec scene = line.scene
+  spec mask = line.mask
+
+  require 0 <= column < mask.width, 0 <= row < mask.height, weight(mask, column, row) > 0
+  require level >= 1, scene.pieces_reach(mask, line.area.x, line.area.y, piece_count(mask), level)
+
+  claim any near in column - mask.height + 1..column + mask.height {
+    stands_out(scene, mask, line.area, near, level)
+  }
+
+  piece = column / mask.height
+  left = piece * mask.height
+  right = min(left + mask.height, mask.width)
+  prove left <= column < right and 0 <= piece < piece_count(mask)
+  columns_make_piece(line, piece)
+
+  total = block_weight(mask, left, right, 0, mask.height)
+  sum_has_term(0, row, mask.height, down => weight(mask, column, down))
+  sum_has_term(left, column, right, across => column_weight(mask, across, 0, mask.height))
+  prove total > 0
+  prove scene.piece_score(mask, line.area.x, line.area.y, piece) >= level
+  prove scene.visibility >= 1
+    and 100 * line.block_points(left, right) >= level * scene.visibility * total
+
+  if every near in left..right { not stands_out(scene, mask, line.area, near, level) } {
+    most = (level * scene.visibility - 1) / 100
+    block_is_between(line, left, right, 0, most)
+    mul_monotonic(100 * most, level * scene.visibility - 1, total)
+  }
+}
+
+proof fn sum_has_term(from: Int, at: Int, to: Int, value: fn(Int) -> Int) {
+  require from <= at < to, every each in from..to { value(each) >= 0 }
+  claim range_list(from, to).sum(value) >= value(at)
+
+  prove every end in from..=to {
+    range_list(from, end).sum(value) >= if end > at { value(at) } else { 0 }
+  }
+}
