@@ -80,13 +80,10 @@ pub proof fn placement_shows(task: Task, copies: [Imprint], line: Imprint, after
   claim is_changed_in(line.area, [], before, after)
   claim every each in copies { is_changed_in(each.area, [line.area], before, after) }
 
-  prove line.legibility == scene.line_score(task.credit, line.area.x, line.area.y)
   prove every x in line.area.x..line.area.x + line.area.width {
     every y in line.area.y..line.area.y + line.area.height {
       overlay.coverage(x, y) == model.laid(task.credit, line.area, x, y)
     }
-  } by {
-    paint.line_is_on_top(overlay, before.width, before.height, x, y)
   }
 
   score_shows(scene, overlay, after, task.credit, line.area, [], [])

@@ -189,7 +189,6 @@ fn total_of(columns: [Column], left: Size, right: Size, line: ProofOnly<Letterin
     invariant total.weight == block_weight(line.mask, left, across, 0, line.mask.height)
     invariant total.points == line.block_points(left, across)
 
-    prove (across + 1 - left) * line.mask.height <= line.mask.values.size
     total.weight += columns[across].weight
     total.points += columns[across].points
   }

@@ -438,6 +438,8 @@ fn Request.busy_spot(self, area: Rect, pivot: u8) -> Finding {
     invariant rows.area() == area
       and rows.scene() == @scene(pivot)
       and sweep.is_block_for(block, area)
+
+    // Both the tally and the columns have the rows above the next block.
     invariant hidden.is_for(@grid, area) and @has_points_in(hidden, part.above(rows.top()))
     invariant line.has_columns(columns, rows.top() - area.y)
 

@@ -40,9 +40,6 @@ proof fn block_is_between(line: Lettering, left: Int, right: Int, low: Int, high
   if left < right {
     block_is_between(line, left, right - 1, low, high)
     column_is_between(line, right - 1, mask.height, low, high)
-    prove block_weight(mask, left, right, 0, mask.height)
-      == block_weight(mask, left, right - 1, 0, mask.height)
-        + column_weight(mask, right - 1, 0, mask.height)
   }
 }
 
@@ -115,7 +112,6 @@ pub proof fn piece_has_clear_pixel(line: Lettering, column: Int, row: Int, level
   piece = column / mask.height
   left = piece * mask.height
   right = min(left + mask.height, mask.width)
-  prove left <= column < right and 0 <= piece < piece_count(mask)
   columns_make_piece(line, piece)
 
   total = block_weight(mask, left, right, 0, mask.height)
@@ -126,6 +122,7 @@ pub proof fn piece_has_clear_pixel(line: Lettering, column: Int, row: Int, level
   prove scene.visibility >= 1
     and 100 * line.block_points(left, right) >= level * scene.visibility * total
 
+  // Otherwise the piece's mean would be under the level.
   if every near in left..right { not stands_out(scene, mask, line.area, near, level) } {
     most = (level * scene.visibility - 1) / 100
     block_is_between(line, left, right, 0, most)
@@ -136,8 +133,4 @@ pub proof fn piece_has_clear_pixel(line: Lettering, column: Int, row: Int, level
 proof fn sum_has_term(from: Int, at: Int, to: Int, value: fn(Int) -> Int) {
   require from <= at < to, every each in from..to { value(each) >= 0 }
   claim range_list(from, to).sum(value) >= value(at)
-
-  prove every end in from..=to {
-    range_list(from, end).sum(value) >= if end > at { value(at) } else { 0 }
-  }
 }
