@@ -32,7 +32,7 @@ This stamps five copies, and leaves out the one that the face would hide. The pa
 |-|-|-|
 | `visibility` | 40 | The levels of brightness, of 255, that the mark should stand out by |
 | `max_opacity` | 128 | The ceiling on opacity, where 255 is solid ink |
-| `min_legibility` | 60 | The score, from 1 to 100, that the credit line and each copy need |
+| `min_legibility` | 60 | The score, from 1 to 100, that each copy, the credit line and each piece of that line need |
 | `columns`, `rows` | 1, 1 | The grid of copies |
 | `min_copies` | all | How many copies have to be legible. The others are left out |
 | `credit_margin` | 8 | The pixels between the credit line and the edge, as far as there's room |
@@ -53,7 +53,8 @@ For a demo that draws a winter night, stamps it and saves preview.ppm:
 - **Ink.** A pixel is blended toward white if the 15 by 15 pixels around it are dark, and toward black if they're light. So a letter that crosses a horizon changes ink there.
 - **Opacity.** It's the least that moves the pixel's brightness by `visibility` plus the depth of the texture around it, or the ceiling if that's lower. A soft edge gets its share of that. But a pixel that adds to a score always moves by at least one level in some channel, so rounding can't erase it.
 - **Legibility.** It's the percentage of `visibility` that's reached above the texture, averaged over the mask. What a protected area or the credit line hides counts as 0. Soft edges count for less, so smoothed lettering tops out near 97 when it's large, and near 75 when it's 12 pixels tall. A partly covered pixel is scored as if that part of it were solid, which flatters it on texture. So keep a mask solid inside its edges, and use `visibility` to make it fainter. The score measures contrast, and hasn't been calibrated against human readers.
-- **Placement.** The grid slides through 9 by 9 positions, and each is paired with six spots for the credit line, along the bottom and top edges. The pair with the most legible copies wins, then the highest total score, then the most central grid.
+- **The credit line.** Every part of it has to be legible, while a copy of the mark is scored as a whole. The line is cut into pieces from its left edge, each as wide as the line is tall, though the last may be narrower. A piece's score is the percentage of `visibility` that's reached above the texture, averaged by its pixels' weights and rounded down. A pixel's weight is its coverage squared, over 255, to the nearest. So soft edges aren't held against a piece, which scores 100 where all of the visibility is reached. A piece with no weight, such as a space, isn't scored. The line's score is the lowest of its legibility as a whole and its pieces' scores. A piece's score is still a mean, so a loss much narrower than a piece can still pass.
+- **Placement.** The copies are a whole number of pixels apart, with even gaps, and what's left over goes to the margins. So 100 columns on a picture 599 wide leave about 50 pixels bare at each side. The grid slides through 9 by 9 positions, and each is paired with six spots for the credit line, along the bottom and top edges. The pair with the most legible copies wins, then the highest total score, then the most central grid.
 
 ## Speed
 
@@ -83,6 +84,8 @@ Proved of each preview:
 - No color channel has moved further toward black or white than the ceiling allows, to the nearest level.
 - The credit line has its mask's size, is inside the picture, and touches no protected area. Wherever its mask is solid, its opacity is at least `visibility`, or the ceiling if that's lower.
 - There are at least as many copies as you asked for, and their scores and the credit line's reach `min_legibility`.
+- Every piece of the credit line that has any weight scores at least `min_legibility`.
+- No long stretch of the credit line is lost altogether. For each of its pixels that has any weight, some such pixel, less than the line's height to the left or right, reaches `min_legibility` percent of the visibility above the texture.
 - The credit line changes at least one pixel, and so does each copy. So a preview is never just the original.
 - Each copy has the mark's size and is inside the picture. They're in reading order, and don't overlap.
 
@@ -95,7 +98,7 @@ Proved against src/model.stet, which says "How it decides" in exact arithmetic, 
 Also proved: `stamp` always returns or refuses, and no index, sum or conversion in it can fail. Nor can one in `Picture.new` or `Mask.new`, which succeed just when the bytes match a size that has some pixels, and keep both as they were given.
 
 Where the proofs stop:
-- They take the model as the meaning of legibility. A score is worked out before the blend is rounded to whole levels, and isn't measured on the preview. That a solid pixel shows what it scored, to within two levels, is only tested. On texture, a soft pixel can show much less than it scored, and the proofs only promise that each copy and the credit line change something. A score is also a mean, so part of a legible credit line may be lost in texture. NOTES.md has examples.
+- They take the model as the meaning of legibility. A score is worked out before the blend is rounded to whole levels, and isn't measured on the preview. That a solid pixel shows what it scored, to within two levels, is only tested. On texture, a soft pixel can show much less than it scored, and the proofs only promise that each copy and the credit line change something. For example, an even coverage of 160 scores 62 on the batch's foliage, where it reaches 40% of the visibility. A score is also a mean, so part of a legible copy, or of one piece of the credit line, may be lost in texture.
 - They rely on Stet's compiler and standard library, such as its sorting and its parallel loops, and on memory not running out. They say nothing about speed, or how much memory is used.
 
 Only tested:
