@@ -250,7 +250,7 @@ pub spec fn Scene.legibility(self, mask: Mask, left: Int, top: Int, hidden: [Rec
 // may be narrower.
 pub spec fn piece_count(mask: Mask) -> Int { (mask.width + mask.height - 1) / mask.height }
 
-pub spec fn piece_columns(mask: Mask, piece: Int) -> [Int] {
+spec fn piece_columns(mask: Mask, piece: Int) -> [Int] {
   range_list(piece * mask.height, min((piece + 1) * mask.height, mask.width))
 }
 

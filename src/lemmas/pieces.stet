@@ -93,6 +93,11 @@ pub proof fn calm_pieces_cost_nothing(line: Lettering, count: Int) {
       scene.visibility,
       scene.visibility,
     )
+
+    // A caller's search, which has no saved proofs, needs these two steps.
+    total = piece_weight(mask, count - 1)
+    prove scene.piece_points(mask, line.area.x, line.area.y, count - 1) == scene.visibility * total
+    prove total == 0 or scene.piece_score(mask, line.area.x, line.area.y, count - 1) == 100
   }
 }
 
