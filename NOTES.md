@@ -8,11 +8,13 @@ None.
 2. A pixel in a protected area is exactly as it was.
 3. No pixel is stamped more opaquely than my ceiling.
 4. The credit line is whole: no edge, protected area or copy of the mark cuts into it.
-5. Everything that's stamped is as legible as I asked. That includes every piece of the credit line that has any weight. If no placement is, I'm told so, and only then, and `best` is the highest `min_legibility` that would work.
-6. The fast code gives the same preview, scores and refusals as the plain version.
+5. Everything that's stamped is as legible as I asked. That includes every piece of the credit line that has any weight. If no placement is, I'm told that it's illegible, and only then.
+6. The fast code gives the same preview, scores, covers and refusals as the plain version.
 7. The copies have the mark's size, are inside the picture, and don't overlap.
 8. A valid call never panics.
 9. The credit line and each copy that's reported change the picture, however faint I ask them to be.
+10. In an accepted preview, every subject has at least my `min_cover`, and a copy of the mark has changed some pixel inside it. So a crop to a subject is never the original.
+11. I'm refused only if no placement would do. Each number in a refusal is the highest value of its option at which the same call would be stamped, or 0 if there's none.
 
 ## Other rules
 - A piece of the credit line counts however little weight it has. So a last piece that's one pixel wide, or one that holds only a full stop, can get a picture refused.
@@ -21,9 +23,11 @@ None.
 - The credit line adapts as the mark does, with the same visibility and ceiling.
 - Among grids that are equally good and equally central, the higher one wins, and then the one further left.
 - Among equal spots, the credit line prefers the bottom edge to the top, and then right, left and middle, in that order.
-- A protected area may be empty, overlap another, or stick out of the picture.
+- A protected area or a subject may be empty, overlap another, or stick out of the picture.
 - A mask's pixel adds nothing to the score if its coverage is under 12.
 - A blank mask scores 0, so a blank mark or credit line is refused as illegible.
 - Brightness is the Rec. 601 luma of the stored bytes, and blending is done on those bytes, with no gamma correction.
 - The ink turns from white to black at the gray from 104 to 152 that the picture has least of, so that a gray wall gets one ink.
-- If several refusals apply, the first of these is given: mark too large, credit too large, credit blocked, illegible.
+- If several refusals apply, the first of these is given: mark too large, credit too large, credit blocked, illegible, uncovered.
+- One subject that's empty, off the picture or wholly protected gets the call refused, whatever the options are.
+- The message of `illegible` says "the best scores" and gives `best`. With subjects, that's the best of the placements that cover them, so it can be 0 though others score well.
