@@ -241,6 +241,21 @@ pub spec fn Scene.points(self, mask: Mask, left: Int, top: Int, hidden: [Rect]) 
   weighed(mask, left, top, (x, y) => if is_in_any(hidden, x, y) { 0 } else { @clarity(x, y) })
 }
 
+// The same, if all that's outside `area` is hidden too.
+pub spec fn Scene.points_on(
+  self,
+  area: Rect,
+  mask: Mask,
+  left: Int,
+  top: Int,
+  hidden: [Rect],
+) -> Int {
+  opaque
+  weighed(mask, left, top, (x, y) => {
+    if is_inside(area, x, y) and not is_in_any(hidden, x, y) { @clarity(x, y) } else { 0 }
+  })
+}
+
 // The percentage of the visibility that's reached, averaged over the mask.
 pub spec fn Scene.legibility(self, mask: Mask, left: Int, top: Int, hidden: [Rect]) -> Int {
   percent(@points(mask, left, top, hidden), @visibility * total_coverage(mask))

@@ -83,19 +83,33 @@ fn is_inside(area: Rect, x: Int, y: Int) -> Bool {
   0 <= x - area.x < area.width and 0 <= y - area.y < area.height
 }
 
-pub fn legibility(surveyed: Survey, mask: Mask, area: Rect, hidden: [Rect]) -> Int {
-  var reached = 0, wanted = 0
-  for y in area.y..area.y + area.height {
-    for x in area.x..area.x + area.width {
-      coverage = Int(mask.at(x - area.x, y - area.y))
-      wanted += coverage * surveyed.strength.visibility
+// What a mask at `area` reaches on the pixels of `part` that aren't hidden.
+pub fn reached_on(part: Rect, surveyed: Survey, mask: Mask, area: Rect, hidden: [Rect]) -> Int {
+  var reached = 0
+  for y in max(area.y, part.y)..min(area.y + area.height, part.y + part.height) {
+    for x in max(area.x, part.x)..min(area.x + area.width, part.x + part.width) {
       if not hidden.any(hole => is_inside(hole, x, y)) {
+        coverage = Int(mask.at(x - area.x, y - area.y))
         reached += rounded(coverage * coverage, 255) * surveyed.clarity.at(x, y)
       }
     }
   }
 
-  if wanted == 0 { 0 } else { 100 * reached / wanted }
+  reached
+}
+
+// What it would have to reach to score 100.
+fn wanted_of(surveyed: Survey, mask: Mask) -> Int {
+  mask.values.sum(coverage => Int(coverage)) * surveyed.strength.visibility
+}
+
+pub fn legibility(surveyed: Survey, mask: Mask, area: Rect, hidden: [Rect]) -> Int {
+  wanted = wanted_of(surveyed, mask)
+  if wanted == 0 {
+    0
+  } else {
+    100 * reached_on(area, surveyed, mask, area, hidden) / wanted
+  }
 }
 
 // The lowest of the whole line's score and its pieces' scores. Each piece is as wide as the line is

@@ -1,4 +1,4 @@
-// Why a copy's points can be worked out in parts. These are only for proofs.
+// Why a copy's points can be worked out in parts. Apart from Measure, these are only for proofs.
 
 import ./image { Mask }
 import ./model { Scene, is_in_any, is_inside, weighed, weight }

@@ -7,6 +7,9 @@ pub type Coordinate = Int where -(1 << 56) <= it <= 1 << 56
 
 pub data Rect { x: Coordinate, y: Coordinate, width: Size, height: Size }
 
+// It has no pixels.
+pub const nowhere = Rect { x: 0, y: 0, width: 0, height: 0 }
+
 pub fn Rect.right(self) -> Int { @x + @width }
 pub fn Rect.bottom(self) -> Int { @y + @height }
 

@@ -165,7 +165,9 @@ pub fn Survey.new(seen: Glance, request: Request) -> Survey {
 // If the whole picture is swept, that takes care of the protected pixels too.
 type Jobs { busy: List<Rect>, protected: List<Rect>, is_whole: Bool = false }
 
-spec fn measure_of(is_whole: Bool) -> Measure {
+// A protected pixel loses all of its points, but those are left to other jobs unless the whole
+// picture is swept.
+fn measure_of(is_whole: Bool) -> Measure {
   if is_whole { :loss } else { :shortfall }
 }
 
@@ -245,7 +247,7 @@ fn Request.finding(self, jobs: Jobs, index: Size, busy: Flags, pivot: u8) -> Fin
   claim @is_finding(result, jobs, index, pivot)
 
   if jobs.busy.get(index) is some(area) {
-    return Finding { tally: @lost_in(area, pivot, jobs.is_whole) }
+    return Finding { tally: @swept(area, pivot, measure_of(jobs.is_whole)) }
   }
 
   if jobs.protected.get(index - jobs.busy.size) is some(area) {
@@ -256,49 +258,80 @@ fn Request.finding(self, jobs: Jobs, index: Size, busy: Flags, pivot: u8) -> Fin
   if busy.any_in(spot) { @busy_spot(spot, pivot) } else { @calm_spot(spot, pivot) }
 }
 
-// The points that are lost to texture. A protected pixel loses all of its points, but those are
-// left to other jobs unless the whole picture is swept.
-fn Request.lost_in(self, area: Rect, pivot: u8, is_whole: Bool) -> Tally {
-  spec part = part_of(@scene(pivot), measure_of(is_whole), [area], @protected)
+// Each copy has the points that it earns in `area`, without the credit line.
+pub spec fn Request.is_earned_in(self, tally: Tally, area: Rect, pivot: u8) -> Bool {
+  opaque
+  tally.is_within(@grid) and every column in 0..@grid.across.count {
+    every row in 0..@grid.down.count {
+      every at in 0..slots {
+        tally.points(column, row, at)
+          == if at >= steps * steps {
+            0
+          } else {
+            @scene(pivot)
+              .points_on(area, @mark.mask, @grid.left(column, at), @grid.top(row, at), @protected)
+          }
+      }
+    }
+  }
+}
 
-  proved require @is_sound(), plan.is_tiled(area, @picture.width, @picture.height)
+// The area may be empty, or stick out of the picture.
+pub fn Request.earned_in(self, area: Rect, pivot: u8) -> Tally {
+  proved require @is_sound()
+  claim @is_earned_in(result, area, pivot)
+
+  inside = area.overlap(Rect { x: 0, y: 0, width: @picture.width, height: @picture.height })
+    else return Tally.new(@grid, rect.nowhere)
+  @swept(inside, pivot, :clarity)
+}
+
+// The points in one measure of `area`, which is gone over pixel by pixel.
+fn Request.swept(self, area: Rect, pivot: u8, measure: Measure) -> Tally {
+  spec part = part_of(@scene(pivot), measure, [area], @protected)
+
+  proved require @is_sound(), area.is_part_of(@picture.width, @picture.height)
+  proved require measure is :clarity
+    or (measure is :shortfall | :loss and plan.is_tiled(area, @picture.width, @picture.height))
   claim @is_tally_of(result, part)
 
   holes = stencil.holes_in(@protected, area)
-  in_hole: u8 = if is_whole { @strength.visibility } else { 0 }
-  var lost = @empty_tally(area, proof_only(part))
-  var rows = Sweep.new(@picture, area, pivot, @strength), shortfall = sweep.block_for(area)
+  in_hole: u8 = if measure is :shortfall { 0 } else { @strength.visibility }
+  var found = @empty_tally(area, proof_only(part))
+  var rows = Sweep.new(@picture, area, pivot, @strength), block = sweep.block_for(area)
   while not rows.is_done() {
     invariant rows.area() == area
       and rows.scene() == @scene(pivot)
-      and sweep.is_block_for(shortfall, area)
-    invariant lost.is_for(@grid, area) and @has_points_in(lost, part.above(rows.top()))
+      and sweep.is_block_for(block, area)
+    invariant found.is_for(@grid, area) and @has_points_in(found, part.above(rows.top()))
 
-    rows.fill(edit shortfall)
-    spec filled = shortfall
+    rows.fill(edit block)
+    spec filled = block
     for index, hole in holes {
-      invariant shortfall.is_sound() and shortfall.is_placed_as(filled)
+      invariant block.is_sound() and block.is_placed_as(filled)
       invariant every y in filled.y..filled.y + filled.rows {
         every x in area.x..area.x + area.width {
-          shortfall.value(x, y)
+          block.value(x, y)
             == if is_in_any(holes[..index], x, y) { in_hole } else { filled.value(x, y) }
         }
       }
 
-      shortfall.fill(hole, in_hole)
+      block.fill(hole, in_hole)
     }
 
-    prove every y in shortfall.y..shortfall.y + shortfall.rows {
-      every x in 0..@picture.width { shortfall.value(x, y) == part.value(x, y) }
+    if measure is :clarity { block.subtract_from(@strength.visibility, area.width) }
+
+    prove every y in block.y..block.y + block.rows {
+      every x in 0..@picture.width { block.value(x, y) == part.value(x, y) }
     } by {
-      prove is_in_any([area], x, y) == shortfall.has_pixel(x, y)
+      prove is_in_any([area], x, y) == block.has_pixel(x, y)
     }
 
-    @add_block(edit lost, shortfall, proof_only(part), proof_only(area))
+    @add_block(edit found, block, proof_only(part), proof_only(area))
   }
 
-  proof tally_is_done(self, lost, part, area)
-  lost
+  proof tally_is_done(self, found, part, area)
+  found
 }
 
 inline fn Request.empty_tally(self, area: Rect, part: ProofOnly<Part>) -> Tally {
