@@ -31,21 +31,27 @@ pub type MinLegibility = settings.MinLegibility
 pub type Percent = score.Percent
 
 // The stamped picture, with the place and score of each copy of the mark, in reading order, and of
-// the credit line.
-pub data Preview { picture: Picture, copies: List<Imprint>, credit: Imprint }
+// the credit line. `covers` has the percentage of each subject that's legibly marked.
+pub data Preview {
+  picture: Picture,
+  copies: List<Imprint>,
+  credit: Imprint,
+  covers: List<Percent> = [],
+}
 
 // Finds the most legible placement for the mark and the credit line, and blends them in. Protected
-// areas may overlap, or stick out of the picture. If the caller doesn't use `picture` again, the
-// preview takes over its memory.
+// areas and subjects may be empty, overlap, or stick out of the picture. If the caller doesn't use
+// `picture` again, the preview takes over its memory.
 pub fn stamp(
   take picture: Picture,
   mark: Mask,
   credit: Mask,
   protected: [Rect] = [],
   options: Options = Options {},
+  subjects: [Rect] = [],
 ) -> Preview fails Refusal {
   spec original = old picture
-  spec task = model.Task { picture: original, mark, credit, protected, options }
+  spec task = model.Task { picture: original, mark, credit, protected, options, subjects }
 
   require mark.values.size <= image.most_in_mask, credit.values.size <= image.most_in_mask
 
@@ -140,7 +146,7 @@ pub fn stamp(
         is_changed_in(each.area, [result.credit.area], original, result.picture)
       }
   } by {
-    inked.placement_shows(task, result.copies, result.credit, result.picture)
+    inked.placement_shows(task, result.copies, result.credit, result.covers, result.picture)
   }
 
   // Each copy is the mark's size, and is inside the picture.
@@ -171,8 +177,10 @@ pub fn stamp(
     }
   }
 
-  // The scores are true, and no placement is better.
-  claim if succeeds { search.is_best_placement(result.copies, result.credit, task) }
+  // The scores and covers are true, and no placement is better.
+  claim if succeeds {
+    search.is_best_placement(result.copies, result.credit, result.covers, task)
+  }
 
   // It only refuses when it has to, and gives the first reason that applies.
   claim (fails :mark_too_large) == not task.mark_fits()
@@ -184,7 +192,7 @@ pub fn stamp(
 
   tested claim same as plain.stamp
 
-  (placement, pivot) = place(picture, mark, credit, protected, options)
+  (placement, pivot) = place(picture, mark, credit, protected, options, subjects)
   paint(edit picture, mark, credit, protected, placement, pivot, settings.strength_of(options))
-  Preview { picture, copies: placement.copies, credit: placement.credit }
+  Preview { picture, copies: placement.copies, credit: placement.credit, covers: placement.covers }
 }

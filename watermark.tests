@@ -146,6 +146,35 @@ test "a line is refused if any stretch that's twice its height is lost" (seed: u
     and best < 10
 }
 
+fn rect_at(x: Int, y: Int, width: Int, height: Int) -> Rect { Rect { x, y, width, height } }
+
+fn snow() -> Picture { flat_picture(300, 100, 240) }
+
+// A mark of 60 by 20, and a credit line of 80 by 10.
+fn stamp_on(
+  picture: Picture,
+  subjects: [Rect],
+  options: Options = Options {},
+  protected: [Rect] = [],
+) -> Preview {
+  stamp(picture, even_mask(60, 20), even_mask(80, 10), protected, options, subjects)
+}
+
+test "each subject is measured by itself, and its cover is reported in order" {
+  middle = rect_at(120, 40, 60, 20)
+  preview = stamp_on(snow(), [rect_at(90, 30, 120, 40), middle, middle, rect_at(120, -99, 60, 999)])
+  expect preview.copies.map(corner_and_score) == [(120, 40, 100)]
+  expect preview.covers == [25, 100, 100, 20]
+}
+
+test "what's protected or under the credit line still counts in a subject's size" {
+  (subject, half) = (rect_at(0, 0, 60, 20), rect_at(0, 0, 30, 20))
+  options = Options { min_legibility: 40 }
+  picture = flat_picture(60, 20, 240)
+  preview = stamp(picture, even_mask(60, 20), even_mask(12, 2), [half], options, [subject])
+  expect preview.covers == [48]
+}
+
 type Outcome = stamped(Preview) | refused(Refusal)
 
 fn outcome_of(attempt: fn() -> Preview fails Refusal) -> Outcome {
@@ -156,8 +185,16 @@ fn outcome_of(attempt: fn() -> Preview fails Refusal) -> Outcome {
 test "it stamps and refuses as the plain version does" (seed: u32) {
   var rng = random.new(seed)
   samples.Job { picture, mark, credit, protected, options } = samples.any_job(edit rng)
-  expected = outcome_of(() => plain.stamp(picture, mark, credit, protected, options))
+  expected = outcome_of(() => plain.stamp(picture, mark, credit, protected, options, []))
   expect outcome_of(() => stamp(picture, mark, credit, protected, options)) == expected
+}
+
+test "with subjects, it also gives the plain version's covers" (seed: u32) {
+  var rng = random.new(seed)
+  samples.Job { picture, mark, credit, protected, options } = samples.any_job(edit rng)
+  subjects = samples.scattered_rects(1 + rng.below(3), picture.width, picture.height, edit rng)
+  expected = outcome_of(() => plain.stamp(picture, mark, credit, protected, options, subjects))
+  expect outcome_of(() => stamp(picture, mark, credit, protected, options, subjects)) == expected
 }
 
 test "generated jobs are often stamped, and meet every kind of refusal" {
@@ -182,14 +219,14 @@ test "a picture that's split among threads comes out as the plain version's does
   protected = [Rect { x: 100, y: 50, width: 90, height: 80 }]
   options = Options { columns: 3, rows: 3, min_copies: 4, min_legibility: 20 }
   expect stamp(picture, mark, credit, protected, options)
-    == plain.stamp(picture, mark, credit, protected, options)
+    == plain.stamp(picture, mark, credit, protected, options, [])
 }
 
 test "a job with several bands and regions comes out as the plain version's does" (seed: u32) {
   set_time_limit(120s)
   var rng = random.new(seed)
   samples.Job { picture, mark, credit, protected, options } = samples.scattered_job(edit rng)
-  expected = outcome_of(() => plain.stamp(picture, mark, credit, protected, options))
+  expected = outcome_of(() => plain.stamp(picture, mark, credit, protected, options, []))
   expect outcome_of(() => stamp(picture, mark, credit, protected, options)) == expected
 }
 

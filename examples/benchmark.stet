@@ -15,7 +15,7 @@ fn main() {
     options = Options { columns: 3, rows: 5, min_copies: 10 }
 
     plain_start = Clock.monotonic()
-    expected = plain.stamp(photo, mark, credit, protected, options)
+    expected = plain.stamp(photo, mark, credit, protected, options, [])
     plain_time = Clock.monotonic() - plain_start
 
     var best_time = 1h

@@ -6,6 +6,7 @@ import ./paint { overlay_of }
 import ./pieces { Lettering }
 import ./points
 import ./rect { Rect }
+import ./score { Percent }
 import ./search { Imprint }
 
 // The two pictures differ somewhere in `area`, and not just in `others`.
@@ -65,12 +66,18 @@ spec fn is_stamped(after: Picture, scene: Scene, overlay: Overlay) -> Bool {
     and every at in 0..after.rgb.size { after.rgb[at] == model.stamped(scene, overlay, at) }
 }
 
-pub proof fn placement_shows(task: Task, copies: [Imprint], line: Imprint, after: Picture) {
+pub proof fn placement_shows(
+  task: Task,
+  copies: [Imprint],
+  line: Imprint,
+  covers: [Percent],
+  after: Picture,
+) {
   spec before = task.picture
   spec scene = task.scene()
   spec overlay = overlay_of(task.mark, copies, task.credit, line, task.protected)
 
-  require is_stamped(after, scene, overlay), search.is_best_placement(copies, line, task)
+  require is_stamped(after, scene, overlay), search.is_best_placement(copies, line, covers, task)
   require search.is_legible_enough(copies, line, task.options), search.are_in_order(copies)
   require search.is_whole(line.area, task.credit, before.width, before.height, task.protected)
   require every each in copies {

@@ -94,6 +94,15 @@ pub spec fn RowLevels.level(self, spot: Int, column: Int, at: Int) -> Int {
   if 0 <= offset < levels.size { levels[offset][at] } else { @bare_level(column, at) }
 }
 
+// One copy's levels, with the credit line at `spot`.
+pub inline fn RowLevels.with_line(self, spot: Size, column: Size) -> read Levels {
+  proved require spot < @hidden.size, column < @copies.size
+  claim every at in 0..slots { result[at] == @level(spot, column, at) }
+
+  hidden = @hidden[spot]
+  if hidden.levels.get(column - hidden.first_column) is some(left) { left } else { @copies[column] }
+}
+
 // Each spot's hidden copies are among the row's `columns`.
 pub spec fn RowLevels.has_shape(self, columns: Int, spots: Int) -> Bool {
   @copies.size == columns

@@ -327,6 +327,7 @@ pub spec data Task {
   credit: Mask,
   protected: List<Rect>,
   options: Options,
+  subjects: List<Rect>,
 }
 
 pub spec fn Task.scene(self) -> Scene {
@@ -416,6 +417,47 @@ pub spec fn Task.total(self, figure: Figure, spot: Int, shift: Int, level: Int) 
     range_list(0, @options.columns)
       .sum(column => worth(figure, @copy_score(spot, shift, column, row), level))
   })
+}
+
+// What one copy earns on a subject. Over the points that would score 100, that's its score there.
+pub spec fn Task.points_on(
+  self,
+  subject: Rect,
+  spot: Int,
+  shift: Int,
+  column: Int,
+  row: Int,
+) -> Int {
+  opaque
+  line = @spots().get(spot) else return 0
+  @scene().points_on(subject, @mark, @left(shift, column), @top(shift, row), @protected + [line])
+}
+
+// A copy that doesn't reach `level` is left out, and adds nothing.
+pub spec fn Task.stamped_points(self, subject: Rect, spot: Int, shift: Int, level: Int) -> Int {
+  opaque
+  range_list(0, @options.rows).sum(row => {
+    range_list(0, @options.columns).sum(column => {
+      if @copy_score(spot, shift, column, row) < level {
+        0
+      } else {
+        @points_on(subject, spot, shift, column, row)
+      }
+    })
+  })
+}
+
+pub spec fn pixels_in(picture: Picture, area: Rect) -> Int {
+  max(min(area.x + area.width, picture.width) - max(area.x, 0), 0)
+    * max(min(area.y + area.height, picture.height) - max(area.y, 0), 0)
+}
+
+// The percentage of a subject that's legibly marked. It's rounded down once, and capped.
+pub spec fn Task.cover(self, subject: Rect, spot: Int, shift: Int, level: Int) -> Int {
+  opaque
+  marked = @stamped_points(subject, spot, shift, level) * (@mark.width * @mark.height)
+  whole = @options.visibility * total_coverage(@mark) * pixels_in(@picture, subject)
+  min(percent(marked, whole), 100)
 }
 
 pub spec fn Task.needed(self) -> Int {

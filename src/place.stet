@@ -3,6 +3,7 @@
 part lemmas/place
 
 import parallel
+import ./cover { Subjects }
 import ./glance { Glance }
 import ./image { Mask, Picture }
 import ./layout { Grid }
@@ -23,8 +24,9 @@ pub fn place(
   credit: Mask,
   protected: [Rect],
   wanted: Options,
+  subjects: [Rect],
 ) -> (Placement, u8) fails Refusal {
-  spec task = Task { picture, mark, credit, protected, options: wanted }
+  spec task = Task { picture, mark, credit, protected, options: wanted, subjects }
 
   proved require mark.values.size <= image.most_in_mask, credit.values.size <= image.most_in_mask
   claim if succeeds {
@@ -41,7 +43,7 @@ pub fn place(
   }
 
   claim if succeeds {
-    search.is_best_placement(result.0.copies, result.0.credit, task)
+    search.is_best_placement(result.0.copies, result.0.credit, result.0.covers, task)
       and result.1 == model.pivot(picture)
   }
 
@@ -85,7 +87,8 @@ pub fn place(
   }
 
   proof scores_are_true(scores, request)
-  (search.best_placement(scores, wanted), glance.pivot)
+  measured = Subjects.new(request, subjects, glance.pivot, proof_only(task))
+  (search.best_placement(scores, measured, wanted), glance.pivot)
 }
 
 // The request is for the task, and the scores have what its survey found.

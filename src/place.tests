@@ -5,7 +5,7 @@ import ./search { Imprint }
 
 // Places a mark of 16 by 8 and a credit line of 20 by 4.
 fn place_bars(picture: Picture, protected: [Rect] = [], wanted: Options = Options {}) -> Placement {
-  place(picture, even_mask(16, 8), even_mask(20, 4), protected, wanted).0
+  place(picture, even_mask(16, 8), even_mask(20, 4), protected, wanted, []).0
 }
 
 fn snow() -> Picture { flat_picture(96, 48, 250) }
@@ -76,13 +76,13 @@ test "it places and refuses as the plain version does" (seed: u32) {
   job = samples.any_job(edit rng)
   surveyed = plain.survey_of(job.picture, options.strength_of(job.options))
   fast = Outcome.placed(
-    place(job.picture, job.mark, job.credit, job.protected, job.options).0
+    place(job.picture, job.mark, job.credit, job.protected, job.options, []).0
   ) catch refusal {
     :refused(refusal)
   }
 
   slow = Outcome.placed(
-    plain.best_placement(surveyed, job.mark, job.credit, job.protected, job.options)
+    plain.best_placement(surveyed, job.mark, job.credit, job.protected, job.options, [])
   ) catch refusal {
     :refused(refusal)
   }

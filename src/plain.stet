@@ -6,6 +6,7 @@ import ./image { Mask, Picture, Plane }
 import ./options { Options }
 import ./pixel { Strength }
 import ./rect { Rect }
+import ./score { Percent }
 import ./search { Imprint, Placement, Refusal }
 
 // What a mark would be up against at each pixel.
@@ -164,9 +165,34 @@ fn touches(area: Rect, protected: [Rect]) -> Bool {
   false
 }
 
-fn is_legible(placement: Placement, needed: Int, level: Int) -> Bool {
-  placement.credit.legibility >= level
-    and placement.copies.count(each => each.legibility >= level) >= needed
+// A copy of the mark, with what it reaches on each subject.
+type Trial { imprint: Imprint, on_subjects: List<Int> }
+
+// A placement, before any copy is left out, with its grid's squared distance from the center.
+type Candidate { copies: List<Trial>, credit: Imprint, off_center: Int }
+
+// What a cover is a share of: the mark's best score, its size, and each subject's size.
+type Sizes { wanted: Int, mark: Int, subjects: List<Int> }
+
+fn pixels_of(subject: Rect, width: Int, height: Int) -> Int {
+  (left, right) = (subject.x.clamp(0, width), (subject.x + subject.width).clamp(0, width))
+  (top, bottom) = (subject.y.clamp(0, height), (subject.y + subject.height).clamp(0, height))
+  (right - left) * (bottom - top)
+}
+
+// What's left of a candidate at `level`, unless the credit line or too many copies fall short.
+fn Candidate.at(self, level: Int, needed: Int, sizes: Sizes) -> Placement? {
+  if @credit.legibility < level { return none }
+  if @copies.count(each => each.imprint.legibility >= level) < needed { return none }
+
+  kept = @copies.filter(each => each.imprint.legibility >= level)
+  var covers = List<Percent>()
+  for index, pixels in sizes.subjects {
+    marked = 100 * i128(kept.sum(each => each.on_subjects[index])) * sizes.mark
+    covers.push(if pixels == 0 { 0 } else { Int(min(marked / sizes.wanted / pixels, 100)) })
+  }
+
+  Placement { copies: kept.map(each => each.imprint), credit: @credit, covers }
 }
 
 pub fn best_placement(
@@ -175,6 +201,7 @@ pub fn best_placement(
   credit: Mask,
   protected: [Rect],
   options: Options,
+  subjects: [Rect],
 ) -> Placement fails Refusal {
   (width, height) = (surveyed.clarity.width, surveyed.clarity.height)
   if options.columns > width / mark.width or options.rows > height / mark.height {
@@ -188,45 +215,50 @@ pub fn best_placement(
     .map(area => Imprint { area, legibility: line_legibility(surveyed, credit, area) })
   if lines.is_empty() { fail :credit_blocked }
 
-  // Each placement, with its grid's squared distance from the center.
-  var candidates = List<(Placement, Int)>()
+  var candidates = List<Candidate>()
   for down in 0..=8 {
     for across in 0..=8 {
       for line in lines {
-        var copies = List<Imprint>()
+        hidden = protected + [line.area]
+        var copies = List<Trial>()
         for y in starts(height, mark.height, options.rows, down) {
           for x in starts(width, mark.width, options.columns, across) {
             area = Rect { x, y, width: mark.width, height: mark.height }
-            score = legibility(surveyed, mark, area, protected + [line.area])
-            copies.push(Imprint { area, legibility: score })
+            copies.push(Trial {
+              imprint: Imprint { area, legibility: legibility(surveyed, mark, area, hidden) },
+              on_subjects: subjects.map(
+                subject => reached_on(subject, surveyed, mark, area, hidden)
+              ),
+            })
           }
         }
 
         off_center = (across - 4).pow(2) + (down - 4).pow(2)
-        candidates.push((Placement { copies, credit: line }, off_center))
+        candidates.push(Candidate { copies, credit: line, off_center })
       }
     }
   }
 
-  pick(candidates, options)
+  pick(candidates, options, Sizes {
+    wanted: wanted_of(surveyed, mark),
+    mark: mark.width * mark.height,
+    subjects: subjects.map(subject => pixels_of(subject, width, height)),
+  })
 }
 
-fn pick(candidates: [(Placement, Int)], options: Options) -> Placement fails Refusal {
+fn pick(candidates: [Candidate], options: Options, sizes: Sizes) -> Placement fails Refusal {
   needed = options.min_copies else (options.columns * options.rows)
 
   var level = 100
-  while level > 0 and not candidates.any(((placement, _)) => is_legible(placement, needed, level)) {
-    level -= 1
-  }
+  while level > 0 and candidates.all(each => each.at(level, needed, sizes) is none) { level -= 1 }
 
   if level < options.min_legibility { fail :illegible(level) }
 
   var ranked = List<(Placement, (Int, Int, Int))>()
-  for (placement, off_center) in candidates {
-    if not is_legible(placement, needed, options.min_legibility) { continue }
-    copies = placement.copies.filter(each => each.legibility >= options.min_legibility)
-    total = placement.credit.legibility + copies.sum(each => each.legibility)
-    ranked.push((Placement { ..placement, copies }, (-copies.size, -total, off_center)))
+  for candidate in candidates {
+    placement = candidate.at(options.min_legibility, needed, sizes) else continue
+    total = placement.credit.legibility + placement.copies.sum(each => each.legibility)
+    ranked.push((placement, (-placement.copies.size, -total, candidate.off_center)))
   }
 
   ranked.sorted_by(entry => entry.1)[0].0
@@ -246,10 +278,11 @@ pub fn stamp(
   credit: Mask,
   protected: [Rect],
   options: Options,
+  subjects: [Rect],
 ) -> Preview fails Refusal {
   strength = Strength { visibility: options.visibility, max_opacity: options.max_opacity }
   surveyed = survey_of(picture, strength)
-  placement = best_placement(surveyed, mark, credit, protected, options)
+  placement = best_placement(surveyed, mark, credit, protected, options, subjects)
 
   var rgb = List<u8>()
   for y in 0..picture.height {
@@ -282,5 +315,6 @@ pub fn stamp(
     picture: Picture { ..picture, rgb },
     copies: placement.copies,
     credit: placement.credit,
+    covers: placement.covers,
   }
 }

@@ -78,8 +78,7 @@ pub fn thin_rects(count: Size, width: Size, height: Size, edit rng: random.Rng) 
 
 // A copy that can't reach a tally's area has no points in it.
 pub fn points_of(tally: Tally, column: Size, row: Size, shift: Shift) -> Int {
-  is_near = tally.first_column <= column < tally.end_column and tally.has_row(row)
-  if is_near { tally.at(column, row)[shift.index()] } else { 0 }
+  tally.points_of(column, row)[shift.index()]
 }
 
 pub data Job { picture: Picture, mark: Mask, credit: Mask, protected: List<Rect>, options: Options }

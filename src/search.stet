@@ -2,6 +2,7 @@
 
 import parallel
 import ./counts
+import ./cover { Subjects }
 import ./image { Mask, Side }
 import ./layout { Grid, Shift, steps }
 import ./levels as scoring { RowLevels, Scores, Spot }
@@ -13,7 +14,7 @@ import ./score { Percent }
 // One copy of the mark, or the credit line.
 pub data Imprint { area: Rect, legibility: Percent }
 
-pub data Placement { copies: List<Imprint>, credit: Imprint }
+pub data Placement { copies: List<Imprint>, credit: Imprint, covers: List<Percent> = [] }
 
 pub type Refusal =
   | mark_too_large            // The grid of copies doesn't fit in the picture.
@@ -89,11 +90,24 @@ spec fn is_copy_at(
     and each.legibility == task.copy_score(spot, shift, column, row)
 }
 
-pub spec fn is_best_placement(copies: [Imprint], credit: Imprint, task: Task) -> Bool {
+// These are the subjects' true covers in that placement.
+pub spec fn are_covers(covers: [Percent], task: Task, spot: Int, shift: Int) -> Bool {
+  covers.size == task.subjects.size and every index, subject in task.subjects {
+    covers[index] == task.cover(subject, spot, shift, task.options.min_legibility)
+  }
+}
+
+pub spec fn is_best_placement(
+  copies: [Imprint],
+  credit: Imprint,
+  covers: [Percent],
+  task: Task,
+) -> Bool {
   any spot in 0..task.spots().size {
     any shift in 0..81 {
       task.is_best(spot, shift, task.options.min_legibility)
         and is_placed(copies, credit, task, spot, shift)
+        and are_covers(covers, task, spot, shift)
     }
   }
 }
@@ -158,12 +172,16 @@ fn is_unprotected(spot: Rect, protected: [Rect]) -> Bool {
   true
 }
 
-pub fn best_placement(scores: Scores, options: Options) -> Placement fails Refusal {
-  proved require scores.are_true(), scores.task.options == options
+pub fn best_placement(scores: Scores, subjects: Subjects, options: Options) -> Placement
+    fails Refusal {
+  proved require scores.are_true(), scores.task.options == options, subjects.task == scores.task
   claim never panics
   claim succeeds == scores.task.can_reach(options.min_legibility)
   claim succeeds or (fails :illegible(best) and is_out_of_reach(scores.task, best))
-  claim if succeeds { is_best_placement(result.copies, result.credit, scores.task) }
+  claim if succeeds {
+    is_best_placement(result.copies, result.credit, result.covers, scores.task)
+  }
+
   claim if succeeds { is_legible_enough(result.copies, result.credit, options) }
   claim if succeeds { scores.task.spots().has(result.credit.area) }
   claim if succeeds {
@@ -186,7 +204,8 @@ pub fn best_placement(scores: Scores, options: Options) -> Placement fails Refus
   copies = search.legible_copies(scores.grid, choice, options.min_legibility)
   credit = scores.spots[choice.spot].line
   prove is_placed(copies, credit, scores.task, choice.spot, choice.shift.index())
-  Placement { copies, credit }
+  covers = subjects.covers(rows, choice.spot, choice.shift.index(), u8(options.min_legibility))
+  Placement { copies, credit, covers }
 }
 
 // Every placement's true scores, and how many copies have to be legible.
@@ -212,9 +231,8 @@ fn Search.legible_copies(self, grid: Grid, choice: Choice, level: Percent) -> Li
   for row, levels in @rows {
     invariant are_in_order(copies)
 
-    hidden = levels.hidden[choice.spot]
     spec first = copies.size
-    for column, bare in levels.copies {
+    for column in 0..levels.copies.size {
       invariant copies.size == first + counts.row_total(levels, column, spot, :copies, at, level)
       invariant every each in copies {
         each.legibility >= level and grid.holds(each.area) and is_copy(each, @task, spot, at)
@@ -226,12 +244,7 @@ fn Search.legible_copies(self, grid: Grid, choice: Choice, level: Percent) -> Li
             and each.area.right() <= grid.across.position(column, shift.across))
       }
 
-      legibility = if hidden.levels.get(column - hidden.first_column) is some(left) {
-        left[at]
-      } else {
-        bare[at]
-      }
-
+      legibility = levels.with_line(choice.spot, column)[at]
       prove legibility == levels.level(spot, column, at) == @task.copy_score(spot, at, column, row)
       if legibility >= level {
         found = Imprint { area: grid.area(column, row, choice.shift), legibility }

@@ -120,6 +120,17 @@ pub inline fn Tally.at(self, column: Size, row: Size) -> read Points {
   @copies[@index_of(column, row)]
 }
 
+// The same for any copy. One that the tally doesn't have has no points.
+pub inline fn Tally.points_of(self, column: Size, row: Size) -> Points {
+  claim every at in 0..slots { result[at] == @points(column, row, at) }
+
+  if @first_column <= column < @end_column and @has_row(row) {
+    @at(column, row)
+  } else {
+    [0; slots]
+  }
+}
+
 inline fn Tally.index_of(self, column: Size, row: Size) -> Size {
   proved require @has(column, row)
   claim result == @place(column, row) < @copies.size

@@ -83,7 +83,7 @@ fn compare(kind: Kind, width: Size, height: Size, edit rng: random.Rng) -> Bool 
   protected =
     List.filled_by(rng.below(kind.most_areas + 1), _ => any_area(kind, width, height, edit rng))
 
-  expected = outcome_of(() => plain.stamp(picture, mark, credit, protected, options))
+  expected = outcome_of(() => plain.stamp(picture, mark, credit, protected, options, []))
   if outcome_of(() => watermark.stamp(picture, mark, credit, protected, options)) != expected {
     fail error.other("the two versions differ on a picture of {width} by {height}")
   }
