@@ -28,6 +28,7 @@ pub type Coordinate = rect.Coordinate
 pub type Visibility = pixel.Visibility
 pub type Count = settings.Count
 pub type MinLegibility = settings.MinLegibility
+pub type MinCover = settings.MinCover
 pub type Percent = score.Percent
 
 // The stamped picture, with the place and score of each copy of the mark, in reading order, and of
@@ -39,9 +40,10 @@ pub data Preview {
   covers: List<Percent> = [],
 }
 
-// Finds the most legible placement for the mark and the credit line, and blends them in. Protected
-// areas and subjects may be empty, overlap, or stick out of the picture. If the caller doesn't use
-// `picture` again, the preview takes over its memory.
+// Finds the most legible placement for the mark and the credit line, and blends them in. If there
+// are subjects, it's the legible one that covers them best. Protected areas and subjects may be
+// empty, overlap, or stick out of the picture. If the caller doesn't use `picture` again, the
+// preview takes over its memory.
 pub fn stamp(
   take picture: Picture,
   mark: Mask,
@@ -187,8 +189,17 @@ pub fn stamp(
   claim (fails :credit_too_large) == (task.mark_fits() and not task.credit_fits())
   claim (fails :credit_blocked)
     == (task.mark_fits() and task.credit_fits() and task.spots().is_empty())
-  claim succeeds == (task.mark_fits() and task.can_reach(options.min_legibility))
+  claim (fails :illegible(_))
+    == (task.mark_fits()
+      and not task.spots().is_empty()
+      and not task.can_reach(options.min_legibility))
+  claim succeeds == (task.mark_fits() and task.can_cover(options.min_legibility, options.min_cover))
+
+  // Each number in a refusal is the highest that would work.
   claim if fails :illegible(best) { search.is_out_of_reach(task, best) }
+  claim if fails :uncovered(cover, legibility) {
+    search.is_highest_cover(task, cover) and search.is_out_of_reach(task, legibility)
+  }
 
   tested claim same as plain.stamp
 

@@ -175,6 +175,131 @@ test "what's protected or under the credit line still counts in a subject's size
   expect preview.covers == [48]
 }
 
+fn product() -> Rect { rect_at(90, 20, 120, 60) }
+
+// The product is a checker of two grays, and so is the rest of the picture.
+fn product_shot(inside: [Int; 2], outside: [Int; 2] = [240, 240]) -> Picture {
+  gray_picture(
+    300,
+    100,
+    (x, y) => (if product().contains(x, y) { inside } else { outside })[(x + y) % 2],
+  )
+}
+
+fn expect_placed(
+  preview: Preview,
+  copies: [(Int, Int, Int)],
+  covers: [Int],
+  line: (Int, Int, Int) = (212, 82, 100),
+) {
+  expect preview.copies.map(corner_and_score) == copies
+  expect preview.covers.map(cover => Int(cover)) == covers
+  expect corner_and_score(preview.credit) == line
+}
+
+test "the mark goes to the subject, of which only the part in the picture counts" {
+  expect_placed(stamp_on(snow(), [rect_at(20, 10, 100, 40)]), [(60, 30, 100)], [30])
+  expect_placed(stamp_on(snow(), [rect_at(-50, -50, 150, 90)]), [(30, 20, 100)], [30])
+}
+
+test "with no subject, min_cover changes nothing" {
+  expect_placed(stamp_on(snow(), [], Options { min_cover: each(1, 10, 100) }), [(120, 40, 100)], [])
+}
+
+test "the mark lands on a busy product, though it's more legible beside it" {
+  picture = product_shot([150, 250])
+  expect_placed(stamp_on(picture, [product()]), [(90, 20, 86)], [14])
+  expect_placed(stamp_on(picture, []), [(30, 40, 100)], [])
+}
+
+test "a product that's too busy is refused, with two ways out that both work" {
+  (picture, options) = (product_shot([100, 220]), Options { min_cover: 8 })
+  expect stamp_on(picture, [product()], options) fails :uncovered(4, 51)
+  expect_placed(stamp_on(picture, [product()], Options { min_cover: 4 }), [(90, 10, 76)], [4])
+  expect_placed(
+    stamp_on(picture, [product()], Options { ..options, min_legibility: 51 }),
+    [(90, 20, 51)],
+    [8],
+  )
+}
+
+test "an illegible picture's best level allows for the subjects" {
+  (picture, options) =
+    (product_shot([100, 220], [150, 250]), Options { min_cover: 8, min_legibility: 90 })
+  expect stamp_on(picture, [product()], options) fails :illegible(50)
+  expect stamp_on(picture, [], options) fails :illegible(81)
+}
+
+test "a copy that's left out adds nothing to a cover" {
+  (picture, options) = (product_shot([80, 240]), Options { columns: 3, rows: 3, min_copies: 6 })
+  expect stamp_on(picture, [product()], options) fails :uncovered(8, 50)
+
+  scores = [100, 100, 100, 100, 50, 91, 100, 65, 78]
+  copies = List.filled_by(9, index => (100 * (index % 3), 33 * (index / 3), scores[index]))
+  expect_placed(stamp_on(picture, [product()], Options { ..options, min_legibility: 50 }), copies, [
+    16,
+  ])
+}
+
+test "the least covered subject decides" {
+  near = [rect_at(30, 30, 60, 40), rect_at(100, 40, 20, 10)]
+  expect_placed(stamp_on(snow(), near), [(60, 40, 100)], [25, 100])
+
+  apart = [rect_at(0, 0, 60, 40), rect_at(200, 0, 60, 40)]
+  expect stamp_on(snow(), apart) fails :uncovered(0, 0)
+  expect_placed(
+    stamp_on(snow(), apart, Options { columns: 2 }),
+    [(22, 20, 100), (172, 20, 100)],
+    [31, 26],
+  )
+}
+
+test "a protected area hides the mark on a subject" {
+  subject = rect_at(120, 40, 60, 20)
+  expect_placed(
+    stamp_on(snow(), [subject], protected: [rect_at(120, 40, 15, 20)]),
+    [(120, 40, 75)],
+    [75],
+  )
+  expect stamp_on(snow(), [subject], protected: [subject]) fails :uncovered(0, 0)
+}
+
+test "a subject with no pixel in the picture can't be covered" {
+  far = 1 << 56
+  subject = each(
+    rect_at(300, 0, 60, 20),
+    rect_at(130, 45, 0, 9),
+    rect_at(-far, -far, far, far),
+    rect_at(far, far, far, far),
+  )
+  expect stamp_on(snow(), [subject]) fails :uncovered(0, 0)
+}
+
+test "a subject may be as large as its type allows" {
+  huge = rect_at(-5, -5, 1 << 56, 1 << 56)
+  expect_placed(stamp_on(snow(), [huge], Options { min_cover: 4 }), [(120, 40, 100)], [4])
+}
+
+test "the credit line moves off a subject if it can, and otherwise hides the mark there" {
+  corner = rect_at(240, 80, 60, 20)
+  expect_placed(stamp_on(snow(), [corner]), [(240, 80, 100)], [100], (8, 82, 100))
+
+  edges = [rect_at(0, 0, 300, 20), rect_at(0, 80, 200, 20)]
+  expect_placed(
+    stamp_on(snow(), [corner], Options { min_legibility: 50 }, edges),
+    [(240, 80, 56)],
+    [56],
+  )
+}
+
+test "only a mark's ink covers a subject, and a cover is capped at 100" {
+  gapped =
+    Mask.new(60, 20, List.filled_by(60 * 20, at => u8(if at % 60 is 15..=44 { 0 } else { 255 })))
+  (subject, x) = each((rect_at(135, 40, 30, 20), 90), (rect_at(120, 40, 15, 20), 120))
+  preview = stamp(snow(), gapped, even_mask(80, 10), subjects: [subject])
+  expect_placed(preview, [(x, 40, 100)], [100])
+}
+
 type Outcome = stamped(Preview) | refused(Refusal)
 
 fn outcome_of(attempt: fn() -> Preview fails Refusal) -> Outcome {
@@ -189,10 +314,10 @@ test "it stamps and refuses as the plain version does" (seed: u32) {
   expect outcome_of(() => stamp(picture, mark, credit, protected, options)) == expected
 }
 
-test "with subjects, it also gives the plain version's covers" (seed: u32) {
+test "with subjects, it also gives the plain version's covers and refusals" (seed: u32) {
   var rng = random.new(seed)
-  samples.Job { picture, mark, credit, protected, options } = samples.any_job(edit rng)
-  subjects = samples.scattered_rects(1 + rng.below(3), picture.width, picture.height, edit rng)
+  (job, subjects) = samples.job_with_subjects(edit rng)
+  samples.Job { picture, mark, credit, protected, options } = job
   expected = outcome_of(() => plain.stamp(picture, mark, credit, protected, options, subjects))
   expect outcome_of(() => stamp(picture, mark, credit, protected, options, subjects)) == expected
 }
@@ -270,4 +395,7 @@ test "only covered, unprotected pixels change, and none by more than the ceiling
 test "a refusal explains itself" {
   expect "{Refusal.illegible(47)}"
     == "no placement is legible enough: the best scores 47 out of 100"
+  expect "{Refusal.uncovered(4, 51)}"
+    == "no legible placement covers every subject enough: the highest min_cover that would work "
+      + "is 4, and the highest min_legibility is 51, where 0 means none"
 }

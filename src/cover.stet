@@ -11,6 +11,9 @@ import ./tally { Tally }
 
 const shifts = steps * steps
 
+// A cover at each shift.
+pub type Covers = [Percent; shifts]
+
 // How many of a subject's pixels are in the picture, the points that each copy earns on it, and
 // those of them that the credit line would hide from each spot.
 type Subject { pixels: Size, earned: Tally, hidden: List<Tally> }
@@ -47,6 +50,17 @@ fn Subject.new(request: Request, area: Rect, pivot: u8) -> Subject {
 // Each subject's cover in one placement, if the copies that reach `level` are stamped.
 pub fn Subjects.covers(self, rows: [RowLevels], spot: Size, at: Size, level: u8) -> List<Percent> {
   @all.map(subject => @cover(subject, subject.stamped_points(rows, spot, level)[at]))
+}
+
+// The cover of the least covered subject, which is 100 if there's none.
+pub fn Subjects.least_covers(self, rows: [RowLevels], spot: Size, level: u8) -> Covers {
+  var least: Covers = [100; shifts]
+  for subject in @all {
+    points = subject.stamped_points(rows, spot, level)
+    for at in 0..shifts { least[at] = min(least[at], @cover(subject, points[at])) }
+  }
+
+  least
 }
 
 fn Subjects.cover(self, subject: Subject, points: Int) -> Percent {

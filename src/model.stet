@@ -460,6 +460,19 @@ pub spec fn Task.cover(self, subject: Rect, spot: Int, shift: Int, level: Int) -
   min(percent(marked, whole), 100)
 }
 
+// The lowest cover among the first `count` subjects, or 100 if there are none.
+pub spec fn Task.lowest_cover(self, spot: Int, shift: Int, level: Int, count: Int) -> Int {
+  if not (0 < count <= @subjects.size) { return 100 }
+  min(
+    @lowest_cover(spot, shift, level, count - 1),
+    @cover(@subjects[count - 1], spot, shift, level),
+  )
+}
+
+pub spec fn Task.least_cover(self, spot: Int, shift: Int, level: Int) -> Int {
+  @lowest_cover(spot, shift, level, @subjects.size)
+}
+
 pub spec fn Task.needed(self) -> Int {
   if @options.min_copies is some(count) { count } else { @options.columns * @options.rows }
 }
@@ -475,10 +488,21 @@ pub spec fn Task.can_reach(self, level: Int) -> Bool {
   }
 }
 
-// The most legible copies win, then the highest total score, and then the most central grid. After
-// that, the earlier shift and the earlier spot do.
-pub spec fn Task.rank(self, spot: Int, shift: Int, level: Int) -> (Int, Int, Int) {
+// Some placement would do, if `min_legibility` were `level` and `min_cover` were `cover`.
+pub spec fn Task.can_cover(self, level: Int, cover: Int) -> Bool {
+  any spot in 0..@spots().size {
+    any shift in 0..81 {
+      @is_legible(spot, shift, level) and @least_cover(spot, shift, level) >= cover
+    }
+  }
+}
+
+// The best cover for the least covered subject wins, then the most legible copies, then the highest
+// total score, and then the most central grid. After that, the earlier shift and the earlier spot
+// do.
+pub spec fn Task.rank(self, spot: Int, shift: Int, level: Int) -> (Int, Int, Int, Int) {
   (
+    @least_cover(spot, shift, level),
     @total(:copies, spot, shift, level),
     @total(:scores, spot, shift, level) + @credit_score(spot),
     -tie_break(spot, shift),

@@ -6,6 +6,9 @@ pub type Count = Size where it >= 1
 // It can't be 0, or a copy that's wholly hidden would count as legible.
 pub type MinLegibility = Percent where it >= 1
 
+// It can't be 0, or a subject with no mark on it would count as covered.
+pub type MinCover = Percent where it >= 1
+
 pub data Options {
   // How many of the 255 levels of brightness the mark should stand out by, on top of any texture.
   visibility: Visibility = 40,
@@ -21,6 +24,8 @@ pub data Options {
   min_copies: Count? = none,
   // The pixels between the credit line and the picture's edge, as far as there's room for them.
   credit_margin: Size = 8,
+  // The percentage of each subject that has to be legibly marked.
+  min_cover: MinCover = 10,
 } where (min_copies else 1) <= i128(columns) * i128(rows), "min_copies is more than the grid holds"
 
 pub fn strength_of(options: Options) -> Strength {

@@ -51,8 +51,15 @@ pub fn place(
   claim (fails :credit_too_large) == (task.mark_fits() and not task.credit_fits())
   claim (fails :credit_blocked)
     == (task.mark_fits() and task.credit_fits() and task.spots().is_empty())
-  claim succeeds == (task.mark_fits() and task.can_reach(wanted.min_legibility))
+  claim (fails :illegible(_))
+    == (task.mark_fits()
+      and not task.spots().is_empty()
+      and not task.can_reach(wanted.min_legibility))
+  claim succeeds == (task.mark_fits() and task.can_cover(wanted.min_legibility, wanted.min_cover))
   claim if fails :illegible(best) { search.is_out_of_reach(task, best) }
+  claim if fails :uncovered(cover, legibility) {
+    search.is_highest_cover(task, cover) and search.is_out_of_reach(task, legibility)
+  }
 
   (width, height) = (picture.width, picture.height)
   if not layout.grid_fits(width, height, mark, wanted) { fail :mark_too_large }

@@ -246,22 +246,40 @@ pub fn best_placement(
   })
 }
 
+fn least_cover(placement: Placement) -> Int { placement.covers.min() else 100 }
+
+// The first of 100, 99 and so on that works, or else 0.
+fn highest(works: fn(Int) -> Bool) -> Int {
+  for value in reverse 1..101 {
+    if works(value) { return value }
+  }
+
+  0
+}
+
 fn pick(candidates: [Candidate], options: Options, sizes: Sizes) -> Placement fails Refusal {
   needed = options.min_copies else (options.columns * options.rows)
 
-  var level = 100
-  while level > 0 and candidates.all(each => each.at(level, needed, sizes) is none) { level -= 1 }
-
-  if level < options.min_legibility { fail :illegible(level) }
-
-  var ranked = List<(Placement, (Int, Int, Int))>()
+  var ranked = List<(Placement, (Int, Int, Int, Int))>()
   for candidate in candidates {
     placement = candidate.at(options.min_legibility, needed, sizes) else continue
     total = placement.credit.legibility + placement.copies.sum(each => each.legibility)
-    ranked.push((placement, (-placement.copies.size, -total, candidate.off_center)))
+    ranked.push(
+      (placement, (-least_cover(placement), -placement.copies.size, -total, candidate.off_center))
+    )
   }
 
-  ranked.sorted_by(entry => entry.1)[0].0
+  cover = highest(value => ranked.any(entry => least_cover(entry.0) >= value))
+  if cover >= options.min_cover { return ranked.sorted_by(entry => entry.1)[0].0 }
+
+  level = highest(value => {
+    candidates.any(each => {
+      each.at(value, needed, sizes) is some(found) and least_cover(found) >= options.min_cover
+    })
+  })
+
+  if ranked.is_empty() { fail :illegible(level) }
+  fail :uncovered(cover, level)
 }
 
 fn coverage_at(x: Int, y: Int, mark: Mask, credit: Mask, placement: Placement) -> Int {

@@ -110,6 +110,30 @@ pub fn scattered_job(edit rng: random.Rng) -> Job {
   }
 }
 
+// A small job with one to three subjects. Some are stamped, and the rest are mostly refused as
+// illegible or uncovered.
+pub fn job_with_subjects(edit rng: random.Rng) -> (Job, List<Rect>) {
+  var job = any_job(edit rng)
+  job.options.min_cover = 1 + rng.below([5, 30, 100][rng.below(3)])
+  (width, height) = (job.picture.width, job.picture.height)
+  subjects = List.filled_by(1 + rng.below(3), _ => {
+    area = scattered_rects(1, width, height, edit rng)[0]
+    if rng.below(4) == 0 {
+      area
+    } else {
+      Rect {
+        ..area,
+        x: area.x / 2,
+        y: area.y / 2,
+        width: area.width + width / 3,
+        height: area.height + height / 3,
+      }
+    }
+  })
+
+  (job, subjects)
+}
+
 // A small job. Many of them succeed, and the rest are refused for every reason that there is.
 pub fn any_job(edit rng: random.Rng) -> Job {
   (width, height) = (1 + rng.below(100), 1 + rng.below(30))

@@ -17,10 +17,14 @@ pub data Imprint { area: Rect, legibility: Percent }
 pub data Placement { copies: List<Imprint>, credit: Imprint, covers: List<Percent> = [] }
 
 pub type Refusal =
-  | mark_too_large            // The grid of copies doesn't fit in the picture.
-  | credit_too_large          // The credit line is wider or taller than the picture.
-  | credit_blocked            // Every spot for the credit line touches a protected area.
-  | illegible(best: Percent)  // `best` is the highest min_legibility that some placement reaches.
+  | mark_too_large    // The grid of copies doesn't fit in the picture.
+  | credit_too_large  // The credit line is wider or taller than the picture.
+  | credit_blocked    // Every spot for the credit line touches a protected area.
+  // No placement is legible. `best` is the highest min_legibility that would work, or else 0.
+  | illegible(best: Percent)
+  // No legible placement covers every subject enough. These are the highest min_cover and the
+  // highest min_legibility that would work, if just that option were changed, or else 0.
+  | uncovered(cover: Percent, legibility: Percent)
 
 pub Refusal is Shown {
   fn text(self) -> LogLine {
@@ -29,6 +33,9 @@ pub Refusal is Shown {
       :credit_too_large => "the credit line doesn't fit in the picture"
       :credit_blocked => "every spot for the credit line touches a protected area"
       :illegible(best) => "no placement is legible enough: the best scores {best} out of 100"
+      :uncovered(cover, legibility) => {
+        "no legible placement covers every subject enough: the highest min_cover that would work is {cover}, and the highest min_legibility is {legibility}, where 0 means none"
+      }
     }
   }
 }
@@ -112,15 +119,23 @@ pub spec fn is_best_placement(
   }
 }
 
-// No placement reaches the level that's asked for, or any above `best`. One does reach `best`,
+// No placement would do at the level that's asked for, or at any above `best`. One would at `best`,
 // unless that's 0.
 pub spec fn is_out_of_reach(task: Task, best: Int) -> Bool {
   best < task.options.min_legibility
-    and (best == 0 or task.can_reach(best))
-    and every level in best + 1..101 { not task.can_reach(level) }
+    and (best == 0 or task.can_cover(best, task.options.min_cover))
+    and every level in best + 1..101 { not task.can_cover(level, task.options.min_cover) }
 }
 
-type Choice { shift: Shift, spot: Size }
+// The same for the cover that's asked for.
+pub spec fn is_highest_cover(task: Task, best: Int) -> Bool {
+  best < task.options.min_cover
+    and (best == 0 or task.can_cover(task.options.min_legibility, best))
+    and every cover in best + 1..101 { not task.can_cover(task.options.min_legibility, cover) }
+}
+
+// `cover` is that of the least covered subject.
+type Choice { shift: Shift, spot: Size, cover: Percent }
 
 // The spots where the credit line would be whole.
 pub fn credit_spots(
@@ -176,8 +191,13 @@ pub fn best_placement(scores: Scores, subjects: Subjects, options: Options) -> P
     fails Refusal {
   proved require scores.are_true(), scores.task.options == options, subjects.task == scores.task
   claim never panics
-  claim succeeds == scores.task.can_reach(options.min_legibility)
-  claim succeeds or (fails :illegible(best) and is_out_of_reach(scores.task, best))
+  claim succeeds == scores.task.can_cover(options.min_legibility, options.min_cover)
+  claim (fails :illegible(_)) == not scores.task.can_reach(options.min_legibility)
+  claim succeeds
+    or (fails :illegible(best) and is_out_of_reach(scores.task, best))
+    or (fails :uncovered(cover, level)
+      and is_highest_cover(scores.task, cover)
+      and is_out_of_reach(scores.task, level))
   claim if succeeds {
     is_best_placement(result.copies, result.credit, result.covers, scores.task)
   }
@@ -197,9 +217,12 @@ pub fn best_placement(scores: Scores, subjects: Subjects, options: Options) -> P
     parallel.filled_by(options.rows, row => scores.levels_on(row))
   }
 
-  search = Search { rows, spots: scores.spots, needed, task: scores.task }
+  search = Search { rows, spots: scores.spots, subjects, needed, task: scores.task }
   choice = search.best_choice(options.min_legibility)
-    else fail :illegible(search.best_level(options.min_legibility))
+    else fail :illegible(search.best_level(options.min_legibility, options.min_cover))
+  if choice.cover < options.min_cover {
+    fail :uncovered(choice.cover, search.best_level(options.min_legibility, options.min_cover))
+  }
 
   copies = search.legible_copies(scores.grid, choice, options.min_legibility)
   credit = scores.spots[choice.spot].line
@@ -208,10 +231,16 @@ pub fn best_placement(scores: Scores, subjects: Subjects, options: Options) -> P
   Placement { copies, credit, covers }
 }
 
-// Every placement's true scores, and how many copies have to be legible.
-type Search { rows: [RowLevels], spots: [Spot], needed: Int, task: ProofOnly<Task> }
+// Every placement's true scores and covers, and how many copies have to be legible.
+type Search {
+  rows: [RowLevels],
+  spots: [Spot],
+  subjects: read Subjects,
+  needed: Int,
+  task: ProofOnly<Task>,
+}
   claim counts.are_rows_of(@rows, @task) and scoring.are_spots_of(@spots, @task)
-  claim @needed == @task.needed()
+  claim @needed == @task.needed() and @subjects.task == @task
 
 // The copies that reach `level` in the chosen placement.
 fn Search.legible_copies(self, grid: Grid, choice: Choice, level: Percent) -> List<Imprint> {
@@ -258,30 +287,35 @@ fn Search.legible_copies(self, grid: Grid, choice: Choice, level: Percent) -> Li
   copies
 }
 
-// The highest level that some placement reaches, given that none reaches `refused`.
-fn Search.best_level(self, refused: Percent) -> Percent {
-  proved require refused >= 1, not @task.can_reach(refused)
-  claim result < refused and (result == 0 or @task.can_reach(result))
-  claim every level in result + 1..101 { not @task.can_reach(level) } by {
-    lower_is_reached(@task, result + 1, level)
+// The highest level at which some placement is legible and has that cover, given that none does at
+// `refused`. A lower level leaves out fewer copies, so it never has less cover.
+fn Search.best_level(self, refused: Percent, cover: Percent) -> Percent {
+  proved require refused >= 1, not @task.can_cover(refused, cover)
+  claim result < refused and (result == 0 or @task.can_cover(result, cover))
+  claim every level in result + 1..101 { not @task.can_cover(level, cover) } by {
+    lower_is_reached(@task, result + 1, level, cover)
   }
 
   var low: Percent = 0, high = refused
   while low + 1 < high {
     invariant low < high <= refused
-      and (low == 0 or @task.can_reach(low))
-      and not @task.can_reach(high)
+      and (low == 0 or @task.can_cover(low, cover))
+      and not @task.can_cover(high, cover)
 
     middle = (low + high) / 2
-    if @best_choice(middle) is none { high = middle } else { low = middle }
+    if @best_choice(middle) is some(choice) and choice.cover >= cover {
+      low = middle
+    } else {
+      high = middle
+    }
   }
 
   low
 }
 
-proof fn lower_is_reached(task: Task, low: Int, high: Int) {
+proof fn lower_is_reached(task: Task, low: Int, high: Int, cover: Int) {
   require low <= high
-  claim if task.can_reach(high) { task.can_reach(low) }
+  claim if task.can_cover(high, cover) { task.can_cover(low, cover) }
 
   prove every spot in 0..task.spots().size {
     every shift in 0..81 {
@@ -299,7 +333,7 @@ proof fn lower_is_reached(task: Task, low: Int, high: Int) {
   }
 }
 
-type Rank = (Int, Int, Int)
+type Rank = (Int, Int, Int, Int)
 
 // `best` is the best of the placements before that spot and shift, if any of those is legible.
 spec fn Search.is_best_so_far(
@@ -314,8 +348,9 @@ spec fn Search.is_best_so_far(
     choice.spot < @spots.size
       and @task.is_legible(choice.spot, choice.shift.index(), level)
       and rank == @task.rank(choice.spot, choice.shift.index(), level)
+      and choice.cover == rank.0
   } else {
-    rank.0 == @needed
+    rank.0 == 0 and rank.1 == 0
   })
     and every spot in 0..@spots.size {
       every shift in 0..81 {
@@ -331,28 +366,39 @@ spec fn Search.is_best_so_far(
 simd fn Search.best_choice(self, level: Percent) -> Choice? {
   proved require level >= 1
   claim (result is not none) == @task.can_reach(level)
-  claim if result is some(choice) { @task.is_best(choice.spot, choice.shift.index(), level) }
+  claim if result is some(choice) {
+    @task.is_best(choice.spot, choice.shift.index(), level)
+      and choice.cover == @task.least_cover(choice.spot, choice.shift.index(), level)
+  }
 
   if @spots.all(spot => spot.line.legibility < level) { return none }
 
   bare = counts.bare_counts(@rows, u8(level), @task)
-  var best: Choice? = none, best_rank: Rank = (@needed, 0, 0)
+  var best: Choice? = none, best_rank: Rank = (0, 0, 0, 0)
   for index, spot in @spots {
     invariant @is_best_so_far(best, best_rank, level, index, 0)
 
     if spot.line.legibility < level { continue }
 
     found = bare.with_line(@rows, index, u8(level), @task)
+    covers = @subjects.least_covers(@rows, index, u8(level))
     for at in 0..steps * steps {
       invariant @is_best_so_far(best, best_rank, level, index, at)
 
-      if found.copies[at] < best_rank.0 { continue }
+      if found.copies[at] < @needed or (covers[at], found.copies[at]) < (best_rank.0, best_rank.1) {
+        continue
+      }
 
       // A tie goes to the more central grid, and then to the earlier spot.
       shift = Shift { across: at % steps, down: at / steps }
-      rank = (found.copies[at], found.total[at] + spot.line.legibility, -6 * shift.order() - index)
+      rank = (
+        covers[at],
+        found.copies[at],
+        found.total[at] + spot.line.legibility,
+        -6 * shift.order() - index,
+      )
       if best is none or rank > best_rank {
-        (best, best_rank) = (Choice { shift, spot: index }, rank)
+        (best, best_rank) = (Choice { shift, spot: index, cover: covers[at] }, rank)
       }
     }
   }
