@@ -315,11 +315,83 @@ test "it stamps and refuses as the plain version does" (seed: u32) {
 }
 
 test "with subjects, it also gives the plain version's covers and refusals" (seed: u32) {
+  set_time_limit(120s)
   var rng = random.new(seed)
   (job, subjects) = samples.job_with_subjects(edit rng)
   samples.Job { picture, mark, credit, protected, options } = job
   expected = outcome_of(() => plain.stamp(picture, mark, credit, protected, options, subjects))
   expect outcome_of(() => stamp(picture, mark, credit, protected, options, subjects)) == expected
+}
+
+fn outcome_with(job: samples.Job, subjects: [Rect], options: Options) -> Outcome {
+  outcome_of(() => stamp(job.picture, job.mark, job.credit, job.protected, options, subjects))
+}
+
+// `best` works, unless it's 0, and neither the next value nor 100 does.
+fn expect_highest(best: Percent, works: fn(Int) -> Bool) {
+  expect best == 0 or works(best)
+  expect not works(best + 1) and not works(100)
+}
+
+test "each number in a refusal is the highest at which the same call is stamped" (seed: u32) {
+  set_time_limit(120s)
+  var rng = random.new(seed)
+  (job, subjects) = samples.job_with_subjects(edit rng)
+  level = match outcome_with(job, subjects, job.options) {
+    :refused(:illegible(best)) => best
+    :refused(:uncovered(cover, legibility)) => {
+      expect_highest(
+        cover,
+        min_cover => outcome_with(job, subjects, Options { ..job.options, min_cover })
+          is :stamped(_),
+      )
+      legibility
+    }
+    else => return
+  }
+
+  expect_highest(
+    level,
+    min_legibility => outcome_with(job, subjects, Options { ..job.options, min_legibility })
+      is :stamped(_),
+  )
+}
+
+// The pixels of `area` that are in the picture, and not under the credit line.
+fn crop(picture: Picture, area: Rect, line: Rect) -> List<[u8; 3]> {
+  var pixels = List<[u8; 3]>()
+  for y in 0..picture.height {
+    for x in 0..picture.width {
+      if area.contains(x, y) and not line.contains(x, y) { pixels.push(picture.at(x, y)) }
+    }
+  }
+
+  pixels
+}
+
+test "a crop to a subject is never the original, even apart from the credit line" (seed: u32) {
+  var rng = random.new(seed)
+  (job, subjects) = samples.job_with_subjects(edit rng)
+  :stamped(preview) = outcome_with(job, subjects, job.options) else return
+  for index, subject in subjects {
+    expect preview.covers[index] >= job.options.min_cover
+    expect crop(preview.picture, subject, preview.credit.area)
+      != crop(job.picture, subject, preview.credit.area)
+  }
+}
+
+test "jobs with subjects are often stamped, and often have a way out if they're refused" {
+  set_time_limit(120s)
+  var rng = random.new(1), outcomes = List<Outcome>()
+  for _ in 0..300 {
+    (job, subjects) = samples.job_with_subjects(edit rng)
+    outcomes.push(outcome_with(job, subjects, job.options))
+  }
+
+  expect outcomes.count(outcome => outcome is :stamped(_)) >= 30
+  expect outcomes.count(outcome => outcome is :refused(:illegible(1..=100))) >= 10
+  expect outcomes.count(outcome => outcome is :refused(:uncovered(1..=100, _))) >= 10
+  expect outcomes.count(outcome => outcome is :refused(:uncovered(_, 1..=100))) >= 10
 }
 
 test "generated jobs are often stamped, and meet every kind of refusal" {

@@ -116,6 +116,20 @@ pub fn job_with_subjects(edit rng: random.Rng) -> (Job, List<Rect>) {
   var job = any_job(edit rng)
   job.options.min_cover = 1 + rng.below([5, 30, 100][rng.below(3)])
   (width, height) = (job.picture.width, job.picture.height)
+
+  // A lower min_legibility only adds cover where some copies are stamped and others are left out.
+  if rng.below(2) == 0 {
+    job.mark = even_mask(width.ceil_div(4), height.ceil_div(6))
+    job.credit = even_mask(1, 1)
+    job.options = Options {
+      min_legibility: rng.between(60, 100),
+      columns: 3,
+      rows: 2,
+      min_copies: [1, 1, 2, 6][rng.below(4)],
+      min_cover: rng.between(10, 25),
+    }
+  }
+
   subjects = List.filled_by(1 + rng.below(3), _ => {
     area = scattered_rects(1, width, height, edit rng)[0]
     if rng.below(4) == 0 {

@@ -8,6 +8,8 @@ trap 'rm -r "$folder"' EXIT
 stet build test/compare/compare.stet -o "$folder/wide"
 "$folder/wide" usual 1 6000 4000 1 &
 largest=$!
+"$folder/wide" aimed 12 1800 1200 1 &
+aimed=$!
 
 stet build test/compare/compare.stet --no-avx512 -o "$folder/narrow"
 status=0
@@ -20,7 +22,10 @@ for program in wide narrow; do
   "$folder/$program" usual 400 300 200 || status=1
   "$folder/$program" crowded 150 400 300 || status=1
   "$folder/$program" traced 100 150 120 || status=1
+  "$folder/$program" aimed 300 300 200 || status=1
+  "$folder/$program" strewn 150 300 200 || status=1
 done
 
+wait $aimed || status=1
 wait $largest
 exit $status

@@ -7,12 +7,16 @@ import random
 import watermark { Mask, Options, Picture, Preview, Rect, Refusal }
 import /src/plain
 
-// The most copies in each direction and protected areas that a job has, and how many of those areas
-// would fit across the picture. At least one job in `stamped_one_in` has to be stamped.
-table Kind | most_copies: Size | most_areas: Size | areas_across: Size | stamped_one_in: Size {
-  usual    | 6                 | 8                | 4                  | 2
-  crowded  | 40                | 120              | 16                 | 10
-  traced   | 6                 | 1500             | 40                 | 10
+// The most copies in each direction and protected areas that a job has, how many of those areas
+// would fit across the picture, and its most subjects. At least one job in `stamped_one_in` has to
+// be stamped.
+table Kind | most_copies: Size | most_areas: Size | areas_across: Size | most_subjects: Size
+    | stamped_one_in: Size {
+  usual   | 6  | 8    | 4  | 0  | 2
+  crowded | 40 | 120  | 16 | 0  | 10
+  traced  | 6  | 1500 | 40 | 0  | 10
+  aimed   | 6  | 8    | 4  | 4  | 10
+  strewn  | 40 | 120  | 16 | 12 | 20
 }
 
 type Outcome = stamped(Preview) | refused(Refusal)
@@ -62,6 +66,17 @@ fn any_area(kind: Kind, width: Size, height: Size, edit rng: random.Rng) -> Rect
   }
 }
 
+// It may stick out of the picture, and is seldom empty.
+fn any_subject(width: Size, height: Size, edit rng: random.Rng) -> Rect {
+  (across, down) = (rng.below(width + 1), rng.below(height + 1))
+  Rect {
+    x: rng.below(width) - across / 2,
+    y: rng.below(height) - down / 2,
+    width: across,
+    height: down,
+  }
+}
+
 fn any_options(kind: Kind, edit rng: random.Rng) -> Options {
   (columns, rows) = (any_up_to(kind.most_copies, edit rng), any_up_to(kind.most_copies, edit rng))
   Options {
@@ -77,14 +92,25 @@ fn any_options(kind: Kind, edit rng: random.Rng) -> Options {
 
 // Returns whether the picture was stamped.
 fn compare(kind: Kind, width: Size, height: Size, edit rng: random.Rng) -> Bool {
-  (picture, options) = (any_picture(width, height, edit rng), any_options(kind, edit rng))
+  picture = any_picture(width, height, edit rng)
+  var options = any_options(kind, edit rng)
   mark = any_mask(width.ceil_div(options.columns), height.ceil_div(options.rows), edit rng)
   credit = any_mask(width, height.ceil_div(8), edit rng)
   protected =
     List.filled_by(rng.below(kind.most_areas + 1), _ => any_area(kind, width, height, edit rng))
 
-  expected = outcome_of(() => plain.stamp(picture, mark, credit, protected, options, []))
-  if outcome_of(() => watermark.stamp(picture, mark, credit, protected, options)) != expected {
+  var subjects = List<Rect>()
+  if kind.most_subjects > 0 {
+    subjects = List.filled_by(
+      any_up_to(kind.most_subjects, edit rng),
+      _ => any_subject(width, height, edit rng),
+    )
+    options.min_cover = any_up_to([3, 20][rng.below(2)], edit rng)
+  }
+
+  expected = outcome_of(() => plain.stamp(picture, mark, credit, protected, options, subjects))
+  if outcome_of(() => watermark.stamp(picture, mark, credit, protected, options, subjects))
+      != expected {
     fail error.other("the two versions differ on a picture of {width} by {height}")
   }
 
@@ -92,8 +118,8 @@ fn compare(kind: Kind, width: Size, height: Size, edit rng: random.Rng) -> Bool 
 }
 
 fn main() {
-  kind =
-    Kind.from_name("{Env.args()[0]}") else fail error.other("the kind is usual, crowded or traced")
+  kind = Kind.from_name("{Env.args()[0]}")
+    else fail error.other("the kind is usual, crowded, traced, aimed or strewn")
   numbers = Env.args().filter_map(arg => arg.to_int())
   (jobs, width, height) = (numbers[0], numbers[1], numbers[2])
 

@@ -23,4 +23,13 @@ fn main() {
   if specks.any(speck => preview.picture.at(speck.x, speck.y) != [0, 0, 0]) {
     fail error.other("a protected pixel was changed")
   }
+
+  // The copies fill 36% of the picture, and the specks take a ninth of those that are among them.
+  subjects = [
+    Rect { x: 0, y: 0, width: 6000, height: 4000 },
+    Rect { x: 0, y: 1250, width: 6000, height: 1500 },
+  ]
+  covers =
+    watermark.stamp(night, mark, credit, specks, Options { columns: 12, rows: 16 }, subjects).covers
+  if covers != [34, 32] { fail error.other("the covers are {covers}") }
 }
