@@ -132,12 +132,15 @@ pub fn stamp(
       model.piece_count(credit),
       options.min_legibility,
     )
+  } by {
+    inked.line_has_its_pieces(task, result.copies, result.credit, result.covers)
   }
 
   // However the line is scored, no long stretch of the name is lost in texture.
   claim if succeeds {
     inked.has_no_lost_stretch(task.scene(), credit, result.credit.area, options.min_legibility)
   } by {
+    inked.line_has_its_pieces(task, result.copies, result.credit, result.covers)
     inked.pieces_leave_no_gap(task.scene(), credit, result.credit.area, options.min_legibility)
   }
 
@@ -149,6 +152,19 @@ pub fn stamp(
       }
   } by {
     inked.placement_shows(task, result.copies, result.credit, result.covers, result.picture)
+  }
+
+  // Every subject has the cover that was asked for.
+  claim if succeeds { search.is_covered_enough(result.covers, subjects, options) }
+
+  // However covers are counted, a crop to a subject is never the original, and that isn't just
+  // because of the credit line.
+  claim if succeeds {
+    every subject in subjects {
+      is_changed_in(subject, [result.credit.area], original, result.picture)
+    }
+  } by {
+    inked.covers_show(task, result.copies, result.credit, result.covers, result.picture)
   }
 
   // Each copy is the mark's size, and is inside the picture.

@@ -38,6 +38,17 @@ pub spec fn stands_out(scene: Scene, credit: Mask, line: Rect, across: Int, leve
   }
 }
 
+pub proof fn line_has_its_pieces(task: Task, copies: [Imprint], line: Imprint, covers: [Percent]) {
+  spec level = task.options.min_legibility
+
+  require search.is_best_placement(copies, line, covers, task), line.legibility >= level
+
+  claim task.scene()
+    .pieces_reach(task.credit, line.area.x, line.area.y, model.piece_count(task.credit), level)
+
+  prove line.legibility == task.scene().line_score(task.credit, line.area.x, line.area.y)
+}
+
 pub proof fn pieces_leave_no_gap(scene: Scene, credit: Mask, line: Rect, level: Int) {
   require level >= 1, scene.pieces_reach(credit, line.x, line.y, model.piece_count(credit), level)
   claim has_no_lost_stretch(scene, credit, line, level)
@@ -104,6 +115,124 @@ pub proof fn placement_shows(
     copy_is_laid(overlay, index)
     score_shows(scene, overlay, after, task.mark, area, hidden, [line.area])
   }
+}
+
+pub proof fn covers_show(
+  task: Task,
+  copies: [Imprint],
+  line: Imprint,
+  covers: [Percent],
+  after: Picture,
+) {
+  spec before = task.picture
+  spec overlay = overlay_of(task.mark, copies, task.credit, line, task.protected)
+
+  require is_stamped(after, task.scene(), overlay),
+    search.is_best_placement(copies, line, covers, task)
+  require search.is_covered_enough(covers, task.subjects, task.options), search.are_in_order(copies)
+  require every each in copies {
+    search.fits(each.area, task.mark, before.width, before.height)
+  }
+
+  claim every subject in task.subjects { is_changed_in(subject, [line.area], before, after) }
+
+  prove every spot in 0..task.spots().size {
+    every shift in 0..81 {
+      every index, subject in task.subjects {
+        if search.is_placed(copies, line, task, spot, shift)
+            and search.are_covers(covers, task, spot, shift) {
+          is_changed_in(subject, [line.area], before, after)
+        }
+      }
+    }
+  } by {
+    prove task.cover(subject, spot, shift, task.options.min_legibility) == covers[index] >= 1
+    cover_shows(task, copies, line, after, subject, spot, shift)
+  }
+}
+
+// A cover takes some copy that's stamped, and has points on the subject.
+proof fn cover_shows(
+  task: Task,
+  copies: [Imprint],
+  line: Imprint,
+  after: Picture,
+  subject: Rect,
+  spot: Int,
+  shift: Int,
+) {
+  spec before = task.picture
+  spec level = task.options.min_legibility
+  spec overlay = overlay_of(task.mark, copies, task.credit, line, task.protected)
+
+  require is_stamped(after, task.scene(), overlay),
+    search.is_placed(copies, line, task, spot, shift)
+  require task.cover(subject, spot, shift, level) >= 1, search.are_in_order(copies)
+  require every each in copies {
+    search.fits(each.area, task.mark, before.width, before.height)
+  }
+
+  claim is_changed_in(subject, [line.area], before, after)
+
+  hidden = task.protected + [line.area]
+  if not is_changed_in(subject, [line.area], before, after) {
+    prove every index in 0..copies.size {
+      task.scene().points_on(subject, task.mark, copies[index].area.x, copies[index].area.y, hidden)
+        == 0
+    } by {
+      copy_is_laid(overlay, index)
+      points_show(
+        task.scene(),
+        overlay,
+        after,
+        task.mark,
+        copies[index].area,
+        hidden,
+        [line.area],
+        subject,
+      )
+    }
+
+    prove every row in 0..task.options.rows {
+      every column in 0..task.options.columns {
+        task.copy_score(spot, shift, column, row) < level
+          or task.points_on(subject, spot, shift, column, row) == 0
+      }
+    }
+
+    prove task.stamped_points(subject, spot, shift, level) == 0
+  }
+}
+
+// Points on a subject take some pixel of it that has both weight and clarity.
+proof fn points_show(
+  scene: Scene,
+  overlay: Overlay,
+  after: Picture,
+  mask: Mask,
+  area: Rect,
+  hidden: [Rect],
+  others: [Rect],
+  subject: Rect,
+) {
+  require is_stamped(after, scene, overlay), is_laid(overlay, mask, area, hidden, others)
+  require search.fits(area, mask, scene.picture.width, scene.picture.height)
+  require not is_changed_in(subject, others, scene.picture, after)
+  claim scene.points_on(subject, mask, area.x, area.y, hidden) == 0
+
+  prove every across in 0..mask.width {
+    every down in 0..mask.height {
+      weight(mask, across, down) == 0
+        or points.shown_on(scene, subject, hidden, area.x + across, area.y + down) == 0
+    }
+  } by {
+    (x, y) = (area.x + across, area.y + down)
+    if weight(mask, across, down) > 0 and points.shown_on(scene, subject, hidden, x, y) > 0 {
+      pixel_shows(scene, overlay, after, subject, others, x, y)
+    }
+  }
+
+  points.points_on_are_bounded(scene, subject, mask, area.x, area.y, hidden)
 }
 
 // Wherever the mask isn't hidden, it's what is stamped, and none of the `others` is there.

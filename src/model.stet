@@ -462,6 +462,12 @@ pub spec fn Task.cover(self, subject: Rect, spot: Int, shift: Int, level: Int) -
 
 // The lowest cover among the first `count` subjects, or 100 if there are none.
 pub spec fn Task.lowest_cover(self, spot: Int, shift: Int, level: Int, count: Int) -> Int {
+  claim result == 100 or any subject in @subjects { result == @cover(subject, spot, shift, level) }
+  claim result <= 100
+    and if count <= @subjects.size {
+      every index in 0..count { result <= @cover(@subjects[index], spot, shift, level) }
+    }
+
   if not (0 < count <= @subjects.size) { return 100 }
   min(
     @lowest_cover(spot, shift, level, count - 1),

@@ -37,6 +37,7 @@ pub fn place(
     search.is_legible_enough(result.0.copies, result.0.credit, wanted)
   }
 
+  claim if succeeds { search.is_covered_enough(result.0.covers, subjects, wanted) }
   claim if succeeds { search.are_in_order(result.0.copies) }
   claim if succeeds {
     every each in result.0.copies { search.fits(each.area, mark, picture.width, picture.height) }

@@ -401,6 +401,86 @@ pub proof fn line_hides_points(
   points_are_shown(scene, protected + [line], mask, left, top)
 }
 
+pub spec fn shown_on(scene: Scene, area: Rect, hidden: [Rect], x: Int, y: Int) -> Int {
+  if is_inside(area, x, y) and not is_in_any(hidden, x, y) { scene.clarity(x, y) } else { 0 }
+}
+
+pub proof fn points_on_are_bounded(
+  scene: Scene,
+  area: Rect,
+  mask: Mask,
+  left: Int,
+  top: Int,
+  hidden: [Rect],
+) {
+  claim scene.points_on(area, mask, left, top, hidden)
+    == weighed(mask, left, top, (x, y) => shown_on(scene, area, hidden, x, y))
+  claim 0 <= scene.points_on(area, mask, left, top, hidden) <= 255 * 255 * mask.values.size
+
+  weighed_is_between(mask, left, top, (x, y) => shown_on(scene, area, hidden, x, y), 0, 255)
+  weight_is_within_coverage(mask)
+}
+
+// `inside` is the part of `area` that's in the picture.
+pub proof fn clarity_is_points_on(
+  scene: Scene,
+  area: Rect,
+  inside: Rect,
+  hidden: [Rect],
+  mask: Mask,
+  left: Int,
+  top: Int,
+) {
+  spec part = part_of(scene, :clarity, [inside], hidden)
+
+  require is_in_picture(scene, mask, left, top)
+  require inside == area.shared_with(Rect {
+    x: 0,
+    y: 0,
+    width: scene.picture.width,
+    height: scene.picture.height,
+  })
+
+  claim part.points(mask, left, top) == scene.points_on(area, mask, left, top, hidden)
+
+  prove every x in left..left + mask.width {
+    every y in top..top + mask.height { part.value(x, y) == shown_on(scene, area, hidden, x, y) }
+  } by {
+    prove is_in_any([inside], x, y) == is_inside(area, x, y)
+  }
+
+  points_on_are_bounded(scene, area, mask, left, top, hidden)
+}
+
+// On an area, the credit line takes away what's earned on the part that they share.
+pub proof fn line_hides_points_on(
+  scene: Scene,
+  area: Rect,
+  protected: [Rect],
+  line: Rect,
+  mask: Mask,
+  left: Int,
+  top: Int,
+) {
+  spec under = area.shared_with(line)
+
+  claim scene.points_on(area, mask, left, top, protected + [line])
+    == scene.points_on(area, mask, left, top, protected)
+      - scene.points_on(under, mask, left, top, protected)
+
+  weighed_adds(
+    mask,
+    left,
+    top,
+    (x, y) => shown_on(scene, area, protected + [line], x, y),
+    (x, y) => shown_on(scene, under, protected, x, y),
+    (x, y) => shown_on(scene, area, protected, x, y),
+  )
+  points_on_are_bounded(scene, area, mask, left, top, protected)
+  points_on_are_bounded(scene, under, mask, left, top, protected)
+  points_on_are_bounded(scene, area, mask, left, top, protected + [line])
+}
+
 pub proof fn calm_line_has_best_points(scene: Scene, mask: Mask, left: Int, top: Int) {
   require every y in top..top + mask.height {
     every x in left..left + mask.width { scene.clarity(x, y) == scene.visibility }

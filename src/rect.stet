@@ -7,9 +7,6 @@ pub type Coordinate = Int where -(1 << 56) <= it <= 1 << 56
 
 pub data Rect { x: Coordinate, y: Coordinate, width: Size, height: Size }
 
-// It has no pixels.
-pub const nowhere = Rect { x: 0, y: 0, width: 0, height: 0 }
-
 pub fn Rect.right(self) -> Int { @x + @width }
 pub fn Rect.bottom(self) -> Int { @y + @height }
 
@@ -80,6 +77,11 @@ pub fn Rect.overlap(self, other: Rect) -> Rect? {
   (top, bottom) = (max(@y, other.y), min(@bottom(), other.bottom()))
   if left >= right or top >= bottom { return none }
   Rect { x: left, y: top, width: right - left, height: bottom - top }
+}
+
+// The same, or an empty rectangle if they share none.
+internal fn Rect.shared_with(self, other: Rect) -> Rect {
+  @overlap(other) else Rect { x: 0, y: 0, width: 0, height: 0 }
 }
 
 // The smallest rectangle that holds both.

@@ -2,7 +2,7 @@
 
 import parallel
 import ./counts
-import ./cover { Subjects }
+import ./cover as covering { Subjects }
 import ./image { Mask, Side }
 import ./layout { Grid, Shift, steps }
 import ./levels as scoring { RowLevels, Scores, Spot }
@@ -64,6 +64,10 @@ pub spec fn is_legible_enough(copies: [Imprint], credit: Imprint, options: Optio
     and every each in copies { each.legibility >= options.min_legibility }
 }
 
+pub spec fn is_covered_enough(covers: [Percent], subjects: [Rect], options: Options) -> Bool {
+  covers.size == subjects.size and every cover in covers { cover >= options.min_cover }
+}
+
 // These are the credit line and the legible copies of that placement, with their true scores.
 pub spec fn is_placed(
   copies: [Imprint],
@@ -75,7 +79,36 @@ pub spec fn is_placed(
   task.spots().get(spot) == credit.area
     and credit.legibility == task.credit_score(spot)
     and copies.size == task.total(:copies, spot, shift, task.options.min_legibility)
-    and every each in copies { is_copy(each, task, spot, shift) }
+    and (every each in copies { is_copy(each, task, spot, shift) })
+    and has_legible_before(
+      copies,
+      task,
+      spot,
+      shift,
+      task.options.min_legibility,
+      0,
+      task.options.rows,
+    )
+}
+
+// Each copy that reaches `level` is listed, if it comes before that column of that row.
+spec fn has_legible_before(
+  copies: [Imprint],
+  task: Task,
+  spot: Int,
+  shift: Int,
+  level: Int,
+  end_column: Int,
+  end_row: Int,
+) -> Bool {
+  every row in 0..task.options.rows {
+    every column in 0..task.options.columns {
+      if (row < end_row or (row == end_row and column < end_column))
+          and task.copy_score(spot, shift, column, row) >= level {
+        any each in copies { is_copy_at(each, task, spot, shift, column, row) }
+      }
+    }
+  }
 }
 
 spec fn is_copy(each: Imprint, task: Task, spot: Int, shift: Int) -> Bool {
@@ -84,7 +117,7 @@ spec fn is_copy(each: Imprint, task: Task, spot: Int, shift: Int) -> Bool {
   }
 }
 
-spec fn is_copy_at(
+pub spec fn is_copy_at(
   each: Imprint,
   task: Task,
   spot: Int,
@@ -203,6 +236,10 @@ pub fn best_placement(scores: Scores, subjects: Subjects, options: Options) -> P
   }
 
   claim if succeeds { is_legible_enough(result.copies, result.credit, options) }
+  claim if succeeds {
+    is_covered_enough(result.covers, scores.task.subjects, options)
+  }
+
   claim if succeeds { scores.task.spots().has(result.credit.area) }
   claim if succeeds {
     are_in_order(result.copies) and every each in result.copies { scores.grid.holds(each.area) }
@@ -254,14 +291,17 @@ fn Search.legible_copies(self, grid: Grid, choice: Choice, level: Percent) -> Li
   }
 
   claim are_in_order(result)
+  claim has_legible_before(result, @task, spot, shift.index(), level, 0, @task.options.rows)
 
   at = choice.shift.index()
   var copies = List<Imprint>()
   for row, levels in @rows {
     invariant are_in_order(copies)
+    invariant has_legible_before(copies, @task, spot, at, level, 0, row)
 
     spec first = copies.size
     for column in 0..levels.copies.size {
+      invariant has_legible_before(copies, @task, spot, at, level, column, row)
       invariant copies.size == first + counts.row_total(levels, column, spot, :copies, at, level)
       invariant every each in copies {
         each.legibility >= level and grid.holds(each.area) and is_copy(each, @task, spot, at)
@@ -319,7 +359,10 @@ proof fn lower_is_reached(task: Task, low: Int, high: Int, cover: Int) {
 
   prove every spot in 0..task.spots().size {
     every shift in 0..81 {
-      if task.is_legible(spot, shift, high) { task.is_legible(spot, shift, low) }
+      if task.is_legible(spot, shift, high) {
+        task.is_legible(spot, shift, low)
+          and task.least_cover(spot, shift, high) <= task.least_cover(spot, shift, low)
+      }
     }
   } by {
     prove every row in 0..task.options.rows {
@@ -330,6 +373,7 @@ proof fn lower_is_reached(task: Task, low: Int, high: Int, cover: Int) {
     }
 
     prove task.total(:copies, spot, shift, high) <= task.total(:copies, spot, shift, low)
+    covering.lower_covers_more(task, spot, shift, low, high)
   }
 }
 

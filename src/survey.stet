@@ -261,16 +261,11 @@ fn Request.finding(self, jobs: Jobs, index: Size, busy: Flags, pivot: u8) -> Fin
 // Each copy has the points that it earns in `area`, without the credit line.
 pub spec fn Request.is_earned_in(self, tally: Tally, area: Rect, pivot: u8) -> Bool {
   opaque
-  tally.is_within(@grid) and every column in 0..@grid.across.count {
+  tally.end_column <= @grid.across.count and every column in 0..@grid.across.count {
     every row in 0..@grid.down.count {
-      every at in 0..slots {
-        tally.points(column, row, at)
-          == if at >= steps * steps {
-            0
-          } else {
-            @scene(pivot)
-              .points_on(area, @mark.mask, @grid.left(column, at), @grid.top(row, at), @protected)
-          }
+      every at in 0..steps * steps {
+        tally.points(column, row, at) == @scene(pivot)
+          .points_on(area, @mark.mask, @grid.left(column, at), @grid.top(row, at), @protected)
       }
     }
   }
@@ -281,9 +276,15 @@ pub fn Request.earned_in(self, area: Rect, pivot: u8) -> Tally {
   proved require @is_sound()
   claim @is_earned_in(result, area, pivot)
 
-  inside = area.overlap(Rect { x: 0, y: 0, width: @picture.width, height: @picture.height })
-    else return Tally.new(@grid, rect.nowhere)
-  @swept(inside, pivot, :clarity)
+  inside = area.shared_with(Rect { x: 0, y: 0, width: @picture.width, height: @picture.height })
+  earned = if inside.width == 0 {
+    Tally.new(@grid, inside)
+  } else {
+    @swept(inside, pivot, :clarity)
+  }
+
+  proof clarity_is_earned(self, earned, area, inside, pivot)
+  earned
 }
 
 // The points in one measure of `area`, which is gone over pixel by pixel.

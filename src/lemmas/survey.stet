@@ -220,3 +220,52 @@ proof fn tally_is_same(request: Request, tally: Tally, part: Part, other: Part, 
 
   tally_is_whole(request, tally, other, area)
 }
+
+// A copy earns the clarity of the part of an area that's inside the picture.
+proof fn clarity_is_earned(request: Request, tally: Tally, area: Rect, inside: Rect, pivot: u8) {
+  spec scene = request.scene(pivot)
+  spec part = part_of(scene, :clarity, [inside], request.protected)
+
+  require request.is_sound(),
+    inside == area.shared_with(Rect {
+      x: 0,
+      y: 0,
+      width: scene.picture.width,
+      height: scene.picture.height,
+    })
+
+  require if inside.width == 0 {
+    tally.end_column <= request.grid.across.count and every column in 0..request.grid.across.count {
+      every row in 0..request.grid.down.count {
+        every at in 0..slots { tally.points(column, row, at) == 0 }
+      }
+    }
+  } else {
+    request.is_tally_of(tally, part)
+  }
+
+  claim request.is_earned_in(tally, area, pivot)
+
+  prove every column in 0..request.grid.across.count {
+    every row in 0..request.grid.down.count {
+      every at in 0..steps * steps {
+        tally.points(column, row, at) == scene.points_on(
+          area,
+          request.mark.mask,
+          request.grid.left(column, at),
+          request.grid.top(row, at),
+          request.protected,
+        )
+      }
+    }
+  } by {
+    (left, top) = (request.grid.left(column, at), request.grid.top(row, at))
+    copy_is_in_picture(request, pivot, column, row, at)
+    points.clarity_is_points_on(
+      scene, area, inside, request.protected, request.mark.mask, left, top,
+    )
+    if inside.width == 0 {
+      points.nothing_has_no_points(part, request.mark.mask, left, top)
+    }
+  }
+}
