@@ -140,6 +140,8 @@ pub fn stamp(
   claim if succeeds {
     inked.has_no_lost_stretch(task.scene(), credit, result.credit.area, options.min_legibility)
   } by {
+    // The line scores no more than any piece, and each piece has a pixel that's as clear as its
+    // mean.
     inked.line_has_its_pieces(task, result.copies, result.credit, result.covers)
     inked.pieces_leave_no_gap(task.scene(), credit, result.credit.area, options.min_legibility)
   }

@@ -188,10 +188,12 @@ simd fn Subject.stamped_points(
     result[at] == task.stamped_points(area, spot, at, level) >= 0
   } by {
     sum_is_whole(sum, at)
+    sum_is_small(sum, at, task.options.rows - 1, task.options.columns)
   }
 
   var total = [0; shifts]
   for row, scores in rows {
+    // The total has the copies in the rows above.
     invariant every at in 0..shifts { total[at] == sum.above(at, row) }
 
     @add_row(edit total, scores, row, spot, level, proof_only(sum))

@@ -45,8 +45,6 @@ pub proof fn line_has_its_pieces(task: Task, copies: [Imprint], line: Imprint, c
 
   claim task.scene()
     .pieces_reach(task.credit, line.area.x, line.area.y, model.piece_count(task.credit), level)
-
-  prove line.legibility == task.scene().line_score(task.credit, line.area.x, line.area.y)
 }
 
 pub proof fn pieces_leave_no_gap(scene: Scene, credit: Mask, line: Rect, level: Int) {
@@ -97,12 +95,6 @@ pub proof fn placement_shows(
 
   claim is_changed_in(line.area, [], before, after)
   claim every each in copies { is_changed_in(each.area, [line.area], before, after) }
-
-  prove every x in line.area.x..line.area.x + line.area.width {
-    every y in line.area.y..line.area.y + line.area.height {
-      overlay.coverage(x, y) == model.laid(task.credit, line.area, x, y)
-    }
-  }
 
   score_shows(scene, overlay, after, task.credit, line.area, [], [])
 

@@ -434,17 +434,36 @@ pub spec fn Task.points_on(
 }
 
 // A copy that doesn't reach `level` is left out, and adds nothing.
+pub spec fn Task.added_points(
+  self,
+  subject: Rect,
+  spot: Int,
+  shift: Int,
+  level: Int,
+  column: Int,
+  row: Int,
+) -> Int {
+  if @copy_score(spot, shift, column, row) < level { return 0 }
+  @points_on(subject, spot, shift, column, row)
+}
+
+// What the first `count` copies of a row add.
+pub spec fn Task.row_points(
+  self,
+  subject: Rect,
+  spot: Int,
+  shift: Int,
+  level: Int,
+  row: Int,
+  count: Int,
+) -> Int {
+  range_list(0, count).sum(column => @added_points(subject, spot, shift, level, column, row))
+}
+
 pub spec fn Task.stamped_points(self, subject: Rect, spot: Int, shift: Int, level: Int) -> Int {
   opaque
-  range_list(0, @options.rows).sum(row => {
-    range_list(0, @options.columns).sum(column => {
-      if @copy_score(spot, shift, column, row) < level {
-        0
-      } else {
-        @points_on(subject, spot, shift, column, row)
-      }
-    })
-  })
+  range_list(0, @options.rows)
+    .sum(row => @row_points(subject, spot, shift, level, row, @options.columns))
 }
 
 pub spec fn pixels_in(picture: Picture, area: Rect) -> Int {

@@ -448,8 +448,6 @@ pub proof fn clarity_is_points_on(
   } by {
     prove is_in_any([inside], x, y) == is_inside(area, x, y)
   }
-
-  points_on_are_bounded(scene, area, mask, left, top, hidden)
 }
 
 // On an area, the credit line takes away what's earned on the part that they share.

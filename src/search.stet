@@ -296,8 +296,8 @@ fn Search.legible_copies(self, grid: Grid, choice: Choice, level: Percent) -> Li
   at = choice.shift.index()
   var copies = List<Imprint>()
   for row, levels in @rows {
-    invariant are_in_order(copies)
-    invariant has_legible_before(copies, @task, spot, at, level, 0, row)
+    // The legible copies of the rows above are all listed, in order.
+    invariant are_in_order(copies) and has_legible_before(copies, @task, spot, at, level, 0, row)
 
     spec first = copies.size
     for column in 0..levels.copies.size {
@@ -420,6 +420,7 @@ simd fn Search.best_choice(self, level: Percent) -> Choice? {
   bare = counts.bare_counts(@rows, u8(level), @task)
   var best: Choice? = none, best_rank: Rank = (0, 0, 0, 0)
   for index, spot in @spots {
+    // Every shift has been tried with the earlier spots.
     invariant @is_best_so_far(best, best_rank, level, index, 0)
 
     if spot.line.legibility < level { continue }

@@ -309,7 +309,6 @@ fn Request.swept(self, area: Rect, pivot: u8, measure: Measure) -> Tally {
     rows.fill(edit block)
     spec filled = block
     for index, hole in holes {
-      invariant block.is_sound() and block.is_placed_as(filled)
       invariant every y in filled.y..filled.y + filled.rows {
         every x in area.x..area.x + area.width {
           block.value(x, y)

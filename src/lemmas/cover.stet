@@ -22,10 +22,6 @@ proof fn subject_is_true(subject: Subject, request: Request, area: Rect, pivot: 
     (line, left, top) =
       (request.spots[spot], request.grid.left(column, at), request.grid.top(row, at))
     prove left == task.left(at, column) and top == task.top(at, row)
-    prove subject.earned.points(column, row, at)
-      == task.scene().points_on(area, task.mark, left, top, task.protected)
-    prove subject.hidden[spot].points(column, row, at)
-      == task.scene().points_on(area.shared_with(line), task.mark, left, top, task.protected)
     points.line_hides_points_on(task.scene(), area, task.protected, line, task.mark, left, top)
     points.points_on_are_bounded(
       task.scene(),
@@ -43,16 +39,12 @@ proof fn subject_is_true(subject: Subject, request: Request, area: Rect, pivot: 
 spec data Sum { task: Task, area: Rect, spot: Int, level: Int }
 
 spec fn Sum.of_copy(self, at: Int, column: Int, row: Int) -> Int {
-  if @task.copy_score(@spot, at, column, row) < @level {
-    0
-  } else {
-    @task.points_on(@area, @spot, at, column, row)
-  }
+  @task.added_points(@area, @spot, at, @level, column, row)
 }
 
 // For the row's first `count` copies.
 spec fn Sum.along(self, at: Int, row: Int, count: Int) -> Int {
-  range_list(0, count).sum(column => @of_copy(at, column, row))
+  @task.row_points(@area, @spot, at, @level, row, count)
 }
 
 // For the first `count` rows.
@@ -61,15 +53,9 @@ spec fn Sum.above(self, at: Int, count: Int) -> Int {
 }
 
 proof fn sum_is_whole(sum: Sum, at: Int) {
-  require sum.task.mark_fits()
-  claim sum.above(at, sum.task.options.rows)
-    == sum.task.stamped_points(sum.area, sum.spot, at, sum.level)
-    >= 0
+  spec task = sum.task
 
-  sum_is_small(sum, at, sum.task.options.rows - 1, sum.task.options.columns)
-  prove sum.above(at, sum.task.options.rows) >= 0
-  prove sum.above(at, sum.task.options.rows)
-    == sum.task.stamped_points(sum.area, sum.spot, at, sum.level)
+  claim sum.above(at, task.options.rows) == task.stamped_points(sum.area, sum.spot, at, sum.level)
 }
 
 proof fn copy_is_small(sum: Sum, at: Int, column: Int, row: Int) {
@@ -110,11 +96,8 @@ proof fn sum_is_small(sum: Sum, at: Int, row: Int, count: Int) {
   }
 
   prove every done in 0..=rows { 0 <= sum.above(at, done) <= done * (columns * most) }
-  prove sum.above(at, row) + sum.along(at, row, count) <= rows * (columns * most)
   prove (columns * task.mark.width) * (rows * task.mark.height)
     <= task.picture.width * task.picture.height
-  prove rows * (columns * most)
-    == 255 * 255 * ((columns * task.mark.width) * (rows * task.mark.height))
 }
 
 // The copies that can't slide onto the subject add nothing.
@@ -140,11 +123,6 @@ pub proof fn lower_covers_more(task: Task, spot: Int, at: Int, low: Int, high: I
     task.cover(area, spot, at, high) <= task.cover(area, spot, at, low)
   } by {
     lower_adds_more(Sum { task, area, spot, level: low }, at, high)
-    mul_monotonic(
-      task.stamped_points(area, spot, at, high),
-      task.stamped_points(area, spot, at, low),
-      task.mark.width * task.mark.height,
-    )
   }
 }
 
@@ -167,5 +145,6 @@ proof fn lower_adds_more(low: Sum, at: Int, level: Int) {
     }
   }
 
-  prove high.above(at, task.options.rows) <= low.above(at, task.options.rows)
+  sum_is_whole(low, at)
+  sum_is_whole(high, at)
 }
