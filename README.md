@@ -1,6 +1,6 @@
 # watermark
 
-A Stet package that stamps previews with a mark whose strength adapts to the picture: light on night, dark on snow, and stronger over texture. It compares placements, blends the best one in, and scores each copy of the mark. If no placement is legible enough, it fails and says why.
+A Stet package that stamps previews with a mark whose strength adapts to the picture: light on night, dark on snow, and stronger over texture. It compares placements, blends the best one in, and scores each copy of the mark. If you say what the picture is of, the mark goes there. If no placement will do, it fails and says why.
 
 ## Using it
 
@@ -23,10 +23,15 @@ fn main() {
   for each in preview.copies {
     Console.print("the copy at {each.area.x}, {each.area.y} scores {each.legibility}")
   }
+
+  // With a list of subjects, the mark lands on all of them, or the call is refused.
+  sled = Rect { x: 30, y: 260, width: 200, height: 100 }
+  aimed = watermark.stamp(snow, mark, credit, options: Options { min_cover: 20 }, subjects: [sled])
+  for cover in aimed.covers { Console.print("{cover}% of the sled is marked") }
 }
 ```
 
-This stamps five copies, and leaves out the one that the face would hide. The package reads no file formats and draws no text, so you bring the pixels and the masks.
+The first call stamps five copies, and leaves out the one that the face would hide. The second puts one copy on the sled, where it covers 24%. The package reads no file formats and draws no text, so you bring the pixels and the masks.
 
 | Option | Default | Meaning |
 |-|-|-|
@@ -36,10 +41,12 @@ This stamps five copies, and leaves out the one that the face would hide. The pa
 | `columns`, `rows` | 1, 1 | The grid of copies |
 | `min_copies` | all | How many copies have to be legible. The others are left out |
 | `credit_margin` | 8 | The pixels between the credit line and the edge, as far as there's room |
+| `min_cover` | 10 | The percentage, from 1 to 100, of each subject that has to be legibly marked |
 
 | `stamp` fails with | When |
 |-|-|
-| `:illegible(best)` | No placement is legible enough. `best` is the highest `min_legibility` that would work, or 0 if none would |
+| `:illegible(best)` | No placement is legible enough. `best` is the highest `min_legibility` that would work, allowing for any subjects, or 0 if none would |
+| `:uncovered(cover, legibility)` | Some placement is legible, but none of those covers every subject enough. These are the highest `min_cover` and the highest `min_legibility` that would work if you changed only that option, or 0 if none would |
 | `:mark_too_large` | The copies don't fit in the picture side by side |
 | `:credit_too_large` | The credit line is wider or taller than the picture |
 | `:credit_blocked` | All six spots for the credit line touch a protected area |
@@ -55,6 +62,12 @@ For a demo that draws a winter night, stamps it and saves preview.ppm:
 - **Legibility.** It's the percentage of `visibility` that's reached above the texture, averaged over the mask. What a protected area or the credit line hides counts as 0. Soft edges count for less, so smoothed lettering tops out near 97 when it's large, and near 75 when it's 12 pixels tall. A partly covered pixel is scored as if that part of it were solid, which flatters it on texture. So keep a mask solid inside its edges, and use `visibility` to make it fainter. The score measures contrast, and hasn't been calibrated against human readers.
 - **The credit line.** Every part of it has to be legible, while a copy of the mark is scored as a whole. The line is cut into pieces from its left edge, each as wide as the line is tall, though the last may be narrower. A piece's score is the percentage of `visibility` that's reached above the texture, averaged by its pixels' weights and rounded down. A pixel's weight is its coverage squared, over 255, to the nearest. So soft edges aren't held against a piece, which scores 100 where all of the visibility is reached. A piece with no weight, such as a space, isn't scored. The line's score is the lowest of its legibility as a whole and its pieces' scores. A piece's score is still a mean, so a loss much narrower than a piece can still pass.
 - **Placement.** The copies are a whole number of pixels apart, with even gaps, and what's left over goes to the margins. So 100 columns on a picture 599 wide leave about 50 pixels bare at each side. The grid slides through 9 by 9 positions, and each is paired with six spots for the credit line, along the bottom and top edges. The pair with the most legible copies wins, then the highest total score, then the most central grid.
+- **Subjects.** A subject is a rectangle, which may be empty, stick out of the picture, or overlap anything. Its cover is the percentage of it that's legibly marked. Each stamped copy is scored as if all that's outside the subject were hidden too. Those scores are added up, multiplied by the mark's width and height, and divided by the number of the subject's pixels that are in the picture. That's rounded down once, at the end, and capped at 100. So a copy that scores 80, and lies wholly on a subject four times its size, gives 20. The credit line and a copy that's left out add nothing, what's hidden still counts in the subject's size, and a subject with no pixel in the picture has a cover of 0. Among the legible placements, the one whose least covered subject has the highest cover wins, and the order above only settles ties. The picture is stamped if that cover reaches `min_cover`, and `covers` has each subject's, in your order.
+
+Subjects have three limits:
+- No more positions are tried for them. A small subject can fall between the positions, and get the picture refused. More copies or a larger mark make that less likely.
+- A cover doesn't say where on the subject the mark is. A crop to the whole subject is never the original, but a crop to part of it can still be clean.
+- The gaps in a mark count toward its size, so a cover isn't the share of pixels that changed. Thin lettering that lies wholly on a subject gives about the same cover as a solid bar would.
 
 ## Speed
 
@@ -75,6 +88,15 @@ The first command times that batch of 2,000 pictures. The second times the plain
 
 Beside the picture, it needs a byte for every 32 pixels, a copy of each mask (with its width rounded up to a multiple of 64), a few dozen rows for each thread, a few kilobytes for each copy of the mark, and a few dozen bytes for each protected area. For a photo of 6000 by 4000 in that batch, that comes to between 3 and 14 MB.
 
+Subjects cost nothing if there are none. Each one is scored pixel by pixel on one thread, calm or not, and where they overlap that's done again for each. With the batch's marks on four cores:
+
+| Picture | Three subjects, each a sixth of the picture, add | One subject that's the whole picture adds |
+|-|-|-|
+| 1800 by 1200 | about 0.5 ms | 1 to 2 ms |
+| 6000 by 4000 | 3 to 9 ms | 12 to 27 ms |
+
+A subject also takes time and 768 bytes for each copy that can slide onto it, and that much again for each spot where the credit line would touch the subject within that copy's reach. So many large subjects on a fine grid are costly: three that are the whole of 1800 by 1200, under 100 by 100 copies, take about 25 ms, or 60 ms to refuse. 100,000 small ones, with one copy, take about two seconds.
+
 ## What's proved and what's tested
 
 The claims are at the top of `stamp`, in watermark.stet. They're proved of the vector code that callers run, for every picture, mask and option.
@@ -87,23 +109,25 @@ Proved of each preview:
 - Every piece of the credit line that has any weight scores at least `min_legibility`.
 - No long stretch of the credit line is lost altogether. For each of its pixels that has any weight, some such pixel, less than the line's height to the left or right, reaches `min_legibility` percent of the visibility above the texture.
 - The credit line changes at least one pixel, and so does each copy. So a preview is never just the original.
+- Every subject has a reported cover of at least `min_cover`. Some pixel inside each subject, and outside the credit line's rectangle, has changed. So a crop to a subject is never the original.
 - Each copy has the mark's size and is inside the picture. They're in reading order, and don't overlap.
 
 Proved against src/model.stet, which says "How it decides" in exact arithmetic, a pixel at a time:
 - Every byte of the preview is the model's. So all of the credit line and of each reported copy is drawn, with the right ink and opacity, and no copy is drawn over the credit line.
-- Every score is the model's. That includes the parts of the picture that are skipped as calm.
+- Every score and cover is the model's. That includes the parts of the picture that are skipped as calm.
 - The placement is the best of those that are tried, and all of its legible copies are reported.
-- `stamp` refuses just when the masks don't fit, every spot is blocked, or no placement is legible enough. It gives the first reason that applies, and `best` is the highest level that can be reached.
+- `stamp` refuses just when the masks don't fit, every spot is blocked, no placement is legible enough, or none that is covers every subject enough. It gives the first reason that applies, and each number in a refusal is the highest at which some placement would do.
 
 Also proved: `stamp` always returns or refuses, and no index, sum or conversion in it can fail. Nor can one in `Picture.new` or `Mask.new`, which succeed just when the bytes match a size that has some pixels, and keep both as they were given.
 
 Where the proofs stop:
-- They take the model as the meaning of legibility. A score is worked out before the blend is rounded to whole levels, and isn't measured on the preview. That a solid pixel shows what it scored, to within two levels, is only tested. On texture, a soft pixel can show much less than it scored, and the proofs only promise that each copy and the credit line change something. For example, an even coverage of 160 scores 62 on the batch's foliage, where it reaches 40% of the visibility. A score is also a mean, so part of a legible copy, or of one piece of the credit line, may be lost in texture.
+- They take the model as the meaning of legibility. A score is worked out before the blend is rounded to whole levels, and isn't measured on the preview. That a solid pixel shows what it scored, to within two levels, is only tested. On texture, a soft pixel can show much less than it scored, and the proofs only promise that each copy and the credit line change something, and that something changes in each subject. A cover is made of scores, so the same goes for it. For example, an even coverage of 160 scores 62 on the batch's foliage, where it reaches 40% of the visibility. A score is also a mean, so part of a legible copy, or of one piece of the credit line, may be lost in texture.
 - They rely on Stet's compiler and standard library, such as its sorting and its parallel loops, and on memory not running out. They say nothing about speed, or how much memory is used.
 
 Only tested:
-- The pixels, scores and refusals are the same as those of the plain version in src/plain.stet, which shares no code with the model. `stet test` compares small jobs, and jobs with several bands and regions. test/same_as_plain.sh compares the optimized build, with and without AVX-512, on pictures of up to 6000 by 4000. Some of its runs have a new seed each time, and up to 40 by 40 copies, or 1,500 protected areas.
-- A million protected areas don't take long (test/many_areas.sh), and the memory for scores doesn't grow with the number of busy or protected areas.
-- The example above works in a program that gets the package from `stet add` (test/as_a_package.sh). `stet add` counts some 250 unproved guards, since it doesn't use the claims. But that program can say `must only panic explicitly`, and `stet prove` then shows in a minute or two that none of them fails (slow/as_a_proved_package.sh).
+- The pixels, scores, covers and refusals are the same as those of the plain version in src/plain.stet, which shares no code with the model. `stet test` compares small jobs, and jobs with several bands and regions. test/same_as_plain.sh compares the optimized build, with and without AVX-512, on pictures of up to 6000 by 4000. Some of its runs have a new seed each time, and up to 40 by 40 copies, 1,500 protected areas, or 12 subjects. With subjects, its pictures go up to 1800 by 1200.
+- Calling `stamp` again with a number from its refusal works, and one more than that doesn't.
+- A million protected areas don't take long, with or without subjects (test/many_areas.sh), and the memory for scores doesn't grow with the number of busy or protected areas.
+- The example above works in a program that gets the package from `stet add` (test/as_a_package.sh). `stet add` counts some 280 unproved guards, since it doesn't use the claims. But that program can say `must only panic explicitly`, and `stet prove` then shows in a minute or two that none of them fails (slow/as_a_proved_package.sh).
 
 Checked at run time: an option that's out of range, such as more `min_copies` than the grid holds, is a panic. So is a mask of more than 2^40 pixels.

@@ -275,6 +275,14 @@ test "a subject with no pixel in the picture can't be covered" {
   expect stamp_on(snow(), [subject]) fails :uncovered(0, 0)
 }
 
+test "a small subject can fall between the positions that are tried" {
+  speck = rect_at(15, 40, 10, 10)
+  expect stamp(snow(), even_mask(10, 10), even_mask(80, 10), subjects: [speck]) fails :uncovered(
+    0,
+    0,
+  )
+}
+
 test "a subject may be as large as its type allows" {
   huge = rect_at(-5, -5, 1 << 56, 1 << 56)
   expect_placed(stamp_on(snow(), [huge], Options { min_cover: 4 }), [(120, 40, 100)], [4])

@@ -19,4 +19,5 @@ the copy at 440, 80 scores 100
 the copy at 40, 280 scores 100
 the copy at 240, 280 scores 100
 the copy at 440, 280 scores 100
+24% of the sled is marked
 END
