@@ -1,7 +1,7 @@
 # Notes
 
 ## Open questions about the spec
-None.
+- What if the credit line is legible at my `credit_spot`, but hides so much of the mark there that too few copies are legible, or a subject falls short of `min_cover`, while another spot would do? The ticket only lets the line move if its spot is protected or illegible, which would mean a refusal. But rules 5 and 11 forbid a refusal while some placement would do, and the ticket doesn't name them. So I get the answer that I'd get without the option. If a refusal is better than a line that moves, those two rules have to change.
 
 ## Rules that must always hold
 1. A pixel that neither the mark nor the credit line covers is exactly as it was.
@@ -15,6 +15,7 @@ None.
 9. The credit line and each copy that's reported change the picture, however faint I ask them to be.
 10. In an accepted preview, every subject has at least my `min_cover`, and a copy of the mark has changed some pixel inside it. So a crop to a subject is never the original.
 11. I'm refused only if no placement would do. Each number in a refusal is the highest value of its option at which the same call would be stamped, or 0 if there's none.
+12. The credit line never leaves my `credit_spot` just because another would score higher. It only leaves if no placement with the line there would do, and then I get the answer that I'd get without the option.
 
 ## Other rules
 - A piece of the credit line counts however little weight it has. So a last piece that's one pixel wide, or one that holds only a full stop, can get a picture refused.
@@ -22,7 +23,7 @@ None.
 - The credit line hides the mark in its whole rectangle, even where its own mask is clear.
 - The credit line adapts as the mark does, with the same visibility and ceiling.
 - Among grids that are equally good and equally central, the higher one wins, and then the one further left.
-- Among equal spots, the credit line prefers the bottom edge to the top, and then right, left and middle, in that order.
+- Among equal spots, unless it goes to the one that I named, the credit line prefers the bottom edge to the top, and then right, left and middle, in that order.
 - A protected area or a subject may be empty, overlap another, or stick out of the picture.
 - A mask's pixel adds nothing to the score if its coverage is under 12.
 - A blank mask scores 0, so a blank mark or credit line is refused as illegible.
