@@ -19,6 +19,7 @@ pub type Mask = image.Mask
 pub type WrongSize = image.WrongSize
 pub type Rect = rect.Rect
 pub type Options = settings.Options
+pub type CreditSpot = settings.CreditSpot
 pub type Imprint = search.Imprint
 pub type Refusal = search.Refusal
 
@@ -41,7 +42,8 @@ pub data Preview {
 }
 
 // Finds the most legible placement for the mark and the credit line, and blends them in. If there
-// are subjects, it's the legible one that covers them best. Protected areas and subjects may be
+// are subjects, it's the legible one that covers them best. If some placement with the line at
+// `credit_spot` would do, only those at that spot are compared. Protected areas and subjects may be
 // empty, overlap, or stick out of the picture. If the caller doesn't use `picture` again, the
 // preview takes over its memory.
 pub fn stamp(

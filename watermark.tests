@@ -308,6 +308,118 @@ test "only a mark's ink covers a subject, and a cover is capped at 100" {
   expect_placed(preview, [(x, 40, 100)], [100])
 }
 
+test "the credit line goes to the spot that's named" {
+  (credit_spot, x, y) = each(
+    (CreditSpot.bottom_right, 212, 82),
+    (CreditSpot.bottom_left, 8, 82),
+    (CreditSpot.bottom_middle, 110, 82),
+    (CreditSpot.top_right, 212, 8),
+    (CreditSpot.top_left, 8, 8),
+    (CreditSpot.top_middle, 110, 8),
+  )
+  expect_placed(stamp_on(snow(), [], Options { credit_spot }), [(120, 40, 100)], [], (x, y, 100))
+}
+
+fn busy_bottom_left() -> Picture {
+  gray_picture(300, 100, (x, y) => if x < 120 and y >= 70 { [150, 250][(x + y) % 2] } else { 240 })
+}
+
+test "the line stays at its spot, though another would score higher" {
+  (picture, options) = (busy_bottom_left(), Options { credit_spot: :bottom_left })
+  expect_placed(stamp_on(picture, [], options), [(120, 40, 100)], [], (8, 82, 81))
+  expect_placed(stamp_on(picture, []), [(120, 40, 100)], [], (212, 82, 100))
+}
+
+test "the line leaves its spot once it scores less than min_legibility there" {
+  (min_legibility, line) = each((81, (8, 82, 81)), (82, (212, 82, 100)))
+  options = Options { credit_spot: :bottom_left, min_legibility }
+  expect_placed(stamp_on(busy_bottom_left(), [], options), [(120, 40, 100)], [], line)
+}
+
+test "the line leaves its spot once that touches a protected area" {
+  (options, copies) = (Options { credit_spot: :top_left }, [(120, 40, 100)])
+  expect_placed(stamp_on(snow(), [], options, [rect_at(88, 17, 10, 10)]), copies, [], (8, 8, 100))
+  expect_placed(
+    stamp_on(snow(), [], options, [rect_at(87, 17, 10, 10)]),
+    copies,
+    [],
+    (212, 82, 100),
+  )
+
+  edges = [rect_at(0, 0, 300, 20), rect_at(0, 80, 300, 20)]
+  expect stamp_on(snow(), [], options, edges) fails :credit_blocked
+}
+
+test "a spot keeps its name when other spots are blocked" {
+  preview = stamp_on(snow(), [], Options { credit_spot: :top_left }, [rect_at(0, 80, 300, 20)])
+  expect_placed(preview, [(120, 40, 100)], [], (8, 8, 100))
+}
+
+test "the grid makes way for the named spot" {
+  grid = Options { columns: 2, rows: 2 }
+  expect_placed(
+    stamp_on(snow(), [], Options { ..grid, credit_spot: :top_left }),
+    [(45, 18, 100), (195, 18, 100), (45, 68, 100), (195, 68, 100)],
+    [],
+    (8, 8, 100),
+  )
+  expect_placed(
+    stamp_on(snow(), [], grid),
+    [(45, 15, 100), (195, 15, 100), (45, 65, 100), (195, 65, 100)],
+    [],
+    (110, 82, 100),
+  )
+}
+
+fn bottom_right_corner() -> Rect { rect_at(240, 80, 60, 20) }
+
+test "the line stays at its spot, though another would give a better cover" {
+  options = Options { credit_spot: :bottom_right, min_cover: each(10, 15) }
+  expect_placed(stamp_on(snow(), [bottom_right_corner()], options), [(240, 70, 65)], [15])
+}
+
+test "the line leaves its spot if a subject can only be covered without it" {
+  options = Options { credit_spot: :bottom_right, min_cover: 16 }
+  preview = stamp_on(snow(), [bottom_right_corner()], options)
+  expect_placed(preview, [(240, 80, 100)], [100], (8, 82, 100))
+}
+
+// Two copies fill the picture. The line hides a third of one from a corner, and a sixth of each
+// from the middle.
+fn stamp_tight(options: Options) -> Preview {
+  stamp(flat_picture(120, 20, 240), even_mask(60, 20), even_mask(40, 10), options: Options {
+    ..options,
+    columns: 2,
+    credit_margin: 0,
+    credit_spot: :top_left,
+  })
+}
+
+test "the line stays at its spot, though another would give more copies" {
+  preview = stamp_tight(Options { min_legibility: 70, min_copies: 1 })
+  expect_placed(preview, [(60, 0, 100)], [], (0, 0, 100))
+}
+
+test "the line leaves its spot if enough copies are only legible without it" {
+  (min_legibility, copies, line) = each(
+    (66, [(0, 0, 66), (60, 0, 100)], (0, 0, 100)),
+    (67, [(0, 0, 83), (60, 0, 83)], (40, 10, 100)),
+  )
+  expect_placed(stamp_tight(Options { min_legibility }), copies, [], line)
+}
+
+test "a refusal's best level allows for every spot, and not just the named one" {
+  expect stamp_tight(Options { min_legibility: 84 }) fails :illegible(83)
+}
+
+test "credit_margin applies to the named spot" {
+  flush = Options { credit_spot: :top_right, credit_margin: 0 }
+  expect_placed(stamp_on(snow(), [], flush), [(120, 40, 100)], [], (220, 0, 100))
+
+  deep = Options { credit_spot: :top_left, credit_margin: 60 }
+  expect_placed(stamp_on(snow(), [], deep), [(150, 40, 100)], [], (60, 45, 100))
+}
+
 type Outcome = stamped(Preview) | refused(Refusal)
 
 fn outcome_of(attempt: fn() -> Preview fails Refusal) -> Outcome {

@@ -204,3 +204,11 @@ pub fn credit_spots(width: Side, height: Side, credit: Mask, margin: Size) -> Li
     height: credit.height,
   })
 }
+
+// The spot that the options name, if any. It may touch a protected area.
+pub fn named_spot(width: Side, height: Side, credit: Mask, options: Options) -> Rect? {
+  require credit.width <= width, credit.height <= height
+
+  name = try options.credit_spot
+  credit_spots(width, height, credit, options.credit_margin)[Int(name)]
+}

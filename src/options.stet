@@ -9,6 +9,9 @@ pub type MinLegibility = Percent where it >= 1
 // It can't be 0, or a subject with no mark on it would count as covered.
 pub type MinCover = Percent where it >= 1
 
+// The six spots for the credit line, in the order that settles a tie among them.
+pub type CreditSpot = bottom_right | bottom_left | bottom_middle | top_right | top_left | top_middle
+
 pub data Options {
   // How many of the 255 levels of brightness the mark should stand out by, on top of any texture.
   visibility: Visibility = 40,
@@ -26,6 +29,8 @@ pub data Options {
   credit_margin: Size = 8,
   // The percentage of each subject that has to be legibly marked.
   min_cover: MinCover = 10,
+  // Where the credit line goes, unless no placement with the line there would do.
+  credit_spot: CreditSpot? = none,
 } where (min_copies else 1) <= i128(columns) * i128(rows), "min_copies is more than the grid holds"
 
 pub fn strength_of(options: Options) -> Strength {

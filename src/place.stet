@@ -66,6 +66,7 @@ pub fn place(
   if not layout.grid_fits(width, height, mark, wanted) { fail :mark_too_large }
 
   spots = search.credit_spots(width, height, credit, protected, wanted.credit_margin)
+  named = layout.named_spot(width, height, credit, wanted)
   grid = Grid.new(width, height, mark, wanted)
   prove wanted.columns * wanted.rows <= width * height
 
@@ -96,7 +97,7 @@ pub fn place(
 
   proof scores_are_true(scores, request)
   measured = Subjects.new(request, subjects, glance.pivot, proof_only(task))
-  (search.best_placement(scores, measured, wanted), glance.pivot)
+  (search.best_placement(scores, measured, wanted, named), glance.pivot)
 }
 
 // The request is for the task, and the scores have what its survey found.

@@ -3,7 +3,7 @@
 
 import ../watermark { Preview }
 import ./image { Mask, Picture, Plane }
-import ./options { Options }
+import ./options { CreditSpot, Options }
 import ./pixel { Strength }
 import ./rect { Rect }
 import ./score { Percent }
@@ -140,19 +140,19 @@ fn starts(span: Int, length: Int, count: Int, eighths: Int) -> List<Int> {
   packed.map(start => start + slack * eighths / 8)
 }
 
-fn credit_spots(width: Int, height: Int, credit: Mask, margin: Int) -> List<Rect> {
+fn credit_spots(width: Int, height: Int, credit: Mask, margin: Int) -> List<(CreditSpot, Rect)> {
   (middle_x, middle_y) = ((width - credit.width) / 2, (height - credit.height) / 2)
   (left, top) = (min(margin, middle_x), min(margin, middle_y))
   (right, bottom) = (width - left - credit.width, height - top - credit.height)
-  corners = [
-    (right, bottom),
-    (left, bottom),
-    (middle_x, bottom),
-    (right, top),
-    (left, top),
-    (middle_x, top),
+  corners: List<(CreditSpot, Int, Int)> = [
+    (:bottom_right, right, bottom),
+    (:bottom_left, left, bottom),
+    (:bottom_middle, middle_x, bottom),
+    (:top_right, right, top),
+    (:top_left, left, top),
+    (:top_middle, middle_x, top),
   ]
-  corners.map(((x, y)) => Rect { x, y, width: credit.width, height: credit.height })
+  corners.map(((name, x, y)) => (name, Rect { x, y, width: credit.width, height: credit.height }))
 }
 
 fn touches(area: Rect, protected: [Rect]) -> Bool {
@@ -169,7 +169,7 @@ fn touches(area: Rect, protected: [Rect]) -> Bool {
 type Trial { imprint: Imprint, on_subjects: List<Int> }
 
 // A placement, before any copy is left out, with its grid's squared distance from the center.
-type Candidate { copies: List<Trial>, credit: Imprint, off_center: Int }
+type Candidate { copies: List<Trial>, credit: Imprint, spot: CreditSpot, off_center: Int }
 
 // What a cover is a share of: the mark's best score, its size, and each subject's size.
 type Sizes { wanted: Int, mark: Int, subjects: List<Int> }
@@ -211,14 +211,19 @@ pub fn best_placement(
   if credit.width > width or credit.height > height { fail :credit_too_large }
 
   lines = credit_spots(width, height, credit, options.credit_margin)
-    .filter(area => not touches(area, protected))
-    .map(area => Imprint { area, legibility: line_legibility(surveyed, credit, area) })
+    .filter(((_, area)) => not touches(area, protected))
+    .map(
+      ((spot, area)) => (
+        spot,
+        Imprint { area, legibility: line_legibility(surveyed, credit, area) },
+      )
+    )
   if lines.is_empty() { fail :credit_blocked }
 
   var candidates = List<Candidate>()
   for down in 0..=8 {
     for across in 0..=8 {
-      for line in lines {
+      for (spot, line) in lines {
         hidden = protected + [line.area]
         var copies = List<Trial>()
         for y in starts(height, mark.height, options.rows, down) {
@@ -234,16 +239,20 @@ pub fn best_placement(
         }
 
         off_center = (across - 4).pow(2) + (down - 4).pow(2)
-        candidates.push(Candidate { copies, credit: line, off_center })
+        candidates.push(Candidate { copies, credit: line, spot, off_center })
       }
     }
   }
 
-  pick(candidates, options, Sizes {
+  sizes = Sizes {
     wanted: wanted_of(surveyed, mark),
     mark: mark.width * mark.height,
     subjects: subjects.map(subject => pixels_of(subject, width, height)),
-  })
+  }
+
+  // If nothing at the named spot will do, the answer is the one without the option.
+  at_named_spot = candidates.filter(each => each.spot == options.credit_spot)
+  pick(at_named_spot, options, sizes) catch _ { pick(candidates, options, sizes) }
 }
 
 fn least_cover(placement: Placement) -> Int { placement.covers.min() else 100 }

@@ -220,8 +220,13 @@ fn is_unprotected(spot: Rect, protected: [Rect]) -> Bool {
   true
 }
 
-pub fn best_placement(scores: Scores, subjects: Subjects, options: Options) -> Placement
-    fails Refusal {
+// `named` is the spot that the options name for the credit line, if any.
+pub fn best_placement(
+  scores: Scores,
+  subjects: Subjects,
+  options: Options,
+  named: Rect?,
+) -> Placement fails Refusal {
   proved require scores.are_true(), scores.task.options == options, subjects.task == scores.task
   claim never panics
   claim succeeds == scores.task.can_cover(options.min_legibility, options.min_cover)
@@ -255,7 +260,8 @@ pub fn best_placement(scores: Scores, subjects: Subjects, options: Options) -> P
   }
 
   search = Search { rows, spots: scores.spots, subjects, needed, task: scores.task }
-  choice = search.best_choice(options.min_legibility)
+  choice = search.choice_at(named, options)
+    else search.best_choice(options.min_legibility)
     else fail :illegible(search.best_level(options.min_legibility, options.min_cover))
   if choice.cover < options.min_cover {
     fail :uncovered(choice.cover, search.best_level(options.min_legibility, options.min_cover))
@@ -278,6 +284,14 @@ type Search {
 }
   claim counts.are_rows_of(@rows, @task) and scoring.are_spots_of(@spots, @task)
   claim @needed == @task.needed() and @subjects.task == @task
+
+// The best placement with the credit line at the named spot, if there's one that would do.
+fn Search.choice_at(self, named: Rect?, options: Options) -> Choice? {
+  if named is none { return none }
+
+  choice = try @best_choice(options.min_legibility, only_at: named)
+  if choice.cover >= options.min_cover { choice } else { none }
+}
 
 // The copies that reach `level` in the chosen placement.
 fn Search.legible_copies(self, grid: Grid, choice: Choice, level: Percent) -> List<Imprint> {
@@ -406,8 +420,9 @@ spec fn Search.is_best_so_far(
     }
 }
 
-// The best placement in which the credit line and enough copies reach `level`.
-simd fn Search.best_choice(self, level: Percent) -> Choice? {
+// The best placement in which the credit line and enough copies reach `level`. With `only_at`, the
+// line has to be there.
+simd fn Search.best_choice(self, level: Percent, only_at: Rect? = none) -> Choice? {
   proved require level >= 1
   claim (result is not none) == @task.can_reach(level)
   claim if result is some(choice) {
@@ -424,6 +439,7 @@ simd fn Search.best_choice(self, level: Percent) -> Choice? {
     invariant @is_best_so_far(best, best_rank, level, index, 0)
 
     if spot.line.legibility < level { continue }
+    if only_at is some(area) and spot.line.area != area { continue }
 
     found = bare.with_line(@rows, index, u8(level), @task)
     covers = @subjects.least_covers(@rows, index, u8(level))
