@@ -1,4 +1,5 @@
 import random
+import ./src/layout
 import ./src/regions
 import ./src/samples { even_mask, flat_picture, gray_picture }
 
@@ -512,6 +513,50 @@ test "jobs with subjects are often stamped, and often have a way out if they're 
   expect outcomes.count(outcome => outcome is :refused(:illegible(1..=100))) >= 10
   expect outcomes.count(outcome => outcome is :refused(:uncovered(1..=100, _))) >= 10
   expect outcomes.count(outcome => outcome is :refused(:uncovered(_, 1..=100))) >= 10
+}
+
+test "with a named spot, it stamps and refuses as the plain version does" (seed: u32) {
+  set_time_limit(120s)
+  var rng = random.new(seed)
+  (job, subjects) = samples.job_with_spot(edit rng)
+  expect outcome_with(job, subjects, job.options) == outcome_of(() => {
+    plain.stamp(job.picture, job.mark, job.credit, job.protected, job.options, subjects)
+  })
+}
+
+fn named_area(job: samples.Job) -> Rect? {
+  layout.named_spot(job.picture.width, job.picture.height, job.credit, job.options)
+}
+
+test "naming a spot either puts the line there or changes nothing, even in a refusal" (seed: u32) {
+  set_time_limit(120s)
+  var rng = random.new(seed)
+  (job, subjects) = samples.job_with_spot(edit rng)
+  named = outcome_with(job, subjects, job.options)
+  free = outcome_with(job, subjects, Options { ..job.options, credit_spot: none })
+  if named != free {
+    expect named is :stamped(preview) and preview.credit.area == named_area(job)
+    expect free is :stamped(other) and other.credit.area != named_area(job)
+  }
+}
+
+test "in those jobs the line often goes to its spot, and often leaves one where it's legible" {
+  set_time_limit(120s)
+  var rng = random.new(1), drawn = 0, left = 0
+  for _ in 0..300 {
+    (job, subjects) = samples.job_with_spot(edit rng)
+    :stamped(preview) = outcome_with(job, subjects, job.options) else continue
+    spot = named_area(job) else panic("the job names a spot")
+    if preview.credit.area == spot {
+      free = outcome_with(job, subjects, Options { ..job.options, credit_spot: none })
+      drawn += Int(free != :stamped(preview))
+    } else if job.protected.all(area => area.overlap(spot) is none) {
+      surveyed = plain.survey_of(job.picture, settings.strength_of(job.options))
+      left += Int(plain.line_legibility(surveyed, job.credit, spot) >= job.options.min_legibility)
+    }
+  }
+
+  expect drawn >= 30 and left >= 5
 }
 
 test "generated jobs are often stamped, and meet every kind of refusal" {

@@ -3,7 +3,7 @@
 import random
 import ./image { Mask, Picture }
 import ./layout { Shift }
-import ./options { Options }
+import ./options { CreditSpot, Options }
 import ./rect { Rect }
 import ./tally { Tally }
 
@@ -146,6 +146,29 @@ pub fn job_with_subjects(edit rng: random.Rng) -> (Job, List<Rect>) {
   })
 
   (job, subjects)
+}
+
+// A small job that names a spot for the credit line, and may have a subject. In half of them two
+// copies fill a flat picture, so that what the line hides decides whether a spot will do.
+pub fn job_with_spot(edit rng: random.Rng) -> (Job, List<Rect>) {
+  var job = any_job(edit rng)
+  (width, height) = (job.picture.width, job.picture.height)
+  if rng.below(2) == 0 {
+    job.picture = flat_picture(width, height, u8(rng.below(256)))
+    job.mark = even_mask(max(width / 2, 1), height)
+    job.credit = even_mask(width.ceil_div(rng.between(2, 4)), height.ceil_div(2))
+    job.protected = scattered_rects(rng.below(2), width, height, edit rng)
+    job.options = Options {
+      min_legibility: rng.between(50, 85),
+      columns: 2,
+      min_copies: rng.between(1, 2),
+      credit_margin: rng.below(3),
+      min_cover: rng.between(50, 100),
+    }
+  }
+
+  job.options.credit_spot = CreditSpot.all[rng.below(6)]
+  (job, scattered_rects(rng.below(2), width, height, edit rng))
 }
 
 // A small job. Many of them succeed, and the rest are refused for every reason that there is.

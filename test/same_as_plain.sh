@@ -24,6 +24,7 @@ for program in wide narrow; do
   "$folder/$program" traced 100 150 120 || status=1
   "$folder/$program" aimed 300 300 200 || status=1
   "$folder/$program" strewn 150 300 200 || status=1
+  "$folder/$program" pinned 300 300 200 || status=1
 done
 
 wait $aimed || status=1

@@ -4,12 +4,12 @@
 
 import error
 import random
-import watermark { Mask, Options, Picture, Preview, Rect, Refusal }
+import watermark { CreditSpot, Mask, Options, Picture, Preview, Rect, Refusal }
 import /src/plain
 
 // The most copies in each direction and protected areas that a job has, how many of those areas
 // would fit across the picture, and its most subjects. At least one job in `stamped_one_in` has to
-// be stamped.
+// be stamped. Only a `pinned` job names a spot for the credit line.
 table Kind | most_copies: Size | most_areas: Size | areas_across: Size | most_subjects: Size
     | stamped_one_in: Size {
   usual   | 6  | 8    | 4  | 0  | 2
@@ -17,6 +17,7 @@ table Kind | most_copies: Size | most_areas: Size | areas_across: Size | most_su
   traced  | 6  | 1500 | 40 | 0  | 10
   aimed   | 6  | 8    | 4  | 4  | 10
   strewn  | 40 | 120  | 16 | 12 | 20
+  pinned  | 6  | 8    | 4  | 2  | 10
 }
 
 type Outcome = stamped(Preview) | refused(Refusal)
@@ -108,6 +109,11 @@ fn compare(kind: Kind, width: Size, height: Size, edit rng: random.Rng) -> Bool 
     options.min_cover = any_up_to([3, 20][rng.below(2)], edit rng)
   }
 
+  if kind is :pinned {
+    options.credit_spot = CreditSpot.all[rng.below(6)]
+    if rng.below(2) == 0 { subjects.clear() }
+  }
+
   expected = outcome_of(() => plain.stamp(picture, mark, credit, protected, options, subjects))
   if outcome_of(() => watermark.stamp(picture, mark, credit, protected, options, subjects))
       != expected {
@@ -119,7 +125,7 @@ fn compare(kind: Kind, width: Size, height: Size, edit rng: random.Rng) -> Bool 
 
 fn main() {
   kind = Kind.from_name("{Env.args()[0]}")
-    else fail error.other("the kind is usual, crowded, traced, aimed or strewn")
+    else fail error.other("the kind is usual, crowded, traced, aimed, strewn or pinned")
   numbers = Env.args().filter_map(arg => arg.to_int())
   (jobs, width, height) = (numbers[0], numbers[1], numbers[2])
 
