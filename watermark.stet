@@ -199,12 +199,20 @@ pub fn stamp(
     }
   }
 
-  // The scores and covers are true, and no placement is better.
+  // The credit line never leaves the named spot for a better placement, but only if none with the
+  // line there would do.
+  claim if succeeds and task.named_spot() is some(line) {
+    (result.credit.area == line) == task.would_do_at(line)
+  }
+
+  // The scores and covers are true, and no placement is better. If the line is at the named spot,
+  // that's among those that have it there.
   claim if succeeds {
     search.is_best_placement(result.copies, result.credit, result.covers, task)
   }
 
-  // It only refuses when it has to, and gives the first reason that applies.
+  // It only refuses when it has to, whatever spot is named, and gives the first reason that
+  // applies.
   claim (fails :mark_too_large) == not task.mark_fits()
   claim (fails :credit_too_large) == (task.mark_fits() and not task.credit_fits())
   claim (fails :credit_blocked)

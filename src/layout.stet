@@ -208,6 +208,7 @@ pub fn credit_spots(width: Side, height: Side, credit: Mask, margin: Size) -> Li
 // The spot that the options name, if any. It may touch a protected area.
 pub fn named_spot(width: Side, height: Side, credit: Mask, options: Options) -> Rect? {
   require credit.width <= width, credit.height <= height
+  claim result == model.named_spot(width, height, credit, options)
 
   name = try options.credit_spot
   credit_spots(width, height, credit, options.credit_margin)[Int(name)]

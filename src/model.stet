@@ -378,6 +378,30 @@ pub spec fn Task.spots(self) -> [Rect] {
     .filter(area => is_unprotected(area, @protected))
 }
 
+// Where the options ask for the credit line, if they do.
+pub spec fn named_spot(width: Side, height: Side, credit: Mask, options: Options) -> Rect? {
+  name = try options.credit_spot
+  if credit.width > width or credit.height > height { return none }
+
+  (middle_x, middle_y) = ((width - credit.width) / 2, (height - credit.height) / 2)
+  (left, top) = (min(options.credit_margin, middle_x), min(options.credit_margin, middle_y))
+  x = match name {
+    :bottom_right | :top_right => width - left - credit.width
+    :bottom_left | :top_left => left
+    :bottom_middle | :top_middle => middle_x
+  }
+
+  y = if name is :top_right | :top_left | :top_middle { top } else { height - top - credit.height }
+  Rect { x, y, width: credit.width, height: credit.height }
+}
+
+// It's one of the `spots` just when it touches no protected area.
+pub spec fn Task.named_spot(self) -> Rect? {
+  claim if result is some(area) { @spots().has(area) == is_unprotected(area, @protected) }
+
+  named_spot(@picture.width, @picture.height, @credit, @options)
+}
+
 // Where one of `count` evenly spaced copies starts, once they've slid `eighths` of the way.
 pub spec fn start(span: Int, length: Int, count: Side, index: Int, eighths: Int) -> Int {
   slack = span - ((count - 1) * (span / count) + length)
@@ -522,6 +546,27 @@ pub spec fn Task.can_cover(self, level: Int, cover: Int) -> Bool {
   }
 }
 
+// Some placement that has the credit line at `line` would do.
+pub spec fn Task.would_do_at(self, line: Rect) -> Bool {
+  any spot in 0..@spots().size {
+    any shift in 0..81 {
+      @spots()[spot] == line
+        and @is_legible(spot, shift, @options.min_legibility)
+        and @least_cover(spot, shift, @options.min_legibility) >= @options.min_cover
+    }
+  }
+}
+
+// Where the credit line has to go. If that's none, it may go to any spot.
+pub spec fn Task.kept_spot(self) -> Rect? {
+  if @named_spot() is some(line) and @would_do_at(line) { line } else { none }
+}
+
+// This placement is legible, and has the credit line at `only_at`, unless that's none.
+pub spec fn Task.competes(self, spot: Int, shift: Int, level: Int, only_at: Rect?) -> Bool {
+  @is_legible(spot, shift, level) and (only_at is none or @spots().get(spot) == only_at)
+}
+
 // The best cover for the least covered subject wins, then the most legible copies, then the highest
 // total score, and then the most central grid. After that, the earlier shift and the earlier spot
 // do.
@@ -539,13 +584,13 @@ pub spec fn tie_break(spot: Int, shift: Int) -> Int {
   6 * (81 * (across * across + down * down) + shift) + spot
 }
 
-pub spec fn Task.is_best(self, spot: Int, shift: Int, level: Int) -> Bool {
+pub spec fn Task.is_best(self, spot: Int, shift: Int, level: Int, only_at: Rect?) -> Bool {
   0 <= spot < @spots().size
     and 0 <= shift < 81
-    and @is_legible(spot, shift, level)
+    and @competes(spot, shift, level, only_at)
     and every other_spot in 0..@spots().size {
       every other_shift in 0..81 {
-        if @is_legible(other_spot, other_shift, level) {
+        if @competes(other_spot, other_shift, level, only_at) {
           @rank(other_spot, other_shift, level) <= @rank(spot, shift, level)
         }
       }

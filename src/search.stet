@@ -145,7 +145,7 @@ pub spec fn is_best_placement(
 ) -> Bool {
   any spot in 0..task.spots().size {
     any shift in 0..81 {
-      task.is_best(spot, shift, task.options.min_legibility)
+      task.is_best(spot, shift, task.options.min_legibility, task.kept_spot())
         and is_placed(copies, credit, task, spot, shift)
         and are_covers(covers, task, spot, shift)
     }
@@ -228,6 +228,7 @@ pub fn best_placement(
   named: Rect?,
 ) -> Placement fails Refusal {
   proved require scores.are_true(), scores.task.options == options, subjects.task == scores.task
+  proved require named == scores.task.named_spot()
   claim never panics
   claim succeeds == scores.task.can_cover(options.min_legibility, options.min_cover)
   claim (fails :illegible(_)) == not scores.task.can_reach(options.min_legibility)
@@ -287,6 +288,13 @@ type Search {
 
 // The best placement with the credit line at the named spot, if there's one that would do.
 fn Search.choice_at(self, named: Rect?, options: Options) -> Choice? {
+  proved require options == @task.options, named == @task.named_spot()
+  claim (result is none) == (@task.kept_spot() is none)
+  claim if result is some(choice) {
+    @is_best(choice, options.min_legibility, @task.kept_spot())
+      and choice.cover >= options.min_cover
+  }
+
   if named is none { return none }
 
   choice = try @best_choice(options.min_legibility, only_at: named)
@@ -391,20 +399,26 @@ proof fn lower_is_reached(task: Task, low: Int, high: Int, cover: Int) {
   }
 }
 
+spec fn Search.is_best(self, choice: Choice, level: Int, only_at: Rect?) -> Bool {
+  @task.is_best(choice.spot, choice.shift.index(), level, only_at)
+    and choice.cover == @task.least_cover(choice.spot, choice.shift.index(), level)
+}
+
 type Rank = (Int, Int, Int, Int)
 
-// `best` is the best of the placements before that spot and shift, if any of those is legible.
+// `best` is the best of the placements before that spot and shift, if any of those competes.
 spec fn Search.is_best_so_far(
   self,
   best: Choice?,
   rank: Rank,
   level: Int,
+  only_at: Rect?,
   end_spot: Int,
   end_shift: Int,
 ) -> Bool {
   (if best is some(choice) {
     choice.spot < @spots.size
-      and @task.is_legible(choice.spot, choice.shift.index(), level)
+      and @task.competes(choice.spot, choice.shift.index(), level, only_at)
       and rank == @task.rank(choice.spot, choice.shift.index(), level)
       and choice.cover == rank.0
   } else {
@@ -413,7 +427,7 @@ spec fn Search.is_best_so_far(
     and every spot in 0..@spots.size {
       every shift in 0..81 {
         if (spot < end_spot or (spot == end_spot and shift < end_shift))
-            and @task.is_legible(spot, shift, level) {
+            and @task.competes(spot, shift, level, only_at) {
           best is not none and @task.rank(spot, shift, level) <= rank
         }
       }
@@ -424,11 +438,11 @@ spec fn Search.is_best_so_far(
 // line has to be there.
 simd fn Search.best_choice(self, level: Percent, only_at: Rect? = none) -> Choice? {
   proved require level >= 1
-  claim (result is not none) == @task.can_reach(level)
-  claim if result is some(choice) {
-    @task.is_best(choice.spot, choice.shift.index(), level)
-      and choice.cover == @task.least_cover(choice.spot, choice.shift.index(), level)
+  claim (result is not none) == any spot in 0..@spots.size {
+    any shift in 0..81 { @task.competes(spot, shift, level, only_at) }
   }
+
+  claim if result is some(choice) { @is_best(choice, level, only_at) }
 
   if @spots.all(spot => spot.line.legibility < level) { return none }
 
@@ -436,7 +450,7 @@ simd fn Search.best_choice(self, level: Percent, only_at: Rect? = none) -> Choic
   var best: Choice? = none, best_rank: Rank = (0, 0, 0, 0)
   for index, spot in @spots {
     // Every shift has been tried with the earlier spots.
-    invariant @is_best_so_far(best, best_rank, level, index, 0)
+    invariant @is_best_so_far(best, best_rank, level, only_at, index, 0)
 
     if spot.line.legibility < level { continue }
     if only_at is some(area) and spot.line.area != area { continue }
@@ -444,7 +458,7 @@ simd fn Search.best_choice(self, level: Percent, only_at: Rect? = none) -> Choic
     found = bare.with_line(@rows, index, u8(level), @task)
     covers = @subjects.least_covers(@rows, index, u8(level))
     for at in 0..steps * steps {
-      invariant @is_best_so_far(best, best_rank, level, index, at)
+      invariant @is_best_so_far(best, best_rank, level, only_at, index, at)
 
       if found.copies[at] < @needed or (covers[at], found.copies[at]) < (best_rank.0, best_rank.1) {
         continue
