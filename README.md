@@ -28,10 +28,14 @@ fn main() {
   sled = Rect { x: 30, y: 260, width: 200, height: 100 }
   aimed = watermark.stamp(snow, mark, credit, options: Options { min_cover: 20 }, subjects: [sled])
   for cover in aimed.covers { Console.print("{cover}% of the sled is marked") }
+
+  // With a named spot, the credit line stays put from one preview to the next.
+  styled = watermark.stamp(snow, mark, credit, options: Options { credit_spot: :top_left })
+  Console.print("the credit line is at {styled.credit.area.x}, {styled.credit.area.y}")
 }
 ```
 
-The first call stamps five copies, and leaves out the one that the face would hide. The second puts one copy on the sled, where it covers 24%. The package reads no file formats and draws no text, so you bring the pixels and the masks.
+The first call stamps five copies, and leaves out the one that the face would hide. The second puts one copy on the sled, where it covers 24%. The third has its credit line at the top left. The package reads no file formats and draws no text, so you bring the pixels and the masks.
 
 | Option | Default | Meaning |
 |-|-|-|
@@ -41,6 +45,7 @@ The first call stamps five copies, and leaves out the one that the face would hi
 | `columns`, `rows` | 1, 1 | The grid of copies |
 | `min_copies` | all | How many copies have to be legible. The others are left out |
 | `credit_margin` | 8 | The pixels between the credit line and the edge, as far as there's room |
+| `credit_spot` | none | Where the credit line goes: `:bottom_right`, `:bottom_left`, `:bottom_middle`, `:top_right`, `:top_left` or `:top_middle`. It only goes elsewhere if no placement with the line there would do |
 | `min_cover` | 10 | The percentage, from 1 to 100, of each subject that has to be legibly marked |
 
 | `stamp` fails with | When |
@@ -63,6 +68,7 @@ For a demo that draws a winter night, stamps it and saves preview.ppm:
 - **The credit line.** Every part of it has to be legible, while a copy of the mark is scored as a whole. The line is cut into pieces from its left edge, each as wide as the line is tall, though the last may be narrower. A piece's score is the percentage of `visibility` that's reached above the texture, averaged by its pixels' weights and rounded down. A pixel's weight is its coverage squared, over 255, to the nearest. So soft edges aren't held against a piece, which scores 100 where all of the visibility is reached. A piece with no weight, such as a space, isn't scored. The line's score is the lowest of its legibility as a whole and its pieces' scores. A piece's score is still a mean, so a loss much narrower than a piece can still pass.
 - **Placement.** The copies are a whole number of pixels apart, with even gaps, and what's left over goes to the margins. So 100 columns on a picture 599 wide leave about 50 pixels bare at each side. The grid slides through 9 by 9 positions, and each is paired with six spots for the credit line, along the bottom and top edges. The pair with the most legible copies wins, then the highest total score, then the most central grid.
 - **Subjects.** A subject is a rectangle, which may be empty, stick out of the picture, or overlap anything. Its cover is the percentage of it that's legibly marked. Each stamped copy is scored as if all that's outside the subject were hidden too. Those scores are added up, multiplied by the mark's width and height, and divided by the number of the subject's pixels that are in the picture. That's rounded down once, at the end, and capped at 100. So a copy that scores 80, and lies wholly on a subject four times its size, gives 20. The credit line and a copy that's left out add nothing, what's hidden still counts in the subject's size, and a subject with no pixel in the picture has a cover of 0. Among the legible placements, the one whose least covered subject has the highest cover wins, and the order above only settles ties. The picture is stamped if that cover reaches `min_cover`, and `covers` has each subject's, in your order.
+- **A named spot.** With `credit_spot`, the line goes to that one of the six spots, even if another would give higher scores, more copies or a better cover. The grid is chosen in the order above, among the placements that have the line there. You get the answer that you'd get without the option if the spot touches a protected area, or if the line scores less than `min_legibility` there. You also get it if, with the line there, no grid has enough legible copies and covers every subject enough. So naming a spot never gets a picture refused, and never changes a refusal. `credit.area` in the preview says where the line went.
 
 Subjects have three limits:
 - No more positions are tried for them. A small subject can fall between the positions, and get the picture refused. More copies or a larger mark make that less likely.
@@ -115,8 +121,9 @@ Proved of each preview:
 Proved against src/model.stet, which says "How it decides" in exact arithmetic, a pixel at a time:
 - Every byte of the preview is the model's. So all of the credit line and of each reported copy is drawn, with the right ink and opacity, and no copy is drawn over the credit line.
 - Every score and cover is the model's. That includes the parts of the picture that are skipped as calm.
-- The placement is the best of those that are tried, and all of its legible copies are reported.
-- `stamp` refuses just when the masks don't fit, every spot is blocked, no placement is legible enough, or none that is covers every subject enough. It gives the first reason that applies, and each number in a refusal is the highest at which some placement would do.
+- The credit line is at the spot that you named just when some placement with the line there would do.
+- The placement is then the best of those that are tried with the line there, and otherwise the best of all that are tried. All of its legible copies are reported.
+- `stamp` refuses just when the masks don't fit, every spot is blocked, no placement is legible enough, or none that is covers every subject enough. It gives the first reason that applies, and each number in a refusal is the highest at which some placement would do. That goes by all six spots, whichever you name.
 
 Also proved: `stamp` always returns or refuses, and no index, sum or conversion in it can fail. Nor can one in `Picture.new` or `Mask.new`, which succeed just when the bytes match a size that has some pixels, and keep both as they were given.
 
@@ -125,7 +132,7 @@ Where the proofs stop:
 - They rely on Stet's compiler and standard library, such as its sorting and its parallel loops, and on memory not running out. They say nothing about speed, or how much memory is used.
 
 Only tested:
-- The pixels, scores, covers and refusals are the same as those of the plain version in src/plain.stet, which shares no code with the model. `stet test` compares small jobs, and jobs with several bands and regions. test/same_as_plain.sh compares the optimized build, with and without AVX-512, on pictures of up to 6000 by 4000. Some of its runs have a new seed each time, and up to 40 by 40 copies, 1,500 protected areas, or 12 subjects. With subjects, its pictures go up to 1800 by 1200.
+- The pixels, scores, covers and refusals are the same as those of the plain version in src/plain.stet, which shares no code with the model. `stet test` compares small jobs, and jobs with several bands and regions. test/same_as_plain.sh compares the optimized build, with and without AVX-512, on pictures of up to 6000 by 4000. Some of its runs have a new seed each time, and up to 40 by 40 copies, 1,500 protected areas, or 12 subjects. With subjects, its pictures go up to 1800 by 1200, and with a named spot, up to 300 by 200.
 - Calling `stamp` again with a number from its refusal works, and one more than that doesn't.
 - A million protected areas don't take long, with or without subjects (test/many_areas.sh), and the memory for scores doesn't grow with the number of busy or protected areas.
 - The example above works in a program that gets the package from `stet add` (test/as_a_package.sh). `stet add` counts some 280 unproved guards, since it doesn't use the claims. But that program can say `must only panic explicitly`, and `stet prove` then shows in a minute or two that none of them fails (slow/as_a_proved_package.sh).

@@ -20,4 +20,5 @@ the copy at 40, 280 scores 100
 the copy at 240, 280 scores 100
 the copy at 440, 280 scores 100
 24% of the sled is marked
+the credit line is at 8, 8
 END
