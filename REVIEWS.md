@@ -12,7 +12,7 @@ Each of these follows the rules as they're written, but could hurt a user. The l
 
 1. **A credit in two rows, or one that runs up the side, can be accepted with part of the name lost.** Pieces are only cut from left to right. Should they be cut from top to bottom too?
    - The picture is 300 by 200, with the checker in rows 0 to 21 and 178 to 199. The credit is 200 by 34, and solid but for its rows 16 to 25, which are clear. It's accepted at (92, 158) and scores 67, though its whole lower row is lost. That row scores 2 there by itself. With real lettering and a named spot, I got 64 for a preview whose second row I couldn't read.
-   - The picture is 300 by 200, with the checker from row 150 down. The credit is 10 by 150, and the spot is bottom right. It's accepted at (282, 42) and scores 73, with its last 42 rows on the checker. You ruled that such a line is one piece, but the same line lying on its side is refused with `illegible(1)`.
+   - The picture is 300 by 200, with the checker from row 150 down. The credit is 10 by 150, and the spot is bottom right. It's accepted at (282, 42) and scores 73, with its last 42 rows on the checker. You ruled that such a line is one piece, but with the picture and the line both turned on their sides, it scores 1 at that spot, and the call is refused.
 2. **A mark with a clear border gets a cover that it hasn't earned.** README.md says that gaps count toward a mark's size, and a logo that's exported on a full canvas is the worst case. The picture and the mask are 600 by 400, and the mask is solid only in (270, 190, 60, 20). The subject (320, 200, 100, 100) is accepted at `min_cover` 100, with a cover of 100, though only 100 of its 10,000 pixels change, all in one corner. With the mask trimmed to 60 by 20, the call is refused with `uncovered(12, 0)`. Should a clear border count?
 3. **The line can leave a named spot that's unprotected and legible.** This is the open question in NOTES.md, and it needs no subject or texture. With a 4 by 4 grid, naming any of the four corners puts the line at the bottom middle, (110, 82), since by default every copy has to be legible. With `min_copies` 15 and bottom right, it stays at (212, 82) and scores 100. The ticket only lets it move from a protected or illegible spot. Is a move better than a refusal here?
 4. **A faint part of the credit line passes, even on a calm picture.** With coverage 255 in the line's columns 0 to 9 and 20 in the rest, it's accepted and scores 68. Seven eighths of it move by 3 levels, where 40 were asked for. You've accepted translucent masks on texture, and one faint piece, so this is only a stronger case of those.
