@@ -65,7 +65,7 @@ For a demo that draws a winter night, stamps it and saves preview.ppm:
 - **Ink.** A pixel is blended toward white if the 15 by 15 pixels around it are dark, and toward black if they're light. So a letter that crosses a horizon changes ink there.
 - **Opacity.** It's the least that moves the pixel's brightness by `visibility` plus the depth of the texture around it, or the ceiling if that's lower. A soft edge gets its share of that. But a pixel that adds to a score always moves by at least one level in some channel, so rounding can't erase it.
 - **Legibility.** It's the percentage of `visibility` that's reached above the texture, averaged over the mask. What a protected area or the credit line hides counts as 0. Soft edges count for less, so smoothed lettering tops out near 97 when it's large, and near 75 when it's 12 pixels tall. A partly covered pixel is scored as if that part of it were solid, which flatters it on texture. So keep a mask solid inside its edges, and use `visibility` to make it fainter. The score measures contrast, and hasn't been calibrated against human readers.
-- **The credit line.** Every part of it has to be legible, while a copy of the mark is scored as a whole. The line is cut into pieces from its left edge, each as wide as the line is tall, though the last may be narrower. A piece's score is the percentage of `visibility` that's reached above the texture, averaged by its pixels' weights and rounded down. A pixel's weight is its coverage squared, over 255, to the nearest. So soft edges aren't held against a piece, which scores 100 where all of the visibility is reached. A piece with no weight, such as a space, isn't scored. The line's score is the lowest of its legibility as a whole and its pieces' scores. A piece's score is still a mean, so a loss much narrower than a piece can still pass.
+- **The credit line.** Every part of it has to be legible, while a copy of the mark is scored as a whole. The line is cut into pieces from its left edge, each as wide as the line is tall, though the last may be narrower. A piece's score is the percentage of `visibility` that's reached above the texture, averaged by its pixels' weights and rounded down. A pixel's weight is its coverage squared, over 255, to the nearest. So soft edges aren't held against a piece, which scores 100 where all of the visibility is reached. A piece with no weight, such as a space, isn't scored. The line's score is the lowest of its legibility as a whole and its pieces' scores. A piece's score is still a mean, so a loss that's much narrower than a piece, or that takes only part of its height, can still pass.
 - **Placement.** The copies are a whole number of pixels apart, with even gaps, and what's left over goes to the margins. So 100 columns on a picture 599 wide leave about 50 pixels bare at each side. The grid slides through 9 by 9 positions, and each is paired with six spots for the credit line, along the bottom and top edges. The pair with the most legible copies wins, then the highest total score, then the most central grid.
 - **Subjects.** A subject is a rectangle, which may be empty, stick out of the picture, or overlap anything. Its cover is the percentage of it that's legibly marked. Each stamped copy is scored as if all that's outside the subject were hidden too. Those scores are added up, multiplied by the mark's width and height, and divided by the number of the subject's pixels that are in the picture. That's rounded down once, at the end, and capped at 100. So a copy that scores 80, and lies wholly on a subject four times its size, gives 20. The credit line and a copy that's left out add nothing, what's hidden still counts in the subject's size, and a subject with no pixel in the picture has a cover of 0. Among the legible placements, the one whose least covered subject has the highest cover wins, and the order above only settles ties. The picture is stamped if that cover reaches `min_cover`, and `covers` has each subject's, in your order.
 - **A named spot.** With `credit_spot`, the line goes to that one of the six spots, even if another would give higher scores, more copies or a better cover. The grid is chosen in the order above, among the placements that have the line there. You get the answer that you'd get without the option if the spot touches a protected area, or if the line scores less than `min_legibility` there. You also get it if, with the line there, no grid has enough legible copies and covers every subject enough. So naming a spot never gets a picture refused, and never changes a refusal. `credit.area` in the preview says where the line went.
@@ -111,25 +111,29 @@ Proved of each preview:
 - A pixel is exactly unchanged if it's in a protected area, or if neither the credit line nor a reported copy covers it.
 - No color channel has moved further toward black or white than the ceiling allows, to the nearest level.
 - The credit line has its mask's size, is inside the picture, and touches no protected area. Wherever its mask is solid, its opacity is at least `visibility`, or the ceiling if that's lower.
-- There are at least as many copies as you asked for, and their scores and the credit line's reach `min_legibility`.
-- Every piece of the credit line that has any weight scores at least `min_legibility`.
-- No long stretch of the credit line is lost altogether. For each of its pixels that has any weight, some such pixel, less than the line's height to the left or right, reaches `min_legibility` percent of the visibility above the texture.
-- The credit line changes at least one pixel, and so does each copy. So a preview is never just the original.
-- Every subject has a reported cover of at least `min_cover`. Some pixel inside each subject, and outside the credit line's rectangle, has changed. So a crop to a subject is never the original.
 - Each copy has the mark's size and is inside the picture. They're in reading order, and don't overlap.
+- There are at least as many copies as you asked for. Each of them scores at least `min_legibility`, and so do the credit line and each of its pieces, apart from blank ones.
+- No long stretch of the credit line is lost from top to bottom. Wherever the line has ink, some ink nearby scores at least `min_legibility`. Nearby means less than its mask's height to the left or right, in any row.
+- The credit line changes at least one pixel, and so does each copy. So a preview is never just the original.
+- Every subject has a cover of at least `min_cover`, and the mark has changed at least one pixel inside it. So a crop to a whole subject is never the original.
 
-Proved against src/model.stet, which says "How it decides" in exact arithmetic, a pixel at a time:
-- Every byte of the preview is the model's. So all of the credit line and of each reported copy is drawn, with the right ink and opacity, and no copy is drawn over the credit line.
+Proved against src/model.stet, which gives the rules of "How it decides" in exact arithmetic. Here a placement is *acceptable* if it's one of those that are tried, the credit line and enough copies are legible in it, and every subject reaches `min_cover`.
+- Every byte of the preview is the model's. So the credit line and each reported copy are drawn with the right ink and opacity, except where a protected area or the line's rectangle hides a copy.
 - Every score and cover is the model's. That includes the parts of the picture that are skipped as calm.
-- The credit line is at the spot that you named just when some placement with the line there would do.
-- The placement is then the best of those that are tried with the line there, and otherwise the best of all that are tried. All of its legible copies are reported.
-- `stamp` refuses just when the masks don't fit, every spot is blocked, no placement is legible enough, or none that is covers every subject enough. It gives the first reason that applies, and each number in a refusal is the highest at which some placement would do. That goes by all six spots, whichever you name.
+- The credit line is at the spot that you named if any acceptable placement has it there, and otherwise it goes elsewhere.
+- The placement is the best acceptable one. If the line is at your spot, that's the best of those that have it there. All of its legible copies are reported.
+- `stamp` refuses if no placement is acceptable, and only then, whichever spot you name. It gives the first reason that applies. Each number in a refusal is the highest value of its option that would work, or 0 if none would.
 
-Also proved: `stamp` always returns or refuses, and no index, sum or conversion in it can fail. Nor can one in `Picture.new` or `Mask.new`, which succeed just when the bytes match a size that has some pixels, and keep both as they were given.
+Also proved:
+- Every valid call of `stamp` ends with a preview or a refusal, and never panics.
+- `Picture.new` and `Mask.new` never panic. They succeed if the width and height are at least 1 and the number of bytes matches, and only then. They keep the size and the bytes that you gave.
 
 Where the proofs stop:
-- They take the model as the meaning of legibility. A score is worked out before the blend is rounded to whole levels, and isn't measured on the preview. That a solid pixel shows what it scored, to within two levels, is only tested. On texture, a soft pixel can show much less than it scored, and the proofs only promise that each copy and the credit line change something, and that something changes in each subject. A cover is made of scores, so the same goes for it. For example, an even coverage of 160 scores 62 on the batch's foliage, where it reaches 40% of the visibility. A score is also a mean, so part of a legible copy, or of one piece of the credit line, may be lost in texture.
-- They rely on Stet's compiler and standard library, such as its sorting and its parallel loops, and on memory not running out. They say nothing about speed, or how much memory is used.
+- **Scores aren't measured on the preview.** The model works them out before the blend. That a solid pixel shows what it scored, to within two levels, is only tested.
+- **A faint mask can show much less than it scores.** An even coverage of 160 scores 62 on the batch's foliage, where it reaches 40% of the visibility. A piece of the credit line with coverage 20 scores 100 on a calm picture, where it moves by 3 levels of the 40 that were asked for. Ink with coverage under 12 counts as blank.
+- **A score is a mean,** so part of a legible copy, or of one piece of the credit line, may be lost in texture. Pieces are only cut from left to right. So a credit in two rows can lose a whole row and still pass, and one that runs up the side can lose its end.
+- **A cover is made of scores, and counts the mark's whole rectangle.** A mark with a wide clear border can get a cover of 100 while changing 1% of the subject, so trim your mask.
+- **They rely on Stet's compiler and standard library,** such as its sorting and its parallel loops, and on memory not running out. They say nothing about speed, or how much memory is used.
 
 Only tested:
 - The pixels, scores, covers and refusals are the same as those of the plain version in src/plain.stet, which shares no code with the model. `stet test` compares small jobs, and jobs with several bands and regions. test/same_as_plain.sh compares the optimized build, with and without AVX-512, on pictures of up to 6000 by 4000. Some of its runs have a new seed each time, and up to 40 by 40 copies, 1,500 protected areas, or 12 subjects. With subjects, its pictures go up to 1800 by 1200, and with a named spot, up to 300 by 200.
@@ -137,4 +141,4 @@ Only tested:
 - A million protected areas don't take long, with or without subjects (test/many_areas.sh), and the memory for scores doesn't grow with the number of busy or protected areas.
 - The example above works in a program that gets the package from `stet add` (test/as_a_package.sh). `stet add` counts some 280 unproved guards, since it doesn't use the claims. But that program can say `must only panic explicitly`, and `stet prove` then shows in a minute or two that none of them fails (slow/as_a_proved_package.sh).
 
-Checked at run time: an option that's out of range, such as more `min_copies` than the grid holds, is a panic. So is a mask of more than 2^40 pixels.
+Checked at run time: a call isn't valid, and panics, if an option is out of range, such as more `min_copies` than the grid holds. The same goes for a `Rect` with a negative width or height, and for a mask of more than 2^40 pixels.
