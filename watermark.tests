@@ -132,6 +132,36 @@ test "the credit line's last piece counts, though it's narrower" {
   expect stamp_line(picture, even_mask(85, 10)) fails :illegible(37)
 }
 
+// Snow of 300 by 200, with the checker in some of its rows.
+fn striped_snow(is_busy: fn(Int) -> Bool) -> Picture {
+  gray_picture(300, 200, (x, y) => if is_busy(y) { samples.checker(x, y) } else { 240 })
+}
+
+fn two_rows() -> Mask {
+  Mask.new(200, 34, List.filled_by(200 * 34, at => u8(if at / 200 is 16..=25 { 0 } else { 255 })))
+}
+
+fn stamp_at_bottom_right(picture: Picture, credit: Mask) -> Preview {
+  stamp(picture, even_mask(60, 20), credit, options: Options { credit_spot: :bottom_right })
+}
+
+test "a credit in two rows is refused if one of them is lost, wherever it goes" {
+  picture = striped_snow(y => y is 0..=21 | 178..=199)
+  expect stamp(picture, even_mask(60, 20), two_rows()) fails :illegible(26)
+}
+
+test "a credit in two rows leaves its spot if one of them would be lost there" {
+  preview = stamp_at_bottom_right(striped_snow(y => y >= 178), two_rows())
+  expect corner_and_score(preview.credit) == (92, 8, 100)
+}
+
+test "a credit that runs up the side moves, or is refused, if its end would be lost" {
+  picture = striped_snow(y => y >= 150)
+  expect stamp_at_bottom_right(picture, even_mask(10, 150)) fails :illegible(41)
+  expect corner_and_score(stamp_at_bottom_right(picture, even_mask(10, 100)).credit)
+    == (282, 8, 100)
+}
+
 // The line spans the picture, so it can't get away. Texture fades over 7 pixels at each side of the
 // band, so the band is that much wider than the stretch that it has to swallow.
 test "a line is refused if any stretch that's twice its height is lost" (seed: u32) {
