@@ -138,7 +138,8 @@ pub fn stamp(
     inked.line_has_its_pieces(task, result.copies, result.credit, result.covers)
   }
 
-  // However the line is scored, no long stretch of the name is lost in texture.
+  // However the line is scored, and whichever way it runs, no long stretch of any row of the name
+  // is lost in texture.
   claim if succeeds {
     inked.has_no_lost_stretch(task.scene(), credit, result.credit.area, options.min_legibility)
   } by {

@@ -138,7 +138,7 @@ fn striped_snow(is_busy: fn(Int) -> Bool) -> Picture {
 }
 
 fn two_rows() -> Mask {
-  Mask.new(200, 34, List.filled_by(200 * 34, at => u8(if at / 200 is 16..=25 { 0 } else { 255 })))
+  samples.mask_of(200, 34, (_, y) => if y is 16..=25 { 0 } else { 255 })
 }
 
 fn stamp_at_bottom_right(picture: Picture, credit: Mask) -> Preview {
@@ -175,6 +175,40 @@ test "a line is refused if any stretch that's twice its height is lost" (seed: u
 
   expect stamp(picture, even_mask(1, 1), even_mask(width, height)) fails :illegible(best)
     and best < 10
+}
+
+// The line is kept in the middle of the picture, and the checker reaches 7 pixels past the stretch.
+test "so is one that loses such a stretch of one row of lettering, whichever way it runs" (
+  seed: u32,
+) {
+  var rng = random.new(seed)
+  (tall, gap, rows) = (rng.between(1, 9), rng.between(1, 9), rng.between(1, 3))
+  height = rows * (tall + gap) - gap
+  length = rng.between(2 * height, 4 * height)
+  lost =
+    rect_at(rng.below(length - 2 * height + 1), rng.below(rows) * (tall + gap), 2 * height, tall)
+  busy = rect_at(lost.x - 7, lost.y - 7, lost.width + 14, lost.height + 14)
+  (is_upright, haze) = (rng.below(2) == 0, u8(rng.below(12)))
+
+  size = turned(is_upright, length, height)
+  credit = samples.mask_of(size.0, size.1, (x, y) => {
+    if turned(is_upright, x, y).1 % (tall + gap) < tall { 255 } else { haze }
+  })
+
+  picture = gray_picture(size.0 + 30, size.1 + 30, (x, y) => {
+    (along, down) = turned(is_upright, x - 15, y - 15)
+    if busy.contains(along, down) { samples.checker(x, y) } else { 240 }
+  })
+
+  (dot, options) = (even_mask(1, 1), Options { credit_margin: 15 })
+  calm = flat_picture(picture.width, picture.height, 240)
+  expect stamp(calm, dot, credit, options: options).credit.legibility >= 60
+  expect outcome_of(() => stamp(picture, dot, credit, options: options))
+    is :refused(:illegible(0..=9))
+}
+
+fn turned(is_turned: Bool, x: Int, y: Int) -> (Int, Int) {
+  if is_turned { (y, x) } else { (x, y) }
 }
 
 fn rect_at(x: Int, y: Int, width: Int, height: Int) -> Rect { Rect { x, y, width, height } }

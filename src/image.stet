@@ -11,6 +11,9 @@ pub data Plane { width: Side, height: Side, values: List<u8> } where values.size
 // The shape of a mark or a credit line: 0 outside it, 255 inside, and in between on a soft edge.
 pub type Mask = Plane
 
+// The two ways to go through a mask: from left to right, or from the top down.
+pub type Slices = columns | rows
+
 // The most pixels that a mask can have, which keeps its points within an Int.
 pub const most_in_mask = 1 << 40
 

@@ -1,6 +1,6 @@
 // Why whatever has a score shows in the preview. These are only for proofs.
 
-import ./image { Mask, Picture }
+import ./image { Mask, Picture, Slices }
 import ./model { Overlay, Scene, Task, column_of, is_in_any, is_inside, row_of, scaled, weight }
 import ./paint { overlay_of }
 import ./pieces { Lettering }
@@ -18,24 +18,57 @@ pub spec fn is_changed_in(area: Rect, others: [Rect], before: Picture, after: Pi
   }
 }
 
-// Wherever the credit line has any weight, so does a pixel that's less than the line's height to
-// either side, and that reaches `level` percent of the visibility above the texture.
+// Wherever the credit line has any weight, some of its ink nearby reaches `level` percent of the
+// visibility above the texture.
 pub spec fn has_no_lost_stretch(scene: Scene, credit: Mask, line: Rect, level: Int) -> Bool {
   every across in 0..credit.width {
     every down in 0..credit.height {
       weight(credit, across, down) == 0
-        or any near in across - credit.height + 1..across + credit.height {
-          stands_out(scene, credit, line, near, level)
-        }
+        or has_clear_neighbor(scene, credit, line, across, down, level)
     }
   }
 }
 
-pub spec fn stands_out(scene: Scene, credit: Mask, line: Rect, across: Int, level: Int) -> Bool {
-  any down in 0..credit.height {
-    weight(credit, across, down) > 0
-      and 100 * scene.clarity(line.x + across, line.y + down) >= level * scene.visibility
+pub spec fn has_clear_neighbor(
+  scene: Scene,
+  credit: Mask,
+  line: Rect,
+  across: Int,
+  down: Int,
+  level: Int,
+) -> Bool {
+  any column in 0..credit.width {
+    any row in 0..credit.height {
+      are_near(credit, across, down, column, row)
+        and stands_out(scene, credit, line, column, row, level)
+    }
   }
+}
+
+// Two of a line's pixels are closer than its shorter side, and in the same row of lettering.
+pub spec fn are_near(credit: Mask, across: Int, down: Int, column: Int, row: Int) -> Bool {
+  max((column - across).abs(), (row - down).abs()) < min(credit.width, credit.height)
+    and if credit.height > credit.width {
+      has_no_gap(credit, :columns, across, column)
+    } else {
+      has_no_gap(credit, :rows, down, row)
+    }
+}
+
+pub spec fn has_no_gap(credit: Mask, slices: Slices, one: Int, other: Int) -> Bool {
+  every at in min(one, other)..max(one, other) { model.has_weight(credit, slices, at) }
+}
+
+pub spec fn stands_out(
+  scene: Scene,
+  credit: Mask,
+  line: Rect,
+  across: Int,
+  down: Int,
+  level: Int,
+) -> Bool {
+  weight(credit, across, down) > 0
+    and 100 * scene.clarity(line.x + across, line.y + down) >= level * scene.visibility
 }
 
 pub proof fn line_has_its_pieces(task: Task, copies: [Imprint], line: Imprint, covers: [Percent]) {
@@ -54,9 +87,7 @@ pub proof fn pieces_leave_no_gap(scene: Scene, credit: Mask, line: Rect, level: 
   prove every across in 0..credit.width {
     every down in 0..credit.height {
       weight(credit, across, down) == 0
-        or any near in across - credit.height + 1..across + credit.height {
-          stands_out(scene, credit, line, near, level)
-        }
+        or has_clear_neighbor(scene, credit, line, across, down, level)
     }
   } by {
     if weight(credit, across, down) > 0 {

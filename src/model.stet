@@ -1,7 +1,7 @@
 // What the claims mean by brightness, texture and the like, a pixel at a time and in exact
 // arithmetic. None of this runs. It has to share none of the fast code's rules or constants.
 
-import ./image { Mask, Picture, Side }
+import ./image { Mask, Picture, Side, Slices }
 import ./options { Options }
 import ./rect { Rect }
 
@@ -214,6 +214,15 @@ pub spec fn weight(mask: Mask, across: Int, down: Int) -> Int {
   claim 0 <= result <= mask_at(mask, across, down)
 
   scaled(mask_at(mask, across, down), mask_at(mask, across, down))
+}
+
+// That column or row has some weight, anywhere along it.
+pub spec fn has_weight(mask: Mask, slices: Slices, at: Int) -> Bool {
+  opaque
+  match slices {
+    :columns => any down in 0..mask.height { weight(mask, at, down) > 0 }
+    :rows => any across in 0..mask.width { weight(mask, across, at) > 0 }
+  }
 }
 
 pub spec fn total_coverage(mask: Mask) -> Int {

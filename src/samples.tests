@@ -48,6 +48,14 @@ pub fn mottled(width: Size, height: Size, grain: Size, edit rng: random.Rng) -> 
   })
 }
 
+pub fn mask_of(width: Size, height: Size, coverage: fn(Int, Int) -> u8) -> Mask {
+  Mask {
+    width,
+    height,
+    values: List.filled_by(width * height, at => coverage(at % width, at / width)),
+  }
+}
+
 pub fn even_mask(width: Size, height: Size, coverage: u8 = 255) -> Mask {
   Mask { width, height, values: List.filled(width * height, coverage) }
 }

@@ -110,9 +110,7 @@ pub proof fn piece_has_clear_pixel(line: Lettering, column: Int, row: Int, level
   require 0 <= column < mask.width, 0 <= row < mask.height, weight(mask, column, row) > 0
   require level >= 1, scene.pieces_reach(mask, line.area.x, line.area.y, piece_count(mask), level)
 
-  claim any near in column - mask.height + 1..column + mask.height {
-    stands_out(scene, mask, line.area, near, level)
-  }
+  claim inked.has_clear_neighbor(scene, mask, line.area, column, row, level)
 
   piece = column / mask.height
   left = piece * mask.height
@@ -128,7 +126,9 @@ pub proof fn piece_has_clear_pixel(line: Lettering, column: Int, row: Int, level
     and 100 * line.block_points(left, right) >= level * scene.visibility * total
 
   // Otherwise the piece's mean would be under the level.
-  if every near in left..right { not stands_out(scene, mask, line.area, near, level) } {
+  if every across in left..right {
+    every down in 0..mask.height { not stands_out(scene, mask, line.area, across, down, level) }
+  } {
     most = (level * scene.visibility - 1) / 100
     block_is_between(line, left, right, 0, most)
     mul_monotonic(100 * most, level * scene.visibility - 1, total)
