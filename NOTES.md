@@ -8,7 +8,7 @@
 2. A pixel in a protected area is exactly as it was.
 3. No pixel is stamped more opaquely than my ceiling.
 4. The credit line is whole: no edge, protected area or copy of the mark cuts into it.
-5. Everything that's stamped is as legible as I asked. That includes every piece of the credit line that has any weight. If no placement is, I'm told that it's illegible, and only then.
+5. Everything that's stamped is as legible as I asked. That includes every piece of the credit line that has any weight, whichever way the line runs. If no placement is, I'm told that it's illegible, and only then.
 6. The fast code gives the same preview, scores, covers and refusals as the plain version.
 7. The copies have the mark's size, are inside the picture, and don't overlap.
 8. A valid call never panics.
@@ -18,7 +18,8 @@
 12. The credit line never leaves my `credit_spot` just because another would score higher. It only leaves if no placement with the line there would do, and then I get the answer that I'd get without the option.
 
 ## Other rules
-- A piece of the credit line counts however little weight it has. So a last piece that's one pixel wide, or one that holds only a full stop, can get a picture refused.
+- A piece of the credit line counts however little weight it has. So a last piece that's one pixel wide, or one that holds only a full stop, can get a picture refused. So can accents, or the dots of i's, that a gap parts from the letters below.
+- A square credit line is cut as a wide one is, at its rows with no weight.
 - A copy is never rotated. A protected area or the credit line may hide part of it.
 - The credit line hides the mark in its whole rectangle, even where its own mask is clear.
 - The credit line adapts as the mark does, with the same visibility and ceiling.

@@ -65,7 +65,7 @@ For a demo that draws a winter night, stamps it and saves preview.ppm:
 - **Ink.** A pixel is blended toward white if the 15 by 15 pixels around it are dark, and toward black if they're light. So a letter that crosses a horizon changes ink there.
 - **Opacity.** It's the least that moves the pixel's brightness by `visibility` plus the depth of the texture around it, or the ceiling if that's lower. A soft edge gets its share of that. But a pixel that adds to a score always moves by at least one level in some channel, so rounding can't erase it.
 - **Legibility.** It's the percentage of `visibility` that's reached above the texture, averaged over the mask. What a protected area or the credit line hides counts as 0. Soft edges count for less, so smoothed lettering tops out near 97 when it's large, and near 75 when it's 12 pixels tall. A partly covered pixel is scored as if that part of it were solid, which flatters it on texture. So keep a mask solid inside its edges, and use `visibility` to make it fainter. The score measures contrast, and hasn't been calibrated against human readers.
-- **The credit line.** Every part of it has to be legible, while a copy of the mark is scored as a whole. The line is cut into pieces from its left edge, each as wide as the line is tall, though the last may be narrower. A piece's score is the percentage of `visibility` that's reached above the texture, averaged by its pixels' weights and rounded down. A pixel's weight is its coverage squared, over 255, to the nearest. So soft edges aren't held against a piece, which scores 100 where all of the visibility is reached. A piece with no weight, such as a space, isn't scored. The line's score is the lowest of its legibility as a whole and its pieces' scores. A piece's score is still a mean, so a loss that's much narrower than a piece, or that takes only part of its height, can still pass.
+- **The credit line.** Every part of it has to be legible, while a copy of the mark is scored as a whole. The line is cut into pieces from its left edge, each as wide as the line is tall, though the last may be narrower. Those are cut again at every row of the mask that has no weight anywhere along it, so each row of lettering has pieces of its own. A line that's taller than it's wide gets the same rule on its side: it's cut from its top into pieces as tall as it's wide, and again at every column with no weight. A piece's score is the percentage of `visibility` that's reached above the texture, averaged by its pixels' weights and rounded down. A pixel's weight is its coverage squared, over 255, to the nearest. So soft edges aren't held against a piece, which scores 100 where all of the visibility is reached. A piece with no weight, such as a space, isn't scored. The line's score is the lowest of its legibility as a whole and its pieces' scores. A piece's score is still a mean, so a loss that's much narrower than a piece, or that takes only part of its height, can still pass. Rows of lettering with no such gap between them still count as one, so leave a clear row between them, all the way along.
 - **Placement.** The copies are a whole number of pixels apart, with even gaps, and what's left over goes to the margins. So 100 columns on a picture 599 wide leave about 50 pixels bare at each side. The grid slides through 9 by 9 positions, and each is paired with six spots for the credit line, along the bottom and top edges. The pair with the most legible copies wins, then the highest total score, then the most central grid.
 - **Subjects.** A subject is a rectangle, which may be empty, stick out of the picture, or overlap anything. Its cover is the percentage of it that's legibly marked. Each stamped copy is scored as if all that's outside the subject were hidden too. Those scores are added up, multiplied by the mark's width and height, and divided by the number of the subject's pixels that are in the picture. That's rounded down once, at the end, and capped at 100. So a copy that scores 80, and lies wholly on a subject four times its size, gives 20. The credit line and a copy that's left out add nothing, what's hidden still counts in the subject's size, and a subject with no pixel in the picture has a cover of 0. Among the legible placements, the one whose least covered subject has the highest cover wins, and the order above only settles ties. The picture is stamped if that cover reaches `min_cover`, and `covers` has each subject's, in your order.
 - **A named spot.** With `credit_spot`, the line goes to that one of the six spots, even if another would give higher scores, more copies or a better cover. The grid is chosen in the order above, among the placements that have the line there. You get the answer that you'd get without the option if the spot touches a protected area, or if the line scores less than `min_legibility` there. You also get it if, with the line there, no grid has enough legible copies and covers every subject enough. So naming a spot never gets a picture refused, and never changes a refusal. `credit.area` in the preview says where the line went.
@@ -113,7 +113,7 @@ Proved of each preview:
 - The credit line has its mask's size, is inside the picture, and touches no protected area. Wherever its mask is solid, its opacity is at least `visibility`, or the ceiling if that's lower.
 - Each copy has the mark's size and is inside the picture. They're in reading order, and don't overlap.
 - There are at least as many copies as you asked for. Each of them scores at least `min_legibility`, and so do the credit line and each of its pieces, apart from blank ones.
-- No long stretch of the credit line is lost from top to bottom. Wherever the line has ink, some ink nearby scores at least `min_legibility`. Nearby means less than its mask's height to the left or right, in any row.
+- No long stretch of a row of lettering in the credit line is wholly lost, whichever way the line runs. Wherever the line has ink, some ink nearby scores at least `min_legibility`. Nearby means less than the mask's shorter side away, both across and down, with no weightless row between the two (or column, if the line is taller than it's wide).
 - The credit line changes at least one pixel, and so does each copy. So a preview is never just the original.
 - Every subject has a cover of at least `min_cover`, and the mark has changed at least one pixel inside it. So a crop to a whole subject is never the original.
 
@@ -131,7 +131,7 @@ Also proved:
 Where the proofs stop:
 - **Scores aren't measured on the preview.** The model works them out before the blend. That a solid pixel shows what it scored, to within two levels, is only tested.
 - **A faint mask can show much less than it scores.** An even coverage of 160 scores 62 on the batch's foliage, where it reaches 40% of the visibility. A piece of the credit line with coverage 20 scores 100 on a calm picture, where it moves by 3 levels of the 40 that were asked for. Ink with coverage under 12 counts as blank.
-- **A score is a mean,** so part of a legible copy, or of one piece of the credit line, may be lost in texture. Pieces are only cut from left to right. So a credit in two rows can lose a whole row and still pass, and one that runs up the side can lose its end.
+- **A score is a mean,** so part of a legible copy, or of one piece of the credit line, may be lost in texture. If a descender, a frame or a slant leaves no weightless row between two rows of lettering, a whole row can be lost and still pass.
 - **A cover is made of scores, and counts the mark's whole rectangle.** A mark with a wide clear border can get a cover of 100 while changing 1% of the subject, so trim your mask.
 - **They rely on Stet's compiler and standard library,** such as its sorting and its parallel loops, and on memory not running out. They say nothing about speed, or how much memory is used.
 

@@ -131,7 +131,7 @@ pub fn stamp(
       credit,
       result.credit.area.x,
       result.credit.area.y,
-      model.piece_count(credit),
+      model.tier_count(credit),
       options.min_legibility,
     )
   } by {

@@ -216,6 +216,10 @@ pub spec fn weight(mask: Mask, across: Int, down: Int) -> Int {
   scaled(mask_at(mask, across, down), mask_at(mask, across, down))
 }
 
+pub spec fn count_of(mask: Mask, slices: Slices) -> Int {
+  if slices is :columns { mask.width } else { mask.height }
+}
+
 // That column or row has some weight, anywhere along it.
 pub spec fn has_weight(mask: Mask, slices: Slices, at: Int) -> Bool {
   opaque
@@ -270,62 +274,112 @@ pub spec fn Scene.legibility(self, mask: Mask, left: Int, top: Int, hidden: [Rec
   percent(@points(mask, left, top, hidden), @visibility * total_coverage(mask))
 }
 
-// The credit line is cut into pieces from its left edge, each as wide as the line is tall. The last
-// may be narrower.
-pub spec fn piece_count(mask: Mask) -> Int { (mask.width + mask.height - 1) / mask.height }
-
-spec fn piece_columns(mask: Mask, piece: Int) -> [Int] {
-  range_list(piece * mask.height, min((piece + 1) * mask.height, mask.width))
+// Whether the credit line is cut just before that column or row. Along the line, each piece is as
+// long as the line's shorter side. The other way, it's cut where a gap begins. More cuts in the gap
+// would only make pieces with no weight.
+pub spec fn is_cut(mask: Mask, slices: Slices, at: Int) -> Bool {
+  along = if mask.height > mask.width { Slices.rows } else { Slices.columns }
+  if slices == along { return at % min(mask.width, mask.height) == 0 }
+  has_weight(mask, slices, at - 1) and not has_weight(mask, slices, at)
 }
 
-pub spec fn piece_weight(mask: Mask, piece: Int) -> Int {
+// The cuts in order, with the mask's two edges.
+pub spec fn cuts(mask: Mask, slices: Slices) -> [Int] {
   opaque
-  piece_columns(mask, piece)
-    .sum(across => range_list(0, mask.height).sum(down => weight(mask, across, down)))
+
+  claim result.size >= 2
+
+  end = count_of(mask, slices)
+  [0] + range_list(1, end).filter(at => is_cut(mask, slices, at)) + [end]
 }
 
-pub spec fn Scene.piece_points(self, mask: Mask, left: Int, top: Int, piece: Int) -> Int {
+// A tier is the rows between two cuts. Each has the same number of pieces.
+pub spec fn tier_count(mask: Mask) -> Int { cuts(mask, :rows).size - 1 }
+pub spec fn pieces_in_tier(mask: Mask) -> Int { cuts(mask, :columns).size - 1 }
+
+pub spec data Piece { left: Int, right: Int, top: Int, bottom: Int }
+
+pub spec fn piece_at(mask: Mask, tier: Int, index: Int) -> Piece {
+  Piece {
+    left: cuts(mask, :columns).get(index) else 0,
+    right: cuts(mask, :columns).get(index + 1) else 0,
+    top: cuts(mask, :rows).get(tier) else 0,
+    bottom: cuts(mask, :rows).get(tier + 1) else 0,
+  }
+}
+
+pub spec fn piece_weight(mask: Mask, piece: Piece) -> Int {
   opaque
-  piece_columns(mask, piece).sum(across => {
-    range_list(0, mask.height)
+  range_list(piece.left, piece.right)
+    .sum(across => range_list(piece.top, piece.bottom).sum(down => weight(mask, across, down)))
+}
+
+pub spec fn Scene.piece_points(self, mask: Mask, left: Int, top: Int, piece: Piece) -> Int {
+  opaque
+  range_list(piece.left, piece.right).sum(across => {
+    range_list(piece.top, piece.bottom)
       .sum(down => weight(mask, across, down) * @clarity(left + across, top + down))
   })
 }
 
 // This is a share of the piece's weight, and not of its coverage, since the score of the whole line
-// already counts soft edges for less.
-pub spec fn Scene.piece_score(self, mask: Mask, left: Int, top: Int, piece: Int) -> Int {
+// already counts soft edges for less. A piece that has no weight isn't held against the line.
+pub spec fn Scene.piece_score(self, mask: Mask, left: Int, top: Int, tier: Int, index: Int) -> Int {
+  opaque
+  piece = piece_at(mask, tier, index)
+  if piece_weight(mask, piece) == 0 { return 100 }
   percent(@piece_points(mask, left, top, piece), @visibility * piece_weight(mask, piece))
 }
 
-// Each of the line's first `count` pieces reaches `level`, or has no weight.
+// Each piece in the line's first `tiers` tiers reaches `level`.
 pub spec fn Scene.pieces_reach(
   self,
   mask: Mask,
   left: Int,
   top: Int,
-  count: Int,
+  tiers: Int,
   level: Int,
 ) -> Bool {
-  every piece in 0..count {
-    piece_weight(mask, piece) == 0 or @piece_score(mask, left, top, piece) >= level
+  every tier in 0..tiers {
+    every index in 0..pieces_in_tier(mask) { @piece_score(mask, left, top, tier, index) >= level }
   }
 }
 
-// The lowest of the whole line's score and those of its first `count` pieces. A piece that has no
-// weight isn't scored.
-pub spec fn Scene.lowest_score(self, mask: Mask, left: Int, top: Int, count: Int) -> Int {
-  claim result <= @legibility(mask, left, top, []) and @pieces_reach(mask, left, top, count, result)
+// The lowest score among the first `count` pieces of a tier, or 100 if there are none.
+pub spec fn Scene.lowest_in_tier(
+  self,
+  mask: Mask,
+  left: Int,
+  top: Int,
+  tier: Int,
+  count: Int,
+) -> Int {
+  claim every index in 0..count { result <= @piece_score(mask, left, top, tier, index) }
+  claim result == 100
+    or any index in 0..count { result == @piece_score(mask, left, top, tier, index) }
 
-  if count <= 0 { return @legibility(mask, left, top, []) }
-
-  rest = @lowest_score(mask, left, top, count - 1)
-  if piece_weight(mask, count - 1) == 0 { return rest }
-  min(rest, @piece_score(mask, left, top, count - 1))
+  if count <= 0 { return 100 }
+  min(
+    @lowest_in_tier(mask, left, top, tier, count - 1),
+    @piece_score(mask, left, top, tier, count - 1),
+  )
 }
 
+// The same for all the pieces of the first `tiers` tiers.
+pub spec fn Scene.lowest_score(self, mask: Mask, left: Int, top: Int, tiers: Int) -> Int {
+  claim @pieces_reach(mask, left, top, tiers, result)
+  claim if @pieces_reach(mask, left, top, tiers, 100) { result == 100 }
+
+  if tiers <= 0 { return 100 }
+  min(
+    @lowest_score(mask, left, top, tiers - 1),
+    @lowest_in_tier(mask, left, top, tiers - 1, pieces_in_tier(mask)),
+  )
+}
+
+// The lowest of the whole line's score and those of its pieces.
 pub spec fn Scene.line_score(self, mask: Mask, left: Int, top: Int) -> Int {
-  @lowest_score(mask, left, top, piece_count(mask))
+  min(@legibility(mask, left, top, []), @lowest_score(mask, left, top, tier_count(mask)))
 }
 
 // One call of `stamp`. A placement is a spot for the credit line, by its place in `spots`, and one

@@ -84,14 +84,15 @@ fn is_inside(area: Rect, x: Int, y: Int) -> Bool {
   0 <= x - area.x < area.width and 0 <= y - area.y < area.height
 }
 
+fn weight_at(mask: Mask, x: Int, y: Int) -> Int { rounded(Int(mask.at(x, y)).pow(2), 255) }
+
 // What a mask at `area` reaches on the pixels of `part` that aren't hidden.
 pub fn reached_on(part: Rect, surveyed: Survey, mask: Mask, area: Rect, hidden: [Rect]) -> Int {
   var reached = 0
   for y in max(area.y, part.y)..min(area.y + area.height, part.y + part.height) {
     for x in max(area.x, part.x)..min(area.x + area.width, part.x + part.width) {
       if not hidden.any(hole => is_inside(hole, x, y)) {
-        coverage = Int(mask.at(x - area.x, y - area.y))
-        reached += rounded(coverage * coverage, 255) * surveyed.clarity.at(x, y)
+        reached += weight_at(mask, x - area.x, y - area.y) * surveyed.clarity.at(x, y)
       }
     }
   }
@@ -113,21 +114,52 @@ pub fn legibility(surveyed: Survey, mask: Mask, area: Rect, hidden: [Rect]) -> I
   }
 }
 
-// The lowest of the whole line's score and its pieces' scores. Each piece is as wide as the line is
-// tall, or else has what's left, and one that has no weight isn't scored.
-pub fn line_legibility(surveyed: Survey, credit: Mask, area: Rect) -> Int {
-  var lowest = legibility(surveyed, credit, area, [])
-  for left in 0..credit.width by credit.height {
-    var reached = 0, wanted = 0
-    for y in 0..credit.height {
-      for x in left..min(left + credit.height, credit.width) {
-        weight = rounded(Int(credit.at(x, y)).pow(2), 255)
-        wanted += weight * surveyed.strength.visibility
-        reached += weight * surveyed.clarity.at(area.x + x, area.y + y)
-      }
+fn weight_in(mask: Mask, part: Rect) -> Int {
+  var total = 0
+  for y in part.y..part.y + part.height {
+    for x in part.x..part.x + part.width { total += weight_at(mask, x, y) }
+  }
+
+  total
+}
+
+fn turned(area: Rect) -> Rect {
+  Rect { x: area.y, y: area.x, width: area.height, height: area.width }
+}
+
+// A line that's taller than it's wide is cut on its side.
+fn pieces_of(credit: Mask) -> List<Rect> {
+  if credit.height <= credit.width { return level_pieces(credit) }
+  level_pieces(plane_of(credit.height, credit.width, (x, y) => credit.at(y, x))).map(turned)
+}
+
+// Each piece is as wide as the line is tall, or else has what's left, and is cut again at every row
+// that has no weight.
+fn level_pieces(credit: Mask) -> List<Rect> {
+  (width, height) = (credit.width, credit.height)
+  var pieces = List<Rect>(), top = 0
+  for y in 0..=height {
+    if y < height and weight_in(credit, Rect { x: 0, y, width, height: 1 }) > 0 { continue }
+
+    for x in 0..width by height {
+      pieces.push(Rect { x, y: top, width: min(height, width - x), height: y - top })
     }
 
-    if wanted > 0 { lowest = min(lowest, 100 * reached / wanted) }
+    top = y + 1
+  }
+
+  pieces
+}
+
+// The lowest of the whole line's score and its pieces' scores. One that has no weight isn't scored.
+pub fn line_legibility(surveyed: Survey, credit: Mask, area: Rect) -> Int {
+  var lowest = legibility(surveyed, credit, area, [])
+  for piece in pieces_of(credit) {
+    wanted = weight_in(credit, piece) * surveyed.strength.visibility
+    part = Rect { ..piece, x: area.x + piece.x, y: area.y + piece.y }
+    if wanted > 0 {
+      lowest = min(lowest, 100 * reached_on(part, surveyed, credit, area, []) / wanted)
+    }
   }
 
   lowest

@@ -66,6 +66,18 @@ pub fn ragged_mask(width: Size, height: Size, edit rng: random.Rng) -> Mask {
   Mask { width, height, values }
 }
 
+// A ragged mask in which some columns and rows are too faint to have weight.
+pub fn gapped_mask(width: Size, height: Size, edit rng: random.Rng) -> Mask {
+  (ink, one_in) = (ragged_mask(width, height, edit rng), [2, 5, 20][rng.below(3)])
+  columns = List.filled_by(width, _ => rng.below(one_in) == 0)
+  rows = List.filled_by(height, _ => rng.below(one_in) == 0)
+  mask_of(width, height, (x, y) => if columns[x] or rows[y] {
+    u8(rng.below(12))
+  } else {
+    ink.at(x, y)
+  })
+}
+
 // These may be empty, overlap each other, or stick out of a picture of this size.
 pub fn scattered_rects(count: Size, width: Size, height: Size, edit rng: random.Rng) -> List<Rect> {
   List.filled_by(count, _ => Rect {

@@ -21,6 +21,7 @@ pub type Levels = [u8; slots]
 
 // Scores one mask anywhere on one picture.
 pub type Scorer {
+  pub readonly width: Side,
   pub readonly height: Side,
   pub readonly visibility: Visibility,
   pub readonly strips: List<Strip>,
@@ -29,7 +30,7 @@ pub type Scorer {
   pub readonly best_points: Int,
   pub readonly mask: ProofOnly<Mask>,
 }
-  claim @height == @mask.height
+  claim @width == @mask.width and @height == @mask.height
   claim @strips.size == @mask.width.ceil_div(lanes) and weights.are_strips_of(@strips, @mask, 0)
   claim @full_points == @visibility * model.total_coverage(@mask)
   claim @best_points == @visibility * parts.total_weight(@mask)
@@ -45,6 +46,7 @@ pub fn Scorer.new(mask: Mask, visibility: Visibility) -> Scorer {
   strips = weights.strips_of(mask)
   (coverage, weight) = weights.totals_of(strips, proof_only(mask))
   Scorer {
+    width: mask.width,
     height: mask.height,
     visibility,
     full_points: coverage * visibility,

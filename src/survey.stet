@@ -11,7 +11,7 @@ import ./layout { Grid, steps }
 import ./levels { Spot }
 import ./model { Scene, is_in_any }
 import ./patch { Patch }
-import ./pieces { Column, Lettering }
+import ./pieces { Lettering, Reader }
 import ./pixel { Strength }
 import ./plan { Flags }
 import ./points { Measure, Part, part_of }
@@ -451,10 +451,7 @@ fn Request.calm_spot(self, area: Rect, pivot: u8) -> Finding {
     area,
   )
   proof points.calm_line_has_best_points(scene, @credit.mask, area.x, area.y)
-  proof pieces.calm_pieces_cost_nothing(
-    Lettering { scene, mask: @credit.mask, area },
-    model.piece_count(@credit.mask),
-  )
+  proof pieces.calm_pieces_cost_nothing(Lettering { scene, mask: @credit.mask, area })
   Finding { tally, legibility: @credit.legibility(@credit.best_points) }
 }
 
@@ -465,16 +462,17 @@ fn Request.busy_spot(self, area: Rect, pivot: u8) -> Finding {
   proved require @is_sound(), search.fits(area, @credit.mask, @picture.width, @picture.height)
   claim @is_spot(area, result.legibility, result.tally, pivot)
 
-  var columns = List.filled(area.width, Column {}), hidden = @empty_tally(area, proof_only(part))
+  var reader = Reader.new(@credit, proof_only(line))
+  var hidden = @empty_tally(area, proof_only(part))
   var rows = Sweep.new(@picture, area, pivot, @strength), block = sweep.block_for(area)
   while not rows.is_done() {
     invariant rows.area() == area
       and rows.scene() == @scene(pivot)
       and sweep.is_block_for(block, area)
 
-    // Both the tally and the columns have the rows above the next block.
+    // Both the tally and the reader have the rows above the next block.
     invariant hidden.is_for(@grid, area) and @has_points_in(hidden, part.above(rows.top()))
-    invariant line.has_columns(columns, rows.top() - area.y)
+    invariant reader.has_read(line, rows.top() - area.y)
 
     rows.fill(edit block)
     block.subtract_from(@strength.visibility, area.width)
@@ -484,10 +482,10 @@ fn Request.busy_spot(self, area: Rect, pivot: u8) -> Finding {
       prove is_in_any([area], x, y) == (area.x <= x < area.x + area.width)
     }
 
-    pieces.add_block(edit columns, @credit, area, block, proof_only(line))
+    reader.add_block(@credit, area, block, proof_only(line))
     @add_block(edit hidden, block, proof_only(part), proof_only(area))
   }
 
   proof tally_is_done(self, hidden, part, area)
-  Finding { tally: hidden, legibility: pieces.line_score(columns, @credit, proof_only(line)) }
+  Finding { tally: hidden, legibility: reader.line_score(@credit, proof_only(line)) }
 }

@@ -98,7 +98,28 @@ test "so does a line of any shape, whose pieces cross strips and blocks" {
   _ = score_alone(picture, line, Strength { visibility: each(40, 255), max_opacity: 200 })
 }
 
-test "a line that's no wider than it's tall is one piece, so only its mean counts" {
+test "and one with gaps, which may fall anywhere in a strip or a block" (seed: u32) {
+  set_time_limit(120s)
+  var rng = random.new(seed)
+  (long, short) = (rng.between(1, 140), rng.between(1, [8, 8, 8, 70][rng.below(4)]))
+  (width, height) = if rng.below(2) == 0 { (long, short) } else { (short, long) }
+  (picture, line) =
+    (mottled(width, height, 120, edit rng), samples.gapped_mask(width, height, edit rng))
+  _ = score_alone(picture, line, Strength {
+    visibility: u8(rng.between(20, 255)),
+    max_opacity: 200,
+  })
+}
+
+test "rows of lettering count as one unless the gap between them has no weight all along it" {
+  usual = Strength { visibility: 40, max_opacity: 128 }
+  picture = samples.gray_picture(70, 30, (x, y) => if y < 10 { samples.checker(x, y) } else { 240 })
+  (speck, is_parted) = each((u8(11), true), (u8(12), false))
+  line = samples.mask_of(70, 30, (x, y) => if y != 4 { 255 } else if x == 69 { speck } else { 0 })
+  expect (score_alone(picture, line, usual) < 60) == is_parted
+}
+
+test "a loss down one side of a square or upright line only counts toward its pieces' means" {
   usual = Strength { visibility: 40, max_opacity: 128 }
   picture = samples.gray_picture(40, each(40, 70), (x, y) => if x < 10 {
     samples.checker(x, y)

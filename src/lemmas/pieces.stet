@@ -2,136 +2,275 @@
 
 part of pieces
 
+// The cuts before column or row `end`, with the first edge.
+spec fn cuts_before(mask: Mask, slices: Slices, end: Int) -> [Int] {
+  claim result == [0] + range_list(1, end).filter(at => is_cut(mask, slices, at))
+  claim result.size >= 1 and result[0] == 0
+  claim every index in 0..result.size { 0 <= result[index] < max(end, 1) }
+  claim every index in 1..result.size { result[index - 1] < result[index] }
+  claim every index in 1..result.size { is_uncut(mask, slices, result[index - 1], result[index]) }
+  claim is_uncut(mask, slices, result[result.size - 1], end)
+
+  if end <= 1 { return [0] }
+  rest = cuts_before(mask, slices, end - 1)
+  if is_cut(mask, slices, end - 1) { rest + [end - 1] } else { rest }
+}
+
+spec fn is_uncut(mask: Mask, slices: Slices, from: Int, to: Int) -> Bool {
+  every at in from + 1..to { not is_cut(mask, slices, at) }
+}
+
+proof fn cuts_rise(mask: Mask, slices: Slices) {
+  spec all = cuts(mask, slices)
+
+  claim all[0] == 0 and all[all.size - 1] == count_of(mask, slices)
+  claim every index in 0..all.size - 1 {
+    0 <= all[index] < all[index + 1] <= count_of(mask, slices)
+  }
+
+  prove all == cuts_before(mask, slices, count_of(mask, slices)) + [count_of(mask, slices)]
+}
+
+// The cut at or before that column or row.
+spec fn cut_before(mask: Mask, slices: Slices, at: Int) -> Int {
+  cuts(mask, slices).find_last_where(cut => cut <= at) else 0
+}
+
+proof fn cuts_hold(mask: Mask, slices: Slices, at: Int) {
+  spec all = cuts(mask, slices)
+  spec index = cut_before(mask, slices, at)
+
+  require 0 <= at < count_of(mask, slices)
+
+  claim 0 <= index < all.size - 1
+    and 0 <= all[index] <= at < all[index + 1] <= count_of(mask, slices)
+    and is_uncut(mask, slices, all[index], all[index + 1])
+
+  cuts_rise(mask, slices)
+  prove all == cuts_before(mask, slices, count_of(mask, slices)) + [count_of(mask, slices)]
+}
+
 proof fn columns_make_line(line: Lettering) {
-  claim line.block_points(0, line.mask.width)
-    == line.scene.points(line.mask, line.area.x, line.area.y, [])
-  claim line.block_points(0, line.mask.width)
-    <= line.scene.visibility * parts.total_weight(line.mask)
+  spec all = line.block_points(0, line.mask.width, 0, line.mask.height)
+
+  claim all == line.scene.points(line.mask, line.area.x, line.area.y, [])
+  claim all <= line.scene.visibility * parts.total_weight(line.mask)
 
   parts.points_are_shown(line.scene, [], line.mask, line.area.x, line.area.y)
 }
 
-proof fn columns_make_piece(line: Lettering, piece: Int) {
-  spec left = piece * line.mask.height
-  spec right = min(left + line.mask.height, line.mask.width)
-
-  claim piece_weight(line.mask, piece) == block_weight(line.mask, left, right, 0, line.mask.height)
-  claim line.scene.piece_points(line.mask, line.area.x, line.area.y, piece)
-    == line.block_points(left, right)
+spec fn Lettering.weight_of(self, piece: Piece) -> Int {
+  block_weight(@mask, piece.left, piece.right, piece.top, piece.bottom)
 }
 
-// If the clarity is from `low` to `high` wherever those columns have any weight, so is its mean.
-proof fn block_is_between(line: Lettering, left: Int, right: Int, low: Int, high: Int) {
+spec fn Lettering.points_of(self, piece: Piece) -> Int {
+  @block_points(piece.left, piece.right, piece.top, piece.bottom)
+}
+
+proof fn columns_make_piece(line: Lettering, tier: Int, index: Int) {
+  spec piece = piece_at(line.mask, tier, index)
+
+  claim line.scene.piece_score(line.mask, line.area.x, line.area.y, tier, index)
+    == if line.weight_of(piece) == 0 {
+      100
+    } else {
+      model.percent(line.points_of(piece), line.scene.visibility * line.weight_of(piece))
+    }
+
+  prove piece_weight(line.mask, piece) == line.weight_of(piece)
+  prove line.scene.piece_points(line.mask, line.area.x, line.area.y, piece) == line.points_of(piece)
+}
+
+proof fn block_is_small(line: Lettering, left: Int, right: Int, top: Int, bottom: Int) {
   spec mask = line.mask
 
-  require left <= right
-  require every across in left..right {
-    every down in 0..mask.height {
-      weight(mask, across, down) == 0 or low <= line.clarity(across, down) <= high
+  require 0 <= left <= right <= mask.width, 0 <= top <= bottom <= mask.height
+
+  claim block_weight(mask, left, right, top, bottom) <= 255 * mask.values.size
+  claim line.block_points(left, right, top, bottom) <= 255 * 255 * mask.values.size
+
+  prove (right - left) * (bottom - top) <= mask.width * mask.height
+}
+
+proof fn blocks_join(line: Lettering, middle: Int, right: Int, top: Int, bottom: Int) {
+  require 0 <= middle <= right
+  claim line.block_points(0, right, top, bottom)
+    == line.block_points(0, middle, top, bottom) + line.block_points(middle, right, top, bottom)
+}
+
+proof fn tiers_stack(line: Lettering, middle: Int, bottom: Int) {
+  spec width = line.mask.width
+
+  require 0 <= middle <= bottom
+
+  claim line.block_points(0, width, 0, bottom)
+    == line.block_points(0, width, 0, middle) + line.block_points(0, width, middle, bottom)
+
+  prove every across in 0..width {
+    line.column_points(across, 0, bottom)
+      == line.column_points(across, 0, middle) + line.column_points(across, middle, bottom)
+  }
+}
+
+// If the clarity is from `low` to `high` wherever the piece has any weight, so is its mean.
+proof fn piece_is_between(line: Lettering, piece: Piece, low: Int, high: Int) {
+  require piece.left <= piece.right, piece.top <= piece.bottom
+  require every across in piece.left..piece.right {
+    every down in piece.top..piece.bottom {
+      weight(line.mask, across, down) == 0 or low <= line.clarity(across, down) <= high
     }
   }
 
-  claim low * block_weight(mask, left, right, 0, mask.height)
-    <= line.block_points(left, right)
-    <= high * block_weight(mask, left, right, 0, mask.height)
+  claim low * line.weight_of(piece) <= line.points_of(piece) <= high * line.weight_of(piece)
 
-  decreases right - left
+  decreases piece.right - piece.left
 
-  if left < right {
-    block_is_between(line, left, right - 1, low, high)
-    column_is_between(line, right - 1, mask.height, low, high)
+  if piece.left < piece.right {
+    piece_is_between(line, Piece { ..piece, right: piece.right - 1 }, low, high)
+    column_is_between(line, piece.right - 1, piece.top, piece.bottom, low, high)
   }
 }
 
-proof fn column_is_between(line: Lettering, across: Int, rows: Int, low: Int, high: Int) {
+proof fn column_is_between(
+  line: Lettering,
+  across: Int,
+  top: Int,
+  bottom: Int,
+  low: Int,
+  high: Int,
+) {
   spec mask = line.mask
 
-  require rows >= 0
-  require every down in 0..rows {
+  require top <= bottom
+  require every down in top..bottom {
     weight(mask, across, down) == 0 or low <= line.clarity(across, down) <= high
   }
 
-  claim low * column_weight(mask, across, 0, rows)
-    <= line.column_points(across, rows)
-    <= high * column_weight(mask, across, 0, rows)
+  claim low * column_weight(mask, across, top, bottom)
+    <= line.column_points(across, top, bottom)
+    <= high * column_weight(mask, across, top, bottom)
 
-  decreases rows
+  decreases bottom - top
 
-  if rows > 0 {
-    column_is_between(line, across, rows - 1, low, high)
-    (last, clarity) = (weight(mask, across, rows - 1), line.clarity(across, rows - 1))
-    prove column_weight(mask, across, 0, rows) == column_weight(mask, across, 0, rows - 1) + last
+  if top < bottom {
+    column_is_between(line, across, top, bottom - 1, low, high)
+    (last, clarity) = (weight(mask, across, bottom - 1), line.clarity(across, bottom - 1))
+    prove column_weight(mask, across, top, bottom)
+      == column_weight(mask, across, top, bottom - 1) + last
     prove low * last <= last * clarity <= high * last
   }
 }
 
-// Where all of the visibility is reached, every piece scores 100, so only the whole line counts.
-pub proof fn calm_pieces_cost_nothing(line: Lettering, count: Int) {
+// Where all of the visibility is reached, every piece scores 100.
+pub proof fn calm_pieces_cost_nothing(line: Lettering) {
   spec scene = line.scene
   spec mask = line.mask
 
-  require 0 <= count <= piece_count(mask), scene.visibility >= 1
+  require scene.visibility >= 1
   require every y in line.area.y..line.area.y + mask.height {
     every x in line.area.x..line.area.x + mask.width { scene.clarity(x, y) == scene.visibility }
   }
 
-  require scene.legibility(mask, line.area.x, line.area.y, []) <= 100
+  claim scene.lowest_score(mask, line.area.x, line.area.y, tier_count(mask)) == 100
 
-  claim scene.lowest_score(mask, line.area.x, line.area.y, count)
-    == scene.legibility(mask, line.area.x, line.area.y, [])
+  prove every tier in 0..tier_count(mask) {
+    every index in 0..pieces_in_tier(mask) {
+      scene.piece_score(mask, line.area.x, line.area.y, tier, index) == 100
+    }
+  } by {
+    cuts_rise(mask, :columns)
+    cuts_rise(mask, :rows)
+    piece = piece_at(mask, tier, index)
+    piece_is_between(line, piece, scene.visibility, scene.visibility)
 
-  decreases count
-
-  if count > 0 {
-    calm_pieces_cost_nothing(line, count - 1)
-    columns_make_piece(line, count - 1)
-    left = (count - 1) * mask.height
-    block_is_between(
-      line,
-      left,
-      min(left + mask.height, mask.width),
-      scene.visibility,
-      scene.visibility,
-    )
-
-    // A caller's search, which has no saved proofs, needs these two steps.
-    total = piece_weight(mask, count - 1)
-    prove scene.piece_points(mask, line.area.x, line.area.y, count - 1) == scene.visibility * total
-    prove total == 0 or scene.piece_score(mask, line.area.x, line.area.y, count - 1) == 100
+    // A caller's search, which has no saved proofs, needs this step.
+    prove line.points_of(piece) == scene.visibility * line.weight_of(piece)
+    columns_make_piece(line, tier, index)
   }
 }
 
-// A column that has any weight is in a piece that's scored, and a mean can't reach a level unless
-// one of its values does.
+// A pixel that has any weight is in a piece that's scored, and all of that piece's ink is near it.
 pub proof fn piece_has_clear_pixel(line: Lettering, column: Int, row: Int, level: Int) {
   spec scene = line.scene
   spec mask = line.mask
 
   require 0 <= column < mask.width, 0 <= row < mask.height, weight(mask, column, row) > 0
-  require level >= 1, scene.pieces_reach(mask, line.area.x, line.area.y, piece_count(mask), level)
+  require level >= 1, scene.pieces_reach(mask, line.area.x, line.area.y, tier_count(mask), level)
 
-  claim inked.has_clear_neighbor(scene, mask, line.area, column, row, level)
+  claim has_clear_neighbor(scene, mask, line.area, column, row, level)
 
-  piece = column / mask.height
-  left = piece * mask.height
-  right = min(left + mask.height, mask.width)
-  columns_make_piece(line, piece)
+  cuts_hold(mask, :columns, column)
+  cuts_hold(mask, :rows, row)
+  (tier, index) = (cut_before(mask, :rows, row), cut_before(mask, :columns, column))
+  piece = piece_at(mask, tier, index)
+  columns_make_piece(line, tier, index)
 
-  total = block_weight(mask, left, right, 0, mask.height)
-  sum_has_term(0, row, mask.height, down => weight(mask, column, down))
-  sum_has_term(left, column, right, across => column_weight(mask, across, 0, mask.height))
-  prove total > 0
-  prove scene.piece_score(mask, line.area.x, line.area.y, piece) >= level
-  prove scene.visibility >= 1
-    and 100 * line.block_points(left, right) >= level * scene.visibility * total
+  sum_has_term(piece.top, row, piece.bottom, down => weight(mask, column, down))
+  sum_has_term(
+    piece.left,
+    column,
+    piece.right,
+    across => column_weight(mask, across, piece.top, piece.bottom),
+  )
+  prove line.weight_of(piece) > 0
+  prove scene.piece_score(mask, line.area.x, line.area.y, tier, index) >= level
+  mean_has_clear_pixel(line, piece, level)
 
-  // Otherwise the piece's mean would be under the level.
-  if every across in left..right {
-    every down in 0..mask.height { not stands_out(scene, mask, line.area, across, down, level) }
+  prove every across in piece.left..piece.right {
+    every down in piece.top..piece.bottom {
+      weight(mask, across, down) == 0 or are_near(mask, column, row, across, down)
+    }
+  } by {
+    if weight(mask, across, down) > 0 { uncut_pixels_are_near(mask, column, row, across, down) }
+  }
+}
+
+// A mean can't reach a level unless one of its values does.
+proof fn mean_has_clear_pixel(line: Lettering, piece: Piece, level: Int) {
+  spec scene = line.scene
+  spec total = line.weight_of(piece)
+
+  require piece.left <= piece.right, piece.top <= piece.bottom, total > 0
+  require 1 <= level <= model.percent(line.points_of(piece), scene.visibility * total)
+
+  claim any across in piece.left..piece.right {
+    any down in piece.top..piece.bottom {
+      stands_out(scene, line.mask, line.area, across, down, level)
+    }
+  }
+
+  prove scene.visibility >= 1 and 100 * line.points_of(piece) >= level * scene.visibility * total
+  if every across in piece.left..piece.right {
+    every down in piece.top..piece.bottom {
+      not stands_out(scene, line.mask, line.area, across, down, level)
+    }
   } {
     most = (level * scene.visibility - 1) / 100
-    block_is_between(line, left, right, 0, most)
+    piece_is_between(line, piece, 0, most)
     mul_monotonic(100 * most, level * scene.visibility - 1, total)
+  }
+}
+
+proof fn uncut_pixels_are_near(mask: Mask, column: Int, row: Int, across: Int, down: Int) {
+  require 0 <= column < mask.width, 0 <= row < mask.height, weight(mask, column, row) > 0
+  require 0 <= across < mask.width, 0 <= down < mask.height, weight(mask, across, down) > 0
+  require is_uncut(mask, :columns, min(column, across), max(column, across) + 1)
+  require is_uncut(mask, :rows, min(row, down), max(row, down) + 1)
+  claim are_near(mask, column, row, across, down)
+
+  side = min(mask.width, mask.height)
+  if mask.height > mask.width {
+    prove (min(row, down) / side + 1) * side % side == 0
+    prove is_cut(mask, :rows, (min(row, down) / side + 1) * side)
+    prove model.has_weight(mask, :columns, min(column, across))
+    prove every at in min(column, across)..max(column, across) {
+      model.has_weight(mask, :columns, at)
+    }
+  } else {
+    prove (min(column, across) / side + 1) * side % side == 0
+    prove is_cut(mask, :columns, (min(column, across) / side + 1) * side)
+    prove model.has_weight(mask, :rows, min(row, down))
+    prove every at in min(row, down)..max(row, down) { model.has_weight(mask, :rows, at) }
   }
 }
 

@@ -49,12 +49,16 @@ fn any_picture(width: Size, height: Size, edit rng: random.Rng) -> Picture {
   Picture { width, height, rgb }
 }
 
-// Clear, solid and soft columns, in runs that may be longer than a vector.
+// Clear, solid and soft columns, in runs that may be longer than a vector. In half of the masks,
+// some runs of rows are too faint to have any weight.
 fn any_mask(most_width: Size, most_height: Size, edit rng: random.Rng) -> Mask {
   (width, height) = (any_up_to(most_width, edit rng), any_up_to(most_height, edit rng))
-  run = any_up_to(150, edit rng)
-  values =
-    List.filled_by(width * height, at => u8([255, rng.below(256), 0, 255][at % width / run % 4]))
+  (run, rows, gap) = (any_up_to(150, edit rng), any_up_to(height, edit rng), rng.below(6))
+  values = List.filled_by(width * height, at => {
+    if at / width / rows % 3 == gap { return u8(rng.below(12)) }
+    u8([255, rng.below(256), 0, 255][at % width / run % 4])
+  })
+
   Mask { width, height, values }
 }
 
