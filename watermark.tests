@@ -373,6 +373,28 @@ test "only a mark's ink covers a subject, and a cover is capped at 100" {
   expect_placed(preview, [(x, 40, 100)], [100])
 }
 
+// A solid mark of 60 by 20, in the middle of a larger mask.
+fn bordered_mark(width: Size, height: Size, border: u8 = 0) -> Mask {
+  ink = rect_at((width - 60) / 2, (height - 20) / 2, 60, 20)
+  samples.mask_of(width, height, (x, y) => if ink.contains(x, y) { 255 } else { border })
+}
+
+test "a logo on a clear canvas doesn't cover a subject that its ink barely touches" {
+  set_time_limit(120s)
+  (picture, mark) = (flat_picture(600, 400, 240), bordered_mark(600, 400))
+  (subject, options) = (rect_at(320, 200, 100, 100), Options { min_cover: 100 })
+  expect outcome_of(() => stamp(picture, mark, even_mask(80, 10), [], options, [subject]))
+    == :refused(:uncovered(1, 0))
+}
+
+test "a border with no weight adds nothing to a cover, though the copy keeps its whole size" {
+  (border, score, cover) = each((u8(0), 100, 16), (u8(11), 85, 14))
+  preview = stamp(snow(), bordered_mark(100, 60, border), even_mask(80, 10), subjects: [product()])
+  expect_placed(preview, [(100, 20, score)], [cover])
+  expect preview.copies[0].area == rect_at(100, 20, 100, 60)
+  expect stamp_on(snow(), [product()]).covers == [16]
+}
+
 test "the credit line goes to the spot that's named" {
   (credit_spot, x, y) = each(
     (CreditSpot.bottom_right, 212, 82),
