@@ -395,6 +395,30 @@ test "a border with no weight adds nothing to a cover, though the copy keeps its
   expect stamp_on(snow(), [product()]).covers == [16]
 }
 
+// The bordered mask fills the picture, and its ink is at one of the bare mark's positions.
+test "a mark with any clear border never covers more than it would without one" (seed: u32) {
+  var rng = random.new(seed)
+  mark = samples.gapped_mask(rng.between(1, 70), rng.between(1, 6), edit rng)
+  (across, down) = (rng.between(1, 9), rng.between(1, 2))
+  (width, height) = (mark.width + 8 * across, mark.height + 8 * down)
+  ink = rect_at(across * rng.below(9), down * rng.below(9), mark.width, mark.height)
+  haze = u8([0, rng.below(12)][rng.below(2)])
+  bordered = samples.mask_of(width, height, (x, y) => {
+    if ink.contains(x, y) { mark.at(x - ink.x, y - ink.y) } else { haze }
+  })
+
+  picture = samples.mottled(width, height, 60, edit rng)
+  subject =
+    rect_at(ink.x - rng.below(20), ink.y - rng.below(8), rng.between(20, 90), rng.between(8, 20))
+  expect cover_by(bordered, picture, subject) <= cover_by(mark, picture, subject)
+}
+
+fn cover_by(mark: Mask, picture: Picture, subject: Rect) -> Int {
+  options = Options { min_legibility: 1, min_cover: 1 }
+  preview = stamp(picture, mark, even_mask(1, 1), [], options, [subject]) catch _ { return 0 }
+  preview.covers[0]
+}
+
 test "the credit line goes to the spot that's named" {
   (credit_spot, x, y) = each(
     (CreditSpot.bottom_right, 212, 82),

@@ -558,12 +558,17 @@ pub spec fn pixels_in(picture: Picture, area: Rect) -> Int {
     * max(min(area.y + area.height, picture.height) - max(area.y, 0), 0)
 }
 
-// The percentage of a subject that's legibly marked. It's rounded down once, and capped.
+// The percentage of a subject that's legibly marked, by copies of `mark` that earn those points on
+// it. It's rounded down once, and capped.
+pub spec fn Scene.cover(self, subject: Rect, mark: Mask, earned: Int) -> Int {
+  marked = earned * (mark.width * mark.height)
+  whole = @visibility * total_coverage(mark) * pixels_in(@picture, subject)
+  min(percent(marked, whole), 100)
+}
+
 pub spec fn Task.cover(self, subject: Rect, spot: Int, shift: Int, level: Int) -> Int {
   opaque
-  marked = @stamped_points(subject, spot, shift, level) * (@mark.width * @mark.height)
-  whole = @options.visibility * total_coverage(@mark) * pixels_in(@picture, subject)
-  min(percent(marked, whole), 100)
+  @scene().cover(subject, @mark, @stamped_points(subject, spot, shift, level))
 }
 
 // The lowest cover among the first `count` subjects, or 100 if there are none.

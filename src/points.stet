@@ -338,7 +338,7 @@ pub proof fn losses_leave_points(
   points_are_shown(scene, protected, mask, left, top)
 }
 
-spec fn shown(scene: Scene, hidden: [Rect], x: Int, y: Int) -> Int {
+pub spec fn shown(scene: Scene, hidden: [Rect], x: Int, y: Int) -> Int {
   if is_in_any(hidden, x, y) { 0 } else { scene.clarity(x, y) }
 }
 

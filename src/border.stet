@@ -1,0 +1,206 @@
+// Why a clear border never raises a cover. This is only for proofs.
+
+import ./image { Mask }
+import ./model { Scene, is_inside, mask_at, total_coverage, weighed, weight }
+import ./points
+import ./rect { Rect }
+import ./search
+
+// `outer` has `mark` at `inner`, and no weight anywhere else.
+pub spec fn is_bordered(outer: Mask, mark: Mask, inner: Rect) -> Bool {
+  search.fits(inner, mark, outer.width, outer.height) and every across in 0..outer.width {
+    every down in 0..outer.height {
+      if is_inside(inner, across, down) {
+        mask_at(outer, across, down) == mask_at(mark, across - inner.x, down - inner.y)
+      } else {
+        weight(outer, across, down) == 0
+      }
+    }
+  }
+}
+
+// With its ink at (`left`, `top`), a copy that has a border earns the same points on a subject, and
+// is no likelier to be stamped.
+pub proof fn border_earns_nothing(
+  scene: Scene,
+  outer: Mask,
+  mark: Mask,
+  inner: Rect,
+  left: Int,
+  top: Int,
+  subject: Rect,
+  hidden: [Rect],
+) {
+  require is_bordered(outer, mark, inner)
+  claim scene.points_on(subject, outer, left - inner.x, top - inner.y, hidden)
+    == scene.points_on(subject, mark, left, top, hidden)
+  claim scene.legibility(outer, left - inner.x, top - inner.y, hidden)
+    <= scene.legibility(mark, left, top, hidden)
+
+  points.points_on_are_bounded(scene, subject, outer, left - inner.x, top - inner.y, hidden)
+  points.points_on_are_bounded(scene, subject, mark, left, top, hidden)
+  border_weighs_nothing(
+    outer,
+    mark,
+    inner,
+    left,
+    top,
+    (x, y) => points.shown_on(scene, subject, hidden, x, y),
+  )
+
+  points.points_are_shown(scene, hidden, outer, left - inner.x, top - inner.y)
+  points.points_are_shown(scene, hidden, mark, left, top)
+  border_weighs_nothing(outer, mark, inner, left, top, (x, y) => points.shown(scene, hidden, x, y))
+  border_adds_coverage(outer, mark, inner)
+  points.weight_is_within_coverage(mark)
+  share_falls(
+    scene.points(mark, left, top, hidden),
+    scene.visibility,
+    total_coverage(mark),
+    total_coverage(outer),
+  )
+}
+
+// Nor do the points of all its copies give a higher cover.
+pub proof fn border_never_raises_cover(
+  scene: Scene,
+  outer: Mask,
+  mark: Mask,
+  inner: Rect,
+  subject: Rect,
+  earned: Int,
+) {
+  require is_bordered(outer, mark, inner), earned >= 0
+  claim scene.cover(subject, outer, earned) <= scene.cover(subject, mark, earned)
+
+  border_adds_coverage(outer, mark, inner)
+}
+
+proof fn border_weighs_nothing(
+  outer: Mask,
+  mark: Mask,
+  inner: Rect,
+  left: Int,
+  top: Int,
+  value: fn(Int, Int) -> Int,
+) {
+  require is_bordered(outer, mark, inner)
+  claim weighed(outer, left - inner.x, top - inner.y, value) == weighed(mark, left, top, value)
+
+  block_is_inside(
+    inner,
+    outer.width,
+    outer.height,
+    (across, down) => weight(outer, across, down)
+      * value(left - inner.x + across, top - inner.y + down),
+    (across, down) => weight(mark, across, down) * value(left + across, top + down),
+  )
+}
+
+proof fn border_adds_coverage(outer: Mask, mark: Mask, inner: Rect) {
+  require is_bordered(outer, mark, inner)
+  claim total_coverage(outer) >= total_coverage(mark)
+
+  block_is_inside(
+    inner,
+    outer.width,
+    outer.height,
+    (across, down) => mask_at(outer, across, down),
+    (across, down) => mask_at(mark, across, down),
+  )
+}
+
+proof fn share_falls(part: Int, factor: Int, small: Int, large: Int) {
+  require part >= 0, factor >= 0, 0 <= small <= large, small > 0 or part == 0
+  claim model.percent(part, factor * large) <= model.percent(part, factor * small)
+}
+
+spec fn total(width: Int, height: Int, value: fn(Int, Int) -> Int) -> Int {
+  range_list(0, width).sum(across => range_list(0, height).sum(down => value(across, down)))
+}
+
+// `whole` has the values of `part` at `inner`, and none that's negative around them.
+proof fn block_is_inside(
+  inner: Rect,
+  width: Int,
+  height: Int,
+  whole: fn(Int, Int) -> Int,
+  part: fn(Int, Int) -> Int,
+) {
+  spec is_zero_around = every x in 0..width {
+    every y in 0..height { is_inside(inner, x, y) or whole(x, y) == 0 }
+  }
+
+  require inner.is_within(width, height)
+  require every x in 0..width {
+    every y in 0..height {
+      if is_inside(inner, x, y) {
+        whole(x, y) == part(x - inner.x, y - inner.y)
+      } else {
+        whole(x, y) >= 0
+      }
+    }
+  }
+
+  claim total(width, height, whole) >= total(inner.width, inner.height, part)
+  claim if is_zero_around {
+    total(width, height, whole) == total(inner.width, inner.height, part)
+  }
+
+  prove every x in 0..width {
+    spec column = range_list(0, height).sum(y => whole(x, y))
+    spec within = if inner.x <= x < inner.x + inner.width {
+      range_list(0, inner.height).sum(y => part(x - inner.x, y))
+    } else {
+      0
+    }
+
+    column >= within and if is_zero_around { column == within }
+  } by {
+    if inner.x <= x < inner.x + inner.width {
+      run_is_inside(
+        inner.y,
+        inner.height,
+        height,
+        y => whole(x, y),
+        y => part(x - inner.x, y),
+        is_zero_around,
+      )
+    }
+  }
+
+  run_is_inside(
+    inner.x,
+    inner.width,
+    width,
+    x => range_list(0, height).sum(y => whole(x, y)),
+    x => range_list(0, inner.height).sum(y => part(x, y)),
+    is_zero_around,
+  )
+}
+
+proof fn run_is_inside(
+  from: Int,
+  length: Int,
+  end: Int,
+  whole: fn(Int) -> Int,
+  part: fn(Int) -> Int,
+  is_exact: Bool,
+) {
+  require from >= 0, length >= 0, from + length <= end
+  require every at in 0..end {
+    spec least = if from <= at < from + length { part(at - from) } else { 0 }
+    whole(at) >= least and if is_exact { whole(at) == least }
+  }
+
+  claim range_list(0, end).sum(whole) >= range_list(0, length).sum(part)
+  claim if is_exact {
+    range_list(0, end).sum(whole) == range_list(0, length).sum(part)
+  }
+
+  prove every count in 0..=end {
+    spec least = range_list(0, points.within(count - from, length)).sum(part)
+    range_list(0, count).sum(whole) >= least
+      and if is_exact { range_list(0, count).sum(whole) == least }
+  }
+}
