@@ -67,13 +67,13 @@ For a demo that draws a winter night, stamps it and saves preview.ppm:
 - **Legibility.** It's the percentage of `visibility` that's reached above the texture, averaged over the mask. What a protected area or the credit line hides counts as 0. Soft edges count for less, so smoothed lettering tops out near 97 when it's large, and near 75 when it's 12 pixels tall. A partly covered pixel is scored as if that part of it were solid, which flatters it on texture. So keep a mask solid inside its edges, and use `visibility` to make it fainter. The score measures contrast, and hasn't been calibrated against human readers.
 - **The credit line.** Every part of it has to be legible, while a copy of the mark is scored as a whole. The line is cut into pieces from its left edge, each as wide as the line is tall, though the last may be narrower. Those are cut again at every row of the mask that has no weight anywhere along it, so each row of lettering has pieces of its own. A line that's taller than it's wide gets the same rule on its side: it's cut from its top into pieces as tall as it's wide, and again at every column with no weight. A piece's score is the percentage of `visibility` that's reached above the texture, averaged by its pixels' weights and rounded down. A pixel's weight is its coverage squared, over 255, to the nearest. So soft edges aren't held against a piece, which scores 100 where all of the visibility is reached. A piece with no weight, such as a space, isn't scored. The line's score is the lowest of its legibility as a whole and its pieces' scores. A piece's score is still a mean, so a loss that's much narrower than a piece, or that takes only part of its height, can still pass. Rows of lettering with no such gap between them still count as one, so leave a clear row between them, all the way along.
 - **Placement.** The copies are a whole number of pixels apart, with even gaps, and what's left over goes to the margins. So 100 columns on a picture 599 wide leave about 50 pixels bare at each side. The grid slides through 9 by 9 positions, and each is paired with six spots for the credit line, along the bottom and top edges. The pair with the most legible copies wins, then the highest total score, then the most central grid.
-- **Subjects.** A subject is a rectangle, which may be empty, stick out of the picture, or overlap anything. Its cover is the percentage of it that's legibly marked. Each stamped copy is scored as if all that's outside the subject were hidden too. Those scores are added up, multiplied by the mark's width and height, and divided by the number of the subject's pixels that are in the picture. That's rounded down once, at the end, and capped at 100. So a copy that scores 80, and lies wholly on a subject four times its size, gives 20. The credit line and a copy that's left out add nothing, what's hidden still counts in the subject's size, and a subject with no pixel in the picture has a cover of 0. Among the legible placements, the one whose least covered subject has the highest cover wins, and the order above only settles ties. The picture is stamped if that cover reaches `min_cover`, and `covers` has each subject's, in your order.
+- **Subjects.** A subject is a rectangle, which may be empty, stick out of the picture, or overlap anything. Its cover is the percentage of it that's legibly marked. Each stamped copy is scored as if all that's outside the subject were hidden too. Those scores are added up, multiplied by the width and height of the mark's ink, and divided by the number of the subject's pixels that are in the picture. That's rounded down once, at the end, and capped at 100. So a copy that scores 80, and lies wholly on a subject four times its size, gives 20. The ink's size is that of the smallest rectangle that holds all of the mask's pixels with any weight, so a clear border adds nothing. For everything else, including the positions and the reported areas, the mark keeps its whole size. The credit line and a copy that's left out add nothing, what's hidden still counts in the subject's size, and a subject with no pixel in the picture has a cover of 0. Among the legible placements, the one whose least covered subject has the highest cover wins, and the order above only settles ties. The picture is stamped if that cover reaches `min_cover`, and `covers` has each subject's, in your order.
 - **A named spot.** With `credit_spot`, the line goes to that one of the six spots, even if another would give higher scores, more copies or a better cover. The grid is chosen in the order above, among the placements that have the line there. You get the answer that you'd get without the option if the spot touches a protected area, or if the line scores less than `min_legibility` there. You also get it if, with the line there, no grid has enough legible copies and covers every subject enough. So naming a spot never gets a picture refused, and never changes a refusal. `credit.area` in the preview says where the line went.
 
 Subjects have three limits:
 - No more positions are tried for them. A small subject can fall between the positions, and get the picture refused. More copies or a larger mark make that less likely.
 - A cover doesn't say where on the subject the mark is. A crop to the whole subject is never the original, but a crop to part of it can still be clean.
-- The gaps in a mark count toward its size, so a cover isn't the share of pixels that changed. Thin lettering that lies wholly on a subject gives about the same cover as a solid bar would.
+- The gaps inside a mark's ink count toward its size, so a cover isn't the share of pixels that changed. Thin lettering that lies wholly on a subject gives about the same cover as a solid bar would.
 
 ## Speed
 
@@ -120,6 +120,7 @@ Proved of each preview:
 Proved against src/model.stet, which gives the rules of "How it decides" in exact arithmetic. Here a placement is *acceptable* if it's one of those that are tried, the credit line and enough copies are legible in it, and every subject reaches `min_cover`.
 - Every byte of the preview is the model's. So the credit line and each reported copy are drawn with the right ink and opacity, except where a protected area or the line's rectangle hides a copy.
 - Every score and cover is the model's. That includes the parts of the picture that are skipped as calm.
+- A clear border never raises a cover. With its ink in the same place, a copy whose mask has a border with no weight scores no higher, and adds no more to a subject's cover.
 - The credit line is at the spot that you named if any acceptable placement has it there, and otherwise it goes elsewhere.
 - The placement is the best acceptable one. If the line is at your spot, that's the best of those that have it there. All of its legible copies are reported.
 - `stamp` refuses if no placement is acceptable, and only then, whichever spot you name. It gives the first reason that applies. Each number in a refusal is the highest value of its option that would work, or 0 if none would.
@@ -132,7 +133,7 @@ Where the proofs stop:
 - **Scores aren't measured on the preview.** The model works them out before the blend. That a solid pixel shows what it scored, to within two levels, is only tested.
 - **A faint mask can show much less than it scores.** An even coverage of 160 scores 62 on the batch's foliage, where it reaches 40% of the visibility. A piece of the credit line with coverage 20 scores 100 on a calm picture, where it moves by 3 levels of the 40 that were asked for. Ink with coverage under 12 counts as blank.
 - **A score is a mean,** so part of a legible copy, or of one piece of the credit line, may be lost in texture. If a descender, a frame or a slant leaves no weightless row between two rows of lettering, a whole row can be lost and still pass.
-- **A cover is made of scores, and counts the mark's whole rectangle.** A mark with a wide clear border can get a cover of 100 while changing 1% of the subject, so trim your mask.
+- **A cover is made of scores, and counts the whole rectangle around the mark's ink.** So a border is only clear if all of its coverage is under 12. A stray speck in a far corner stretches that rectangle, and can get a cover of 100 for changing 1% of the subject.
 - **They rely on Stet's compiler and standard library,** such as its sorting and its parallel loops, and on memory not running out. They say nothing about speed, or how much memory is used.
 
 Only tested:

@@ -1,10 +1,13 @@
 // Why a clear border never raises a cover. This is only for proofs.
 
-import ./image { Mask }
-import ./model { Scene, is_inside, mask_at, total_coverage, weighed, weight }
+import ./image { Mask, Slices }
+import ./model { Scene, has_weight, is_inside, mask_at, total_coverage, weighed, weight }
 import ./points
 import ./rect { Rect }
 import ./search
+import ./pieces
+import ./weights
+import ./gaps
 
 // `outer` has `mark` at `inner`, and no weight anywhere else.
 pub spec fn is_bordered(outer: Mask, mark: Mask, inner: Rect) -> Bool {
@@ -74,6 +77,73 @@ pub proof fn border_never_raises_cover(
   claim scene.cover(subject, outer, earned) <= scene.cover(subject, mark, earned)
 
   border_adds_coverage(outer, mark, inner)
+  border_adds_no_span(outer, mark, inner, :columns)
+  border_adds_no_span(outer, mark, inner, :rows)
+  blank_has_no_ink(mark)
+  share_falls(
+    earned * model.ink_area(mark),
+    scene.visibility * model.pixels_in(scene.picture, subject),
+    total_coverage(mark),
+    total_coverage(outer),
+  )
+}
+
+proof fn border_adds_no_span(outer: Mask, mark: Mask, inner: Rect, slices: Slices) {
+  require is_bordered(outer, mark, inner)
+  claim model.ink_span(outer, slices) == model.ink_span(mark, slices)
+
+  prove every across in 0..outer.width {
+    every down in 0..outer.height {
+      weight(outer, across, down) == weight(mark, across - inner.x, down - inner.y)
+    }
+  }
+
+  prove every across in 0..mark.width {
+    every down in 0..mark.height {
+      weight(outer, across + inner.x, down + inner.y) == weight(mark, across, down)
+    }
+  }
+
+  offset = if slices is :columns { inner.x } else { inner.y }
+  prove every at in 0..model.count_of(outer, slices) {
+    has_weight(outer, slices, at)
+      == (0 <= at - offset < model.count_of(mark, slices) and has_weight(mark, slices, at - offset))
+  }
+
+  prove every at in 0..model.count_of(mark, slices) {
+    has_weight(outer, slices, at + offset) == has_weight(mark, slices, at)
+  }
+
+  flags = range_list(0, model.count_of(mark, slices)).map(at => has_weight(mark, slices, at))
+  prove every at in 0..flags.size { flags[at] == has_weight(mark, slices, at) }
+  if flags.find(true) is some(first) and flags.find_last_where(flag => flag) is some(last) {
+    gaps.ink_runs_between(mark, slices, first, last)
+    gaps.ink_runs_between(outer, slices, first + offset, last + offset)
+  } else {
+    prove model.ink_span(mark, slices) == 0
+    prove model.ink_span(outer, slices) == 0
+  }
+}
+
+proof fn blank_has_no_ink(mask: Mask) {
+  claim total_coverage(mask) > 0 or (total_coverage(mask) == 0 and model.ink_area(mask) == 0)
+
+  points.weight_is_within_coverage(mask)
+  if total_coverage(mask) == 0 {
+    prove every across in 0..mask.width {
+      every down in 0..mask.height { weight(mask, across, down) == 0 }
+    } by {
+      pieces.sum_has_term(0, down, mask.height, row => weight(mask, across, row))
+      pieces.sum_has_term(
+        0,
+        across,
+        mask.width,
+        column => weights.column_weight(mask, column, 0, mask.height),
+      )
+    }
+
+    prove model.ink_span(mask, :columns) == 0
+  }
 }
 
 proof fn border_weighs_nothing(

@@ -4,6 +4,7 @@ part lemmas/cover
 
 import parallel
 import ./counts { are_rows_of }
+import ./gaps
 import ./image
 import ./layout { steps }
 import ./levels { RowLevels }
@@ -56,13 +57,13 @@ spec fn Subject.is_true(
 // The subjects, in the caller's order.
 pub type Subjects {
   all: List<Subject>,
-  mark_pixels: Size,
+  ink_area: Size,  // Of the mark. It isn't looked for unless there's a subject.
   full_points: Int,
   pub readonly task: ProofOnly<Task>,
 }
   claim @all.size == @task.subjects.size
     and every index, subject in @all { subject.is_of(@task.subjects[index], @task) }
-  claim @mark_pixels == @task.mark.width * @task.mark.height <= image.most_in_mask
+  claim @all.is_empty() or @ink_area == model.ink_area(@task.mark) <= image.most_in_mask
   claim @full_points == @task.options.visibility * model.total_coverage(@task.mark) >= 0
 
 // The request is for the task.
@@ -81,7 +82,7 @@ pub fn Subjects.new(request: Request, areas: [Rect], pivot: u8, task: ProofOnly<
 
   Subjects {
     all: parallel.filled_by(areas.size, index => Subject.new(request, areas[index], pivot, task)),
-    mark_pixels: request.grid.across.length * request.grid.down.length,
+    ink_area: if areas.is_empty() { 0 } else { gaps.ink_area(request.mark) },
     full_points: request.mark.full_points,
     task,
   }
@@ -164,12 +165,12 @@ fn Subjects.covers_of(self, index: Size, rows: [RowLevels], spot: Size, level: u
 
 // The cover that those points give a subject of that many pixels.
 fn Subjects.cover(self, stamped: Int, pixels: Size) -> Percent {
-  proved require stamped >= 0
-  claim result == min(model.percent(stamped * @mark_pixels, @full_points * pixels), 100)
+  proved require stamped >= 0, not @all.is_empty()
+  claim result == min(model.percent(stamped * @ink_area, @full_points * pixels), 100)
 
   whole = i128(@full_points) * i128(pixels)
   if whole == 0 { return 0 }
-  Int(min(100 * (i128(stamped) * i128(@mark_pixels)) / whole, 100))
+  Int(min(100 * (i128(stamped) * i128(@ink_area)) / whole, 100))
 }
 
 // At each shift, the points on the subject of all the copies that reach `level`.

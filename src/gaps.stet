@@ -17,6 +17,43 @@ pub fn weighted(scorer: Scorer, slices: Slices) -> List<Bool> {
   }
 }
 
+// The size of the smallest rectangle that holds all of the mask's weight.
+pub fn ink_area(scorer: Scorer) -> Size {
+  claim never panics
+  claim result == model.ink_area(scorer.mask) <= scorer.mask.values.size
+
+  ink_span(scorer, :columns) * ink_span(scorer, :rows)
+}
+
+fn ink_span(scorer: Scorer, slices: Slices) -> Size {
+  claim result == model.ink_span(scorer.mask, slices)
+
+  flags = weighted(scorer, slices)
+  first = flags.find(true) else return 0
+  last = flags.find_last_where(flag => flag) else return 0
+  proof ink_runs_between(scorer.mask, slices, first, last)
+  last - first + 1
+}
+
+pub proof fn ink_runs_between(mask: Mask, slices: Slices, first: Int, last: Int) {
+  spec all = range_list(0, model.count_of(mask, slices))
+
+  require 0 <= first <= last < all.size,
+    has_weight(mask, slices, first),
+    has_weight(mask, slices, last)
+  require every at in 0..all.size { first <= at <= last or not has_weight(mask, slices, at) }
+
+  claim model.ink_span(mask, slices) == last - first + 1
+
+  prove all.find_where(at => has_weight(mask, slices, at)) == first by {
+    prove has_weight(mask, slices, all[first])
+  }
+
+  prove all.find_last_where(at => has_weight(mask, slices, at)) == last by {
+    prove has_weight(mask, slices, all[last])
+  }
+}
+
 simd fn weighted_columns(scorer: Scorer) -> List<Bool> {
   claim result.size == scorer.width
   claim every at in 0..result.size { result[at] == has_weight(scorer.mask, :columns, at) }

@@ -229,6 +229,21 @@ pub spec fn has_weight(mask: Mask, slices: Slices, at: Int) -> Bool {
   }
 }
 
+// How many columns or rows there are from the first that has any weight to the last. That's a side
+// of the smallest rectangle that holds all of the mask's weight.
+pub spec fn ink_span(mask: Mask, slices: Slices) -> Int {
+  opaque
+
+  claim 0 <= result <= count_of(mask, slices)
+
+  all = range_list(0, count_of(mask, slices))
+  first = all.find_where(at => has_weight(mask, slices, at)) else return 0
+  last = all.find_last_where(at => has_weight(mask, slices, at)) else return 0
+  last - first + 1
+}
+
+pub spec fn ink_area(mask: Mask) -> Int { ink_span(mask, :columns) * ink_span(mask, :rows) }
+
 pub spec fn total_coverage(mask: Mask) -> Int {
   opaque
   range_list(0, mask.width)
@@ -561,7 +576,7 @@ pub spec fn pixels_in(picture: Picture, area: Rect) -> Int {
 // The percentage of a subject that's legibly marked, by copies of `mark` that earn those points on
 // it. It's rounded down once, and capped.
 pub spec fn Scene.cover(self, subject: Rect, mark: Mask, earned: Int) -> Int {
-  marked = earned * (mark.width * mark.height)
+  marked = earned * ink_area(mark)
   whole = @visibility * total_coverage(mark) * pixels_in(@picture, subject)
   min(percent(marked, whole), 100)
 }

@@ -203,8 +203,22 @@ type Trial { imprint: Imprint, on_subjects: List<Int> }
 // A placement, before any copy is left out, with its grid's squared distance from the center.
 type Candidate { copies: List<Trial>, credit: Imprint, spot: CreditSpot, off_center: Int }
 
-// What a cover is a share of: the mark's best score, its size, and each subject's size.
+// What a cover is a share of: the mark's best score, the size of its ink, and each subject's size.
 type Sizes { wanted: Int, mark: Int, subjects: List<Int> }
+
+// The pixels in the smallest rectangle that holds all of the mask's pixels with any weight.
+fn ink_pixels(mask: Mask) -> Int {
+  var left = Int(mask.width), right = 0, top = Int(mask.height), bottom = 0
+  for y in 0..mask.height {
+    for x in 0..mask.width {
+      if weight_at(mask, x, y) == 0 { continue }
+      (left, right) = (min(left, x), max(right, x + 1))
+      (top, bottom) = (min(top, y), max(bottom, y + 1))
+    }
+  }
+
+  if left < right { (right - left) * (bottom - top) } else { 0 }
+}
 
 fn pixels_of(subject: Rect, width: Int, height: Int) -> Int {
   (left, right) = (subject.x.clamp(0, width), (subject.x + subject.width).clamp(0, width))
@@ -278,7 +292,7 @@ pub fn best_placement(
 
   sizes = Sizes {
     wanted: wanted_of(surveyed, mark),
-    mark: mark.width * mark.height,
+    mark: ink_pixels(mark),
     subjects: subjects.map(subject => pixels_of(subject, width, height)),
   }
 

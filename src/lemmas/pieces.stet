@@ -274,7 +274,7 @@ proof fn uncut_pixels_are_near(mask: Mask, column: Int, row: Int, across: Int, d
   }
 }
 
-proof fn sum_has_term(from: Int, at: Int, to: Int, value: fn(Int) -> Int) {
+pub proof fn sum_has_term(from: Int, at: Int, to: Int, value: fn(Int) -> Int) {
   require from <= at < to, every each in from..to { value(each) >= 0 }
   claim range_list(from, to).sum(value) >= value(at)
 }
