@@ -419,6 +419,22 @@ fn cover_by(mark: Mask, picture: Picture, subject: Rect) -> Int {
   preview.covers[0]
 }
 
+test "the mark doesn't go to the edge for one point" {
+  set_time_limit(120s)
+  tiles = gray_picture(600, 400, (x, y) => [150, 250][(x / 8 + y / 8) % 2])
+  preview = stamp(tiles, even_mask(150, 30), even_mask(80, 10))
+  expect_placed(preview, [(225, 185, 81)], [], (512, 382, 74))
+}
+
+test "the mark leaves the middle for more than 2 points a step, and a tie keeps it there" {
+  (protected, placed) = each(
+    (rect_at(120, 40, 12, 2), (120, 40, 98)),
+    (rect_at(120, 40, 13, 2), (150, 40, 100)),
+    (rect_at(0, 20, 300, 62), (120, 0, 100)),
+  )
+  expect_placed(stamp_on(snow(), [], protected: [protected]), [placed], [])
+}
+
 test "the credit line goes to the spot that's named" {
   (credit_spot, x, y) = each(
     (CreditSpot.bottom_right, 212, 82),
