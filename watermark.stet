@@ -212,6 +212,13 @@ pub fn stamp(
     search.is_best_placement(result.copies, result.credit, result.covers, task)
   }
 
+  // The mark never goes toward an edge, where a crop removes it, for just a point or two.
+  claim if succeeds {
+    search.only_moves_to_gain(result.copies, result.credit, task)
+  } by {
+    search.best_only_moves_to_gain(result.copies, result.credit, result.covers, task)
+  }
+
   // It only refuses when it has to, whatever spot is named, and gives the first reason that
   // applies.
   claim (fails :mark_too_large) == not task.mark_fits()

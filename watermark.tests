@@ -435,6 +435,23 @@ test "the mark leaves the middle for more than 2 points a step, and a tie keeps 
   expect_placed(stamp_on(snow(), [], protected: [protected]), [placed], [])
 }
 
+test "on an evenly busy picture, the mark only leaves the middle for what it gains" (seed: u32) {
+  var rng = random.new(seed)
+  (across, down, grain) = (rng.between(2, 8), rng.between(1, 3), rng.between(70, 110))
+  mark = even_mask(rng.between(3, 20), rng.between(2, 6))
+  picture = gray_picture(mark.width + 8 * across, mark.height + 8 * down, (_, _) => {
+    140 + rng.between(-grain, grain)
+  })
+
+  options = Options { min_legibility: 1, credit_margin: 0 }
+  preview = stamp(picture, mark, even_mask(2, 2), options: options)
+  (placed, middle) = (preview.copies[0], rect_at(4 * across, 4 * down, mark.width, mark.height))
+  surveyed = plain.survey_of(picture, settings.strength_of(options))
+  gain = placed.legibility - plain.legibility(surveyed, mark, middle, [preview.credit.area])
+  moves = (placed.area.x - middle.x).abs() / across + (placed.area.y - middle.y).abs() / down
+  expect moves == 0 or gain > 2 * moves
+}
+
 test "the credit line goes to the spot that's named" {
   (credit_spot, x, y) = each(
     (CreditSpot.bottom_right, 212, 82),

@@ -152,6 +152,28 @@ pub spec fn is_best_placement(
   }
 }
 
+// The grid is in the middle, at shift 40, unless it would be illegible there with the same line, or
+// it gains some cover, a copy, or more than 2 points for each step that it takes.
+pub spec fn only_moves_to_gain(copies: [Imprint], credit: Imprint, task: Task) -> Bool {
+  spec level = task.options.min_legibility
+  any spot in 0..task.spots().size {
+    any shift in 0..81 {
+      spec moves = (shift % 9 - 4).abs() + (shift / 9 - 4).abs()
+      is_placed(copies, credit, task, spot, shift)
+        and (moves == 0
+          or not task.is_legible(spot, 40, level)
+          or task.least_cover(spot, shift, level) > task.least_cover(spot, 40, level)
+          or copies.size > task.total(:copies, spot, 40, level)
+          or task.total(:scores, spot, shift, level) > task.total(:scores, spot, 40, level) + 2 * moves)
+    }
+  }
+}
+
+pub proof fn best_only_moves_to_gain(copies: [Imprint], credit: Imprint, covers: [Percent], task: Task) {
+  require is_best_placement(copies, credit, covers, task)
+  claim only_moves_to_gain(copies, credit, task)
+}
+
 // No placement would do at the level that's asked for, or at any above `best`. One would at `best`,
 // unless that's 0.
 pub spec fn is_out_of_reach(task: Task, best: Int) -> Bool {
