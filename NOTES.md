@@ -17,6 +17,7 @@
 11. I'm refused only if no placement would do. Each number in a refusal is the highest value of its option at which the same call would be stamped, or 0 if there's none.
 12. The credit line never leaves my `credit_spot` just because another would score higher. It only leaves if no placement with the line there would do, and then I get the answer that I'd get without the option.
 13. A clear border never raises the cover that a mark's ink earns where it lies.
+14. Keeping the mark near the middle never causes or changes a refusal.
 
 ## Other rules
 - A piece of the credit line counts however little weight it has. So a last piece that's one pixel wide, or one that holds only a full stop, can get a picture refused. So can accents, or the dots of i's, that a gap parts from the letters below.

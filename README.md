@@ -66,7 +66,7 @@ For a demo that draws a winter night, stamps it and saves preview.ppm:
 - **Opacity.** It's the least that moves the pixel's brightness by `visibility` plus the depth of the texture around it, or the ceiling if that's lower. A soft edge gets its share of that. But a pixel that adds to a score always moves by at least one level in some channel, so rounding can't erase it.
 - **Legibility.** It's the percentage of `visibility` that's reached above the texture, averaged over the mask. What a protected area or the credit line hides counts as 0. Soft edges count for less, so smoothed lettering tops out near 97 when it's large, and near 75 when it's 12 pixels tall. A partly covered pixel is scored as if that part of it were solid, which flatters it on texture. So keep a mask solid inside its edges, and use `visibility` to make it fainter. The score measures contrast, and hasn't been calibrated against human readers.
 - **The credit line.** Every part of it has to be legible, while a copy of the mark is scored as a whole. The line is cut into pieces from its left edge, each as wide as the line is tall, though the last may be narrower. Those are cut again at every row of the mask that has no weight anywhere along it, so each row of lettering has pieces of its own. A line that's taller than it's wide gets the same rule on its side: it's cut from its top into pieces as tall as it's wide, and again at every column with no weight. A piece's score is the percentage of `visibility` that's reached above the texture, averaged by its pixels' weights and rounded down. A pixel's weight is its coverage squared, over 255, to the nearest. So soft edges aren't held against a piece, which scores 100 where all of the visibility is reached. A piece with no weight, such as a space, isn't scored. The line's score is the lowest of its legibility as a whole and its pieces' scores. A piece's score is still a mean, so a loss that's much narrower than a piece, or that takes only part of its height, can still pass. Rows of lettering with no such gap between them still count as one, so leave a clear row between them, all the way along.
-- **Placement.** The copies are a whole number of pixels apart, with even gaps, and what's left over goes to the margins. So 100 columns on a picture 599 wide leave about 50 pixels bare at each side. The grid slides through 9 by 9 positions, and each is paired with six spots for the credit line, along the bottom and top edges. The pair with the most legible copies wins, then the highest total score, then the most central grid.
+- **Placement.** The copies are a whole number of pixels apart, with even gaps, and what's left over goes to the margins. So 100 columns on a picture 599 wide leave about 50 pixels bare at each side. The grid slides through 9 by 9 positions, and each is paired with six spots for the credit line, along the bottom and top edges. The pair with the most legible copies wins, then the highest total score, then the most central grid. To keep the mark from going to an edge for a point or two, 2 points are first taken off that total for each step that the grid is from the middle position, adding the steps across to the steps up or down. That's once for the grid, however many copies it has. Those points aren't taken off any reported score, and don't affect what's legible or what's refused.
 - **Subjects.** A subject is a rectangle, which may be empty, stick out of the picture, or overlap anything. Its cover is the percentage of it that's legibly marked. Each stamped copy is scored as if all that's outside the subject were hidden too. Those scores are added up, multiplied by the width and height of the mark's ink, and divided by the number of the subject's pixels that are in the picture. That's rounded down once, at the end, and capped at 100. So a copy that scores 80, and lies wholly on a subject four times its size, gives 20. The ink's size is that of the smallest rectangle that holds all of the mask's pixels with any weight, so a clear border adds nothing. For everything else, including the positions and the reported areas, the mark keeps its whole size. The credit line and a copy that's left out add nothing, what's hidden still counts in the subject's size, and a subject with no pixel in the picture has a cover of 0. Among the legible placements, the one whose least covered subject has the highest cover wins, and the order above only settles ties. The picture is stamped if that cover reaches `min_cover`, and `covers` has each subject's, in your order.
 - **A named spot.** With `credit_spot`, the line goes to that one of the six spots, even if another would give higher scores, more copies or a better cover. The grid is chosen in the order above, among the placements that have the line there. You get the answer that you'd get without the option if the spot touches a protected area, or if the line scores less than `min_legibility` there. You also get it if, with the line there, no grid has enough legible copies and covers every subject enough. So naming a spot never gets a picture refused, and never changes a refusal. `credit.area` in the preview says where the line went.
 
@@ -123,7 +123,8 @@ Proved against src/model.stet, which gives the rules of "How it decides" in exac
 - A clear border never raises a cover. With its ink in the same place, a copy whose mask has a border with no weight scores no higher, and adds no more to a subject's cover.
 - The credit line is at the spot that you named if any acceptable placement has it there, and otherwise it goes elsewhere.
 - The placement is the best acceptable one. If the line is at your spot, that's the best of those that have it there. All of its legible copies are reported.
-- `stamp` refuses if no placement is acceptable, and only then, whichever spot you name. It gives the first reason that applies. Each number in a refusal is the highest value of its option that would work, or 0 if none would.
+- If the grid would be legible in the middle, with the credit line where it is, it only goes elsewhere to gain some cover, a copy, or more than 2 points for each step.
+- `stamp` refuses if no placement is acceptable, and only then, whichever spot you name and however far from the middle the grid would have to go. It gives the first reason that applies. Each number in a refusal is the highest value of its option that would work, or 0 if none would.
 
 Also proved:
 - Every valid call of `stamp` ends with a preview or a refusal, and never panics.

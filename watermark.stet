@@ -41,11 +41,11 @@ pub data Preview {
   covers: List<Percent> = [],
 }
 
-// Finds the most legible placement for the mark and the credit line, and blends them in. If there
-// are subjects, it's the legible one that covers them best. If some placement with the line at
-// `credit_spot` would do, only those at that spot are compared. Protected areas and subjects may be
-// empty, overlap, or stick out of the picture. If the caller doesn't use `picture` again, the
-// preview takes over its memory.
+// Finds the most legible placement for the mark and the credit line, favoring the middle for the
+// mark, and blends them in. If there are subjects, it's the legible one that covers them best. If
+// some placement with the line at `credit_spot` would do, only those at that spot are compared.
+// Protected areas and subjects may be empty, overlap, or stick out of the picture. If the caller
+// doesn't use `picture` again, the preview takes over its memory.
 pub fn stamp(
   take picture: Picture,
   mark: Mask,

@@ -273,14 +273,14 @@ test "with no subject, min_cover changes nothing" {
 
 test "the mark lands on a busy product, though it's more legible beside it" {
   picture = product_shot([150, 250])
-  expect_placed(stamp_on(picture, [product()]), [(90, 20, 86)], [14])
+  expect_placed(stamp_on(picture, [product()]), [(120, 20, 85)], [14])
   expect_placed(stamp_on(picture, []), [(30, 40, 100)], [])
 }
 
 test "a product that's too busy is refused, with two ways out that both work" {
   (picture, options) = (product_shot([100, 220]), Options { min_cover: 8 })
   expect stamp_on(picture, [product()], options) fails :uncovered(4, 51)
-  expect_placed(stamp_on(picture, [product()], Options { min_cover: 4 }), [(90, 10, 76)], [4])
+  expect_placed(stamp_on(picture, [product()], Options { min_cover: 4 }), [(60, 40, 75)], [4])
   expect_placed(
     stamp_on(picture, [product()], Options { ..options, min_legibility: 51 }),
     [(90, 20, 51)],
@@ -433,6 +433,12 @@ test "the mark leaves the middle for more than 2 points a step, and a tie keeps 
     (rect_at(0, 20, 300, 62), (120, 0, 100)),
   )
   expect_placed(stamp_on(snow(), [], protected: [protected]), [placed], [])
+}
+
+test "a step costs the grid 2 points, however many copies it has" {
+  nicks = [rect_at(45, 40, 12, 2), rect_at(195, 40, 12, 2)]
+  preview = stamp_on(snow(), [], Options { columns: 2 }, nicks)
+  expect_placed(preview, [(45, 50, 100), (195, 50, 100)], [])
 }
 
 test "on an evenly busy picture, the mark only leaves the middle for what it gains" (seed: u32) {

@@ -14,6 +14,10 @@ pub const steps = 9
 
 pub fn Shift.index(self) -> Size { steps * @down + @across }
 
+// What's taken off a placement's total score before it's compared with others, so that the mark
+// doesn't go to an edge for a point or two.
+pub fn Shift.penalty(self) -> Size { 2 * ((@across - 4).abs() + (@down - 4).abs()) }
+
 // The most central come first, since a central mark is the hardest to crop away.
 pub fn Shift.order(self) -> Size {
   (across, down) = (@across - 4, @down - 4)

@@ -651,16 +651,18 @@ pub spec fn Task.competes(self, spot: Int, shift: Int, level: Int, only_at: Rect
 }
 
 // The best cover for the least covered subject wins, then the most legible copies, then the highest
-// total score, and then the most central grid. After that, the earlier shift and the earlier spot
-// do.
+// total score, less 2 points for each step from the middle, and then the most central grid. After
+// that, the earlier shift and the earlier spot do.
 pub spec fn Task.rank(self, spot: Int, shift: Int, level: Int) -> (Int, Int, Int, Int) {
   (
     @least_cover(spot, shift, level),
     @total(:copies, spot, shift, level),
-    @total(:scores, spot, shift, level) + @credit_score(spot),
+    @total(:scores, spot, shift, level) + @credit_score(spot) - 2 * steps_from_middle(shift),
     -tie_break(spot, shift),
   )
 }
+
+pub spec fn steps_from_middle(shift: Int) -> Int { (shift % 9 - 4).abs() + (shift / 9 - 4).abs() }
 
 pub spec fn tie_break(spot: Int, shift: Int) -> Int {
   (across, down) = (shift % 9 - 4, shift / 9 - 4)

@@ -200,8 +200,8 @@ fn touches(area: Rect, protected: [Rect]) -> Bool {
 // A copy of the mark, with what it reaches on each subject.
 type Trial { imprint: Imprint, on_subjects: List<Int> }
 
-// A placement, before any copy is left out, with its grid's squared distance from the center.
-type Candidate { copies: List<Trial>, credit: Imprint, spot: CreditSpot, off_center: Int }
+// A placement, before any copy is left out, with its grid's steps from the center, across and down.
+type Candidate { copies: List<Trial>, credit: Imprint, spot: CreditSpot, off_center: (Int, Int) }
 
 // What a cover is a share of: the mark's best score, the size of its ink, and each subject's size.
 type Sizes { wanted: Int, mark: Int, subjects: List<Int> }
@@ -284,7 +284,7 @@ pub fn best_placement(
           }
         }
 
-        off_center = (across - 4).pow(2) + (down - 4).pow(2)
+        off_center = ((across - 4).abs(), (down - 4).abs())
         candidates.push(Candidate { copies, credit: line, spot, off_center })
       }
     }
@@ -318,10 +318,12 @@ fn pick(candidates: [Candidate], options: Options, sizes: Sizes) -> Placement fa
   var ranked = List<(Placement, (Int, Int, Int, Int))>()
   for candidate in candidates {
     placement = candidate.at(options.min_legibility, needed, sizes) else continue
-    total = placement.credit.legibility + placement.copies.sum(each => each.legibility)
-    ranked.push(
-      (placement, (-least_cover(placement), -placement.copies.size, -total, candidate.off_center))
-    )
+    (across, down) = candidate.off_center
+    total = placement.credit.legibility
+      + placement.copies.sum(each => each.legibility)
+      - 2 * (across + down)
+    distance = across.pow(2) + down.pow(2)
+    ranked.push((placement, (-least_cover(placement), -placement.copies.size, -total, distance)))
   }
 
   cover = highest(value => ranked.any(entry => least_cover(entry.0) >= value))

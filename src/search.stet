@@ -164,12 +164,18 @@ pub spec fn only_moves_to_gain(copies: [Imprint], credit: Imprint, task: Task) -
           or not task.is_legible(spot, 40, level)
           or task.least_cover(spot, shift, level) > task.least_cover(spot, 40, level)
           or copies.size > task.total(:copies, spot, 40, level)
-          or task.total(:scores, spot, shift, level) > task.total(:scores, spot, 40, level) + 2 * moves)
+          or task.total(:scores, spot, shift, level)
+            > task.total(:scores, spot, 40, level) + 2 * moves)
     }
   }
 }
 
-pub proof fn best_only_moves_to_gain(copies: [Imprint], credit: Imprint, covers: [Percent], task: Task) {
+pub proof fn best_only_moves_to_gain(
+  copies: [Imprint],
+  credit: Imprint,
+  covers: [Percent],
+  task: Task,
+) {
   require is_best_placement(copies, credit, covers, task)
   claim only_moves_to_gain(copies, credit, task)
 }
@@ -491,7 +497,7 @@ simd fn Search.best_choice(self, level: Percent, only_at: Rect? = none) -> Choic
       rank = (
         covers[at],
         found.copies[at],
-        found.total[at] + spot.line.legibility,
+        found.total[at] + spot.line.legibility - shift.penalty(),
         -6 * shift.order() - index,
       )
       if best is none or rank > best_rank {
