@@ -778,9 +778,22 @@ test "only covered, unprotected pixels change, and none by more than the ceiling
   }
 }
 
+test "an illegible refusal doesn't call its number the best score, which a subject doesn't lower" {
+  (count, best) = each((0, 75), (1, 0))
+  subjects = List.filled(count, rect_at(0, 0, 0, 0))
+  options = Options { max_opacity: 32, min_legibility: 90 }
+  :refused(refusal) =
+    outcome_of(() => stamp_on(snow(), subjects, options)) else panic("it was stamped")
+  expect refusal == :illegible(best)
+  expect "{refusal}"
+    == "no placement is legible enough: the highest min_legibility that would work is {best}, "
+      + "where 0 means none"
+}
+
 test "a refusal explains itself" {
   expect "{Refusal.illegible(47)}"
-    == "no placement is legible enough: the best scores 47 out of 100"
+    == "no placement is legible enough: the highest min_legibility that would work is 47, where 0 "
+      + "means none"
   expect "{Refusal.uncovered(4, 51)}"
     == "no legible placement covers every subject enough: the highest min_cover that would work "
       + "is 4, and the highest min_legibility is 51, where 0 means none"
