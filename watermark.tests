@@ -627,6 +627,41 @@ test "each number in a refusal is the highest at which the same call is stamped"
   )
 }
 
+// Each number in a message, with the option that's last named before it. The closing "0 means none"
+// isn't one of them.
+fn advice_in(message: Str) -> List<(Text, Int)> {
+  var advice = List<(Text, Int)>(), option: Text = "no option"
+  for word in message.trim_suffix(", where 0 means none").words() {
+    if word.starts_with("min_") { option = word }
+    if word.trim_suffix(",").to_int() is some(number) { advice.push((option, number)) }
+  }
+
+  advice
+}
+
+fn with_option(options: Options, name: Str, value: Int) -> Options {
+  match name {
+    "min_legibility" => Options { ..options, min_legibility: value }
+    "min_cover" => Options { ..options, min_cover: value }
+    else => panic("the message gives a number for {name}")
+  }
+}
+
+test "a caller who reads any number in a refusal's message is told the truth" (seed: u32) {
+  set_time_limit(120s)
+  var rng = random.new(seed)
+  (job, subjects) = samples.job_with_subjects(edit rng)
+  :refused(refusal) = outcome_with(job, subjects, job.options) else return
+  advice = advice_in("{refusal}")
+  expect advice.is_empty() == (refusal is :mark_too_large | :credit_too_large | :credit_blocked)
+  for (name, best) in advice {
+    expect_highest(
+      best,
+      value => outcome_with(job, subjects, with_option(job.options, name, value)) is :stamped(_),
+    )
+  }
+}
+
 // The pixels of `area` that are in the picture, and not under the credit line.
 fn crop(picture: Picture, area: Rect, line: Rect) -> List<[u8; 3]> {
   var pixels = List<[u8; 3]>()
