@@ -34,4 +34,4 @@
 - The ink turns from white to black at the gray from 104 to 152 that the picture has least of, so that a gray wall gets one ink.
 - If several refusals apply, the first of these is given: mark too large, credit too large, credit blocked, illegible, uncovered.
 - One subject that's empty, off the picture or wholly protected gets the call refused, whatever the options are.
-- The message of `illegible` says "the best scores" and gives `best`. With subjects, that's the best of the placements that cover them, so it can be 0 though others score well.
+- With subjects, the number in `illegible` only counts the placements that cover them, so it can be 0 though others score well.

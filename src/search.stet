@@ -32,7 +32,9 @@ pub Refusal is Shown {
       :mark_too_large => "the copies of the mark don't fit in the picture"
       :credit_too_large => "the credit line doesn't fit in the picture"
       :credit_blocked => "every spot for the credit line touches a protected area"
-      :illegible(best) => "no placement is legible enough: the best scores {best} out of 100"
+      :illegible(best) => {
+        "no placement is legible enough: the highest min_legibility that would work is {best}, where 0 means none"
+      }
       :uncovered(cover, legibility) => {
         "no legible placement covers every subject enough: the highest min_cover that would work is {cover}, and the highest min_legibility is {legibility}, where 0 means none"
       }
