@@ -2,6 +2,8 @@
 
 A Stet package that stamps previews with a mark whose strength adapts to the picture: light on night, dark on snow, and stronger over texture. It compares placements, blends the best one in, and scores each copy of the mark. If you say what the picture is of, the mark goes there. If no placement will do, it fails and says why.
 
+**A score only speaks for the preview at its own size, so stamp each size that you publish.** Don't stamp a large picture and then shrink it, or let a page shrink it. Texture is measured over 15 by 15 pixels, so texture that's much coarser than that counts as calm, and the ink can change within a letter there. A gravel path that's refused at 600 wide can score well at 1800, and the name is still lost once that preview is shrunk to 600.
+
 ## Using it
 
 Add it with `stet add DIR stock/watermark`, where DIR is this folder.

@@ -46,6 +46,8 @@ pub data Preview {
 // some placement with the line at `credit_spot` would do, only those at that spot are compared.
 // Protected areas and subjects may be empty, overlap, or stick out of the picture. If the caller
 // doesn't use `picture` again, the preview takes over its memory.
+//
+// A score only speaks for the preview at its own size, so stamp each size that's published.
 pub fn stamp(
   take picture: Picture,
   mark: Mask,

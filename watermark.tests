@@ -132,6 +132,30 @@ test "the credit line's last piece counts, though it's narrower" {
   expect stamp_line(picture, even_mask(85, 10)) fails :illegible(37)
 }
 
+// One scene of tiles, with the same lettering, at any size.
+fn stamp_tiles(scale: Size) -> Preview {
+  tiles = gray_picture(
+    40 * scale,
+    20 * scale,
+    (x, y) => samples.checker(x / (2 * scale), y / (2 * scale)),
+  )
+  stamp(tiles, even_mask(8 * scale, 4 * scale), even_mask(16 * scale, 4 * scale), options: Options {
+    credit_margin: 0,
+  })
+}
+
+test "a score only speaks for one size: coarse texture counts as calm, and changes the ink" {
+  set_time_limit(120s)
+  expect stamp_tiles(1) fails :illegible(_)
+
+  large = stamp_tiles(15)
+  Rect { x, y, .. } = large.credit.area
+  expect large.credit.legibility == 92
+
+  // These are the middles of a black tile and a white one, which are both under the line.
+  expect [15, 45].map(across => large.picture.at(x + across, y + 15)[0]) == [u8(40), 215]
+}
+
 // Snow of 300 by 200, with the checker in some of its rows.
 fn striped_snow(is_busy: fn(Int) -> Bool) -> Picture {
   gray_picture(300, 200, (x, y) => if is_busy(y) { samples.checker(x, y) } else { 240 })
