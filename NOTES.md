@@ -1,7 +1,7 @@
 # Notes
 
 ## Open questions about the spec
-- What if the credit line is legible at my `credit_spot`, but hides so much of the mark there that too few copies are legible, or a subject falls short of `min_cover`, while another spot would do? The ticket only lets the line move if its spot is protected or illegible, which would mean a refusal. But rules 5 and 11 forbid a refusal while some placement would do, and the ticket doesn't name them. So I get the answer that I'd get without the option. If a refusal is better than a line that moves, those two rules have to change.
+None.
 
 ## Rules that must always hold
 1. A pixel that neither the mark nor the credit line covers is exactly as it was.
@@ -15,7 +15,7 @@
 9. The credit line and each copy that's reported change the picture, however faint I ask them to be.
 10. In an accepted preview, every subject has at least my `min_cover`, and a copy of the mark has changed some pixel inside it. So a crop to a subject is never the original.
 11. I'm refused only if no placement would do. Each number in a refusal is the highest value of its option at which the same call would be stamped, or 0 if there's none.
-12. The credit line never leaves my `credit_spot` just because another would score higher. It only leaves if no placement with the line there would do, and then I get the answer that I'd get without the option.
+12. The credit line never leaves my `credit_spot` just because another would score higher. It only leaves if no placement with the line there would do, and then I get the answer that I'd get without the option. So a named spot never causes or changes a refusal.
 13. A clear border never raises the cover that a mark's ink earns where it lies.
 14. Keeping the mark near the middle never causes or changes a refusal.
 

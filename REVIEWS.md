@@ -1,5 +1,7 @@
 # Reviews
 
+The owner has decided all eight points below. Points 1, 2 and 7, and the false message in 5, were changed. Point 6 is now a rule in README.md, and the rest stay as they are.
+
 ## 2027-01-09, at 8a9197a: no bug found
 
 ### What I tried
