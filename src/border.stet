@@ -1,13 +1,12 @@
 // Why a clear border never raises a cover. This is only for proofs.
 
+import ./gaps
 import ./image { Mask, Slices }
 import ./model { Scene, has_weight, is_inside, mask_at, total_coverage, weighed, weight }
+import ./pieces
 import ./points
 import ./rect { Rect }
 import ./search
-import ./pieces
-import ./weights
-import ./gaps
 
 // `outer` has `mark` at `inner`, and no weight anywhere else.
 pub spec fn is_bordered(outer: Mask, mark: Mask, inner: Rect) -> Bool {
@@ -56,12 +55,6 @@ pub proof fn border_earns_nothing(
   border_weighs_nothing(outer, mark, inner, left, top, (x, y) => points.shown(scene, hidden, x, y))
   border_adds_coverage(outer, mark, inner)
   points.weight_is_within_coverage(mark)
-  share_falls(
-    scene.points(mark, left, top, hidden),
-    scene.visibility,
-    total_coverage(mark),
-    total_coverage(outer),
-  )
 }
 
 // Nor do the points of all its copies give a higher cover.
@@ -77,8 +70,11 @@ pub proof fn border_never_raises_cover(
   claim scene.cover(subject, outer, earned) <= scene.cover(subject, mark, earned)
 
   border_adds_coverage(outer, mark, inner)
+
+  // The ink has the same width and height.
   border_adds_no_span(outer, mark, inner, :columns)
   border_adds_no_span(outer, mark, inner, :rows)
+
   blank_has_no_ink(mark)
   share_falls(
     earned * model.ink_area(mark),
@@ -98,30 +94,18 @@ proof fn border_adds_no_span(outer: Mask, mark: Mask, inner: Rect, slices: Slice
     }
   }
 
-  prove every across in 0..mark.width {
-    every down in 0..mark.height {
-      weight(outer, across + inner.x, down + inner.y) == weight(mark, across, down)
-    }
-  }
-
   offset = if slices is :columns { inner.x } else { inner.y }
   prove every at in 0..model.count_of(outer, slices) {
     has_weight(outer, slices, at)
       == (0 <= at - offset < model.count_of(mark, slices) and has_weight(mark, slices, at - offset))
   }
 
-  prove every at in 0..model.count_of(mark, slices) {
-    has_weight(outer, slices, at + offset) == has_weight(mark, slices, at)
-  }
-
   flags = range_list(0, model.count_of(mark, slices)).map(at => has_weight(mark, slices, at))
   prove every at in 0..flags.size { flags[at] == has_weight(mark, slices, at) }
   if flags.find(true) is some(first) and flags.find_last_where(flag => flag) is some(last) {
+    // Both ends of the ink move by the same amount.
     gaps.ink_runs_between(mark, slices, first, last)
     gaps.ink_runs_between(outer, slices, first + offset, last + offset)
-  } else {
-    prove model.ink_span(mark, slices) == 0
-    prove model.ink_span(outer, slices) == 0
   }
 }
 
@@ -134,12 +118,6 @@ proof fn blank_has_no_ink(mask: Mask) {
       every down in 0..mask.height { weight(mask, across, down) == 0 }
     } by {
       pieces.sum_has_term(0, down, mask.height, row => weight(mask, across, row))
-      pieces.sum_has_term(
-        0,
-        across,
-        mask.width,
-        column => weights.column_weight(mask, column, 0, mask.height),
-      )
     }
 
     prove model.ink_span(mask, :columns) == 0

@@ -60,10 +60,6 @@ simd fn weighted_columns(scorer: Scorer) -> List<Bool> {
 
   var flags = List.filled(scorer.width, false)
   for index, strip in scorer.strips {
-    invariant every at in 0..min(lanes * index, flags.size) {
-      flags[at] == has_weight(scorer.mask, :columns, at)
-    }
-
     left = lanes * index
     rows = strip.rows(0, scorer.height, scorer.mask, proof_only(left))
     heaviest = heaviest_of(rows)
@@ -71,11 +67,7 @@ simd fn weighted_columns(scorer: Scorer) -> List<Bool> {
       (heaviest[k] > 0) == has_weight(scorer.mask, :columns, left + k)
     }
 
-    for k in 0..min(flags.size - left, lanes) {
-      invariant every at in 0..left + k { flags[at] == has_weight(scorer.mask, :columns, at) }
-
-      flags[left + k] = heaviest[k] > 0
-    }
+    for k in 0..min(flags.size - left, lanes) { flags[left + k] = heaviest[k] > 0 }
   }
 
   flags
@@ -87,13 +79,7 @@ inline fn heaviest_of(rows: [Vector]) -> Vector {
   }
 
   var heaviest = [u8(0); 64]
-  for index, row in rows {
-    invariant every k in 0..64 {
-      (heaviest[k] > 0) == any down in 0..index { rows[down][k] > 0 }
-    }
-
-    heaviest = vector_of(k => max(heaviest[k], row[k]))
-  }
+  for row in rows { heaviest = vector_of(k => max(heaviest[k], row[k])) }
 
   heaviest
 }
@@ -104,10 +90,6 @@ simd fn weighted_rows(scorer: Scorer) -> List<Bool> {
 
   var flags = List.filled(scorer.height, false)
   for index, strip in scorer.strips {
-    invariant every down in 0..flags.size {
-      flags[down] == has_weight_before(scorer.mask, lanes * index, down)
-    }
-
     spec left = lanes * index
     for down, row in strip.rows(0, scorer.height, scorer.mask, proof_only(left)) {
       invariant every each in 0..flags.size {

@@ -191,10 +191,6 @@ simd fn add_rows(
   claim line.has_columns(columns, first, bottom)
 
   for index, strip in credit.strips {
-    invariant every across, column in columns {
-      line.has_column(column, across, first, if across < lanes * index { bottom } else { top })
-    }
-
     left = lanes * index
     (weights, points) = strip_totals(strip, left, area, block, top, bottom, line, first)
     for k in 0..min(columns.size - left, lanes) {
@@ -296,7 +292,6 @@ fn Reader.finish_tier(edit self, credit: Scorer, line: ProofOnly<Lettering>) {
     (left, right) = (@column_cuts[index], @column_cuts[index + 1])
     piece = total_of(@columns, left, right, line, proof_only(top), proof_only(Int(bottom)))
     proof columns_make_piece(line, @tiers, index)
-    proof blocks_join(line, left, right, top, bottom)
     proof block_is_small(line, 0, right, top, bottom)
     points += piece.points
     if piece.weight > 0 {

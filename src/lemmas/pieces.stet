@@ -46,7 +46,6 @@ proof fn cuts_hold(mask: Mask, slices: Slices, at: Int) {
     and 0 <= all[index] <= at < all[index + 1] <= count_of(mask, slices)
     and is_uncut(mask, slices, all[index], all[index + 1])
 
-  cuts_rise(mask, slices)
   prove all == cuts_before(mask, slices, count_of(mask, slices)) + [count_of(mask, slices)]
 }
 
@@ -88,14 +87,6 @@ proof fn block_is_small(line: Lettering, left: Int, right: Int, top: Int, bottom
 
   claim block_weight(mask, left, right, top, bottom) <= 255 * mask.values.size
   claim line.block_points(left, right, top, bottom) <= 255 * 255 * mask.values.size
-
-  prove (right - left) * (bottom - top) <= mask.width * mask.height
-}
-
-proof fn blocks_join(line: Lettering, middle: Int, right: Int, top: Int, bottom: Int) {
-  require 0 <= middle <= right
-  claim line.block_points(0, right, top, bottom)
-    == line.block_points(0, middle, top, bottom) + line.block_points(middle, right, top, bottom)
 }
 
 proof fn tiers_stack(line: Lettering, middle: Int, bottom: Int) {
@@ -178,8 +169,6 @@ pub proof fn calm_pieces_cost_nothing(line: Lettering) {
       scene.piece_score(mask, line.area.x, line.area.y, tier, index) == 100
     }
   } by {
-    cuts_rise(mask, :columns)
-    cuts_rise(mask, :rows)
     piece = piece_at(mask, tier, index)
     piece_is_between(line, piece, scene.visibility, scene.visibility)
 
@@ -199,6 +188,7 @@ pub proof fn piece_has_clear_pixel(line: Lettering, column: Int, row: Int, level
 
   claim has_clear_neighbor(scene, mask, line.area, column, row, level)
 
+  // The pixel is between two cuts in each direction.
   cuts_hold(mask, :columns, column)
   cuts_hold(mask, :rows, row)
   (tier, index) = (cut_before(mask, :rows, row), cut_before(mask, :columns, column))
@@ -212,8 +202,6 @@ pub proof fn piece_has_clear_pixel(line: Lettering, column: Int, row: Int, level
     piece.right,
     across => column_weight(mask, across, piece.top, piece.bottom),
   )
-  prove line.weight_of(piece) > 0
-  prove scene.piece_score(mask, line.area.x, line.area.y, tier, index) >= level
   mean_has_clear_pixel(line, piece, level)
 
   prove every across in piece.left..piece.right {
@@ -239,7 +227,6 @@ proof fn mean_has_clear_pixel(line: Lettering, piece: Piece, level: Int) {
     }
   }
 
-  prove scene.visibility >= 1 and 100 * line.points_of(piece) >= level * scene.visibility * total
   if every across in piece.left..piece.right {
     every down in piece.top..piece.bottom {
       not stands_out(scene, line.mask, line.area, across, down, level)
@@ -260,16 +247,12 @@ proof fn uncut_pixels_are_near(mask: Mask, column: Int, row: Int, across: Int, d
 
   side = min(mask.width, mask.height)
   if mask.height > mask.width {
-    prove (min(row, down) / side + 1) * side % side == 0
     prove is_cut(mask, :rows, (min(row, down) / side + 1) * side)
-    prove model.has_weight(mask, :columns, min(column, across))
     prove every at in min(column, across)..max(column, across) {
       model.has_weight(mask, :columns, at)
     }
   } else {
-    prove (min(column, across) / side + 1) * side % side == 0
     prove is_cut(mask, :columns, (min(column, across) / side + 1) * side)
-    prove model.has_weight(mask, :rows, min(row, down))
     prove every at in min(row, down)..max(row, down) { model.has_weight(mask, :rows, at) }
   }
 }
