@@ -136,7 +136,7 @@ Where the proofs stop:
 - **Scores aren't measured on the preview.** The model works them out before the blend. That a solid pixel shows what it scored, to within two levels, is only tested.
 - **A faint mask can show much less than it scores.** An even coverage of 160 scores 62 on the batch's foliage, where it reaches 40% of the visibility. A piece of the credit line with coverage 20 scores 100 on a calm picture, where it moves by 3 levels of the 40 that were asked for. Ink with coverage under 12 counts as blank.
 - **A score is a mean,** so part of a legible copy, or of one piece of the credit line, may be lost in texture. If a descender, a frame or a slant leaves no weightless row between two rows of lettering, a whole row can be lost and still pass.
-- **A cover is made of scores, and counts the whole rectangle around the mark's ink.** So a border is only clear if all of its coverage is under 12. A stray speck in a far corner stretches that rectangle, and can get a cover of 100 for changing 1% of the subject.
+- **A cover is made of scores, and counts the whole rectangle around the mark's ink.** So a border is only clear if all of its coverage is under 12. Stray specks in far corners stretch that rectangle, and can get a cover of 100 for changing 1% of the subject.
 - **They rely on Stet's compiler and standard library,** such as its sorting and its parallel loops, and on memory not running out. They say nothing about speed, or how much memory is used.
 
 Only tested:
