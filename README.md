@@ -140,7 +140,7 @@ Where the proofs stop:
 - **They rely on Stet's compiler and standard library,** such as its sorting and its parallel loops, and on memory not running out. They say nothing about speed, or how much memory is used.
 
 Only tested:
-- The pixels, scores, covers and refusals are the same as those of the plain version in src/plain.stet, which shares no code with the model. `stet test` compares small jobs, and jobs with several bands and regions. test/same_as_plain.sh compares the optimized build, with and without AVX-512, on pictures of up to 6000 by 4000. Some of its runs have a new seed each time, and up to 40 by 40 copies, 1,500 protected areas, or 12 subjects. With subjects, its pictures go up to 1800 by 1200, and with a named spot, up to 300 by 200.
+- The pixels, scores, covers and refusals are the same as those of the plain version in src/plain.stet, which shares no code with the model. `stet test` compares small jobs, and jobs with several bands and regions. test/same_as_plain.sh compares the optimized build, with and without AVX-512, on pictures of up to 6000 by 4000. Some of its runs have a new seed each time, and up to 40 by 40 copies, 1,500 protected areas, or 12 subjects. With subjects, its pictures go up to 1800 by 1200, and with a named spot, up to 300 by 200. Masks with gaps between their rows go on pictures of up to 400 by 300.
 - Calling `stamp` again with a number from its refusal works, and one more than that doesn't. The refusal's message names the right option for each number.
 - A million protected areas don't take long, with or without subjects (test/many_areas.sh), and the memory for scores doesn't grow with the number of busy or protected areas.
 - The example above works in a program that gets the package from `stet add` (test/as_a_package.sh). `stet add` counts some 290 unproved guards, since it doesn't use the claims. But that program can say `must only panic explicitly`, and `stet prove` then shows in a minute or two that none of them fails (slow/as_a_proved_package.sh).

@@ -25,6 +25,7 @@ for program in wide narrow; do
   "$folder/$program" aimed 300 300 200 || status=1
   "$folder/$program" strewn 150 300 200 || status=1
   "$folder/$program" pinned 300 300 200 || status=1
+  "$folder/$program" gapped 300 400 300 || status=1
 done
 
 wait $aimed || status=1

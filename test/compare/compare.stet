@@ -9,7 +9,8 @@ import /src/plain
 
 // The most copies in each direction and protected areas that a job has, how many of those areas
 // would fit across the picture, and its most subjects. At least one job in `stamped_one_in` has to
-// be stamped. Only a `pinned` job names a spot for the credit line.
+// be stamped. Only a `pinned` job names a spot for the credit line, and only a `gapped` one has
+// rows with no weight in its masks.
 table Kind | most_copies: Size | most_areas: Size | areas_across: Size | most_subjects: Size
     | stamped_one_in: Size {
   usual   | 6  | 8    | 4  | 0  | 2
@@ -18,6 +19,7 @@ table Kind | most_copies: Size | most_areas: Size | areas_across: Size | most_su
   aimed   | 6  | 8    | 4  | 4  | 10
   strewn  | 40 | 120  | 16 | 12 | 20
   pinned  | 6  | 8    | 4  | 2  | 10
+  gapped  | 6  | 8    | 4  | 2  | 10
 }
 
 type Outcome = stamped(Preview) | refused(Refusal)
@@ -49,17 +51,21 @@ fn any_picture(width: Size, height: Size, edit rng: random.Rng) -> Picture {
   Picture { width, height, rgb }
 }
 
-// Clear, solid and soft columns, in runs that may be longer than a vector. In half of the masks,
-// some runs of rows are too faint to have any weight.
+// Clear, solid and soft columns, in runs that may be longer than a vector.
 fn any_mask(most_width: Size, most_height: Size, edit rng: random.Rng) -> Mask {
   (width, height) = (any_up_to(most_width, edit rng), any_up_to(most_height, edit rng))
-  (run, rows, gap) = (any_up_to(150, edit rng), any_up_to(height, edit rng), rng.below(6))
-  values = List.filled_by(width * height, at => {
-    if at / width / rows % 3 == gap { return u8(rng.below(12)) }
-    u8([255, rng.below(256), 0, 255][at % width / run % 4])
-  })
-
+  run = any_up_to(150, edit rng)
+  values =
+    List.filled_by(width * height, at => u8([255, rng.below(256), 0, 255][at % width / run % 4]))
   Mask { width, height, values }
+}
+
+// Makes every third run of rows too faint to have any weight.
+fn add_gaps(edit mask: Mask, edit rng: random.Rng) {
+  (run, gap) = (any_up_to(mask.height.ceil_div(2), edit rng), rng.below(3))
+  for at in 0..mask.values.size {
+    if at / mask.width / run % 3 == gap { mask.values[at] %= 12 }
+  }
 }
 
 fn any_area(kind: Kind, width: Size, height: Size, edit rng: random.Rng) -> Rect {
@@ -99,8 +105,8 @@ fn any_options(kind: Kind, edit rng: random.Rng) -> Options {
 fn compare(kind: Kind, width: Size, height: Size, edit rng: random.Rng) -> Bool {
   picture = any_picture(width, height, edit rng)
   var options = any_options(kind, edit rng)
-  mark = any_mask(width.ceil_div(options.columns), height.ceil_div(options.rows), edit rng)
-  credit = any_mask(width, height.ceil_div(8), edit rng)
+  var mark = any_mask(width.ceil_div(options.columns), height.ceil_div(options.rows), edit rng)
+  var credit = any_mask(width, height.ceil_div(8), edit rng)
   protected =
     List.filled_by(rng.below(kind.most_areas + 1), _ => any_area(kind, width, height, edit rng))
 
@@ -118,6 +124,13 @@ fn compare(kind: Kind, width: Size, height: Size, edit rng: random.Rng) -> Bool 
     if rng.below(2) == 0 { subjects.clear() }
   }
 
+  if kind is :gapped {
+    if rng.below(2) == 0 { credit = any_mask(width.ceil_div(4), height, edit rng) }
+    if rng.below(2) == 0 { subjects.clear() }
+    add_gaps(edit mark, edit rng)
+    add_gaps(edit credit, edit rng)
+  }
+
   expected = outcome_of(() => plain.stamp(picture, mark, credit, protected, options, subjects))
   if outcome_of(() => watermark.stamp(picture, mark, credit, protected, options, subjects))
       != expected {
@@ -129,7 +142,7 @@ fn compare(kind: Kind, width: Size, height: Size, edit rng: random.Rng) -> Bool 
 
 fn main() {
   kind = Kind.from_name("{Env.args()[0]}")
-    else fail error.other("the kind is usual, crowded, traced, aimed, strewn or pinned")
+    else fail error.other("the kind is usual, crowded, traced, aimed, strewn, pinned or gapped")
   numbers = Env.args().filter_map(arg => arg.to_int())
   (jobs, width, height) = (numbers[0], numbers[1], numbers[2])
 
