@@ -1,7 +1,7 @@
 import random
 import ./src/layout
 import ./src/regions
-import ./src/samples { even_mask, flat_picture, gray_picture }
+import ./src/samples { Job, Outcome, even_mask, flat_picture, gray_picture }
 
 fn stamp_bar(picture: Picture, options: Options = Options {}) -> Preview {
   stamp(picture, even_mask(picture.width, 4), even_mask(6, 2), options: options)
@@ -227,8 +227,7 @@ test "so is one that loses such a stretch of one row of lettering, whichever way
   (dot, options) = (even_mask(1, 1), Options { credit_margin: 15 })
   calm = flat_picture(picture.width, picture.height, 240)
   expect stamp(calm, dot, credit, options: options).credit.legibility >= 60
-  expect outcome_of(() => stamp(picture, dot, credit, options: options))
-    is :refused(:illegible(0..=9))
+  expect stamp(picture, dot, credit, options: options) fails :illegible(0..=9)
 }
 
 fn turned(is_turned: Bool, x: Int, y: Int) -> (Int, Int) {
@@ -407,8 +406,7 @@ test "a logo on a clear canvas doesn't cover a subject that its ink barely touch
   set_time_limit(120s)
   (picture, mark) = (flat_picture(600, 400, 240), bordered_mark(600, 400))
   (subject, options) = (rect_at(320, 200, 100, 100), Options { min_cover: 100 })
-  expect outcome_of(() => stamp(picture, mark, even_mask(80, 10), [], options, [subject]))
-    == :refused(:uncovered(1, 0))
+  expect stamp(picture, mark, even_mask(80, 10), [], options, [subject]) fails :uncovered(1, 0)
 }
 
 test "a border with no weight adds nothing to a cover, though the copy keeps its whole size" {
@@ -594,61 +592,59 @@ test "credit_margin applies to the named spot" {
   expect_placed(stamp_on(snow(), [], deep), [(150, 40, 100)], [], (60, 45, 100))
 }
 
-type Outcome = stamped(Preview) | refused(Refusal)
+fn plain_outcome(job: Job) -> Outcome {
+  Job { picture, mark, credit, protected, options, subjects } = job
+  preview = plain.stamp(picture, mark, credit, protected, options, subjects) catch refusal {
+    return :refused(refusal)
+  }
 
-fn outcome_of(attempt: fn() -> Preview fails Refusal) -> Outcome {
-  preview = attempt() catch refusal { return :refused(refusal) }
   :stamped(preview)
 }
 
+fn expect_same_as_plain(job: Job) { expect job.outcome() == plain_outcome(job) }
+
 test "it stamps and refuses as the plain version does" (seed: u32) {
   var rng = random.new(seed)
-  samples.Job { picture, mark, credit, protected, options } = samples.any_job(edit rng)
-  expected = outcome_of(() => plain.stamp(picture, mark, credit, protected, options, []))
-  expect outcome_of(() => stamp(picture, mark, credit, protected, options)) == expected
+  expect_same_as_plain(samples.any_job(edit rng))
 }
 
 test "with subjects, it also gives the plain version's covers and refusals" (seed: u32) {
   set_time_limit(120s)
   var rng = random.new(seed)
-  (job, subjects) = samples.job_with_subjects(edit rng)
-  samples.Job { picture, mark, credit, protected, options } = job
-  expected = outcome_of(() => plain.stamp(picture, mark, credit, protected, options, subjects))
-  expect outcome_of(() => stamp(picture, mark, credit, protected, options, subjects)) == expected
+  expect_same_as_plain(samples.job_with_subjects(edit rng))
 }
 
-fn outcome_with(job: samples.Job, subjects: [Rect], options: Options) -> Outcome {
-  outcome_of(() => stamp(job.picture, job.mark, job.credit, job.protected, options, subjects))
+// Whether the job is stamped, once the option of that name has that value.
+fn works_with(job: Job, option: Str, value: Int) -> Bool {
+  options = match option {
+    "min_legibility" => Options { ..job.options, min_legibility: value }
+    "min_cover" => Options { ..job.options, min_cover: value }
+    else => panic("a refusal gives a number for {option}")
+  }
+
+  job.with_options(options).outcome() is :stamped(_)
 }
 
 // `best` works, unless it's 0, and neither the next value nor 100 does.
-fn expect_highest(best: Percent, works: fn(Int) -> Bool) {
-  expect best == 0 or works(best)
-  expect not works(best + 1) and not works(100)
+fn expect_highest(job: Job, option: Str, best: Percent) {
+  expect best == 0 or works_with(job, option, best)
+  expect not works_with(job, option, best + 1) and not works_with(job, option, 100)
 }
 
 test "each number in a refusal is the highest at which the same call is stamped" (seed: u32) {
   set_time_limit(120s)
   var rng = random.new(seed)
-  (job, subjects) = samples.job_with_subjects(edit rng)
-  level = match outcome_with(job, subjects, job.options) {
+  job = samples.job_with_subjects(edit rng)
+  level = match job.outcome() {
     :refused(:illegible(best)) => best
     :refused(:uncovered(cover, legibility)) => {
-      expect_highest(
-        cover,
-        min_cover => outcome_with(job, subjects, Options { ..job.options, min_cover })
-          is :stamped(_),
-      )
+      expect_highest(job, "min_cover", cover)
       legibility
     }
     else => return
   }
 
-  expect_highest(
-    level,
-    min_legibility => outcome_with(job, subjects, Options { ..job.options, min_legibility })
-      is :stamped(_),
-  )
+  expect_highest(job, "min_legibility", level)
 }
 
 // Each number in a message, with the option that's last named before it. The closing "0 means none"
@@ -663,27 +659,14 @@ fn advice_in(message: Str) -> List<(Text, Int)> {
   advice
 }
 
-fn with_option(options: Options, name: Str, value: Int) -> Options {
-  match name {
-    "min_legibility" => Options { ..options, min_legibility: value }
-    "min_cover" => Options { ..options, min_cover: value }
-    else => panic("the message gives a number for {name}")
-  }
-}
-
 test "a caller who reads any number in a refusal's message is told the truth" (seed: u32) {
   set_time_limit(120s)
   var rng = random.new(seed)
-  (job, subjects) = samples.job_with_subjects(edit rng)
-  :refused(refusal) = outcome_with(job, subjects, job.options) else return
+  job = samples.job_with_subjects(edit rng)
+  :refused(refusal) = job.outcome() else return
   advice = advice_in("{refusal}")
   expect advice.is_empty() == (refusal is :mark_too_large | :credit_too_large | :credit_blocked)
-  for (name, best) in advice {
-    expect_highest(
-      best,
-      value => outcome_with(job, subjects, with_option(job.options, name, value)) is :stamped(_),
-    )
-  }
+  for (name, best) in advice { expect_highest(job, name, best) }
 }
 
 // The pixels of `area` that are in the picture, and not under the credit line.
@@ -700,9 +683,9 @@ fn crop(picture: Picture, area: Rect, line: Rect) -> List<[u8; 3]> {
 
 test "a crop to a subject is never the original, even apart from the credit line" (seed: u32) {
   var rng = random.new(seed)
-  (job, subjects) = samples.job_with_subjects(edit rng)
-  :stamped(preview) = outcome_with(job, subjects, job.options) else return
-  for index, subject in subjects {
+  job = samples.job_with_subjects(edit rng)
+  :stamped(preview) = job.outcome() else return
+  for index, subject in job.subjects {
     expect preview.covers[index] >= job.options.min_cover
     expect crop(preview.picture, subject, preview.credit.area)
       != crop(job.picture, subject, preview.credit.area)
@@ -712,10 +695,7 @@ test "a crop to a subject is never the original, even apart from the credit line
 test "jobs with subjects are often stamped, and often have a way out if they're refused" {
   set_time_limit(120s)
   var rng = random.new(1), outcomes = List<Outcome>()
-  for _ in 0..300 {
-    (job, subjects) = samples.job_with_subjects(edit rng)
-    outcomes.push(outcome_with(job, subjects, job.options))
-  }
+  for _ in 0..300 { outcomes.push(samples.job_with_subjects(edit rng).outcome()) }
 
   expect outcomes.count(outcome => outcome is :stamped(_)) >= 30
   expect outcomes.count(outcome => outcome is :refused(:illegible(1..=100))) >= 10
@@ -726,22 +706,19 @@ test "jobs with subjects are often stamped, and often have a way out if they're 
 test "with a named spot, it stamps and refuses as the plain version does" (seed: u32) {
   set_time_limit(120s)
   var rng = random.new(seed)
-  (job, subjects) = samples.job_with_spot(edit rng)
-  expect outcome_with(job, subjects, job.options) == outcome_of(() => {
-    plain.stamp(job.picture, job.mark, job.credit, job.protected, job.options, subjects)
-  })
+  expect_same_as_plain(samples.job_with_spot(edit rng))
 }
 
-fn named_area(job: samples.Job) -> Rect? {
+fn named_area(job: Job) -> Rect? {
   layout.named_spot(job.picture.width, job.picture.height, job.credit, job.options)
 }
 
 test "naming a spot either puts the line there or changes nothing, even in a refusal" (seed: u32) {
   set_time_limit(120s)
   var rng = random.new(seed)
-  (job, subjects) = samples.job_with_spot(edit rng)
-  named = outcome_with(job, subjects, job.options)
-  free = outcome_with(job, subjects, Options { ..job.options, credit_spot: none })
+  job = samples.job_with_spot(edit rng)
+  named = job.outcome()
+  free = job.with_options(Options { ..job.options, credit_spot: none }).outcome()
   if named != free {
     expect named is :stamped(preview) and preview.credit.area == named_area(job)
     expect free is :stamped(other) and other.credit.area != named_area(job)
@@ -752,11 +729,11 @@ test "in those jobs the line often goes to its spot, and often leaves one where 
   set_time_limit(120s)
   var rng = random.new(1), drawn = 0, left = 0
   for _ in 0..300 {
-    (job, subjects) = samples.job_with_spot(edit rng)
-    :stamped(preview) = outcome_with(job, subjects, job.options) else continue
+    job = samples.job_with_spot(edit rng)
+    :stamped(preview) = job.outcome() else continue
     spot = named_area(job) else panic("the job names a spot")
     if preview.credit.area == spot {
-      free = outcome_with(job, subjects, Options { ..job.options, credit_spot: none })
+      free = job.with_options(Options { ..job.options, credit_spot: none }).outcome()
       drawn += Int(free != :stamped(preview))
     } else if job.protected.all(area => area.overlap(spot) is none) {
       surveyed = plain.survey_of(job.picture, settings.strength_of(job.options))
@@ -769,10 +746,7 @@ test "in those jobs the line often goes to its spot, and often leaves one where 
 
 test "generated jobs are often stamped, and meet every kind of refusal" {
   var rng = random.new(1), outcomes = List<Outcome>()
-  for _ in 0..100 {
-    samples.Job { picture, mark, credit, protected, options } = samples.any_job(edit rng)
-    outcomes.push(outcome_of(() => stamp(picture, mark, credit, protected, options)))
-  }
+  for _ in 0..100 { outcomes.push(samples.any_job(edit rng).outcome()) }
 
   expect outcomes.count(outcome => outcome is :stamped(_)) >= 30
   expect outcomes.any(outcome => outcome is :refused(:illegible(_)))
@@ -788,26 +762,25 @@ test "a picture that's split among threads comes out as the plain version's does
   (mark, credit) = (samples.ragged_mask(70, 9, edit rng), samples.ragged_mask(90, 5, edit rng))
   protected = [Rect { x: 100, y: 50, width: 90, height: 80 }]
   options = Options { columns: 3, rows: 3, min_copies: 4, min_legibility: 20 }
-  expect stamp(picture, mark, credit, protected, options)
-    == plain.stamp(picture, mark, credit, protected, options, [])
+  job = Job { picture, mark, credit, protected, options }
+  expect job.outcome() is :stamped(_)
+  expect_same_as_plain(job)
 }
 
 test "a job with several bands and regions comes out as the plain version's does" (seed: u32) {
   set_time_limit(120s)
   var rng = random.new(seed)
-  samples.Job { picture, mark, credit, protected, options } = samples.scattered_job(edit rng)
-  expected = outcome_of(() => plain.stamp(picture, mark, credit, protected, options, []))
-  expect outcome_of(() => stamp(picture, mark, credit, protected, options)) == expected
+  expect_same_as_plain(samples.scattered_job(edit rng))
 }
 
 test "most of those jobs do have several regions, and many have several bands" {
   var rng = random.new(1), with_regions = 0, with_bands = 0
   for _ in 0..20 {
-    samples.Job { picture, mark, credit, protected, options } = samples.scattered_job(edit rng)
-    preview = stamp(picture, mark, credit, protected, options) catch _ { continue }
+    job = samples.scattered_job(edit rng)
+    :stamped(preview) = job.outcome() else continue
     areas = regions.around((preview.copies + [preview.credit]).map(each => each.area))
     with_regions += Int(areas.size > 1)
-    with_bands += Int(regions.cuts(areas, picture.height).size > 2)
+    with_bands += Int(regions.cuts(areas, job.picture.height).size > 2)
   }
 
   expect with_regions >= 15 and with_bands >= 8
@@ -820,7 +793,7 @@ fn covers(mask: Mask, area: Rect, x: Int, y: Int) -> Bool {
 test "only covered, unprotected pixels change, and none by more than the ceiling" (seed: u32) {
   var rng = random.new(seed)
   job = samples.any_job(edit rng)
-  preview = stamp(job.picture, job.mark, job.credit, job.protected, job.options) catch _ { return }
+  :stamped(preview) = job.outcome() else return
 
   for y in 0..job.picture.height {
     for x in 0..job.picture.width {
@@ -841,8 +814,15 @@ test "an illegible refusal doesn't call its number the best score, which a subje
   (count, best) = each((0, 75), (1, 0))
   subjects = List.filled(count, rect_at(0, 0, 0, 0))
   options = Options { max_opacity: 32, min_legibility: 90 }
-  :refused(refusal) =
-    outcome_of(() => stamp_on(snow(), subjects, options)) else panic("it was stamped")
+  job = Job {
+    picture: snow(),
+    mark: even_mask(60, 20),
+    credit: even_mask(80, 10),
+    options,
+    subjects,
+  }
+
+  :refused(refusal) = job.outcome() else panic("it was stamped")
   expect refusal == :illegible(best)
   expect "{refusal}"
     == "no placement is legible enough: the highest min_legibility that would work is {best}, "

@@ -76,13 +76,13 @@ test "it places and refuses as the plain version does" (seed: u32) {
   job = samples.any_job(edit rng)
   surveyed = plain.survey_of(job.picture, options.strength_of(job.options))
   fast = Outcome.placed(
-    place(job.picture, job.mark, job.credit, job.protected, job.options, []).0
+    place(job.picture, job.mark, job.credit, job.protected, job.options, job.subjects).0
   ) catch refusal {
     :refused(refusal)
   }
 
   slow = Outcome.placed(
-    plain.best_placement(surveyed, job.mark, job.credit, job.protected, job.options, [])
+    plain.best_placement(surveyed, job.mark, job.credit, job.protected, job.options, job.subjects)
   ) catch refusal {
     :refused(refusal)
   }

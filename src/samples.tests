@@ -1,6 +1,7 @@
 // Inputs that several modules' tests use.
 
 import random
+import ../watermark { Preview, Refusal }
 import ./image { Mask, Picture }
 import ./layout { Shift }
 import ./options { CreditSpot, Options }
@@ -101,7 +102,28 @@ pub fn points_of(tally: Tally, column: Size, row: Size, shift: Shift) -> Int {
   tally.points_of(column, row)[shift.index()]
 }
 
-pub data Job { picture: Picture, mark: Mask, credit: Mask, protected: List<Rect>, options: Options }
+// The arguments of one call of `stamp`.
+pub data Job {
+  picture: Picture,
+  mark: Mask,
+  credit: Mask,
+  protected: List<Rect> = [],
+  options: Options = Options {},
+  subjects: List<Rect> = [],
+}
+
+pub fn Job.stamp(self) -> Preview fails Refusal {
+  watermark.stamp(@picture, @mark, @credit, @protected, @options, @subjects)
+}
+
+pub type Outcome = stamped(Preview) | refused(Refusal)
+
+pub fn Job.outcome(self) -> Outcome {
+  preview = @stamp() catch refusal { return :refused(refusal) }
+  :stamped(preview)
+}
+
+pub fn Job.with_options(self, options: Options) -> Job { Job { ..self, options } }
 
 // A job that's painted in several regions, which are side by side, or else in several bands. The
 // picture is thin and the masks are small, to keep the plain version quick.
@@ -132,7 +154,7 @@ pub fn scattered_job(edit rng: random.Rng) -> Job {
 
 // A small job with one to three subjects. Some are stamped, and the rest are mostly refused as
 // illegible or uncovered.
-pub fn job_with_subjects(edit rng: random.Rng) -> (Job, List<Rect>) {
+pub fn job_with_subjects(edit rng: random.Rng) -> Job {
   var job = any_job(edit rng)
   job.options.min_cover = 1 + rng.below([5, 30, 100][rng.below(3)])
   (width, height) = (job.picture.width, job.picture.height)
@@ -150,7 +172,7 @@ pub fn job_with_subjects(edit rng: random.Rng) -> (Job, List<Rect>) {
     }
   }
 
-  subjects = List.filled_by(1 + rng.below(3), _ => {
+  job.subjects = List.filled_by(1 + rng.below(3), _ => {
     area = scattered_rects(1, width, height, edit rng)[0]
     if rng.below(4) == 0 {
       area
@@ -165,12 +187,12 @@ pub fn job_with_subjects(edit rng: random.Rng) -> (Job, List<Rect>) {
     }
   })
 
-  (job, subjects)
+  job
 }
 
 // A small job that names a spot for the credit line, and may have a subject. In half of them two
 // copies fill a flat picture, so that what the line hides decides whether a spot will do.
-pub fn job_with_spot(edit rng: random.Rng) -> (Job, List<Rect>) {
+pub fn job_with_spot(edit rng: random.Rng) -> Job {
   var job = any_job(edit rng)
   (width, height) = (job.picture.width, job.picture.height)
   if rng.below(2) == 0 {
@@ -188,7 +210,8 @@ pub fn job_with_spot(edit rng: random.Rng) -> (Job, List<Rect>) {
   }
 
   job.options.credit_spot = CreditSpot.all[rng.below(6)]
-  (job, scattered_rects(rng.below(2), width, height, edit rng))
+  job.subjects = scattered_rects(rng.below(2), width, height, edit rng)
+  job
 }
 
 // A small job. Many of them succeed, and the rest are refused for every reason that there is.
