@@ -1,7 +1,7 @@
 import random
 import ./src/layout
 import ./src/regions
-import ./src/samples { Job, Outcome, even_mask, flat_picture, gray_picture }
+import ./src/samples { Job, Outcome, even_mask, flat_picture, gray_picture, patchy_snow, rect_at }
 
 fn stamp_bar(picture: Picture, options: Options = Options {}) -> Preview {
   stamp(picture, even_mask(picture.width, 4), even_mask(6, 2), options: options)
@@ -72,21 +72,11 @@ test "protected areas may be as large and as far away as their type allows" {
   expect stamp(night, dot, dot, [Rect { ..far, x: 0 }]) fails :credit_blocked
 }
 
-// Snow of 300 by 100, with a checker of two grays in some bands of columns.
-fn banded_snow(is_band: fn(Int) -> Bool, even: Int, odd: Int) -> Picture {
-  gray_picture(300, 100, (x, y) => if is_band(x) { [even, odd][(x + y) % 2] } else { 240 })
-}
+// These bands of columns are under a part of every spot for the usual line.
+fn is_side_or_middle(x: Int, _y: Int) -> Bool { x is 0..=27 | 140..=159 | 272..=299 }
 
-fn is_side_or_middle(x: Int) -> Bool { x is 0..=27 | 140..=159 | 272..=299 }
-
-// A credit line of 80 by 10, with one coverage for each column.
-fn line_of(coverage: fn(Int) -> u8) -> Mask {
-  Mask.new(80, 10, List.filled_by(80 * 10, at => coverage(at % 80)))
-}
-
-fn stamp_line(picture: Picture, credit: Mask, options: Options = Options {}) -> Preview {
-  stamp(picture, even_mask(20, 10), credit, options: options)
-}
+// It fits between those bands.
+fn small_mark() -> Mask { even_mask(20, 10) }
 
 fn corner_and_score(each: Imprint) -> (Int, Int, Int) {
   (each.area.x, each.area.y, each.legibility)
@@ -94,13 +84,13 @@ fn corner_and_score(each: Imprint) -> (Int, Int, Int) {
 
 test "a credit line is refused if part of it is lost in texture, wherever it goes" {
   (even, odd, best) = each((0, 255, 21), (100, 220, 51))
-  picture = banded_snow(is_side_or_middle, even, odd)
-  expect stamp_line(picture, even_mask(80, 10)) fails :illegible(found) and found == best
+  picture = patchy_snow(is_side_or_middle, [even, odd])
+  expect Job { picture, mark: small_mark() }.stamp() fails :illegible(found) and found == best
 }
 
 test "the credit line scores what its worst piece does, so a refusal's best level works" {
-  picture = banded_snow(is_side_or_middle, 100, 220)
-  preview = stamp_line(picture, even_mask(80, 10), Options { min_legibility: 51 })
+  picture = patchy_snow(is_side_or_middle, [100, 220])
+  preview = Job { picture, mark: small_mark(), options: Options { min_legibility: 51 } }.stamp()
   expect corner_and_score(preview.credit) == (110, 82, 51)
   expect preview.copies.map(corner_and_score) == [(105, 45, 100)]
 }
@@ -111,25 +101,27 @@ test "the credit line goes where it's evenly legible, and not where its mean is 
     if x is 0..=17 | 145..=154 | 282..=299 { samples.checker(x, y) } else { 240 }
   })
 
-  preview = stamp_line(picture, even_mask(80, 10))
+  preview = Job { picture, mark: small_mark() }.stamp()
   expect corner_and_score(preview.credit) == (212, 8, 81)
   expect preview.copies.map(corner_and_score) == [(105, 45, 100)]
 }
 
 test "texture under a space in the credit line costs nothing" {
-  spaced = line_of(x => if x is 20..=59 { 0 } else { 255 })
-  preview = stamp_line(banded_snow(is_side_or_middle, 0, 255), spaced)
+  spaced = samples.mask_of(80, 10, (x, _) => if x is 20..=59 { 0 } else { 255 })
+  picture = patchy_snow(is_side_or_middle)
+  preview = Job { picture, mark: small_mark(), credit: spaced }.stamp()
   expect corner_and_score(preview.credit) == (110, 82, 100)
 }
 
 test "a piece's softness isn't held against it twice" {
-  soft = line_of(x => if x < 70 { 200 } else { 20 })
-  expect corner_and_score(stamp_line(flat_picture(300, 100, 240), soft).credit) == (212, 82, 77)
+  soft = samples.mask_of(80, 10, (x, _) => if x < 70 { 200 } else { 20 })
+  preview = Job { mark: small_mark(), credit: soft }.stamp()
+  expect corner_and_score(preview.credit) == (212, 82, 77)
 }
 
 test "the credit line's last piece counts, though it's narrower" {
-  picture = banded_snow(x => x is 88..=99 | 187..=198 | 287..=299, 0, 255)
-  expect stamp_line(picture, even_mask(85, 10)) fails :illegible(37)
+  picture = patchy_snow((x, _) => x is 88..=99 | 187..=198 | 287..=299)
+  expect Job { picture, mark: small_mark(), credit: even_mask(85, 10) }.stamp() fails :illegible(37)
 }
 
 // One scene of tiles, with the same lettering, at any size.
@@ -156,34 +148,29 @@ test "a score only speaks for one size: coarse texture counts as calm, and chang
   expect [15, 45].map(across => large.picture.at(x + across, y + 15)[0]) == [u8(40), 215]
 }
 
-// Snow of 300 by 200, with the checker in some of its rows.
-fn striped_snow(is_busy: fn(Int) -> Bool) -> Picture {
-  gray_picture(300, 200, (x, y) => if is_busy(y) { samples.checker(x, y) } else { 240 })
-}
-
 fn two_rows() -> Mask {
   samples.mask_of(200, 34, (_, y) => if y is 16..=25 { 0 } else { 255 })
 }
 
-fn stamp_at_bottom_right(picture: Picture, credit: Mask) -> Preview {
-  stamp(picture, even_mask(60, 20), credit, options: Options { credit_spot: :bottom_right })
-}
-
 test "a credit in two rows is refused if one of them is lost, wherever it goes" {
-  picture = striped_snow(y => y is 0..=21 | 178..=199)
-  expect stamp(picture, even_mask(60, 20), two_rows()) fails :illegible(26)
+  picture = patchy_snow((_, y) => y is 0..=21 | 178..=199, height: 200)
+  expect Job { picture, credit: two_rows() }.stamp() fails :illegible(26)
 }
 
 test "a credit in two rows leaves its spot if one of them would be lost there" {
-  preview = stamp_at_bottom_right(striped_snow(y => y >= 178), two_rows())
+  picture = patchy_snow((_, y) => y >= 178, height: 200)
+  options = Options { credit_spot: :bottom_right }
+  preview = Job { picture, credit: two_rows(), options }.stamp()
   expect corner_and_score(preview.credit) == (92, 8, 100)
 }
 
 test "a credit that runs up the side moves, or is refused, if its end would be lost" {
-  picture = striped_snow(y => y >= 150)
-  expect stamp_at_bottom_right(picture, even_mask(10, 150)) fails :illegible(41)
-  expect corner_and_score(stamp_at_bottom_right(picture, even_mask(10, 100)).credit)
-    == (282, 8, 100)
+  picture = patchy_snow((_, y) => y >= 150, height: 200)
+  options = Options { credit_spot: :bottom_right }
+  expect Job { picture, credit: even_mask(10, 150), options }.stamp() fails :illegible(41)
+
+  shorter = Job { picture, credit: even_mask(10, 100), options }.stamp()
+  expect corner_and_score(shorter.credit) == (282, 8, 100)
 }
 
 // The line spans the picture, so it can't get away. Texture fades over 7 pixels at each side of the
@@ -234,33 +221,24 @@ fn turned(is_turned: Bool, x: Int, y: Int) -> (Int, Int) {
   if is_turned { (y, x) } else { (x, y) }
 }
 
-fn rect_at(x: Int, y: Int, width: Int, height: Int) -> Rect { Rect { x, y, width, height } }
-
-fn snow() -> Picture { flat_picture(300, 100, 240) }
-
-// A mark of 60 by 20, and a credit line of 80 by 10.
-fn stamp_on(
-  picture: Picture,
-  subjects: [Rect],
-  options: Options = Options {},
-  protected: [Rect] = [],
-) -> Preview {
-  stamp(picture, even_mask(60, 20), even_mask(80, 10), protected, options, subjects)
-}
-
 test "each subject is measured by itself, and its cover is reported in order" {
   middle = rect_at(120, 40, 60, 20)
-  preview = stamp_on(snow(), [rect_at(90, 30, 120, 40), middle, middle, rect_at(120, -99, 60, 999)])
+  subjects = [rect_at(90, 30, 120, 40), middle, middle, rect_at(120, -99, 60, 999)]
+  preview = Job { subjects }.stamp()
   expect preview.copies.map(corner_and_score) == [(120, 40, 100)]
   expect preview.covers == [25, 100, 100, 20]
 }
 
 test "what's protected or under the credit line still counts in a subject's size" {
-  (subject, half) = (rect_at(0, 0, 60, 20), rect_at(0, 0, 30, 20))
-  options = Options { min_legibility: 40 }
-  picture = flat_picture(60, 20, 240)
-  preview = stamp(picture, even_mask(60, 20), even_mask(12, 2), [half], options, [subject])
-  expect preview.covers == [48]
+  job = Job {
+    picture: flat_picture(60, 20, 240),
+    credit: even_mask(12, 2),
+    protected: [rect_at(0, 0, 30, 20)],
+    options: Options { min_legibility: 40 },
+    subjects: [rect_at(0, 0, 60, 20)],
+  }
+
+  expect job.stamp().covers == [48]
 }
 
 fn product() -> Rect { rect_at(90, 20, 120, 60) }
@@ -274,69 +252,67 @@ fn product_shot(inside: [Int; 2], outside: [Int; 2] = [240, 240]) -> Picture {
   )
 }
 
+// The job is stamped, with that corner and score for each copy and for the line, and those covers.
 fn expect_placed(
-  preview: Preview,
+  job: Job,
   copies: [(Int, Int, Int)],
   covers: [Int],
   line: (Int, Int, Int) = (212, 82, 100),
 ) {
+  preview = job.stamp()
   expect preview.copies.map(corner_and_score) == copies
   expect preview.covers.map(cover => Int(cover)) == covers
   expect corner_and_score(preview.credit) == line
 }
 
 test "the mark goes to the subject, of which only the part in the picture counts" {
-  expect_placed(stamp_on(snow(), [rect_at(20, 10, 100, 40)]), [(60, 30, 100)], [30])
-  expect_placed(stamp_on(snow(), [rect_at(-50, -50, 150, 90)]), [(30, 20, 100)], [30])
+  expect_placed(Job { subjects: [rect_at(20, 10, 100, 40)] }, [(60, 30, 100)], [30])
+  expect_placed(Job { subjects: [rect_at(-50, -50, 150, 90)] }, [(30, 20, 100)], [30])
 }
 
 test "with no subject, min_cover changes nothing" {
-  expect_placed(stamp_on(snow(), [], Options { min_cover: each(1, 10, 100) }), [(120, 40, 100)], [])
+  expect_placed(Job { options: Options { min_cover: each(1, 10, 100) } }, [(120, 40, 100)], [])
 }
 
 test "the mark lands on a busy product, though it's more legible beside it" {
   picture = product_shot([150, 250])
-  expect_placed(stamp_on(picture, [product()]), [(120, 20, 85)], [14])
-  expect_placed(stamp_on(picture, []), [(30, 40, 100)], [])
+  expect_placed(Job { picture, subjects: [product()] }, [(120, 20, 85)], [14])
+  expect_placed(Job { picture }, [(30, 40, 100)], [])
 }
 
 test "a product that's too busy is refused, with two ways out that both work" {
-  (picture, options) = (product_shot([100, 220]), Options { min_cover: 8 })
-  expect stamp_on(picture, [product()], options) fails :uncovered(4, 51)
-  expect_placed(stamp_on(picture, [product()], Options { min_cover: 4 }), [(60, 40, 75)], [4])
-  expect_placed(
-    stamp_on(picture, [product()], Options { ..options, min_legibility: 51 }),
-    [(90, 20, 51)],
-    [8],
-  )
+  options = Options { min_cover: 8 }
+  job = Job { picture: product_shot([100, 220]), options, subjects: [product()] }
+  expect job.stamp() fails :uncovered(4, 51)
+  expect_placed(job.with_options(Options { min_cover: 4 }), [(60, 40, 75)], [4])
+  expect_placed(job.with_options(Options { ..options, min_legibility: 51 }), [(90, 20, 51)], [8])
 }
 
 test "an illegible picture's best level allows for the subjects" {
   (picture, options) =
     (product_shot([100, 220], [150, 250]), Options { min_cover: 8, min_legibility: 90 })
-  expect stamp_on(picture, [product()], options) fails :illegible(50)
-  expect stamp_on(picture, [], options) fails :illegible(81)
+  expect Job { picture, options, subjects: [product()] }.stamp() fails :illegible(50)
+  expect Job { picture, options }.stamp() fails :illegible(81)
 }
 
 test "a copy that's left out adds nothing to a cover" {
-  (picture, options) = (product_shot([80, 240]), Options { columns: 3, rows: 3, min_copies: 6 })
-  expect stamp_on(picture, [product()], options) fails :uncovered(8, 50)
+  options = Options { columns: 3, rows: 3, min_copies: 6 }
+  job = Job { picture: product_shot([80, 240]), options, subjects: [product()] }
+  expect job.stamp() fails :uncovered(8, 50)
 
   scores = [100, 100, 100, 100, 50, 91, 100, 65, 78]
   copies = List.filled_by(9, index => (100 * (index % 3), 33 * (index / 3), scores[index]))
-  expect_placed(stamp_on(picture, [product()], Options { ..options, min_legibility: 50 }), copies, [
-    16,
-  ])
+  expect_placed(job.with_options(Options { ..options, min_legibility: 50 }), copies, [16])
 }
 
 test "the least covered subject decides" {
   near = [rect_at(30, 30, 60, 40), rect_at(100, 40, 20, 10)]
-  expect_placed(stamp_on(snow(), near), [(60, 40, 100)], [25, 100])
+  expect_placed(Job { subjects: near }, [(60, 40, 100)], [25, 100])
 
   apart = [rect_at(0, 0, 60, 40), rect_at(200, 0, 60, 40)]
-  expect stamp_on(snow(), apart) fails :uncovered(0, 0)
+  expect Job { subjects: apart }.stamp() fails :uncovered(0, 0)
   expect_placed(
-    stamp_on(snow(), apart, Options { columns: 2 }),
+    Job { options: Options { columns: 2 }, subjects: apart },
     [(22, 20, 100), (172, 20, 100)],
     [31, 26],
   )
@@ -345,11 +321,11 @@ test "the least covered subject decides" {
 test "a protected area hides the mark on a subject" {
   subject = rect_at(120, 40, 60, 20)
   expect_placed(
-    stamp_on(snow(), [subject], protected: [rect_at(120, 40, 15, 20)]),
+    Job { protected: [rect_at(120, 40, 15, 20)], subjects: [subject] },
     [(120, 40, 75)],
     [75],
   )
-  expect stamp_on(snow(), [subject], protected: [subject]) fails :uncovered(0, 0)
+  expect Job { protected: [subject], subjects: [subject] }.stamp() fails :uncovered(0, 0)
 }
 
 test "a subject with no pixel in the picture can't be covered" {
@@ -360,40 +336,36 @@ test "a subject with no pixel in the picture can't be covered" {
     rect_at(-far, -far, far, far),
     rect_at(far, far, far, far),
   )
-  expect stamp_on(snow(), [subject]) fails :uncovered(0, 0)
+  expect Job { subjects: [subject] }.stamp() fails :uncovered(0, 0)
 }
 
 test "a small subject can fall between the positions that are tried" {
   speck = rect_at(15, 40, 10, 10)
-  expect stamp(snow(), even_mask(10, 10), even_mask(80, 10), subjects: [speck]) fails :uncovered(
-    0,
-    0,
-  )
+  expect Job { mark: even_mask(10, 10), subjects: [speck] }.stamp() fails :uncovered(0, 0)
 }
 
 test "a subject may be as large as its type allows" {
   huge = rect_at(-5, -5, 1 << 56, 1 << 56)
-  expect_placed(stamp_on(snow(), [huge], Options { min_cover: 4 }), [(120, 40, 100)], [4])
+  expect_placed(Job { options: Options { min_cover: 4 }, subjects: [huge] }, [(120, 40, 100)], [4])
 }
 
 test "the credit line moves off a subject if it can, and otherwise hides the mark there" {
   corner = rect_at(240, 80, 60, 20)
-  expect_placed(stamp_on(snow(), [corner]), [(240, 80, 100)], [100], (8, 82, 100))
+  expect_placed(Job { subjects: [corner] }, [(240, 80, 100)], [100], (8, 82, 100))
 
   edges = [rect_at(0, 0, 300, 20), rect_at(0, 80, 200, 20)]
   expect_placed(
-    stamp_on(snow(), [corner], Options { min_legibility: 50 }, edges),
+    Job { protected: edges, options: Options { min_legibility: 50 }, subjects: [corner] },
     [(240, 80, 56)],
     [56],
   )
 }
 
 test "only a mark's ink covers a subject, and a cover is capped at 100" {
-  gapped =
-    Mask.new(60, 20, List.filled_by(60 * 20, at => u8(if at % 60 is 15..=44 { 0 } else { 255 })))
+  gapped = samples.mask_of(60, 20, (x, _) => if x is 15..=44 { 0 } else { 255 })
   (subject, x) = each((rect_at(135, 40, 30, 20), 90), (rect_at(120, 40, 15, 20), 120))
-  preview = stamp(snow(), gapped, even_mask(80, 10), subjects: [subject])
-  expect_placed(preview, [(x, 40, 100)], [100])
+  job = Job { mark: gapped, subjects: [subject] }
+  expect_placed(job, [(x, 40, 100)], [100])
 }
 
 // A solid mark of 60 by 20, in the middle of a larger mask.
@@ -406,15 +378,15 @@ test "a logo on a clear canvas doesn't cover a subject that its ink barely touch
   set_time_limit(120s)
   (picture, mark) = (flat_picture(600, 400, 240), bordered_mark(600, 400))
   (subject, options) = (rect_at(320, 200, 100, 100), Options { min_cover: 100 })
-  expect stamp(picture, mark, even_mask(80, 10), [], options, [subject]) fails :uncovered(1, 0)
+  expect Job { picture, mark, options, subjects: [subject] }.stamp() fails :uncovered(1, 0)
 }
 
 test "a border with no weight adds nothing to a cover, though the copy keeps its whole size" {
   (border, score, cover) = each((u8(0), 100, 16), (u8(11), 85, 14))
-  preview = stamp(snow(), bordered_mark(100, 60, border), even_mask(80, 10), subjects: [product()])
-  expect_placed(preview, [(100, 20, score)], [cover])
-  expect preview.copies[0].area == rect_at(100, 20, 100, 60)
-  expect stamp_on(snow(), [product()]).covers == [16]
+  job = Job { mark: bordered_mark(100, 60, border), subjects: [product()] }
+  expect_placed(job, [(100, 20, score)], [cover])
+  expect job.stamp().copies[0].area == rect_at(100, 20, 100, 60)
+  expect Job { subjects: [product()] }.stamp().covers == [16]
 }
 
 // The bordered mask fills the picture, and its ink is at one of the bare mark's positions.
@@ -444,8 +416,8 @@ fn cover_by(mark: Mask, picture: Picture, subject: Rect) -> Int {
 test "the mark doesn't go to the edge for one point" {
   set_time_limit(120s)
   tiles = gray_picture(600, 400, (x, y) => [150, 250][(x / 8 + y / 8) % 2])
-  preview = stamp(tiles, even_mask(150, 30), even_mask(80, 10))
-  expect_placed(preview, [(225, 185, 81)], [], (512, 382, 74))
+  job = Job { picture: tiles, mark: even_mask(150, 30) }
+  expect_placed(job, [(225, 185, 81)], [], (512, 382, 74))
 }
 
 test "the mark leaves the middle for more than 2 points a step, and a tie keeps it there" {
@@ -454,13 +426,13 @@ test "the mark leaves the middle for more than 2 points a step, and a tie keeps 
     (rect_at(120, 40, 13, 2), (150, 40, 100)),
     (rect_at(0, 20, 300, 62), (120, 0, 100)),
   )
-  expect_placed(stamp_on(snow(), [], protected: [protected]), [placed], [])
+  expect_placed(Job { protected: [protected] }, [placed], [])
 }
 
 test "a step costs the grid 2 points, however many copies it has" {
   nicks = [rect_at(45, 40, 12, 2), rect_at(195, 40, 12, 2)]
-  preview = stamp_on(snow(), [], Options { columns: 2 }, nicks)
-  expect_placed(preview, [(45, 50, 100), (195, 50, 100)], [])
+  job = Job { protected: nicks, options: Options { columns: 2 } }
+  expect_placed(job, [(45, 50, 100), (195, 50, 100)], [])
 }
 
 test "on an evenly busy picture, the mark only leaves the middle for what it gains" (seed: u32) {
@@ -489,54 +461,49 @@ test "the credit line goes to the spot that's named" {
     (CreditSpot.top_left, 8, 8),
     (CreditSpot.top_middle, 110, 8),
   )
-  expect_placed(stamp_on(snow(), [], Options { credit_spot }), [(120, 40, 100)], [], (x, y, 100))
+  expect_placed(Job { options: Options { credit_spot } }, [(120, 40, 100)], [], (x, y, 100))
 }
 
-fn busy_bottom_left() -> Picture {
-  gray_picture(300, 100, (x, y) => if x < 120 and y >= 70 { [150, 250][(x + y) % 2] } else { 240 })
-}
+fn is_bottom_left(x: Int, y: Int) -> Bool { x < 120 and y >= 70 }
 
 test "the line stays at its spot, though another would score higher" {
-  (picture, options) = (busy_bottom_left(), Options { credit_spot: :bottom_left })
-  expect_placed(stamp_on(picture, [], options), [(120, 40, 100)], [], (8, 82, 81))
-  expect_placed(stamp_on(picture, []), [(120, 40, 100)], [], (212, 82, 100))
+  picture = patchy_snow(is_bottom_left, [150, 250])
+  options = Options { credit_spot: :bottom_left }
+  expect_placed(Job { picture, options }, [(120, 40, 100)], [], (8, 82, 81))
+  expect_placed(Job { picture }, [(120, 40, 100)], [], (212, 82, 100))
 }
 
 test "the line leaves its spot once it scores less than min_legibility there" {
   (min_legibility, line) = each((81, (8, 82, 81)), (82, (212, 82, 100)))
   options = Options { credit_spot: :bottom_left, min_legibility }
-  expect_placed(stamp_on(busy_bottom_left(), [], options), [(120, 40, 100)], [], line)
+  picture = patchy_snow(is_bottom_left, [150, 250])
+  expect_placed(Job { picture, options }, [(120, 40, 100)], [], line)
 }
 
 test "the line leaves its spot once that touches a protected area" {
   (options, copies) = (Options { credit_spot: :top_left }, [(120, 40, 100)])
-  expect_placed(stamp_on(snow(), [], options, [rect_at(88, 17, 10, 10)]), copies, [], (8, 8, 100))
-  expect_placed(
-    stamp_on(snow(), [], options, [rect_at(87, 17, 10, 10)]),
-    copies,
-    [],
-    (212, 82, 100),
-  )
+  expect_placed(Job { protected: [rect_at(88, 17, 10, 10)], options }, copies, [], (8, 8, 100))
+  expect_placed(Job { protected: [rect_at(87, 17, 10, 10)], options }, copies, [], (212, 82, 100))
 
   edges = [rect_at(0, 0, 300, 20), rect_at(0, 80, 300, 20)]
-  expect stamp_on(snow(), [], options, edges) fails :credit_blocked
+  expect Job { protected: edges, options }.stamp() fails :credit_blocked
 }
 
 test "a spot keeps its name when other spots are blocked" {
-  preview = stamp_on(snow(), [], Options { credit_spot: :top_left }, [rect_at(0, 80, 300, 20)])
-  expect_placed(preview, [(120, 40, 100)], [], (8, 8, 100))
+  job = Job { protected: [rect_at(0, 80, 300, 20)], options: Options { credit_spot: :top_left } }
+  expect_placed(job, [(120, 40, 100)], [], (8, 8, 100))
 }
 
 test "the grid makes way for the named spot" {
   grid = Options { columns: 2, rows: 2 }
   expect_placed(
-    stamp_on(snow(), [], Options { ..grid, credit_spot: :top_left }),
+    Job { options: Options { ..grid, credit_spot: :top_left } },
     [(45, 18, 100), (195, 18, 100), (45, 68, 100), (195, 68, 100)],
     [],
     (8, 8, 100),
   )
   expect_placed(
-    stamp_on(snow(), [], grid),
+    Job { options: grid },
     [(45, 15, 100), (195, 15, 100), (45, 65, 100), (195, 65, 100)],
     [],
     (110, 82, 100),
@@ -547,29 +514,28 @@ fn bottom_right_corner() -> Rect { rect_at(240, 80, 60, 20) }
 
 test "the line stays at its spot, though another would give a better cover" {
   options = Options { credit_spot: :bottom_right, min_cover: each(10, 15) }
-  expect_placed(stamp_on(snow(), [bottom_right_corner()], options), [(240, 70, 65)], [15])
+  expect_placed(Job { options, subjects: [bottom_right_corner()] }, [(240, 70, 65)], [15])
 }
 
 test "the line leaves its spot if a subject can only be covered without it" {
   options = Options { credit_spot: :bottom_right, min_cover: 16 }
-  preview = stamp_on(snow(), [bottom_right_corner()], options)
-  expect_placed(preview, [(240, 80, 100)], [100], (8, 82, 100))
+  job = Job { options, subjects: [bottom_right_corner()] }
+  expect_placed(job, [(240, 80, 100)], [100], (8, 82, 100))
 }
 
 // Two copies fill the picture. The line hides a third of one from a corner, and a sixth of each
 // from the middle.
-fn stamp_tight(options: Options) -> Preview {
-  stamp(flat_picture(120, 20, 240), even_mask(60, 20), even_mask(40, 10), options: Options {
-    ..options,
-    columns: 2,
-    credit_margin: 0,
-    credit_spot: :top_left,
-  })
+fn tight_job(options: Options) -> Job {
+  Job {
+    picture: flat_picture(120, 20, 240),
+    credit: even_mask(40, 10),
+    options: Options { ..options, columns: 2, credit_margin: 0, credit_spot: :top_left },
+  }
 }
 
 test "the line stays at its spot, though another would give more copies" {
-  preview = stamp_tight(Options { min_legibility: 70, min_copies: 1 })
-  expect_placed(preview, [(60, 0, 100)], [], (0, 0, 100))
+  job = tight_job(Options { min_legibility: 70, min_copies: 1 })
+  expect_placed(job, [(60, 0, 100)], [], (0, 0, 100))
 }
 
 test "the line leaves its spot if enough copies are only legible without it" {
@@ -577,19 +543,19 @@ test "the line leaves its spot if enough copies are only legible without it" {
     (66, [(0, 0, 66), (60, 0, 100)], (0, 0, 100)),
     (67, [(0, 0, 83), (60, 0, 83)], (40, 10, 100)),
   )
-  expect_placed(stamp_tight(Options { min_legibility }), copies, [], line)
+  expect_placed(tight_job(Options { min_legibility }), copies, [], line)
 }
 
 test "a refusal's best level allows for every spot, and not just the named one" {
-  expect stamp_tight(Options { min_legibility: 84 }) fails :illegible(83)
+  expect tight_job(Options { min_legibility: 84 }).stamp() fails :illegible(83)
 }
 
 test "credit_margin applies to the named spot" {
   flush = Options { credit_spot: :top_right, credit_margin: 0 }
-  expect_placed(stamp_on(snow(), [], flush), [(120, 40, 100)], [], (220, 0, 100))
+  expect_placed(Job { options: flush }, [(120, 40, 100)], [], (220, 0, 100))
 
   deep = Options { credit_spot: :top_left, credit_margin: 60 }
-  expect_placed(stamp_on(snow(), [], deep), [(150, 40, 100)], [], (60, 45, 100))
+  expect_placed(Job { options: deep }, [(150, 40, 100)], [], (60, 45, 100))
 }
 
 fn plain_outcome(job: Job) -> Outcome {
@@ -814,15 +780,7 @@ test "an illegible refusal doesn't call its number the best score, which a subje
   (count, best) = each((0, 75), (1, 0))
   subjects = List.filled(count, rect_at(0, 0, 0, 0))
   options = Options { max_opacity: 32, min_legibility: 90 }
-  job = Job {
-    picture: snow(),
-    mark: even_mask(60, 20),
-    credit: even_mask(80, 10),
-    options,
-    subjects,
-  }
-
-  :refused(refusal) = job.outcome() else panic("it was stamped")
+  :refused(refusal) = Job { options, subjects }.outcome() else panic("it was stamped")
   expect refusal == :illegible(best)
   expect "{refusal}"
     == "no placement is legible enough: the highest min_legibility that would work is {best}, "

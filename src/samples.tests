@@ -25,6 +25,17 @@ pub fn flat_picture(width: Size, height: Size, shade: u8) -> Picture {
 // Black and white by turns, which is as busy as a picture gets.
 pub fn checker(x: Int, y: Int) -> Int { (x + y) % 2 * 255 }
 
+pub fn snow() -> Picture { flat_picture(300, 100, 240) }
+
+// Snow with a checker of two grays in some places.
+pub fn patchy_snow(
+  is_busy: fn(Int, Int) -> Bool,
+  grays: [Int; 2] = [0, 255],
+  height: Size = 100,
+) -> Picture {
+  gray_picture(300, height, (x, y) => if is_busy(x, y) { grays[(x + y) % 2] } else { 240 })
+}
+
 // Patches of random colors, each of which is smooth, grainy or very busy.
 pub fn patchwork(width: Size, height: Size, edit rng: random.Rng) -> Picture {
   shades = List.filled_by(3 * 5, _ => rng.below(256))
@@ -79,6 +90,8 @@ pub fn gapped_mask(width: Size, height: Size, edit rng: random.Rng) -> Mask {
   })
 }
 
+pub fn rect_at(x: Int, y: Int, width: Int, height: Int) -> Rect { Rect { x, y, width, height } }
+
 // These may be empty, overlap each other, or stick out of a picture of this size.
 pub fn scattered_rects(count: Size, width: Size, height: Size, edit rng: random.Rng) -> List<Rect> {
   List.filled_by(count, _ => Rect {
@@ -102,11 +115,11 @@ pub fn points_of(tally: Tally, column: Size, row: Size, shift: Shift) -> Int {
   tally.points_of(column, row)[shift.index()]
 }
 
-// The arguments of one call of `stamp`.
+// The arguments of one call of `stamp`. The tests' exact answers are worked out for these defaults.
 pub data Job {
-  picture: Picture,
-  mark: Mask,
-  credit: Mask,
+  picture: Picture = snow(),
+  mark: Mask = even_mask(60, 20),
+  credit: Mask = even_mask(80, 10),
   protected: List<Rect> = [],
   options: Options = Options {},
   subjects: List<Rect> = [],
