@@ -1,8 +1,6 @@
 import random
 import ./plain
-import ./samples { checker, flat_picture, gray_picture }
-
-const usual = Strength { visibility: 40, max_opacity: 128 }
+import ./samples { checker, flat_picture, gray_picture, usual }
 
 test "flat, grainy and sloping pictures are calm" {
   pictures = [

@@ -1,4 +1,4 @@
-const usual = Strength { visibility: 40, max_opacity: 128 }
+import ./samples { usual }
 
 fn clarity(room: u8, texture: u8, strength: Strength) -> u8 {
   strength.visibility - shortfall(reach(room, strength.max_opacity), texture, strength.visibility)

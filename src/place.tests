@@ -17,14 +17,14 @@ test "where all is equal, the mark is centered and the credit line is at the bot
   }
 }
 
-test "both move away from a busy part of the picture" {
+test "the mark and the line move away from a busy part of the picture" {
   placement = place_bars(gray_picture(96, 48, (x, y) => if x < 36 { 20 } else { checker(x, y) }))
   for imprint in placement.copies + [placement.credit] {
     expect imprint.area.right() <= 36 and imprint.legibility == 100
   }
 }
 
-test "both move out of a protected area" {
+test "the mark and the line move out of a protected area" {
   subject = Rect { x: 30, y: 0, width: 66, height: 48 }
   placement = place_bars(snow(), [subject])
   expect placement.copies[0].area.x == 10
@@ -71,7 +71,7 @@ test "what doesn't fit is refused, and never cropped" {
 
 type Outcome = placed(Placement) | refused(Refusal)
 
-test "it places and refuses as the plain version does" (seed: u32) {
+test "a job is placed or refused as in the plain version" (seed: u32) {
   var rng = random.new(seed)
   job = samples.any_job(edit rng)
   surveyed = plain.survey_of(job.picture, options.strength_of(job.options))

@@ -21,7 +21,7 @@ test "each pixel of the areas is in exactly one part, and no other pixel is in a
   }
 }
 
-test "it gives up on too many parts, but not on areas that repeat" {
+test "disjoint_parts gives up on too many parts, but not on areas that repeat" {
   bounds = Rect { x: 0, y: 0, width: 9, height: 1 }
   specks = List.filled_by(3, x => Rect { ..bounds, x, width: 1 })
   expect disjoint_parts(specks + specks, bounds, 3)?.size == 3

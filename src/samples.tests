@@ -5,8 +5,12 @@ import ../watermark { Preview, Refusal }
 import ./image { Mask, Picture }
 import ./layout { Shift }
 import ./options { CreditSpot, Options }
+import ./pixel { Strength }
 import ./rect { Rect }
 import ./tally { Tally }
+
+// The strength that the default options give.
+pub const usual = Strength { visibility: 40, max_opacity: 128 }
 
 // Every shift, in the order that settles a tie.
 pub const shifts: List<Shift> = List

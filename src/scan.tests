@@ -1,9 +1,7 @@
 import random
 import ./image { Picture, Plane }
 import ./plain
-import ./samples { checker, flat_picture, gray_picture }
-
-const usual = pixel.Strength { visibility: 40, max_opacity: 128 }
+import ./samples { checker, flat_picture, gray_picture, usual }
 
 data Planes { backdrop: List<u8> = [], texture: List<u8> = [] }
 
@@ -63,17 +61,17 @@ test "a point spreads seven pixels each way" {
   expect blurred.at(8, 8) == 1 and blurred.at(22, 22) == 1
 }
 
-test "it matches the plain version around the sizes of a window, a vector and a band" {
+test "a scan matches the plain version around the sizes of a window, a vector and a band" {
   picture = noise(each(1, 7, 15, 33, 36, 37), each(1, 8, 64, 65, 130), 1)
   expect scanned(picture, whole(picture)) == expected(picture, whole(picture))
 }
 
-test "it matches the plain version at any size" (width: u8, height: u8, seed: u32) {
+test "a scan matches the plain version at any size" (width: u8, height: u8, seed: u32) {
   picture = noise(1 + width % 70, 1 + height % 20, seed)
   expect scanned(picture, whole(picture)) == expected(picture, whole(picture))
 }
 
-test "it matches the plain version on any part of a picture" (seed: u32) {
+test "a scan matches the plain version on any part of a picture" (seed: u32) {
   var rng = random.new(seed)
   picture = noise(1 + rng.below(140), 1 + rng.below(40), seed)
   (x, y) = (rng.below(picture.width), rng.below(picture.height))

@@ -5,10 +5,8 @@ import ./layout { Axis, Shift }
 import ./options { Options }
 import ./plain
 import ./rect { Rect }
-import ./samples { checker, even_mask, flat_picture, gray_picture, points_of }
+import ./samples { checker, even_mask, flat_picture, gray_picture, points_of, usual }
 import ./survey { Request, Survey }
-
-const usual = pixel.Strength { visibility: 40, max_opacity: 128 }
 
 // The score of a mask that's placed at (10, 10), which is one step into a slack of 80.
 fn score_of(picture: Picture, mask: Mask, hidden: [Rect] = []) -> Percent {
@@ -50,7 +48,7 @@ test "a faint mask scores low, and a blank one scores 0" {
   expect score_of(flat_picture(40, 30, 0), even_mask(20, 10, 0)) == 0
 }
 
-test "it matches the plain version" (seed: u32) {
+test "the score of any mask matches the plain version's" (seed: u32) {
   var rng = random.new(seed)
   picture = samples.patchwork(80, 20, edit rng)
   mask = samples.ragged_mask(1 + rng.below(70), 1 + rng.below(10), edit rng)

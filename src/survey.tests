@@ -3,7 +3,7 @@ import ./image { Mask }
 import ./layout { Shift, steps }
 import ./options { Options }
 import ./plain
-import ./samples { mottled, points_of }
+import ./samples { mottled, points_of, usual }
 
 fn expect_plain_scores(picture: Picture, edit rng: random.Rng, fence: [Rect] = []) {
   (width, height) = (picture.width, picture.height)
@@ -38,10 +38,22 @@ test "every copy and spot scores as in the plain version" (seed: u32) {
   expect_plain_scores(mottled(rng.between(70, 330), rng.between(6, 12), 90, edit rng), edit rng)
 }
 
-test "they also do in a picture that has several bands and blocks" {
+test "the scores are the plain version's in a picture that has several bands and blocks" {
   set_time_limit(120s)
   var rng = random.new(each(1, 2))
   expect_plain_scores(mottled(330, 140, 90, edit rng), edit rng)
+}
+
+// Strips along every other row and column of a square.
+fn fence_of(side: Size) -> List<Rect> {
+  rails = List.filled_by(side / 2, index => Rect { x: 0, y: 2 * index, width: side, height: 1 })
+  rails + rails.map(rail => Rect { x: rail.y, y: 0, width: 1, height: side })
+}
+
+test "the scores are the plain version's if so much is protected that the whole picture is swept" {
+  set_time_limit(120s)
+  var rng = random.new(each(1, 2))
+  expect_plain_scores(mottled(150, 140, 90, edit rng), edit rng, fence_of(70))
 }
 
 fn expect_plain_earnings(picture: Picture, area: Rect, edit rng: random.Rng) {
@@ -71,7 +83,7 @@ test "what each copy earns in any area is as in the plain version" (seed: u32) {
   expect_plain_earnings(picture, area, edit rng)
 }
 
-test "it also is in an area that has several tiles and blocks" {
+test "what each copy earns is as in the plain version in an area of several tiles and blocks" {
   set_time_limit(120s)
   var rng = random.new(1)
   area = Rect { x: each(-5, 7), y: 3, width: 135, height: 70 }
@@ -89,7 +101,7 @@ fn score_alone(picture: Picture, line: Mask, strength: Strength) -> Percent {
   score
 }
 
-test "so does a line of any shape, whose pieces cross strips and blocks" {
+test "a line whose pieces cross strips and blocks scores as in the plain version" {
   set_time_limit(120s)
   (width, height) = (each(1, 33, 34, 64, 131), each(1, 7, 33))
   var rng = random.new(width * height)
@@ -98,7 +110,7 @@ test "so does a line of any shape, whose pieces cross strips and blocks" {
   _ = score_alone(picture, line, Strength { visibility: each(40, 255), max_opacity: 200 })
 }
 
-test "and one with gaps, which may fall anywhere in a strip or a block" (seed: u32) {
+test "a line with gaps anywhere in a strip or a block scores as in the plain version" (seed: u32) {
   set_time_limit(120s)
   var rng = random.new(seed)
   (long, short) = (rng.between(1, 140), rng.between(1, [8, 8, 8, 70][rng.below(4)]))
@@ -112,7 +124,6 @@ test "and one with gaps, which may fall anywhere in a strip or a block" (seed: u
 }
 
 test "rows of lettering count as one unless the gap between them has no weight all along it" {
-  usual = Strength { visibility: 40, max_opacity: 128 }
   picture = samples.gray_picture(70, 30, (x, y) => if y < 10 { samples.checker(x, y) } else { 240 })
   (speck, is_parted) = each((u8(11), true), (u8(12), false))
   line = samples.mask_of(70, 30, (x, y) => if y != 4 { 255 } else if x == 69 { speck } else { 0 })
@@ -120,7 +131,6 @@ test "rows of lettering count as one unless the gap between them has no weight a
 }
 
 test "a loss down one side of a square or upright line only counts toward its pieces' means" {
-  usual = Strength { visibility: 40, max_opacity: 128 }
   picture = samples.gray_picture(40, each(40, 70), (x, y) => if x < 10 {
     samples.checker(x, y)
   } else {
@@ -133,24 +143,12 @@ test "a loss down one side of a square or upright line only counts toward its pi
   expect mean == 80 and score_alone(picture, line, usual) == mean
 }
 
-// Strips along every other row and column of a square.
-fn fence_of(side: Size) -> List<Rect> {
-  rails = List.filled_by(side / 2, index => Rect { x: 0, y: 2 * index, width: side, height: 1 })
-  rails + rails.map(rail => Rect { x: rail.y, y: 0, width: 1, height: side })
-}
-
-test "and where so much is protected that the whole picture is swept" {
-  set_time_limit(120s)
-  var rng = random.new(each(1, 2))
-  expect_plain_scores(mottled(150, 140, 90, edit rng), edit rng, fence_of(70))
-}
-
 // How many copies' points a survey keeps for the areas where they lose some. Each takes 768 bytes.
 fn points_kept(picture: Picture, protected: [Rect], options: Options) -> Int {
-  (dot, strength) = (samples.even_mask(1, 1), Strength { visibility: 40, max_opacity: 128 })
-  mark = Scorer.new(dot, strength.visibility)
+  dot = samples.even_mask(1, 1)
+  mark = Scorer.new(dot, usual.visibility)
   grid = Grid.new(picture.width, picture.height, dot, options)
-  request = Request { picture, strength, protected, mark, grid, credit: mark, spots: [] }
+  request = Request { picture, strength: usual, protected, mark, grid, credit: mark, spots: [] }
   Survey.new(Glance.new(picture), request).lost
     .sum(tally => (tally.end_column - tally.first_column) * (tally.end_row - tally.first_row))
 }

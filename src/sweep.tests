@@ -1,9 +1,7 @@
 import random
 import ./glance { Glance }
 import ./plain
-import ./samples { checker, flat_picture, gray_picture, patchwork }
-
-const usual = Strength { visibility: 40, max_opacity: 128 }
+import ./samples { checker, flat_picture, gray_picture, patchwork, usual }
 
 fn pivot_of(picture: Picture) -> u8 { Glance.new(picture).pivot }
 
@@ -43,7 +41,7 @@ test "a gray wall gets one ink, though its shade wavers around the middle" {
   expect Set.of(backdrop.map(value => pixel.ink(value, chosen))).size == 1
 }
 
-test "it matches the plain version" (seed: u32, strength: Strength) {
+test "the clarity at every pixel matches the plain version's" (seed: u32, strength: Strength) {
   var rng = random.new(seed)
   picture = patchwork(1 + rng.below(70), 1 + rng.below(30), edit rng)
   surveyed = plain.survey_of(picture, strength)
