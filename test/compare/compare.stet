@@ -7,19 +7,32 @@ import random
 import watermark { CreditSpot, Mask, Options, Picture, Preview, Rect, Refusal }
 import /src/plain
 
-// The most copies in each direction and protected areas that a job has, how many of those areas
-// would fit across the picture, and its most subjects. At least one job in `stamped_one_in` has to
-// be stamped. Only a `pinned` job names a spot for the credit line, and only a `gapped` one has
-// rows with no weight in its masks.
+// A kind of job has a column for each of these:
+// - the most copies in each direction, and the most protected areas
+// - how many of those areas would fit across the picture
+// - the most subjects, and whether half of the jobs go without them
+// - whether it names a spot for the credit line
+// - whether its masks have rows with no weight, and its credit line may run up the side
+// - how many jobs it may take for one to be stamped
 table Kind | most_copies: Size | most_areas: Size | areas_across: Size | most_subjects: Size
-    | stamped_one_in: Size {
-  usual   | 6  | 8    | 4  | 0  | 2
-  crowded | 40 | 120  | 16 | 0  | 10
-  traced  | 6  | 1500 | 40 | 0  | 10
-  aimed   | 6  | 8    | 4  | 4  | 10
-  strewn  | 40 | 120  | 16 | 12 | 20
-  pinned  | 6  | 8    | 4  | 2  | 10
-  gapped  | 6  | 8    | 4  | 2  | 10
+    | drops_subjects: Bool | names_spot: Bool | has_gaps: Bool | stamped_one_in: Size {
+  usual   | 6  | 8    | 4  | 0  | false | false | false | 2
+  crowded | 40 | 120  | 16 | 0  | false | false | false | 10
+  traced  | 6  | 1500 | 40 | 0  | false | false | false | 10
+  aimed   | 6  | 8    | 4  | 4  | false | false | false | 10
+  strewn  | 40 | 120  | 16 | 12 | false | false | false | 20
+  pinned  | 6  | 8    | 4  | 2  | true  | true  | false | 10
+  gapped  | 6  | 8    | 4  | 2  | true  | false | true  | 10
+}
+
+// The arguments of one call of `stamp`.
+type Job {
+  picture: Picture,
+  mark: Mask,
+  credit: Mask,
+  protected: List<Rect>,
+  options: Options,
+  subjects: List<Rect>,
 }
 
 type Outcome = stamped(Preview) | refused(Refusal)
@@ -101,8 +114,7 @@ fn any_options(kind: Kind, edit rng: random.Rng) -> Options {
   }
 }
 
-// Returns whether the picture was stamped.
-fn compare(kind: Kind, width: Size, height: Size, edit rng: random.Rng) -> Bool {
+fn any_job(kind: Kind, width: Size, height: Size, edit rng: random.Rng) -> Job {
   picture = any_picture(width, height, edit rng)
   var options = any_options(kind, edit rng)
   var mark = any_mask(width.ceil_div(options.columns), height.ceil_div(options.rows), edit rng)
@@ -119,22 +131,24 @@ fn compare(kind: Kind, width: Size, height: Size, edit rng: random.Rng) -> Bool 
     options.min_cover = any_up_to([3, 20][rng.below(2)], edit rng)
   }
 
-  if kind is :pinned {
-    options.credit_spot = CreditSpot.all[rng.below(6)]
-    if rng.below(2) == 0 { subjects.clear() }
-  }
-
-  if kind is :gapped {
-    if rng.below(2) == 0 { credit = any_mask(width.ceil_div(4), height, edit rng) }
-    if rng.below(2) == 0 { subjects.clear() }
+  if kind.names_spot { options.credit_spot = CreditSpot.all[rng.below(6)] }
+  if kind.has_gaps and rng.below(2) == 0 { credit = any_mask(width.ceil_div(4), height, edit rng) }
+  if kind.drops_subjects and rng.below(2) == 0 { subjects.clear() }
+  if kind.has_gaps {
     add_gaps(edit mark, edit rng)
     add_gaps(edit credit, edit rng)
   }
 
+  Job { picture, mark, credit, protected, options, subjects }
+}
+
+// Returns whether the picture was stamped.
+fn compare(job: Job) -> Bool {
+  Job { picture, mark, credit, protected, options, subjects } = job
   expected = outcome_of(() => plain.stamp(picture, mark, credit, protected, options, subjects))
   if outcome_of(() => watermark.stamp(picture, mark, credit, protected, options, subjects))
       != expected {
-    fail error.other("the two versions differ on a picture of {width} by {height}")
+    fail error.other("the two versions differ on a picture of {picture.width} by {picture.height}")
   }
 
   expected is :stamped(_)
@@ -142,7 +156,7 @@ fn compare(kind: Kind, width: Size, height: Size, edit rng: random.Rng) -> Bool 
 
 fn main() {
   kind = Kind.from_name("{Env.args()[0]}")
-    else fail error.other("the kind is usual, crowded, traced, aimed, strewn, pinned or gapped")
+    else fail error.other("the kind is one of {Kind.all.map(each => each.name).join(", ")}")
   numbers = Env.args().filter_map(arg => arg.to_int())
   (jobs, width, height) = (numbers[0], numbers[1], numbers[2])
 
@@ -157,7 +171,7 @@ fn main() {
       (any_up_to(width, edit rng), any_up_to(height, edit rng))
     }
 
-    if compare(kind, size.0, size.1, edit rng) { stamped += 1 }
+    if compare(any_job(kind, size.0, size.1, edit rng)) { stamped += 1 }
   }
 
   if kind.stamped_one_in * stamped < jobs {
