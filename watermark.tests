@@ -1,7 +1,8 @@
 // What `stamp` does to the pixels. The rest of its tests are in tests/, a file for each topic.
 
 import random
-import ./src/samples { even_mask, flat_picture, gray_picture }
+import ./src/samples { Job, even_mask, flat_picture, gray_picture }
+import ./tests/helpers { expect_placed }
 
 fn stamp_bar(picture: Picture, options: Options = Options {}) -> Preview {
   stamp(picture, even_mask(picture.width, 4), even_mask(6, 2), options: options)
@@ -32,6 +33,18 @@ test "one mark is light on night and dark on snow, and as visible on both" {
   preview = stamp_bar(gray_picture(80, 30, (x, _) => if x < 40 { 0 } else { 255 }))
   expect color_in_mark(preview, 0) == [40, 40, 40]
   expect color_in_mark(preview, 79) == [215, 215, 215]
+}
+
+test "the mark is light on a dark color and dark on a light one" {
+  (color, stamped) =
+    each(([u8(200), 30, 30], [u8(213), 82, 82]), ([u8(250), 220, 40], [u8(202), 178, 32]))
+  job = Job { picture: Picture.new(300, 100, List.filled_by(3 * 300 * 100, at => color[at % 3])) }
+  expect_placed(job, [(120, 40, 100)], [])
+
+  preview = job.stamp()
+  for y in 40..60 {
+    for x in 120..180 { expect preview.picture.at(x, y) == stamped }
+  }
 }
 
 test "the mark is stronger over texture, by the texture's depth" {

@@ -3,7 +3,7 @@
 import random
 import watermark { Mask, Options, stamp }
 import /src/samples { Job, even_mask, flat_picture, gray_picture, patchy_snow, rect_at }
-import ./helpers { corner_and_score }
+import ./helpers { corner_and_score, expect_placed }
 
 // These bands of columns are under a part of every spot for the usual line.
 fn is_side_or_middle(x: Int, _y: Int) -> Bool { x is 0..=27 | 140..=159 | 272..=299 }
@@ -13,6 +13,11 @@ fn small_mark() -> Mask { even_mask(20, 10) }
 
 fn two_rows() -> Mask {
   samples.mask_of(200, 34, (_, y) => if y is 16..=25 { 0 } else { 255 })
+}
+
+// It's solid from row 6 down, and has a dot that's that many rows tall at the top of column 40.
+fn dotted_line(dot_rows: Size) -> Mask {
+  samples.mask_of(80, 20, (x, y) => if y >= 6 or (x == 40 and y < dot_rows) { 255 } else { 0 })
 }
 
 fn turned(is_turned: Bool, x: Int, y: Int) -> (Int, Int) {
@@ -71,6 +76,12 @@ test "a credit in two rows leaves its spot if one of them would be lost there" {
   options = Options { credit_spot: :bottom_right }
   preview = Job { picture, credit: two_rows(), options }.stamp()
   expect corner_and_score(preview.credit) == (92, 8, 100)
+}
+
+test "a dot is a piece of its own if a gap parts it from the letters below" {
+  picture = patchy_snow((_, y) => y is 0..=11 | 60..=75)
+  expect Job { picture, credit: dotted_line(2) }.stamp() fails :illegible(38)
+  expect_placed(Job { picture, credit: dotted_line(6) }, [(120, 40, 100)], [], (212, 72, 99))
 }
 
 test "a credit that runs up the side moves, or is refused, if its end would be lost" {

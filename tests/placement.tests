@@ -4,7 +4,7 @@ import random
 import watermark { Options, stamp }
 import /src/options as settings
 import /src/plain
-import /src/samples { Job, even_mask, gray_picture, rect_at }
+import /src/samples { Job, even_mask, flat_picture, gray_picture, rect_at }
 import ./helpers { expect_placed }
 
 test "the mark doesn't go to the edge for one point" {
@@ -44,4 +44,27 @@ test "on an evenly busy picture, the mark only leaves the middle for what it gai
   gain = placed.legibility - plain.legibility(surveyed, mark, middle, [preview.credit.area])
   moves = (placed.area.x - middle.x).abs() / across + (placed.area.y - middle.y).abs() / down
   expect moves == 0 or gain > 2 * moves
+}
+
+test "among equal grids the higher one wins, and then the one further left" {
+  (protected, placed) =
+    each((rect_at(140, 48, 20, 4), (140, 36, 100)), (rect_at(145, 0, 10, 100), (105, 48, 100)))
+  expect_placed(Job { mark: even_mask(20, 4), protected: [protected] }, [placed], [])
+}
+
+test "among equal spots the line prefers the bottom to the top, and then right, left and middle" {
+  specks = [(290, 90), (8, 90), (150, 90), (290, 8), (8, 8)].map(((x, y)) => rect_at(x, y, 1, 1))
+  (count, x, y) = each((1, 8, 82), (2, 110, 82), (3, 212, 8), (4, 8, 8), (5, 110, 8))
+  expect_placed(Job { protected: specks[..count] }, [(120, 40, 100)], [], (x, y, 100))
+}
+
+test "the copies are a whole number of pixels apart, and what's left goes to the margins" {
+  job = Job {
+    picture: flat_picture(599, 100, 240),
+    mark: even_mask(4, 4),
+    options: Options { columns: 100 },
+  }
+
+  copies = List.filled_by(100, index => (50 + 5 * index, 48, 100))
+  expect_placed(job, copies, [], (511, 82, 100))
 }

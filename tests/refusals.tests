@@ -2,7 +2,7 @@
 
 import random
 import watermark { Options, Percent, Refusal }
-import /src/samples { Job, rect_at }
+import /src/samples { Job, even_mask, rect_at }
 
 // Whether the job is stamped, once the option of that name has that value.
 fn works_with(job: Job, option: Str, value: Int) -> Bool {
@@ -40,6 +40,28 @@ test "a refusal explains itself" {
   expect "{Refusal.uncovered(4, 51)}"
     == "no legible placement covers every subject enough: the highest min_cover that would work "
       + "is 4, and the highest min_legibility is 51, where 0 means none"
+}
+
+test "if several refusals apply, the one for the mark comes first, and then those for the line" {
+  (protected, long_line) = ([rect_at(0, 0, 300, 100)], even_mask(301, 10))
+  (job, expected, message) = each(
+    (
+      Job { mark: even_mask(301, 20), credit: long_line, protected },
+      Refusal.mark_too_large,
+      "the copies of the mark don't fit in the picture",
+    ),
+    (
+      Job { credit: long_line, protected },
+      Refusal.credit_too_large,
+      "the credit line doesn't fit in the picture",
+    ),
+    (
+      Job { protected, subjects: [rect_at(0, 0, 0, 0)] },
+      Refusal.credit_blocked,
+      "every spot for the credit line touches a protected area",
+    ),
+  )
+  expect job.outcome() is :refused(refusal) and refusal == expected and "{refusal}" == message
 }
 
 test "an illegible refusal doesn't call its number the best score, which a subject doesn't lower" {

@@ -178,6 +178,16 @@ test "a border with no weight adds nothing to a cover, though the copy keeps its
   expect Job { subjects: [product()] }.stamp().covers == [16]
 }
 
+test "specks in a border stretch the ink's rectangle once they have any weight" {
+  (speck, cover) = each((u8(11), 16), (u8(12), 83))
+  bordered = bordered_mark(100, 60)
+  mark = samples.mask_of(100, 60, (x, y) => {
+    if (x, y) is (0, 0) | (99, 59) { speck } else { bordered.at(x, y) }
+  })
+
+  expect_placed(Job { mark, subjects: [product()] }, [(100, 20, 99)], [cover])
+}
+
 // The bordered mask fills the picture, and its ink is at one of the bare mark's positions.
 test "a mark with any clear border never covers more than it would without one" (seed: u32) {
   var rng = random.new(seed)
