@@ -2,6 +2,7 @@
 
 pub module
 
+import ./src/answer
 import ./src/image
 import ./src/inked { is_changed_in }
 import ./src/model
@@ -20,8 +21,8 @@ pub type WrongSize = image.WrongSize
 pub type Rect = rect.Rect
 pub type Options = settings.Options
 pub type CreditSpot = settings.CreditSpot
-pub type Imprint = search.Imprint
-pub type Refusal = search.Refusal
+pub type Imprint = answer.Imprint
+pub type Refusal = answer.Refusal
 
 // The ranges of those types' fields.
 pub type Side = image.Side

@@ -1,5 +1,6 @@
 // Why whatever has a score shows in the preview. These are only for proofs.
 
+import ./answer { Imprint }
 import ./image { Mask, Picture, Slices }
 import ./model { Overlay, Scene, Task, column_of, is_in_any, is_inside, row_of, scaled, weight }
 import ./paint { overlay_of }
@@ -7,7 +8,7 @@ import ./pieces { Lettering }
 import ./points
 import ./rect { Rect }
 import ./score { Percent }
-import ./search { Imprint }
+import ./search
 
 // The two pictures differ somewhere in `area`, and not just in `others`.
 pub spec fn is_changed_in(area: Rect, others: [Rect], before: Picture, after: Picture) -> Bool {

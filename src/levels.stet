@@ -1,9 +1,9 @@
 // Turns the survey's points into each copy's legibility, in every placement.
 
+import ./answer { Imprint }
 import ./layout { Grid }
 import ./model { Task }
 import ./score { Levels, Scorer }
-import ./search { Imprint }
 import ./tally { Points, Tally, slots, total_points }
 
 // A spot where the credit line would be whole, with its score, and the points that it would hide.

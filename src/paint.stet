@@ -4,6 +4,7 @@
 part lemmas/paint
 
 import parallel
+import ./answer { Imprint, Placement }
 import ./dab { Dab, dab_of }
 import ./image { Mask, Picture, Side }
 import ./luma
@@ -12,7 +13,7 @@ import ./pixel { Strength }
 import ./rect { Rect }
 import ./regions
 import ./scan { Scan, Source, halo }
-import ./search { Imprint, Placement }
+import ./search
 import ./stencil { Stencil }
 import ./vector { is_zero, lanes, load }
 

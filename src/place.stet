@@ -3,6 +3,7 @@
 part lemmas/place
 
 import parallel
+import ./answer { Placement, Refusal }
 import ./cover { Subjects }
 import ./glance { Glance }
 import ./image { Mask, Picture }
@@ -13,7 +14,7 @@ import ./options { Options }
 import ./points
 import ./rect { Rect }
 import ./score { Scorer }
-import ./search { Placement, Refusal }
+import ./search
 import ./survey { Request, Survey }
 import ./tally { slots }
 

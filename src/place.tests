@@ -1,7 +1,7 @@
 import random
+import ./answer { Imprint }
 import ./plain
 import ./samples { checker, even_mask, flat_picture, gray_picture }
-import ./search { Imprint }
 
 // Places a mark of 16 by 8 and a credit line of 20 by 4.
 fn place_bars(picture: Picture, protected: [Rect] = [], wanted: Options = Options {}) -> Placement {

@@ -2,12 +2,12 @@
 // code's types, and has to share none of its rules or constants.
 
 import ../watermark { Preview }
+import ./answer { Imprint, Placement, Refusal }
 import ./image { Mask, Picture, Plane }
 import ./options { CreditSpot, Options }
 import ./pixel { Strength }
 import ./rect { Rect }
 import ./score { Percent }
-import ./search { Imprint, Placement, Refusal }
 
 // What a mark would be up against at each pixel.
 pub data Survey {

@@ -5,6 +5,7 @@
 part lemmas/survey
 
 import parallel
+import ./answer { Imprint }
 import ./glance { Glance }
 import ./image { Picture }
 import ./layout { Grid, steps }
@@ -17,7 +18,7 @@ import ./plan { Flags }
 import ./points { Measure, Part, part_of }
 import ./rect { Rect }
 import ./score { Percent, Scorer }
-import ./search { Imprint }
+import ./search
 import ./stencil
 import ./sweep { Sweep }
 import ./tally { Tally, slots, total_points }
