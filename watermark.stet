@@ -4,13 +4,14 @@ pub module
 
 import ./src/answer
 import ./src/image
-import ./src/inked { is_changed_in }
+import ./src/inked
 import ./src/model
 import ./src/options as settings
-import ./src/paint { is_solid, may_change, overlay_of, paint, solid_line_is_inked }
+import ./src/paint { paint, solid_line_is_inked }
 import ./src/pixel
 import ./src/place { place }
 import ./src/plain
+import ./src/promises { is_changed_in, is_solid, may_change, overlay_of }
 import ./src/rect
 import ./src/score
 import ./src/search
@@ -95,7 +96,7 @@ pub fn stamp(
 
   // The credit line is never cropped.
   claim if succeeds {
-    search.is_whole(result.credit.area, credit, original.width, original.height, protected)
+    promises.is_whole(result.credit.area, credit, original.width, original.height, protected)
   }
 
   // Nor is any of it left out: wherever it's solid, it's as opaque as the visibility or the
@@ -125,7 +126,7 @@ pub fn stamp(
 
   // There are enough copies, and they and the credit line all score high enough.
   claim if succeeds {
-    search.is_legible_enough(result.copies, result.credit, options)
+    promises.is_legible_enough(result.copies, result.credit, options)
   }
 
   // So does every piece of the credit line that has any weight.
@@ -144,7 +145,7 @@ pub fn stamp(
   // However the line is scored, and whichever way it runs, no long stretch of any row of the name
   // is lost in texture.
   claim if succeeds {
-    inked.has_no_lost_stretch(task.scene(), credit, result.credit.area, options.min_legibility)
+    promises.has_no_lost_stretch(task.scene(), credit, result.credit.area, options.min_legibility)
   } by {
     // The line scores no more than any piece, and each piece has a pixel that's as clear as its
     // mean.
@@ -163,7 +164,7 @@ pub fn stamp(
   }
 
   // Every subject has the cover that was asked for.
-  claim if succeeds { search.is_covered_enough(result.covers, subjects, options) }
+  claim if succeeds { promises.is_covered_enough(result.covers, subjects, options) }
 
   // However covers are counted, a crop to a subject is never the original, and that isn't just
   // because of the credit line.
@@ -178,7 +179,7 @@ pub fn stamp(
   // Each copy is the mark's size, and is inside the picture.
   claim if succeeds {
     every each in result.copies {
-      search.fits(each.area, mark, original.width, original.height)
+      promises.fits(each.area, mark, original.width, original.height)
     }
   }
 
@@ -212,12 +213,12 @@ pub fn stamp(
   // The scores and covers are true, and no placement is better. If the line is at the named spot,
   // that's among those that have it there.
   claim if succeeds {
-    search.is_best_placement(result.copies, result.credit, result.covers, task)
+    promises.is_best_placement(result.copies, result.credit, result.covers, task)
   }
 
   // The mark never goes toward an edge, where a crop removes it, for just a point or two.
   claim if succeeds {
-    search.only_moves_to_gain(result.copies, result.credit, task)
+    promises.only_moves_to_gain(result.copies, result.credit, task)
   } by {
     search.best_only_moves_to_gain(result.copies, result.credit, result.covers, task)
   }
@@ -235,9 +236,9 @@ pub fn stamp(
   claim succeeds == (task.mark_fits() and task.can_cover(options.min_legibility, options.min_cover))
 
   // Each number in a refusal is the highest that would work.
-  claim if fails :illegible(best) { search.is_out_of_reach(task, best) }
+  claim if fails :illegible(best) { promises.is_out_of_reach(task, best) }
   claim if fails :uncovered(cover, legibility) {
-    search.is_highest_cover(task, cover) and search.is_out_of_reach(task, legibility)
+    promises.is_highest_cover(task, cover) and promises.is_out_of_reach(task, legibility)
   }
 
   tested claim same as plain.stamp

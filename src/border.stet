@@ -5,12 +5,12 @@ import ./image { Mask, Slices }
 import ./model { Scene, has_weight, is_inside, mask_at, total_coverage, weighed, weight }
 import ./pieces
 import ./points
+import ./promises
 import ./rect { Rect }
-import ./search
 
 // `outer` has `mark` at `inner`, and no weight anywhere else.
 pub spec fn is_bordered(outer: Mask, mark: Mask, inner: Rect) -> Bool {
-  search.fits(inner, mark, outer.width, outer.height) and every across in 0..outer.width {
+  promises.fits(inner, mark, outer.width, outer.height) and every across in 0..outer.width {
     every down in 0..outer.height {
       if is_inside(inner, across, down) {
         mask_at(outer, across, down) == mask_at(mark, across - inner.x, down - inner.y)

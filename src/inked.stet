@@ -1,81 +1,18 @@
 // Why whatever has a score shows in the preview. These are only for proofs.
 
 import ./answer { Imprint }
-import ./image { Mask, Picture, Slices }
-import ./model { Overlay, Scene, Task, column_of, is_in_any, is_inside, row_of, scaled, weight }
-import ./paint { overlay_of }
+import ./image { Mask, Picture }
+import ./model { Overlay, Scene, Task, is_in_any, is_inside, scaled, weight }
 import ./pieces { Lettering }
 import ./points
+import ./promises { has_clear_neighbor, has_no_lost_stretch, is_changed_in, overlay_of }
 import ./rect { Rect }
 import ./score { Percent }
-import ./search
-
-// The two pictures differ somewhere in `area`, and not just in `others`.
-pub spec fn is_changed_in(area: Rect, others: [Rect], before: Picture, after: Picture) -> Bool {
-  any at in 0..before.rgb.size {
-    spec x = column_of(at, before.width)
-    spec y = row_of(at, before.width)
-    is_inside(area, x, y) and not is_in_any(others, x, y) and after.rgb.get(at) != before.rgb[at]
-  }
-}
-
-// Wherever the credit line has any weight, some of its ink nearby reaches `level` percent of the
-// visibility above the texture.
-pub spec fn has_no_lost_stretch(scene: Scene, credit: Mask, line: Rect, level: Int) -> Bool {
-  every across in 0..credit.width {
-    every down in 0..credit.height {
-      weight(credit, across, down) == 0
-        or has_clear_neighbor(scene, credit, line, across, down, level)
-    }
-  }
-}
-
-pub spec fn has_clear_neighbor(
-  scene: Scene,
-  credit: Mask,
-  line: Rect,
-  across: Int,
-  down: Int,
-  level: Int,
-) -> Bool {
-  any column in 0..credit.width {
-    any row in 0..credit.height {
-      are_near(credit, across, down, column, row)
-        and stands_out(scene, credit, line, column, row, level)
-    }
-  }
-}
-
-// Two of a line's pixels are closer than its shorter side, and in the same row of lettering.
-pub spec fn are_near(credit: Mask, across: Int, down: Int, column: Int, row: Int) -> Bool {
-  max((column - across).abs(), (row - down).abs()) < min(credit.width, credit.height)
-    and if credit.height > credit.width {
-      has_no_gap(credit, :columns, across, column)
-    } else {
-      has_no_gap(credit, :rows, down, row)
-    }
-}
-
-pub spec fn has_no_gap(credit: Mask, slices: Slices, one: Int, other: Int) -> Bool {
-  every at in min(one, other)..max(one, other) { model.has_weight(credit, slices, at) }
-}
-
-pub spec fn stands_out(
-  scene: Scene,
-  credit: Mask,
-  line: Rect,
-  across: Int,
-  down: Int,
-  level: Int,
-) -> Bool {
-  weight(credit, across, down) > 0
-    and 100 * scene.clarity(line.x + across, line.y + down) >= level * scene.visibility
-}
 
 pub proof fn line_has_its_pieces(task: Task, copies: [Imprint], line: Imprint, covers: [Percent]) {
   spec level = task.options.min_legibility
 
-  require search.is_best_placement(copies, line, covers, task), line.legibility >= level
+  require promises.is_best_placement(copies, line, covers, task), line.legibility >= level
 
   claim task.scene()
     .pieces_reach(task.credit, line.area.x, line.area.y, model.tier_count(task.credit), level)
@@ -118,11 +55,11 @@ pub proof fn placement_shows(
   spec scene = task.scene()
   spec overlay = overlay_of(task.mark, copies, task.credit, line, task.protected)
 
-  require is_stamped(after, scene, overlay), search.is_best_placement(copies, line, covers, task)
-  require search.is_legible_enough(copies, line, task.options), search.are_in_order(copies)
-  require search.is_whole(line.area, task.credit, before.width, before.height, task.protected)
+  require is_stamped(after, scene, overlay), promises.is_best_placement(copies, line, covers, task)
+  require promises.is_legible_enough(copies, line, task.options), promises.are_in_order(copies)
+  require promises.is_whole(line.area, task.credit, before.width, before.height, task.protected)
   require every each in copies {
-    search.fits(each.area, task.mark, before.width, before.height)
+    promises.fits(each.area, task.mark, before.width, before.height)
   }
 
   claim is_changed_in(line.area, [], before, after)
@@ -152,10 +89,11 @@ pub proof fn covers_show(
   spec overlay = overlay_of(task.mark, copies, task.credit, line, task.protected)
 
   require is_stamped(after, task.scene(), overlay),
-    search.is_best_placement(copies, line, covers, task)
-  require search.is_covered_enough(covers, task.subjects, task.options), search.are_in_order(copies)
+    promises.is_best_placement(copies, line, covers, task)
+  require promises.is_covered_enough(covers, task.subjects, task.options),
+    promises.are_in_order(copies)
   require every each in copies {
-    search.fits(each.area, task.mark, before.width, before.height)
+    promises.fits(each.area, task.mark, before.width, before.height)
   }
 
   claim every subject in task.subjects { is_changed_in(subject, [line.area], before, after) }
@@ -163,8 +101,8 @@ pub proof fn covers_show(
   prove every spot in 0..task.spots().size {
     every shift in 0..81 {
       every index, subject in task.subjects {
-        if search.is_placed(copies, line, task, spot, shift)
-            and search.are_covers(covers, task, spot, shift) {
+        if promises.is_placed(copies, line, task, spot, shift)
+            and promises.are_covers(covers, task, spot, shift) {
           is_changed_in(subject, [line.area], before, after)
         }
       }
@@ -190,10 +128,10 @@ proof fn cover_shows(
   spec overlay = overlay_of(task.mark, copies, task.credit, line, task.protected)
 
   require is_stamped(after, task.scene(), overlay),
-    search.is_placed(copies, line, task, spot, shift)
-  require task.cover(subject, spot, shift, level) >= 1, search.are_in_order(copies)
+    promises.is_placed(copies, line, task, spot, shift)
+  require task.cover(subject, spot, shift, level) >= 1, promises.are_in_order(copies)
   require every each in copies {
-    search.fits(each.area, task.mark, before.width, before.height)
+    promises.fits(each.area, task.mark, before.width, before.height)
   }
 
   claim is_changed_in(subject, [line.area], before, after)
@@ -240,7 +178,7 @@ proof fn points_show(
   subject: Rect,
 ) {
   require is_stamped(after, scene, overlay), is_laid(overlay, mask, area, hidden, others)
-  require search.fits(area, mask, scene.picture.width, scene.picture.height)
+  require promises.fits(area, mask, scene.picture.width, scene.picture.height)
   require not is_changed_in(subject, others, scene.picture, after)
   claim scene.points_on(subject, mask, area.x, area.y, hidden) == 0
 
@@ -288,7 +226,7 @@ proof fn score_shows(
   others: [Rect],
 ) {
   require is_stamped(after, scene, overlay), is_laid(overlay, mask, area, hidden, others)
-  require search.fits(area, mask, scene.picture.width, scene.picture.height)
+  require promises.fits(area, mask, scene.picture.width, scene.picture.height)
   require scene.legibility(mask, area.x, area.y, hidden) >= 1
   claim is_changed_in(area, others, scene.picture, after)
 

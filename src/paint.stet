@@ -10,37 +10,12 @@ import ./image { Mask, Picture, Side }
 import ./luma
 import ./model { Overlay, Scene, column_of, is_inside, row_of }
 import ./pixel { Strength }
+import ./promises { is_solid, may_change, overlay_of }
 import ./rect { Rect }
 import ./regions
 import ./scan { Scan, Source, halo }
-import ./search
 import ./stencil { Stencil }
 import ./vector { is_zero, lanes, load }
-
-spec fn covers(mask: Mask, area: Rect, x: Int, y: Int) -> Bool {
-  0 <= x - area.x < mask.width
-    and 0 <= y - area.y < mask.height
-    and mask.at(x - area.x, y - area.y) > 0
-}
-
-// The credit line or a copy of the mark covers the pixel, and it isn't protected.
-pub spec fn may_change(
-  x: Int,
-  y: Int,
-  mark: Mask,
-  copies: [Imprint],
-  credit: Mask,
-  line: Imprint,
-  protected: [Rect],
-) -> Bool {
-  (covers(credit, line.area, x, y) or any each in copies { covers(mark, each.area, x, y) })
-    and every area in protected { not area.contains(x, y) }
-}
-
-// The mask is solid at that pixel, if it's placed at `area`.
-pub spec fn is_solid(mask: Mask, area: Rect, x: Int, y: Int) -> Bool {
-  covers(mask, area, x, y) and mask.at(x - area.x, y - area.y) == 255
-}
 
 // What to paint, and how.
 type Job {
@@ -111,16 +86,6 @@ spec fn is_in_pieces(pieces: [Piece], x: Int, y: Int) -> Bool {
   any piece in pieces { is_inside(piece.area, x, y) }
 }
 
-pub spec fn overlay_of(
-  mark: Mask,
-  copies: [Imprint],
-  credit: Mask,
-  line: Imprint,
-  protected: [Rect],
-) -> Overlay {
-  Overlay { mark, copies: copies.map(each => each.area), credit, line: line.area, protected }
-}
-
 pub fn paint(
   edit picture: Picture,
   mark: Mask,
@@ -133,12 +98,12 @@ pub fn paint(
   spec scene = pixel.scene_of(old picture, pivot, strength)
   spec overlay = overlay_of(mark, placement.copies, credit, placement.credit, protected)
 
-  proved require search.fits(placement.credit.area, credit, picture.width, picture.height)
+  proved require promises.fits(placement.credit.area, credit, picture.width, picture.height)
   proved require every each in placement.copies {
-    search.fits(each.area, mark, picture.width, picture.height)
+    promises.fits(each.area, mark, picture.width, picture.height)
   }
 
-  proved require search.are_in_order(placement.copies)
+  proved require promises.are_in_order(placement.copies)
   claim never panics
   claim picture.width == old picture.width and picture.height == old picture.height
   claim every at in 0..picture.rgb.size { picture.rgb[at] == model.stamped(scene, overlay, at) }

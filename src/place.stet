@@ -12,6 +12,7 @@ import ./levels { Scores }
 import ./model { Task }
 import ./options { Options }
 import ./points
+import ./promises
 import ./rect { Rect }
 import ./score { Scorer }
 import ./search
@@ -31,21 +32,26 @@ pub fn place(
 
   proved require mark.values.size <= image.most_in_mask, credit.values.size <= image.most_in_mask
   claim if succeeds {
-    search.is_whole(result.0.credit.area, credit, picture.width, picture.height, protected)
+    promises.is_whole(result.0.credit.area, credit, picture.width, picture.height, protected)
   }
 
   claim if succeeds {
-    search.is_legible_enough(result.0.copies, result.0.credit, wanted)
-  }
-
-  claim if succeeds { search.is_covered_enough(result.0.covers, subjects, wanted) }
-  claim if succeeds { search.are_in_order(result.0.copies) }
-  claim if succeeds {
-    every each in result.0.copies { search.fits(each.area, mark, picture.width, picture.height) }
+    promises.is_legible_enough(result.0.copies, result.0.credit, wanted)
   }
 
   claim if succeeds {
-    search.is_best_placement(result.0.copies, result.0.credit, result.0.covers, task)
+    promises.is_covered_enough(result.0.covers, subjects, wanted)
+  }
+
+  claim if succeeds { promises.are_in_order(result.0.copies) }
+  claim if succeeds {
+    every each in result.0.copies {
+      promises.fits(each.area, mark, picture.width, picture.height)
+    }
+  }
+
+  claim if succeeds {
+    promises.is_best_placement(result.0.copies, result.0.credit, result.0.covers, task)
       and result.1 == model.pivot(picture)
   }
 
@@ -58,9 +64,9 @@ pub fn place(
       and not task.spots().is_empty()
       and not task.can_reach(wanted.min_legibility))
   claim succeeds == (task.mark_fits() and task.can_cover(wanted.min_legibility, wanted.min_cover))
-  claim if fails :illegible(best) { search.is_out_of_reach(task, best) }
+  claim if fails :illegible(best) { promises.is_out_of_reach(task, best) }
   claim if fails :uncovered(cover, legibility) {
-    search.is_highest_cover(task, cover) and search.is_out_of_reach(task, legibility)
+    promises.is_highest_cover(task, cover) and promises.is_out_of_reach(task, legibility)
   }
 
   (width, height) = (picture.width, picture.height)

@@ -9,138 +9,9 @@ import ./layout { Grid, Shift, steps }
 import ./levels as scoring { RowLevels, Scores, Spot }
 import ./model { Task }
 import ./options { Options }
+import ./promises
 import ./rect { Rect }
 import ./score { Percent }
-
-// `area` is the mask's size, and inside the picture.
-pub spec fn fits(area: Rect, mask: Mask, width: Int, height: Int) -> Bool {
-  area.width == mask.width and area.height == mask.height and area.is_within(width, height)
-}
-
-// `area` holds all of the mask, inside the picture and clear of every protected area.
-pub spec fn is_whole(area: Rect, mask: Mask, width: Int, height: Int, protected: [Rect]) -> Bool {
-  fits(area, mask, width, height) and every other in protected { other.is_clear_of(area) }
-}
-
-// The copies are in reading order, so no two of them overlap.
-pub spec fn are_in_order(copies: [Imprint]) -> Bool {
-  every later in 0..copies.size {
-    every earlier in 0..later { copies[earlier].area.comes_before(copies[later].area) }
-  }
-}
-
-pub spec fn is_legible_enough(copies: [Imprint], credit: Imprint, options: Options) -> Bool {
-  credit.legibility >= options.min_legibility
-    and copies.size
-      >= (if options.min_copies is some(count) { count } else { options.columns * options.rows })
-    and every each in copies { each.legibility >= options.min_legibility }
-}
-
-pub spec fn is_covered_enough(covers: [Percent], subjects: [Rect], options: Options) -> Bool {
-  covers.size == subjects.size and every cover in covers { cover >= options.min_cover }
-}
-
-// These are the credit line and the legible copies of that placement, with their true scores.
-pub spec fn is_placed(
-  copies: [Imprint],
-  credit: Imprint,
-  task: Task,
-  spot: Int,
-  shift: Int,
-) -> Bool {
-  task.spots().get(spot) == credit.area
-    and credit.legibility == task.credit_score(spot)
-    and copies.size == task.total(:copies, spot, shift, task.options.min_legibility)
-    and (every each in copies { is_copy(each, task, spot, shift) })
-    and has_legible_before(
-      copies,
-      task,
-      spot,
-      shift,
-      task.options.min_legibility,
-      0,
-      task.options.rows,
-    )
-}
-
-// Each copy that reaches `level` is listed, if it comes before that column of that row.
-spec fn has_legible_before(
-  copies: [Imprint],
-  task: Task,
-  spot: Int,
-  shift: Int,
-  level: Int,
-  end_column: Int,
-  end_row: Int,
-) -> Bool {
-  every row in 0..task.options.rows {
-    every column in 0..task.options.columns {
-      if (row < end_row or (row == end_row and column < end_column))
-          and task.copy_score(spot, shift, column, row) >= level {
-        any each in copies { is_copy_at(each, task, spot, shift, column, row) }
-      }
-    }
-  }
-}
-
-spec fn is_copy(each: Imprint, task: Task, spot: Int, shift: Int) -> Bool {
-  any row in 0..task.options.rows {
-    any column in 0..task.options.columns { is_copy_at(each, task, spot, shift, column, row) }
-  }
-}
-
-pub spec fn is_copy_at(
-  each: Imprint,
-  task: Task,
-  spot: Int,
-  shift: Int,
-  column: Int,
-  row: Int,
-) -> Bool {
-  each.area.x == task.left(shift, column)
-    and each.area.y == task.top(shift, row)
-    and each.legibility == task.copy_score(spot, shift, column, row)
-}
-
-// These are the subjects' true covers in that placement.
-pub spec fn are_covers(covers: [Percent], task: Task, spot: Int, shift: Int) -> Bool {
-  covers.size == task.subjects.size and every index, subject in task.subjects {
-    covers[index] == task.cover(subject, spot, shift, task.options.min_legibility)
-  }
-}
-
-pub spec fn is_best_placement(
-  copies: [Imprint],
-  credit: Imprint,
-  covers: [Percent],
-  task: Task,
-) -> Bool {
-  any spot in 0..task.spots().size {
-    any shift in 0..81 {
-      task.is_best(spot, shift, task.options.min_legibility, task.kept_spot())
-        and is_placed(copies, credit, task, spot, shift)
-        and are_covers(covers, task, spot, shift)
-    }
-  }
-}
-
-// The grid is in the middle, at shift 40, unless it would be illegible there with the same line, or
-// it gains some cover, a copy, or more than 2 points for each step that it takes.
-pub spec fn only_moves_to_gain(copies: [Imprint], credit: Imprint, task: Task) -> Bool {
-  spec level = task.options.min_legibility
-  any spot in 0..task.spots().size {
-    any shift in 0..81 {
-      spec moves = (shift % 9 - 4).abs() + (shift / 9 - 4).abs()
-      is_placed(copies, credit, task, spot, shift)
-        and (moves == 0
-          or not task.is_legible(spot, 40, level)
-          or task.least_cover(spot, shift, level) > task.least_cover(spot, 40, level)
-          or copies.size > task.total(:copies, spot, 40, level)
-          or task.total(:scores, spot, shift, level)
-            > task.total(:scores, spot, 40, level) + 2 * moves)
-    }
-  }
-}
 
 pub proof fn best_only_moves_to_gain(
   copies: [Imprint],
@@ -148,23 +19,8 @@ pub proof fn best_only_moves_to_gain(
   covers: [Percent],
   task: Task,
 ) {
-  require is_best_placement(copies, credit, covers, task)
-  claim only_moves_to_gain(copies, credit, task)
-}
-
-// No placement would do at the level that's asked for, or at any above `best`. One would at `best`,
-// unless that's 0.
-pub spec fn is_out_of_reach(task: Task, best: Int) -> Bool {
-  best < task.options.min_legibility
-    and (best == 0 or task.can_cover(best, task.options.min_cover))
-    and every level in best + 1..101 { not task.can_cover(level, task.options.min_cover) }
-}
-
-// The same for the cover that's asked for.
-pub spec fn is_highest_cover(task: Task, best: Int) -> Bool {
-  best < task.options.min_cover
-    and (best == 0 or task.can_cover(task.options.min_legibility, best))
-    and every cover in best + 1..101 { not task.can_cover(task.options.min_legibility, cover) }
+  require promises.is_best_placement(copies, credit, covers, task)
+  claim promises.only_moves_to_gain(copies, credit, task)
 }
 
 // `cover` is that of the least covered subject.
@@ -182,7 +38,7 @@ pub fn credit_spots(
     .filter(area => model.is_unprotected(area, protected))
 
   claim if succeeds {
-    every area in result { is_whole(area, credit, width, height, protected) }
+    every area in result { promises.is_whole(area, credit, width, height, protected) }
   }
 
   claim (fails :credit_too_large) == (credit.width > width or credit.height > height)
@@ -233,22 +89,26 @@ pub fn best_placement(
   claim succeeds == scores.task.can_cover(options.min_legibility, options.min_cover)
   claim (fails :illegible(_)) == not scores.task.can_reach(options.min_legibility)
   claim succeeds
-    or (fails :illegible(best) and is_out_of_reach(scores.task, best))
+    or (fails :illegible(best) and promises.is_out_of_reach(scores.task, best))
     or (fails :uncovered(cover, level)
-      and is_highest_cover(scores.task, cover)
-      and is_out_of_reach(scores.task, level))
+      and promises.is_highest_cover(scores.task, cover)
+      and promises.is_out_of_reach(scores.task, level))
   claim if succeeds {
-    is_best_placement(result.copies, result.credit, result.covers, scores.task)
+    promises.is_best_placement(result.copies, result.credit, result.covers, scores.task)
   }
 
-  claim if succeeds { is_legible_enough(result.copies, result.credit, options) }
   claim if succeeds {
-    is_covered_enough(result.covers, scores.task.subjects, options)
+    promises.is_legible_enough(result.copies, result.credit, options)
+  }
+
+  claim if succeeds {
+    promises.is_covered_enough(result.covers, scores.task.subjects, options)
   }
 
   claim if succeeds { scores.task.spots().has(result.credit.area) }
   claim if succeeds {
-    are_in_order(result.copies) and every each in result.copies { scores.grid.holds(each.area) }
+    promises.are_in_order(result.copies)
+      and every each in result.copies { scores.grid.holds(each.area) }
   }
 
   needed = options.min_copies else (options.columns * options.rows)
@@ -270,7 +130,7 @@ pub fn best_placement(
 
   copies = search.legible_copies(scores.grid, choice, options.min_legibility)
   credit = scores.spots[choice.spot].line
-  prove is_placed(copies, credit, scores.task, choice.spot, choice.shift.index())
+  prove promises.is_placed(copies, credit, scores.task, choice.spot, choice.shift.index())
   covers = subjects.covers(rows, choice.spot, choice.shift.index(), u8(options.min_legibility))
   Placement { copies, credit, covers }
 }
@@ -309,24 +169,37 @@ fn Search.legible_copies(self, grid: Grid, choice: Choice, level: Percent) -> Li
   proved require scoring.is_grid_of(grid, @task), spot < @spots.size
   claim result.size == @task.total(:copies, spot, shift.index(), level)
   claim every each in result {
-    each.legibility >= level and grid.holds(each.area) and is_copy(each, @task, spot, shift.index())
+    each.legibility >= level
+      and grid.holds(each.area)
+      and promises.is_copy(each, @task, spot, shift.index())
   }
 
-  claim are_in_order(result)
-  claim has_legible_before(result, @task, spot, shift.index(), level, 0, @task.options.rows)
+  claim promises.are_in_order(result)
+  claim promises.has_legible_before(
+    result,
+    @task,
+    spot,
+    shift.index(),
+    level,
+    0,
+    @task.options.rows,
+  )
 
   at = choice.shift.index()
   var copies = List<Imprint>()
   for row, levels in @rows {
     // The legible copies of the rows above are all listed, in order.
-    invariant are_in_order(copies) and has_legible_before(copies, @task, spot, at, level, 0, row)
+    invariant promises.are_in_order(copies)
+      and promises.has_legible_before(copies, @task, spot, at, level, 0, row)
 
     spec first = copies.size
     for column in 0..levels.copies.size {
-      invariant has_legible_before(copies, @task, spot, at, level, column, row)
+      invariant promises.has_legible_before(copies, @task, spot, at, level, column, row)
       invariant copies.size == first + counts.row_total(levels, column, spot, :copies, at, level)
       invariant every each in copies {
-        each.legibility >= level and grid.holds(each.area) and is_copy(each, @task, spot, at)
+        each.legibility >= level
+          and grid.holds(each.area)
+          and promises.is_copy(each, @task, spot, at)
       }
 
       invariant every each in copies {
@@ -339,7 +212,7 @@ fn Search.legible_copies(self, grid: Grid, choice: Choice, level: Percent) -> Li
       prove legibility == levels.level(spot, column, at) == @task.copy_score(spot, at, column, row)
       if legibility >= level {
         found = Imprint { area: grid.area(column, row, choice.shift), legibility }
-        prove is_copy_at(found, @task, spot, at, column, row)
+        prove promises.is_copy_at(found, @task, spot, at, column, row)
         copies.push(found)
       }
     }

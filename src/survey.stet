@@ -16,9 +16,9 @@ import ./pieces { Lettering, Reader }
 import ./pixel { Strength }
 import ./plan { Flags }
 import ./points { Measure, Part, part_of }
+import ./promises
 import ./rect { Rect }
 import ./score { Percent, Scorer }
-import ./search
 import ./stencil
 import ./sweep { Sweep }
 import ./tally { Tally, slots, total_points }
@@ -111,7 +111,7 @@ pub spec fn Request.are_losses(self, lost: [Tally], pivot: u8) -> Bool {
 pub fn Survey.new(seen: Glance, request: Request) -> Survey {
   proved require seen.picture == request.picture, request.is_sound()
   proved require every spot in request.spots {
-    search.fits(spot, request.credit.mask, request.picture.width, request.picture.height)
+    promises.fits(spot, request.credit.mask, request.picture.width, request.picture.height)
   }
 
   claim never panics
@@ -242,7 +242,7 @@ fn Request.finding(self, jobs: Jobs, index: Size, busy: Flags, pivot: u8) -> Fin
   proved require every area in jobs.busy { plan.is_tiled(area, @picture.width, @picture.height) }
   proved require every area in jobs.protected { area.is_part_of(@picture.width, @picture.height) }
   proved require every spot in @spots {
-    search.fits(spot, @credit.mask, @picture.width, @picture.height)
+    promises.fits(spot, @credit.mask, @picture.width, @picture.height)
   }
 
   claim @is_finding(result, jobs, index, pivot)
@@ -436,7 +436,7 @@ fn Request.all_points(self, area: Rect, pivot: u8) -> Tally {
 fn Request.calm_spot(self, area: Rect, pivot: u8) -> Finding {
   spec scene = @scene(pivot)
 
-  proved require @is_sound(), search.fits(area, @credit.mask, @picture.width, @picture.height)
+  proved require @is_sound(), promises.fits(area, @credit.mask, @picture.width, @picture.height)
   proved require every y in area.y..area.y + area.height {
     every x in area.x..area.x + area.width { scene.clarity(x, y) == scene.visibility }
   }
@@ -460,7 +460,7 @@ fn Request.busy_spot(self, area: Rect, pivot: u8) -> Finding {
   spec part = part_of(@scene(pivot), :clarity, [area], [])
   spec line = Lettering { scene: @scene(pivot), mask: @credit.mask, area }
 
-  proved require @is_sound(), search.fits(area, @credit.mask, @picture.width, @picture.height)
+  proved require @is_sound(), promises.fits(area, @credit.mask, @picture.width, @picture.height)
   claim @is_spot(area, result.legibility, result.tally, pivot)
 
   var reader = Reader.new(@credit, proof_only(line))

@@ -73,7 +73,7 @@ proof fn band_shows_picture(
 
 // Nothing hides a credit line that's whole.
 pub proof fn line_is_on_top(overlay: Overlay, width: Side, height: Side, x: Int, y: Int) {
-  require search.is_whole(overlay.line, overlay.credit, width, height, overlay.protected)
+  require promises.is_whole(overlay.line, overlay.credit, width, height, overlay.protected)
   require is_inside(overlay.line, x, y)
   claim overlay.coverage(x, y) == model.laid(overlay.credit, overlay.line, x, y)
 }
@@ -83,7 +83,7 @@ pub proof fn solid_line_is_inked(scene: Scene, overlay: Overlay, at: Int) {
   spec y = row_of(at, scene.picture.width)
 
   require 0 <= at < scene.picture.rgb.size, scene.visibility >= 1
-  require search.is_whole(
+  require promises.is_whole(
     overlay.line, overlay.credit, scene.picture.width, scene.picture.height, overlay.protected,
   )
 
