@@ -1,7 +1,7 @@
-// The positions that the search tries, and the order that settles a tie among them.
+// The positions that the search tries for the grid of copies, and the order that settles a tie
+// among them.
 
 import ./image { Mask, Side }
-import ./model
 import ./options { Options }
 import ./rect { Rect }
 
@@ -186,34 +186,4 @@ pub fn Axis.reaching(self, from: Size, to: Size) -> (Size, Size) {
   first = max(from - @slack - @length + 1, 0).ceil_div(@pitch)
   end = min(to.ceil_div(@pitch), @count)
   (min(first, end), end)
-}
-
-// The right, left and middle of the bottom edge, and then of the top edge.
-pub fn credit_spots(width: Side, height: Side, credit: Mask, margin: Size) -> List<Rect> {
-  require credit.width <= width, credit.height <= height
-  claim every spot in result {
-    spot.is_within(width, height) and spot.width == credit.width and spot.height == credit.height
-  }
-
-  claim result == model.edge_spots(width, height, credit, margin)
-
-  (spare_width, spare_height) = (width - credit.width, height - credit.height)
-  (left, top) = (min(margin, spare_width / 2), min(margin, spare_height / 2))
-
-  (xs, ys) = ([spare_width - left, left, spare_width / 2], [spare_height - top, top])
-  List.filled_by(6, index => Rect {
-    x: xs[index % 3],
-    y: ys[index / 3],
-    width: credit.width,
-    height: credit.height,
-  })
-}
-
-// The spot that the options name, if any. It may touch a protected area.
-pub fn named_spot(width: Side, height: Side, credit: Mask, options: Options) -> Rect? {
-  require credit.width <= width, credit.height <= height
-  claim result == model.named_spot(width, height, credit, options)
-
-  name = try options.credit_spot
-  credit_spots(width, height, credit, options.credit_margin)[Int(name)]
 }

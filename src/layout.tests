@@ -38,12 +38,3 @@ test "copies stay inside the picture, and apart" (
     expect areas.count(other => other.overlap(area) is not none) == 1
   }
 }
-
-test "the credit line keeps its margin, and prefers the bottom right" {
-  expect corners(credit_spots(100, 60, even_mask(40, 10), 8))
-    == [(52, 42), (8, 42), (30, 42), (52, 8), (8, 8), (30, 8)]
-}
-
-test "the margin gives way before the credit line is cropped" {
-  expect corners(credit_spots(40, 14, even_mask(40, 10), 8)).all(corner => corner == (0, 2))
-}

@@ -16,6 +16,7 @@ import ./promises
 import ./rect { Rect }
 import ./score { Scorer }
 import ./search
+import ./spots
 import ./survey { Request, Survey }
 import ./tally { slots }
 
@@ -72,8 +73,8 @@ pub fn place(
   (width, height) = (picture.width, picture.height)
   if not layout.grid_fits(width, height, mark, wanted) { fail :mark_too_large }
 
-  spots = search.credit_spots(width, height, credit, protected, wanted.credit_margin)
-  named = layout.named_spot(width, height, credit, wanted)
+  unprotected = spots.unprotected_spots(width, height, credit, protected, wanted.credit_margin)
+  named = spots.named_spot(width, height, credit, wanted)
   grid = Grid.new(width, height, mark, wanted)
   prove wanted.columns * wanted.rows <= width * height
 
@@ -90,7 +91,7 @@ pub fn place(
     mark: mark_scorer,
     grid,
     credit: credit_scorer,
-    spots,
+    spots: unprotected,
   }
 
   found = Survey.new(glance, request)

@@ -4,7 +4,6 @@ import parallel
 import ./answer { Imprint, Placement, Refusal }
 import ./counts
 import ./cover as covering { Subjects }
-import ./image { Mask, Side }
 import ./layout { Grid, Shift, steps }
 import ./levels as scoring { RowLevels, Scores, Spot }
 import ./model { Task }
@@ -25,56 +24,6 @@ pub proof fn best_only_moves_to_gain(
 
 // `cover` is that of the least covered subject.
 type Choice { shift: Shift, spot: Size, cover: Percent }
-
-// The spots where the credit line would be whole.
-pub fn credit_spots(
-  width: Side,
-  height: Side,
-  credit: Mask,
-  protected: [Rect],
-  margin: Size,
-) -> List<Rect> fails Refusal {
-  spec open = model.edge_spots(width, height, credit, margin)
-    .filter(area => model.is_unprotected(area, protected))
-
-  claim if succeeds {
-    every area in result { promises.is_whole(area, credit, width, height, protected) }
-  }
-
-  claim (fails :credit_too_large) == (credit.width > width or credit.height > height)
-  claim (fails :credit_blocked)
-    == (credit.width <= width and credit.height <= height and open.is_empty())
-  claim fails :credit_too_large or fails :credit_blocked or (succeeds and result == open)
-
-  if credit.width > width or credit.height > height { fail :credit_too_large }
-
-  edges = layout.credit_spots(width, height, credit, margin)
-  var spots = List<Rect>()
-  for index, spot in edges {
-    invariant spots == edges[..index].filter(area => model.is_unprotected(area, protected))
-
-    if is_unprotected(spot, protected) { spots.push(spot) }
-  }
-
-  if spots.is_empty() { fail :credit_blocked }
-  spots
-}
-
-fn is_unprotected(spot: Rect, protected: [Rect]) -> Bool {
-  claim result == model.is_unprotected(spot, protected)
-  claim if result {
-    every area in protected { area.is_clear_of(spot) }
-  }
-
-  for area in protected {
-    if area.overlap(spot) is some(both) {
-      prove model.is_in_any(protected, both.x, both.y)
-      return false
-    }
-  }
-
-  true
-}
 
 // `named` is the spot that the options name for the credit line, if any.
 pub fn best_placement(

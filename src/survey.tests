@@ -4,6 +4,7 @@ import ./layout { Shift, steps }
 import ./options { Options }
 import ./plain
 import ./samples { mottled, points_of, usual }
+import ./spots
 
 fn expect_plain_scores(picture: Picture, edit rng: random.Rng, fence: [Rect] = []) {
   (width, height) = (picture.width, picture.height)
@@ -13,9 +14,10 @@ fn expect_plain_scores(picture: Picture, edit rng: random.Rng, fence: [Rect] = [
   (mark, credit) = (Scorer.new(mask, strength.visibility), Scorer.new(line, strength.visibility))
   grid = Grid.new(width, height, mask, options)
   protected = samples.scattered_rects(2, width, height, edit rng) + fence
-  spots = layout.credit_spots(width, height, line, 1)
+  edges = spots.edge_spots(width, height, line, 1)
   seen = Glance.new(picture)
-  survey = Survey.new(seen, Request { picture, strength, protected, mark, grid, credit, spots })
+  survey =
+    Survey.new(seen, Request { picture, strength, protected, mark, grid, credit, spots: edges })
 
   surveyed = plain.survey_of(picture, strength)
   expect seen.pivot == surveyed.pivot

@@ -2,10 +2,10 @@
 
 import random
 import watermark { CreditSpot, Options, Rect }
-import /src/layout
 import /src/options as settings
 import /src/plain
 import /src/samples { Job, even_mask, flat_picture, patchy_snow, rect_at }
+import /src/spots
 import ./helpers { expect_placed }
 
 fn is_bottom_left(x: Int, y: Int) -> Bool { x < 120 and y >= 70 }
@@ -23,7 +23,7 @@ fn tight_job(options: Options) -> Job {
 }
 
 fn named_area(job: Job) -> Rect? {
-  layout.named_spot(job.picture.width, job.picture.height, job.credit, job.options)
+  spots.named_spot(job.picture.width, job.picture.height, job.credit, job.options)
 }
 
 test "the credit line goes to the spot that's named" {
