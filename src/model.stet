@@ -664,6 +664,7 @@ pub spec fn Task.rank(self, spot: Int, shift: Int, level: Int) -> (Int, Int, Int
 
 pub spec fn steps_from_middle(shift: Int) -> Int { (shift % 9 - 4).abs() + (shift / 9 - 4).abs() }
 
+// There are at most 6 spots and 81 shifts, so no two placements have the same number.
 pub spec fn tie_break(spot: Int, shift: Int) -> Int {
   (across, down) = (shift % 9 - 4, shift / 9 - 4)
   6 * (81 * (across * across + down * down) + shift) + spot

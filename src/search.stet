@@ -226,7 +226,21 @@ spec fn Search.is_best(self, choice: Choice, level: Int, only_at: Rect?) -> Bool
     and choice.cover == @task.least_cover(choice.spot, choice.shift.index(), level)
 }
 
-type Rank = (Int, Int, Int, Int)
+// How good a placement is. Ranks are compared field by field, and the greater one wins.
+type Rank {
+  cover: Int = 0,       // That of the least covered subject.
+  copies: Int = 0,      // How many are legible.
+  score: Int = 0,       // Their scores and the credit line's, less the shift's penalty.
+  centrality: Int = 0,  // The more central grid has the greater number.
+  preference: Int = 0,  // So does the earlier spot.
+}
+
+Rank is Ordered
+
+// The model settles a tie with one number, which has room for all six spots at each shift.
+spec fn Rank.in_model(self) -> (Int, Int, Int, Int) {
+  (@cover, @copies, @score, 6 * @centrality + @preference)
+}
 
 // `best` is the best of the placements before that spot and shift, if any of those competes.
 spec fn Search.is_best_so_far(
@@ -241,16 +255,17 @@ spec fn Search.is_best_so_far(
   (if best is some(choice) {
     choice.spot < @spots.size
       and @task.competes(choice.spot, choice.shift.index(), level, only_at)
-      and rank == @task.rank(choice.spot, choice.shift.index(), level)
-      and choice.cover == rank.0
+      and rank.in_model() == @task.rank(choice.spot, choice.shift.index(), level)
+      and rank.preference == -choice.spot
+      and choice.cover == rank.cover
   } else {
-    rank.0 == 0 and rank.1 == 0
+    rank.cover == 0 and rank.copies == 0
   })
     and every spot in 0..@spots.size {
       every shift in 0..81 {
         if (spot < end_spot or (spot == end_spot and shift < end_shift))
             and @task.competes(spot, shift, level, only_at) {
-          best is not none and @task.rank(spot, shift, level) <= rank
+          best is not none and @task.rank(spot, shift, level) <= rank.in_model()
         }
       }
     }
@@ -269,7 +284,7 @@ simd fn Search.best_choice(self, level: Percent, only_at: Rect? = none) -> Choic
   if @spots.all(spot => spot.line.legibility < level) { return none }
 
   bare = counts.bare_counts(@rows, u8(level), @task)
-  var best: Choice? = none, best_rank: Rank = (0, 0, 0, 0)
+  var best: Choice? = none, best_rank = Rank {}
   for index, spot in @spots {
     // Every shift has been tried with the earlier spots.
     invariant @is_best_so_far(best, best_rank, level, only_at, index, 0)
@@ -282,20 +297,20 @@ simd fn Search.best_choice(self, level: Percent, only_at: Rect? = none) -> Choic
     for at in 0..steps * steps {
       invariant @is_best_so_far(best, best_rank, level, only_at, index, at)
 
-      if found.copies[at] < @needed or (covers[at], found.copies[at]) < (best_rank.0, best_rank.1) {
-        continue
+      (cover, copies) = (covers[at], found.copies[at])
+      if copies < @needed or (cover, copies) < (best_rank.cover, best_rank.copies) { continue }
+
+      shift = Shift { across: at % steps, down: at / steps }
+      rank = Rank {
+        cover,
+        copies,
+        score: found.total[at] + spot.line.legibility - shift.penalty(),
+        centrality: -shift.order(),
+        preference: -index,
       }
 
-      // A tie goes to the more central grid, and then to the earlier spot.
-      shift = Shift { across: at % steps, down: at / steps }
-      rank = (
-        covers[at],
-        found.copies[at],
-        found.total[at] + spot.line.legibility - shift.penalty(),
-        -6 * shift.order() - index,
-      )
       if best is none or rank > best_rank {
-        (best, best_rank) = (Choice { shift, spot: index, cover: covers[at] }, rank)
+        (best, best_rank) = (Choice { shift, spot: index, cover }, rank)
       }
     }
   }
