@@ -1,7 +1,7 @@
 // The brightness of 64 pixels at a time.
 
 import ./model
-import ./vector { Sums, Vector, add_products, lanes, load, padded, store, sums_of, vector_of }
+import ./vector { Vector, lanes, load, padded, store, vector_of }
 
 // Fills `row` with the brightness of the pixels from number `first` on. A row may run past either
 // end of `rgb`, and its lanes there mean nothing.

@@ -81,29 +81,6 @@ pub spec fn Patch.is_placed_as(self, other: Patch) -> Bool {
     and @is_live.size == other.is_live.size
 }
 
-// Writing part of a row leaves the other rows, and the empty tiles, alone.
-pub proof fn rest_stays(patch: Patch, before: Patch, row: Int, from: Int, to: Int) {
-  spec start = row * lanes * (patch.tiles + 1)
-
-  require patch.is_placed_as(before), before.is_framed(), patch.biased.size == before.biased.size
-  require 0 <= row < patch.rows, lanes <= from <= to <= lanes * (patch.tiles + 1)
-  require every at in 0..patch.biased.size {
-    start + from <= at < start + to or patch.biased[at] == before.biased[at]
-  }
-
-  claim every other in 0..=patch.most_rows {
-    every offset in 0..lanes * (patch.tiles + 1) {
-      (other == row and from <= offset < to)
-        or patch.cell(other, offset) == before.cell(other, offset)
-    }
-  }
-}
-
-pub proof fn row_is_in_patch(patch: Patch, row: Int) {
-  require patch.is_framed(), 0 <= row < patch.rows
-  claim 0 <= row * lanes * (patch.tiles + 1) <= patch.biased.size - lanes * (patch.tiles + 2)
-}
-
 // An empty patch.
 pub fn Patch.new(area: Rect) -> Patch {
   proved require area.x >= 0, area.y >= 0, area.height <= max_rows

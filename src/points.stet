@@ -520,10 +520,6 @@ pub proof fn weight_in_is_bounded(area: Rect, mask: Mask, left: Int, top: Int, b
   }
 }
 
-pub proof fn empty_rows_have_no_weight(area: Rect, mask: Mask, left: Int, top: Int) {
-  claim weight_in(area, mask, left, top, within(area.y - top, mask.height)) == 0
-}
-
 pub proof fn no_rows_have_no_weight(area: Rect, mask: Mask, left: Int, top: Int) {
   require top >= area.y + area.height or top + mask.height <= area.y
   claim clear_weight(area, mask, left, top) == 0

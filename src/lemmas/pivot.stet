@@ -2,13 +2,6 @@
 
 part of pivot
 
-pub proof fn samples_are_few(samples: Samples, picture: Picture, first: Int, row: Int, count: Int) {
-  require samples.are_of(picture, first, row, count),
-    0 <= first <= row <= picture.height,
-    count <= picture.width
-  claim samples.are_few()
-}
-
 proof fn all_samples_are_few(picture: Picture, shade: Int) {
   claim 0 <= model.samples_of(picture, shade) <= 1 << 48
 

@@ -2,23 +2,6 @@
 
 part of scan
 
-pub proof fn row_is_saved(
-  rows: [u8],
-  before: [u8],
-  picture: Picture,
-  area: Rect,
-  top: Int,
-  y: Int,
-) {
-  require are_rows_of(before, picture, area, top, y), top <= y
-  require rows.size == before.size + stride_of(area), rows[..before.size] == before
-  require every x in max(area.x - halo, 0)..min(area.x + area.width + halo, picture.width) {
-    rows[before.size + x - area.x + halo] == model.brightness(picture, x, y)
-  }
-
-  claim are_rows_of(rows, picture, area, top, y + 1)
-}
-
 proof fn row_is_added(
   ring: [u8],
   before: [u8],
