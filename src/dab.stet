@@ -1,5 +1,7 @@
 // Blends the ink into a row, 64 pixels at a time.
 
+part lemmas/dab
+
 import ./model { Scene }
 import ./pixel { Strength }
 import ./scan { Pixels }
@@ -32,11 +34,6 @@ pub spec fn Dab.is_for(self, scene: Scene, x: Int, y: Int, coverage: [u8]) -> Bo
     @kept[k] == 255 - model.through_mask(scene.opacity(x + k, y), scene.room(x + k, y), coverage[k])
       and (coverage[k] == 0 or @ink[k] == scene.ink(x + k, y))
   }
-}
-
-proof fn dab_stamps(dab: Dab, scene: Scene, x: Int, y: Int, coverage: [u8], level: u8, lane: Int) {
-  require dab.is_for(scene, x, y, coverage), 0 <= lane < 64
-  claim dab.applied(level, lane) == scene.inked(level, x + lane, y, coverage[lane])
 }
 
 pub inline fn dab_of(pixels: Pixels, coverage: Vector, pivot: u8, strength: Strength) -> Dab {
@@ -74,22 +71,6 @@ spec fn alpha_of(room: Int, texture: Int, coverage: Int, strength: Strength) -> 
     room,
     coverage,
   )
-}
-
-// Pixels that are true wherever they're covered make the right dab.
-pub proof fn dab_is_right(
-  pixels: Pixels,
-  coverage: Vector,
-  strength: Strength,
-  scene: Scene,
-  x: Int,
-  y: Int,
-  count: Int,
-) {
-  require scene.visibility == strength.visibility, scene.max_opacity == strength.max_opacity
-  require pixels.are_true(scene.picture, x, y, count),
-    every k in max(count, 0)..64 { coverage[k] == 0 }
-  claim dab_of(pixels, coverage, scene.pivot, strength).is_for(scene, x, y, coverage)
 }
 
 inline fn alphas(room: Words, texture: Words, coverage: Words, strength: Strength) -> Words {

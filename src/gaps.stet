@@ -1,5 +1,7 @@
 // Finds which of a mask's columns and rows have any weight.
 
+part lemmas/gaps
+
 import ./image { Mask, Slices }
 import ./model { has_weight, weight }
 import ./score { Scorer }
@@ -33,25 +35,6 @@ fn ink_span(scorer: Scorer, slices: Slices) -> Size {
   last = flags.find_last_where(flag => flag) else return 0
   proof ink_runs_between(scorer.mask, slices, first, last)
   last - first + 1
-}
-
-pub proof fn ink_runs_between(mask: Mask, slices: Slices, first: Int, last: Int) {
-  spec all = range_list(0, model.count_of(mask, slices))
-
-  require 0 <= first <= last < all.size,
-    has_weight(mask, slices, first),
-    has_weight(mask, slices, last)
-  require every at in 0..all.size { first <= at <= last or not has_weight(mask, slices, at) }
-
-  claim model.ink_span(mask, slices) == last - first + 1
-
-  prove all.find_where(at => has_weight(mask, slices, at)) == first by {
-    prove has_weight(mask, slices, all[first])
-  }
-
-  prove all.find_last_where(at => has_weight(mask, slices, at)) == last by {
-    prove has_weight(mask, slices, all[last])
-  }
 }
 
 simd fn weighted_columns(scorer: Scorer) -> List<Bool> {

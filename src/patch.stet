@@ -1,6 +1,8 @@
 // A few rows of values, one for each pixel, to be weighed against a mask. They're mostly 0, so the
 // patch notes which of its tiles, which are a vector wide, have anything in them.
 
+part lemmas/patch
+
 import ./model
 import ./rect { Rect }
 import ./vector { Vector, lanes, vector_of }
@@ -190,16 +192,6 @@ pub inline fn Patch.offset_of(self, x: Int) -> Size {
 }
 
 pub spec fn Patch.offset(self, x: Int) -> Int { max(min(x - @x + lanes, lanes * (@tiles + 1)), 0) }
-
-pub proof fn cell_is_value(patch: Patch, x: Int, row: Int, k: Int) {
-  require patch.is_sound(), 0 <= row < patch.rows, 0 <= k < 64
-  claim patch.cell(row, patch.offset(x) + k) == patch.value(x + k, patch.y + row)
-
-  beyond = patch.offset(x) + k - lanes * (patch.tiles + 1)
-  prove if beyond >= 0 {
-    patch.cell(row, patch.offset(x) + k) == patch.cell(row + 1, beyond)
-  }
-}
 
 // Whether the vector that starts at the picture's `x` might have anything in it, in any row.
 pub inline fn Patch.is_live_at(self, x: Int) -> Bool {

@@ -2,6 +2,8 @@
 // counted in points, which unlike percentages can be added and subtracted exactly. A pixel's points
 // are its clarity times the mask's weight there.
 
+part lemmas/score
+
 import ./image { Mask, Side }
 import ./layout { Grid, Line, steps }
 import ./model
@@ -96,11 +98,6 @@ inline fn percent_of(part: Size, whole: Size) -> u8 {
   }
 
   u8(level)
-}
-
-proof fn first_points_are_few(scorer: Scorer, left: Int, top: Int, patch: Patch, count: Int) {
-  require 0 <= count <= scorer.strips.size
-  claim 0 <= weigh.first_points(scorer.mask, left, top, patch, count) <= 1 << 62
 }
 
 pub spec fn Scorer.is_on(self, grid: Grid) -> Bool {
@@ -606,29 +603,4 @@ spec fn Scorer.rows_gain(
   }
 
   @visibility * parts.weight_in(area, @mask, grid.across.position(column, step), line.y, bottom)
-}
-
-proof fn rows_add(
-  scorer: Scorer,
-  grid: Grid,
-  area: Rect,
-  line: Line,
-  column: Int,
-  step: Int,
-  top: Int,
-  bottom: Int,
-  added: Int,
-) {
-  spec from = parts.within(area.x - grid.across.position(column, step), scorer.mask.width)
-  spec to =
-    parts.within(area.x + area.width - grid.across.position(column, step), scorer.mask.width)
-  spec first = parts.within(area.y - line.y, scorer.mask.height)
-
-  require first <= top <= bottom, added == weights.block_weight(scorer.mask, from, to, top, bottom)
-
-  claim scorer.visibility * added
-    == scorer.rows_gain(grid, area, line, column, step, bottom)
-      - scorer.rows_gain(grid, area, line, column, step, top)
-
-  weights.blocks_stack(scorer.mask, from, to, first, top, bottom)
 }

@@ -1,5 +1,7 @@
 // Puts together a row's coverage from the masks and the protected areas.
 
+part lemmas/stencil
+
 import ./image { Mask }
 import ./model { Overlay, is_in_any, is_inside }
 import ./rect { Rect }
@@ -181,12 +183,6 @@ inline fn Stencil.lay_copies(self, edit coverage: [u8], y: Int) {
   prove every lane in @area.width..coverage.size {
     not is_in_any(@copies[..next], @area.x + lane, y)
   }
-}
-
-// No other copy covers a pixel of this one.
-pub proof fn copy_is_alone(overlay: Overlay, area: Rect, x: Int, y: Int) {
-  require is_sound(overlay), overlay.copies.has(area), is_inside(area, x, y)
-  claim overlay.mark_coverage(x, y) == model.laid(overlay.mark, area, x, y)
 }
 
 // Puts a mask that's placed at `area` into row `y`, replacing whatever was there. `coverage` starts

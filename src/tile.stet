@@ -1,5 +1,7 @@
 // Reads the brightness of 64 by 8 pixels, for the glance.
 
+part lemmas/tile
+
 import ./glance { cell }
 import ./image { Picture }
 import ./luma
@@ -12,12 +14,6 @@ pub spec fn column_sum(picture: Picture, x: Int, top: Int, count: Int) -> Int {
   claim 0 <= result <= 255 * max(count, 0)
 
   range_list(0, count).sum(down => model.brightness(picture, x, top + down))
-}
-
-proof fn columns_join(picture: Picture, x: Int, top: Int, count: Int, more: Int) {
-  require count >= 0, more >= 0
-  claim column_sum(picture, x, top, count + more)
-    == column_sum(picture, x, top, count) + column_sum(picture, x, top + count, more)
 }
 
 // The brightness of some rows of a tile, added up in groups of four columns.
@@ -78,13 +74,6 @@ pub spec fn starts_with_rows(rgb: [u8], picture: Picture, top: Int) -> Bool {
         model.luma(rgb, 3 * (y * picture.width + x)) == model.brightness(picture, x, top + y)
       }
     }
-}
-
-pub proof fn rows_are_in_place(picture: Picture, top: Int) {
-  require top >= 0,
-    3 * ((top + cell - 1) * picture.width + lanes * ((picture.width + lanes - 1) / lanes))
-      <= picture.rgb.size
-  claim starts_with_rows(picture.rgb[3 * top * picture.width..], picture, top)
 }
 
 // The 8 rows from `top` down, with the picture's first and last rows repeated outward, and room for
@@ -212,31 +201,6 @@ pub spec fn left_columns(picture: Picture, x: Int, y: Int) -> Int {
     - window_column(picture, x - 8, y)
 }
 
-proof fn window_is_backdrop(picture: Picture, x: Int, y: Int) {
-  spec right = quad(0, lane => window_column(picture, x + lane, y))
-    + quad(1, lane => window_column(picture, x + lane, y))
-
-  claim (left_columns(picture, x, y) + right + 112) / 225 == model.backdrop(picture, x, y)
-
-  prove every across in 0..15 {
-    window_column(picture, x - 7 + across, y)
-      == range_list(0, 15).sum(down => model.brightness(picture, x - 7 + across, y - 7 + down))
-  }
-
-  sum_same(
-    range_list(0, 15),
-    across => window_column(picture, x - 7 + across, y),
-    across => range_list(0, 15)
-      .sum(down => model.brightness(picture, x - 7 + across, y - 7 + down)),
-  )
-
-  // Without these steps, the search is too long for a program that imports the package.
-  five_more_columns(picture, x, y, 0)
-  five_more_columns(picture, x, y, 5)
-  five_more_columns(picture, x, y, 10)
-  prove window_columns(picture, x, y, 15) == left_columns(picture, x, y) + right
-}
-
 // The first `count` columns of the window around a pixel.
 spec fn window_columns(picture: Picture, x: Int, y: Int, count: Int) -> Int {
   opaque
@@ -244,20 +208,6 @@ spec fn window_columns(picture: Picture, x: Int, y: Int, count: Int) -> Int {
   claim count > 0 or result == 0
 
   range_list(0, count).sum(across => window_column(picture, x - 7 + across, y))
-}
-
-proof fn five_more_columns(picture: Picture, x: Int, y: Int, count: Int) {
-  require count >= 0
-  claim window_columns(picture, x, y, count + 5)
-    == window_columns(picture, x, y, count)
-      + quad(0, lane => window_column(picture, x - 7 + count + lane, y))
-      + window_column(picture, x - 3 + count, y)
-
-  // One column at a time keeps the search short.
-  prove every done in count..count + 5 {
-    window_columns(picture, x, y, done + 1)
-      == window_columns(picture, x, y, done) + window_column(picture, x - 7 + done, y)
-  }
 }
 
 // The total brightness of the window around the top left corner of each of the tile's 8 cells. A

@@ -1,4 +1,4 @@
-// The lemmas about the credit line's pieces.
+// The lemmas that ../pieces.stet relies on.
 
 part of pieces
 
