@@ -2,9 +2,9 @@
 
 import ./gaps
 import ./image { Mask, Slices }
+import ./lemmas/accounting
 import ./model { Scene, has_weight, is_inside, mask_at, total_coverage, weighed, weight }
 import ./pieces
-import ./points
 import ./promises
 import ./rect { Rect }
 
@@ -39,22 +39,29 @@ pub proof fn border_earns_nothing(
   claim scene.legibility(outer, left - inner.x, top - inner.y, hidden)
     <= scene.legibility(mark, left, top, hidden)
 
-  points.points_on_are_bounded(scene, subject, outer, left - inner.x, top - inner.y, hidden)
-  points.points_on_are_bounded(scene, subject, mark, left, top, hidden)
+  accounting.points_on_are_bounded(scene, subject, outer, left - inner.x, top - inner.y, hidden)
+  accounting.points_on_are_bounded(scene, subject, mark, left, top, hidden)
   border_weighs_nothing(
     outer,
     mark,
     inner,
     left,
     top,
-    (x, y) => points.shown_on(scene, subject, hidden, x, y),
+    (x, y) => accounting.shown_on(scene, subject, hidden, x, y),
   )
 
-  points.points_are_shown(scene, hidden, outer, left - inner.x, top - inner.y)
-  points.points_are_shown(scene, hidden, mark, left, top)
-  border_weighs_nothing(outer, mark, inner, left, top, (x, y) => points.shown(scene, hidden, x, y))
+  accounting.points_are_shown(scene, hidden, outer, left - inner.x, top - inner.y)
+  accounting.points_are_shown(scene, hidden, mark, left, top)
+  border_weighs_nothing(
+    outer,
+    mark,
+    inner,
+    left,
+    top,
+    (x, y) => accounting.shown(scene, hidden, x, y),
+  )
   border_adds_coverage(outer, mark, inner)
-  points.weight_is_within_coverage(mark)
+  accounting.weight_is_within_coverage(mark)
 }
 
 // Nor do the points of all its copies give a higher cover.
@@ -112,7 +119,7 @@ proof fn border_adds_no_span(outer: Mask, mark: Mask, inner: Rect, slices: Slice
 proof fn blank_has_no_ink(mask: Mask) {
   claim total_coverage(mask) > 0 or (total_coverage(mask) == 0 and model.ink_area(mask) == 0)
 
-  points.weight_is_within_coverage(mask)
+  accounting.weight_is_within_coverage(mask)
   if total_coverage(mask) == 0 {
     prove every across in 0..mask.width {
       every down in 0..mask.height { weight(mask, across, down) == 0 }
@@ -247,7 +254,7 @@ proof fn run_is_inside(
   }
 
   prove every count in 0..=end {
-    spec least = range_list(0, points.within(count - from, length)).sum(part)
+    spec least = range_list(0, accounting.within(count - from, length)).sum(part)
     range_list(0, count).sum(whole) >= least
       and if is_exact { range_list(0, count).sum(whole) == least }
   }

@@ -7,9 +7,9 @@ import ./counts { are_rows_of }
 import ./gaps
 import ./image
 import ./layout { steps }
+import ./lemmas/accounting
 import ./levels { RowLevels }
 import ./model { Task }
-import ./points
 import ./rect { Rect }
 import ./score { Percent }
 import ./survey { Request }

@@ -2,9 +2,9 @@
 
 import ./answer { Imprint }
 import ./image { Mask, Picture }
+import ./lemmas/accounting
 import ./model { Overlay, Scene, Task, is_in_any, is_inside, scaled, weight }
 import ./pieces { Lettering }
-import ./points
 import ./promises { has_clear_neighbor, has_no_lost_stretch, is_changed_in, overlay_of }
 import ./rect { Rect }
 import ./score { Percent }
@@ -185,16 +185,16 @@ proof fn points_show(
   prove every across in 0..mask.width {
     every down in 0..mask.height {
       weight(mask, across, down) == 0
-        or points.shown_on(scene, subject, hidden, area.x + across, area.y + down) == 0
+        or accounting.shown_on(scene, subject, hidden, area.x + across, area.y + down) == 0
     }
   } by {
     (x, y) = (area.x + across, area.y + down)
-    if weight(mask, across, down) > 0 and points.shown_on(scene, subject, hidden, x, y) > 0 {
+    if weight(mask, across, down) > 0 and accounting.shown_on(scene, subject, hidden, x, y) > 0 {
       pixel_shows(scene, overlay, after, subject, others, x, y)
     }
   }
 
-  points.points_on_are_bounded(scene, subject, mask, area.x, area.y, hidden)
+  accounting.points_on_are_bounded(scene, subject, mask, area.x, area.y, hidden)
 }
 
 // Wherever the mask isn't hidden, it's what is stamped, and none of the `others` is there.
@@ -246,7 +246,7 @@ proof fn score_shows(
       }
     }
 
-    points.unweighed_has_no_points(scene, mask, area.x, area.y, hidden)
+    accounting.unweighed_has_no_points(scene, mask, area.x, area.y, hidden)
   }
 }
 

@@ -8,10 +8,10 @@ import ./cover { Subjects }
 import ./glance { Glance }
 import ./image { Mask, Picture }
 import ./layout { Grid }
+import ./lemmas/accounting
 import ./levels { Scores }
 import ./model { Task }
 import ./options { Options }
-import ./points
 import ./promises
 import ./rect { Rect }
 import ./score { Scorer }

@@ -6,10 +6,10 @@ part lemmas/score
 
 import ./image { Mask, Side }
 import ./layout { Grid, Line, steps }
+import ./lemmas/accounting
 import ./model
 import ./patch { Patch }
 import ./pixel { Visibility }
-import ./points as parts
 import ./rect { Rect }
 import ./tally { Points, Tally, slots }
 import ./vector { Sums, lanes }
@@ -35,7 +35,7 @@ pub type Scorer {
   claim @width == @mask.width and @height == @mask.height
   claim @strips.size == @mask.width.ceil_div(lanes) and weights.are_strips_of(@strips, @mask, 0)
   claim @full_points == @visibility * model.total_coverage(@mask)
-  claim @best_points == @visibility * parts.total_weight(@mask)
+  claim @best_points == @visibility * accounting.total_weight(@mask)
   claim 0 <= @best_points <= @full_points <= 255 * 255 * image.most_in_mask
   claim @mask.values.size <= image.most_in_mask
 
@@ -44,7 +44,7 @@ pub fn Scorer.new(mask: Mask, visibility: Visibility) -> Scorer {
   claim never panics
   claim result.mask == mask and result.visibility == visibility
 
-  proof parts.weight_is_within_coverage(mask)
+  proof accounting.weight_is_within_coverage(mask)
   strips = weights.strips_of(mask)
   (coverage, weight) = weights.totals_of(strips, proof_only(mask))
   Scorer {
@@ -419,7 +419,7 @@ pub simd fn Scorer.tally_clear(self, grid: Grid, area: Rect) -> Tally {
     }
   } by {
     if not layout.is_listed(lines, row, at / steps) {
-      parts.no_rows_have_no_weight(area, @mask, grid.left(column, at), grid.top(row, at))
+      accounting.no_rows_have_no_weight(area, @mask, grid.left(column, at), grid.top(row, at))
     }
   }
 
@@ -428,19 +428,19 @@ pub simd fn Scorer.tally_clear(self, grid: Grid, area: Rect) -> Tally {
 
 pub spec fn Scorer.clear_gain(self, grid: Grid, area: Rect, column: Int, row: Int, at: Int) -> Int {
   claim 0 <= result <= 1 << 56 by {
-    parts.weight_in_is_bounded(
+    accounting.weight_in_is_bounded(
       area,
       @mask,
       grid.left(column, at),
       grid.top(row, at),
-      parts.within(area.y + area.height - grid.top(row, at), @mask.height),
+      accounting.within(area.y + area.height - grid.top(row, at), @mask.height),
     )
   }
 
   if at >= steps * steps {
     0
   } else {
-    @visibility * parts.clear_weight(area, @mask, grid.left(column, at), grid.top(row, at))
+    @visibility * accounting.clear_weight(area, @mask, grid.left(column, at), grid.top(row, at))
   }
 }
 
@@ -451,8 +451,8 @@ type Spans = [Span; steps]
 // The span has the columns that are in `area` if the mask is at `x`. They're in the `count` strips
 // from column `left` on.
 spec fn Scorer.is_span(self, span: Span, area: Rect, x: Int, left: Int, count: Int) -> Bool {
-  left + span.from == parts.within(area.x - x, @mask.width)
-    and left + span.to == parts.within(area.x + area.width - x, @mask.width)
+  left + span.from == accounting.within(area.x - x, @mask.width)
+    and left + span.to == accounting.within(area.x + area.width - x, @mask.width)
     and span.from <= span.to <= lanes * count
 }
 
@@ -599,8 +599,9 @@ spec fn Scorer.rows_gain(
   opaque
 
   claim if bottom <= @mask.height { 0 <= result <= 1 << 56 } by {
-    parts.weight_in_is_bounded(area, @mask, grid.across.position(column, step), line.y, bottom)
+    accounting.weight_in_is_bounded(area, @mask, grid.across.position(column, step), line.y, bottom)
   }
 
-  @visibility * parts.weight_in(area, @mask, grid.across.position(column, step), line.y, bottom)
+  @visibility
+    * accounting.weight_in(area, @mask, grid.across.position(column, step), line.y, bottom)
 }

@@ -9,19 +9,19 @@ import ./answer { Imprint }
 import ./glance { Glance }
 import ./image { Picture }
 import ./layout { Grid, steps }
+import ./lemmas/accounting { Layer, layer_of }
 import ./levels { Spot }
 import ./model { Scene, is_in_any }
 import ./patch { Patch }
 import ./pieces { Lettering, Reader }
 import ./pixel { Strength }
 import ./plan { Flags }
-import ./points { Measure, Part, part_of }
 import ./promises
 import ./rect { Rect }
 import ./score { Percent, Scorer }
 import ./stencil
 import ./sweep { Sweep }
-import ./tally { Tally, slots, total_points }
+import ./tally { Measure, Tally, slots, total_points }
 
 pub data Request {
   picture: read Picture,
@@ -44,35 +44,35 @@ pub spec fn Request.is_sound(self) -> Bool {
     and @credit.visibility == @strength.visibility
 }
 
-// Each copy has its points in `part`, at every shift.
-pub spec fn Request.is_tally_of(self, tally: Tally, part: Part) -> Bool {
+// Each copy has its points in `layer`, at every shift.
+pub spec fn Request.is_tally_of(self, tally: Tally, layer: Layer) -> Bool {
   opaque
   tally.end_column <= @grid.across.count and every column in 0..@grid.across.count {
     every row in 0..@grid.down.count {
       every at in 0..slots {
-        tally.points(column, row, at) == @points_in(part, column, row, at)
+        tally.points(column, row, at) == @points_in(layer, column, row, at)
       }
     }
   }
 }
 
 // The same, as far as the tally goes.
-spec fn Request.has_points_in(self, tally: Tally, part: Part) -> Bool {
+spec fn Request.has_points_in(self, tally: Tally, layer: Layer) -> Bool {
   opaque
   every column in tally.first_column..tally.end_column {
     every row in tally.first_row..tally.end_row {
       every at in 0..slots {
-        tally.points(column, row, at) == @points_in(part, column, row, at)
+        tally.points(column, row, at) == @points_in(layer, column, row, at)
       }
     }
   }
 }
 
-pub spec fn Request.points_in(self, part: Part, column: Int, row: Int, at: Int) -> Int {
+pub spec fn Request.points_in(self, layer: Layer, column: Int, row: Int, at: Int) -> Int {
   if at >= steps * steps {
     0
   } else {
-    part.points(@mark.mask, @grid.left(column, at), @grid.top(row, at))
+    layer.points(@mark.mask, @grid.left(column, at), @grid.top(row, at))
   }
 }
 
@@ -88,7 +88,7 @@ type Finding { tally: Tally, legibility: Percent = 0 }
 pub spec fn Request.is_spot(self, area: Rect, legibility: Int, hidden: Tally, pivot: u8) -> Bool {
   opaque
   legibility == @scene(pivot).line_score(@credit.mask, area.x, area.y)
-    and @is_tally_of(hidden, part_of(@scene(pivot), :clarity, [area], []))
+    and @is_tally_of(hidden, layer_of(@scene(pivot), :clarity, [area], []))
 }
 
 // What the tallies take from each copy leaves its true points, without the credit line.
@@ -141,7 +141,7 @@ pub fn Survey.new(seen: Glance, request: Request) -> Survey {
     invariant survey.lost.size == min(index, first_spot)
       and survey.spots.size == max(index - first_spot, 0)
     invariant every done, tally in survey.lost {
-      request.is_tally_of(tally, request.part(jobs, done, seen.pivot))
+      request.is_tally_of(tally, request.layer(jobs, done, seen.pivot))
     }
 
     invariant every done, spot in survey.spots {
@@ -182,7 +182,7 @@ fn Request.jobs(self, busy: Flags, pivot: u8) -> Jobs {
   claim every area in result.busy { plan.is_tiled(area, @picture.width, @picture.height) }
   claim every area in result.protected { area.is_part_of(@picture.width, @picture.height) }
   claim rect.are_apart(result.busy, 0) and rect.are_apart(result.protected, 0)
-  claim points.hold_all_losses(
+  claim accounting.hold_all_losses(
     @scene(pivot),
     measure_of(result.is_whole),
     result.busy,
@@ -194,7 +194,7 @@ fn Request.jobs(self, busy: Flags, pivot: u8) -> Jobs {
   if rect.disjoint_parts(@protected, Rect { x: 0, y: 0, width, height }, most_parts)
       is some(parts) {
     areas = busy.cover()
-    prove points.is_calm_outside(@scene(pivot), areas)
+    prove accounting.is_calm_outside(@scene(pivot), areas)
     if tally.are_small(@grid, areas + parts) { return Jobs { busy: areas, protected: parts } }
   }
 
@@ -214,12 +214,12 @@ spec fn are_busy(flags: Flags, scene: Scene) -> Bool {
 }
 
 // What's lost in the area with that number.
-spec fn Request.part(self, jobs: Jobs, index: Int, pivot: u8) -> Part {
+spec fn Request.layer(self, jobs: Jobs, index: Int, pivot: u8) -> Layer {
   if jobs.busy.get(index) is some(area) {
-    return part_of(@scene(pivot), measure_of(jobs.is_whole), [area], @protected)
+    return layer_of(@scene(pivot), measure_of(jobs.is_whole), [area], @protected)
   }
 
-  part_of(
+  layer_of(
     @scene(pivot),
     :visibility,
     if jobs.protected.get(index - jobs.busy.size) is some(area) { [area] } else { [] },
@@ -231,7 +231,7 @@ spec fn Request.is_finding(self, finding: Finding, jobs: Jobs, index: Int, pivot
   if @spots.get(index - jobs.busy.size - jobs.protected.size) is some(area) {
     @is_spot(area, finding.legibility, finding.tally, pivot)
   } else {
-    @is_tally_of(finding.tally, @part(jobs, index, pivot))
+    @is_tally_of(finding.tally, @layer(jobs, index, pivot))
   }
 }
 
@@ -290,22 +290,22 @@ pub fn Request.earned_in(self, area: Rect, pivot: u8) -> Tally {
 
 // The points in one measure of `area`, which is gone over pixel by pixel.
 fn Request.swept(self, area: Rect, pivot: u8, measure: Measure) -> Tally {
-  spec part = part_of(@scene(pivot), measure, [area], @protected)
+  spec layer = layer_of(@scene(pivot), measure, [area], @protected)
 
   proved require @is_sound(), area.is_part_of(@picture.width, @picture.height)
   proved require measure is :clarity
     or (measure is :shortfall | :loss and plan.is_tiled(area, @picture.width, @picture.height))
-  claim @is_tally_of(result, part)
+  claim @is_tally_of(result, layer)
 
   holes = stencil.holes_in(@protected, area)
   in_hole: u8 = if measure is :shortfall { 0 } else { @strength.visibility }
-  var found = @empty_tally(area, proof_only(part))
+  var found = @empty_tally(area, proof_only(layer))
   var rows = Sweep.new(@picture, area, pivot, @strength), block = sweep.block_for(area)
   while not rows.is_done() {
     invariant rows.area() == area
       and rows.scene() == @scene(pivot)
       and sweep.is_block_for(block, area)
-    invariant found.is_for(@grid, area) and @has_points_in(found, part.above(rows.top()))
+    invariant found.is_for(@grid, area) and @has_points_in(found, layer.above(rows.top()))
 
     rows.fill(edit block)
     spec filled = block
@@ -323,31 +323,31 @@ fn Request.swept(self, area: Rect, pivot: u8, measure: Measure) -> Tally {
     if measure is :clarity { block.subtract_from(@strength.visibility, area.width) }
 
     prove every y in block.y..block.y + block.rows {
-      every x in 0..@picture.width { block.value(x, y) == part.value(x, y) }
+      every x in 0..@picture.width { block.value(x, y) == layer.value(x, y) }
     } by {
       prove is_in_any([area], x, y) == block.has_pixel(x, y)
     }
 
-    @add_block(edit found, block, proof_only(part), proof_only(area))
+    @add_block(edit found, block, proof_only(layer), proof_only(area))
   }
 
-  proof tally_is_done(self, found, part, area)
+  proof tally_is_done(self, found, layer, area)
   found
 }
 
-inline fn Request.empty_tally(self, area: Rect, part: ProofOnly<Part>) -> Tally {
-  proved require part.areas == [area], area.is_part_of(@picture.width, @picture.height)
+inline fn Request.empty_tally(self, area: Rect, layer: ProofOnly<Layer>) -> Tally {
+  proved require layer.areas == [area], area.is_part_of(@picture.width, @picture.height)
   proved require @is_sound()
-  claim result.is_for(@grid, area) and @has_points_in(result, part.above(area.y))
+  claim result.is_for(@grid, area) and @has_points_in(result, layer.above(area.y))
 
   tally = Tally.new(@grid, area)
   prove every column in tally.first_column..tally.end_column {
     every row in tally.first_row..tally.end_row {
-      every at in 0..slots { @points_in(part.above(area.y), column, row, at) == 0 }
+      every at in 0..slots { @points_in(layer.above(area.y), column, row, at) == 0 }
     }
   } by {
-    points.nothing_has_no_points(
-      part.above(area.y),
+    accounting.nothing_has_no_points(
+      layer.above(area.y),
       @mark.mask,
       @grid.left(column, at),
       @grid.top(row, at),
@@ -357,32 +357,32 @@ inline fn Request.empty_tally(self, area: Rect, part: ProofOnly<Part>) -> Tally 
   tally
 }
 
-// Adds the next rows of `part`, which `block` has, to a tally of those above.
+// Adds the next rows of `layer`, which `block` has, to a tally of those above.
 inline fn Request.add_block(
   self,
   edit tally: Tally,
   block: Patch,
-  part: ProofOnly<Part>,
+  layer: ProofOnly<Layer>,
   area: ProofOnly<Rect>,
 ) {
   proved require @is_sound(),
     block.is_sound(),
-    points.is_block_of(block, part),
-    part.scene == @scene(part.scene.pivot)
+    accounting.is_block_of(block, layer),
+    layer.scene == @scene(layer.scene.pivot)
   proved require area.y <= block.y,
-    block.y + block.rows <= area.y + area.height <= part.bottom <= @picture.height
-  proved require tally.is_for(@grid, area), @has_points_in(tally, part.above(block.y))
-  claim tally.is_for(@grid, area) and @has_points_in(tally, part.above(block.y + block.rows))
+    block.y + block.rows <= area.y + area.height <= layer.bottom <= @picture.height
+  proved require tally.is_for(@grid, area), @has_points_in(tally, layer.above(block.y))
+  claim tally.is_for(@grid, area) and @has_points_in(tally, layer.above(block.y + block.rows))
 
   prove every column in tally.first_column..tally.end_column {
     every row in tally.first_row..tally.end_row {
       every at in 0..slots {
-        0 <= @points_in(part.above(block.y), column, row, at) <= @mark.best_points
+        0 <= @points_in(layer.above(block.y), column, row, at) <= @mark.best_points
       }
     }
   } by {
-    points.points_are_bounded(
-      part.above(block.y),
+    accounting.points_are_bounded(
+      layer.above(block.y),
       @mark.mask,
       @grid.left(column, at),
       @grid.top(row, at),
@@ -394,15 +394,15 @@ inline fn Request.add_block(
     every row in tally.first_row..tally.end_row {
       every at in 0..slots {
         tally.points(column, row, at)
-          == @points_in(part.above(block.y + block.rows), column, row, at)
+          == @points_in(layer.above(block.y + block.rows), column, row, at)
       }
     }
   } by {
     if at < steps * steps {
-      copy_is_in_picture(self, part.scene.pivot, column, row, at)
-      points.block_adds_its_rows(
+      copy_is_in_picture(self, layer.scene.pivot, column, row, at)
+      accounting.block_adds_its_rows(
         block,
-        part,
+        layer,
         @mark.mask,
         @grid.left(column, at),
         @grid.top(row, at),
@@ -413,23 +413,29 @@ inline fn Request.add_block(
 
 // The points that each copy would earn in `area`, if all of the visibility were reached there.
 fn Request.all_points(self, area: Rect, pivot: u8) -> Tally {
-  spec part = part_of(@scene(pivot), :visibility, [area], [])
+  spec layer = layer_of(@scene(pivot), :visibility, [area], [])
 
   proved require @is_sound(), area.is_part_of(@picture.width, @picture.height)
-  claim result.is_for(@grid, area) and @has_points_in(result, part) and @is_tally_of(result, part)
+  claim result.is_for(@grid, area) and @has_points_in(result, layer) and @is_tally_of(result, layer)
 
   tally = @mark.tally_clear(@grid, area)
   prove every column in tally.first_column..tally.end_column {
     every row in tally.first_row..tally.end_row {
       every at in 0..slots {
-        tally.points(column, row, at) == @points_in(part, column, row, at)
+        tally.points(column, row, at) == @points_in(layer, column, row, at)
       }
     }
   } by {
-    points.clear_points(@scene(pivot), area, @mark.mask, @grid.left(column, at), @grid.top(row, at))
+    accounting.clear_points(
+      @scene(pivot),
+      area,
+      @mark.mask,
+      @grid.left(column, at),
+      @grid.top(row, at),
+    )
   }
 
-  proof tally_is_whole(self, tally, part, area)
+  proof tally_is_whole(self, tally, layer, area)
   tally
 }
 
@@ -447,24 +453,24 @@ fn Request.calm_spot(self, area: Rect, pivot: u8) -> Finding {
   proof tally_is_same(
     self,
     tally,
-    part_of(scene, :visibility, [area], []),
-    part_of(scene, :clarity, [area], []),
+    layer_of(scene, :visibility, [area], []),
+    layer_of(scene, :clarity, [area], []),
     area,
   )
-  proof points.calm_line_has_best_points(scene, @credit.mask, area.x, area.y)
+  proof accounting.calm_line_has_best_points(scene, @credit.mask, area.x, area.y)
   proof pieces.calm_pieces_cost_nothing(Lettering { scene, mask: @credit.mask, area })
   Finding { tally, legibility: @credit.legibility(@credit.best_points) }
 }
 
 fn Request.busy_spot(self, area: Rect, pivot: u8) -> Finding {
-  spec part = part_of(@scene(pivot), :clarity, [area], [])
+  spec layer = layer_of(@scene(pivot), :clarity, [area], [])
   spec line = Lettering { scene: @scene(pivot), mask: @credit.mask, area }
 
   proved require @is_sound(), promises.fits(area, @credit.mask, @picture.width, @picture.height)
   claim @is_spot(area, result.legibility, result.tally, pivot)
 
   var reader = Reader.new(@credit, proof_only(line))
-  var hidden = @empty_tally(area, proof_only(part))
+  var hidden = @empty_tally(area, proof_only(layer))
   var rows = Sweep.new(@picture, area, pivot, @strength), block = sweep.block_for(area)
   while not rows.is_done() {
     invariant rows.area() == area
@@ -472,21 +478,21 @@ fn Request.busy_spot(self, area: Rect, pivot: u8) -> Finding {
       and sweep.is_block_for(block, area)
 
     // Both the tally and the reader have the rows above the next block.
-    invariant hidden.is_for(@grid, area) and @has_points_in(hidden, part.above(rows.top()))
+    invariant hidden.is_for(@grid, area) and @has_points_in(hidden, layer.above(rows.top()))
     invariant reader.has_read(line, rows.top() - area.y)
 
     rows.fill(edit block)
     block.subtract_from(@strength.visibility, area.width)
     prove every y in block.y..block.y + block.rows {
-      every x in 0..@picture.width { block.value(x, y) == part.value(x, y) }
+      every x in 0..@picture.width { block.value(x, y) == layer.value(x, y) }
     } by {
       prove is_in_any([area], x, y) == (area.x <= x < area.x + area.width)
     }
 
     reader.add_block(@credit, area, block, proof_only(line))
-    @add_block(edit hidden, block, proof_only(part), proof_only(area))
+    @add_block(edit hidden, block, proof_only(layer), proof_only(area))
   }
 
-  proof tally_is_done(self, hidden, part, area)
+  proof tally_is_done(self, hidden, layer, area)
   Finding { tally: hidden, legibility: reader.line_score(@credit, proof_only(line)) }
 }

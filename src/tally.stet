@@ -7,6 +7,10 @@ import ./rect { Rect }
 pub const slots = 96
 pub type Points = [Int; slots]
 
+// What a tally can count at each pixel. A pixel's loss is its shortfall, or the whole visibility if
+// it's in a hole. The other measures leave the holes out.
+pub type Measure = shortfall | loss | clarity | visibility
+
 // It has the copies that can slide onto its area, in reading order.
 pub type Tally {
   pub readonly first_column: Size,

@@ -22,8 +22,8 @@ proof fn subject_is_true(subject: Subject, request: Request, area: Rect, pivot: 
     (line, left, top) =
       (request.spots[spot], request.grid.left(column, at), request.grid.top(row, at))
     prove left == task.left(at, column) and top == task.top(at, row)
-    points.line_hides_points_on(task.scene(), area, task.protected, line, task.mark, left, top)
-    points.points_on_are_bounded(
+    accounting.line_hides_points_on(task.scene(), area, task.protected, line, task.mark, left, top)
+    accounting.points_on_are_bounded(
       task.scene(),
       area.shared_with(line),
       task.mark,
@@ -31,7 +31,14 @@ proof fn subject_is_true(subject: Subject, request: Request, area: Rect, pivot: 
       top,
       task.protected,
     )
-    points.points_on_are_bounded(task.scene(), area, task.mark, left, top, task.protected + [line])
+    accounting.points_on_are_bounded(
+      task.scene(),
+      area,
+      task.mark,
+      left,
+      top,
+      task.protected + [line],
+    )
   }
 }
 
@@ -64,7 +71,7 @@ proof fn copy_is_small(sum: Sum, at: Int, column: Int, row: Int) {
   claim 0 <= sum.of_copy(at, column, row) <= 255 * 255 * task.mark.values.size
 
   if task.spots().get(sum.spot) is some(line) {
-    points.points_on_are_bounded(
+    accounting.points_on_are_bounded(
       task.scene(),
       sum.area,
       task.mark,

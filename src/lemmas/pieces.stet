@@ -53,9 +53,9 @@ proof fn columns_make_line(line: Lettering) {
   spec all = line.block_points(0, line.mask.width, 0, line.mask.height)
 
   claim all == line.scene.points(line.mask, line.area.x, line.area.y, [])
-  claim all <= line.scene.visibility * parts.total_weight(line.mask)
+  claim all <= line.scene.visibility * accounting.total_weight(line.mask)
 
-  parts.points_are_shown(line.scene, [], line.mask, line.area.x, line.area.y)
+  accounting.points_are_shown(line.scene, [], line.mask, line.area.x, line.area.y)
 }
 
 spec fn Lettering.weight_of(self, piece: Piece) -> Int {

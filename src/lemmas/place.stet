@@ -10,7 +10,7 @@ proof fn scores_are_true(scores: Scores, request: Request) {
     survey.tally_is_within(
       request,
       spot.hidden,
-      points.part_of(scores.task.scene(), :clarity, [spot.line.area], []),
+      accounting.layer_of(scores.task.scene(), :clarity, [spot.line.area], []),
     )
   }
 
@@ -44,15 +44,15 @@ proof fn score_is_true(
     scores.grid.left(column, at),
     scores.grid.top(row, at),
   )
-  under = points.part_of(scene, :clarity, [line], [])
+  under = accounting.layer_of(scene, :clarity, [line], [])
   prove scores.spots[spot].hidden.points(column, row, at)
     == request.points_in(under, column, row, at)
   if at < 81 {
     prove left == task.left(at, column) and top == task.top(at, row)
     survey.copy_is_in_picture(request, scene.pivot, column, row, at)
-    points.line_hides_points(scene, task.protected, line, task.mark, left, top)
-    points.points_are_bounded(under, task.mark, left, top)
-    points.points_are_shown(scene, task.protected, task.mark, left, top)
-    points.points_are_shown(scene, task.protected + [line], task.mark, left, top)
+    accounting.line_hides_points(scene, task.protected, line, task.mark, left, top)
+    accounting.points_are_bounded(under, task.mark, left, top)
+    accounting.points_are_shown(scene, task.protected, task.mark, left, top)
+    accounting.points_are_shown(scene, task.protected + [line], task.mark, left, top)
   }
 }

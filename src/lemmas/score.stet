@@ -18,10 +18,10 @@ proof fn rows_add(
   bottom: Int,
   added: Int,
 ) {
-  spec from = parts.within(area.x - grid.across.position(column, step), scorer.mask.width)
+  spec from = accounting.within(area.x - grid.across.position(column, step), scorer.mask.width)
   spec to =
-    parts.within(area.x + area.width - grid.across.position(column, step), scorer.mask.width)
-  spec first = parts.within(area.y - line.y, scorer.mask.height)
+    accounting.within(area.x + area.width - grid.across.position(column, step), scorer.mask.width)
+  spec first = accounting.within(area.y - line.y, scorer.mask.height)
 
   require first <= top <= bottom, added == weights.block_weight(scorer.mask, from, to, top, bottom)
 

@@ -7,7 +7,7 @@ pub proof fn copy_is_in_picture(request: Request, pivot: u8, column: Int, row: I
     0 <= column < request.grid.across.count,
     0 <= row < request.grid.down.count,
     0 <= at < steps * steps
-  claim points.is_in_picture(
+  claim accounting.is_in_picture(
     request.scene(pivot),
     request.mark.mask,
     request.grid.left(column, at),
@@ -16,23 +16,23 @@ pub proof fn copy_is_in_picture(request: Request, pivot: u8, column: Int, row: I
 }
 
 // The copies that a tally doesn't have can't reach its area.
-proof fn tally_is_whole(request: Request, tally: Tally, part: Part, area: Rect) {
+proof fn tally_is_whole(request: Request, tally: Tally, layer: Layer, area: Rect) {
   require request.is_sound(),
-    part.areas == [area],
+    layer.areas == [area],
     tally.is_for(request.grid, area),
-    request.has_points_in(tally, part)
-  claim request.is_tally_of(tally, part)
+    request.has_points_in(tally, layer)
+  claim request.is_tally_of(tally, layer)
 
   prove every column in 0..request.grid.across.count {
     every row in 0..request.grid.down.count {
       every at in 0..slots {
-        tally.points(column, row, at) == request.points_in(part, column, row, at)
+        tally.points(column, row, at) == request.points_in(layer, column, row, at)
       }
     }
   } by {
     if at < steps * steps and not tally.has(column, row) {
-      points.nothing_has_no_points(
-        part,
+      accounting.nothing_has_no_points(
+        layer,
         request.mark.mask,
         request.grid.left(column, at),
         request.grid.top(row, at),
@@ -47,16 +47,16 @@ proof fn losses_are_all_found(request: Request, jobs: Jobs, lost: [Tally], pivot
 
   require request.is_sound(), lost.size == jobs.busy.size + jobs.protected.size
   require every index, tally in lost {
-    request.is_tally_of(tally, request.part(jobs, index, pivot))
+    request.is_tally_of(tally, request.layer(jobs, index, pivot))
   }
 
   require rect.are_apart(jobs.busy, 0), rect.are_apart(jobs.protected, 0)
-  require points.hold_all_losses(scene, measure, jobs.busy, request.protected, jobs.protected)
+  require accounting.hold_all_losses(scene, measure, jobs.busy, request.protected, jobs.protected)
 
   claim request.are_losses(lost, pivot)
 
   prove every index in 0..lost.size { lost[index].is_within(request.grid) } by {
-    tally_is_within(request, lost[index], request.part(jobs, index, pivot))
+    tally_is_within(request, lost[index], request.layer(jobs, index, pivot))
   }
 
   prove every column in 0..request.grid.across.count {
@@ -78,13 +78,13 @@ proof fn losses_are_all_found(request: Request, jobs: Jobs, lost: [Tally], pivot
   } by {
     prove every index in 0..lost.size {
       lost[index].points(column, row, at)
-        == request.points_in(request.part(jobs, index, pivot), column, row, at)
+        == request.points_in(request.layer(jobs, index, pivot), column, row, at)
     }
 
     if at < steps * steps {
       copy_is_in_picture(request, pivot, column, row, at)
       losses_add_up(request, jobs, lost, pivot, column, row, at, lost.size)
-      points.losses_leave_points(
+      accounting.losses_leave_points(
         scene,
         measure,
         jobs.busy,
@@ -98,8 +98,8 @@ proof fn losses_are_all_found(request: Request, jobs: Jobs, lost: [Tally], pivot
   }
 }
 
-pub proof fn tally_is_within(request: Request, tally: Tally, part: Part) {
-  require request.is_tally_of(tally, part)
+pub proof fn tally_is_within(request: Request, tally: Tally, layer: Layer) {
+  require request.is_tally_of(tally, layer)
   claim tally.is_within(request.grid)
 
   prove every column in 0..request.grid.across.count {
@@ -107,8 +107,8 @@ pub proof fn tally_is_within(request: Request, tally: Tally, part: Part) {
       every at in 0..slots { tally.points(column, row, at) >= 0 }
     }
   } by {
-    points.points_are_bounded(
-      part,
+    accounting.points_are_bounded(
+      layer,
       request.mark.mask,
       request.grid.left(column, at),
       request.grid.top(row, at),
@@ -131,8 +131,8 @@ proof fn losses_add_up(
   spec left = request.grid.left(column, at)
   spec top = request.grid.top(row, at)
   spec measure = measure_of(jobs.is_whole)
-  spec short = part_of(scene, measure, jobs.busy[..min(count, jobs.busy.size)], request.protected)
-  spec hidden = part_of(scene, :visibility, jobs.protected[..max(count - jobs.busy.size, 0)], [])
+  spec short = layer_of(scene, measure, jobs.busy[..min(count, jobs.busy.size)], request.protected)
+  spec hidden = layer_of(scene, :visibility, jobs.protected[..max(count - jobs.busy.size, 0)], [])
 
   require 0 <= count <= lost.size,
     lost.size == jobs.busy.size + jobs.protected.size,
@@ -140,7 +140,7 @@ proof fn losses_add_up(
   require rect.are_apart(jobs.busy, 0), rect.are_apart(jobs.protected, 0)
   require every index in 0..lost.size {
     lost[index].points(column, row, at)
-      == request.points_in(request.part(jobs, index, pivot), column, row, at)
+      == request.points_in(request.layer(jobs, index, pivot), column, row, at)
   }
 
   claim total_points(lost[..count], column, row, at)
@@ -149,11 +149,11 @@ proof fn losses_add_up(
   decreases count
 
   if count == 0 {
-    points.nothing_has_no_points(short, request.mark.mask, left, top)
+    accounting.nothing_has_no_points(short, request.mark.mask, left, top)
   } else {
     losses_add_up(request, jobs, lost, pivot, column, row, at, count - 1)
     if count <= jobs.busy.size {
-      points.area_adds_its_points(
+      accounting.area_adds_its_points(
         scene,
         measure,
         jobs.busy,
@@ -164,7 +164,7 @@ proof fn losses_add_up(
         top,
       )
     } else {
-      points.area_adds_its_points(
+      accounting.area_adds_its_points(
         scene,
         :visibility,
         jobs.protected,
@@ -178,26 +178,26 @@ proof fn losses_add_up(
   }
 }
 
-proof fn tally_is_done(request: Request, tally: Tally, part: Part, area: Rect) {
+proof fn tally_is_done(request: Request, tally: Tally, layer: Layer, area: Rect) {
   require request.is_sound(),
-    part.areas == [area],
+    layer.areas == [area],
     tally.is_for(request.grid, area),
-    area.y + area.height <= part.bottom
-  require request.has_points_in(tally, part.above(area.y + area.height))
-  claim request.is_tally_of(tally, part)
+    area.y + area.height <= layer.bottom
+  require request.has_points_in(tally, layer.above(area.y + area.height))
+  claim request.is_tally_of(tally, layer)
 
-  tally_is_same(request, tally, part.above(area.y + area.height), part, area)
+  tally_is_same(request, tally, layer.above(area.y + area.height), layer, area)
 }
 
-// Two parts of one area that agree there have the same tally.
-proof fn tally_is_same(request: Request, tally: Tally, part: Part, other: Part, area: Rect) {
+// Two layers of one area that agree there have the same tally.
+proof fn tally_is_same(request: Request, tally: Tally, layer: Layer, other: Layer, area: Rect) {
   require request.is_sound(),
-    part.areas == [area],
+    layer.areas == [area],
     other.areas == [area],
     tally.is_for(request.grid, area),
-    request.has_points_in(tally, part)
+    request.has_points_in(tally, layer)
   require every y in area.y..area.y + area.height {
-    every x in area.x..area.x + area.width { part.value(x, y) == other.value(x, y) }
+    every x in area.x..area.x + area.width { layer.value(x, y) == other.value(x, y) }
   }
 
   claim request.is_tally_of(tally, other)
@@ -205,12 +205,12 @@ proof fn tally_is_same(request: Request, tally: Tally, part: Part, other: Part, 
   prove every column in tally.first_column..tally.end_column {
     every row in tally.first_row..tally.end_row {
       every at in 0..slots {
-        request.points_in(part, column, row, at) == request.points_in(other, column, row, at)
+        request.points_in(layer, column, row, at) == request.points_in(other, column, row, at)
       }
     }
   } by {
-    points.same_values_have_same_points(
-      part,
+    accounting.same_values_have_same_points(
+      layer,
       other,
       request.mark.mask,
       request.grid.left(column, at),
@@ -224,7 +224,7 @@ proof fn tally_is_same(request: Request, tally: Tally, part: Part, other: Part, 
 // A copy earns the clarity of the part of an area that's inside the picture.
 proof fn clarity_is_earned(request: Request, tally: Tally, area: Rect, inside: Rect, pivot: u8) {
   spec scene = request.scene(pivot)
-  spec part = part_of(scene, :clarity, [inside], request.protected)
+  spec layer = layer_of(scene, :clarity, [inside], request.protected)
 
   require request.is_sound(),
     inside == area.shared_with(Rect {
@@ -241,7 +241,7 @@ proof fn clarity_is_earned(request: Request, tally: Tally, area: Rect, inside: R
       }
     }
   } else {
-    request.is_tally_of(tally, part)
+    request.is_tally_of(tally, layer)
   }
 
   claim request.is_earned_in(tally, area, pivot)
@@ -261,11 +261,11 @@ proof fn clarity_is_earned(request: Request, tally: Tally, area: Rect, inside: R
   } by {
     (left, top) = (request.grid.left(column, at), request.grid.top(row, at))
     copy_is_in_picture(request, pivot, column, row, at)
-    points.clarity_is_points_on(
+    accounting.clarity_is_points_on(
       scene, area, inside, request.protected, request.mark.mask, left, top,
     )
     if inside.width == 0 {
-      points.nothing_has_no_points(part, request.mark.mask, left, top)
+      accounting.nothing_has_no_points(layer, request.mark.mask, left, top)
     }
   }
 }

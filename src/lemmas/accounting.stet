@@ -1,11 +1,12 @@
-// Why a copy's points can be worked out in parts. Apart from Measure, these are only for proofs.
+// Why a copy's points can be worked out an area at a time, and then added up or taken away.
 
-import ./image { Mask }
-import ./model { Scene, is_in_any, is_inside, weighed, weight }
-import ./patch { Patch }
-import ./rect { Rect }
-import ./weigh { patch_points }
-import ./weights { block_weight, column_weight }
+import ../image { Mask }
+import ../model { Scene, is_in_any, is_inside, weighed, weight }
+import ../patch { Patch }
+import ../rect { Rect }
+import ../tally { Measure }
+import ../weigh { patch_points }
+import ../weights { block_weight, column_weight }
 
 proof fn weighed_adds(
   mask: Mask,
@@ -126,12 +127,8 @@ pub proof fn weight_is_within_coverage(mask: Mask) {
   prove weights.block_coverage(mask, 0, mask.width, 0, mask.height) == model.total_coverage(mask)
 }
 
-// A pixel's loss is its shortfall, or the whole visibility if it's in a hole. The other measures
-// leave the holes out.
-pub type Measure = shortfall | loss | clarity | visibility
-
 // One measure of the pixels that are in some areas, and above row `bottom`.
-pub spec data Part {
+pub spec data Layer {
   scene: Scene,
   measure: Measure,
   areas: List<Rect>,
@@ -139,7 +136,7 @@ pub spec data Part {
   holes: List<Rect>,
 }
 
-pub spec fn Part.value(self, x: Int, y: Int) -> Int {
+pub spec fn Layer.value(self, x: Int, y: Int) -> Int {
   claim 0 <= result <= @scene.visibility
 
   if y >= @bottom or not is_in_any(@areas, x, y) { return 0 }
@@ -154,62 +151,62 @@ pub spec fn Part.value(self, x: Int, y: Int) -> Int {
   }
 }
 
-pub spec fn Part.points(self, mask: Mask, left: Int, top: Int) -> Int {
+pub spec fn Layer.points(self, mask: Mask, left: Int, top: Int) -> Int {
   opaque
   weighed(mask, left, top, (x, y) => @value(x, y))
 }
 
-pub spec fn Part.above(self, bottom: Int) -> Part { Part { ..self, bottom } }
+pub spec fn Layer.above(self, bottom: Int) -> Layer { Layer { ..self, bottom } }
 
-pub spec fn part_of(scene: Scene, measure: Measure, areas: [Rect], holes: [Rect]) -> Part {
-  Part { scene, measure, areas, bottom: scene.picture.height, holes }
+pub spec fn layer_of(scene: Scene, measure: Measure, areas: [Rect], holes: [Rect]) -> Layer {
+  Layer { scene, measure, areas, bottom: scene.picture.height, holes }
 }
 
-pub proof fn points_are_bounded(part: Part, mask: Mask, left: Int, top: Int) {
-  claim 0 <= part.points(mask, left, top) <= part.scene.visibility * total_weight(mask)
+pub proof fn points_are_bounded(layer: Layer, mask: Mask, left: Int, top: Int) {
+  claim 0 <= layer.points(mask, left, top) <= layer.scene.visibility * total_weight(mask)
 
-  weighed_is_between(mask, left, top, (x, y) => part.value(x, y), 0, part.scene.visibility)
+  weighed_is_between(mask, left, top, (x, y) => layer.value(x, y), 0, layer.scene.visibility)
 }
 
-pub proof fn nothing_has_no_points(part: Part, mask: Mask, left: Int, top: Int) {
+pub proof fn nothing_has_no_points(layer: Layer, mask: Mask, left: Int, top: Int) {
   require every x in left..left + mask.width {
-    every y in top..top + mask.height { part.value(x, y) == 0 }
+    every y in top..top + mask.height { layer.value(x, y) == 0 }
   }
 
-  claim part.points(mask, left, top) == 0
+  claim layer.points(mask, left, top) == 0
 
-  weighed_is_between(mask, left, top, (x, y) => part.value(x, y), 0, 0)
+  weighed_is_between(mask, left, top, (x, y) => layer.value(x, y), 0, 0)
 }
 
 pub proof fn same_values_have_same_points(
-  part: Part,
-  other: Part,
+  layer: Layer,
+  other: Layer,
   mask: Mask,
   left: Int,
   top: Int,
 ) {
   require every x in left..left + mask.width {
-    every y in top..top + mask.height { part.value(x, y) == other.value(x, y) }
+    every y in top..top + mask.height { layer.value(x, y) == other.value(x, y) }
   }
 
-  claim part.points(mask, left, top) == other.points(mask, left, top)
+  claim layer.points(mask, left, top) == other.points(mask, left, top)
 }
 
-// The patch has the part's values in its own rows, all across the picture.
-pub spec fn is_block_of(block: Patch, part: Part) -> Bool {
+// The patch has the layer's values in its own rows, all across the picture.
+pub spec fn is_block_of(block: Patch, layer: Layer) -> Bool {
   opaque
   every y in block.y..block.y + block.rows {
-    every x in 0..part.scene.picture.width { block.value(x, y) == part.value(x, y) }
+    every x in 0..layer.scene.picture.width { block.value(x, y) == layer.value(x, y) }
   }
 }
 
-pub proof fn block_adds_its_rows(block: Patch, part: Part, mask: Mask, left: Int, top: Int) {
-  spec before = part.above(block.y)
-  spec after = part.above(block.y + block.rows)
+pub proof fn block_adds_its_rows(block: Patch, layer: Layer, mask: Mask, left: Int, top: Int) {
+  spec before = layer.above(block.y)
+  spec after = layer.above(block.y + block.rows)
 
-  require is_block_of(block, part),
-    block.y + block.rows <= part.bottom,
-    0 <= left <= part.scene.picture.width - mask.width
+  require is_block_of(block, layer),
+    block.y + block.rows <= layer.bottom,
+    0 <= left <= layer.scene.picture.width - mask.width
 
   claim after.points(mask, left, top)
     == before.points(mask, left, top) + patch_points(mask, left, top, block)
@@ -235,19 +232,19 @@ pub proof fn area_adds_its_points(
   left: Int,
   top: Int,
 ) {
-  spec before = part_of(scene, measure, areas[..index], holes)
-  spec added = part_of(scene, measure, [areas[index]], holes)
-  spec after = part_of(scene, measure, areas[..index + 1], holes)
+  spec before = layer_of(scene, measure, areas[..index], holes)
+  spec added = layer_of(scene, measure, [areas[index]], holes)
+  spec after = layer_of(scene, measure, areas[..index + 1], holes)
 
   require 0 <= index < areas.size, rect.are_apart(areas, 0)
 
   claim after.points(mask, left, top)
     == before.points(mask, left, top) + added.points(mask, left, top)
 
-  parts_add(before, added, after, mask, left, top)
+  layers_add(before, added, after, mask, left, top)
 }
 
-proof fn parts_add(first: Part, second: Part, both: Part, mask: Mask, left: Int, top: Int) {
+proof fn layers_add(first: Layer, second: Layer, both: Layer, mask: Mask, left: Int, top: Int) {
   require every x in left..left + mask.width {
     every y in top..top + mask.height { both.value(x, y) == first.value(x, y) + second.value(x, y) }
   }
@@ -290,8 +287,8 @@ pub spec fn hold_all_losses(
   opaque
   every y in 0..scene.picture.height {
     every x in 0..scene.picture.width {
-      part_of(scene, measure, busy, protected).value(x, y)
-          + part_of(scene, :visibility, parts, []).value(x, y)
+      layer_of(scene, measure, busy, protected).value(x, y)
+          + layer_of(scene, :visibility, parts, []).value(x, y)
         == scene.visibility - shown(scene, protected, x, y)
     }
   }
@@ -308,8 +305,8 @@ pub proof fn losses_leave_points(
   left: Int,
   top: Int,
 ) {
-  spec short = part_of(scene, measure, busy, protected)
-  spec hidden = part_of(scene, :visibility, parts, [])
+  spec short = layer_of(scene, measure, busy, protected)
+  spec hidden = layer_of(scene, :visibility, parts, [])
 
   require is_in_picture(scene, mask, left, top),
     hold_all_losses(scene, measure, busy, protected, parts)
@@ -379,7 +376,7 @@ pub proof fn line_hides_points(
   left: Int,
   top: Int,
 ) {
-  spec under = part_of(scene, :clarity, [line], [])
+  spec under = layer_of(scene, :clarity, [line], [])
 
   require is_in_picture(scene, mask, left, top)
   require every y in line.y..line.y + line.height {
@@ -431,7 +428,7 @@ pub proof fn clarity_is_points_on(
   left: Int,
   top: Int,
 ) {
-  spec part = part_of(scene, :clarity, [inside], hidden)
+  spec layer = layer_of(scene, :clarity, [inside], hidden)
 
   require is_in_picture(scene, mask, left, top)
   require inside == area.shared_with(Rect {
@@ -441,10 +438,10 @@ pub proof fn clarity_is_points_on(
     height: scene.picture.height,
   })
 
-  claim part.points(mask, left, top) == scene.points_on(area, mask, left, top, hidden)
+  claim layer.points(mask, left, top) == scene.points_on(area, mask, left, top, hidden)
 
   prove every x in left..left + mask.width {
-    every y in top..top + mask.height { part.value(x, y) == shown_on(scene, area, hidden, x, y) }
+    every y in top..top + mask.height { layer.value(x, y) == shown_on(scene, area, hidden, x, y) }
   } by {
     prove is_in_any([inside], x, y) == is_inside(area, x, y)
   }
@@ -527,17 +524,17 @@ pub proof fn no_rows_have_no_weight(area: Rect, mask: Mask, left: Int, top: Int)
 
 // Where all of the visibility is reached, the points only depend on the weights.
 pub proof fn clear_points(scene: Scene, area: Rect, mask: Mask, left: Int, top: Int) {
-  spec part = part_of(scene, :visibility, [area], [])
+  spec layer = layer_of(scene, :visibility, [area], [])
 
   require area.y + area.height <= scene.picture.height
 
-  claim part.points(mask, left, top) == scene.visibility * clear_weight(area, mask, left, top)
+  claim layer.points(mask, left, top) == scene.visibility * clear_weight(area, mask, left, top)
 
   (from, to) = (within(area.x - left, mask.width), within(area.x + area.width - left, mask.width))
   (first, end) =
     (within(area.y - top, mask.height), within(area.y + area.height - top, mask.height))
   prove every across in 0..mask.width {
-    column(mask, left, top, across, mask.height, (x, y) => part.value(x, y))
+    column(mask, left, top, across, mask.height, (x, y) => layer.value(x, y))
       == if from <= across < to {
         scene.visibility * column_weight(mask, across, first, end)
       } else {
@@ -545,12 +542,12 @@ pub proof fn clear_points(scene: Scene, area: Rect, mask: Mask, left: Int, top: 
       }
   } by {
     prove every down in 0..mask.height {
-      part.value(left + across, top + down)
+      layer.value(left + across, top + down)
         == if from <= across < to and first <= down < end { Int(scene.visibility) } else { 0 }
     }
 
     prove every rows in 0..=mask.height {
-      column(mask, left, top, across, rows, (x, y) => part.value(x, y))
+      column(mask, left, top, across, rows, (x, y) => layer.value(x, y))
         == if from <= across < to {
           scene.visibility * column_weight(mask, across, first, max(min(rows, end), first))
         } else {
@@ -564,7 +561,7 @@ pub proof fn clear_points(scene: Scene, area: Rect, mask: Mask, left: Int, top: 
   }
 
   prove every count in 0..=mask.width {
-    columns(mask, left, top, count, (x, y) => part.value(x, y))
+    columns(mask, left, top, count, (x, y) => layer.value(x, y))
       == scene.visibility * block_weight(mask, from, max(min(count, to), from), first, end)
   }
 }
