@@ -4,7 +4,8 @@ pub module
 
 import ./src/answer
 import ./src/image
-import ./src/inked
+import ./src/lemmas/inked
+import ./src/lemmas/stretches
 import ./src/model
 import ./src/options as settings
 import ./src/paint { paint, solid_line_is_inked }
@@ -139,7 +140,7 @@ pub fn stamp(
       options.min_legibility,
     )
   } by {
-    inked.line_has_its_pieces(task, result.copies, result.credit, result.covers)
+    stretches.line_has_its_pieces(task, result.copies, result.credit, result.covers)
   }
 
   // However the line is scored, and whichever way it runs, no long stretch of any row of the name
@@ -149,8 +150,8 @@ pub fn stamp(
   } by {
     // The line scores no more than any piece, and each piece has a pixel that's as clear as its
     // mean.
-    inked.line_has_its_pieces(task, result.copies, result.credit, result.covers)
-    inked.pieces_leave_no_gap(task.scene(), credit, result.credit.area, options.min_legibility)
+    stretches.line_has_its_pieces(task, result.copies, result.credit, result.covers)
+    stretches.pieces_leave_no_gap(task.scene(), credit, result.credit.area, options.min_legibility)
   }
 
   // A preview is never the original: the credit line changes some pixel, and so does each copy.

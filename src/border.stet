@@ -3,8 +3,8 @@
 import ./gaps
 import ./image { Mask, Slices }
 import ./lemmas/accounting
+import ./lemmas/sums
 import ./model { Scene, has_weight, is_inside, mask_at, total_coverage, weighed, weight }
-import ./pieces
 import ./promises
 import ./rect { Rect }
 
@@ -124,7 +124,7 @@ proof fn blank_has_no_ink(mask: Mask) {
     prove every across in 0..mask.width {
       every down in 0..mask.height { weight(mask, across, down) == 0 }
     } by {
-      pieces.sum_has_term(0, down, mask.height, row => weight(mask, across, row))
+      sums.sum_has_term(0, down, mask.height, row => weight(mask, across, row))
     }
 
     prove model.ink_span(mask, :columns) == 0

@@ -11,7 +11,6 @@ import ./model {
   Piece, Scene, count_of, cuts, is_cut, piece_at, piece_weight, pieces_in_tier, tier_count, weight,
 }
 import ./patch { Patch }
-import ./promises { are_near, has_clear_neighbor, stands_out }
 import ./rect { Rect }
 import ./score { Percent, Scorer }
 import ./vector { lanes }

@@ -16,7 +16,7 @@ spec fn cuts_before(mask: Mask, slices: Slices, end: Int) -> [Int] {
   if is_cut(mask, slices, end - 1) { rest + [end - 1] } else { rest }
 }
 
-spec fn is_uncut(mask: Mask, slices: Slices, from: Int, to: Int) -> Bool {
+pub spec fn is_uncut(mask: Mask, slices: Slices, from: Int, to: Int) -> Bool {
   every at in from + 1..to { not is_cut(mask, slices, at) }
 }
 
@@ -32,11 +32,11 @@ proof fn cuts_rise(mask: Mask, slices: Slices) {
 }
 
 // The cut at or before that column or row.
-spec fn cut_before(mask: Mask, slices: Slices, at: Int) -> Int {
+pub spec fn cut_before(mask: Mask, slices: Slices, at: Int) -> Int {
   cuts(mask, slices).find_last_where(cut => cut <= at) else 0
 }
 
-proof fn cuts_hold(mask: Mask, slices: Slices, at: Int) {
+pub proof fn cuts_hold(mask: Mask, slices: Slices, at: Int) {
   spec all = cuts(mask, slices)
   spec index = cut_before(mask, slices, at)
 
@@ -58,15 +58,15 @@ proof fn columns_make_line(line: Lettering) {
   accounting.points_are_shown(line.scene, [], line.mask, line.area.x, line.area.y)
 }
 
-spec fn Lettering.weight_of(self, piece: Piece) -> Int {
+pub spec fn Lettering.weight_of(self, piece: Piece) -> Int {
   block_weight(@mask, piece.left, piece.right, piece.top, piece.bottom)
 }
 
-spec fn Lettering.points_of(self, piece: Piece) -> Int {
+pub spec fn Lettering.points_of(self, piece: Piece) -> Int {
   @block_points(piece.left, piece.right, piece.top, piece.bottom)
 }
 
-proof fn columns_make_piece(line: Lettering, tier: Int, index: Int) {
+pub proof fn columns_make_piece(line: Lettering, tier: Int, index: Int) {
   spec piece = piece_at(line.mask, tier, index)
 
   claim line.scene.piece_score(line.mask, line.area.x, line.area.y, tier, index)
@@ -104,7 +104,7 @@ proof fn tiers_stack(line: Lettering, middle: Int, bottom: Int) {
 }
 
 // If the clarity is from `low` to `high` wherever the piece has any weight, so is its mean.
-proof fn piece_is_between(line: Lettering, piece: Piece, low: Int, high: Int) {
+pub proof fn piece_is_between(line: Lettering, piece: Piece, low: Int, high: Int) {
   require piece.left <= piece.right, piece.top <= piece.bottom
   require every across in piece.left..piece.right {
     every down in piece.top..piece.bottom {
@@ -176,88 +176,4 @@ pub proof fn calm_pieces_cost_nothing(line: Lettering) {
     prove line.points_of(piece) == scene.visibility * line.weight_of(piece)
     columns_make_piece(line, tier, index)
   }
-}
-
-// A pixel that has any weight is in a piece that's scored, and all of that piece's ink is near it.
-pub proof fn piece_has_clear_pixel(line: Lettering, column: Int, row: Int, level: Int) {
-  spec scene = line.scene
-  spec mask = line.mask
-
-  require 0 <= column < mask.width, 0 <= row < mask.height, weight(mask, column, row) > 0
-  require level >= 1, scene.pieces_reach(mask, line.area.x, line.area.y, tier_count(mask), level)
-
-  claim has_clear_neighbor(scene, mask, line.area, column, row, level)
-
-  // The pixel is between two cuts in each direction.
-  cuts_hold(mask, :columns, column)
-  cuts_hold(mask, :rows, row)
-  (tier, index) = (cut_before(mask, :rows, row), cut_before(mask, :columns, column))
-  piece = piece_at(mask, tier, index)
-  columns_make_piece(line, tier, index)
-
-  sum_has_term(piece.top, row, piece.bottom, down => weight(mask, column, down))
-  sum_has_term(
-    piece.left,
-    column,
-    piece.right,
-    across => column_weight(mask, across, piece.top, piece.bottom),
-  )
-  mean_has_clear_pixel(line, piece, level)
-
-  prove every across in piece.left..piece.right {
-    every down in piece.top..piece.bottom {
-      weight(mask, across, down) == 0 or are_near(mask, column, row, across, down)
-    }
-  } by {
-    if weight(mask, across, down) > 0 { uncut_pixels_are_near(mask, column, row, across, down) }
-  }
-}
-
-// A mean can't reach a level unless one of its values does.
-proof fn mean_has_clear_pixel(line: Lettering, piece: Piece, level: Int) {
-  spec scene = line.scene
-  spec total = line.weight_of(piece)
-
-  require piece.left <= piece.right, piece.top <= piece.bottom, total > 0
-  require 1 <= level <= model.percent(line.points_of(piece), scene.visibility * total)
-
-  claim any across in piece.left..piece.right {
-    any down in piece.top..piece.bottom {
-      stands_out(scene, line.mask, line.area, across, down, level)
-    }
-  }
-
-  if every across in piece.left..piece.right {
-    every down in piece.top..piece.bottom {
-      not stands_out(scene, line.mask, line.area, across, down, level)
-    }
-  } {
-    most = (level * scene.visibility - 1) / 100
-    piece_is_between(line, piece, 0, most)
-    mul_monotonic(100 * most, level * scene.visibility - 1, total)
-  }
-}
-
-proof fn uncut_pixels_are_near(mask: Mask, column: Int, row: Int, across: Int, down: Int) {
-  require 0 <= column < mask.width, 0 <= row < mask.height, weight(mask, column, row) > 0
-  require 0 <= across < mask.width, 0 <= down < mask.height, weight(mask, across, down) > 0
-  require is_uncut(mask, :columns, min(column, across), max(column, across) + 1)
-  require is_uncut(mask, :rows, min(row, down), max(row, down) + 1)
-  claim are_near(mask, column, row, across, down)
-
-  side = min(mask.width, mask.height)
-  if mask.height > mask.width {
-    prove is_cut(mask, :rows, (min(row, down) / side + 1) * side)
-    prove every at in min(column, across)..max(column, across) {
-      model.has_weight(mask, :columns, at)
-    }
-  } else {
-    prove is_cut(mask, :columns, (min(column, across) / side + 1) * side)
-    prove every at in min(row, down)..max(row, down) { model.has_weight(mask, :rows, at) }
-  }
-}
-
-pub proof fn sum_has_term(from: Int, at: Int, to: Int, value: fn(Int) -> Int) {
-  require from <= at < to, every each in from..to { value(each) >= 0 }
-  claim range_list(from, to).sum(value) >= value(at)
 }

@@ -1,43 +1,12 @@
-// Why whatever has a score shows in the preview. These are only for proofs.
+// Why whatever has a score shows in the preview.
 
-import ./answer { Imprint }
-import ./image { Mask, Picture }
-import ./lemmas/accounting
-import ./model { Overlay, Scene, Task, is_in_any, is_inside, scaled, weight }
-import ./pieces { Lettering }
-import ./promises { has_clear_neighbor, has_no_lost_stretch, is_changed_in, overlay_of }
-import ./rect { Rect }
-import ./score { Percent }
-
-pub proof fn line_has_its_pieces(task: Task, copies: [Imprint], line: Imprint, covers: [Percent]) {
-  spec level = task.options.min_legibility
-
-  require promises.is_best_placement(copies, line, covers, task), line.legibility >= level
-
-  claim task.scene()
-    .pieces_reach(task.credit, line.area.x, line.area.y, model.tier_count(task.credit), level)
-}
-
-pub proof fn pieces_leave_no_gap(scene: Scene, credit: Mask, line: Rect, level: Int) {
-  require level >= 1, scene.pieces_reach(credit, line.x, line.y, model.tier_count(credit), level)
-  claim has_no_lost_stretch(scene, credit, line, level)
-
-  prove every across in 0..credit.width {
-    every down in 0..credit.height {
-      weight(credit, across, down) == 0
-        or has_clear_neighbor(scene, credit, line, across, down, level)
-    }
-  } by {
-    if weight(credit, across, down) > 0 {
-      pieces.piece_has_clear_pixel(
-        Lettering { scene, mask: credit, area: line },
-        across,
-        down,
-        level,
-      )
-    }
-  }
-}
+import ../answer { Imprint }
+import ../image { Mask, Picture }
+import ../model { Overlay, Scene, Task, is_in_any, is_inside, scaled, weight }
+import ../promises { is_changed_in, overlay_of }
+import ../rect { Rect }
+import ../score { Percent }
+import ./accounting
 
 spec fn is_stamped(after: Picture, scene: Scene, overlay: Overlay) -> Bool {
   after.rgb.size == scene.picture.rgb.size
