@@ -9,10 +9,10 @@ import ./image
 import ./layout { steps }
 import ./lemmas/accounting
 import ./levels { RowLevels }
+import ./measuring { Request }
 import ./model { Task }
 import ./rect { Rect }
 import ./score { Percent }
-import ./survey { Request }
 import ./tally { Tally }
 
 const shifts = steps * steps

@@ -10,6 +10,7 @@ import ./image { Mask, Picture }
 import ./layout { Grid }
 import ./lemmas/accounting
 import ./levels { Scores }
+import ./measuring { Request }
 import ./model { Task }
 import ./options { Options }
 import ./promises
@@ -17,7 +18,7 @@ import ./rect { Rect }
 import ./score { Scorer }
 import ./search
 import ./spots
-import ./survey { Request, Survey }
+import ./survey { Survey }
 import ./tally { slots }
 
 // Returns the best placement, and the backdrop at which the ink turns from white to black.
@@ -119,12 +120,13 @@ spec fn are_found(scores: Scores, request: Request) -> Bool {
     and request.credit.mask == task.credit
     and request.protected == task.protected
     and request.scene(model.pivot(task.picture)) == task.scene()
-    and request.are_losses(scores.lost, model.pivot(task.picture))
+    and survey.are_losses(request, scores.lost, model.pivot(task.picture))
     and scores.spots.size == task.spots().size
     and 1 <= scores.spots.size <= 6
     and every index, spot in scores.spots {
       spot.line.area == task.spots()[index]
-        and request.is_spot(
+        and survey.is_spot(
+          request,
           spot.line.area,
           spot.line.legibility,
           spot.hidden,

@@ -2,11 +2,12 @@ import random
 import ./glance { Glance }
 import ./image { Picture }
 import ./layout { Axis, Shift }
+import ./measuring { Request }
 import ./options { Options }
 import ./plain
 import ./rect { Rect }
 import ./samples { checker, even_mask, flat_picture, gray_picture, points_of, usual }
-import ./survey { Request, Survey }
+import ./survey { Survey }
 
 // The score of a mask that's placed at (10, 10), which is one step into a slack of 80.
 fn score_of(picture: Picture, mask: Mask, hidden: [Rect] = []) -> Percent {

@@ -7,7 +7,7 @@ proof fn scores_are_true(scores: Scores, request: Request) {
   claim scores.are_true()
 
   prove every spot in scores.spots { spot.hidden.is_within(scores.grid) } by {
-    survey.tally_is_within(
+    measuring.tally_is_within(
       request,
       spot.hidden,
       accounting.layer_of(scores.task.scene(), :clarity, [spot.line.area], []),
@@ -49,7 +49,7 @@ proof fn score_is_true(
     == request.points_in(under, column, row, at)
   if at < 81 {
     prove left == task.left(at, column) and top == task.top(at, row)
-    survey.copy_is_in_picture(request, scene.pivot, column, row, at)
+    measuring.copy_is_in_picture(request, scene.pivot, column, row, at)
     accounting.line_hides_points(scene, task.protected, line, task.mark, left, top)
     accounting.points_are_bounded(under, task.mark, left, top)
     accounting.points_are_shown(scene, task.protected, task.mark, left, top)
