@@ -99,54 +99,151 @@ pub fn Request.earned_in(self, area: Rect, pivot: u8) -> Tally {
   earned
 }
 
-// The points in one measure of `area`, which is gone over pixel by pixel.
-pub fn Request.swept(self, area: Rect, pivot: u8, measure: Measure) -> Tally {
-  spec layer = layer_of(@scene(pivot), measure, [area], @protected)
+// The points that each copy would earn in `area`, if all of the visibility were reached there.
+pub fn Request.all_points(self, area: Rect, pivot: u8) -> Tally {
+  spec layer = layer_of(@scene(pivot), :visibility, [area], [])
 
   proved require @is_sound(), area.is_part_of(@picture.width, @picture.height)
-  proved require measure is :clarity
-    or (measure is :shortfall | :loss and plan.is_tiled(area, @picture.width, @picture.height))
-  claim @is_tally_of(result, layer)
+  claim result.is_for(@grid, area) and @has_points_in(result, layer) and @is_tally_of(result, layer)
 
-  holes = stencil.holes_in(@protected, area)
-  in_hole: u8 = if measure is :shortfall { 0 } else { @strength.visibility }
-  var found = @empty_tally(area, proof_only(layer))
-  var rows = Sweep.new(@picture, area, pivot, @strength), block = sweep.block_for(area)
-  while not rows.is_done() {
-    invariant rows.area() == area
-      and rows.scene() == @scene(pivot)
-      and sweep.is_block_for(block, area)
-    invariant found.is_for(@grid, area) and @has_points_in(found, layer.above(rows.top()))
-
-    rows.fill(edit block)
-    spec filled = block
-    for index, hole in holes {
-      invariant every y in filled.y..filled.y + filled.rows {
-        every x in area.x..area.x + area.width {
-          block.value(x, y)
-            == if is_in_any(holes[..index], x, y) { in_hole } else { filled.value(x, y) }
-        }
+  tally = @mark.tally_clear(@grid, area)
+  prove every column in tally.first_column..tally.end_column {
+    every row in tally.first_row..tally.end_row {
+      every at in 0..slots {
+        tally.points(column, row, at) == @points_in(layer, column, row, at)
       }
-
-      block.fill(hole, in_hole)
     }
-
-    if measure is :clarity { block.subtract_from(@strength.visibility, area.width) }
-
-    prove every y in block.y..block.y + block.rows {
-      every x in 0..@picture.width { block.value(x, y) == layer.value(x, y) }
-    } by {
-      prove is_in_any([area], x, y) == block.has_pixel(x, y)
-    }
-
-    @add_block(edit found, block, proof_only(layer), proof_only(area))
+  } by {
+    accounting.clear_points(
+      @scene(pivot),
+      area,
+      @mark.mask,
+      @grid.left(column, at),
+      @grid.top(row, at),
+    )
   }
 
-  proof tally_is_done(self, found, layer, area)
-  found
+  proof tally_is_whole(self, tally, layer, area)
+  tally
 }
 
-pub inline fn Request.empty_tally(self, area: Rect, layer: ProofOnly<Layer>) -> Tally {
+// The points in one measure of `area`, which is gone over pixel by pixel.
+pub fn Request.swept(self, area: Rect, pivot: u8, measure: Measure) -> Tally {
+  proved require @is_sound(), can_sweep(area, measure, @picture)
+  claim @is_tally_of(result, layer_of(@scene(pivot), measure, [area], @protected))
+
+  var pass = Pass.new(self, area, pivot, measure, @protected)
+  while not pass.is_done() {
+    invariant pass.request == self
+      and pass.layer == layer_of(@scene(pivot), measure, [area], @protected)
+
+    pass.advance()
+  }
+
+  pass.finish()
+}
+
+// Only the clarity is cleared from the lanes beyond the area, so the other measures need whole
+// tiles.
+pub spec fn can_sweep(area: Rect, measure: Measure, picture: Picture) -> Bool {
+  area.is_part_of(picture.width, picture.height)
+    and (measure is :clarity
+      or (measure is :shortfall | :loss and plan.is_tiled(area, picture.width, picture.height)))
+}
+
+// Goes down an area a block of rows at a time, and tallies one measure of it.
+pub type Pass {
+  pub readonly request: read Request,
+  pub readonly area: Rect,
+  pub readonly block: Patch,  // The values in the rows that were tallied last.
+  pub readonly layer: ProofOnly<Layer>,
+  measure: Measure,
+  holes: List<Rect>,
+  rows: Sweep,
+  tally: Tally,
+}
+  claim @request.is_sound() and can_sweep(@area, @measure, @request.picture)
+  claim @layer == layer_of(@request.scene(@layer.scene.pivot), @measure, [@area], @layer.holes)
+  claim stencil.are_holes_in(@holes, @layer.holes, @area)
+  claim @rows.area() == @area
+    and @rows.scene() == @layer.scene
+    and sweep.is_block_for(@block, @area)
+  claim @tally.is_for(@request.grid, @area)
+    and @request.has_points_in(@tally, @layer.above(@rows.top()))
+
+// The first row that's still to come.
+pub spec fn Pass.top(self) -> Int { @rows.top() }
+
+pub fn Pass.new(
+  request: Request,
+  area: Rect,
+  pivot: u8,
+  measure: Measure,
+  protected: [Rect],
+) -> Pass {
+  spec layer = layer_of(request.scene(pivot), measure, [area], protected)
+
+  proved require request.is_sound(), can_sweep(area, measure, request.picture)
+  claim result.request == request and result.area == area and result.layer == layer
+  claim result.top() == area.y
+
+  Pass {
+    request,
+    area,
+    block: sweep.block_for(area),
+    layer: proof_only(layer),
+    measure,
+    holes: stencil.holes_in(protected, area),
+    rows: Sweep.new(request.picture, area, pivot, request.strength),
+    tally: request.empty_tally(area, proof_only(layer)),
+  }
+}
+
+pub fn Pass.is_done(self) -> Bool { @rows.is_done() }
+
+// Tallies the next rows, and leaves their values in `block`.
+pub fn Pass.advance(edit self) {
+  proved require not @is_done()
+  claim @request == old @request and @area == old @area and @layer == old @layer
+  claim @block.is_sound() and accounting.is_block_of(@block, @layer)
+  claim @area.y <= @block.y == (old self).top()
+    and @top() == @block.y + @block.rows <= @area.y + @area.height
+
+  visibility = @request.strength.visibility
+  in_hole: u8 = if @measure is :shortfall { 0 } else { visibility }
+  @rows.fill(edit @block)
+  spec filled = @block
+  for index, hole in @holes {
+    invariant every y in filled.y..filled.y + filled.rows {
+      every x in @area.x..@area.x + @area.width {
+        @block.value(x, y)
+          == if is_in_any(@holes[..index], x, y) { in_hole } else { filled.value(x, y) }
+      }
+    }
+
+    @block.fill(hole, in_hole)
+  }
+
+  if @measure is :clarity { @block.subtract_from(visibility, @area.width) }
+
+  prove every y in @block.y..@block.y + @block.rows {
+    every x in 0..@request.picture.width { @block.value(x, y) == @layer.value(x, y) }
+  } by {
+    prove is_in_any([@area], x, y) == @block.has_pixel(x, y)
+  }
+
+  @request.add_block(edit @tally, @block, @layer, proof_only(@area))
+}
+
+pub fn Pass.finish(take self) -> Tally {
+  proved require @is_done()
+  claim (old @request).is_tally_of(result, old @layer)
+
+  proof tally_is_done(@request, @tally, @layer, @area)
+  @tally
+}
+
+inline fn Request.empty_tally(self, area: Rect, layer: ProofOnly<Layer>) -> Tally {
   proved require layer.areas == [area], area.is_part_of(@picture.width, @picture.height)
   proved require @is_sound()
   claim result.is_for(@grid, area) and @has_points_in(result, layer.above(area.y))
@@ -169,7 +266,7 @@ pub inline fn Request.empty_tally(self, area: Rect, layer: ProofOnly<Layer>) -> 
 }
 
 // Adds the next rows of `layer`, which `block` has, to a tally of those above.
-pub inline fn Request.add_block(
+inline fn Request.add_block(
   self,
   edit tally: Tally,
   block: Patch,
@@ -220,32 +317,4 @@ pub inline fn Request.add_block(
       )
     }
   }
-}
-
-// The points that each copy would earn in `area`, if all of the visibility were reached there.
-pub fn Request.all_points(self, area: Rect, pivot: u8) -> Tally {
-  spec layer = layer_of(@scene(pivot), :visibility, [area], [])
-
-  proved require @is_sound(), area.is_part_of(@picture.width, @picture.height)
-  claim result.is_for(@grid, area) and @has_points_in(result, layer) and @is_tally_of(result, layer)
-
-  tally = @mark.tally_clear(@grid, area)
-  prove every column in tally.first_column..tally.end_column {
-    every row in tally.first_row..tally.end_row {
-      every at in 0..slots {
-        tally.points(column, row, at) == @points_in(layer, column, row, at)
-      }
-    }
-  } by {
-    accounting.clear_points(
-      @scene(pivot),
-      area,
-      @mark.mask,
-      @grid.left(column, at),
-      @grid.top(row, at),
-    )
-  }
-
-  proof tally_is_whole(self, tally, layer, area)
-  tally
 }

@@ -10,14 +10,13 @@ import ./glance { Glance }
 import ./layout { steps }
 import ./lemmas/accounting { Layer, layer_of }
 import ./levels { Spot }
-import ./measuring { Request }
-import ./model { Scene, is_in_any }
+import ./measuring { Pass, Request }
+import ./model { Scene }
 import ./pieces { Lettering, Reader }
 import ./plan { Flags }
 import ./promises
 import ./rect { Rect }
 import ./score { Percent }
-import ./sweep { Sweep }
 import ./tally { Measure, Tally, slots, total_points }
 
 pub data Survey {
@@ -262,31 +261,14 @@ fn busy_spot(request: Request, area: Rect, pivot: u8) -> Finding {
   claim is_spot(request, area, result.legibility, result.tally, pivot)
 
   var reader = Reader.new(request.credit, proof_only(line))
-  var hidden = request.empty_tally(area, proof_only(layer))
-  var rows = Sweep.new(request.picture, area, pivot, request.strength)
-  var block = sweep.block_for(area)
-  while not rows.is_done() {
-    invariant rows.area() == area
-      and rows.scene() == request.scene(pivot)
-      and sweep.is_block_for(block, area)
+  var pass = Pass.new(request, area, pivot, :clarity, [])
+  while not pass.is_done() {
+    invariant pass.request == request and pass.area == area and pass.layer == layer
+    invariant reader.has_read(line, pass.top() - area.y)
 
-    // Both the tally and the reader have the rows above the next block.
-    invariant hidden.is_for(request.grid, area)
-      and request.has_points_in(hidden, layer.above(rows.top()))
-    invariant reader.has_read(line, rows.top() - area.y)
-
-    rows.fill(edit block)
-    block.subtract_from(request.strength.visibility, area.width)
-    prove every y in block.y..block.y + block.rows {
-      every x in 0..request.picture.width { block.value(x, y) == layer.value(x, y) }
-    } by {
-      prove is_in_any([area], x, y) == (area.x <= x < area.x + area.width)
-    }
-
-    reader.add_block(request.credit, area, block, proof_only(line))
-    request.add_block(edit hidden, block, proof_only(layer), proof_only(area))
+    pass.advance()
+    reader.add_block(request.credit, area, pass.block, proof_only(line))
   }
 
-  proof measuring.tally_is_done(request, hidden, layer, area)
-  Finding { tally: hidden, legibility: reader.line_score(request.credit, proof_only(line)) }
+  Finding { legibility: reader.line_score(request.credit, proof_only(line)), tally: pass.finish() }
 }

@@ -59,7 +59,7 @@ pub proof fn tally_is_within(request: Request, tally: Tally, layer: Layer) {
   }
 }
 
-pub proof fn tally_is_done(request: Request, tally: Tally, layer: Layer, area: Rect) {
+proof fn tally_is_done(request: Request, tally: Tally, layer: Layer, area: Rect) {
   require request.is_sound(),
     layer.areas == [area],
     tally.is_for(request.grid, area),
