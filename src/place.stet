@@ -124,13 +124,6 @@ spec fn are_found(scores: Scores, request: Request) -> Bool {
     and scores.spots.size == task.spots().size
     and 1 <= scores.spots.size <= 6
     and every index, spot in scores.spots {
-      spot.line.area == task.spots()[index]
-        and survey.is_spot(
-          request,
-          spot.line.area,
-          spot.line.legibility,
-          spot.hidden,
-          model.pivot(task.picture),
-        )
+      survey.is_spot(request, spot, task.spots()[index], model.pivot(task.picture))
     }
 }

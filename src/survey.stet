@@ -16,7 +16,6 @@ import ./pieces { Lettering, Reader }
 import ./plan { Flags }
 import ./promises
 import ./rect { Rect }
-import ./score { Percent }
 import ./tally { Measure, Tally, slots, total_points }
 
 pub data Survey {
@@ -24,20 +23,12 @@ pub data Survey {
   spots: List<Spot> = [],
 }
 
-// The points that the mark loses in one area. If that's a spot, it has the credit line's score too.
-type Finding { tally: Tally, legibility: Percent = 0 }
-
-// The line has its true score, and the tally has the clarity that it would hide.
-pub spec fn is_spot(
-  request: Request,
-  area: Rect,
-  legibility: Int,
-  hidden: Tally,
-  pivot: u8,
-) -> Bool {
+// The line is at `area` and has its true score, and the tally has the clarity that it would hide.
+pub spec fn is_spot(request: Request, spot: Spot, area: Rect, pivot: u8) -> Bool {
   opaque
-  legibility == request.scene(pivot).line_score(request.credit.mask, area.x, area.y)
-    and request.is_tally_of(hidden, layer_of(request.scene(pivot), :clarity, [area], []))
+  spot.line.area == area
+    and spot.line.legibility == request.scene(pivot).line_score(request.credit.mask, area.x, area.y)
+    and request.is_tally_of(spot.hidden, layer_of(request.scene(pivot), :clarity, [area], []))
 }
 
 // What the tallies take from each copy leaves its true points, without the credit line.
@@ -73,70 +64,55 @@ pub fn Survey.new(seen: Glance, request: Request) -> Survey {
   claim are_losses(request, result.lost, seen.pivot)
   claim result.spots.size == request.spots.size
   claim every index, spot in result.spots {
-    spot.line.area == request.spots[index]
-      and is_spot(request, spot.line.area, spot.line.legibility, spot.hidden, seen.pivot)
+    is_spot(request, spot, request.spots[index], seen.pivot)
   }
 
   (width, height) = (request.picture.width, request.picture.height)
   busy = Flags { width, height, values: seen.busy_tiles(request.strength) }
   prove are_busy(busy, request.scene(seen.pivot))
-  jobs = jobs_for(request, busy, seen.pivot)
-
-  // The small jobs come last, to even out the threads' shares.
-  first_spot = jobs.busy.size + jobs.protected.size
-  findings = parallel.filled_by(
-    first_spot + request.spots.size,
-    index => finding_at(request, jobs, index, busy, seen.pivot),
-  )
+  areas = loss_areas(request, busy, seen.pivot)
+  jobs = jobs_for(areas, request.spots)
+  findings = parallel.map(jobs, job => job.run(request, busy, seen.pivot))
   spec found = findings
-  prove every index in 0..found.size { is_finding(request, found[index], jobs, index, seen.pivot) }
+  prove every index in 0..found.size { jobs[index].gives(found[index], request, seen.pivot) }
 
   var survey = Survey {}
   for index, finding in take findings {
-    invariant survey.lost.size == min(index, first_spot)
-      and survey.spots.size == max(index - first_spot, 0)
+    invariant survey.lost.size == min(index, areas.count())
+      and survey.spots.size == max(index - areas.count(), 0)
     invariant every done, tally in survey.lost {
-      request.is_tally_of(tally, layer_at(request, jobs, done, seen.pivot))
+      request.is_tally_of(tally, jobs[done].layer(request, seen.pivot))
     }
 
     invariant every done, spot in survey.spots {
-      spot.line.area == request.spots[done]
-        and is_spot(request, spot.line.area, spot.line.legibility, spot.hidden, seen.pivot)
+      is_spot(request, spot, request.spots[done], seen.pivot)
     }
 
-    Finding { tally, legibility } = take finding
-    if index < first_spot {
-      survey.lost.push(tally)
-    } else {
-      line = Imprint { area: request.spots[index - first_spot], legibility }
-      survey.spots.push(Spot { line, hidden: tally })
+    match take finding {
+      :lost(tally) => survey.lost.push(tally)
+      :spot(spot) => survey.spots.push(spot)
     }
   }
 
-  proof losses_are_all_found(request, jobs, survey.lost, seen.pivot)
+  proof losses_are_all_found(request, areas, jobs, survey.lost, seen.pivot)
   survey
 }
 
-// The areas where the mark loses points. They're numbered in this order, and the spots come next.
-// If the whole picture is swept, that takes care of the protected pixels too.
-type Jobs { busy: List<Rect>, protected: List<Rect>, is_whole: Bool = false }
+// The areas where the mark loses points. A protected pixel loses all of them, but the shortfall
+// leaves it to the `protected` areas. If the whole picture is swept, it's measured by its loss
+// instead, which takes in the protected pixels too.
+type LossAreas { busy: List<Rect>, measure: Measure, protected: List<Rect> }
 
-// A protected pixel loses all of its points, but those are left to other jobs unless the whole
-// picture is swept.
-fn measure_of(is_whole: Bool) -> Measure {
-  if is_whole { :loss } else { :shortfall }
-}
+spec fn LossAreas.count(self) -> Int { @busy.size + @protected.size }
 
 // Beyond this many, the parts of the protected areas take longer to find than a sweep does.
 const most_parts = 512
 
 // Each area gets a tally of all the copies that can reach it. If there would be too many, the whole
 // picture is swept in a few bands instead.
-fn jobs_for(request: Request, busy: Flags, pivot: u8) -> Jobs {
+fn loss_areas(request: Request, busy: Flags, pivot: u8) -> LossAreas {
   proved require request.is_sound(), are_busy(busy, request.scene(pivot))
-  claim every area in result.busy {
-    plan.is_tiled(area, request.picture.width, request.picture.height)
-  }
+  claim every area in result.busy { measuring.can_sweep(area, result.measure, request.picture) }
 
   claim every area in result.protected {
     area.is_part_of(request.picture.width, request.picture.height)
@@ -145,7 +121,7 @@ fn jobs_for(request: Request, busy: Flags, pivot: u8) -> Jobs {
   claim rect.are_apart(result.busy, 0) and rect.are_apart(result.protected, 0)
   claim accounting.hold_all_losses(
     request.scene(pivot),
-    measure_of(result.is_whole),
+    result.measure,
     result.busy,
     request.protected,
     result.protected,
@@ -157,11 +133,11 @@ fn jobs_for(request: Request, busy: Flags, pivot: u8) -> Jobs {
     areas = busy.cover()
     prove accounting.is_calm_outside(request.scene(pivot), areas)
     if tally.are_small(request.grid, areas + parts) {
-      return Jobs { busy: areas, protected: parts }
+      return LossAreas { busy: areas, measure: :shortfall, protected: parts }
     }
   }
 
-  Jobs { busy: plan.bands(width, height), protected: [], is_whole: true }
+  LossAreas { busy: plan.bands(width, height), measure: :loss, protected: [] }
 }
 
 // The flags are set wherever the visibility isn't reached.
@@ -176,59 +152,68 @@ spec fn are_busy(flags: Flags, scene: Scene) -> Bool {
     }
 }
 
-// What's lost in the area with that number.
-spec fn layer_at(request: Request, jobs: Jobs, index: Int, pivot: u8) -> Layer {
-  if jobs.busy.get(index) is some(area) {
-    return layer_of(request.scene(pivot), measure_of(jobs.is_whole), [area], request.protected)
-  }
+// The three kinds of work that the threads share.
+type Job = busy(area: Rect, measure: Measure) | protected(area: Rect) | spot(area: Rect)
 
-  layer_of(
-    request.scene(pivot),
-    :visibility,
-    if jobs.protected.get(index - jobs.busy.size) is some(area) { [area] } else { [] },
-    [],
-  )
+// The points that the mark loses in an area, or what the credit line scores and hides at a spot.
+type Finding = lost(Tally) | spot(Spot)
+
+// The small jobs come last, to even out the threads' shares.
+fn jobs_for(areas: LossAreas, spots: [Rect]) -> List<Job> {
+  claim are_jobs_for(result, areas, spots)
+
+  areas.busy.map(area => Job.busy(area, areas.measure))
+    + areas.protected.map(area => Job.protected(area))
+    + spots.map(area => Job.spot(area))
 }
 
-spec fn is_finding(request: Request, finding: Finding, jobs: Jobs, index: Int, pivot: u8) -> Bool {
-  if request.spots.get(index - jobs.busy.size - jobs.protected.size) is some(area) {
-    is_spot(request, area, finding.legibility, finding.tally, pivot)
-  } else {
-    request.is_tally_of(finding.tally, layer_at(request, jobs, index, pivot))
+spec fn are_jobs_for(jobs: [Job], areas: LossAreas, spots: [Rect]) -> Bool {
+  jobs.size == areas.count() + spots.size and every index, job in jobs {
+    match job {
+      :busy(area, measure) => areas.busy.get(index) == area and measure == areas.measure
+      :protected(area) => areas.protected.get(index - areas.busy.size) == area
+      :spot(area) => spots.get(index - areas.count()) == area
+    }
   }
 }
 
-fn finding_at(request: Request, jobs: Jobs, index: Size, busy: Flags, pivot: u8) -> Finding {
-  proved require request.is_sound(),
-    are_busy(busy, request.scene(pivot)),
-    index < jobs.busy.size + jobs.protected.size + request.spots.size
-  proved require every area in jobs.busy {
-    plan.is_tiled(area, request.picture.width, request.picture.height)
+// What the job's tally counts.
+spec fn Job.layer(self, request: Request, pivot: u8) -> Layer {
+  match self {
+    :busy(area, measure) => layer_of(request.scene(pivot), measure, [area], request.protected)
+    :protected(area) => layer_of(request.scene(pivot), :visibility, [area], [])
+    :spot(area) => layer_of(request.scene(pivot), :clarity, [area], [])
   }
-
-  proved require every area in jobs.protected {
-    area.is_part_of(request.picture.width, request.picture.height)
-  }
-
-  proved require every spot in request.spots {
-    promises.fits(spot, request.credit.mask, request.picture.width, request.picture.height)
-  }
-
-  claim is_finding(request, result, jobs, index, pivot)
-
-  if jobs.busy.get(index) is some(area) {
-    return Finding { tally: request.swept(area, pivot, measure_of(jobs.is_whole)) }
-  }
-
-  if jobs.protected.get(index - jobs.busy.size) is some(area) {
-    return Finding { tally: request.all_points(area, pivot) }
-  }
-
-  spot = request.spots[index - jobs.busy.size - jobs.protected.size]
-  if busy.any_in(spot) { busy_spot(request, spot, pivot) } else { calm_spot(request, spot, pivot) }
 }
 
-fn calm_spot(request: Request, area: Rect, pivot: u8) -> Finding {
+spec fn Job.gives(self, finding: Finding, request: Request, pivot: u8) -> Bool {
+  match finding {
+    :lost(tally) => self is not :spot(_) and request.is_tally_of(tally, @layer(request, pivot))
+    :spot(spot) => self is :spot(area) and is_spot(request, spot, area, pivot)
+  }
+}
+
+fn Job.run(self, request: Request, busy: Flags, pivot: u8) -> Finding {
+  spec picture = request.picture
+
+  proved require request.is_sound(), are_busy(busy, request.scene(pivot))
+  proved require match self {
+    :busy(area, measure) => measuring.can_sweep(area, measure, picture)
+    :protected(area) => area.is_part_of(picture.width, picture.height)
+    :spot(area) => promises.fits(area, request.credit.mask, picture.width, picture.height)
+  }
+
+  claim @gives(result, request, pivot)
+
+  match self {
+    :busy(area, measure) => :lost(request.swept(area, pivot, measure))
+    :protected(area) => :lost(request.all_points(area, pivot))
+    :spot(area) if busy.any_in(area) => :spot(busy_spot(request, area, pivot))
+    :spot(area) => :spot(calm_spot(request, area, pivot))
+  }
+}
+
+fn calm_spot(request: Request, area: Rect, pivot: u8) -> Spot {
   spec scene = request.scene(pivot)
 
   proved require request.is_sound(),
@@ -237,7 +222,7 @@ fn calm_spot(request: Request, area: Rect, pivot: u8) -> Finding {
     every x in area.x..area.x + area.width { scene.clarity(x, y) == scene.visibility }
   }
 
-  claim is_spot(request, area, result.legibility, result.tally, pivot)
+  claim is_spot(request, result, area, pivot)
 
   tally = request.all_points(area, pivot)
   proof measuring.tally_is_same(
@@ -249,16 +234,17 @@ fn calm_spot(request: Request, area: Rect, pivot: u8) -> Finding {
   )
   proof accounting.calm_line_has_best_points(scene, request.credit.mask, area.x, area.y)
   proof pieces.calm_pieces_cost_nothing(Lettering { scene, mask: request.credit.mask, area })
-  Finding { tally, legibility: request.credit.legibility(request.credit.best_points) }
+  legibility = request.credit.legibility(request.credit.best_points)
+  Spot { line: Imprint { area, legibility }, hidden: tally }
 }
 
-fn busy_spot(request: Request, area: Rect, pivot: u8) -> Finding {
+fn busy_spot(request: Request, area: Rect, pivot: u8) -> Spot {
   spec layer = layer_of(request.scene(pivot), :clarity, [area], [])
   spec line = Lettering { scene: request.scene(pivot), mask: request.credit.mask, area }
 
   proved require request.is_sound(),
     promises.fits(area, request.credit.mask, request.picture.width, request.picture.height)
-  claim is_spot(request, area, result.legibility, result.tally, pivot)
+  claim is_spot(request, result, area, pivot)
 
   var reader = Reader.new(request.credit, proof_only(line))
   var pass = Pass.new(request, area, pivot, :clarity, [])
@@ -270,5 +256,6 @@ fn busy_spot(request: Request, area: Rect, pivot: u8) -> Finding {
     reader.add_block(request.credit, area, pass.block, proof_only(line))
   }
 
-  Finding { legibility: reader.line_score(request.credit, proof_only(line)), tally: pass.finish() }
+  legibility = reader.line_score(request.credit, proof_only(line))
+  Spot { line: Imprint { area, legibility }, hidden: pass.finish() }
 }

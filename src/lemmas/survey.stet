@@ -2,22 +2,28 @@
 
 part of survey
 
-proof fn losses_are_all_found(request: Request, jobs: Jobs, lost: [Tally], pivot: u8) {
+proof fn losses_are_all_found(
+  request: Request,
+  areas: LossAreas,
+  jobs: [Job],
+  lost: [Tally],
+  pivot: u8,
+) {
   spec scene = request.scene(pivot)
-  spec measure = measure_of(jobs.is_whole)
+  spec measure = areas.measure
 
-  require request.is_sound(), lost.size == jobs.busy.size + jobs.protected.size
+  require request.is_sound(), are_jobs_for(jobs, areas, request.spots), lost.size == areas.count()
   require every index, tally in lost {
-    request.is_tally_of(tally, layer_at(request, jobs, index, pivot))
+    request.is_tally_of(tally, jobs[index].layer(request, pivot))
   }
 
-  require rect.are_apart(jobs.busy, 0), rect.are_apart(jobs.protected, 0)
-  require accounting.hold_all_losses(scene, measure, jobs.busy, request.protected, jobs.protected)
+  require rect.are_apart(areas.busy, 0), rect.are_apart(areas.protected, 0)
+  require accounting.hold_all_losses(scene, measure, areas.busy, request.protected, areas.protected)
 
   claim are_losses(request, lost, pivot)
 
   prove every index in 0..lost.size { lost[index].is_within(request.grid) } by {
-    measuring.tally_is_within(request, lost[index], layer_at(request, jobs, index, pivot))
+    measuring.tally_is_within(request, lost[index], jobs[index].layer(request, pivot))
   }
 
   prove every column in 0..request.grid.across.count {
@@ -39,18 +45,18 @@ proof fn losses_are_all_found(request: Request, jobs: Jobs, lost: [Tally], pivot
   } by {
     prove every index in 0..lost.size {
       lost[index].points(column, row, at)
-        == request.points_in(layer_at(request, jobs, index, pivot), column, row, at)
+        == request.points_in(jobs[index].layer(request, pivot), column, row, at)
     }
 
     if at < steps * steps {
       measuring.copy_is_in_picture(request, pivot, column, row, at)
-      losses_add_up(request, jobs, lost, pivot, column, row, at, lost.size)
+      losses_add_up(request, areas, jobs, lost, pivot, column, row, at, lost.size)
       accounting.losses_leave_points(
         scene,
         measure,
-        jobs.busy,
+        areas.busy,
         request.protected,
-        jobs.protected,
+        areas.protected,
         request.mark.mask,
         request.grid.left(column, at),
         request.grid.top(row, at),
@@ -62,7 +68,8 @@ proof fn losses_are_all_found(request: Request, jobs: Jobs, lost: [Tally], pivot
 // The first `count` tallies have a copy's points in all of their areas.
 proof fn losses_add_up(
   request: Request,
-  jobs: Jobs,
+  areas: LossAreas,
+  jobs: [Job],
   lost: [Tally],
   pivot: u8,
   column: Int,
@@ -73,17 +80,17 @@ proof fn losses_add_up(
   spec scene = request.scene(pivot)
   spec left = request.grid.left(column, at)
   spec top = request.grid.top(row, at)
-  spec measure = measure_of(jobs.is_whole)
-  spec short = layer_of(scene, measure, jobs.busy[..min(count, jobs.busy.size)], request.protected)
-  spec hidden = layer_of(scene, :visibility, jobs.protected[..max(count - jobs.busy.size, 0)], [])
+  spec measure = areas.measure
+  spec short =
+    layer_of(scene, measure, areas.busy[..min(count, areas.busy.size)], request.protected)
+  spec hidden = layer_of(scene, :visibility, areas.protected[..max(count - areas.busy.size, 0)], [])
 
-  require 0 <= count <= lost.size,
-    lost.size == jobs.busy.size + jobs.protected.size,
-    at < steps * steps
-  require rect.are_apart(jobs.busy, 0), rect.are_apart(jobs.protected, 0)
+  require 0 <= count <= lost.size, lost.size == areas.count(), at < steps * steps
+  require are_jobs_for(jobs, areas, request.spots)
+  require rect.are_apart(areas.busy, 0), rect.are_apart(areas.protected, 0)
   require every index in 0..lost.size {
     lost[index].points(column, row, at)
-      == request.points_in(layer_at(request, jobs, index, pivot), column, row, at)
+      == request.points_in(jobs[index].layer(request, pivot), column, row, at)
   }
 
   claim total_points(lost[..count], column, row, at)
@@ -94,12 +101,12 @@ proof fn losses_add_up(
   if count == 0 {
     accounting.nothing_has_no_points(short, request.mark.mask, left, top)
   } else {
-    losses_add_up(request, jobs, lost, pivot, column, row, at, count - 1)
-    if count <= jobs.busy.size {
+    losses_add_up(request, areas, jobs, lost, pivot, column, row, at, count - 1)
+    if count <= areas.busy.size {
       accounting.area_adds_its_points(
         scene,
         measure,
-        jobs.busy,
+        areas.busy,
         count - 1,
         request.protected,
         request.mark.mask,
@@ -110,8 +117,8 @@ proof fn losses_add_up(
       accounting.area_adds_its_points(
         scene,
         :visibility,
-        jobs.protected,
-        count - 1 - jobs.busy.size,
+        areas.protected,
+        count - 1 - areas.busy.size,
         [],
         request.mark.mask,
         left,
