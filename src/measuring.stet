@@ -135,7 +135,9 @@ pub fn Request.swept(self, area: Rect, pivot: u8, measure: Measure) -> Tally {
   var pass = Pass.new(self, area, pivot, measure, @protected)
   while not pass.is_done() {
     invariant pass.request == self
+      and pass.area == area
       and pass.layer == layer_of(@scene(pivot), measure, [area], @protected)
+    decreases area.y + area.height - pass.top()
 
     pass.advance()
   }
@@ -206,7 +208,8 @@ pub fn Pass.advance(edit self) {
   proved require not @is_done()
   claim @request == old @request and @area == old @area and @layer == old @layer
   claim @block.is_sound() and accounting.is_block_of(@block, @layer)
-  claim @area.y <= @block.y == (old self).top()
+  claim @area.y <= (old self).top() < @top()
+    and @block.y == (old self).top()
     and @top() == @block.y + @block.rows <= @area.y + @area.height
 
   visibility = @request.strength.visibility

@@ -72,7 +72,10 @@ pub fn Survey.new(seen: Glance, request: Request) -> Survey {
   prove are_busy(busy, request.scene(seen.pivot))
   areas = loss_areas(request, busy, seen.pivot)
   jobs = jobs_for(areas, request.spots)
-  findings = parallel.map(jobs, job => job.run(request, busy, seen.pivot))
+  prove every job in jobs { job.is_for(request) }
+
+  // With `parallel.map`, a caller's proof can't get past this (slow/as_a_proved_package.sh).
+  findings = parallel.filled_by(jobs.size, index => jobs[index].run(request, busy, seen.pivot))
   spec found = findings
   prove every index in 0..found.size { jobs[index].gives(found[index], request, seen.pivot) }
 
@@ -177,6 +180,16 @@ spec fn are_jobs_for(jobs: [Job], areas: LossAreas, spots: [Rect]) -> Bool {
   }
 }
 
+// The job's area is one that can be measured in the request's picture.
+spec fn Job.is_for(self, request: Request) -> Bool {
+  spec picture = request.picture
+  match self {
+    :busy(area, measure) => measuring.can_sweep(area, measure, picture)
+    :protected(area) => area.is_part_of(picture.width, picture.height)
+    :spot(area) => promises.fits(area, request.credit.mask, picture.width, picture.height)
+  }
+}
+
 // What the job's tally counts.
 spec fn Job.layer(self, request: Request, pivot: u8) -> Layer {
   match self {
@@ -194,15 +207,7 @@ spec fn Job.gives(self, finding: Finding, request: Request, pivot: u8) -> Bool {
 }
 
 fn Job.run(self, request: Request, busy: Flags, pivot: u8) -> Finding {
-  spec picture = request.picture
-
-  proved require request.is_sound(), are_busy(busy, request.scene(pivot))
-  proved require match self {
-    :busy(area, measure) => measuring.can_sweep(area, measure, picture)
-    :protected(area) => area.is_part_of(picture.width, picture.height)
-    :spot(area) => promises.fits(area, request.credit.mask, picture.width, picture.height)
-  }
-
+  proved require request.is_sound(), are_busy(busy, request.scene(pivot)), @is_for(request)
   claim @gives(result, request, pivot)
 
   match self {
@@ -251,6 +256,7 @@ fn busy_spot(request: Request, area: Rect, pivot: u8) -> Spot {
   while not pass.is_done() {
     invariant pass.request == request and pass.area == area and pass.layer == layer
     invariant reader.has_read(line, pass.top() - area.y)
+    decreases area.y + area.height - pass.top()
 
     pass.advance()
     reader.add_block(request.credit, area, pass.block, proof_only(line))
