@@ -151,7 +151,12 @@ pub fn stamp(
     // The line scores no more than any piece, and each piece has a pixel that's as clear as its
     // mean.
     stretches.line_has_its_pieces(task, result.copies, result.credit, result.covers)
-    stretches.pieces_leave_no_gap(task.scene(), credit, result.credit.area, options.min_legibility)
+    stretches.pieces_leave_no_lost_stretch(
+      task.scene(),
+      credit,
+      result.credit.area,
+      options.min_legibility,
+    )
   }
 
   // A preview is never the original: the credit line changes some pixel, and so does each copy.

@@ -96,9 +96,8 @@ pub spec fn are_dabs_for(
   first: Int,
 ) -> Bool {
   coverage.size == lanes * dabs.size and every index in max(first, 0)..dabs.size {
-    spec covered = coverage[lanes * index..][..lanes]
-    (every k in 0..64 { covered[k] == 0 })
-      or dabs[index].is_for(scene, x + lanes * index, y, covered)
+    spec loaded = coverage[lanes * index..][..lanes]
+    (every k in 0..64 { loaded[k] == 0 }) or dabs[index].is_for(scene, x + lanes * index, y, loaded)
   }
 }
 
@@ -125,7 +124,7 @@ pub inline fn blend_row(
     invariant every at in 3 * lanes * index..rgb.size { rgb[at] == (old rgb)[at] }
 
     spec start = 3 * lanes * index
-    spec covered = coverage[lanes * index..][..lanes]
+    spec loaded = coverage[lanes * index..][..lanes]
     if not is_zero(load(coverage, lanes * index)) {
       blend(edit rgb, 3 * lanes * index, dabs[index])
       prove every at in start..min(start + 3 * lanes, rgb.size) {
@@ -136,7 +135,7 @@ pub inline fn blend_row(
           scene,
           x + lanes * index,
           y,
-          covered,
+          loaded,
           (old rgb)[at],
           (at - start) / 3,
         )

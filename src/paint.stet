@@ -51,10 +51,10 @@ spec fn Job.after(self, at: Int) -> Int {
 
 // The part of a region that's in one band. Its scan also needs rows from the bands above and below,
 // so their brightness is saved before anything is painted.
-type Piece { area: Rect, above: List<u8>, below: List<u8> }
+type Section { area: Rect, above: List<u8>, below: List<u8> }
 
-// The piece is in the band from row `top` up to `bottom`, and has the rows that it needs.
-spec fn Piece.is_in_band(self, picture: Picture, top: Int, bottom: Int) -> Bool {
+// The section is in the band from row `top` up to `bottom`, and has the rows that it needs.
+spec fn Section.is_in_band(self, picture: Picture, top: Int, bottom: Int) -> Bool {
   0 <= top <= @area.y
     and @area.y + @area.height <= bottom <= picture.height
     and @area.is_within(picture.width, picture.height)
@@ -68,22 +68,26 @@ spec fn Piece.is_in_band(self, picture: Picture, top: Int, bottom: Int) -> Bool 
     )
 }
 
-// The pieces take in all that's covered in a band, and painting one can't affect another.
-spec fn Job.is_band_cut(self, pieces: [Piece], top: Int, bottom: Int) -> Bool {
+// The sections take in all that's stamped in a band, and painting one can't affect another.
+spec fn Job.is_band_cut(self, sections: [Section], top: Int, bottom: Int) -> Bool {
   opaque
-  (every piece in pieces {
-    piece.is_in_band(@original, top, bottom) and stencil.is_cut_out(@overlay(), piece.area)
+  (every section in sections {
+    section.is_in_band(@original, top, bottom) and stencil.is_cut_out(@overlay(), section.area)
   })
-    and (every later in 0..pieces.size {
-      every earlier in 0..later { pieces[earlier].area.is_apart_from(pieces[later].area, halo) }
+    and (every later in 0..sections.size {
+      every earlier in 0..later {
+        sections[earlier].area.is_apart_from(sections[later].area, halo)
+      }
     })
     and every y in top..bottom {
-      every x in 0..@width { @overlay().coverage(x, y) == 0 or is_in_pieces(pieces, x, y) }
+      every x in 0..@width {
+        @overlay().coverage(x, y) == 0 or is_in_sections(sections, x, y)
+      }
     }
 }
 
-spec fn is_in_pieces(pieces: [Piece], x: Int, y: Int) -> Bool {
-  any piece in pieces { is_inside(piece.area, x, y) }
+spec fn is_in_sections(sections: [Section], x: Int, y: Int) -> Bool {
+  any section in sections { is_inside(section.area, x, y) }
 }
 
 pub fn paint(
@@ -125,7 +129,7 @@ pub fn paint(
         protected,
       )
   } by {
-    covered_may_change(
+    masked_may_change(
       column_of(at, picture.width),
       row_of(at, picture.width),
       mark,
@@ -154,11 +158,11 @@ pub fn paint(
   stamped = job.copies + [line]
   areas = regions.around(stamped)
   cuts = regions.cuts(areas, height)
-  pieces = parallel.filled_by(cuts.size - 1, index => {
-    job.pieces_of(picture, areas, cuts[index], cuts[index + 1])
+  sections = parallel.filled_by(cuts.size - 1, index => {
+    job.sections_of(picture, areas, cuts[index], cuts[index + 1])
   })
 
-  job.paint_bands(edit picture.rgb, cuts, pieces)
+  job.paint_bands(edit picture.rgb, cuts, sections)
 }
 
 spec fn Job.are_regions(self, areas: [Rect]) -> Bool {
@@ -169,27 +173,27 @@ spec fn Job.are_regions(self, areas: [Rect]) -> Bool {
     }
 }
 
-fn Job.pieces_of(self, picture: Picture, areas: [Rect], top: Int, bottom: Int) -> List<Piece> {
+fn Job.sections_of(self, picture: Picture, areas: [Rect], top: Int, bottom: Int) -> List<Section> {
   proved require picture == @original, @are_regions(areas), 0 <= top <= bottom <= @height
   claim @is_band_cut(result, top, bottom)
 
   band = Rect { x: 0, y: top, width: @width, height: bottom - top }
-  var pieces = List<Piece>()
+  var sections = List<Section>()
   for index, region in areas {
-    invariant every piece in pieces {
-      every later in index..areas.size { piece.area.is_apart_from(areas[later], halo) }
+    invariant every section in sections {
+      every later in index..areas.size { section.area.is_apart_from(areas[later], halo) }
     }
 
     invariant every done in 0..index {
       if areas[done].overlap(band) is some(part) {
-        any piece in pieces { piece.area == part }
+        any section in sections { section.area == part }
       }
     }
 
     area = region.overlap(band) else continue
     prove stencil.is_uncut(@line, area)
     prove every each in @copies { stencil.is_uncut(each, area) }
-    pieces.push(Piece {
+    sections.push(Section {
       area,
       above: brightness_rows(picture, area, max(area.y - halo, 0), top),
       below: brightness_rows(picture, area, bottom, min(area.bottom() + halo, picture.height)),
@@ -197,12 +201,14 @@ fn Job.pieces_of(self, picture: Picture, areas: [Rect], top: Int, bottom: Int) -
   }
 
   prove every y in top..bottom {
-    every x in 0..@width { @overlay().coverage(x, y) == 0 or is_in_pieces(pieces, x, y) }
+    every x in 0..@width {
+      @overlay().coverage(x, y) == 0 or is_in_sections(sections, x, y)
+    }
   } by {
-    covered_is_in_region(self, areas, x, y)
+    masked_is_in_region(self, areas, x, y)
   }
 
-  pieces
+  sections
 }
 
 // The rows from `top` up to `bottom`, as a scan of `area` asks for them.
@@ -227,45 +233,45 @@ simd fn brightness_rows(picture: Picture, area: Rect, top: Int, bottom: Int) -> 
   rows
 }
 
-fn Job.paint_bands(self, edit rgb: [u8], cuts: [Int], pieces: [List<Piece>]) {
+fn Job.paint_bands(self, edit rgb: [u8], cuts: [Int], sections: [List<Section>]) {
   proved require rgb == @original.rgb,
-    cuts.size == pieces.size + 1,
+    cuts.size == sections.size + 1,
     cuts[0] == 0,
-    cuts[pieces.size] == @height
-  proved require every index in 0..pieces.size {
+    cuts[sections.size] == @height
+  proved require every index in 0..sections.size {
     0 <= cuts[index] <= cuts[index + 1] <= @height
-      and @is_band_cut(pieces[index], cuts[index], cuts[index + 1])
+      and @is_band_cut(sections[index], cuts[index], cuts[index + 1])
   }
 
   claim every at in 0..rgb.size { rgb[at] == model.stamped(@scene(), @overlay(), at) }
 
   bounds = cuts.map(y => 3 * @width * y)
-  prove every index in 0..pieces.size { 0 <= bounds[index] <= bounds[index + 1] <= rgb.size }
+  prove every index in 0..sections.size { 0 <= bounds[index] <= bounds[index + 1] <= rgb.size }
 
   // allow(slow-guard): there are only a few bands.
   parallel.parts(edit rgb, bounds, (index, edit band) => {
     invariant every at in 0..bounds[index] { rgb[at] == @after(at) }
 
     prove band == @original.rgb[bounds[index]..bounds[index + 1]]
-    @paint_band(edit band, cuts[index], cuts[index + 1], pieces[index])
+    @paint_band(edit band, cuts[index], cuts[index + 1], sections[index])
   })
 }
 
 // `rgb` has the rows from `top` up to `bottom`.
-fn Job.paint_band(self, edit rgb: [u8], top: Size, bottom: Size, pieces: [Piece]) {
+fn Job.paint_band(self, edit rgb: [u8], top: Size, bottom: Size, sections: [Section]) {
   spec start = 3 * @width * top
 
-  proved require @is_band_cut(pieces, top, bottom),
+  proved require @is_band_cut(sections, top, bottom),
     rgb.size == 3 * @width * (bottom - top),
     bottom <= @height
   proved require every at in 0..rgb.size { rgb[at] == @before(start + at) }
   claim every at in 0..rgb.size { rgb[at] == @after(start + at) }
 
-  for index, piece in pieces {
+  for index, section in sections {
     invariant every at in 0..rgb.size {
       rgb[at]
-        == if is_in_pieces(
-          pieces[..index],
+        == if is_in_sections(
+          sections[..index],
           column_of(start + at, @width),
           row_of(start + at, @width),
         ) {
@@ -275,7 +281,7 @@ fn Job.paint_band(self, edit rgb: [u8], top: Size, bottom: Size, pieces: [Piece]
         }
     }
 
-    @paint_piece(edit rgb, top, bottom, piece)
+    @paint_section(edit rgb, top, bottom, section)
   }
 
   prove every at in 0..rgb.size { rgb[at] == @after(start + at) } by {
@@ -295,22 +301,22 @@ spec fn Job.is_unpainted(self, rgb: [u8], top: Int, area: Rect, from: Int) -> Bo
   }
 }
 
-simd fn Job.paint_piece(self, edit rgb: [u8], top: Size, bottom: Size, piece: Piece) {
+simd fn Job.paint_section(self, edit rgb: [u8], top: Size, bottom: Size, section: Section) {
   spec start = 3 * @width * top
 
-  proved require piece.is_in_band(@original, top, bottom),
-    stencil.is_cut_out(@overlay(), piece.area)
-  proved require rgb.size == 3 * @width * (bottom - top), @is_unpainted(rgb, top, piece.area, 0)
+  proved require section.is_in_band(@original, top, bottom),
+    stencil.is_cut_out(@overlay(), section.area)
+  proved require rgb.size == 3 * @width * (bottom - top), @is_unpainted(rgb, top, section.area, 0)
   claim every at in 0..rgb.size {
     rgb[at]
-      == if is_inside(piece.area, column_of(start + at, @width), row_of(start + at, @width)) {
+      == if is_inside(section.area, column_of(start + at, @width), row_of(start + at, @width)) {
         @after(start + at)
       } else {
         (old rgb)[at]
       }
   }
 
-  area = piece.area
+  area = section.area
   cutout = Stencil.new(@mark, @copies, @credit, @line, @protected, area)
   var surroundings = Scan.new(@width, @height, area, @original)
   var coverage = List.filled(area.width.round_up(lanes), u8(0))
@@ -345,7 +351,7 @@ simd fn Job.paint_piece(self, edit rgb: [u8], top: Size, bottom: Size, piece: Pi
     }
 
     cutout.fill(edit coverage, y)
-    source = Source { rgb, top, bottom, above: piece.above, below: piece.below }
+    source = Source { rgb, top, bottom, above: section.above, below: section.below }
     find_dabs(edit dabs, edit surroundings, source, coverage, @pivot, @strength)
     @paint_row(edit rgb, top, area, y, coverage, dabs)
   }
@@ -376,11 +382,11 @@ inline fn find_dabs(
     // Every dab that will be used is made afresh, so none is left over from the row above.
     invariant dab.are_dabs_for(dabs, scene, area.x, y, coverage, (at + lanes) / lanes)
 
-    covered = load(coverage, at)
-    prove covered == coverage[at..][..lanes]
-    if not is_zero(covered) {
-      proof dab.dab_is_right(pixels, covered, strength, scene, area.x + at, y, area.width - at)
-      dabs[at / lanes] = dab_of(pixels, covered, pivot, strength)
+    loaded = load(coverage, at)
+    prove loaded == coverage[at..][..lanes]
+    if not is_zero(loaded) {
+      proof dab.dab_is_right(pixels, loaded, strength, scene, area.x + at, y, area.width - at)
+      dabs[at / lanes] = dab_of(pixels, loaded, pivot, strength)
     }
   })
 }

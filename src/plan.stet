@@ -1,4 +1,4 @@
-// Covers some of a picture's tiles with a few rectangles, which can be worked on side by side.
+// Encloses some of a picture's tiles in a few rectangles, which can be worked on side by side.
 
 import ./glance { cell }
 import ./image { Side }
@@ -48,7 +48,7 @@ pub spec fn is_tiled(area: Rect, width: Int, height: Int) -> Bool {
 }
 
 // The flagged pixels above row `bottom` are all in the areas.
-pub spec fn Flags.is_covered(self, areas: [Rect], bottom: Int) -> Bool {
+pub spec fn Flags.is_enclosed(self, areas: [Rect], bottom: Int) -> Bool {
   every y in 0..min(bottom, @height) {
     every x in 0..@width {
       if @is_set(x / lanes, y / cell) { model.is_in_any(areas, x, y) }
@@ -57,11 +57,11 @@ pub spec fn Flags.is_covered(self, areas: [Rect], bottom: Int) -> Bool {
 }
 
 // Rectangles that don't overlap, and hold all the flagged tiles, with the largest first.
-pub fn Flags.cover(self) -> List<Rect> {
+pub fn Flags.enclosing_areas(self) -> List<Rect> {
   proved require @is_full()
   claim every area in result { is_tiled(area, @width, @height) }
   claim rect.are_apart(result, 0)
-  claim @is_covered(result, @height)
+  claim @is_enclosed(result, @height)
 
   total = @values.count(flag => flag) * lanes * cell
   if total == 0 { return [] }
@@ -74,12 +74,12 @@ pub fn Flags.cover(self) -> List<Rect> {
       is_tiled(area, @width, @height) and area.y + area.height <= cell * top
     }
 
-    invariant rect.are_apart(areas, 0) and @is_covered(areas, cell * top)
+    invariant rect.are_apart(areas, 0) and @is_enclosed(areas, cell * top)
 
     bottom = @grow(edit strip, top, share)
     y = cell * top
     runs = runs_of(strip, Rect { x: 0, y, width: @width, height: min(cell * bottom, @height) - y })
-    prove @is_covered(areas + runs, cell * bottom)
+    prove @is_enclosed(areas + runs, cell * bottom)
     areas.extend(runs)
     top = bottom
   }
@@ -87,7 +87,7 @@ pub fn Flags.cover(self) -> List<Rect> {
   areas.sorted_by(area => -scan.cost(area))
 }
 
-// Covers all of a picture, with about equal shares for the threads.
+// Divides all of a picture into about equal shares for the threads.
 pub fn bands(width: Side, height: Side) -> List<Rect> {
   proved require width * height <= 1 << 48
   claim every area in result { is_tiled(area, width, height) }
@@ -144,7 +144,7 @@ fn Flags.grow(self, edit strip: [Bool], top: Size, share: Int) -> Size {
 // About what it costs to start another strip, in rows of cells.
 const warm_up_cells = 4
 
-// A run takes in a short gap, which costs less to sweep than to skip.
+// A run takes in a few calm tiles, which cost less to sweep than to skip.
 fn runs_of(flags: [Bool], strip: Rect) -> List<Rect> {
   proved require flags.size == (strip.width + lanes - 1) / lanes, strip.y >= 0, strip.height >= 1
   claim every run in result { is_run_of(run, strip) }

@@ -8,13 +8,14 @@ import ./options { Options }
 import ./rect { Rect }
 import ./score { Percent }
 
-spec fn covers(mask: Mask, area: Rect, x: Int, y: Int) -> Bool {
+// The mask isn't clear at that pixel, if it's placed at `area`.
+spec fn is_under(mask: Mask, area: Rect, x: Int, y: Int) -> Bool {
   0 <= x - area.x < mask.width
     and 0 <= y - area.y < mask.height
     and mask.at(x - area.x, y - area.y) > 0
 }
 
-// The credit line or a copy of the mark covers the pixel, and it isn't protected.
+// The pixel is under the credit line or a copy of the mark, and isn't protected.
 pub spec fn may_change(
   x: Int,
   y: Int,
@@ -24,13 +25,13 @@ pub spec fn may_change(
   line: Imprint,
   protected: [Rect],
 ) -> Bool {
-  (covers(credit, line.area, x, y) or any each in copies { covers(mark, each.area, x, y) })
+  (is_under(credit, line.area, x, y) or any each in copies { is_under(mark, each.area, x, y) })
     and every area in protected { not area.contains(x, y) }
 }
 
 // The mask is solid at that pixel, if it's placed at `area`.
 pub spec fn is_solid(mask: Mask, area: Rect, x: Int, y: Int) -> Bool {
-  covers(mask, area, x, y) and mask.at(x - area.x, y - area.y) == 255
+  is_under(mask, area, x, y) and mask.at(x - area.x, y - area.y) == 255
 }
 
 pub spec fn overlay_of(

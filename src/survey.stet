@@ -133,7 +133,7 @@ fn loss_areas(request: Request, busy: Flags, pivot: u8) -> LossAreas {
   (width, height) = (request.picture.width, request.picture.height)
   if rect.disjoint_parts(request.protected, Rect { x: 0, y: 0, width, height }, most_parts)
       is some(parts) {
-    areas = busy.cover()
+    areas = busy.enclosing_areas()
     prove accounting.is_calm_outside(request.scene(pivot), areas)
     if tally.are_small(request.grid, areas + parts) {
       return LossAreas { busy: areas, measure: :shortfall, protected: parts }

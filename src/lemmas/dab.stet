@@ -7,7 +7,7 @@ proof fn dab_stamps(dab: Dab, scene: Scene, x: Int, y: Int, coverage: [u8], leve
   claim dab.applied(level, lane) == scene.inked(level, x + lane, y, coverage[lane])
 }
 
-// Pixels that are true wherever they're covered make the right dab.
+// Pixels that are true wherever a mask is over them make the right dab.
 pub proof fn dab_is_right(
   pixels: Pixels,
   coverage: Vector,

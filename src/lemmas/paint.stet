@@ -21,7 +21,7 @@ proof fn stamp_keeps_ceiling(scene: Scene, overlay: Overlay, at: Int) {
     == model.mixed(scene.picture.rgb[at], scene.ink(x, y), alpha)
 }
 
-proof fn covered_may_change(
+proof fn masked_may_change(
   x: Int,
   y: Int,
   mark: Mask,
@@ -37,7 +37,7 @@ proof fn covered_may_change(
   claim overlay.coverage(x, y) == 0 or may_change(x, y, mark, copies, credit, line, protected)
 }
 
-proof fn covered_is_in_region(job: Job, areas: [Rect], x: Int, y: Int) {
+proof fn masked_is_in_region(job: Job, areas: [Rect], x: Int, y: Int) {
   require job.are_regions(areas)
   claim job.overlay().coverage(x, y) == 0 or any area in areas { is_inside(area, x, y) }
 }

@@ -19,7 +19,7 @@ pub proof fn line_has_its_pieces(task: Task, copies: [Imprint], line: Imprint, c
     .pieces_reach(task.credit, line.area.x, line.area.y, model.tier_count(task.credit), level)
 }
 
-pub proof fn pieces_leave_no_gap(scene: Scene, credit: Mask, line: Rect, level: Int) {
+pub proof fn pieces_leave_no_lost_stretch(scene: Scene, credit: Mask, line: Rect, level: Int) {
   require level >= 1, scene.pieces_reach(credit, line.x, line.y, model.tier_count(credit), level)
   claim has_no_lost_stretch(scene, credit, line, level)
 
