@@ -96,8 +96,8 @@ pub spec fn are_dabs_for(
   first: Int,
 ) -> Bool {
   coverage.size == lanes * dabs.size and every index in max(first, 0)..dabs.size {
-    spec loaded = coverage[lanes * index..][..lanes]
-    (every k in 0..64 { loaded[k] == 0 }) or dabs[index].is_for(scene, x + lanes * index, y, loaded)
+    spec masked = coverage[lanes * index..][..lanes]
+    (every k in 0..64 { masked[k] == 0 }) or dabs[index].is_for(scene, x + lanes * index, y, masked)
   }
 }
 
@@ -124,7 +124,7 @@ pub inline fn blend_row(
     invariant every at in 3 * lanes * index..rgb.size { rgb[at] == (old rgb)[at] }
 
     spec start = 3 * lanes * index
-    spec loaded = coverage[lanes * index..][..lanes]
+    spec masked = coverage[lanes * index..][..lanes]
     if not is_zero(load(coverage, lanes * index)) {
       blend(edit rgb, 3 * lanes * index, dabs[index])
       prove every at in start..min(start + 3 * lanes, rgb.size) {
@@ -135,7 +135,7 @@ pub inline fn blend_row(
           scene,
           x + lanes * index,
           y,
-          loaded,
+          masked,
           (old rgb)[at],
           (at - start) / 3,
         )

@@ -89,56 +89,57 @@ pub fn Grid.area(self, column: Size, row: Size, shift: Shift) -> Rect {
 pub spec fn Grid.left(self, column: Int, at: Int) -> Int { @across.position(column, at % steps) }
 pub spec fn Grid.top(self, row: Int, at: Int) -> Int { @down.position(row, at / steps) }
 
-// One of the grid's rows, once it has slid `step` eighths of the way down.
-pub data Line { row: Size, step: Eighths, y: Size }
+// One of the grid's rows, once it has slid `step` eighths of the way down. Its copies can still
+// slide along it.
+pub data Track { row: Size, step: Eighths, y: Size }
 
-// The lines whose copies reach the pixels from `top` up to `bottom`.
-pub fn Grid.lines_reaching(self, top: Size, bottom: Size) -> List<Line> {
+// The tracks whose copies reach the pixels from `top` up to `bottom`.
+pub fn Grid.tracks_reaching(self, top: Size, bottom: Size) -> List<Track> {
   proved require @is_small()
-  claim @are_lines_reaching(result, top, bottom)
+  claim @are_tracks_reaching(result, top, bottom)
 
-  var lines = List<Line>()
+  var tracks = List<Track>()
   (first, end) = @down.reaching(top, bottom)
-  lines.reserve(steps * (end - first))
+  tracks.reserve(steps * (end - first))
   for row in first..end {
     for step in 0..steps {
-      invariant @are_lines_before(lines, steps * row + step, top, bottom)
+      invariant @are_tracks_before(tracks, steps * row + step, top, bottom)
 
       y = @down.start(row, step)
-      if y < bottom and y + @down.length > top { lines.push(Line { row, step, y }) }
+      if y < bottom and y + @down.length > top { tracks.push(Track { row, step, y }) }
     }
   }
 
-  lines
+  tracks
 }
 
-pub spec fn Line.order(self) -> Int { steps * @row + @step }
+pub spec fn Track.order(self) -> Int { steps * @row + @step }
 
-pub spec fn is_listed(lines: [Line], row: Int, step: Int) -> Bool {
-  any line in lines { line.row == row and line.step == step }
+pub spec fn is_listed(tracks: [Track], row: Int, step: Int) -> Bool {
+  any track in tracks { track.row == row and track.step == step }
 }
 
-// Each line that reaches those pixels is listed once, and no other is.
-pub spec fn Grid.are_lines_reaching(self, lines: [Line], top: Int, bottom: Int) -> Bool {
-  @are_lines_before(lines, steps * @down.count, top, bottom)
+// Each track that reaches those pixels is listed once, and no other is.
+pub spec fn Grid.are_tracks_reaching(self, tracks: [Track], top: Int, bottom: Int) -> Bool {
+  @are_tracks_before(tracks, steps * @down.count, top, bottom)
 }
 
-spec fn Grid.are_lines_before(self, lines: [Line], end: Int, top: Int, bottom: Int) -> Bool {
-  (every line in lines {
-    line.order() < end
-      and line.row < @down.count
-      and line.y == @down.position(line.row, line.step)
-      and @down.reaches(line.row, line.step, top, bottom)
+spec fn Grid.are_tracks_before(self, tracks: [Track], end: Int, top: Int, bottom: Int) -> Bool {
+  (every track in tracks {
+    track.order() < end
+      and track.row < @down.count
+      and track.y == @down.position(track.row, track.step)
+      and @down.reaches(track.row, track.step, top, bottom)
   })
     and (every row in 0..@down.count {
       every step in 0..steps {
         if steps * row + step < end and @down.reaches(row, step, top, bottom) {
-          is_listed(lines, row, step)
+          is_listed(tracks, row, step)
         }
       }
     })
-    and every later in 0..lines.size {
-      every earlier in 0..later { lines[earlier].order() < lines[later].order() }
+    and every later in 0..tracks.size {
+      every earlier in 0..later { tracks[earlier].order() < tracks[later].order() }
     }
 }
 

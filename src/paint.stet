@@ -382,11 +382,11 @@ inline fn find_dabs(
     // Every dab that will be used is made afresh, so none is left over from the row above.
     invariant dab.are_dabs_for(dabs, scene, area.x, y, coverage, (at + lanes) / lanes)
 
-    loaded = load(coverage, at)
-    prove loaded == coverage[at..][..lanes]
-    if not is_zero(loaded) {
-      proof dab.dab_is_right(pixels, loaded, strength, scene, area.x + at, y, area.width - at)
-      dabs[at / lanes] = dab_of(pixels, loaded, pivot, strength)
+    masked = load(coverage, at)
+    prove masked == coverage[at..][..lanes]
+    if not is_zero(masked) {
+      proof dab.dab_is_right(pixels, masked, strength, scene, area.x + at, y, area.width - at)
+      dabs[at / lanes] = dab_of(pixels, masked, pivot, strength)
     }
   })
 }

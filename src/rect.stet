@@ -51,7 +51,7 @@ pub spec fn are_apart(areas: [Rect], gap: Int) -> Bool {
   }
 }
 
-// `other` is on a later line, or further along the same one.
+// `other` is on a later row, or further along the same one.
 pub spec fn Rect.comes_before(self, other: Rect) -> Bool {
   @y + @height <= other.y or (@y == other.y and @x + @width <= other.x)
 }

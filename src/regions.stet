@@ -4,8 +4,8 @@ import ./image { Side }
 import ./rect { Rect, are_apart }
 import ./scan { halo }
 
-// A narrower gap costs less to scan than to skip.
-const least_gap_across = 2 * halo + 100
+// A shorter distance costs less to scan than to skip.
+const least_distance_across = 2 * halo + 100
 
 // Rectangles that hold all of `areas`, from the top down. No pixel in one is close enough to
 // another to affect its texture. Areas whose halos would overlap share a region.
@@ -46,7 +46,7 @@ fn around_strip(strip: [Rect]) -> List<Rect> {
   claim are_apart(result, halo)
   claim every region in result { has_edges_of(region, strip, :down) }
 
-  found = groups(strip, least_gap_across, :across)
+  found = groups(strip, least_distance_across, :across)
   var regions = List<Rect>()
   for index, group in found {
     invariant regions.size == index and are_small(regions)
@@ -99,21 +99,23 @@ spec fn has_edges_of(region: Rect, areas: [Rect], direction: Direction) -> Bool 
     and any area in areas { end_of(area, direction) == end_of(region, direction) }
 }
 
-spec fn is_before(area: Rect, others: [Rect], gap: Int, direction: Direction) -> Bool {
-  every other in others { end_of(area, direction) + gap <= start_of(other, direction) }
+spec fn is_before(area: Rect, others: [Rect], distance: Int, direction: Direction) -> Bool {
+  every other in others {
+    end_of(area, direction) + distance <= start_of(other, direction)
+  }
 }
 
-// There's a gap between each group and all the later ones.
-spec fn are_split(groups: [List<Rect>], gap: Int, direction: Direction) -> Bool {
+// Each group is that far from all the later ones.
+spec fn are_split(groups: [List<Rect>], distance: Int, direction: Direction) -> Bool {
   every later in 0..groups.size {
     every earlier in 0..later {
-      every area in groups[earlier] { is_before(area, groups[later], gap, direction) }
+      every area in groups[earlier] { is_before(area, groups[later], distance, direction) }
     }
   }
 }
 
-// Splits the areas wherever there's a wide gap between them.
-fn groups(areas: [Rect], least_gap: Size, direction: Direction) -> List<List<Rect>> {
+// Splits the areas wherever they're far enough apart.
+fn groups(areas: [Rect], least_distance: Size, direction: Direction) -> List<List<Rect>> {
   claim every area in areas {
     any group in result { group.has(area) }
   }
@@ -122,7 +124,7 @@ fn groups(areas: [Rect], least_gap: Size, direction: Direction) -> List<List<Rec
     group.size >= 1 and every area in group { areas.has(area) }
   }
 
-  claim are_split(result, least_gap, direction)
+  claim are_split(result, least_distance, direction)
 
   sorted = areas.sorted_by(area => start_of(area, direction))
   var found = List<List<Rect>>(), first: Size = 0
@@ -132,11 +134,11 @@ fn groups(areas: [Rect], least_gap: Size, direction: Direction) -> List<List<Rec
     }
 
     invariant every group in found {
-      every area in group { is_before(area, sorted[first..], least_gap, direction) }
+      every area in group { is_before(area, sorted[first..], least_distance, direction) }
     }
 
     var end = first + 1, reached = end_of(sorted[first], direction)
-    while end < sorted.size and start_of(sorted[end], direction) < reached + least_gap {
+    while end < sorted.size and start_of(sorted[end], direction) < reached + least_distance {
       invariant every at in first..end { end_of(sorted[at], direction) <= reached }
 
       reached = max(reached, end_of(sorted[end], direction))

@@ -5,7 +5,7 @@
 part lemmas/score
 
 import ./image { Mask, Side }
-import ./layout { Grid, Line, steps }
+import ./layout { Grid, Track, steps }
 import ./lemmas/accounting
 import ./model
 import ./patch { Patch }
@@ -168,7 +168,7 @@ pub simd fn Scorer.tally(self, grid: Grid, patch: Patch, edit tally: Tally) {
     return
   }
 
-  lines = grid.lines_reaching(patch.y, patch.y + patch.rows)
+  tracks = grid.tracks_reaching(patch.y, patch.y + patch.rows)
   for column in tally.first_column..tally.end_column {
     invariant every each in tally.first_column..tally.end_column {
       every row in tally.first_row..tally.end_row {
@@ -226,7 +226,7 @@ pub simd fn Scorer.tally(self, grid: Grid, patch: Patch, edit tally: Tally) {
         }
       }
 
-      @tally_strip(grid, lines, patch, column, lefts, index, edit tally)
+      @tally_strip(grid, tracks, patch, column, lefts, index, edit tally)
     }
   }
 }
@@ -252,7 +252,7 @@ spec fn Scorer.strip_gain(
 inline fn Scorer.tally_strip(
   self,
   grid: Grid,
-  lines: [Line],
+  tracks: [Track],
   patch: Patch,
   column: Size,
   lefts: [Size; steps],
@@ -264,7 +264,7 @@ inline fn Scorer.tally_strip(
     has_rows_for(tally, grid, patch),
     index < @strips.size
   proved require tally.first_column <= column < tally.end_column
-  proved require grid.are_lines_reaching(lines, patch.y, patch.y + patch.rows)
+  proved require grid.are_tracks_reaching(tracks, patch.y, patch.y + patch.rows)
   proved require every step in 0..steps { lefts[step] == grid.across.position(column, step) }
   proved require tally.is_below(5 << 60)
   claim never panics
@@ -299,17 +299,17 @@ inline fn Scorer.tally_strip(
 
   if not is_live { return }
 
-  // Loading the patch takes longer than multiplying it, so each load serves two lines.
+  // Loading the patch takes longer than multiplying it, so each load serves two tracks.
   strip = @strips[index]
   var next: Size = 0
-  while next < lines.size {
-    invariant next <= lines.size and tally.has_copies_of(old tally)
+  while next < tracks.size {
+    invariant next <= tracks.size and tally.has_copies_of(old tally)
     invariant every each in tally.first_column..tally.end_column {
       every row in tally.first_row..tally.end_row {
         every at in 0..slots {
           tally.points(each, row, at)
             == (old tally).points(each, row, at)
-              + if each == column and layout.is_listed(lines[..next], row, at / steps) {
+              + if each == column and layout.is_listed(tracks[..next], row, at / steps) {
                 @strip_gain(grid, patch, column, row, at, index)
               } else {
                 0
@@ -318,10 +318,10 @@ inline fn Scorer.tally_strip(
       }
     }
 
-    upper = lines[next]
-    prove not layout.is_listed(lines[..next], upper.row, upper.step)
-    if lines.get(next + 1) is some(lower) and (lower.y - upper.y).abs() <= @height {
-      prove not layout.is_listed(lines[..next + 1], lower.row, lower.step)
+    upper = tracks[next]
+    prove not layout.is_listed(tracks[..next], upper.row, upper.step)
+    if tracks.get(next + 1) is some(lower) and (lower.y - upper.y).abs() <= @height {
+      prove not layout.is_listed(tracks[..next + 1], lower.row, lower.step)
       totals =
         weigh.at_each_place(strip, @height, [upper.y, lower.y], offsets, patch, @mask, index, lefts)
       tally.add(column, upper.row, upper.step, gains_of(totals.0))
@@ -391,14 +391,14 @@ pub simd fn Scorer.tally_clear(self, grid: Grid, area: Rect) -> Tally {
 
   spec empty = tally
   var running = List.filled(strips.size, Running {})
-  lines = grid.lines_reaching(area.y, area.bottom())
-  for index, line in lines {
+  tracks = grid.tracks_reaching(area.y, area.bottom())
+  for index, track in tracks {
     invariant tally.has_copies_of(empty) and running.size == strips.size
     invariant every column in tally.first_column..tally.end_column {
       every row in tally.first_row..tally.end_row {
         every at in 0..slots {
           tally.points(column, row, at)
-            == if layout.is_listed(lines[..index], row, at / steps) {
+            == if layout.is_listed(tracks[..index], row, at / steps) {
               @clear_gain(grid, area, column, row, at)
             } else {
               0
@@ -407,18 +407,18 @@ pub simd fn Scorer.tally_clear(self, grid: Grid, area: Rect) -> Tally {
       }
     }
 
-    prove not layout.is_listed(lines[..index], line.row, line.step)
-    @tally_clear_line(grid, area, line, strips, left, spans, edit running, edit tally)
+    prove not layout.is_listed(tracks[..index], track.row, track.step)
+    @tally_clear_track(grid, area, track, strips, left, spans, edit running, edit tally)
   }
 
   prove every column in tally.first_column..tally.end_column {
     every row in tally.first_row..tally.end_row {
       every at in 0..steps * steps {
-        layout.is_listed(lines, row, at / steps) or @clear_gain(grid, area, column, row, at) == 0
+        layout.is_listed(tracks, row, at / steps) or @clear_gain(grid, area, column, row, at) == 0
       }
     }
   } by {
-    if not layout.is_listed(lines, row, at / steps) {
+    if not layout.is_listed(tracks, row, at / steps) {
       accounting.no_rows_have_no_weight(area, @mask, grid.left(column, at), grid.top(row, at))
     }
   }
@@ -478,21 +478,21 @@ spec fn Scorer.are_spans(
   }
 }
 
-// Adds those points for one line of copies. `running` is only scratch.
-inline fn Scorer.tally_clear_line(
+// Adds those points for one track of copies. `running` is only scratch.
+inline fn Scorer.tally_clear_track(
   self,
   grid: Grid,
   area: Rect,
-  line: Line,
+  track: Track,
   strips: [Strip],
   left: Size,
   spans: [Spans],
   edit running: [Running],
   edit tally: Tally,
 ) {
-  proved require tally.has_row(line.row), line.y == grid.down.position(line.row, line.step)
-  proved require line.y < area.y + area.height,
-    area.y < line.y + @height,
+  proved require tally.has_row(track.row), track.y == grid.down.position(track.row, track.step)
+  proved require track.y < area.y + area.height,
+    area.y < track.y + @height,
     area.is_within(1 << 56, 1 << 56)
   proved require weights.are_strips_of(strips, @mask, left),
     left + lanes * strips.size < @mask.width + lanes,
@@ -507,7 +507,7 @@ inline fn Scorer.tally_clear_line(
       every at in 0..slots {
         tally.points(column, row, at)
           == (old tally).points(column, row, at)
-            + if row == line.row and at / steps == line.step {
+            + if row == track.row and at / steps == track.step {
               @clear_gain(grid, area, column, row, at)
             } else {
               0
@@ -516,9 +516,9 @@ inline fn Scorer.tally_clear_line(
     }
   }
 
-  (top, bottom) = (max(area.y - line.y, 0), min(area.bottom() - line.y, @height))
+  (top, bottom) = (max(area.y - track.y, 0), min(area.bottom() - track.y, @height))
   prove every column in tally.first_column..tally.end_column {
-    every step in 0..steps { @rows_gain(grid, area, line, column, step, top) == 0 }
+    every step in 0..steps { @rows_gain(grid, area, track, column, step, top) == 0 }
   }
 
   var y = top
@@ -529,8 +529,8 @@ inline fn Scorer.tally_clear_line(
         every at in 0..slots {
           tally.points(column, row, at)
             == (old tally).points(column, row, at)
-              + if row == line.row and at / steps == line.step {
-                @rows_gain(grid, area, line, column, at % steps, y)
+              + if row == track.row and at / steps == track.step {
+                @rows_gain(grid, area, track, column, at % steps, y)
               } else {
                 0
               }
@@ -546,11 +546,11 @@ inline fn Scorer.tally_clear_line(
           every at in 0..slots {
             tally.points(column, row, at)
               == (old tally).points(column, row, at)
-                + if row == line.row and at / steps == line.step {
+                + if row == track.row and at / steps == track.step {
                   @rows_gain(
                     grid,
                     area,
-                    line,
+                    track,
                     column,
                     at % steps,
                     if column < tally.first_column + index { y + count } else { y },
@@ -567,19 +567,19 @@ inline fn Scorer.tally_clear_line(
       for step in 0..steps {
         invariant every done in 0..step {
           gains[done]
-            == @rows_gain(grid, area, line, each, done, y + count)
-              - @rows_gain(grid, area, line, each, done, y)
+            == @rows_gain(grid, area, track, each, done, y + count)
+              - @rows_gain(grid, area, track, each, done, y)
         }
 
         (from, to) = (span[step].from, span[step].to)
         prove @is_span(span[step], area, grid.across.position(each, step), left, strips.size)
         proof weights.running_gives_block(running, @mask, left, from, to, y, y + count)
         added = weight_before(running, to) - weight_before(running, from)
-        proof rows_add(self, grid, area, line, each, step, y, y + count, added)
+        proof rows_add(self, grid, area, track, each, step, y, y + count, added)
         gains[step] = @visibility * added
       }
 
-      tally.add(each, line.row, line.step, gains)
+      tally.add(each, track.row, track.step, gains)
     }
 
     y += count
@@ -591,7 +591,7 @@ spec fn Scorer.rows_gain(
   self,
   grid: Grid,
   area: Rect,
-  line: Line,
+  track: Track,
   column: Int,
   step: Int,
   bottom: Int,
@@ -599,9 +599,15 @@ spec fn Scorer.rows_gain(
   opaque
 
   claim if bottom <= @mask.height { 0 <= result <= 1 << 56 } by {
-    accounting.weight_in_is_bounded(area, @mask, grid.across.position(column, step), line.y, bottom)
+    accounting.weight_in_is_bounded(
+      area,
+      @mask,
+      grid.across.position(column, step),
+      track.y,
+      bottom,
+    )
   }
 
   @visibility
-    * accounting.weight_in(area, @mask, grid.across.position(column, step), line.y, bottom)
+    * accounting.weight_in(area, @mask, grid.across.position(column, step), track.y, bottom)
 }

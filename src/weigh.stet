@@ -190,11 +190,11 @@ simd fn weigh_rows<n>(
     invariant are_dots(first, first_weight, upper, biased, stride, offsets, row)
     invariant n <= 1 or are_dots(second, second_weight, lower, biased, stride, offsets, row)
 
-    line = biased[row * stride..][..stride + lanes]
+    patch_row = biased[row * stride..][..stride + lanes]
     (above, below) = (upper[row], lower[row])
-    (first, first_weight) = with_row(first, first_weight, above, line, offsets, row)
+    (first, first_weight) = with_row(first, first_weight, above, patch_row, offsets, row)
     if n > 1 {
-      (second, second_weight) = with_row(second, second_weight, below, line, offsets, row)
+      (second, second_weight) = with_row(second, second_weight, below, patch_row, offsets, row)
     }
   }
 
@@ -218,16 +218,16 @@ simd fn weigh_rows<n>(
   (totals_of(first, first_weight), totals_of(second, second_weight))
 }
 
-// Adds one row of weights, times a line of the patch at each offset, to the sums of `count` rows.
+// Adds one row of weights, times a row of the patch at each offset, to the sums of `count` rows.
 inline fn with_row(
   sums: [Sums; steps],
   total_weight: Sums,
   row: Vector,
-  line: [i8],
+  patch_row: [i8],
   offsets: [Size; steps],
   count: Size,
 ) -> ([Sums; steps], Sums) {
-  proved require every step in 0..steps { offsets[step] + lanes <= line.size }
+  proved require every step in 0..steps { offsets[step] + lanes <= patch_row.size }
   proved require count < max_rows, are_small(sums, total_weight, count)
   claim never panics
   claim are_small(result.0, result.1, count + 1)
@@ -236,14 +236,14 @@ inline fn with_row(
       result.0[step][k] + bias * result.1[k]
         == sums[step][k]
           + bias * total_weight[k]
-          + quad(k, lane => row[lane] * (line[offsets[step] + lane] + bias))
+          + quad(k, lane => row[lane] * (patch_row[offsets[step] + lane] + bias))
     }
   } by {
     cases step
   }
 
   (
-    at_each_step(step => add_products(sums[step], row, k => line[offsets[step] + k])),
+    at_each_step(step => add_products(sums[step], row, k => patch_row[offsets[step] + k])),
     add_products(total_weight, row, _ => 1),
   )
 }

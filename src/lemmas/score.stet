@@ -11,7 +11,7 @@ proof fn rows_add(
   scorer: Scorer,
   grid: Grid,
   area: Rect,
-  line: Line,
+  track: Track,
   column: Int,
   step: Int,
   top: Int,
@@ -21,13 +21,13 @@ proof fn rows_add(
   spec from = accounting.within(area.x - grid.across.position(column, step), scorer.mask.width)
   spec to =
     accounting.within(area.x + area.width - grid.across.position(column, step), scorer.mask.width)
-  spec first = accounting.within(area.y - line.y, scorer.mask.height)
+  spec first = accounting.within(area.y - track.y, scorer.mask.height)
 
   require first <= top <= bottom, added == weights.block_weight(scorer.mask, from, to, top, bottom)
 
   claim scorer.visibility * added
-    == scorer.rows_gain(grid, area, line, column, step, bottom)
-      - scorer.rows_gain(grid, area, line, column, step, top)
+    == scorer.rows_gain(grid, area, track, column, step, bottom)
+      - scorer.rows_gain(grid, area, track, column, step, top)
 
   weights.blocks_stack(scorer.mask, from, to, first, top, bottom)
 }
