@@ -18,15 +18,21 @@ None.
 12. The fast code gives the same preview, scores, covers and refusals as the plain version.
 
 ## Other rules
+### Ink and scores
 - Brightness is the Rec. 601 luma of the stored bytes, and blending is done on those bytes, with no gamma correction.
 - The ink turns from white to black at the gray from 104 to 152 that the picture has least of, so that a gray wall gets one ink.
+- A pixel that adds to a score moves by at least one level in some channel, so rounding can't erase it.
+- A pixel's weight is its coverage squared, over 255, to the nearest. A mask's score adds up what's reached by those weights, as a share of its coverage, and is rounded down. A piece's is a share of its weight instead, so soft edges aren't held against it.
+- A blank mask scores 0, so a blank mark or credit line is refused as illegible.
 - The credit line adapts as the mark does, with the same visibility and ceiling.
 - The credit line hides the mark in its whole rectangle, even where its own mask is clear.
-- A copy is never rotated.
-- A blank mask scores 0, so a blank mark or credit line is refused as illegible.
+
+### Placement
+- The copies are evenly spaced, and are never rotated. Their positions and reported areas go by the mark's whole size, with any clear border.
+- The steps from the middle are those across plus those up or down. Their points are taken off once for the grid, however many copies it has, and never off a reported score.
 - Among grids that are equally good and equally central, the higher one wins, and then the one further left.
 - Among equal spots, the credit line prefers the bottom edge to the top, and then right, left and middle, in that order.
-- One subject that's empty, off the picture or wholly protected gets the call refused, whatever the options are.
-- If several refusals apply, the first of these is given: mark too large, credit too large, credit blocked, illegible, uncovered.
-- A protected area may be empty, overlap another, or stick out of the picture.
-- A piece of the credit line counts however little weight it has. So a last piece that's one pixel wide, or one that holds only a full stop, can get a picture refused. So can accents, or the dots of i's, that a gap parts from the letters below.
+
+### Subjects
+- For a cover, each stamped copy is scored as if all that's outside the subject were hidden too. Those scores are added up, multiplied by the size of the rectangle around the pixels that have weight, and divided by the number of the subject's pixels in the picture, hidden or not. That's rounded down once, and capped at 100. The credit line adds nothing.
+- One subject that's empty, off the picture or wholly protected has a cover of 0, so it gets the call refused, whatever the options are.

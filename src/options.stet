@@ -1,3 +1,5 @@
+// What a caller can choose, with the defaults.
+
 import ./pixel { Strength, Visibility }
 import ./score { Percent }
 

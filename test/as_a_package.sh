@@ -1,5 +1,6 @@
 #!/bin/sh
 # Adds the package to a new program, as README.md says to, and runs README.md's example there.
+# It has to print just what README.md shows.
 set -eu
 package=$(pwd)
 folder=$(mktemp -d)
@@ -13,12 +14,5 @@ sed -n '/^```stet$/,/^```$/p' "$package/README.md" | grep -v '^```' > src/main.s
 stet build src/main.stet -o "$folder/example"
 
 "$folder/example" > "$folder/printed"
-diff - "$folder/printed" <<END
-the copy at 40, 80 scores 100
-the copy at 440, 80 scores 100
-the copy at 40, 280 scores 100
-the copy at 240, 280 scores 100
-the copy at 440, 280 scores 100
-24% of the sled is marked
-the credit line is at 8, 8
-END
+sed -n '/^```text$/,/^```$/p' "$package/README.md" | grep -v '^```' > "$folder/shown"
+diff "$folder/shown" "$folder/printed"
