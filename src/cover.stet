@@ -154,11 +154,7 @@ fn Subjects.covers_of(self, index: Size, rows: [RowLevels], spot: Size, level: u
   subject = @all[index]
   stamped = subject.stamped_points(rows, spot, level, proof_only(area), @task)
   var covers: Covers = [0; shifts]
-  for at in 0..shifts {
-    invariant every done in 0..at { covers[done] == @task.cover(area, spot, done, level) }
-
-    covers[at] = @cover(stamped[at], subject.pixels)
-  }
+  for at in 0..shifts { covers[at] = @cover(stamped[at], subject.pixels) }
 
   covers
 }

@@ -134,9 +134,6 @@ pub fn Request.swept(self, area: Rect, pivot: u8, measure: Measure) -> Tally {
 
   var pass = Pass.new(self, area, pivot, measure, @protected)
   while not pass.is_done() {
-    invariant pass.request == self
-      and pass.area == area
-      and pass.layer == layer_of(@scene(pivot), measure, [area], @protected)
     decreases area.y + area.height - pass.top()
 
     pass.advance()

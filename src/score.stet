@@ -389,11 +389,9 @@ pub simd fn Scorer.tally_clear(self, grid: Grid, area: Rect) -> Tally {
     spans.push(found)
   }
 
-  spec empty = tally
   var running = List.filled(strips.size, Running {})
   tracks = grid.tracks_reaching(area.y, area.bottom())
   for index, track in tracks {
-    invariant tally.has_copies_of(empty) and running.size == strips.size
     invariant every column in tally.first_column..tally.end_column {
       every row in tally.first_row..tally.end_row {
         every at in 0..slots {
@@ -419,6 +417,7 @@ pub simd fn Scorer.tally_clear(self, grid: Grid, area: Rect) -> Tally {
     }
   } by {
     if not layout.is_listed(tracks, row, at / steps) {
+      // A track that isn't listed has none of its rows in the area.
       accounting.no_rows_have_no_weight(area, @mask, grid.left(column, at), grid.top(row, at))
     }
   }
